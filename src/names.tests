@@ -1,0 +1,13 @@
+test "a name is a path" {
+  expect is_name(each("/cern", "/cern/atlas/Ada Byron", "/DC=ch/CN=Zoë"))
+  expect not is_name(each("", "/", "cern", "/cern/", "/cern//ada"))
+}
+
+test "a name can't have a part that might be trimmed or resolved" {
+  expect not is_name(each("/cern/../fnal", "/cern/.", "/cern/ada ", "/ cern", "/cern/a\nb"))
+}
+
+test "a name has at most 16 parts and 256 bytes" {
+  expect is_name("/a".repeat(16)) and not is_name("/a".repeat(17))
+  expect is_name("/" + "a".repeat(255)) and not is_name("/" + "a".repeat(256))
+}

@@ -6,6 +6,30 @@ const max_parts = 16
 pub type Name = Text
   where is_name(it), "must be a path such as /cern/atlas/ada, of at most 16 parts and 256 bytes"
 
+// A prefix is a name, or "/" to cover every name.
+pub type Prefix = Text where it == "/" or is_name(it), "must be / or a path such as /cern/atlas"
+
+// A prefix matches whole parts, so /cern covers /cern and /cern/ada, but not /cernish.
+pub fn covers(prefix: Str, name: Str) -> Bool {
+  name.starts_with(prefix) and ends_part(name, prefix.size)
+}
+
+// Returns the size of the longest prefix that covers both names, or 0 if there is none.
+pub fn shared_size(name: Str, other: Str) -> Int {
+  var shared = 0
+  for at in 0..min(name.size, other.size) {
+    if name[at] != other[at] { break }
+    if ends_part(name, at + 1) and ends_part(other, at + 1) { shared = at + 1 }
+  }
+
+  shared
+}
+
+// Whether a prefix of `name` can have this size. The prefix of size 1 is "/".
+fn ends_part(name: Str, size: Int) -> Bool {
+  size == 1 or size == name.size or name.get(size) == '/'
+}
+
 fn is_name(text: Str) -> Bool {
   path = text.strip_prefix("/") else return false
   text.size <= max_bytes and path.split('/').count() <= max_parts and path.split('/').all(is_part)

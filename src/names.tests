@@ -11,3 +11,17 @@ test "a name has at most 16 parts and 256 bytes" {
   expect is_name("/a".repeat(16)) and not is_name("/a".repeat(17))
   expect is_name("/" + "a".repeat(255)) and not is_name("/" + "a".repeat(256))
 }
+
+test "a prefix covers whole parts, exactly as they're spelled" {
+  expect covers(each("/", "/cern", "/cern/atlas", "/cern/atlas/ada"), "/cern/atlas/ada")
+  expect not covers(
+    each("/c", "/cern/at", "/CERN", "/atlas", "/cern/atlas/ada/x"),
+    "/cern/atlas/ada",
+  )
+}
+
+test "two names share whole parts" {
+  expect shared_size("/cern/ada", "/cern/adam") == "/cern".size
+  expect shared_size("/cern/ada", "/cern") == "/cern".size
+  expect shared_size("/cern/ada", "/cernish/ada") == "/".size
+}

@@ -1,0 +1,34 @@
+// Builds small graphs for tests. An authority's id is its name, and a link's id is its position.
+import ./chains { Graph }
+import ./endorsements { Delegation, Endorsement, MaxLength }
+import ./names { Name, Prefix }
+
+pub const ada = "/cern/atlas/ada"
+
+pub fn day(number: Int) -> Moment { Moment.epoch() + 24h * number }
+
+pub fn vouch(issuer: Str, until: Int, from: Int = 0, person: Name = ada) -> Endorsement {
+  Endorsement { issuer, subject: :person(person), starts_at: day(from), ends_at: day(until) }
+}
+
+pub fn delegate(
+  issuer: Str,
+  name: Name,
+  until: Int,
+  from: Int = 0,
+  prefix: Prefix = "/",
+  max_length: MaxLength = 32,
+) -> Endorsement {
+  delegation = Delegation { authority: name, name, prefix, max_length }
+  Endorsement { issuer, subject: :authority(delegation), starts_at: day(from), ends_at: day(until) }
+}
+
+pub fn withdrawn(endorsement: Endorsement, on: Int = 0) -> Endorsement {
+  Endorsement { ..endorsement, withdrawn_at: day(on) }
+}
+
+pub fn graph_of(recorded: [Endorsement], roots: List<Text> = ["/root"]) -> Graph {
+  var graph = Graph { roots: Set.of(roots) }
+  for id, endorsement in recorded { graph.add("{id}", endorsement) }
+  graph
+}

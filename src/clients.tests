@@ -19,3 +19,38 @@ fn created_id(reply: Reply) -> Text {
 pub fn add_authority(client: TestClient, name: Str) -> Text {
   created_id(client.post("/authorities", json.object().put("name", name).finish()))
 }
+
+// A date in March 2027. Every scene starts on the 1st, at 09:00.
+pub fn march(day: Int) -> Text { "2027-03-{day.zero_pad(2)}T00:00:00.000Z" }
+
+pub fn person(name: Str) -> Text {
+  json.object().put("type", "person").put("name", name).finish()
+}
+
+pub fn authority(id: Str, prefix: Str = "/", max_length: Int = 32) -> Text {
+  json.object()
+    .put("type", "authority")
+    .put("authority", id)
+    .put("prefix", prefix)
+    .put("max_length", max_length)
+    .finish()
+}
+
+pub fn try_endorse(
+  client: TestClient,
+  issuer: Str,
+  subject: Str,
+  until: Int,
+  from: Int = 1,
+) -> Reply {
+  dates = "\"starts_at\":\"{march(from)}\",\"ends_at\":\"{march(until)}\""
+  client.post("/authorities/{issuer}/endorsements", "\{\"subject\":{subject},{dates}}")
+}
+
+pub fn endorse(client: TestClient, issuer: Str, subject: Str, until: Int, from: Int = 1) -> Text {
+  created_id(try_endorse(client, issuer, subject, until, from))
+}
+
+pub fn withdraw(client: TestClient, id: Str) -> Reply {
+  client.post("/endorsements/{id}/withdraw", "")
+}

@@ -11,11 +11,13 @@ import server/members
 import server/saved_state
 import ./accounts
 import ./authority_routes
+import ./endorsement_routes
 import ./state { database }
 
 fn add_routes(edit router: http.Router<Text>) {
   accounts.add_routes(edit router)
   authority_routes.add_routes(edit router)
+  endorsement_routes.add_routes(edit router)
   router.health("/healthz", () => true)
 }
 

@@ -1,8 +1,13 @@
 // These tests run the real server on a simulated network, disk and clock.
+import json
+import tasks
 import server/access_test { Customer }
 import server/request_search
-import server/scenarios { anonymous }
-import ./clients { add_authority, log_in, sign_up }
+import server/scenarios { anonymous, power_loss, start, wait }
+import ./clients {
+  add_authority, authority, endorse, log_in, march, person, sign_up, try_endorse, withdraw,
+}
+import ./samples { ada }
 
 fn with_server(scenario: fn()) { scenarios.run(main, scenario) }
 
@@ -15,15 +20,108 @@ test "a member registers an authority, whose name has to be a path" with scenari
   })
 }
 
+test "any member can read an endorsement, but only its issuer records or withdraws it"
+    with scenarios {
+  with_server(() => {
+    (ann, bo) = (sign_up("ann"), sign_up("bo"))
+    (root, cern) = (add_authority(ann, "/root"), add_authority(bo, "/cern/ca"))
+    expect bo.get("/authorities").int_at("items.size") == 1
+
+    id = endorse(ann, root, authority(cern, "/cern", 2), until: 9)
+    expect try_endorse(bo, root, person(ada), until: 9).status() == 403
+    expect withdraw(bo, id).status() == 403
+
+    shown = bo.get("/endorsements/{id}")
+    expect shown.text_at("subject.name") == "/cern/ca"
+      and shown.text_at("subject.prefix") == "/cern"
+    expect shown.int_at("subject.max_length") == 2 and shown.text_at("ends_at") == march(9)
+    expect shown.json_at("withdrawn_at") == "null"
+  })
+}
+
+test "an endorsement with bad terms is refused" with scenarios {
+  with_server(() => {
+    ann = sign_up("ann")
+    root = add_authority(ann, "/root")
+    no_limits = json.object().put("type", "authority").put("authority", root).finish()
+    bad_subjects = [
+      person("ada"),
+      authority("nobody"),
+      authority(root, "cern"),
+      authority(root, "/", 0),
+      authority(root, "/", 33),
+      no_limits,
+    ]
+    for subject in bad_subjects {
+      expect try_endorse(ann, root, subject, until: 9).status() == 400
+    }
+
+    expect try_endorse(ann, root, person(ada), until: 9, from: 9).status() == 400
+    expect try_endorse(ann, "nobody", person(ada), until: 9).status() == 404
+    expect ann.get("/authorities/{root}/endorsements").int_at("items.size") == 0
+  })
+}
+
+test "an authority's endorsements come in pages, oldest first" with scenarios {
+  with_server(() => {
+    ann = sign_up("ann")
+    root = add_authority(ann, "/root")
+    ids = [5, 6, 7].map(until => endorse(ann, root, person(ada), until))
+    first = ann.get("/authorities/{root}/endorsements?limit=2")
+    expect first.text_at("items.0.id") == ids[0] and first.text_at("items.1.id") == ids[1]
+    second = ann.get("/authorities/{root}/endorsements?limit=2&from={first.text_at("next")}")
+    expect second.text_at("items.0.id") == ids[2] and second.json_at("next") == "null"
+  })
+}
+
+test "a withdrawal outlasts a power cut, and repeating it changes nothing" with scenarios {
+  with_server(() => {
+    ann = sign_up("ann")
+    id = endorse(ann, add_authority(ann, "/root"), person(ada), until: 9)
+    withdrawn_at = withdraw(ann, id).text_at("withdrawn_at")
+    power_loss()
+    start([])
+    wait(1h)
+    expect withdraw(ann, id).text_at("withdrawn_at") == withdrawn_at
+  })
+}
+
+test "whatever fails, what was acknowledged is kept, and a retry isn't recorded twice"
+    with scenarios {
+  with_server(() => {
+    ann = sign_up("ann")
+    root = add_authority(ann, "/root")
+    first = endorse(ann, root, person(ada), until: 9)
+    keyed = ann.with_header("idempotency-key", "renewal")
+    (renewal, withdrawal) =
+      simulate(() => (try_endorse(keyed, root, person(ada), until: 20), withdraw(ann, first)))
+
+    saved = ann.get("/authorities/{root}/endorsements")
+    if renewal.end is :status(201) { expect saved.text_at("items.1.id") == renewal.text_at("id") }
+    if withdrawal.end is :status(200) { expect saved.json_at("items.0.withdrawn_at") != "null" }
+
+    _ = endorse(keyed, root, person(ada), until: 20)
+    expect ann.get("/authorities/{root}/endorsements").int_at("items.size") == 2
+  })
+}
+
 fn set_up_customer(name: Str) -> Customer {
   (owner, spare) = (sign_up(name), log_in(name))
-  _ = add_authority(owner, "/{name}/root")
+  (root, lab) = (add_authority(owner, "/{name}/root"), add_authority(owner, "/{name}/lab"))
+  _ = endorse(owner, root, authority(lab, "/{name}", 1), until: 20)
+  _ = endorse(owner, lab, person("/{name}/ada"), until: 9)
   Customer { people: [owner], leavers: [(spare, spare.new_request("POST", "/logout", ""))] }
 }
 
-test "each route keeps customers apart" with scenarios {
+test "each route keeps customers apart, except for reads of the public records" with scenarios {
   set_time_limit(5m)
-  access_test.run(with_server, set_up_customer)
+  access_test.run(with_server, set_up_customer, [
+    :shared("GET /authorities/:id"),
+    :shared("GET /authorities/:issuer/endorsements"),
+    :shared("GET /endorsements/:id"),
+    // Any authority may be endorsed, whoever operates it.
+    :shared_input("POST /authorities/:issuer/endorsements", "authority"),
+  ])
 }
 
 test "no sequence of requests breaks a rule" (seed: request_search.Seed) with scenarios {

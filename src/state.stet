@@ -1,6 +1,7 @@
 // The stored data, and the rules that every change to it has to follow.
 import server/saved_state { Tx }
 import server/store
+import ./endorsements { Endorsement }
 import ./names { Name }
 
 // `operator` is the id of the member who speaks for the authority.
@@ -11,8 +12,18 @@ pub AuthorityIndexes is store.Indexes<Text, Authority> {
   fn add_keys(edit self, _id: Text, authority: Authority) { @operator.add(authority.operator) }
 }
 
+pub data EndorsementIndexes { issuer: store.Index<Text>, delegator: store.Index<Text> }
+
+pub EndorsementIndexes is store.Indexes<Text, Endorsement> {
+  fn add_keys(edit self, _id: Text, endorsement: Endorsement) {
+    @issuer.add(endorsement.issuer)
+    if endorsement.subject is :authority(_) { @delegator.add(endorsement.issuer) }
+  }
+}
+
 pub data State {
   authorities: store.Table<Text, Authority, store.InMemory, AuthorityIndexes> = store.Table(),
+  endorsements: store.Table<Text, Endorsement, store.InMemory, EndorsementIndexes> = store.Table(),
 }
 
 pub State is store.Tables
@@ -24,7 +35,7 @@ pub State is saved_state.Stored {
 
   fn rules(before: State, after: State, edit tx: Tx) {
     // A new table won't compile until it's listed here.
-    State { authorities } = after
+    State { authorities, endorsements } = after
 
     own_authorities = authorities.all_changes(before.authorities, (_, was, now) => {
       was is none and now?.operator == tx.user_id
@@ -36,15 +47,47 @@ pub State is saved_state.Stored {
     )
     proved require kept_own_authorities
 
-    check_quotas(after, edit tx)
+    own_endorsements = endorsements.all_changes(before.endorsements, (_, _, now) => {
+      now is some(endorsement) and authorities.get(endorsement.issuer)?.operator == tx.user_id
+    })
+
+    kept_own_endorsements =
+      tx.keeps_rule("only its operator speaks for an authority", own_endorsements)
+    proved require kept_own_endorsements
+
+    only_withdrawals = endorsements.all_changes(before.endorsements, (_, was, now) => {
+      earlier = was else return true
+      later = now else return false
+      earlier == Endorsement { ..later, withdrawn_at: none }
+    })
+
+    kept_only_withdrawals =
+      tx.keeps_rule("an endorsement's only change is to be withdrawn for good", only_withdrawals)
+    proved require kept_only_withdrawals
+
+    check_quotas(before, after, edit tx)
   }
 }
 
 // A request may break these, and then gets a 409 with the rule's message.
-fn check_quotas(state: State, edit tx: Tx) {
+fn check_quotas(before: State, after: State, edit tx: Tx) {
   tx.guard_rule(
     "a member has at most 100 authorities",
-    state.authorities.count_by(it => it.operator, tx.user_id) <= 100,
+    after.authorities.count_by(it => it.operator, tx.user_id) <= 100,
     message: "You have too many authorities.",
+  )
+
+  has_room = after.endorsements.all_new_values(
+    before.endorsements,
+    row => row.issuer,
+    issuer => {
+      after.endorsements.count_by(it => it.issuer, issuer) <= 100_000
+        and after.endorsements.count_by(it => it.delegator, issuer) <= 1000
+    },
+  )
+  tx.guard_rule(
+    "an authority has at most 100,000 endorsements, 1,000 of them of authorities",
+    has_room,
+    message: "This authority has too many endorsements.",
   )
 }

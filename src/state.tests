@@ -1,10 +1,13 @@
 // These tests break each rule in `State.rules` on purpose. The routes never do, so nothing else
 // would notice if a rule were weakened or removed.
+import ./samples { delegate, vouch, withdrawn }
 
 // Ann operates everything here.
 fn sample_state() -> State {
   var state = State {}
   put_authority(edit state, "ca", "ann")
+  state.endorsements.put("standing", vouch("ca", 9))
+  state.endorsements.put("withdrawn", withdrawn(vouch("ca", 9)))
   state
 }
 
@@ -34,4 +37,32 @@ test "a member has at most 100 authorities" {
   count = each(100, 101)
   expect is_allowed("bo", state => for i in 0..count { put_authority(edit state, "{i}", "bo") })
     == (count == 100)
+}
+
+fn may_put(user_id: Str, id: Str, endorsement: Endorsement) -> Bool {
+  is_allowed(user_id, state => state.endorsements.put(id, endorsement))
+}
+
+test "only its operator speaks for an authority" {
+  user_id = each("ann", "bo")
+  expect may_put(user_id, "new", vouch("ca", 9)) == (user_id == "ann")
+  expect may_put(user_id, "standing", withdrawn(vouch("ca", 9))) == (user_id == "ann")
+  expect not may_put(user_id, "new", vouch("unregistered", 9))
+}
+
+test "an endorsement's only change is to be withdrawn for good" {
+  expect not may_put("ann", "standing", vouch("ca", 10))
+  expect not may_put("ann", "withdrawn", vouch("ca", 9))
+  expect not may_put("ann", "withdrawn", withdrawn(vouch("ca", 9), on: 1))
+  expect not is_allowed("ann", state => state.endorsements.remove("standing"))
+}
+
+fn may_add(count: Int, endorsement: Endorsement) -> Bool {
+  is_allowed("ann", state => for i in 0..count { state.endorsements.put("{i}", endorsement) })
+}
+
+test "an authority has at most 100,000 endorsements, 1,000 of them of authorities" {
+  set_time_limit(120s)
+  expect may_add(99_998, vouch("ca", 9)) and not may_add(99_999, vouch("ca", 9))
+  expect may_add(1000, delegate("ca", "/a", 9)) and not may_add(1001, delegate("ca", "/a", 9))
 }

@@ -54,3 +54,20 @@ pub fn endorse(client: TestClient, issuer: Str, subject: Str, until: Int, from: 
 pub fn withdraw(client: TestClient, id: Str) -> Reply {
   client.post("/endorsements/{id}/withdraw", "")
 }
+
+pub fn add_site(client: TestClient, roots: [Text]) -> Text {
+  site = created_id(client.post("/sites", `{"name":"Tier 1"}`))
+  for root in roots {
+    expect client.put("/sites/{site}/roots/{root}", "").status() == 204
+  }
+
+  site
+}
+
+// Returns when the person's chain ends, and its links' ids.
+pub fn chain_of(client: TestClient, site: Str, name: Str, at: Str = "") -> (Text, List<Text>)? {
+  reply = client.get("/sites/{site}/chain?person={name.percent_encode()}&at={at}")
+  if reply.json_at("chain") == "null" { return none }
+  ids = List.filled_by(reply.int_at("chain.links.size"), i => reply.text_at("chain.links.{i}.id"))
+  (reply.text_at("chain.ends_at"), ids)
+}

@@ -50,7 +50,7 @@ data NewEndorsement is Json { subject: NewSubject, starts_at: Moment? = none, en
 
 fn record(caller: SignedIn<Text>, request: Request, issuer: Str, new: NewEndorsement) -> Response {
   database.write(request, caller, (state, tx) => {
-    access.check_speaks_for(state, tx, issuer)
+    access.check_speaks_for(state, tx.user_id, issuer)
     starts_at = new.starts_at else tx.now
     if new.ends_at <= starts_at {
       fail error.bad_request("An endorsement has to end after it starts.", code: "bad_dates")
@@ -94,7 +94,7 @@ fn show(_: SignedIn<Text>, request: Request, id: Str) -> EndorsementView {
 fn withdraw(caller: SignedIn<Text>, request: Request, id: Str) -> Response {
   database.write(request, caller, (state, tx) => {
     var endorsement = error.found(state.endorsements.get(id))
-    access.check_speaks_for(state, tx, endorsement.issuer)
+    access.check_speaks_for(state, tx.user_id, endorsement.issuer)
     if endorsement.withdrawn_at is none {
       tx.allow_when_full()  // A full store mustn't keep a bad endorsement in force.
       endorsement.withdrawn_at = tx.now

@@ -5,7 +5,8 @@ import server/access_test { Customer }
 import server/request_search
 import server/scenarios { anonymous, power_loss, start, wait }
 import ./clients {
-  add_authority, authority, endorse, log_in, march, person, sign_up, try_endorse, withdraw,
+  add_authority, add_site, authority, chain_of, endorse, log_in, march, person, sign_up,
+  try_endorse, withdraw,
 }
 import ./samples { ada }
 
@@ -105,11 +106,48 @@ test "whatever fails, what was acknowledged is kept, and a retry isn't recorded 
   })
 }
 
+test "a site gets the longest-lasting chain, and the next best once that's withdrawn"
+    with scenarios {
+  with_server(() => {
+    (ann, bo, cy) = (sign_up("ann"), sign_up("bo"), sign_up("cy"))
+    (root, cern) = (add_authority(ann, "/root"), add_authority(bo, "/cern/ca"))
+    site = add_site(cy, [root])
+    direct = endorse(ann, root, person(ada), until: 3)
+    upper = endorse(ann, root, authority(cern, "/cern", 1), until: 9)
+    lower = endorse(bo, cern, person(ada), until: 20)
+    expect chain_of(bo, site, ada) == (march(9), [upper, lower])
+    expect chain_of(bo, site, ada, at: march(9)) is none
+
+    _ = withdraw(ann, upper)
+    expect chain_of(bo, site, ada) == (march(3), [direct])
+    wait(48h)
+    expect chain_of(bo, site, ada) is none
+  })
+}
+
+test "each site chooses its own roots, and a namesake of one gains nothing" with scenarios {
+  with_server(() => {
+    (ann, bo) = (sign_up("ann"), sign_up("bo"))
+    (root, namesake) = (add_authority(ann, "/root"), add_authority(bo, "/root"))
+    (anns, bos) = (add_site(ann, [root]), add_site(bo, [namesake, namesake]))
+    _ = endorse(bo, namesake, person(ada), until: 9)
+    expect chain_of(ann, anns, ada) is none and chain_of(ann, bos, ada) is not none
+
+    expect bo.put("/sites/{anns}/roots/{namesake}", "").status() == 403
+    expect bo.put("/sites/{bos}/roots/nobody", "").status() == 404
+    expect bo.delete("/sites/{bos}/roots/{root}").status() == 404
+    expect bo.delete("/sites/{bos}/roots/{namesake}").status() == 204
+    expect chain_of(ann, bos, ada) is none
+  })
+}
+
 fn set_up_customer(name: Str) -> Customer {
   (owner, spare) = (sign_up(name), log_in(name))
   (root, lab) = (add_authority(owner, "/{name}/root"), add_authority(owner, "/{name}/lab"))
   _ = endorse(owner, root, authority(lab, "/{name}", 1), until: 20)
   _ = endorse(owner, lab, person("/{name}/ada"), until: 9)
+  site = add_site(owner, [root])
+  _ = chain_of(owner, site, "/{name}/ada")
   Customer { people: [owner], leavers: [(spare, spare.new_request("POST", "/logout", ""))] }
 }
 
@@ -119,7 +157,10 @@ test "each route keeps customers apart, except for reads of the public records" 
     :shared("GET /authorities/:id"),
     :shared("GET /authorities/:issuer/endorsements"),
     :shared("GET /endorsements/:id"),
-    // Any authority may be endorsed, whoever operates it.
+    :shared("GET /sites/:site"),
+    :shared("GET /sites/:site/chain"),
+    // Any authority may be trusted or endorsed, whoever operates it.
+    :shared_input("PUT /sites/:site/roots/:authority", "authority"),
     :shared_input("POST /authorities/:issuer/endorsements", "authority"),
   ])
 }

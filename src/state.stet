@@ -12,18 +12,36 @@ pub AuthorityIndexes is store.Indexes<Text, Authority> {
   fn add_keys(edit self, _id: Text, authority: Authority) { @operator.add(authority.operator) }
 }
 
-pub data EndorsementIndexes { issuer: store.Index<Text>, delegator: store.Index<Text> }
+pub data EndorsementIndexes {
+  issuer: store.Index<Text>,
+  delegator: store.Index<Text>,  // the issuer again, for endorsements of authorities
+  person: store.Index<Text>,
+}
 
 pub EndorsementIndexes is store.Indexes<Text, Endorsement> {
   fn add_keys(edit self, _id: Text, endorsement: Endorsement) {
     @issuer.add(endorsement.issuer)
-    if endorsement.subject is :authority(_) { @delegator.add(endorsement.issuer) }
+    match endorsement.subject {
+      :authority(_) => @delegator.add(endorsement.issuer)
+      :person(name) => @person.add(name)
+    }
   }
+}
+
+pub type Label = Text where 1 <= it.size <= 256
+
+// `roots` has the ids of the authorities that the site trusts without limits.
+pub data Site { name: Label, operator: Text, roots: List<Text> = [] }
+pub data SiteIndexes { operator: store.Index<Text> }
+
+pub SiteIndexes is store.Indexes<Text, Site> {
+  fn add_keys(edit self, _id: Text, site: Site) { @operator.add(site.operator) }
 }
 
 pub data State {
   authorities: store.Table<Text, Authority, store.InMemory, AuthorityIndexes> = store.Table(),
   endorsements: store.Table<Text, Endorsement, store.InMemory, EndorsementIndexes> = store.Table(),
+  sites: store.Table<Text, Site, store.InMemory, SiteIndexes> = store.Table(),
 }
 
 pub State is store.Tables
@@ -35,7 +53,7 @@ pub State is saved_state.Stored {
 
   fn rules(before: State, after: State, edit tx: Tx) {
     // A new table won't compile until it's listed here.
-    State { authorities, endorsements } = after
+    State { authorities, endorsements, sites } = after
 
     own_authorities = authorities.all_changes(before.authorities, (_, was, now) => {
       was is none and now?.operator == tx.user_id
@@ -65,6 +83,11 @@ pub State is saved_state.Stored {
       tx.keeps_rule("an endorsement's only change is to be withdrawn for good", only_withdrawals)
     proved require kept_only_withdrawals
 
+    own_sites = sites.all_old_rows(before.sites, site => site.operator == tx.user_id)
+      and sites.all_new_values(before.sites, site => site.operator, id => id == tx.user_id)
+    kept_own_sites = tx.keeps_rule("only its operator changes a site", own_sites)
+    proved require kept_own_sites
+
     check_quotas(before, after, edit tx)
   }
 }
@@ -89,5 +112,17 @@ fn check_quotas(before: State, after: State, edit tx: Tx) {
     "an authority has at most 100,000 endorsements, 1,000 of them of authorities",
     has_room,
     message: "This authority has too many endorsements.",
+  )
+
+  tx.guard_rule(
+    "a member has at most 100 sites",
+    after.sites.count_by(it => it.operator, tx.user_id) <= 100,
+    message: "You have too many sites.",
+  )
+
+  tx.guard_rule(
+    "a site has at most 1,000 roots",
+    after.sites.all_new_values(before.sites, site => site.roots.size, count => count <= 1000),
+    message: "This site has too many roots.",
   )
 }

@@ -8,6 +8,7 @@ fn sample_state() -> State {
   put_authority(edit state, "ca", "ann")
   state.endorsements.put("standing", vouch("ca", 9))
   state.endorsements.put("withdrawn", withdrawn(vouch("ca", 9)))
+  put_site(edit state, "site", "ann")
   state
 }
 
@@ -65,4 +66,22 @@ test "an authority has at most 100,000 endorsements, 1,000 of them of authoritie
   set_time_limit(120s)
   expect may_add(99_998, vouch("ca", 9)) and not may_add(99_999, vouch("ca", 9))
   expect may_add(1000, delegate("ca", "/a", 9)) and not may_add(1001, delegate("ca", "/a", 9))
+}
+
+fn put_site(edit state: State, id: Str, operator: Str, root_count: Size = 0) {
+  roots = List.filled_by(root_count, i => "{i}")
+  state.sites.put(id, Site { name: "Tier 1", operator, roots })
+}
+
+test "only its operator changes a site" {
+  expect is_allowed("ann", state => put_site(edit state, "site", "ann", root_count: 1))
+  expect not is_allowed("bo", state => put_site(edit state, "site", "ann", root_count: 1))
+  expect not is_allowed("bo", state => put_site(edit state, "site", "bo"))
+  expect not is_allowed("bo", state => put_site(edit state, "new", "ann"))
+}
+
+test "a member has at most 100 sites, each with at most 1,000 roots" {
+  expect is_allowed("bo", state => for i in 0..100 { put_site(edit state, "{i}", "bo", 1000) })
+  expect not is_allowed("bo", state => for i in 0..101 { put_site(edit state, "{i}", "bo") })
+  expect not is_allowed("bo", state => put_site(edit state, "new", "bo", 1001))
 }

@@ -1,0 +1,89 @@
+// The routes for sites, their roots, and the chains that they accept.
+import error
+import json { Json }
+import server/http { Created, Reply, Request, Response, SignedIn }
+import server/verbs { Verbs }
+import ./access
+import ./chains { Chain, Query }
+import ./endorsement_routes { EndorsementView }
+import ./graphs { Loader }
+import ./names { Name }
+import ./paging { Page, Wanted }
+import ./state { database, Label, Site }
+
+pub fn add_routes(edit router: http.Router<Text>) {
+  router.write("POST /sites", register)
+  router.read("GET /sites", list_own)
+  router.read("GET /sites/:site", show)
+  router.write("PUT /sites/:site/roots/:authority", add_root)
+  router.write("DELETE /sites/:site/roots/:authority", remove_root)
+  router.read("GET /sites/:site/chain", find_chain)
+}
+
+data NewSite is Json { name: Label }
+data SiteView is Json { id: Text, name: Text, roots: List<Text> }
+
+fn SiteView.new(id: Str, site: Site) -> SiteView {
+  SiteView { id, name: site.name, roots: site.roots }
+}
+
+fn register(caller: SignedIn<Text>, request: Request, new: NewSite) -> Response {
+  database.write(request, caller, (state, tx) => {
+    id = tx.new_id()
+    site = Site { name: new.name, operator: tx.user_id }
+    state.sites.insert(id, site)
+    Created(SiteView(id, site)).respond()
+  })
+}
+
+fn list_own(caller: SignedIn<Text>, request: Request, wanted: Wanted) -> Page<SiteView> {
+  database.read(request, state => {
+    rows = state.sites.all_with_key(it => it.operator, caller.id)
+    Page(rows.page(wanted.from, wanted.limit, (id, site) => SiteView(id, site)))
+  })
+}
+
+fn show(_: SignedIn<Text>, request: Request, site: Str) -> SiteView {
+  database.read(request, state => SiteView(site, error.found(state.sites.get(site))))
+}
+
+fn add_root(caller: SignedIn<Text>, request: Request, site: Str, authority: Str) -> Response {
+  database.write(request, caller, (state, tx) => {
+    var row = access.own_site(state, tx.user_id, site)
+    _ = error.found(state.authorities.get(authority))
+    row.roots.push_unique(authority)
+    state.sites.put(site, row)
+    http.empty(204)
+  })
+}
+
+// An id that isn't a root gets 404, so that a mistyped one doesn't seem to have been removed.
+fn remove_root(caller: SignedIn<Text>, request: Request, site: Str, authority: Str) -> Response {
+  database.write(request, caller, (state, tx) => {
+    var row = access.own_site(state, tx.user_id, site)
+    _ = row.roots.remove(error.found(row.roots.find(authority)))
+    tx.allow_when_full()
+    state.sites.put(site, row)
+    http.empty(204)
+  })
+}
+
+data ChainWanted is http.Query { person: Name, at: Moment? }
+data ChainView { ends_at: Moment, links: List<EndorsementView> }
+data ChainAnswer { person: Text, at: Moment, chain: ChainView? }
+ChainAnswer is Json { writes_null = true }
+
+fn ChainView.new(chain: Chain) -> ChainView {
+  links = chain.links.map(link => EndorsementView(link.id, link.terms))
+  ChainView { ends_at: chain.ends_at, links }
+}
+
+fn find_chain(_: SignedIn<Text>, request: Request, site: Str, wanted: ChainWanted) -> ChainAnswer {
+  query = Query { person: wanted.person, at: wanted.at else Clock.now() }
+  database.read(request, state => {
+    var loader = Loader(state, error.found(state.sites.get(site)).roots)
+    loader.add_person(state, query.person)
+    found = chains.longest_lasting(loader.graph, query)
+    ChainAnswer { person: query.person, at: query.at, chain: found.map(chain => ChainView(chain)) }
+  })
+}

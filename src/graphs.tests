@@ -1,0 +1,39 @@
+import random
+import ./chains { Query }
+import ./model { World }
+import ./samples { ada, day, delegate, vouch }
+
+fn stored_and_loaded(world: World) -> Graph {
+  var state = State {}
+  for id, endorsement in world.recorded { state.endorsements.insert("{id}", endorsement) }
+  var loader = Loader(state, world.roots)
+  loader.add_person(state, ada)
+  loader.graph
+}
+
+test "what an untrusted authority records isn't loaded" {
+  world = World {
+    roots: ["/root"],
+    recorded: [delegate("/stranger", "/root", 9), vouch("/stranger", 9)],
+  }
+
+  expect stored_and_loaded(world).links_to.is_empty()
+}
+
+test "a search of the store finds the best of the chains that the model lists" (seed: Int) {
+  var rng = random.new(seed)
+  for _ in 0..10 {
+    world = model.random_world(edit rng)
+    graph = stored_and_loaded(world)
+    for number in 0..=model.last_day {
+      valid = model.valid_chains(world, day(number))
+      found = chains.longest_lasting(graph, Query { person: ada, at: day(number) })
+      expect found?.ends_at == valid.map(links => model.end_of(links)).max()
+
+      chain = found else continue
+      best = valid.filter(links => model.end_of(links) == chain.ends_at)
+      expect best.has(chain.links.map(link => link.terms))
+      expect best.all(links => links.size >= chain.links.size)
+    }
+  }
+}

@@ -1,0 +1,79 @@
+// A slow, plain model of the spec, and small random worlds to try it on. It calls none of the code
+// that it checks.
+import random { Rng }
+import ./endorsements { Endorsement }
+import ./names { Name, Prefix }
+import ./samples { ada, delegate, vouch, withdrawn }
+
+pub data World { roots: List<Text>, recorded: List<Endorsement> }
+
+// Every endorsement has ended by this day.
+pub const last_day = 12
+
+const authorities: List<Name> = ["/root", "/cern", "/cern/atlas/ca", "/cern/cms", "/cernish"]
+const prefixes: List<Prefix> = ["/", "/", "/", "/cern", "/cern", "/cern/atlas", "/cern/at", ada]
+
+fn pick<T: Copy + Owned>(edit rng: Rng, items: [T]) -> T { items[rng.below(items.size)] }
+
+pub fn random_world(edit rng: Rng) -> World {
+  var roots: List<Text> = ["/root"], recorded = List<Endorsement>()
+  if rng.below(4) == 0 { roots.push_unique(pick(edit rng, authorities)) }
+  for _ in 0..rng.below(30) { recorded.push(random_endorsement(edit rng)) }
+  World { roots, recorded }
+}
+
+fn random_endorsement(edit rng: Rng) -> Endorsement {
+  issuer = pick(edit rng, authorities)
+  from = rng.below(5)
+  until = from + 1 + rng.below(8)
+  endorsement = match rng.below(10) {
+    0 => vouch(issuer, until, from, person: "/cern/atlas/bo")
+    1 | 2 => vouch(issuer, until, from)
+    else => {
+      (name, prefix) = (pick(edit rng, authorities), pick(edit rng, prefixes))
+      delegate(issuer, name, until, from, prefix, max_length: 1 + rng.below(3))
+    }
+  }
+
+  if rng.below(8) == 0 { withdrawn(endorsement) } else { endorsement }
+}
+
+// Lists every valid chain that Ada has, even those that go round in circles.
+pub fn valid_chains(world: World, at: Moment) -> List<List<Endorsement>> {
+  in_force =
+    world.recorded.filter(link => link.withdrawn_at is none and link.starts_at <= at < link.ends_at)
+  world.roots.flat_map(root => continuations(in_force, [], root))
+}
+
+fn continuations(
+  in_force: [Endorsement],
+  above: [Endorsement],
+  issuer: Str,
+) -> List<List<Endorsement>> {
+  var found = List<List<Endorsement>>()
+  for link in in_force {
+    if link.issuer != issuer { continue }
+    match link.subject {
+      :person(name) => if name == ada and is_allowed(above, name) { found.push(above + [link]) }
+      :authority(next) => if is_allowed(above, next.name) {
+        found.append(continuations(in_force, above + [link], next.authority))
+      }
+    }
+  }
+
+  found
+}
+
+fn is_allowed(above: [Endorsement], name: Str) -> Bool {
+  for position, link in above {
+    :authority(limits) = link.subject else return false
+    if above.size - position > limits.max_length { return false }
+    if limits.prefix != "/" and not "{name}/".starts_with("{limits.prefix}/") { return false }
+  }
+
+  true
+}
+
+pub fn end_of(chain: [Endorsement]) -> Moment {
+  chain.map(link => link.ends_at).min() else panic("a chain has at least one link")
+}

@@ -4,6 +4,8 @@
 // from each authority, because a limit higher up may refuse the one that lasts longest and accept
 // one with fewer links or narrower names. So it keeps each tail that no other can stand in for.
 // That's at most one for each authority, length and part of the person's name.
+part proofs/chains
+
 import ./endorsements { Endorsement, Party }
 import ./names
 
@@ -20,22 +22,119 @@ pub fn Graph.add(edit self, id: Str, take terms: Endorsement) {
   @links_to.get_or_insert(party, []).push(Frozen.of(Recorded { id, terms }))
 }
 
+fn Graph.links_for(self, party: Party) -> [Link] { @links_to.get(party) else [] }
+
 pub data Query { person: Text, at: Moment }
 
 // The links go from the root down to the person.
 pub data Chain { links: List<Link>, ends_at: Moment }
 
+// What it means for a site to accept a chain.
+pub spec fn is_valid(links: [Link], graph: Graph, query: Query) -> Bool {
+  leads_to_person(links, graph, query) and graph.roots.has(links[0].terms.issuer)
+}
+
+spec fn leads_to_person(links: [Link], graph: Graph, query: Query) -> Bool {
+  is_connected(links, query.person)
+    and respects_limits(links)
+    and every link in links { graph.has(link) and is_in_force(link, query) }
+}
+
+spec fn Graph.has(self, link: Link) -> Bool { @links_for(link.terms.subject.party()).has(link) }
+
+spec fn is_in_force(link: Link, query: Query) -> Bool {
+  link.terms.withdrawn_at is none and link.terms.starts_at <= query.at < link.terms.ends_at
+}
+
+// Each link endorses the next one's issuer, and the last endorses the person.
+spec fn is_connected(links: [Link], person: Str) -> Bool {
+  links.size > 0
+    and links[links.size - 1].terms.subject is :person(name)
+    and name == person
+    and every i in 1..links.size {
+      links[i - 1].terms.subject is :authority(above) and above.authority == links[i].terms.issuer
+    }
+}
+
+spec fn respects_limits(links: [Link]) -> Bool {
+  every lower in 0..links.size {
+    every upper in 0..lower { allows(links[upper], links[lower], lower - upper) }
+  }
+}
+
+spec fn allows(upper: Link, lower: Link, distance: Int) -> Bool {
+  upper.terms.subject is :authority(limits)
+    and distance <= limits.max_length
+    and names.covers(limits.prefix, lower.terms.subject.name())
+}
+
+pub spec fn ends_by(links: [Link], moment: Moment) -> Bool {
+  any link in links { link.terms.ends_at <= moment }
+}
+
+pub spec fn ends_exactly_at(links: [Link], moment: Moment) -> Bool {
+  ends_by(links, moment) and every link in links { link.terms.ends_at >= moment }
+}
+
 // Of the chains that last equally long, this returns one with the fewest links.
 pub fn longest_lasting(graph: Graph, query: Query) -> Chain? {
+  claim if result is some(chain) { is_valid(chain.links, graph, query) }
+  claim if result is some(chain) { ends_exactly_at(chain.links, chain.ends_at) }
+
+  // If there's a valid chain then one is found, and it lasts at least as long.
+  claim every other: List<Link> {
+    if is_valid(other, graph, query) { result is some(chain) and ends_by(other, chain.ends_at) }
+  }
+
   tails = find_tails(graph, query)
+  prove every other: List<Link> {
+    if is_valid(other, graph, query) {
+      any tail in tails { is_as_good(tail.reach, other, query) }
+    }
+  } by {
+    no_tail_is_missed(tails, other, graph, query)
+  }
+
   var best: Chain? = none
-  for tail in tails {
+  for at, tail in tails {
+    invariant if best is some(chain) {
+      is_valid(chain.links, graph, query) and ends_exactly_at(chain.links, chain.ends_at)
+    }
+
+    invariant every seen in tails[..at] {
+      if graph.roots.has(seen.reach.issuer) {
+        best is some(chain) and chain.ends_at >= seen.reach.ends_at
+      }
+    }
+
     if not graph.roots.has(tail.reach.issuer) { continue }
     if best is some(chain) and chain.ends_at >= tail.reach.ends_at { continue }
     best = Chain { links: tail.links, ends_at: tail.reach.ends_at }
   }
 
   best
+}
+
+// When the endorsement with the id `withdrawn` goes, whoever had another valid chain still gets
+// one, which lasts at least as long as that.
+pub proof fn withdrawal_spares_other_chains(
+  before: Graph,
+  after: Graph,
+  withdrawn: Text,
+  other: List<Link>,
+  query: Query,
+) {
+  require after.roots == before.roots
+  require every link: Link {
+    if before.has(link) and link.id != withdrawn { after.has(link) }
+  }
+
+  require is_valid(other, before, query), every link in other { link.id != withdrawn }
+  claim if longest_lasting(after, query) returns found {
+    found is some(chain) and ends_by(other, chain.ends_at)
+  }
+
+  prove is_valid(other, after, query)
 }
 
 // The lower end of a chain. It's valid, except that its first issuer needn't be a root.
@@ -53,22 +152,17 @@ fn Reach.stands_in_for(self, other: Reach) -> Bool {
 }
 
 fn find_tails(graph: Graph, query: Query) -> List<Tail> {
-  var search = Search {}
-  if graph.links_to.get(:person(query.person)) is some(links) {
-    for link in links {
-      if reach_of_last(link, query) is some(reach) { search.offer(link, [], reach) }
-    }
-  }
+  claim all_sound(result, graph, query) and is_finished(result, graph, query)
 
+  var search = Search(graph, query)
   while search.started < search.tails.size {
-    tail = copy search.tails[search.started]
-    search.started += 1
-    links = graph.links_to.get(:authority(tail.reach.issuer)) else continue
-    for link in links {
-      if reach_above(link, tail.reach, query) is some(reach) {
-        search.offer(link, tail.links, reach)
-      }
+    invariant all_sound(search.tails, graph, query) and has_last_links(search.tails, graph, query)
+    invariant search.started <= search.tails.size
+    invariant every i in 0..search.started {
+      has_extensions(search.tails, search.tails[i].reach, graph, query)
     }
+
+    search.extend_next(graph, query)
   }
 
   search.tails
@@ -112,8 +206,58 @@ fn is_usable(link: Link, query: Query) -> Bool {
 // has the position of the last tail that was added for each issuer and shared size.
 data Search { tails: List<Tail> = [], started: Size = 0, newest: Map<(Text, Int), Size> = Map() }
 
+// Begins with the person's own endorsements.
+fn Search.new(graph: Graph, query: Query) -> Search {
+  claim result.started == 0
+  claim all_sound(result.tails, graph, query) and has_last_links(result.tails, graph, query)
+
+  var search = Search {}
+  links = graph.links_for(:person(query.person))
+  for at, link in links {
+    invariant search.started == 0 and all_sound(search.tails, graph, query)
+    invariant every done in links[..at] {
+      if reach_of_last(done, query) is some(reach) { has_stand_in(search.tails, reach) }
+    }
+
+    reach = reach_of_last(link, query) else continue
+    proof last_link_is_sound(link, reach, graph, query)
+    search.offer(link, [], reach)
+  }
+
+  search
+}
+
+// Tries each link that could go on top of the next tail in the queue.
+fn Search.extend_next(edit self, graph: Graph, query: Query) {
+  proved require @started < @tails.size and all_sound(@tails, graph, query)
+  claim @started == old @started + 1 and all_sound(@tails, graph, query)
+  claim improves_on(@tails, old @tails, @started)
+  claim has_extensions(@tails, (old @tails)[old @started].reach, graph, query)
+
+  below = copy @tails[@started]
+  @started += 1
+  links = graph.links_for(:authority(below.reach.issuer))
+  for at, link in links {
+    invariant @started == old @started + 1 and all_sound(@tails, graph, query)
+    invariant improves_on(@tails, old @tails, @started)
+    invariant every done in links[..at] {
+      if reach_above(done, below.reach, query) is some(reach) { has_stand_in(@tails, reach) }
+    }
+
+    reach = reach_above(link, below.reach, query) else continue
+    proof extension_is_sound(link, below, reach, graph, query)
+    @offer(link, below.links, reach)
+  }
+}
+
 // Keeps the tail that has `link` on top of `below`, unless a known one can stand in for it.
 fn Search.offer(edit self, link: Link, below: [Link], take reach: Reach) {
+  claim @started == old @started and improves_on(@tails, old @tails, @started)
+  claim has_stand_in(@tails, reach)
+  claim every i, tail in @tails {
+    (old @tails).get(i) == tail or (tail.links == [link] + below and tail.reach == reach)
+  }
+
   key = (reach.issuer, reach.shared_size)
   if @newest.get(key) is some(at) {
     if @tails[at].reach.stands_in_for(reach) { return }

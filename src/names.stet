@@ -11,11 +11,22 @@ pub type Prefix = Text where it == "/" or is_name(it), "must be / or a path such
 
 // A prefix matches whole parts, so /cern covers /cern and /cern/ada, but not /cernish.
 pub fn covers(prefix: Str, name: Str) -> Bool {
+  claim if prefix.starts_with("/") {
+    result
+      == (name == prefix
+        or (prefix.bytes + ['/']).is_prefix_of(name.bytes)
+        or (prefix == "/" and name.starts_with("/")))
+  }
+
   name.starts_with(prefix) and ends_part(name, prefix.size)
 }
 
 // Returns the size of the longest prefix that covers both names, or 0 if there is none.
 pub fn shared_size(name: Str, other: Str) -> Int {
+  claim every size in 1..=name.size {
+    if ends_part(name, size) { (size <= result) == is_shared(name, other, size) }
+  }
+
   var shared = 0
   for at in 0..min(name.size, other.size) {
     if name[at] != other[at] { break }
@@ -23,6 +34,19 @@ pub fn shared_size(name: Str, other: Str) -> Int {
   }
 
   shared
+}
+
+spec fn is_shared(name: Str, other: Str, size: Int) -> Bool {
+  0 <= size <= min(name.size, other.size)
+    and ends_part(other, size)
+    and every at in 0..size { name[at] == other[at] }
+}
+
+pub proof fn covers_both(prefix: Str, name: Str, other: Str) {
+  require prefix.size > 0
+  claim if covers(prefix, name) {
+    covers(prefix, other) == (prefix.size <= shared_size(name, other))
+  }
 }
 
 // Whether a prefix of `name` can have this size. The prefix of size 1 is "/".

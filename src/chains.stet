@@ -24,7 +24,9 @@ pub fn Graph.add(edit self, id: Str, take terms: Endorsement) {
 
 fn Graph.links_for(self, party: Party) -> [Link] { @links_to.get(party) else [] }
 
-pub data Query { person: Text, at: Moment }
+// `ignores_withdrawals_from` asks what would have been, in order to explain a lost chain. Never set
+// it to decide whether someone is trusted.
+pub data Query { person: Text, at: Moment, ignores_withdrawals_from: Moment? = none }
 
 // The links go from the root down to the person.
 pub data Chain { links: List<Link>, ends_at: Moment }
@@ -43,7 +45,12 @@ spec fn leads_to_person(links: [Link], graph: Graph, query: Query) -> Bool {
 spec fn Graph.has(self, link: Link) -> Bool { @links_for(link.terms.subject.party()).has(link) }
 
 spec fn is_in_force(link: Link, query: Query) -> Bool {
-  link.terms.withdrawn_at is none and link.terms.starts_at <= query.at < link.terms.ends_at
+  link.terms.starts_at <= query.at < link.terms.ends_at
+    and if link.terms.withdrawn_at is some(withdrawn_at) {
+      query.ignores_withdrawals_from is some(from) and from <= withdrawn_at
+    } else {
+      true
+    }
 }
 
 // Each link endorses the next one's issuer, and the last endorses the person.
@@ -199,7 +206,9 @@ fn reach_above(link: Link, below: Reach, query: Query) -> Reach? {
 }
 
 fn is_usable(link: Link, query: Query) -> Bool {
-  link.terms.starts_at <= query.at < link.terms.ends_at and link.terms.withdrawn_at is none
+  if query.at < link.terms.starts_at or query.at >= link.terms.ends_at { return false }
+  withdrawn_at = link.terms.withdrawn_at else return true
+  query.ignores_withdrawals_from is some(from) and withdrawn_at >= from
 }
 
 // `tails` is also the queue: the search has begun to extend the first `started` of them. `newest`

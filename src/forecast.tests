@@ -1,0 +1,72 @@
+import random
+import ./endorsements { Endorsement }
+import ./model
+import ./samples { ada, day, delegate, graph_of, vouch, withdrawn }
+
+// The danger to a job of Ada's that started on day 1.
+fn predict(recorded: [Endorsement], until: Int, today: Int = 2) -> Danger? {
+  danger_to(
+    Run { person: ada, started_at: day(1), expected_end: day(until) },
+    graph_of(recorded),
+    day(today),
+  )
+}
+
+fn cut_off(on: Int, cause: Cause, take endorsements: List<Text>) -> Danger {
+  Danger { cut_off_at: day(on), cause, endorsements }
+}
+
+test "a job may end just as its chain does, but no later" {
+  recorded = [delegate("/root", "/a", 5), vouch("/a", 9)]
+  expect predict(recorded, until: 5) is none
+  expect predict(recorded, until: 6) == cut_off(5, :expiry, ["0"])
+}
+
+test "a renewal saves a job only if it leaves no gap" {
+  expect predict([vouch("/root", 5), vouch("/root", 20, from: each(4, 5))], until: 9) is none
+  expect predict([vouch("/root", 5), vouch("/root", 20, from: 6)], until: 9)
+    == cut_off(5, :expiry, ["0"])
+}
+
+test "an overdue job is endangered once its chain has ended" {
+  expect predict([vouch("/root", 5)], until: 3, today: 4) is none
+  today = each(5, 7)
+  expect predict([vouch("/root", 5)], until: 3, today: today) == cut_off(today, :expiry, ["0"])
+}
+
+test "a withdrawal endangers a job unless another chain lasts long enough" {
+  gone = withdrawn(vouch("/root", 20), on: each(1, 2))
+  expect predict([gone], until: 9) == cut_off(2, :withdrawal, ["0"])
+  expect predict([gone, vouch("/root", 5)], until: 9) == cut_off(5, :withdrawal, ["0"])
+  expect predict([gone, vouch("/root", 9)], until: 9) is none
+}
+
+test "a withdrawal isn't blamed if it came before the job, or made no difference" {
+  gone = each(withdrawn(vouch("/root", 20), on: 0), withdrawn(vouch("/root", 5), on: 2))
+  expect predict([gone, vouch("/root", 5)], until: 9) == cut_off(5, :expiry, ["1"])
+}
+
+test "a withdrawal still counts if the clock is set back" {
+  expect predict([withdrawn(vouch("/root", 20), on: 15)], until: 9)
+    == cut_off(2, :withdrawal, ["0"])
+}
+
+test "a job is endangered when its root is no longer trusted" {
+  expect predict([vouch("/former", 20)], until: 9) == cut_off(2, :root_removed, [])
+}
+
+test "a job is cut off on the first day that the model has no chain" (seed: Int) {
+  var rng = random.new(seed)
+  world = model.random_world(edit rng)
+  graph = graph_of(world.recorded, world.roots)
+  is_bare =
+    List.filled_by(model.last_day + 1, number => model.valid_chains(world, day(number)).is_empty())
+  for today in 0..=model.last_day {
+    for until in 0..=model.last_day {
+      days_left = is_bare[today..max(until, today + 1)].find(true)
+      run = Run { person: ada, started_at: day(0), expected_end: day(until) }
+      expect danger_to(run, graph, day(today))?.cut_off_at
+        == days_left.map(days => day(today + days))
+    }
+  }
+}

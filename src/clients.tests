@@ -71,3 +71,21 @@ pub fn chain_of(client: TestClient, site: Str, name: Str, at: Str = "") -> (Text
   ids = List.filled_by(reply.int_at("chain.links.size"), i => reply.text_at("chain.links.{i}.id"))
   (reply.text_at("chain.ends_at"), ids)
 }
+
+pub fn try_job(client: TestClient, site: Str, name: Str, until: Int) -> Reply {
+  body = json.object().put("person", name).put("expected_end", march(until)).finish()
+  client.post("/sites/{site}/jobs", body)
+}
+
+pub fn start_job(client: TestClient, site: Str, name: Str, until: Int) -> Text {
+  created_id(try_job(client, site, name, until))
+}
+
+pub fn revise_job(client: TestClient, site: Str, id: Str, until: Int) -> Reply {
+  client.patch("/sites/{site}/jobs/{id}", json.object().put("expected_end", march(until)).finish())
+}
+
+pub fn endangered_ids(client: TestClient, site: Str) -> List<Text> {
+  reply = client.get("/sites/{site}/endangered-jobs")
+  List.filled_by(reply.int_at("items.size"), i => reply.text_at("items.{i}.id"))
+}

@@ -4,8 +4,7 @@ import ./chains { Graph }
 import ./state { State }
 
 // `reached` has every authority that some endorsements lead to, whether or not those are valid.
-// `people` has those whose own endorsements have been added to the graph.
-pub type Loader { pub readonly graph: Graph, reached: Set<Text>, people: Set<Text> = Set() }
+pub type Loader { pub readonly graph: Graph, reached: Set<Text> }
 
 pub fn Loader.new(state: State, roots: [Text]) -> Loader {
   var graph = Graph { roots: Set.of(roots) }, reached = Set.of(roots), waiting = copy roots
@@ -26,8 +25,6 @@ pub fn Loader.new(state: State, roots: [Text]) -> Loader {
 
 // After this, `graph` has all of this person's chains. Pass the State that the Loader began with.
 pub fn Loader.add_person(edit self, state: State, person: Str) {
-  if @people.has(person) { return }
-  @people.add(person)
   for row in state.endorsements.all_with_key(it => it.person, person) {
     if @reached.has(row.value().issuer) { @graph.add(row.key(), row.value()) }
   }

@@ -8,18 +8,25 @@ import server/auth
 import server/config
 import server/http
 import server/members
+import server/private_rows
 import server/saved_state
+import ./access
 import ./accounts
 import ./authority_routes
 import ./endorsement_routes
+import ./job_routes
 import ./site_routes
 import ./state { database }
+
+// With the claims in access.stet, this keeps a stored job from anyone but its site's operator.
+claim never uses private_rows.read_as except [access.operator_of, access.operator_in_change]
 
 fn add_routes(edit router: http.Router<Text>) {
   accounts.add_routes(edit router)
   authority_routes.add_routes(edit router)
   endorsement_routes.add_routes(edit router)
   site_routes.add_routes(edit router)
+  job_routes.add_routes(edit router)
   router.health("/healthz", () => true)
 }
 

@@ -5,8 +5,8 @@ import server/access_test { Customer }
 import server/request_search
 import server/scenarios { anonymous, power_loss, start, wait }
 import ./clients {
-  add_authority, add_site, authority, chain_of, endorse, log_in, march, person, sign_up,
-  try_endorse, withdraw,
+  add_authority, add_site, authority, chain_of, endangered_ids, revise_job, start_job, try_job,
+  endorse, log_in, march, person, sign_up, try_endorse, withdraw,
 }
 import ./samples { ada }
 
@@ -141,6 +141,49 @@ test "each site chooses its own roots, and a namesake of one gains nothing" with
   })
 }
 
+test "a job needs a valid chain to start, and is told if it will outlast it" with scenarios {
+  with_server(() => {
+    ann = sign_up("ann")
+    root = add_authority(ann, "/root")
+    site = add_site(ann, [root])
+    expect try_job(ann, site, ada, until: 5).status() == 409
+
+    id = endorse(ann, root, person(ada), until: 9)
+    expect try_job(ann, site, ada, until: 1).status() == 400
+    expect try_job(ann, site, ada, until: 9).json_at("danger") == "null"
+    long = try_job(ann, site, ada, until: 10)
+    expect long.text_at("danger.cut_off_at") == march(9)
+    expect long.text_at("danger.cause") == "expiry" and long.text_at("danger.endorsements.0") == id
+  })
+}
+
+test "the endangered jobs follow withdrawals, renewals, revisions and the clock" with scenarios {
+  with_server(() => {
+    ann = sign_up("ann")
+    root = add_authority(ann, "/root")
+    site = add_site(ann, [root])
+    _ = endorse(ann, root, person(ada), until: 4)
+    longer = endorse(ann, root, person(ada), until: 20)
+    (short, long) = (start_job(ann, site, ada, until: 3), start_job(ann, site, ada, until: 6))
+    expect endangered_ids(ann, site).is_empty()
+
+    _ = withdraw(ann, longer)
+    expect endangered_ids(ann, site) == [long]
+    expect ann.get("/sites/{site}/jobs").text_at("items.1.danger.cause") == "withdrawal"
+
+    _ = endorse(ann, root, person(ada), until: 6, from: 4)
+    expect endangered_ids(ann, site).is_empty()
+    expect revise_job(ann, site, long, until: 7).text_at("danger.cut_off_at") == march(6)
+    expect endangered_ids(ann, site) == [long]
+
+    wait(24h * 5)
+    expect endangered_ids(ann, site) == [short, long]
+    expect ann.delete("/sites/{site}/jobs/{short}").status() == 204
+    expect ann.delete("/sites/{site}/jobs/{short}").status() == 404
+    expect endangered_ids(ann, site) == [long]
+  })
+}
+
 fn set_up_customer(name: Str) -> Customer {
   (owner, spare) = (sign_up(name), log_in(name))
   (root, lab) = (add_authority(owner, "/{name}/root"), add_authority(owner, "/{name}/lab"))
@@ -148,6 +191,7 @@ fn set_up_customer(name: Str) -> Customer {
   _ = endorse(owner, lab, person("/{name}/ada"), until: 9)
   site = add_site(owner, [root])
   _ = chain_of(owner, site, "/{name}/ada")
+  _ = revise_job(owner, site, start_job(owner, site, "/{name}/ada", until: 5), until: 12)
   Customer { people: [owner], leavers: [(spare, spare.new_request("POST", "/logout", ""))] }
 }
 

@@ -1,7 +1,9 @@
 // The stored data, and the rules that every change to it has to follow.
+import server/private_rows { Private }
 import server/saved_state { Tx }
 import server/store
 import ./endorsements { Endorsement }
+import ./forecast { Run }
 import ./names { Name }
 
 // `operator` is the id of the member who speaks for the authority.
@@ -38,10 +40,14 @@ pub SiteIndexes is store.Indexes<Text, Site> {
   fn add_keys(edit self, _id: Text, site: Site) { @operator.add(site.operator) }
 }
 
+// A job is stored only while it runs. `label` is the site's own name for it.
+pub data Job { run: Run, label: Label? = none }
+
 pub data State {
   authorities: store.Table<Text, Authority, store.InMemory, AuthorityIndexes> = store.Table(),
   endorsements: store.Table<Text, Endorsement, store.InMemory, EndorsementIndexes> = store.Table(),
   sites: store.Table<Text, Site, store.InMemory, SiteIndexes> = store.Table(),
+  jobs: store.Table<(Text, Text), Private<Job>> = store.Table(),  // by site and id
 }
 
 pub State is store.Tables
@@ -53,7 +59,7 @@ pub State is saved_state.Stored {
 
   fn rules(before: State, after: State, edit tx: Tx) {
     // A new table won't compile until it's listed here.
-    State { authorities, endorsements, sites } = after
+    State { authorities, endorsements, sites, jobs } = after
 
     own_authorities = authorities.all_changes(before.authorities, (_, was, now) => {
       was is none and now?.operator == tx.user_id
@@ -87,6 +93,13 @@ pub State is saved_state.Stored {
       and sites.all_new_values(before.sites, site => site.operator, id => id == tx.user_id)
     kept_own_sites = tx.keeps_rule("only its operator changes a site", own_sites)
     proved require kept_own_sites
+
+    own_jobs = jobs.all_changes(
+      before.jobs,
+      ((site, _), _, _) => sites.get(site)?.operator == tx.user_id,
+    ) and jobs.all_new_values(before.jobs, job => job.owner, id => id == tx.user_id)
+    kept_own_jobs = tx.keeps_rule("a site's jobs belong to its operator", own_jobs)
+    proved require kept_own_jobs
 
     check_quotas(before, after, edit tx)
   }
@@ -124,5 +137,14 @@ fn check_quotas(before: State, after: State, edit tx: Tx) {
     "a site has at most 1,000 roots",
     after.sites.all_new_values(before.sites, site => site.roots.size, count => count <= 1000),
     message: "This site has too many roots.",
+  )
+
+  tx.guard_rule(
+    "a site has at most 100,000 running jobs",
+    after.jobs.all_changes(
+      before.jobs,
+      ((site, _), _, _) => after.jobs.count_under(site) <= 100_000,
+    ),
+    message: "This site has too many running jobs.",
   )
 }

@@ -1,6 +1,6 @@
 // These tests break each rule in `State.rules` on purpose. The routes never do, so nothing else
 // would notice if a rule were weakened or removed.
-import ./samples { delegate, vouch, withdrawn }
+import ./samples { ada, day, delegate, vouch, withdrawn }
 
 // Ann operates everything here.
 fn sample_state() -> State {
@@ -9,6 +9,7 @@ fn sample_state() -> State {
   state.endorsements.put("standing", vouch("ca", 9))
   state.endorsements.put("withdrawn", withdrawn(vouch("ca", 9)))
   put_site(edit state, "site", "ann")
+  put_job(edit state, "job", "ann")
   state
 }
 
@@ -84,4 +85,21 @@ test "a member has at most 100 sites, each with at most 1,000 roots" {
   expect is_allowed("bo", state => for i in 0..100 { put_site(edit state, "{i}", "bo", 1000) })
   expect not is_allowed("bo", state => for i in 0..101 { put_site(edit state, "{i}", "bo") })
   expect not is_allowed("bo", state => put_site(edit state, "new", "bo", 1001))
+}
+
+fn put_job(edit state: State, id: Str, owner: Str) {
+  run = Run { person: ada, started_at: day(0), expected_end: day(1) }
+  state.jobs.put(("site", id), Private(owner, Job { run }))
+}
+
+test "a site's jobs belong to its operator" {
+  expect is_allowed("ann", state => state.jobs.remove(("site", "job")))
+  expect not is_allowed("bo", state => state.jobs.remove(("site", "job")))
+  expect not is_allowed(each("ann", "bo"), state => put_job(edit state, "new", "bo"))
+}
+
+test "a site has at most 100,000 running jobs" {
+  set_time_limit(120s)
+  expect is_allowed("ann", state => for i in 1..100_000 { put_job(edit state, "{i}", "ann") })
+  expect not is_allowed("ann", state => for i in 1..100_001 { put_job(edit state, "{i}", "ann") })
 }

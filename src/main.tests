@@ -184,6 +184,59 @@ test "the endangered jobs follow withdrawals, renewals, revisions and the clock"
   })
 }
 
+test "a job that races a withdrawal is either refused or reported" with scenarios {
+  with_server(() => {
+    (ann, bo) = (sign_up("ann"), sign_up("bo"))
+    root = add_authority(ann, "/root")
+    site = add_site(bo, [root])
+    id = endorse(ann, root, person(ada), until: 9)
+    replies = simulate(only: [], () => tasks.map_index(3, i => {
+      if i == 1 { withdraw(ann, id) } else { try_job(bo, site, ada, until: 5) }
+    }))
+
+    started = replies.count(reply => reply.status() == 201)
+    expect replies[1].status() == 200
+      and replies.count(reply => reply.status() == 409) == 2 - started
+    listed = bo.get("/sites/{site}/endangered-jobs")
+    expect listed.int_at("items.size") == started
+    for i in 0..started {
+      expect listed.text_at("items.{i}.danger.cause") == "withdrawal"
+    }
+  })
+}
+
+test "removing a root endangers its jobs, which only the operator can page through" with scenarios {
+  with_server(() => {
+    (ann, bo) = (sign_up("ann"), sign_up("bo"))
+    (kept, removed) = (add_authority(bo, "/kept"), add_authority(bo, "/removed"))
+    site = add_site(ann, [kept, removed])
+    _ = endorse(bo, kept, person("/fnal/Enrico Fermi"), until: 9)
+    _ = endorse(bo, removed, person(ada), until: 9)
+    jobs = [ada, "/fnal/Enrico Fermi", ada].map(name => start_job(ann, site, name, until: 5))
+    expect ann.delete("/sites/{site}/roots/{removed}").status() == 204
+
+    first = ann.get("/sites/{site}/endangered-jobs?limit=1")
+    expect first.text_at("items.0.id") == jobs[0]
+    expect first.text_at("items.0.danger.cause") == "root_removed"
+    second = ann.get("/sites/{site}/endangered-jobs?limit=1&from={first.text_at("next")}")
+    expect second.text_at("items.0.id") == jobs[2] and second.json_at("next") == "null"
+    expect bo.get("/sites/{site}/endangered-jobs").status() == 403
+  })
+}
+
+test "the earliest and latest dates work" with scenarios {
+  with_server(() => {
+    ann = sign_up("ann")
+    root = add_authority(ann, "/root")
+    dates = `"starts_at":"0000-01-01T00:00:00+23:59","ends_at":"9999-12-31T23:59:59-23:59"`
+    body = "\{\"subject\":{person(ada)},{dates}}"
+    id = ann.post("/authorities/{root}/endorsements", body).text_at("id")
+    power_loss()
+    start([])
+    expect chain_of(ann, add_site(ann, [root]), ada) is some((_, links)) and links == [id]
+  })
+}
+
 fn set_up_customer(name: Str) -> Customer {
   (owner, spare) = (sign_up(name), log_in(name))
   (root, lab) = (add_authority(owner, "/{name}/root"), add_authority(owner, "/{name}/lab"))

@@ -153,7 +153,7 @@ data Reach { issuer: Text, length: Int, shared_size: Int, ends_at: Moment }
 
 fn Reach.stands_in_for(self, other: Reach) -> Bool {
   @issuer == other.issuer
-    and @shared_size == other.shared_size
+    and @shared_size >= other.shared_size
     and @length <= other.length
     and @ends_at >= other.ends_at
 }
@@ -213,7 +213,7 @@ fn is_usable(link: Link, query: Query) -> Bool {
 
 // `tails` is also the queue: the search has begun to extend the first `started` of them. `newest`
 // has the position of the last tail that was added for each issuer and shared size.
-data Search { tails: List<Tail> = [], started: Size = 0, newest: Map<(Text, Int), Size> = Map() }
+data Search { tails: List<Tail> = [], started: Size = 0, newest: Map<Text, Map<Int, Size>> = Map() }
 
 // Begins with the person's own endorsements.
 fn Search.new(graph: Graph, query: Query) -> Search {
@@ -260,22 +260,25 @@ fn Search.extend_next(edit self, graph: Graph, query: Query) {
 }
 
 // Keeps the tail that has `link` on top of `below`, unless a known one can stand in for it.
-fn Search.offer(edit self, link: Link, below: [Link], take reach: Reach) {
+fn Search.offer(edit self, link: Link, below: [Link], reach: Reach) {
   claim @started == old @started and improves_on(@tails, old @tails, @started)
   claim has_stand_in(@tails, reach)
   claim every i, tail in @tails {
     (old @tails).get(i) == tail or (tail.links == [link] + below and tail.reach == reach)
   }
 
-  key = (reach.issuer, reach.shared_size)
-  if @newest.get(key) is some(at) {
+  edit rivals = @newest.get_or_insert(reach.issuer, Map())
+  for _, at in rivals {
     if @tails[at].reach.stands_in_for(reach) { return }
-    if at >= @started and reach.stands_in_for(@tails[at].reach) {
-      @tails[at] = Tail { links: [link] + below, reach }
-      return
-    }
   }
 
-  @newest[key] = @tails.size
-  @tails.push(Tail { links: [link] + below, reach })
+  tail = Tail { links: [link] + below, reach }
+  if rivals.get(reach.shared_size) is some(at)
+      and at >= @started
+      and reach.stands_in_for(@tails[at].reach) {
+    @tails[at] = tail
+  } else {
+    rivals[reach.shared_size] = @tails.size
+    @tails.push(tail)
+  }
 }

@@ -102,7 +102,7 @@ spec fn is_as_good(reach: Reach, links: [Link], query: Query) -> Bool {
   links.size > 0
     and reach.issuer == links[0].terms.issuer
     and reach.length <= links.size
-    and reach.shared_size == shared_by(links, query)
+    and reach.shared_size >= shared_by(links, query)
     and ends_by(links, reach.ends_at)
 }
 

@@ -5,11 +5,12 @@ import server/http { Created, Reply, Request, Response, SignedIn }
 import server/private_rows { Private }
 import server/verbs { Verbs }
 import ./access { Operator }
+import ./chains { Chain }
 import ./forecast { Danger, Run }
 import ./names { Name }
 import ./paging { Page, Wanted }
-import ./state { database, Job, Label, State }
-import ./watch { Watch }
+import ./state { database, Job, Label, Site, State }
+import ./watch { still_stands, Watch }
 
 pub fn add_routes(edit router: http.Router<Text>) {
   router.write("POST /sites/:site/jobs", start)
@@ -37,20 +38,40 @@ fn JobView.new(id: Str, job: Job, take danger: Danger?) -> JobView {
 
 data NewJob is Json { person: Name, expected_end: Moment, label: Label? = none }
 
+// A search can be long, so it's done before the change, where it would hold up every other writer.
 fn start(caller: SignedIn<Text>, request: Request, site: Str, new: NewJob) -> Response {
+  proposed = Run { person: new.person, started_at: Clock.now(), expected_end: new.expected_end }
+  found = database.read(request, state => {
+    admit(state, access.own_site(state, caller.id, site), proposed)
+  })
+
   database.write(request, caller, (state, tx) => {
-    var watch = Watch(state, access.own_site(state, tx.user_id, site), tx.now)
-    run = Run { person: new.person, started_at: tx.now, expected_end: new.expected_end }
+    row = access.own_site(state, tx.user_id, site)
+
+    // The start is compared with withdrawals' times, so it has to come from the same clock.
+    run = Run { ..proposed, started_at: tx.now }
     check_dates(run)
-    if watch.chain_end(state, run.person) is none {
-      fail error.conflict("This person has no valid chain at this site.", code: "no_valid_chain")
-    }
+    is_stale = found is some(earlier) and not still_stands(earlier.chain, state, row, tx.now)
+    current = if is_stale { admit(state, row, run) } else { copy found }
+    admission = current else fail error.conflict(
+      "This person has no valid chain at this site.",
+      code: "no_valid_chain",
+    )
 
     id = tx.new_id()
     job = Job { run, label: new.label }
     state.jobs.insert((site, id), Private(tx.user_id, job))
-    Created(JobView(id, job, watch.danger_to(state, run))).respond()
+    Created(JobView(id, job, admission.danger)).respond()
   })
+}
+
+data Admission { chain: Chain, danger: Danger? }
+
+// Returns none if the person has no valid chain as the job starts.
+fn admit(state: State, site: Site, run: Run) -> Admission? {
+  var watch = Watch(state, site, run.started_at)
+  chain = try watch.chain_for(state, run.person)
+  Admission { chain, danger: watch.danger_to(state, run) }
 }
 
 fn check_dates(run: Run) {
@@ -101,17 +122,27 @@ fn list(
 
 data Revision is Json { expected_end: Moment }
 
+// As in `start`, the search comes before the change.
 fn revise(caller: SignedIn<Text>, request: Request, site: Str, id: Str, new: Revision) -> Response {
-  database.write(request, caller, (state, tx) => {
-    operator = access.operator_in_change(state, tx, site)
-    var job = operator.read_job(error.found(state.jobs.get((site, id))))
-    job.run.expected_end = new.expected_end
-    check_dates(job.run)
-    state.jobs.put((site, id), Private(tx.user_id, job))
-
-    var watch = Watch(state, operator.site, tx.now)
-    http.json_of(200, JobView(id, job, watch.danger_to(state, job.run)))
+  now = Clock.now()
+  danger = database.read(request, state => {
+    operator = access.operator_of(state, caller, site)
+    var watch = Watch(state, operator.site, now)
+    watch.danger_to(state, revised(operator, state.jobs.get((site, id)), new).run)
   })
+
+  database.write(request, caller, (state, tx) => {
+    job = revised(access.operator_in_change(state, tx, site), state.jobs.get((site, id)), new)
+    state.jobs.put((site, id), Private(tx.user_id, job))
+    http.json_of(200, JobView(id, job, danger))
+  })
+}
+
+fn revised(operator: Operator, stored: Private<Job>?, revision: Revision) -> Job {
+  var job = operator.read_job(error.found(stored))
+  job.run.expected_end = revision.expected_end
+  check_dates(job.run)
+  job
 }
 
 fn finish(caller: SignedIn<Text>, request: Request, site: Str, id: Str) -> Response {

@@ -1,26 +1,34 @@
-// Checks one site's jobs against the store, at one moment. Pass every call the same State.
-import ./chains { Query }
+// Checks one site's jobs against the store, at one moment.
+import ./chains { Chain, Query }
 import ./forecast { Danger, Run }
 import ./graphs { Loader }
 import ./state { Site, State }
 
-// One person often has thousands of jobs, so `chain_ends` saves a search for each.
+// Pass each of its methods the State that it began with. One person often has thousands of jobs,
+// so `chain_ends` saves a search for each.
 pub type Watch { loader: Loader, now: Moment, chain_ends: Map<Text, Moment?> = Map() }
 
 pub fn Watch.new(state: State, site: Site, now: Moment) -> Watch {
   Watch { loader: Loader(state, site.roots), now }
 }
 
-// Returns when the person's longest-lasting chain ends, or none if they have no chain now.
-pub fn Watch.chain_end(edit self, state: State, person: Str) -> Moment? {
-  if @chain_ends.get(person) is some(known) { return known }
-  @loader.add_person(state, person)
-  end = chains.longest_lasting(@loader.graph, Query { person, at: @now })?.ends_at
-  @chain_ends[person] = end
-  end
+// Returns none if the person has no valid chain now.
+pub fn Watch.chain_for(edit self, state: State, person: Str) -> Chain? {
+  if not @chain_ends.has(person) { @loader.add_person(state, person) }
+  found = chains.longest_lasting(@loader.graph, Query { person, at: @now })
+  @chain_ends[person] = found?.ends_at
+  found
 }
 
 pub fn Watch.danger_to(edit self, state: State, run: Run) -> Danger? {
-  if @chain_end(state, run.person) is some(end) and end >= run.expected_end { return none }
+  if not @chain_ends.has(run.person) { _ = @chain_for(state, run.person) }
+  if @chain_ends[run.person] is some(end) and end >= run.expected_end { return none }
   forecast.danger_to(run, @loader.graph, @now)
+}
+
+// Whether a chain that was found in an earlier State is valid in this one.
+pub fn still_stands(chain: Chain, state: State, site: Site, now: Moment) -> Bool {
+  chain.links.all(link => link.terms.starts_at <= now < link.terms.ends_at)
+    and site.roots.has(chain.links[0].terms.issuer)
+    and chain.links.all(link => state.endorsements.get(link.id) == link.terms)
 }

@@ -1,6 +1,6 @@
 import random
 import ./model
-import ./samples { ada, day, graph_of }
+import ./samples { ada, day, graph_of, vouch, withdrawn }
 
 test "a Watch agrees with a fresh forecast from every endorsement" (seed: Int) {
   var rng = random.new(seed), state = State {}
@@ -17,4 +17,18 @@ test "a Watch agrees with a fresh forecast from every endorsement" (seed: Int) {
         == forecast.danger_to(run, graph, now)?.cut_off_at
     }
   }
+}
+
+test "a chain stands until it ends, or loses its root or a link" {
+  var state = State {}
+  state.endorsements.put("only", vouch("/root", 9))
+  site = Site { name: "Tier 1", operator: "ann", roots: ["/root"] }
+  var watch = Watch(state, site, day(0))
+  chain = watch.chain_for(state, ada) else panic("Ada has a chain")
+  expect still_stands(chain, state, site, day(8))
+  expect not still_stands(chain, state, Site { ..site, roots: [] }, day(8))
+  expect not still_stands(chain, state, site, day(9))
+
+  state.endorsements.put("only", withdrawn(vouch("/root", 9)))
+  expect not still_stands(chain, state, site, day(8))
 }

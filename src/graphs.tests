@@ -1,12 +1,12 @@
 import random
 import ./chains { Query }
 import ./model { World }
-import ./samples { ada, day, delegate, vouch }
+import ./samples { ada, day, delegate, vouch, withdrawn }
 
-fn stored_and_loaded(world: World) -> Graph {
+fn stored_and_loaded(world: World, since: Moment) -> Graph {
   var state = State {}
   for id, endorsement in world.recorded { state.endorsements.insert("{id}", endorsement) }
-  var loader = Loader(state, world.roots)
+  var loader = Loader(state, world.roots, since)
   loader.add_person(state, ada)
   loader.graph
 }
@@ -17,15 +17,22 @@ test "what an untrusted authority records isn't loaded" {
     recorded: [delegate("/stranger", "/root", 9), vouch("/stranger", 9)],
   }
 
-  expect stored_and_loaded(world).links_to.is_empty()
+  expect stored_and_loaded(world, day(0)).links_to.is_empty()
+}
+
+test "what a formerly trusted authority records is loaded only to look back" {
+  former = each(delegate("/root", "/rogue", 2), withdrawn(delegate("/root", "/rogue", 9), on: 1))
+  world = World { roots: ["/root"], recorded: [former, vouch("/rogue", 9)] }
+  expect stored_and_loaded(world, since: day(2)).links_to.is_empty()
+  expect stored_and_loaded(world, since: day(1)).links_to.size == 2
 }
 
 test "a search of the store finds the best of the chains that the model lists" (seed: Int) {
   var rng = random.new(seed)
   for _ in 0..10 {
     world = model.random_world(edit rng)
-    graph = stored_and_loaded(world)
     for number in 0..=model.last_day {
+      graph = stored_and_loaded(world, since: day(number))
       valid = model.valid_chains(world, day(number))
       found = chains.longest_lasting(graph, Query { person: ada, at: day(number) })
       expect found?.ends_at == valid.map(links => model.end_of(links)).max()

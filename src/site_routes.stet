@@ -81,7 +81,7 @@ fn ChainView.new(chain: Chain) -> ChainView {
 fn find_chain(_: SignedIn<Text>, request: Request, site: Str, wanted: ChainWanted) -> ChainAnswer {
   query = Query { person: wanted.person, at: wanted.at else Clock.now() }
   database.read(request, state => {
-    var loader = Loader(state, error.found(state.sites.get(site)).roots)
+    var loader = Loader(state, error.found(state.sites.get(site)).roots, since: query.at)
     loader.add_person(state, query.person)
     found = chains.longest_lasting(loader.graph, query)
     ChainAnswer { person: query.person, at: query.at, chain: found.map(chain => ChainView(chain)) }

@@ -6,16 +6,21 @@ import ./state { Site, State }
 
 // Pass each of its methods the State that it began with. One person often has thousands of jobs,
 // so `chain_ends` saves a search for each.
-pub type Watch { loader: Loader, now: Moment, chain_ends: Map<Text, Moment?> = Map() }
+pub type Watch {
+  now: Moment,
+  present: Loader,
+  past: Loader? = none,  // This is only loaded once a job may need its danger explained.
+  chain_ends: Map<Text, Moment?> = Map(),
+}
 
 pub fn Watch.new(state: State, site: Site, now: Moment) -> Watch {
-  Watch { loader: Loader(state, site.roots), now }
+  Watch { now, present: Loader(state, site.roots, since: now) }
 }
 
 // Returns none if the person has no valid chain now.
 pub fn Watch.chain_for(edit self, state: State, person: Str) -> Chain? {
-  if not @chain_ends.has(person) { @loader.add_person(state, person) }
-  found = chains.longest_lasting(@loader.graph, Query { person, at: @now })
+  @present.add_person(state, person)
+  found = chains.longest_lasting(@present.graph, Query { person, at: @now })
   @chain_ends[person] = found?.ends_at
   found
 }
@@ -23,7 +28,16 @@ pub fn Watch.chain_for(edit self, state: State, person: Str) -> Chain? {
 pub fn Watch.danger_to(edit self, state: State, run: Run) -> Danger? {
   if not @chain_ends.has(run.person) { _ = @chain_for(state, run.person) }
   if @chain_ends[run.person] is some(end) and end >= run.expected_end { return none }
-  forecast.danger_to(run, @loader.graph, @now)
+
+  var past = match @past.take() {
+    some(loaded) if loaded.since <= run.started_at => loaded
+    else => Loader(state, @present.graph.roots.keys(), since: min(run.started_at, @now))
+  }
+
+  past.add_person(state, run.person)
+  danger = forecast.danger_to(run, past.graph, @now)
+  @past = past
+  danger
 }
 
 // Whether a chain that was found in an earlier State is valid in this one.

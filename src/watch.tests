@@ -12,7 +12,7 @@ test "a Watch agrees with a fresh forecast from every endorsement" (seed: Int) {
   var watch = Watch(state, Site { name: "Tier 1", operator: "ann", roots: world.roots }, now)
   for until in 0..=model.last_day {
     for person in [ada, "/cern/atlas/bo"] {
-      run = Run { person, started_at: day(0), expected_end: day(until) }
+      run = Run { person, started_at: day(rng.below(3)), expected_end: day(until) }
       expect watch.danger_to(state, run)?.cut_off_at
         == forecast.danger_to(run, graph, now)?.cut_off_at
     }

@@ -18,6 +18,11 @@ pub type Link = Frozen<Recorded>
 pub data Graph { roots: Set<Text>, links_to: Map<Party, List<Link>> = Map() }
 
 pub fn Graph.add(edit self, id: Str, take terms: Endorsement) {
+  claim @has(Frozen.of(Recorded { id, terms }))
+  claim every link: Link {
+    if (old self).has(link) { @has(link) }
+  }
+
   party = terms.subject.party()
   @links_to.get_or_insert(party, []).push(Frozen.of(Recorded { id, terms }))
 }

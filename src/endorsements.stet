@@ -21,6 +21,10 @@ pub data Endorsement {
 }
 
 pub fn Subject.name(self) -> Str {
+  // The search and its claims both call this, so only these would notice a mistake in it.
+  claim if self is :person(name) { result == name }
+  claim if self is :authority(delegation) { result == delegation.name }
+
   match self {
     :person(name) => name
     :authority(delegation) => delegation.name

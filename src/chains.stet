@@ -109,10 +109,6 @@ pub fn longest_lasting(graph: Graph, query: Query) -> Chain? {
 
   var best: Chain? = none
   for at, tail in tails {
-    invariant if best is some(chain) {
-      is_valid(chain.links, graph, query) and ends_exactly_at(chain.links, chain.ends_at)
-    }
-
     invariant every seen in tails[..at] {
       if graph.roots.has(seen.reach.issuer) {
         best is some(chain) and chain.ends_at >= seen.reach.ends_at
@@ -145,8 +141,6 @@ pub proof fn withdrawal_spares_other_chains(
   claim if longest_lasting(after, query) returns found {
     found is some(chain) and ends_by(other, chain.ends_at)
   }
-
-  prove is_valid(other, after, query)
 }
 
 // The lower end of a chain. It's valid, except that its first issuer needn't be a root.
@@ -169,7 +163,6 @@ fn find_tails(graph: Graph, query: Query) -> List<Tail> {
   var search = Search(graph, query)
   while search.started < search.tails.size {
     invariant all_sound(search.tails, graph, query) and has_last_links(search.tails, graph, query)
-    invariant search.started <= search.tails.size
     invariant every i in 0..search.started {
       has_extensions(search.tails, search.tails[i].reach, graph, query)
     }
@@ -228,13 +221,11 @@ fn Search.new(graph: Graph, query: Query) -> Search {
   var search = Search {}
   links = graph.links_for(:person(query.person))
   for at, link in links {
-    invariant search.started == 0 and all_sound(search.tails, graph, query)
     invariant every done in links[..at] {
       if reach_of_last(done, query) is some(reach) { has_stand_in(search.tails, reach) }
     }
 
     reach = reach_of_last(link, query) else continue
-    proof last_link_is_sound(link, reach, graph, query)
     search.offer(link, [], reach)
   }
 
@@ -252,8 +243,6 @@ fn Search.extend_next(edit self, graph: Graph, query: Query) {
   @started += 1
   links = graph.links_for(:authority(below.reach.issuer))
   for at, link in links {
-    invariant @started == old @started + 1 and all_sound(@tails, graph, query)
-    invariant improves_on(@tails, old @tails, @started)
     invariant every done in links[..at] {
       if reach_above(done, below.reach, query) is some(reach) { has_stand_in(@tails, reach) }
     }

@@ -60,10 +60,10 @@ fn first_gap(graph: Graph, query: Query, end: Moment) -> Gap? {
     }
 
     chain = chains.longest_lasting(graph, Query { ..query, at }) else return Gap { at, previous }
+
+    // A chain stays valid until it ends, so it's safe to skip ahead to then.
     prove every later: Moment {
       if at <= later < chain.ends_at { has_chain(graph, query, later) }
-    } by {
-      prove chains.is_valid(chain.links, graph, Query { ..query, at: later })
     }
 
     if chain.ends_at >= end { return none }

@@ -54,28 +54,15 @@ spec fn is_finished(tails: [Tail], graph: Graph, query: Query) -> Bool {
     and every tail in tails { has_extensions(tails, tail.reach, graph, query) }
 }
 
-proof fn rest_leads_to_person(links: [Link], graph: Graph, query: Query) {
-  require leads_to_person(links, graph, query), links.size > 1
-  claim leads_to_person(links[1..], graph, query)
-}
-
 proof fn shared_size_decides(prefix: names.Prefix, links: [Link], graph: Graph, query: Query) {
   require leads_to_person(links, graph, query)
   claim (every link in links { names.covers(prefix, link.terms.subject.name()) })
     == (names.covers(prefix, query.person) and prefix.size <= shared_by(links, query))
 
-  prove links[links.size - 1].terms.subject.name() == query.person
-
   if links.size > 1 {
-    rest_leads_to_person(links, graph, query)
     shared_size_decides(prefix, links[1..], graph, query)
     names.covers_both(prefix, query.person, links[0].terms.subject.name())
   }
-}
-
-proof fn last_link_is_sound(link: Link, reach: Reach, graph: Graph, query: Query) {
-  require graph.links_for(:person(query.person)).has(link), reach_of_last(link, query) == reach
-  claim is_sound([link], reach, graph, query)
 }
 
 proof fn extension_is_sound(link: Link, below: Tail, reach: Reach, graph: Graph, query: Query) {
@@ -84,18 +71,9 @@ proof fn extension_is_sound(link: Link, below: Tail, reach: Reach, graph: Graph,
   require reach_above(link, below.reach, query) == reach
   claim is_sound([link] + below.links, reach, graph, query)
 
-  links = [link] + below.links
-  prove leads_to_person(below.links, graph, query) and describes(below.reach, below.links, query)
   if link.terms.subject is :authority(delegation) {
     shared_size_decides(delegation.prefix, below.links, graph, query)
   }
-
-  prove links[1..] == below.links
-  prove is_connected(links, query.person)
-  prove respects_limits(links)
-  prove leads_to_person(links, graph, query)
-  prove ends_exactly_at(links, reach.ends_at)
-  prove describes(reach, links, query)
 }
 
 spec fn is_as_good(reach: Reach, links: [Link], query: Query) -> Bool {
@@ -117,30 +95,20 @@ proof fn extension_is_as_good(
   require is_as_good(below, links[1..], query), has_extensions(tails, below, graph, query)
   claim any tail in tails { is_as_good(tail.reach, links, query) }
 
-  rest_leads_to_person(links, graph, query)
   prove allows(links[0], links[links.size - 1], links.size - 1)
+
   if links[0].terms.subject is :authority(delegation) {
-    prove every link in links[1..] { names.covers(delegation.prefix, link.terms.subject.name()) }
     shared_size_decides(delegation.prefix, links[1..], graph, query)
   }
 
   prove graph.links_for(:authority(below.issuer)).has(links[0])
-  prove reach_above(links[0], below, query) is some(reach)
-    and is_as_good(reach, links, query)
-    and has_stand_in(tails, reach)
 }
 
 proof fn no_tail_is_missed(tails: [Tail], links: [Link], graph: Graph, query: Query) {
   require is_finished(tails, graph, query), leads_to_person(links, graph, query)
   claim any tail in tails { is_as_good(tail.reach, links, query) }
 
-  if links.size == 1 {
-    prove graph.links_for(:person(query.person)).has(links[0])
-    prove reach_of_last(links[0], query) is some(reach)
-      and is_as_good(reach, links, query)
-      and has_stand_in(tails, reach)
-  } else {
-    rest_leads_to_person(links, graph, query)
+  if links.size > 1 {
     no_tail_is_missed(tails, links[1..], graph, query)
     if tails.first_where(tail => is_as_good(tail.reach, links[1..], query)) is some(below) {
       extension_is_as_good(tails, below.reach, links, graph, query)

@@ -17,3 +17,15 @@
 7. An endorsement is never altered or lost, and once I've withdrawn it, it never counts again.
 
 ## Other rules
+- Of the chains that last equally long, one with the fewest links is returned.
+- A root is trusted without limits or dates. A site that wants limits can register an authority of its own as its root, and endorse others from it.
+- A person is just a name, and needs no account.
+- A name has at most 16 parts and 256 bytes. No part may be empty, `.` or `..`, begin or end with a space, or have a control character.
+- `prefix` and `max_length` are required when endorsing an authority, and `max_length` is from 1 to 32.
+- An endorsement starts now unless it says otherwise, and may be dated in the past or the future. It has to end after it starts, as does a job.
+- A chain for another time (`at`) goes by today's records, so a withdrawn endorsement doesn't count even for a time before its withdrawal.
+- Withdrawing an endorsement again changes nothing. Removing a root that the site doesn't have gets 404.
+- A job that will outlast its credentials may still start. A gap in the past doesn't endanger a job whose person has a chain again.
+- A withdrawal is named as a danger's cause only if it was made since the job started, and there would otherwise be a chain at the cut-off.
+- A finished job is forgotten. Accounts, authorities and sites can't be deleted or handed over.
+- A member may have 100 authorities and 100 sites. A site may have 1,000 roots and 100,000 running jobs. An authority may issue 100,000 endorsements, 1,000 of them of authorities, counting those that have ended or been withdrawn. Going over gets 409.

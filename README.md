@@ -1,3 +1,81 @@
 # Grid Trust Paths
 
-An HTTP service that finds valid chains of institutional endorsement for computing grid users, and predicts which long jobs will outlast their credentials. It's being built, and SPEC.md describes it.
+An HTTP service for a computing grid. Authorities record endorsements of other authorities and of people, and each site chooses which authorities it trusts at the root. The service finds a person's longest-lasting valid chain at a site, and lists the running jobs that will outlast their credentials.
+
+## Running it
+
+    stet build
+    tmp/main
+
+It listens on `HOST` and `PORT` (127.0.0.1:8080), and keeps its data in the folder `DATA` (data/). Set `HOSTS` to the names that it's deployed under.
+
+In another shell, with curl and Python:
+
+```sh
+field() { python3 -c "import json, sys; print(json.load(sys.stdin)['$1'])"; }
+token=$(curl -s 127.0.0.1:8080/join --json '{"name":"ann","password":"a long password"}' | field token)
+api() { route=$1; shift; curl -s "127.0.0.1:8080$route" -H "Authorization: Bearer $token" "$@"; }
+
+root=$(api /authorities --json '{"name":"/grid/root"}' | field id)
+cern=$(api /authorities --json '{"name":"/cern/ca"}' | field id)
+site=$(api /sites --json '{"name":"Tier 1"}' | field id)
+api /sites/$site/roots/$root -X PUT
+
+# The root lets CERN endorse people under /cern, and CERN endorses Ada.
+api /authorities/$root/endorsements --json '{"ends_at":"2040-01-01T00:00:00Z",
+  "subject":{"type":"authority","authority":"'$cern'","prefix":"/cern","max_length":1}}'
+api /authorities/$cern/endorsements --json '{"ends_at":"2041-01-01T00:00:00Z",
+  "subject":{"type":"person","name":"/cern/ada"}}'
+
+# Her chain ends as 2040 begins, so a job that runs into February is endangered.
+api "/sites/$site/chain?person=/cern/ada"
+api /sites/$site/jobs --json '{"person":"/cern/ada","expected_end":"2040-02-01T00:00:00Z"}'
+api /sites/$site/endangered-jobs
+```
+
+## The API
+
+- **A name** is a path, compared exactly. A prefix matches whole parts, so /cern covers /cern and /cern/ada but not /cernish. The prefix / covers every name.
+- **An endorsement** is in force from `starts_at` until just before `ends_at`, unless it's withdrawn. Times are RFC 3339.
+- **An endorsement of an authority** has two limits. Every later link has to endorse a name under its `prefix`, and there may be at most `max_length` later links, counting the person's.
+- **A job's `danger`** is null if the person has some valid chain at every moment from now until its `expected_end`. Otherwise it has `cut_off_at`, the first moment from now without one, a `cause` (`expiry`, `withdrawal` or `root_removed`), and the ids of the `endorsements` responsible.
+
+| Route | Takes (`?` is optional) | Does |
+|-|-|-|
+| `POST /join`, `POST /login` | `name`, `password` | Returns the `token` that the routes below need |
+| `POST /logout` | | Ends the session |
+| `POST /authorities`, `POST /sites` | `name` | Registers one, with you as its operator |
+| `GET /authorities`, `GET /sites` | | Lists your own |
+| `GET /authorities/:id`, `GET /sites/:id`, `GET /endorsements/:id` | | Shows anyone's |
+| `POST /authorities/:id/endorsements` | `subject`, `starts_at?`, `ends_at` | Records an endorsement |
+| `GET /authorities/:id/endorsements` | | Lists those that it has issued |
+| `POST /endorsements/:id/withdraw` | | Withdraws it, at once and for good |
+| `PUT` or `DELETE /sites/:id/roots/:authority` | | Adds or removes a root |
+| `GET /sites/:id/chain` | `person`, `at?` | Returns `chain`, with its `ends_at` and its `links` from the root down, or null |
+| `POST /sites/:id/jobs` | `person`, `expected_end`, `label?` | Starts a job and returns it with its `danger`, or 409 if there's no valid chain |
+| `GET /sites/:id/jobs`, `GET /sites/:id/endangered-jobs` | | Lists the running jobs, or just those with a `danger` |
+| `PATCH /sites/:id/jobs/:job` | `expected_end` | Revises the estimate |
+| `DELETE /sites/:id/jobs/:job` | | Says that the job has finished |
+
+A list has `items`, oldest first, and `next`, to pass as `?from=` until it's null. `?limit=` is 100 by default, and at most 1,000. `GET /healthz` needs no token. NOTES.md has the quotas, and what was decided where the spec is silent.
+
+## What's proved, and what's tested
+
+Proved of every answer from the search and the forecast, for any roots and endorsements that they're given:
+- A chain that's returned runs from a root to the person. Each link is in force, and respects all the name and length limits above it.
+- It ends exactly when its earliest link does.
+- If there's a valid chain then one is returned, and no other lasts longer.
+- Withdrawing an endorsement never cuts off someone who has another valid chain.
+- A job has a danger exactly when it will be without a valid chain, and `cut_off_at` is the first such moment.
+
+Proved of every route, trusting the library's store and sign-in:
+- Only an authority's operator records or withdraws its endorsements. Only a site's operator changes the site, or reads or changes its stored jobs.
+- An endorsement is never removed or altered, except to be withdrawn once.
+
+Only tested:
+- Loading the right endorsements from the store for a search, and the shortcut that spares a search for each job. These are compared with slower versions on random graphs.
+- A danger's cause, the choice between chains that end together, refusing a job that has no chain, and that a search finishes.
+- The requests and replies, paging, races, and surviving a crash or a bad disk.
+- Size. Checking 100,000 jobs of 10,000 people under 100 authorities takes under 0.1 s. One search of a deliberate tangle of 100,000 endorsements between authorities takes about 1 s.
+
+Names, dates and quotas are checked at run time.

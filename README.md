@@ -76,6 +76,6 @@ Only tested:
 - Loading the right endorsements from the store for a search, and the shortcut that spares a search for each job. These are compared with slower versions on random graphs.
 - A danger's cause, the choice between chains that end together, refusing a job that has no chain, and that a search finishes.
 - The requests and replies, paging, races, and surviving a crash or a bad disk.
-- Size. Checking 100,000 jobs of 10,000 people under 100 authorities takes under 0.1 s. One search of a deliberate tangle of 100,000 endorsements between authorities takes about 1 s.
+- Size. Checking 100,000 jobs of 10,000 people under 100 authorities takes under 0.1 s. One search of a deliberate tangle of 100,000 endorsements between authorities takes about 1 s. A forecast makes one search for each person and each renewal: a job that spans 10,000 renewals takes 0.4 s, and one that spans 100,000 gets an error at the 30 s limit on a request.
 
 Names, dates and quotas are checked at run time.

@@ -66,7 +66,7 @@ pub fn add_site(client: TestClient, roots: [Text]) -> Text {
 
 // Returns when the person's chain ends, and its links' ids.
 pub fn chain_of(client: TestClient, site: Str, name: Str, at: Str = "") -> (Text, List<Text>)? {
-  reply = client.get("/sites/{site}/chain?person={name.percent_encode()}&at={at}")
+  reply = client.get("/sites/{site}/chain?person={name.percent_encode()}&at={at.percent_encode()}")
   if reply.json_at("chain") == "null" { return none }
   ids = List.filled_by(reply.int_at("chain.links.size"), i => reply.text_at("chain.links.{i}.id"))
   (reply.text_at("chain.ends_at"), ids)

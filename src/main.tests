@@ -125,6 +125,56 @@ test "a site gets the longest-lasting chain, and the next best once that's withd
   })
 }
 
+test "a chain for a past or future time is made of the links in force then" with scenarios {
+  with_server(() => {
+    ann = sign_up("ann")
+    (root, cern) = (add_authority(ann, "/root"), add_authority(ann, "/cern/ca"))
+    site = add_site(ann, [root])
+    ended = endorse(ann, root, authority(cern), until: 4, from: 2)
+    ended_below = endorse(ann, cern, person(ada), until: 5)
+    coming = endorse(ann, root, authority(cern), until: 20, from: 10)
+    coming_below = endorse(ann, cern, person(ada), until: 15, from: 8)
+    wait(24h * 5)
+    expect chain_of(ann, site, ada) is none
+
+    for at in [march(2), "2027-03-03T23:59:59.999999Z", "2027-03-04T00:30:00+01:00"] {
+      expect chain_of(ann, site, ada, at) == (march(4), [ended, ended_below])
+    }
+
+    for at in [march(10), march(14)] {
+      expect chain_of(ann, site, ada, at) == (march(15), [coming, coming_below])
+    }
+
+    for at in [march(4), march(9), march(15), "2027-03-01T23:59:59.999999Z"] {
+      expect chain_of(ann, site, ada, at) is none
+    }
+
+    expect ann.get("/sites/{site}/chain?person={ada}&at={march(2)}").text_at("at") == march(2)
+    expect ann.get("/sites/{site}/chain?person={ada}&at=yesterday").status() == 400
+  })
+}
+
+test "a chain for a past time goes by today's withdrawals and roots" with scenarios {
+  with_server(() => {
+    ann = sign_up("ann")
+    (root, later) = (add_authority(ann, "/root"), add_authority(ann, "/later"))
+    site = add_site(ann, [root])
+    short = endorse(ann, root, person(ada), until: 3)
+    long = endorse(ann, root, person(ada), until: 20)
+    wait(24h * 5)
+    expect chain_of(ann, site, ada, at: march(2)) == (march(20), [long])
+
+    expect withdraw(ann, long).status() == 200
+    expect chain_of(ann, site, ada, at: march(2)) == (march(3), [short])
+    expect ann.delete("/sites/{site}/roots/{root}").status() == 204
+    expect chain_of(ann, site, ada, at: march(2)) is none
+
+    backdated = endorse(ann, later, person(ada), until: 4)
+    expect ann.put("/sites/{site}/roots/{later}", "").status() == 204
+    expect chain_of(ann, site, ada, at: march(2)) == (march(4), [backdated])
+  })
+}
+
 test "each site chooses its own roots, and a namesake of one gains nothing" with scenarios {
   with_server(() => {
     (ann, bo) = (sign_up("ann"), sign_up("bo"))
@@ -233,7 +283,10 @@ test "the earliest and latest dates work" with scenarios {
     id = ann.post("/authorities/{root}/endorsements", body).text_at("id")
     power_loss()
     start([])
-    expect chain_of(ann, add_site(ann, [root]), ada) is some((_, links)) and links == [id]
+    site = add_site(ann, [root])
+    for at in ["", "0000-01-01T00:00:00+23:59", "9999-12-31T23:59:58-23:59"] {
+      expect chain_of(ann, site, ada, at) is some((_, links)) and links == [id]
+    }
   })
 }
 

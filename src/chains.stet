@@ -123,6 +123,34 @@ pub fn longest_lasting(graph: Graph, query: Query) -> Chain? {
   best
 }
 
+// Returns the longest-lasting chain of the latest moment that has one, from `since` to `query.at`.
+pub fn most_recent(graph: Graph, query: Query, since: Moment) -> Chain? {
+  var at = query.at
+  while at >= since {
+    if longest_lasting(graph, Query { ..query, at }) is some(chain) { return chain }
+    at = (try last_expiry(graph, Query { ..query, at })) - 1us
+  }
+
+  none
+}
+
+// The latest end, up to `query.at`, of the links that a search comes across. A chain that was valid
+// at some moment since then still is, so there's no need to search those moments.
+fn last_expiry(graph: Graph, query: Query) -> Moment? {
+  var parties = Set.of([Party.person(query.person)])
+  for tail in find_tails(graph, query) { parties.add(:authority(tail.reach.issuer)) }
+
+  var latest: Moment? = none
+  for party in parties {
+    for link in graph.links_for(party) {
+      ends_at = link.terms.ends_at
+      if ends_at <= query.at { latest = max(ends_at, latest else ends_at) }
+    }
+  }
+
+  latest
+}
+
 // When the endorsement with the id `withdrawn` goes, whoever had another valid chain still gets
 // one, which lasts at least as long as that.
 pub proof fn withdrawal_spares_other_chains(

@@ -79,9 +79,8 @@ fn explain(gap: Gap, run: Run, graph: Graph) -> (Cause, List<Link>) {
     return (:withdrawal, chain.links.filter(link => link.terms.withdrawn_at is not none))
   }
 
-  // If the gap has already begun, look for the chain that ran out since the job started.
-  from_start = Query { ..undone, at: run.started_at }
-  match copy gap.previous else first_gap(graph, from_start, gap.at + 1us)?.previous {
+  // If the gap has already begun, look for the last chain that ran out since the job started.
+  match copy gap.previous else chains.most_recent(graph, undone, since: run.started_at) {
     some(chain) => (:expiry, chain.links.filter(link => link.terms.ends_at == chain.ends_at))
     // The job had a chain when it started, so the site must have removed that chain's root.
     none => (:root_removed, [])

@@ -34,6 +34,24 @@ test "an overdue job is endangered once its chain has ended" {
   expect predict([vouch("/root", 5)], until: 3, today: today) == cut_off(today, :expiry, ["0"])
 }
 
+test "a job that outlives two expiries with a gap between them is told of the later" {
+  recorded = [vouch("/root", 3), vouch("/root", 6, from: 4)]
+  expect predict(recorded, until: 9, today: each(2, 3)) == cut_off(3, :expiry, ["0"])
+  expect predict(recorded, until: 9, today: each(4, 6)) == cut_off(6, :expiry, ["1"])
+  expect predict(recorded, until: 9, today: 7) == cut_off(7, :expiry, ["1"])
+}
+
+test "an expiry names every link that ended the last chain, and none that was in no chain" {
+  recorded = [
+    delegate("/root", "/a", 4),
+    delegate("/a", "/b", 4),
+    vouch("/b", 6),
+    delegate("/root", "/b", 5, prefix: "/fnal"),
+    vouch("/stranger", 7),
+  ]
+  expect predict(recorded, until: 9, today: 8) == cut_off(8, :expiry, ["0", "1"])
+}
+
 test "a withdrawal endangers a job unless another chain lasts long enough" {
   gone = withdrawn(vouch("/root", 20), on: each(1, 2))
   expect predict([gone], until: 9) == cut_off(2, :withdrawal, ["0"])
@@ -67,6 +85,20 @@ test "a job is cut off on the first day that the model has no chain" (seed: Int)
       run = Run { person: ada, started_at: day(0), expected_end: day(until) }
       expect danger_to(run, graph, day(today))?.cut_off_at
         == days_left.map(days => day(today + days))
+    }
+  }
+}
+
+test "a danger blames what the model does" (seed: Int) {
+  var rng = random.new(seed)
+  for _ in 0..10 {
+    world = model.random_world(edit rng)
+    graph = graph_of(world.recorded, world.roots)
+    started = rng.below(4)
+    run = Run { person: ada, started_at: day(started), expected_end: day(model.last_day + 1) }
+    for today in started..=model.last_day {
+      expect danger_to(run, graph, day(today)) is some(danger)
+        and model.is_explained(world, started, danger)
     }
   }
 }

@@ -2,8 +2,9 @@
 // that it checks.
 import random { Rng }
 import ./endorsements { Endorsement }
+import ./forecast { Cause, Danger }
 import ./names { Name, Prefix }
-import ./samples { ada, delegate, vouch, withdrawn }
+import ./samples { ada, day, delegate, vouch, withdrawn }
 
 pub data World { roots: List<Text>, recorded: List<Endorsement> }
 
@@ -35,14 +36,17 @@ fn random_endorsement(edit rng: Rng) -> Endorsement {
     }
   }
 
-  if rng.below(8) == 0 { withdrawn(endorsement) } else { endorsement }
+  if rng.below(8) == 0 { withdrawn(endorsement, on: rng.below(4)) } else { endorsement }
 }
 
 // Lists every valid chain that Ada has, even those that go round in circles.
 pub fn valid_chains(world: World, at: Moment) -> List<List<Endorsement>> {
-  in_force =
-    world.recorded.filter(link => link.withdrawn_at is none and link.starts_at <= at < link.ends_at)
-  world.roots.flat_map(root => continuations(in_force, [], root))
+  chains_among(world.recorded.filter(link => link.withdrawn_at is none), world.roots, at)
+}
+
+fn chains_among(links: [Endorsement], roots: [Text], at: Moment) -> List<List<Endorsement>> {
+  in_force = links.filter(link => link.starts_at <= at < link.ends_at)
+  roots.flat_map(root => continuations(in_force, [], root))
 }
 
 fn continuations(
@@ -76,4 +80,30 @@ fn is_allowed(above: [Endorsement], name: Str) -> Bool {
 
 pub fn end_of(chain: [Endorsement]) -> Moment {
   chain.map(link => link.ends_at).min() else panic("a chain has at least one link")
+}
+
+// Whether `danger` blames the right things, for a job of Ada's that started on the day `started`.
+pub fn is_explained(world: World, started: Int, danger: Danger) -> Bool {
+  blamed =
+    danger.endorsements.map(id => world.recorded[id.to_int() else panic("ids are positions")])
+  explanations(world, started, danger.cut_off_at.seconds() / 86_400).has((danger.cause, blamed))
+}
+
+// The rules for a cause in NOTES.md. Where several chains were lost, any of them may be named.
+fn explanations(world: World, started: Int, cut_off: Int) -> List<(Cause, List<Endorsement>)> {
+  undone = world.recorded.filter(link => (link.withdrawn_at else day(started)) >= day(started))
+  lost = chains_among(undone, world.roots, day(cut_off))
+  if not lost.is_empty() {
+    return lost.map(
+      chain => (Cause.withdrawal, chain.filter(link => link.withdrawn_at is not none))
+    )
+  }
+
+  for number in reverse started..cut_off {
+    last = chains_among(undone, world.roots, day(number))
+    if last.is_empty() { continue }
+    return last.map(chain => (Cause.expiry, chain.filter(link => link.ends_at == day(number + 1))))
+  }
+
+  [(:root_removed, [])]
 }

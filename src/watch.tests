@@ -12,9 +12,14 @@ test "a Watch agrees with a fresh forecast from every endorsement" (seed: Int) {
   var watch = Watch(state, Site { name: "Tier 1", operator: "ann", roots: world.roots }, now)
   for until in 0..=model.last_day {
     for person in [ada, "/cern/atlas/bo"] {
-      run = Run { person, started_at: day(rng.below(3)), expected_end: day(until) }
-      expect watch.danger_to(state, run)?.cut_off_at
-        == forecast.danger_to(run, graph, now)?.cut_off_at
+      started = rng.below(3)
+      run = Run { person, started_at: day(started), expected_end: day(until) }
+      found = watch.danger_to(state, run)
+      fresh = forecast.danger_to(run, graph, now)
+      expect found?.cut_off_at == fresh?.cut_off_at and found?.cause == fresh?.cause
+      if person == ada and found is some(danger) {
+        expect model.is_explained(world, started, danger)
+      }
     }
   }
 }

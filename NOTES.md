@@ -27,6 +27,7 @@
 - Withdrawing an endorsement again changes nothing. Removing a root that the site doesn't have gets 404.
 - A job that will outlast its credentials may still start. A gap in the past doesn't endanger a job whose person has a chain again.
 - A withdrawal is named as a danger's cause only if it was made since the job started, and there would otherwise be a chain at the cut-off.
-- An expiry names the links that ended the last chain before the cut-off, even if the job had been through an earlier gap.
+- Failing that, the cause is `root_removed` if a root that was removed since the job started would give a chain at the cut-off. A site remembers the last 1,000 roots that it removed.
+- Failing that, the cause is the expiry of the last chain before the cut-off, even if the job had been through an earlier gap. If today's roots have given no chain since the job started, it's `root_removed`.
 - A finished job is forgotten. Accounts, authorities and sites can't be deleted or handed over.
 - A member may have 100 authorities and 100 sites. A site may have 1,000 roots and 100,000 running jobs. An authority may issue 100,000 endorsements, 1,000 of them of authorities, counting those that have ended or been withdrawn. Going over gets 409.

@@ -89,3 +89,11 @@ pub fn endangered_ids(client: TestClient, site: Str) -> List<Text> {
   reply = client.get("/sites/{site}/endangered-jobs")
   List.filled_by(reply.int_at("items.size"), i => reply.text_at("items.{i}.id"))
 }
+
+// The cause of the danger to the site's oldest job, and the endorsements that it names.
+pub fn blame_at(client: TestClient, site: Str) -> (Text, List<Text>)? {
+  reply = client.get("/sites/{site}/jobs")
+  if reply.json_at("items.0.danger") == "null" { return none }
+  ids = json.decode<List<Text>>(reply.json_at("items.0.danger.endorsements"))
+  (reply.text_at("items.0.danger.cause"), ids)
+}

@@ -5,8 +5,8 @@ import server/access_test { Customer }
 import server/request_search
 import server/scenarios { anonymous, power_loss, start, wait }
 import ./clients {
-  add_authority, add_site, authority, chain_of, endangered_ids, revise_job, start_job, try_job,
-  endorse, log_in, march, person, sign_up, try_endorse, withdraw,
+  add_authority, add_site, authority, blame_at, chain_of, endangered_ids, revise_job, start_job,
+  try_job, endorse, log_in, march, person, sign_up, try_endorse, withdraw,
 }
 import ./samples { ada }
 
@@ -271,6 +271,47 @@ test "removing a root endangers its jobs, which only the operator can page throu
     second = ann.get("/sites/{site}/endangered-jobs?limit=1&from={first.text_at("next")}")
     expect second.text_at("items.0.id") == jobs[2] and second.json_at("next") == "null"
     expect bo.get("/sites/{site}/endangered-jobs").status() == 403
+  })
+}
+
+test "removing a root is blamed even if the person has, or had, a second chain" with scenarios {
+  with_server(() => {
+    ann = sign_up("ann")
+    (kept, removed) = (add_authority(ann, "/kept"), add_authority(ann, "/removed"))
+    site = add_site(ann, [kept, removed])
+    _ = endorse(ann, kept, person(ada), until: 3)
+    _ = endorse(ann, removed, person(ada), until: 20)
+    _ = start_job(ann, site, ada, until: 9)
+    expect blame_at(ann, site) is none
+
+    expect ann.delete("/sites/{site}/roots/{removed}").status() == 204
+    expect ann.get("/sites/{site}/jobs").text_at("items.0.danger.cut_off_at") == march(3)
+    expect blame_at(ann, site) == ("root_removed", [])
+    power_loss()
+    start([])
+    wait(72h)
+    expect blame_at(ann, site) == ("root_removed", [])
+
+    // Mending what was blamed saves the job.
+    expect ann.put("/sites/{site}/roots/{removed}", "").status() == 204
+    expect blame_at(ann, site) is none
+  })
+}
+
+test "removing a root isn't blamed if it came before the job, or made no difference"
+    with scenarios {
+  with_server(() => {
+    ann = sign_up("ann")
+    roots = ["/kept", "/before", "/spare"].map(name => add_authority(ann, name))
+    site = add_site(ann, roots)
+    kept = endorse(ann, roots[0], person(ada), until: 5)
+    _ = endorse(ann, roots[1], person(ada), until: 20)
+    _ = endorse(ann, roots[2], person(ada), until: 5)
+    expect ann.delete("/sites/{site}/roots/{roots[1]}").status() == 204
+    wait(1s)
+    (long, _) = (start_job(ann, site, ada, until: 9), start_job(ann, site, ada, until: 5))
+    expect ann.delete("/sites/{site}/roots/{roots[2]}").status() == 204
+    expect endangered_ids(ann, site) == [long] and blame_at(ann, site) == ("expiry", [kept])
   })
 }
 

@@ -5,8 +5,13 @@ import ./endorsements { Endorsement }
 import ./forecast { Cause, Danger }
 import ./names { Name, Prefix }
 import ./samples { ada, day, delegate, vouch, withdrawn }
+import ./state { RemovedRoot }
 
-pub data World { roots: List<Text>, recorded: List<Endorsement> }
+pub data World {
+  roots: List<Text>,
+  recorded: List<Endorsement>,
+  removed_roots: List<RemovedRoot> = [],
+}
 
 // Every endorsement has ended by this day.
 pub const last_day = 12
@@ -21,6 +26,14 @@ pub fn random_world(edit rng: Rng) -> World {
   if rng.below(4) == 0 { roots.push_unique(pick(edit rng, authorities)) }
   for _ in 0..rng.below(30) { recorded.push(random_endorsement(edit rng)) }
   World { roots, recorded }
+}
+
+// Has some of the authorities be roots that were removed. They may have been added again since.
+pub fn add_removed_roots(edit world: World, edit rng: Rng) {
+  for authority in authorities {
+    if rng.below(2) == 0 { continue }
+    world.removed_roots.push(RemovedRoot { authority, removed_at: day(rng.below(3)) })
+  }
 }
 
 fn random_endorsement(edit rng: Rng) -> Endorsement {
@@ -97,6 +110,13 @@ fn explanations(world: World, started: Int, cut_off: Int) -> List<(Cause, List<E
     return lost.map(
       chain => (Cause.withdrawal, chain.filter(link => link.withdrawn_at is not none))
     )
+  }
+
+  for root in world.removed_roots {
+    restored = World { ..world, roots: [root.authority] }
+    if root.removed_at >= day(started) and not valid_chains(restored, day(cut_off)).is_empty() {
+      return [(:root_removed, [])]
+    }
   }
 
   for number in reverse started..cut_off {

@@ -61,7 +61,8 @@ fn add_root(caller: SignedIn<Text>, request: Request, site: Str, authority: Str)
 fn remove_root(caller: SignedIn<Text>, request: Request, site: Str, authority: Str) -> Response {
   database.write(request, caller, (state, tx) => {
     var row = access.own_site(state, tx.user_id, site)
-    _ = row.roots.remove(error.found(row.roots.find(authority)))
+    if not row.roots.has(authority) { fail error.not_found() }
+    row.remove_root(authority, tx.now)
     tx.allow_when_full()
     state.sites.put(site, row)
     http.empty(204)

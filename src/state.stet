@@ -32,8 +32,29 @@ pub EndorsementIndexes is store.Indexes<Text, Endorsement> {
 
 pub type Label = Text where 1 <= it.size <= 256
 
-// `roots` has the ids of the authorities that the site trusts without limits.
-pub data Site { name: Label, operator: Text, roots: List<Text> = [] }
+// `roots` has the ids of the authorities that the site trusts without limits. `removed_roots` is
+// oldest first, and is only used to explain a danger.
+pub data Site {
+  name: Label,
+  operator: Text,
+  roots: List<Text> = [],
+  removed_roots: List<RemovedRoot> = [],
+}
+
+pub data RemovedRoot { authority: Text, removed_at: Moment }
+
+// A site can always stop trusting an authority, so past this limit it forgets its oldest removal.
+const max_removed_roots = 1000
+
+pub fn Site.remove_root(edit self, authority: Str, now: Moment) {
+  claim every id: Text { @roots.has(id) == ((old @roots).has(id) and id != authority) }
+
+  @roots.retain(id => id != authority)
+  @removed_roots.retain(root => root.authority != authority)
+  @removed_roots.push(RemovedRoot { authority, removed_at: now })
+  if @removed_roots.size > max_removed_roots { _ = @removed_roots.remove(0) }
+}
+
 pub data SiteIndexes { operator: store.Index<Text> }
 
 pub SiteIndexes is store.Indexes<Text, Site> {

@@ -87,6 +87,15 @@ test "a member has at most 100 sites, each with at most 1,000 roots" {
   expect not is_allowed("bo", state => put_site(edit state, "new", "bo", 1001))
 }
 
+test "a site remembers when it last removed each of its last 1,000 roots" {
+  var site = Site { name: "Tier 1", operator: "ann" }
+  for i in 0..=1000 { site.remove_root("{i}", day(0)) }
+  site.remove_root("500", day(1))
+  expect site.removed_roots.size == 1000 and site.removed_roots[0].authority == "1"
+  expect site.removed_roots.filter(root => root.authority == "500").map(root => root.removed_at)
+    == [day(1)]
+}
+
 fn put_job(edit state: State, id: Str, owner: Str) {
   run = Run { person: ada, started_at: day(0), expected_end: day(1) }
   state.jobs.put(("site", id), Private(owner, Job { run }))

@@ -24,6 +24,29 @@ test "a Watch agrees with a fresh forecast from every endorsement" (seed: Int) {
   }
 }
 
+test "a Watch blames what the model does, at a site that has removed roots" (seed: Int) {
+  var rng = random.new(seed), state = State {}
+  var world = model.random_world(edit rng)
+  model.add_removed_roots(edit world, edit rng)
+  for id, endorsement in world.recorded { state.endorsements.insert("{id}", endorsement) }
+  site = Site {
+    name: "Tier 1",
+    operator: "ann",
+    roots: world.roots,
+    removed_roots: world.removed_roots,
+  }
+
+  for today in 3..=model.last_day {
+    var watch = Watch(state, site, day(today))
+    for _ in 0..6 {
+      started = rng.below(4)
+      run = Run { person: ada, started_at: day(started), expected_end: day(model.last_day + 1) }
+      expect watch.danger_to(state, run) is some(danger)
+        and model.is_explained(world, started, danger)
+    }
+  }
+}
+
 test "a chain stands until it ends, or loses its root or a link" {
   var state = State {}
   state.endorsements.put("only", vouch("/root", 9))

@@ -3,7 +3,7 @@ import json
 import tasks
 import server/access_test { Customer }
 import server/request_search
-import server/scenarios { anonymous, power_loss, start, wait }
+import server/scenarios { Reply, TestClient, anonymous, power_loss, set_disk_fault, start, wait }
 import ./clients {
   add_authority, add_site, authority, blame_at, chain_of, endangered_ids, revise_job, start_job,
   try_job, endorse, log_in, march, person, sign_up, try_endorse, withdraw,
@@ -251,6 +251,63 @@ test "a job that races a withdrawal is either refused or reported" with scenario
     expect listed.int_at("items.size") == started
     for i in 0..started {
       expect listed.text_at("items.{i}.danger.cause") == "withdrawal"
+    }
+  })
+}
+
+test "a job that races the removal of a root is refused, or is there by then and reported"
+    with scenarios {
+  with_server(() => {
+    ann = sign_up("ann")
+    root = add_authority(ann, "/root")
+    site = add_site(ann, [root])
+    _ = endorse(ann, root, person(ada), until: 9)
+    replies = simulate(only: [], () => tasks.map_index(3, i => {
+      if i != 1 { return try_job(ann, site, ada, until: 5) }
+      expect ann.delete("/sites/{site}/roots/{root}").status() == 204
+      ann.get("/sites/{site}/endangered-jobs")
+    }))
+
+    (listed, started) = (replies[1], replies.count(reply => reply.status() == 201))
+    expect replies.count(reply => reply.status() == 409) == 2 - started
+    expect listed.int_at("items.size") == started
+    for i in 0..started {
+      expect listed.text_at("items.{i}.danger.cause") == "root_removed"
+    }
+  })
+}
+
+// Asks to start a job while a slow disk is still saving `change`. So the job's search sees the
+// State from before the change, and the job is saved after it.
+fn try_job_during(client: TestClient, site: Str, change: concurrent fn() -> Reply) -> Reply {
+  set_disk_fault(:slow(2s))
+  (changed, job) = tasks.all(change, () => {
+    wait(500ms)
+    try_job(client, site, ada, until: 5)
+  })
+
+  set_disk_fault(:ok)
+  expect changed.status() is 200 | 204
+  job
+}
+
+test "a job whose chain is lost between its search and its start needs another" with scenarios {
+  (removes_root, has_another) = (each(true, false), each(true, false))
+  with_server(() => {
+    ann = sign_up("ann")
+    (root, other) = (add_authority(ann, "/root"), add_authority(ann, "/other"))
+    site = add_site(ann, [root, other])
+    best = endorse(ann, root, person(ada), until: 9)
+    spare = endorse(ann, other, person(ada), until: 4, from: if has_another { 1 } else { 3 })
+    job = try_job_during(ann, site, () => {
+      if removes_root { ann.delete("/sites/{site}/roots/{root}") } else { withdraw(ann, best) }
+    })
+
+    expect job.status() == if has_another { 201 } else { 409 }
+    expect endangered_ids(ann, site).size == if has_another { 1 } else { 0 }
+    if has_another {
+      expect job.text_at("danger.cut_off_at") == march(4)
+      expect blame_at(ann, site) == ("expiry", [spare])
     }
   })
 }

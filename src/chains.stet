@@ -18,9 +18,10 @@ pub type Link = Frozen<Recorded>
 pub data Graph { roots: Set<Text>, links_to: Map<Party, List<Link>> = Map() }
 
 pub fn Graph.add(edit self, id: Str, take terms: Endorsement) {
+  claim identical(@roots, old @roots)
   claim @has(Frozen.of(Recorded { id, terms }))
   claim every link: Link {
-    if (old self).has(link) { @has(link) }
+    @has(link) == ((old self).has(link) or (link.id == id and link.terms == terms))
   }
 
   party = terms.subject.party()
@@ -42,12 +43,17 @@ pub spec fn is_valid(links: [Link], graph: Graph, query: Query) -> Bool {
 }
 
 spec fn leads_to_person(links: [Link], graph: Graph, query: Query) -> Bool {
-  is_connected(links, query.person)
-    and respects_limits(links)
-    and every link in links { graph.has(link) and is_in_force(link, query) }
+  follows_rules(links, query) and every link in links { graph.has(link) }
 }
 
-spec fn Graph.has(self, link: Link) -> Bool { @links_for(link.terms.subject.party()).has(link) }
+// What a chain's links have to be, wherever they're kept and whoever the roots are.
+pub spec fn follows_rules(links: [Link], query: Query) -> Bool {
+  is_connected(links, query.person)
+    and respects_limits(links)
+    and every link in links { is_in_force(link, query) }
+}
+
+pub spec fn Graph.has(self, link: Link) -> Bool { @links_for(link.terms.subject.party()).has(link) }
 
 spec fn is_in_force(link: Link, query: Query) -> Bool {
   link.terms.starts_at <= query.at < link.terms.ends_at

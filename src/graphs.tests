@@ -4,10 +4,10 @@ import ./model { World }
 import ./samples { ada, day, delegate, vouch, withdrawn }
 
 fn stored_and_loaded(world: World, since: Moment) -> Graph {
-  var state = State {}
+  var state = state.State {}
   for id, endorsement in world.recorded { state.endorsements.insert("{id}", endorsement) }
-  var loader = Loader(state, world.roots, since)
-  loader.add_person(state, ada)
+  var loader = Loader(state.endorsements, world.roots, since)
+  loader.add_person(ada)
   loader.graph
 }
 

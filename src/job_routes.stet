@@ -69,9 +69,9 @@ data Admission { chain: Chain, danger: Danger? }
 
 // Returns none if the person has no valid chain as the job starts.
 fn admit(state: State, site: Site, run: Run) -> Admission? {
-  var watch = Watch(state, site, run.started_at)
-  chain = try watch.chain_for(state, run.person)
-  Admission { chain, danger: watch.danger_to(state, run) }
+  var watch = Watch(state.endorsements, site, run.started_at)
+  chain = try watch.chain_for(run.person)
+  Admission { chain, danger: watch.danger_to(run) }
 }
 
 fn check_dates(run: Run) {
@@ -108,10 +108,10 @@ fn list(
   now = Clock.now()
   database.read(request, state => {
     operator = access.operator_of(state, caller, site)
-    var watch = Watch(state, operator.site, now)
+    var watch = Watch(state.endorsements, operator.site, now)
     page = state.jobs.all().under(site).page(wanted.from, wanted.limit, ((_, id), stored) => {
       job = operator.read_job(stored)
-      danger = watch.danger_to(state, job.run)
+      danger = watch.danger_to(job.run)
       if only_endangered and danger is none { return none }
       JobView(id, job, danger)
     })
@@ -127,8 +127,8 @@ fn revise(caller: SignedIn<Text>, request: Request, site: Str, id: Str, new: Rev
   now = Clock.now()
   danger = database.read(request, state => {
     operator = access.operator_of(state, caller, site)
-    var watch = Watch(state, operator.site, now)
-    watch.danger_to(state, revised(operator, state.jobs.get((site, id)), new).run)
+    var watch = Watch(state.endorsements, operator.site, now)
+    watch.danger_to(revised(operator, state.jobs.get((site, id)), new).run)
   })
 
   database.write(request, caller, (state, tx) => {

@@ -4,9 +4,9 @@ import json { Json }
 import server/http { Created, Reply, Request, Response, SignedIn }
 import server/verbs { Verbs }
 import ./access
-import ./chains { Chain, Query }
+import ./chains { Chain }
 import ./endorsement_routes { EndorsementView }
-import ./graphs { Loader }
+import ./graphs
 import ./names { Name }
 import ./paging { Page, Wanted }
 import ./state { database, Label, Site }
@@ -80,11 +80,10 @@ fn ChainView.new(chain: Chain) -> ChainView {
 }
 
 fn find_chain(_: SignedIn<Text>, request: Request, site: Str, wanted: ChainWanted) -> ChainAnswer {
-  query = Query { person: wanted.person, at: wanted.at else Clock.now() }
+  at = wanted.at else Clock.now()
   database.read(request, state => {
-    var loader = Loader(state, error.found(state.sites.get(site)).roots, since: query.at)
-    loader.add_person(state, query.person)
-    found = chains.longest_lasting(loader.graph, query)
-    ChainAnswer { person: query.person, at: query.at, chain: found.map(chain => ChainView(chain)) }
+    roots = error.found(state.sites.get(site)).roots
+    found = graphs.longest_lasting(state.endorsements, roots, wanted.person, at)
+    ChainAnswer { person: wanted.person, at, chain: found.map(chain => ChainView(chain)) }
   })
 }

@@ -30,6 +30,8 @@ pub EndorsementIndexes is store.Indexes<Text, Endorsement> {
   }
 }
 
+pub type Endorsements = store.Table<Text, Endorsement, store.InMemory, EndorsementIndexes>
+
 pub type Label = Text where 1 <= it.size <= 256
 
 // `roots` has the ids of the authorities that the site trusts without limits. `removed_roots` is

@@ -2,48 +2,63 @@
 import ./chains { Chain, Query }
 import ./forecast { Danger, Run }
 import ./graphs { Loader }
-import ./state { RemovedRoot, Site, State }
+import ./state { Endorsements, RemovedRoot, Site, State }
 
-// Pass each of its methods the State that it began with. One person often has thousands of jobs,
-// so `chain_ends` saves a search for each.
+// One person often has thousands of jobs, so `chain_ends` saves a search for each.
 pub type Watch {
-  now: Moment,
-  present: Loader,
+  pub readonly now: Moment,
+  pub readonly present: Loader,
   past: Loader? = none,  // This is only loaded once a job may need its danger explained.
   removed_roots: List<RemovedRoot>,
   // What removed roots lead to is kept apart, so that it can't slow the other searches down.
   removed: Loader? = none,
   chain_ends: Map<Text, Moment?> = Map(),
 }
+  claim @present.since == @now
+  claim if @removed is some(removed) { removed.since == @now }
 
-pub fn Watch.new(state: State, site: Site, now: Moment) -> Watch {
-  Watch { now, present: Loader(state, site.roots, since: now), removed_roots: site.removed_roots }
+spec fn Watch.has_same_view(self, other: Watch) -> Bool {
+  identical(@present.stored, other.present.stored)
+    and @present.roots == other.present.roots
+    and @now == other.now
+}
+
+pub fn Watch.new(stored: Endorsements, site: Site, now: Moment) -> Watch {
+  claim identical(result.present.stored, stored)
+    and result.present.roots == site.roots
+    and result.now == now
+
+  Watch { now, present: Loader(stored, site.roots, since: now), removed_roots: site.removed_roots }
 }
 
 // Returns none if the person has no valid chain now.
-pub fn Watch.chain_for(edit self, state: State, person: Str) -> Chain? {
-  @present.add_person(state, person)
-  found = chains.longest_lasting(@present.graph, Query { person, at: @now })
+pub fn Watch.chain_for(edit self, person: Str) -> Chain? {
+  claim @has_same_view(old self)
+  claim graphs.is_best(result, @present.stored, @present.roots, Query { person, at: @now })
+
+  found = @present.search(Query { person, at: @now })
   @chain_ends[person] = found?.ends_at
   found
 }
 
-pub fn Watch.danger_to(edit self, state: State, run: Run) -> Danger? {
-  if not @chain_ends.has(run.person) { _ = @chain_for(state, run.person) }
+pub fn Watch.danger_to(edit self, run: Run) -> Danger? {
+  claim @has_same_view(old self)
+
+  if not @chain_ends.has(run.person) { _ = @chain_for(run.person) }
   if @chain_ends[run.person] is some(end) and end >= run.expected_end { return none }
 
   var past = match @past.take() {
     some(loaded) if loaded.since <= run.started_at => loaded
-    else => Loader(state, @present.graph.roots.keys(), since: min(run.started_at, @now))
+    else => Loader(@present.stored, @present.graph.roots.keys(), since: min(run.started_at, @now))
   }
 
-  past.add_person(state, run.person)
+  past.add_person(run.person)
   found = forecast.danger_to(run, past.graph, @now)
   @past = past
 
   // The forecast only knows today's roots, so it would blame the end of a second, shorter chain.
   danger = try found
-  if danger.cause is :expiry and @removed_root_would_save(state, run, danger.cut_off_at) {
+  if danger.cause is :expiry and @removed_root_would_save(run, danger.cut_off_at) {
     return Danger { cut_off_at: danger.cut_off_at, cause: :root_removed, endorsements: [] }
   }
 
@@ -51,17 +66,19 @@ pub fn Watch.danger_to(edit self, state: State, run: Run) -> Danger? {
 }
 
 // Whether the job would have a chain at `at` from a root that was removed since it started.
-fn Watch.removed_root_would_save(edit self, state: State, run: Run, at: Moment) -> Bool {
+fn Watch.removed_root_would_save(edit self, run: Run, at: Moment) -> Bool {
+  proved require @now <= at
+  claim @has_same_view(old self)
+
   roots =
     @removed_roots.filter(root => root.removed_at >= run.started_at).map(root => root.authority)
   if roots.is_empty() { return false }
   var removed = match @removed.take() {
     some(loaded) if loaded.graph.roots == Set.of(roots) => loaded
-    else => Loader(state, roots, since: @now)
+    else => Loader(@present.stored, roots, since: @now)
   }
 
-  removed.add_person(state, run.person)
-  chain = chains.longest_lasting(removed.graph, Query { person: run.person, at })
+  chain = removed.search(Query { person: run.person, at })
   @removed = removed
   chain is not none
 }

@@ -9,12 +9,13 @@ test "a Watch agrees with a fresh forecast from every endorsement" (seed: Int) {
   graph = graph_of(world.recorded, world.roots)
 
   now = day(rng.below(model.last_day))
-  var watch = Watch(state, Site { name: "Tier 1", operator: "ann", roots: world.roots }, now)
+  var watch =
+    Watch(state.endorsements, Site { name: "Tier 1", operator: "ann", roots: world.roots }, now)
   for until in 0..=model.last_day {
     for person in [ada, "/cern/atlas/bo"] {
       started = rng.below(3)
       run = Run { person, started_at: day(started), expected_end: day(until) }
-      found = watch.danger_to(state, run)
+      found = watch.danger_to(run)
       fresh = forecast.danger_to(run, graph, now)
       expect found?.cut_off_at == fresh?.cut_off_at and found?.cause == fresh?.cause
       if person == ada and found is some(danger) {
@@ -37,12 +38,11 @@ test "a Watch blames what the model does, at a site that has removed roots" (see
   }
 
   for today in 3..=model.last_day {
-    var watch = Watch(state, site, day(today))
+    var watch = Watch(state.endorsements, site, day(today))
     for _ in 0..6 {
       started = rng.below(4)
       run = Run { person: ada, started_at: day(started), expected_end: day(model.last_day + 1) }
-      expect watch.danger_to(state, run) is some(danger)
-        and model.is_explained(world, started, danger)
+      expect watch.danger_to(run) is some(danger) and model.is_explained(world, started, danger)
     }
   }
 }
@@ -51,8 +51,8 @@ test "a chain stands until it ends, or loses its root or a link" {
   var state = State {}
   state.endorsements.put("only", vouch("/root", 9))
   site = Site { name: "Tier 1", operator: "ann", roots: ["/root"] }
-  var watch = Watch(state, site, day(0))
-  chain = watch.chain_for(state, ada) else panic("Ada has a chain")
+  var watch = Watch(state.endorsements, site, day(0))
+  chain = watch.chain_for(ada) else panic("Ada has a chain")
   expect still_stands(chain, state, site, day(8))
   expect not still_stands(chain, state, Site { ..site, roots: [] }, day(8))
   expect not still_stands(chain, state, site, day(9))

@@ -8,6 +8,7 @@ import ./endorsements { Delegation, Endorsement, MaxLength, Subject }
 import ./names { Name, Prefix }
 import ./paging { Page, Wanted }
 import ./state { database, State }
+import ./withdrawals
 
 pub fn add_routes(edit router: http.Router<Text>) {
   router.write("POST /authorities/:issuer/endorsements", record)
@@ -93,14 +94,8 @@ fn show(_: SignedIn<Text>, request: Request, id: Str) -> EndorsementView {
 
 fn withdraw(caller: SignedIn<Text>, request: Request, id: Str) -> Response {
   database.write(request, caller, (state, tx) => {
-    var endorsement = error.found(state.endorsements.get(id))
-    access.check_speaks_for(state, tx.user_id, endorsement.issuer)
-    if endorsement.withdrawn_at is none {
-      tx.allow_when_full()  // A full store mustn't keep a bad endorsement in force.
-      endorsement.withdrawn_at = tx.now
-      state.endorsements.put(id, endorsement)
-    }
-
-    http.json_of(200, EndorsementView(id, endorsement))
+    // A full store mustn't keep a bad endorsement in force.
+    if error.found(state.endorsements.get(id)).withdrawn_at is none { tx.allow_when_full() }
+    http.json_of(200, EndorsementView(id, withdrawals.withdraw(edit state, tx.user_id, id, tx.now)))
   })
 }

@@ -112,6 +112,17 @@ pub State is saved_state.Stored {
       tx.keeps_rule("an endorsement's only change is to be withdrawn for good", only_withdrawals)
     proved require kept_only_withdrawals
 
+    only_itself = endorsements.all_changes(before.endorsements, (id, was, _) => {
+      if was is none { return true }
+      endorsements.all_changes(before.endorsements, (other, _, _) => other == id)
+        and sites.all_changes(before.sites, (_, _, _) => false)
+        and jobs.all_changes(before.jobs, (_, _, _) => false)
+    })
+
+    kept_only_itself =
+      tx.keeps_rule("a withdrawal changes no other endorsement, site or job", only_itself)
+    proved require kept_only_itself
+
     own_sites = sites.all_old_rows(before.sites, site => site.operator == tx.user_id)
       and sites.all_new_values(before.sites, site => site.operator, id => id == tx.user_id)
     kept_own_sites = tx.keeps_rule("only its operator changes a site", own_sites)

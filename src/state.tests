@@ -7,6 +7,7 @@ fn sample_state() -> State {
   var state = State {}
   put_authority(edit state, "ca", "ann")
   state.endorsements.put("standing", vouch("ca", 9))
+  state.endorsements.put("renewal", vouch("ca", 20))
   state.endorsements.put("withdrawn", withdrawn(vouch("ca", 9)))
   put_site(edit state, "site", "ann")
   put_job(edit state, "job", "ann")
@@ -59,13 +60,29 @@ test "an endorsement's only change is to be withdrawn for good" {
   expect not is_allowed("ann", state => state.endorsements.remove("standing"))
 }
 
+fn may_withdraw_and(make_edit: fn(edit State)) -> Bool {
+  is_allowed("ann", state => {
+    state.endorsements.put("standing", withdrawn(vouch("ca", 9)))
+    make_edit(edit state)
+  })
+}
+
+test "a withdrawal changes no other endorsement, site or job" {
+  expect may_withdraw_and(_ => {})
+  expect not may_withdraw_and(
+    state => state.endorsements.put("renewal", withdrawn(vouch("ca", 20)))
+  )
+  expect not may_withdraw_and(state => put_site(edit state, "site", "ann", root_count: 1))
+  expect not may_withdraw_and(state => state.jobs.remove(("site", "job")))
+}
+
 fn may_add(count: Int, endorsement: Endorsement) -> Bool {
   is_allowed("ann", state => for i in 0..count { state.endorsements.put("{i}", endorsement) })
 }
 
 test "an authority has at most 100,000 endorsements, 1,000 of them of authorities" {
   set_time_limit(120s)
-  expect may_add(99_998, vouch("ca", 9)) and not may_add(99_999, vouch("ca", 9))
+  expect may_add(99_997, vouch("ca", 9)) and not may_add(99_998, vouch("ca", 9))
   expect may_add(1000, delegate("ca", "/a", 9)) and not may_add(1001, delegate("ca", "/a", 9))
 }
 

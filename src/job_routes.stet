@@ -5,12 +5,12 @@ import server/http { Created, Reply, Request, Response, SignedIn }
 import server/private_rows { Private }
 import server/verbs { Verbs }
 import ./access { Operator }
-import ./chains { Chain }
+import ./admissions
 import ./forecast { Danger, Run }
 import ./names { Name }
 import ./paging { Page, Wanted }
-import ./state { database, Job, Label, Site, State }
-import ./watch { still_stands, Watch }
+import ./state { database, Job, Label }
+import ./watch { Watch }
 
 pub fn add_routes(edit router: http.Router<Text>) {
   router.write("POST /sites/:site/jobs", start)
@@ -42,7 +42,7 @@ data NewJob is Json { person: Name, expected_end: Moment, label: Label? = none }
 fn start(caller: SignedIn<Text>, request: Request, site: Str, new: NewJob) -> Response {
   proposed = Run { person: new.person, started_at: Clock.now(), expected_end: new.expected_end }
   found = database.read(request, state => {
-    admit(state, access.own_site(state, caller.id, site), proposed)
+    admissions.admit(state.endorsements, access.own_site(state, caller.id, site), proposed)
   })
 
   database.write(request, caller, (state, tx) => {
@@ -51,8 +51,12 @@ fn start(caller: SignedIn<Text>, request: Request, site: Str, new: NewJob) -> Re
     // The start is compared with withdrawals' times, so it has to come from the same clock.
     run = Run { ..proposed, started_at: tx.now }
     check_dates(run)
-    is_stale = found is some(earlier) and not still_stands(earlier.chain, state, row, tx.now)
-    current = if is_stale { admit(state, row, run) } else { copy found }
+    current = if found is some(earlier) {
+      earlier.confirm(state.endorsements, row, run)
+    } else {
+      none
+    }
+
     admission = current else fail error.conflict(
       "This person has no valid chain at this site.",
       code: "no_valid_chain",
@@ -63,15 +67,6 @@ fn start(caller: SignedIn<Text>, request: Request, site: Str, new: NewJob) -> Re
     state.jobs.insert((site, id), Private(tx.user_id, job))
     Created(JobView(id, job, admission.danger)).respond()
   })
-}
-
-data Admission { chain: Chain, danger: Danger? }
-
-// Returns none if the person has no valid chain as the job starts.
-fn admit(state: State, site: Site, run: Run) -> Admission? {
-  var watch = Watch(state.endorsements, site, run.started_at)
-  chain = try watch.chain_for(run.person)
-  Admission { chain, danger: watch.danger_to(run) }
 }
 
 fn check_dates(run: Run) {

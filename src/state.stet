@@ -2,6 +2,7 @@
 import server/private_rows { Private }
 import server/saved_state { Tx }
 import server/store
+import ./admissions
 import ./endorsements { Endorsement }
 import ./forecast { Run }
 import ./names { Name }
@@ -134,6 +135,11 @@ pub State is saved_state.Stored {
     ) and jobs.all_new_values(before.jobs, job => job.owner, id => id == tx.user_id)
     kept_own_jobs = tx.keeps_rule("a site's jobs belong to its operator", own_jobs)
     proved require kept_own_jobs
+
+    // This is proved of every route but isn't run, since it would take a search.
+    if not tx.skips_proof {
+      proved require admissions.admits_only_by_chains(before, after, tx.now)
+    }
 
     check_quotas(before, after, edit tx)
   }

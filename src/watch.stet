@@ -2,7 +2,7 @@
 import ./chains { Chain, Query }
 import ./forecast { Danger, Run }
 import ./graphs { Loader }
-import ./state { Endorsements, RemovedRoot, Site, State }
+import ./state { Endorsements, RemovedRoot, Site }
 
 // One person often has thousands of jobs, so `chain_ends` saves a search for each.
 pub type Watch {
@@ -81,11 +81,4 @@ fn Watch.removed_root_would_save(edit self, run: Run, at: Moment) -> Bool {
   chain = removed.search(Query { person: run.person, at })
   @removed = removed
   chain is not none
-}
-
-// Whether a chain that was found in an earlier State is valid in this one.
-pub fn still_stands(chain: Chain, state: State, site: Site, now: Moment) -> Bool {
-  chain.links.all(link => link.terms.starts_at <= now < link.terms.ends_at)
-    and site.roots.has(chain.links[0].terms.issuer)
-    and chain.links.all(link => state.endorsements.get(link.id) == link.terms)
 }

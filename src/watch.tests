@@ -1,9 +1,9 @@
 import random
 import ./model
-import ./samples { ada, day, graph_of, vouch, withdrawn }
+import ./samples { ada, day, graph_of }
 
 test "a Watch agrees with a fresh forecast from every endorsement" (seed: Int) {
-  var rng = random.new(seed), state = State {}
+  var rng = random.new(seed), state = state.State {}
   world = model.random_world(edit rng)
   for id, endorsement in world.recorded { state.endorsements.insert("{id}", endorsement) }
   graph = graph_of(world.recorded, world.roots)
@@ -26,7 +26,7 @@ test "a Watch agrees with a fresh forecast from every endorsement" (seed: Int) {
 }
 
 test "a Watch blames what the model does, at a site that has removed roots" (seed: Int) {
-  var rng = random.new(seed), state = State {}
+  var rng = random.new(seed), state = state.State {}
   var world = model.random_world(edit rng)
   model.add_removed_roots(edit world, edit rng)
   for id, endorsement in world.recorded { state.endorsements.insert("{id}", endorsement) }
@@ -45,18 +45,4 @@ test "a Watch blames what the model does, at a site that has removed roots" (see
       expect watch.danger_to(run) is some(danger) and model.is_explained(world, started, danger)
     }
   }
-}
-
-test "a chain stands until it ends, or loses its root or a link" {
-  var state = State {}
-  state.endorsements.put("only", vouch("/root", 9))
-  site = Site { name: "Tier 1", operator: "ann", roots: ["/root"] }
-  var watch = Watch(state.endorsements, site, day(0))
-  chain = watch.chain_for(ada) else panic("Ada has a chain")
-  expect still_stands(chain, state, site, day(8))
-  expect not still_stands(chain, state, Site { ..site, roots: [] }, day(8))
-  expect not still_stands(chain, state, site, day(9))
-
-  state.endorsements.put("only", withdrawn(vouch("/root", 9)))
-  expect not still_stands(chain, state, site, day(8))
 }

@@ -1,0 +1,70 @@
+// Decides whether a job may start at a site.
+import server/private_rows { Reader }
+import ./chains { Chain, Query }
+import ./forecast { Danger, Run }
+import ./graphs
+import ./state { Endorsements, Site, State }
+import ./watch { Watch }
+
+// Each job in `after` was already running, for the same person and from the same start. Or else it
+// starts now, and its person has a valid chain at its site.
+pub spec fn admits_only_by_chains(before: State, after: State, now: Moment) -> Bool {
+  every key: (Text, Text) {
+    every reader: Reader {
+      if run_in(after, key, reader) is some(run) {
+        match run_in(before, key, reader) {
+          some(was) => run.person == was.person and run.started_at == was.started_at
+          none => run.started_at == now
+            and after.sites.row(key.0) is some(site)
+            and graphs.has_chain(after.endorsements, site.roots, Query {
+              person: run.person,
+              at: now,
+            })
+        }
+      }
+    }
+  }
+}
+
+spec fn run_in(state: State, key: (Text, Text), reader: Reader) -> Run? {
+  stored = try state.jobs.row(key)
+  stored.read(reader)?.run
+}
+
+// The chain that lets a job start, and the danger that the job will then be in.
+pub type Admission { query: Query, chain: Chain, pub readonly danger: Danger? }
+  claim chains.follows_rules(@chain.links, @query) and @query.ignores_withdrawals_from is none
+
+// Returns none if the person has no valid chain as the job starts.
+pub fn admit(stored: Endorsements, site: Site, run: Run) -> Admission? {
+  claim (result is not none)
+    == graphs.has_chain(stored, site.roots, Query { person: run.person, at: run.started_at })
+
+  var watch = Watch(stored, site, run.started_at)
+  chain = try watch.chain_for(run.person)
+  Admission {
+    query: Query { person: run.person, at: run.started_at },
+    chain,
+    danger: watch.danger_to(run),
+  }
+}
+
+// Like `admit`, but it needs no search if the chain from an earlier State still stands.
+pub fn Admission.confirm(self, stored: Endorsements, site: Site, run: Run) -> Admission? {
+  claim (result is not none)
+    == graphs.has_chain(stored, site.roots, Query { person: run.person, at: run.started_at })
+
+  if @still_stands(stored, site, run) { self } else { admit(stored, site, run) }
+}
+
+fn Admission.still_stands(self, stored: Endorsements, site: Site, run: Run) -> Bool {
+  claim result == graphs.is_valid(@chain.links, stored, site.roots, Query {
+    person: run.person,
+    at: run.started_at,
+  })
+
+  run.person == @query.person
+    and @chain.links.all(link => link.terms.starts_at <= run.started_at < link.terms.ends_at)
+    and site.roots.has(@chain.links[0].terms.issuer)
+    and @chain.links.all(link => stored.get(link.id) == link.terms)
+}

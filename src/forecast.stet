@@ -9,12 +9,12 @@ pub type Cause = expiry | withdrawal | root_removed
 // `endorsements` has the ids of those whose expiry or withdrawal is the cause.
 pub data Danger { cut_off_at: Moment, cause: Cause, endorsements: List<Text> }
 
-spec fn has_chain(graph: Graph, query: Query, at: Moment) -> Bool {
+pub spec fn has_chain(graph: Graph, query: Query, at: Moment) -> Bool {
   any links: List<Link> { chains.is_valid(links, graph, Query { ..query, at }) }
 }
 
 // A job needs credentials now, even if it's overdue, and until just before its expected end.
-spec fn is_during(at: Moment, now: Moment, end: Moment) -> Bool { at == now or now < at < end }
+pub spec fn is_during(at: Moment, now: Moment, end: Moment) -> Bool { at == now or now < at < end }
 
 // Returns none if the job's person has a valid chain for as long as the job needs one.
 pub fn danger_to(run: Run, graph: Graph, now: Moment) -> Danger? {

@@ -58,6 +58,10 @@ pub fn Site.remove_root(edit self, authority: Str, now: Moment) {
   if @removed_roots.size > max_removed_roots { _ = @removed_roots.remove(0) }
 }
 
+pub fn Site.roots_removed_since(self, since: Moment) -> List<Text> {
+  @removed_roots.filter(root => root.removed_at >= since).map(root => root.authority)
+}
+
 pub data SiteIndexes { operator: store.Index<Text> }
 
 pub SiteIndexes is store.Indexes<Text, Site> {

@@ -2,66 +2,119 @@
 import ./chains { Chain, Query }
 import ./forecast { Danger, Run }
 import ./graphs { Loader }
-import ./state { Endorsements, RemovedRoot, Site }
+import ./state { Endorsements, Site }
 
 // One person often has thousands of jobs, so `chain_ends` saves a search for each.
 pub type Watch {
+  pub readonly stored: read Endorsements,
+  pub readonly site: read Site,
   pub readonly now: Moment,
-  pub readonly present: Loader,
+  present: Loader,
   past: Loader? = none,  // This is only loaded once a job may need its danger explained.
-  removed_roots: List<RemovedRoot>,
   // What removed roots lead to is kept apart, so that it can't slow the other searches down.
   removed: Loader? = none,
   chain_ends: Map<Text, Moment?> = Map(),
 }
-  claim @present.since == @now
-  claim if @removed is some(removed) { removed.since == @now }
+  claim identical(@present.stored, @stored)
+    and @present.roots == @site.roots
+    and @present.since == @now
+  claim if @past is some(past) {
+    identical(past.stored, @stored) and past.roots == @site.roots and past.since <= @now
+  }
+  claim if @removed is some(removed) {
+    identical(removed.stored, @stored) and removed.since == @now
+  }
+  claim every person, saved in @chain_ends {
+    if saved is some(end) { is_covered(@stored, @site.roots, person, @now, end) }
+  }
+
+// Whether the person has a valid chain now, and at every moment until just before `end`.
+spec fn is_covered(
+  stored: Endorsements,
+  roots: [Text],
+  person: Text,
+  now: Moment,
+  end: Moment,
+) -> Bool {
+  every at: Moment {
+    if forecast.is_during(at, now, end) { graphs.has_chain(stored, roots, Query { person, at }) }
+  }
+}
+
+// Whether `cut_off` is the first moment at which the job needs a chain and the store has none, or
+// none if there's no such moment.
+spec fn Watch.is_cut_off(self, run: Run, cut_off: Moment?) -> Bool {
+  first = cut_off else return is_covered(@stored, @site.roots, run.person, @now, run.expected_end)
+  forecast.is_during(first, @now, run.expected_end)
+    and not graphs.has_chain(@stored, @site.roots, Query { person: run.person, at: first })
+    and (first == @now or is_covered(@stored, @site.roots, run.person, @now, first))
+}
 
 spec fn Watch.has_same_view(self, other: Watch) -> Bool {
-  identical(@present.stored, other.present.stored)
-    and @present.roots == other.present.roots
-    and @now == other.now
+  identical(@stored, other.stored) and @site == other.site and @now == other.now
 }
 
 pub fn Watch.new(stored: Endorsements, site: Site, now: Moment) -> Watch {
-  claim identical(result.present.stored, stored)
-    and result.present.roots == site.roots
-    and result.now == now
+  claim identical(result.stored, stored) and result.site == site and result.now == now
 
-  Watch { now, present: Loader(stored, site.roots, since: now), removed_roots: site.removed_roots }
+  Watch { stored, site, now, present: Loader(stored, site.roots, since: now) }
 }
 
 // Returns none if the person has no valid chain now.
 pub fn Watch.chain_for(edit self, person: Str) -> Chain? {
   claim @has_same_view(old self)
-  claim graphs.is_best(result, @present.stored, @present.roots, Query { person, at: @now })
+  claim graphs.is_best(result, @stored, @site.roots, Query { person, at: @now })
 
   found = @present.search(Query { person, at: @now })
+  prove if found is some(chain) {
+    every at: Moment {
+      if forecast.is_during(at, @now, chain.ends_at) {
+        graphs.is_valid(chain.links, @stored, @site.roots, Query { person, at })
+      }
+    }
+  }
+
   @chain_ends[person] = found?.ends_at
   found
 }
 
 pub fn Watch.danger_to(edit self, run: Run) -> Danger? {
   claim @has_same_view(old self)
+  claim @is_cut_off(run, result?.cut_off_at)
 
   if not @chain_ends.has(run.person) { _ = @chain_for(run.person) }
   if @chain_ends[run.person] is some(end) and end >= run.expected_end { return none }
 
-  var past = match @past.take() {
-    some(loaded) if loaded.since <= run.started_at => loaded
-    else => Loader(@present.stored, @present.graph.roots.keys(), since: min(run.started_at, @now))
-  }
-
-  past.add_person(run.person)
-  found = forecast.danger_to(run, past.graph, @now)
-  @past = past
-
   // The forecast only knows today's roots, so it would blame the end of a second, shorter chain.
-  danger = try found
+  danger = try @forecast_for(run)
   if danger.cause is :expiry and @removed_root_would_save(run, danger.cut_off_at) {
     return Danger { cut_off_at: danger.cut_off_at, cause: :root_removed, endorsements: [] }
   }
 
+  danger
+}
+
+fn Watch.forecast_for(edit self, run: Run) -> Danger? {
+  claim @has_same_view(old self)
+  claim @is_cut_off(run, result?.cut_off_at)
+
+  var past = match @past.take() {
+    some(loaded) if loaded.since <= run.started_at => loaded
+    else => Loader(@stored, @site.roots, since: min(run.started_at, @now))
+  }
+
+  past.add_person(run.person)
+  prove every at: Moment {
+    if at >= @now {
+      forecast.has_chain(past.graph, Query { person: run.person, at: @now }, at)
+        == graphs.has_chain(@stored, @site.roots, Query { person: run.person, at })
+    }
+  } by {
+    graphs.same_chains(past, Query { person: run.person, at })
+  }
+
+  danger = forecast.danger_to(run, past.graph, @now)
+  @past = past
   danger
 }
 
@@ -70,12 +123,11 @@ fn Watch.removed_root_would_save(edit self, run: Run, at: Moment) -> Bool {
   proved require @now <= at
   claim @has_same_view(old self)
 
-  roots =
-    @removed_roots.filter(root => root.removed_at >= run.started_at).map(root => root.authority)
+  roots = @site.roots_removed_since(run.started_at)
   if roots.is_empty() { return false }
   var removed = match @removed.take() {
     some(loaded) if loaded.graph.roots == Set.of(roots) => loaded
-    else => Loader(@present.stored, roots, since: @now)
+    else => Loader(@stored, roots, since: @now)
   }
 
   chain = removed.search(Query { person: run.person, at })

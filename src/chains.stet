@@ -129,10 +129,29 @@ pub fn longest_lasting(graph: Graph, query: Query) -> Chain? {
   best
 }
 
+// Whether there's no chain from the end of `found` up to `query.at`, or from `since` if it's none.
+pub spec fn is_most_recent(found: Chain?, graph: Graph, query: Query, since: Moment) -> Bool {
+  has_none_later = every later: Moment {
+    if (found?.ends_at else since) <= later <= query.at { not has_chain(graph, query, later) }
+  }
+
+  chain = found else return has_none_later
+  has_none_later and ends_exactly_at(chain.links, chain.ends_at) and any at: Moment {
+    since <= at <= query.at and is_valid(chain.links, graph, Query { ..query, at })
+  }
+}
+
 // Returns the longest-lasting chain of the latest moment that has one, from `since` to `query.at`.
 pub fn most_recent(graph: Graph, query: Query, since: Moment) -> Chain? {
+  claim is_most_recent(result, graph, query, since)
+
   var at = query.at
   while at >= since {
+    invariant at <= query.at
+    invariant every later: Moment {
+      if at < later <= query.at { not has_chain(graph, query, later) }
+    }
+
     if longest_lasting(graph, Query { ..query, at }) is some(chain) { return chain }
     at = (try last_expiry(graph, Query { ..query, at })) - 1us
   }
@@ -143,14 +162,44 @@ pub fn most_recent(graph: Graph, query: Query, since: Moment) -> Chain? {
 // The latest end, up to `query.at`, of the links that a search comes across. A chain that was valid
 // at some moment since then still is, so there's no need to search those moments.
 fn last_expiry(graph: Graph, query: Query) -> Moment? {
-  var parties = Set.of([Party.person(query.person)])
-  for tail in find_tails(graph, query) { parties.add(:authority(tail.reach.issuer)) }
+  claim every earlier: Moment {
+    if (result else earlier) <= earlier <= query.at and has_chain(graph, query, earlier) {
+      has_chain(graph, query, query.at)
+    }
+  }
+
+  tails = find_tails(graph, query)
+  parties =
+    Set.of([Party.person(query.person)] + tails.map(tail => Party.authority(tail.reach.issuer)))
+  latest = last_end(graph, parties, query.at)
+  prove parties.has(:person(query.person))
+  prove every tail in tails { parties.has(:authority(tail.reach.issuer)) }
+  prove every earlier: Moment {
+    every links: List<Link> {
+      if (latest else earlier) <= earlier <= query.at
+          and is_valid(links, graph, Query { ..query, at: earlier }) {
+        is_valid(links, graph, query)
+      }
+    }
+  } by {
+    is_still_in_force(links, earlier, tails, parties, graph, query)
+  }
+
+  latest
+}
+
+// The latest end, up to `at`, of the links to these parties.
+fn last_end(graph: Graph, parties: Set<Party>, at: Moment) -> Moment? {
+  claim (result else at) <= at
+  claim every earlier: Moment {
+    if (result else earlier) <= earlier { has_no_end_between(graph, parties, earlier, at) }
+  }
 
   var latest: Moment? = none
   for party in parties {
     for link in graph.links_for(party) {
       ends_at = link.terms.ends_at
-      if ends_at <= query.at { latest = max(ends_at, latest else ends_at) }
+      if ends_at <= at { latest = max(ends_at, latest else ends_at) }
     }
   }
 
@@ -309,4 +358,8 @@ fn Search.offer(edit self, link: Link, below: [Link], reach: Reach) {
     rivals[reach.shared_size] = @tails.size
     @tails.push(tail)
   }
+}
+
+pub spec fn has_chain(graph: Graph, query: Query, at: Moment) -> Bool {
+  any links: List<Link> { is_valid(links, graph, Query { ..query, at }) }
 }

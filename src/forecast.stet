@@ -9,10 +9,6 @@ pub type Cause = expiry | withdrawal | root_removed
 // `endorsements` has the ids of those whose expiry or withdrawal is the cause.
 pub data Danger { cut_off_at: Moment, cause: Cause, endorsements: List<Text> }
 
-pub spec fn has_chain(graph: Graph, query: Query, at: Moment) -> Bool {
-  any links: List<Link> { chains.is_valid(links, graph, Query { ..query, at }) }
-}
-
 // A job needs credentials now, even if it's overdue, and until just before its expected end.
 pub spec fn is_during(at: Moment, now: Moment, end: Moment) -> Bool { at == now or now < at < end }
 
@@ -24,22 +20,48 @@ pub fn danger_to(run: Run, graph: Graph, now: Moment) -> Danger? {
     Query { person: run.person, at: now },
     run.expected_end,
   )
+  claim if result is some(danger) { is_explained(danger, run, graph, now) }
 
   gap = try first_gap(graph, Query { person: run.person, at: now }, run.expected_end)
   (cause, links) = explain(gap, run, graph)
   Danger { cut_off_at: gap.at, cause, endorsements: links.map(link => link.id) }
 }
 
+// Whether the danger's cause and endorsements are the right ones, going by the graph's roots.
+spec fn is_explained(danger: Danger, run: Run, graph: Graph, now: Moment) -> Bool {
+  undone = Query {
+    person: run.person,
+    at: danger.cut_off_at,
+    ignores_withdrawals_from: run.started_at,
+  }
+
+  match danger.cause {
+    :withdrawal => not danger.endorsements.is_empty() and any links: List<Link> {
+      chains.is_valid(links, graph, undone)
+        and danger.endorsements
+          == links.filter(link => link.terms.withdrawn_at is not none).map(link => link.id)
+    }
+    :expiry => not danger.endorsements.is_empty() and any last: Chain {
+      last.ends_at <= danger.cut_off_at
+        and chains.is_most_recent(last, graph, undone, min(run.started_at, now))
+        and danger.endorsements
+          == last.links.filter(link => link.terms.ends_at == last.ends_at).map(link => link.id)
+    }
+    :root_removed =>
+      danger.endorsements.is_empty() and chains.is_most_recent(none, graph, undone, run.started_at)
+  }
+}
+
 // Whether `gap` is the first moment from `query.at` that has no chain, or none if all have one.
 spec fn is_first_gap(gap: Moment?, graph: Graph, query: Query, end: Moment) -> Bool {
   match gap {
     none => every at: Moment {
-      if is_during(at, query.at, end) { has_chain(graph, query, at) }
+      if is_during(at, query.at, end) { chains.has_chain(graph, query, at) }
     }
     some(first) => is_during(first, query.at, end)
-      and not has_chain(graph, query, first)
+      and not chains.has_chain(graph, query, first)
       and every at: Moment {
-        if query.at <= at < first { has_chain(graph, query, at) }
+        if query.at <= at < first { chains.has_chain(graph, query, at) }
       }
   }
 }
@@ -47,23 +69,32 @@ spec fn is_first_gap(gap: Moment?, graph: Graph, query: Query, end: Moment) -> B
 // `previous` is the chain that ends as the gap begins, or none if the gap is there from the start.
 data Gap { at: Moment, previous: Chain? }
 
+spec fn leads_up_to(previous: Chain?, end: Moment, graph: Graph, query: Query) -> Bool {
+  chain = previous else return true
+  chain.ends_at == end and chains.ends_exactly_at(chain.links, end) and any at: Moment {
+    query.at <= at < end and chains.is_valid(chain.links, graph, Query { ..query, at })
+  }
+}
+
 // Goes from each chain to the one that takes over as it ends, such as a renewal.
 fn first_gap(graph: Graph, query: Query, end: Moment) -> Gap? {
   claim is_first_gap(result?.at, graph, query, end)
+  claim if result is some(gap) { leads_up_to(gap.previous, gap.at, graph, query) }
 
   var at = query.at
   var previous: Chain? = none
   loop {
     invariant is_during(at, query.at, end)
+    invariant leads_up_to(previous, at, graph, query)
     invariant every earlier: Moment {
-      if query.at <= earlier < at { has_chain(graph, query, earlier) }
+      if query.at <= earlier < at { chains.has_chain(graph, query, earlier) }
     }
 
     chain = chains.longest_lasting(graph, Query { ..query, at }) else return Gap { at, previous }
 
     // A chain stays valid until it ends, so it's safe to skip ahead to then.
     prove every later: Moment {
-      if at <= later < chain.ends_at { has_chain(graph, query, later) }
+      if at <= later < chain.ends_at { chains.has_chain(graph, query, later) }
     }
 
     if chain.ends_at >= end { return none }

@@ -106,7 +106,7 @@ fn Watch.forecast_for(edit self, run: Run) -> Danger? {
   past.add_person(run.person)
   prove every at: Moment {
     if at >= @now {
-      forecast.has_chain(past.graph, Query { person: run.person, at: @now }, at)
+      chains.has_chain(past.graph, Query { person: run.person, at: @now }, at)
         == graphs.has_chain(@stored, @site.roots, Query { person: run.person, at })
     }
   } by {

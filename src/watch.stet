@@ -1,6 +1,6 @@
 // Checks one site's jobs against the store, at one moment.
 import ./chains { Chain, Query }
-import ./forecast { Danger, Run }
+import ./forecast { Cause, Danger, Run }
 import ./graphs { Loader }
 import ./state { Endorsements, Site }
 
@@ -50,6 +50,30 @@ spec fn Watch.is_cut_off(self, run: Run, cut_off: Moment?) -> Bool {
     and (first == @now or is_covered(@stored, @site.roots, run.person, @now, first))
 }
 
+// The cause of a cut-off, going by today's roots alone.
+spec fn Watch.cause_by_roots(self, run: Run, cut_off: Moment) -> Cause {
+  undone = Query { person: run.person, at: cut_off, ignores_withdrawals_from: run.started_at }
+  if graphs.has_chain(@stored, @site.roots, undone) { return :withdrawal }
+  had_chain = any at: Moment {
+    run.started_at <= at <= cut_off
+      and graphs.has_chain(@stored, @site.roots, Query { ..undone, at })
+  }
+
+  if had_chain { :expiry } else { :root_removed }
+}
+
+spec fn Watch.cause_of(self, run: Run, cut_off: Moment) -> Cause {
+  cause = @cause_by_roots(run, cut_off)
+  if cause is :expiry and @has_chain_from_removed(run, cut_off) { :root_removed } else { cause }
+}
+
+spec fn Watch.has_chain_from_removed(self, run: Run, at: Moment) -> Bool {
+  any root in @site.removed_roots {
+    root.removed_at >= run.started_at
+      and graphs.has_chain(@stored, [root.authority], Query { person: run.person, at })
+  }
+}
+
 spec fn Watch.has_same_view(self, other: Watch) -> Bool {
   identical(@stored, other.stored) and @site == other.site and @now == other.now
 }
@@ -81,6 +105,9 @@ pub fn Watch.chain_for(edit self, person: Str) -> Chain? {
 pub fn Watch.danger_to(edit self, run: Run) -> Danger? {
   claim @has_same_view(old self)
   claim @is_cut_off(run, result?.cut_off_at)
+  claim if result is some(danger) and run.started_at <= @now {
+    danger.cause == @cause_of(run, danger.cut_off_at)
+  }
 
   if not @chain_ends.has(run.person) { _ = @chain_for(run.person) }
   if @chain_ends[run.person] is some(end) and end >= run.expected_end { return none }
@@ -97,6 +124,9 @@ pub fn Watch.danger_to(edit self, run: Run) -> Danger? {
 fn Watch.forecast_for(edit self, run: Run) -> Danger? {
   claim @has_same_view(old self)
   claim @is_cut_off(run, result?.cut_off_at)
+  claim if result is some(danger) and run.started_at <= @now {
+    danger.cause == @cause_by_roots(run, danger.cut_off_at)
+  }
 
   var past = match @past.take() {
     some(loaded) if loaded.since <= run.started_at => loaded
@@ -113,6 +143,16 @@ fn Watch.forecast_for(edit self, run: Run) -> Danger? {
     graphs.same_chains(past, Query { person: run.person, at })
   }
 
+  spec undone = Query { person: run.person, at: @now, ignores_withdrawals_from: run.started_at }
+  prove every at: Moment {
+    if at >= run.started_at {
+      chains.has_chain(past.graph, undone, at)
+        == graphs.has_chain(@stored, @site.roots, Query { ..undone, at })
+    }
+  } by {
+    graphs.same_chains(past, Query { ..undone, at })
+  }
+
   danger = forecast.danger_to(run, past.graph, @now)
   @past = past
   danger
@@ -122,6 +162,7 @@ fn Watch.forecast_for(edit self, run: Run) -> Danger? {
 fn Watch.removed_root_would_save(edit self, run: Run, at: Moment) -> Bool {
   proved require @now <= at
   claim @has_same_view(old self)
+  claim result == @has_chain_from_removed(run, at)
 
   roots = @site.roots_removed_since(run.started_at)
   if roots.is_empty() { return false }

@@ -1,5 +1,6 @@
 // These tests run the real server on a simulated network, disk and clock.
 import json
+import random
 import tasks
 import server/access_test { Customer }
 import server/request_search
@@ -8,6 +9,7 @@ import ./clients {
   add_authority, add_site, authority, blame_at, chain_of, endangered_ids, revise_job, start_job,
   try_job, endorse, log_in, march, person, sign_up, try_endorse, withdraw,
 }
+import ./mirror
 import ./samples { ada }
 
 fn with_server(scenario: fn()) { scenarios.run(main, scenario) }
@@ -385,6 +387,13 @@ test "the earliest and latest dates work" with scenarios {
     for at in ["", "0000-01-01T00:00:00+23:59", "9999-12-31T23:59:58-23:59"] {
       expect chain_of(ann, site, ada, at) is some((_, links)) and links == [id]
     }
+  })
+}
+
+test "the server agrees with the model through a random history" (seed: Int) with scenarios {
+  with_server(() => {
+    var rng = random.new(seed)
+    mirror.play_history(edit rng)
   })
 }
 

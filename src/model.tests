@@ -4,7 +4,7 @@ import random { Rng }
 import ./endorsements { Endorsement }
 import ./forecast { Cause, Danger }
 import ./names { Name, Prefix }
-import ./samples { ada, day, delegate, vouch, withdrawn }
+import ./samples { ada, day, day_of, delegate, vouch, withdrawn }
 import ./state { RemovedRoot }
 
 pub data World {
@@ -16,10 +16,10 @@ pub data World {
 // Every endorsement has ended by this day.
 pub const last_day = 12
 
-const authorities: List<Name> = ["/root", "/cern", "/cern/atlas/ca", "/cern/cms", "/cernish"]
+pub const authorities: List<Name> = ["/root", "/cern", "/cern/atlas/ca", "/cern/cms", "/cernish"]
 const prefixes: List<Prefix> = ["/", "/", "/", "/cern", "/cern", "/cern/atlas", "/cern/at", ada]
 
-fn pick<T: Copy + Owned>(edit rng: Rng, items: [T]) -> T { items[rng.below(items.size)] }
+pub fn pick<T: Copy + Owned>(edit rng: Rng, items: [T]) -> T { items[rng.below(items.size)] }
 
 pub fn random_world(edit rng: Rng) -> World {
   var roots: List<Text> = ["/root"], recorded = List<Endorsement>()
@@ -36,7 +36,7 @@ pub fn add_removed_roots(edit world: World, edit rng: Rng) {
   }
 }
 
-fn random_endorsement(edit rng: Rng) -> Endorsement {
+pub fn random_endorsement(edit rng: Rng) -> Endorsement {
   issuer = pick(edit rng, authorities)
   from = rng.below(5)
   until = from + 1 + rng.below(8)
@@ -99,7 +99,7 @@ pub fn end_of(chain: [Endorsement]) -> Moment {
 pub fn is_explained(world: World, started: Int, danger: Danger) -> Bool {
   blamed =
     danger.endorsements.map(id => world.recorded[id.to_int() else panic("ids are positions")])
-  explanations(world, started, danger.cut_off_at.seconds() / 86_400).has((danger.cause, blamed))
+  explanations(world, started, day_of(danger.cut_off_at)).has((danger.cause, blamed))
 }
 
 // The rules for a cause in NOTES.md. Where several chains were lost, any of them may be named.

@@ -6,6 +6,7 @@ import ./names { Name, Prefix }
 pub const ada = "/cern/atlas/ada"
 
 pub fn day(number: Int) -> Moment { Moment.epoch() + 24h * number }
+pub fn day_of(moment: Moment) -> Int { moment.seconds() / 86_400 }
 
 pub fn vouch(issuer: Str, until: Int, from: Int = 0, person: Name = ada) -> Endorsement {
   Endorsement { issuer, subject: :person(person), starts_at: day(from), ends_at: day(until) }

@@ -1,4 +1,6 @@
 // The routes by which a site reports its running jobs, and learns which are endangered.
+part proofs/job_routes
+
 import error
 import json { Json }
 import server/http { Created, Reply, Request, Response, SignedIn }
@@ -9,7 +11,7 @@ import ./admissions
 import ./forecast { Danger, Run }
 import ./names { Name }
 import ./paging { Page, Wanted }
-import ./state { database, Job, Label }
+import ./state { database, Job, Label, State }
 import ./watch { Watch }
 
 pub fn add_routes(edit router: http.Router<Text>) {
@@ -81,7 +83,8 @@ fn list_running(
   site: Str,
   wanted: Wanted,
 ) -> Page<JobView> {
-  list(caller, request, site, wanted, only_endangered: false)
+  now = Clock.now()
+  database.read(request, state => list(state, caller, site, wanted, now, only_endangered: false))
 }
 
 fn list_endangered(
@@ -90,29 +93,28 @@ fn list_endangered(
   site: Str,
   wanted: Wanted,
 ) -> Page<JobView> {
-  list(caller, request, site, wanted, only_endangered: true)
+  now = Clock.now()
+  database.read(request, state => list(state, caller, site, wanted, now, only_endangered: true))
 }
 
 fn list(
+  state: State,
   caller: SignedIn<Text>,
-  request: Request,
   site: Str,
   wanted: Wanted,
+  now: Moment,
   only_endangered: Bool,
 ) -> Page<JobView> {
-  now = Clock.now()
-  database.read(request, state => {
-    operator = access.operator_of(state, caller, site)
-    var watch = Watch(state.endorsements, operator.site, now)
-    page = state.jobs.all().under(site).page(wanted.from, wanted.limit, ((_, id), stored) => {
-      job = operator.read_job(stored)
-      danger = watch.danger_to(job.run)
-      if only_endangered and danger is none { return none }
-      JobView(id, job, danger)
-    })
-
-    Page(page)
+  operator = access.operator_of(state, caller, site)
+  var watch = Watch(state.endorsements, operator.site, now)
+  page = state.jobs.all().under(site).page(wanted.from, wanted.limit, ((_, id), stored) => {
+    job = operator.read_job(stored)
+    danger = watch.danger_to(job.run)
+    if only_endangered and danger is none { return none }
+    JobView(id, job, danger)
   })
+
+  Page(page)
 }
 
 data Revision is Json { expected_end: Moment }
@@ -120,17 +122,25 @@ data Revision is Json { expected_end: Moment }
 // As in `start`, the search comes before the change.
 fn revise(caller: SignedIn<Text>, request: Request, site: Str, id: Str, new: Revision) -> Response {
   now = Clock.now()
-  danger = database.read(request, state => {
-    operator = access.operator_of(state, caller, site)
-    var watch = Watch(state.endorsements, operator.site, now)
-    watch.danger_to(revised(operator, state.jobs.get((site, id)), new).run)
-  })
-
+  danger = database.read(request, state => danger_if_revised(state, caller, site, id, new, now))
   database.write(request, caller, (state, tx) => {
     job = revised(access.operator_in_change(state, tx, site), state.jobs.get((site, id)), new)
     state.jobs.put((site, id), Private(tx.user_id, job))
     http.json_of(200, JobView(id, job, danger))
   })
+}
+
+fn danger_if_revised(
+  state: State,
+  caller: SignedIn<Text>,
+  site: Str,
+  id: Str,
+  new: Revision,
+  now: Moment,
+) -> Danger? {
+  operator = access.operator_of(state, caller, site)
+  var watch = Watch(state.endorsements, operator.site, now)
+  watch.danger_to(revised(operator, state.jobs.get((site, id)), new).run)
 }
 
 fn revised(operator: Operator, stored: Private<Job>?, revision: Revision) -> Job {
@@ -142,9 +152,13 @@ fn revised(operator: Operator, stored: Private<Job>?, revision: Revision) -> Job
 
 fn finish(caller: SignedIn<Text>, request: Request, site: Str, id: Str) -> Response {
   database.write(request, caller, (state, tx) => {
-    _ = access.own_site(state, tx.user_id, site)
-    _ = error.found(state.jobs.get((site, id)))
-    state.jobs.remove((site, id))
+    remove_job(edit state, tx.user_id, site, id)
     http.empty(204)
   })
+}
+
+fn remove_job(edit state: State, member: Str, site: Str, id: Str) {
+  _ = access.own_site(state, member, site)
+  _ = error.found(state.jobs.get((site, id)))
+  state.jobs.remove((site, id))
 }

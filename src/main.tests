@@ -5,6 +5,7 @@ import tasks
 import server/access_test { Customer }
 import server/request_search
 import server/scenarios { Reply, TestClient, anonymous, power_loss, set_disk_fault, start, wait }
+import server/two_worlds
 import ./clients {
   add_authority, add_site, authority, blame_at, chain_of, endangered_ids, revise_job, start_job,
   try_job, endorse, log_in, march, person, sign_up, try_endorse, withdraw,
@@ -387,6 +388,23 @@ test "the earliest and latest dates work" with scenarios {
     for at in ["", "0000-01-01T00:00:00+23:59", "9999-12-31T23:59:58-23:59"] {
       expect chain_of(ann, site, ada, at) is some((_, links)) and links == [id]
     }
+  })
+}
+
+test "nobody but a site's operator can tell that it has a job" with scenarios {
+  set_time_limit(5m)
+  two_worlds.run(with_server, worlds => {
+    (ann, bo) = (sign_up("ann"), sign_up("bo"))
+    root = add_authority(bo, "/root")
+    _ = endorse(bo, root, person(ada), until: 9)
+    (anns, bos) = (add_site(ann, [root]), add_site(bo, [root]))
+    _ = worlds.secretly(
+      owner: ann,
+      outsiders: [bo, anonymous()],
+      () => try_job(ann, anns, ada, until: 12),
+    )
+    for until in [5, 12] { _ = start_job(bo, bos, ada, until) }
+    worlds.also_get(["/sites/{anns}/chain?person={ada}", "/sites/{bos}/jobs?limit=1"])
   })
 }
 

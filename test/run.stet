@@ -104,7 +104,7 @@ fn check_endangered(api: Client, site: Str) {
 // 100 authorities each endorse the others 1,000 times. An endorsement lasts longer the nearer its
 // two authorities' numbers are, so each extra link makes a better chain, up to the length limit.
 // The authorities' names also share every possible number of parts with the person's.
-fn check_tangled_site(api: Client) {
+fn check_tangled_site(api: Client, other: Client) {
   person = "/aaaaaaaaaaaaaaa".repeat(16)
   ids = tasks.map_index(100, 32, i => add_authority(api, person[..16 * (1 + i * 16 / 100)]))
   site = add_site(api, ids[0])
@@ -124,6 +124,17 @@ fn check_tangled_site(api: Client) {
   _ = timed("start a job there", () => start_job(api, site, person, until: 3000))
   jobs = timed("list it", () => api.get_json<Jobs>("/sites/{site}/endangered-jobs"))
   if jobs.items.size != 1 { panic("the long job isn't listed") }
+
+  // With a second chain, it takes a search of the tangle to blame the removal of its root.
+  spare = add_authority(other, "/spare")  // `api` has used up its quota.
+  _ = vouch(other, spare, person, until: 5)
+  _ = api.request("/sites/{site}/roots/{spare}", web.Request { method: "PUT" })
+  _ = api.request("/sites/{site}/roots/{ids[0]}", web.Request { method: "DELETE" })
+  left =
+    timed("list it without that root", () => api.get_json<Jobs>("/sites/{site}/endangered-jobs"))
+  if left.items.map(job => job.danger.cause) != ["root_removed"] {
+    panic("the removal isn't blamed")
+  }
 }
 
 fn main() {
@@ -135,7 +146,7 @@ fn main() {
   _ = exec.stop(server, :kill, 0s)
   server = start()
   check_endangered(ann, site)
-  check_tangled_site(join("bo"))
+  check_tangled_site(join("bo"), other: join("cy"))
 
   // On Windows, :term is a kill.
   stopped = exec.stop(server, :term, 10s)

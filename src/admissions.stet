@@ -33,7 +33,8 @@ spec fn run_in(state: State, key: (Text, Text), reader: Reader) -> Run? {
 
 // The chain that lets a job start, and the danger that the job will then be in.
 pub type Admission { query: Query, chain: Chain, pub readonly danger: Danger? }
-  claim chains.follows_rules(@chain.links, @query) and @query.ignores_withdrawals_from is none
+  claim chains.follows_rules(@chain.links, @query)
+  claim @query == Query { person: @query.person, at: @query.at }
 
 // Returns none if the person has no valid chain as the job starts.
 pub fn admit(stored: Endorsements, site: Site, run: Run) -> Admission? {

@@ -30,9 +30,14 @@ pub fn Graph.add(edit self, id: Str, take terms: Endorsement) {
 
 fn Graph.links_for(self, party: Party) -> [Link] { @links_to.get(party) else [] }
 
-// `ignores_withdrawals_from` asks what would have been, in order to explain a lost chain. Never set
-// it to decide whether someone is trusted.
-pub data Query { person: Text, at: Moment, ignores_withdrawals_from: Moment? = none }
+// The last two fields ask what would have been, in order to explain a lost chain. Never set them to
+// decide whether someone is trusted.
+pub data Query {
+  person: Text,
+  at: Moment,
+  ignores_withdrawals_from: Moment? = none,
+  ignores_expiries_after: Moment? = none,
+}
 
 // The links go from the root down to the person.
 pub data Chain { links: List<Link>, ends_at: Moment }
@@ -56,7 +61,8 @@ pub spec fn follows_rules(links: [Link], query: Query) -> Bool {
 pub spec fn Graph.has(self, link: Link) -> Bool { @links_for(link.terms.subject.party()).has(link) }
 
 spec fn is_in_force(link: Link, query: Query) -> Bool {
-  link.terms.starts_at <= query.at < link.terms.ends_at
+  link.terms.starts_at <= query.at
+    and (query.ignores_expiries_after else query.at) < link.terms.ends_at
     and if link.terms.withdrawn_at is some(withdrawn_at) {
       query.ignores_withdrawals_from is some(from) and from <= withdrawn_at
     } else {
@@ -143,6 +149,7 @@ pub spec fn is_most_recent(found: Chain?, graph: Graph, query: Query, since: Mom
 
 // Returns the longest-lasting chain of the latest moment that has one, from `since` to `query.at`.
 pub fn most_recent(graph: Graph, query: Query, since: Moment) -> Chain? {
+  proved require query.ignores_expiries_after is none
   claim is_most_recent(result, graph, query, since)
 
   var at = query.at
@@ -152,58 +159,25 @@ pub fn most_recent(graph: Graph, query: Query, since: Moment) -> Chain? {
       if at < later <= query.at { not has_chain(graph, query, later) }
     }
 
-    if longest_lasting(graph, Query { ..query, at }) is some(chain) { return chain }
-    at = (try last_expiry(graph, Query { ..query, at })) - 1us
+    // No chain that had begun by `at` outlasts this one, but its links may never have overlapped.
+    lenient = Query { ..query, at, ignores_expiries_after: since }
+    prove every earlier: Moment {
+      every links: List<Link> {
+        if since <= earlier <= at and is_valid(links, graph, Query { ..query, at: earlier }) {
+          is_valid(links, graph, lenient)
+        }
+      }
+    }
+
+    chain = try longest_lasting(graph, lenient)
+    at = min(at, chain.ends_at - 1us)
+    if chain.links.all(link => link.terms.starts_at <= at) {
+      prove is_valid(chain.links, graph, Query { ..query, at })
+      return chain
+    }
   }
 
   none
-}
-
-// The latest end, up to `query.at`, of the links that a search comes across. A chain that was valid
-// at some moment since then still is, so there's no need to search those moments.
-fn last_expiry(graph: Graph, query: Query) -> Moment? {
-  claim every earlier: Moment {
-    if (result else earlier) <= earlier <= query.at and has_chain(graph, query, earlier) {
-      has_chain(graph, query, query.at)
-    }
-  }
-
-  tails = find_tails(graph, query)
-  parties =
-    Set.of([Party.person(query.person)] + tails.map(tail => Party.authority(tail.reach.issuer)))
-  latest = last_end(graph, parties, query.at)
-  prove parties.has(:person(query.person))
-  prove every tail in tails { parties.has(:authority(tail.reach.issuer)) }
-  prove every earlier: Moment {
-    every links: List<Link> {
-      if (latest else earlier) <= earlier <= query.at
-          and is_valid(links, graph, Query { ..query, at: earlier }) {
-        is_valid(links, graph, query)
-      }
-    }
-  } by {
-    is_still_in_force(links, earlier, tails, parties, graph, query)
-  }
-
-  latest
-}
-
-// The latest end, up to `at`, of the links to these parties.
-fn last_end(graph: Graph, parties: Set<Party>, at: Moment) -> Moment? {
-  claim (result else at) <= at
-  claim every earlier: Moment {
-    if (result else earlier) <= earlier { has_no_end_between(graph, parties, earlier, at) }
-  }
-
-  var latest: Moment? = none
-  for party in parties {
-    for link in graph.links_for(party) {
-      ends_at = link.terms.ends_at
-      if ends_at <= at { latest = max(ends_at, latest else ends_at) }
-    }
-  }
-
-  latest
 }
 
 // When the endorsement with the id `withdrawn` goes, whoever had another valid chain still gets
@@ -287,7 +261,8 @@ fn reach_above(link: Link, below: Reach, query: Query) -> Reach? {
 }
 
 fn is_usable(link: Link, query: Query) -> Bool {
-  if query.at < link.terms.starts_at or query.at >= link.terms.ends_at { return false }
+  if query.at < link.terms.starts_at { return false }
+  if (query.ignores_expiries_after else query.at) >= link.terms.ends_at { return false }
   withdrawn_at = link.terms.withdrawn_at else return true
   query.ignores_withdrawals_from is some(from) and withdrawn_at >= from
 }

@@ -78,6 +78,7 @@ spec fn leads_up_to(previous: Chain?, end: Moment, graph: Graph, query: Query) -
 
 // Goes from each chain to the one that takes over as it ends, such as a renewal.
 fn first_gap(graph: Graph, query: Query, end: Moment) -> Gap? {
+  proved require query.ignores_expiries_after is none
   claim is_first_gap(result?.at, graph, query, end)
   claim if result is some(gap) { leads_up_to(gap.previous, gap.at, graph, query) }
 

@@ -52,6 +52,11 @@ test "an expiry names every link that ended the last chain, and none that was in
   expect predict(recorded, until: 9, today: 8) == cut_off(8, :expiry, ["0", "1"])
 }
 
+test "an expiry doesn't name links that were never in force together" {
+  recorded = [vouch("/root", 3), delegate("/root", "/a", 5), vouch("/a", 20, from: each(5, 6))]
+  expect predict(recorded, until: 9, today: 8) == cut_off(8, :expiry, ["0"])
+}
+
 test "a withdrawal endangers a job unless another chain lasts long enough" {
   gone = withdrawn(vouch("/root", 20), on: each(1, 2))
   expect predict([gone], until: 9) == cut_off(2, :withdrawal, ["0"])

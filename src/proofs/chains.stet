@@ -115,33 +115,3 @@ proof fn no_tail_is_missed(tails: [Tail], links: [Link], graph: Graph, query: Qu
     }
   }
 }
-
-spec fn has_no_end_between(graph: Graph, parties: Set<Party>, from: Moment, to: Moment) -> Bool {
-  every party in parties {
-    every link in graph.links_for(party) { not (from < link.terms.ends_at <= to) }
-  }
-}
-
-// By induction on the tail's length, the search comes across each of its links. So none has ended.
-proof fn is_still_in_force(
-  links: [Link],
-  earlier: Moment,
-  tails: [Tail],
-  parties: Set<Party>,
-  graph: Graph,
-  query: Query,
-) {
-  require earlier <= query.at, leads_to_person(links, graph, Query { ..query, at: earlier })
-  require is_finished(tails, graph, query), has_no_end_between(graph, parties, earlier, query.at)
-  require parties.has(:person(query.person))
-  require every tail in tails { parties.has(:authority(tail.reach.issuer)) }
-  claim leads_to_person(links, graph, query)
-
-  if links.size > 1 {
-    is_still_in_force(links[1..], earlier, tails, parties, graph, query)
-    no_tail_is_missed(tails, links[1..], graph, query)
-  }
-
-  prove parties.has(links[0].terms.subject.party())
-  prove is_in_force(links[0], query)
-}

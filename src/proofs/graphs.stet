@@ -40,7 +40,8 @@ spec fn is_followed(link: Link, graph: Graph, reached: Set<Text>) -> Bool {
 
 // Whether the query needs nothing that was over before `since`.
 pub spec fn looks_back_to(query: Query, since: Moment) -> Bool {
-  since <= query.at and since <= (query.ignores_withdrawals_from else since)
+  since <= (query.ignores_expiries_after else query.at)
+    and since <= (query.ignores_withdrawals_from else since)
 }
 
 pub proof fn same_chains(loader: Loader, query: Query) {

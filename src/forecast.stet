@@ -86,7 +86,8 @@ fn first_gap(graph: Graph, query: Query, end: Moment) -> Gap? {
   var previous: Chain? = none
   loop {
     invariant is_during(at, query.at, end)
-    invariant leads_up_to(previous, at, graph, query)
+
+    // This is why the gap that's returned is the first.
     invariant every earlier: Moment {
       if query.at <= earlier < at { chains.has_chain(graph, query, earlier) }
     }

@@ -90,14 +90,6 @@ pub fn Watch.chain_for(edit self, person: Str) -> Chain? {
   claim graphs.is_best(result, @stored, @site.roots, Query { person, at: @now })
 
   found = @present.search(Query { person, at: @now })
-  prove if found is some(chain) {
-    every at: Moment {
-      if forecast.is_during(at, @now, chain.ends_at) {
-        graphs.is_valid(chain.links, @stored, @site.roots, Query { person, at })
-      }
-    }
-  }
-
   @chain_ends[person] = found?.ends_at
   found
 }

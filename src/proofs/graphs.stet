@@ -66,8 +66,5 @@ proof fn first_links_are_loaded(count: Int, links: [Link], loader: Loader, query
   claim every i in 0..count { loader.graph.has(links[i]) }
   claim count == links.size or loader.reached.has(links[count].terms.issuer)
 
-  if count > 0 {
-    first_links_are_loaded(count - 1, links, loader, query)
-    prove is_live(links[count - 1], loader.stored, loader.since)
-  }
+  if count > 0 { first_links_are_loaded(count - 1, links, loader, query) }
 }

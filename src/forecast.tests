@@ -74,6 +74,10 @@ test "a withdrawal still counts if the clock is set back" {
     == cut_off(2, :withdrawal, ["0"])
 }
 
+test "a coming expiry is still blamed if the clock is set back to before the job's start" {
+  expect predict([vouch("/root", 1)], until: 9, today: 0) == cut_off(1, :expiry, ["0"])
+}
+
 test "a job is endangered when its root is no longer trusted" {
   expect predict([vouch("/former", 20)], until: 9) == cut_off(2, :root_removed, [])
 }
@@ -103,7 +107,7 @@ test "a danger blames what the model does" (seed: Int) {
     run = Run { person: ada, started_at: day(started), expected_end: day(model.last_day + 1) }
     for today in started..=model.last_day {
       expect danger_to(run, graph, day(today)) is some(danger)
-        and model.is_explained(world, started, danger)
+        and model.is_explained(world, started, today, danger)
     }
   }
 }

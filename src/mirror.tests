@@ -131,7 +131,7 @@ fn Mirror.compare_job(self, job: Job, reply: Reply, path: Str) {
   cause = Cause.from_name(reply.text_at("{path}danger.cause")) else panic("that isn't a cause")
   blamed = json.decode<List<Text>>(reply.json_at("{path}danger.endorsements"))
   endorsements = blamed.map(id => "{@position_of(id)}")
-  expect model.is_explained(@world, job.started, Danger {
+  expect model.is_explained(@world, job.started, @today, Danger {
     cut_off_at: day(cut_off),
     cause,
     endorsements,

@@ -96,14 +96,19 @@ pub fn end_of(chain: [Endorsement]) -> Moment {
 }
 
 // Whether `danger` blames the right things, for a job of Ada's that started on the day `started`.
-pub fn is_explained(world: World, started: Int, danger: Danger) -> Bool {
+pub fn is_explained(world: World, started: Int, today: Int, danger: Danger) -> Bool {
   blamed =
     danger.endorsements.map(id => world.recorded[id.to_int() else panic("ids are positions")])
-  explanations(world, started, day_of(danger.cut_off_at)).has((danger.cause, blamed))
+  explanations(world, started, today, day_of(danger.cut_off_at)).has((danger.cause, blamed))
 }
 
 // The rules for a cause in NOTES.md. Where several chains were lost, any of them may be named.
-fn explanations(world: World, started: Int, cut_off: Int) -> List<(Cause, List<Endorsement>)> {
+fn explanations(
+  world: World,
+  started: Int,
+  today: Int,
+  cut_off: Int,
+) -> List<(Cause, List<Endorsement>)> {
   undone = world.recorded.filter(link => (link.withdrawn_at else day(started)) >= day(started))
   lost = chains_among(undone, world.roots, day(cut_off))
   if not lost.is_empty() {
@@ -119,7 +124,8 @@ fn explanations(world: World, started: Int, cut_off: Int) -> List<(Cause, List<E
     }
   }
 
-  for number in reverse started..cut_off {
+  // Today is before the start if the clock has been set back.
+  for number in reverse min(started, today)..cut_off {
     last = chains_among(undone, world.roots, day(number))
     if last.is_empty() { continue }
     return last.map(chain => (Cause.expiry, chain.filter(link => link.ends_at == day(number + 1))))

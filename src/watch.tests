@@ -8,7 +8,8 @@ test "a Watch agrees with a fresh forecast from every endorsement" (seed: Int) {
   for id, endorsement in world.recorded { state.endorsements.insert("{id}", endorsement) }
   graph = graph_of(world.recorded, world.roots)
 
-  now = day(rng.below(model.last_day))
+  today = rng.below(model.last_day)
+  now = day(today)
   var watch =
     Watch(state.endorsements, Site { name: "Tier 1", operator: "ann", roots: world.roots }, now)
   for until in 0..=model.last_day {
@@ -19,7 +20,7 @@ test "a Watch agrees with a fresh forecast from every endorsement" (seed: Int) {
       fresh = forecast.danger_to(run, graph, now)
       expect found?.cut_off_at == fresh?.cut_off_at and found?.cause == fresh?.cause
       if person == ada and found is some(danger) {
-        expect model.is_explained(world, started, danger)
+        expect model.is_explained(world, started, today, danger)
       }
     }
   }
@@ -42,7 +43,8 @@ test "a Watch blames what the model does, at a site that has removed roots" (see
     for _ in 0..6 {
       started = rng.below(4)
       run = Run { person: ada, started_at: day(started), expected_end: day(model.last_day + 1) }
-      expect watch.danger_to(run) is some(danger) and model.is_explained(world, started, danger)
+      expect watch.danger_to(run) is some(danger)
+        and model.is_explained(world, started, today, danger)
     }
   }
 }

@@ -4,6 +4,7 @@
 - **Who may be an authority or a site?** The spec doesn't say. Anyone can join and register either. An authority counts for nothing until a site trusts it or a trusted authority endorses it. Both do that by its id, because authorities choose their own names and two may share one.
 - **Does a prefix limit authorities' names, or only people's?** "Every link" is read as both, as in X.509. So an authority that's limited to /cern can't pass its trust to one named /fnal/ca, even for people under /cern.
 - **Is a job endangered if its chain ends but a renewal takes over?** It isn't, as long as the renewal is already recorded and leaves no gap.
+- **What is blamed when a root is removed and a shorter chain remains?** The removal, as with a withdrawal, since the job would have got past that cut-off without it. The danger doesn't say which root it was.
 - **When does a job stop running?** Only when its site says so. A job that overruns its expected end is still watched.
 - **Who may see what?** Every member can read authorities, endorsements, sites and chains, as they could certificates. Only a site's operator can see its jobs.
 
@@ -15,6 +16,8 @@
 5. I'm warned of every running job that will outlast its credentials, and of no other.
 6. Nobody else can speak for my authority, choose my site's roots, or see or change its jobs.
 7. An endorsement is never altered or lost, and once I've withdrawn it, it never counts again.
+8. A withdrawal changes no other endorsement, and no site or job.
+9. A running job's person and start never change.
 
 ## Other rules
 - Of the chains that last equally long, one with the fewest links is returned.
@@ -29,5 +32,7 @@
 - A withdrawal is named as a danger's cause only if it was made since the job started, and there would otherwise be a chain at the cut-off.
 - Failing that, the cause is `root_removed` if a root that was removed since the job started would give a chain at the cut-off. A site remembers the last 1,000 roots that it removed.
 - Failing that, the cause is the expiry of the last chain before the cut-off, even if the job had been through an earlier gap. If today's roots have given no chain since the job started, it's `root_removed`.
+- Dangers go by the server's clock. If it's set back to before a running job's chain began, the job is listed as cut off, with `root_removed`, until the clock catches up.
+- The `danger` in the reply to starting or revising a job may miss a change that's made at the same time. The next list has it.
 - A finished job is forgotten. Accounts, authorities and sites can't be deleted or handed over.
 - A member may have 100 authorities and 100 sites. A site may have 1,000 roots and 100,000 running jobs. An authority may issue 100,000 endorsements, 1,000 of them of authorities, counting those that have ended or been withdrawn. Going over gets 409.

@@ -38,7 +38,7 @@ api /sites/$site/endangered-jobs
 - **A name** is a path, compared exactly. A prefix matches whole parts, so /cern covers /cern and /cern/ada but not /cernish. The prefix / covers every name.
 - **An endorsement** is in force from `starts_at` until just before `ends_at`, unless it's withdrawn. Times are RFC 3339.
 - **An endorsement of an authority** has two limits. Every later link has to endorse a name under its `prefix`, and there may be at most `max_length` later links, counting the person's.
-- **A job's `danger`** is null if the person has some valid chain at every moment from now until its `expected_end`. Otherwise it has `cut_off_at`, the first moment from now without one, a `cause` (`expiry`, `withdrawal` or `root_removed`), and the ids of the `endorsements` responsible.
+- **A job's `danger`** is null if the person has some valid chain at every moment from now until its `expected_end`. Otherwise it has `cut_off_at`, the first moment from now without one, a `cause` (`expiry`, `withdrawal` or `root_removed`), and the ids of the `endorsements` responsible, of which `root_removed` has none.
 
 | Route | Takes (`?` is optional) | Does |
 |-|-|-|
@@ -61,21 +61,31 @@ A list has `items`, oldest first, and `next`, to pass as `?from=` until it's nul
 
 ## What's proved, and what's tested
 
-Proved of every answer from the search and the forecast, for any roots and endorsements that they're given:
-- A chain that's returned runs from a root to the person. Each link is in force, and respects all the name and length limits above it.
-- It ends exactly when its earliest link does.
-- If there's a valid chain then one is returned, and no other lasts longer.
-- Withdrawing an endorsement never cuts off someone who has another valid chain.
-- A job has a danger exactly when it will be without a valid chain, and `cut_off_at` is the first such moment.
+The proofs trust the library's store, its indexes and its sign-in, and cover the calls that return.
 
-Proved of every route, trusting the library's store and sign-in:
-- Only an authority's operator records or withdraws its endorsements. Only a site's operator changes the site, or reads or changes its stored jobs.
+Proved of the functions that the routes call, for any stored endorsements and roots. This includes loading them, and the shortcut that spares a search for each job.
+- A chain that's returned runs from a root to the person. Each link is a stored endorsement that's in force, and respects all the name and length limits above it.
+- It ends exactly when its earliest link does.
+- If there's a valid chain then one is returned, and no other lasts longer. All three hold for any `at`.
+- Withdrawing an endorsement takes it out of every chain, and never cuts off someone who has another valid chain.
+- A job is admitted exactly when its person has a valid chain.
+- A job has a danger exactly when it will be without a valid chain, and `cut_off_at` is the first such moment.
+- A danger's `cause` is the one that NOTES.md gives, going by the removals of roots that the site has recorded. This leaves out a clock that's been set back to before the job's start.
+
+Proved of every route, including any that's added later:
+- A job is saved only if its person has a valid chain at its site, at that moment and in the same change. Its person and its start never change.
+- A withdrawal changes no other endorsement, and no site or job.
 - An endorsement is never removed or altered, except to be withdrawn once.
+- Only an authority's operator records or withdraws its endorsements. Only a site's operator changes the site, or reads or changes its stored jobs.
+
+Proved in part:
+- The forecast's `endorsements` are the withdrawn links of a chain that would have been valid at the cut-off, or the links that ended the last chain before it. That's proved of the graph that the forecast is given. That they reach the reply is only tested.
+- Listing, revising or finishing the jobs of someone else's site is refused in the same way, whatever jobs it has. That no other reply gives a job away is only tested, and nothing checks how long a reply takes.
 
 Only tested:
-- Loading the right endorsements from the store for a search, and the shortcut that spares a search for each job. These are compared with slower versions on random graphs.
-- A danger's cause, the choice between chains that end together, refusing a job that has no chain, and that a search finishes.
-- The requests and replies, paging, races, and surviving a crash or a bad disk.
-- Size. Checking 100,000 jobs of 10,000 people under 100 authorities takes under 0.1 s. One search of a deliberate tangle of 100,000 endorsements between authorities takes about 1 s. A forecast makes one search for each person and each renewal: a job that spans 10,000 renewals takes 0.4 s, and one that spans 100,000 gets an error at the 30 s limit on a request.
+- That each route gives those functions what was asked for, accepts a valid request and sends their answer, and that a list leaves out no job. The server is compared with a slow model through random histories of endorsements, withdrawals, roots and jobs.
+- Recording when a root was removed, the choice between chains that end together, and that a search finishes.
+- Paging, a job's start racing a withdrawal or a root's removal, and surviving a crash or a bad disk.
+- Size. Checking 100,000 jobs of 10,000 people under 100 authorities takes under 0.1 s. One search of a deliberate tangle of 100,000 endorsements between authorities takes about 1 s. A forecast makes one search for each person and each renewal: a job that spans 10,000 renewals takes 0.4 s, and one that spans 100,000 gets an error at the 30 s limit on a request. Explaining a danger takes a few more searches for each job, which may go through what was withdrawn or removed since it started.
 
 Names, dates and quotas are checked at run time.

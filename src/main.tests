@@ -66,6 +66,24 @@ test "an endorsement with bad terms is refused" with scenarios {
   })
 }
 
+test "no kind of space may begin or end a part of a new name" with scenarios {
+  with_server(() => {
+    ann = sign_up("ann")
+    root = add_authority(ann, "/root")
+    for space in " \u{a0}\u{1680}\u{2003}\u{202f}\u{3000}\u{feff}".chars {
+      for name in ["/cern/..{space}/fnal/bo", "/cern/{space}ada"] {
+        expect try_endorse(ann, root, person(name), until: 9).status() == 400
+        expect try_endorse(ann, root, authority(root, name), until: 9).status() == 400
+        expect ann.post("/authorities", json.object().put("name", name).finish()).status() == 400
+      }
+
+      name = "/cern/Ada{space}Byron"
+      _ = endorse(ann, root, person(name), until: 9)
+      _ = endorse(ann, root, authority(add_authority(ann, name), name), until: 9)
+    }
+  })
+}
+
 test "an authority's endorsements come in pages, oldest first" with scenarios {
   with_server(() => {
     ann = sign_up("ann")

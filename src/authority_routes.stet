@@ -3,7 +3,7 @@ import error
 import json { Json }
 import server/http { Created, Reply, Request, Response, SignedIn }
 import server/verbs { Verbs }
-import ./names { Name }
+import ./names { NewName }
 import ./paging { Page, Wanted }
 import ./state { Authority, database }
 
@@ -13,7 +13,7 @@ pub fn add_routes(edit router: http.Router<Text>) {
   router.read("GET /authorities/:id", show)
 }
 
-data NewAuthority is Json { name: Name }
+data NewAuthority is Json { name: NewName }
 data AuthorityView is Json { id: Text, name: Text }
 
 fn register(caller: SignedIn<Text>, request: Request, new: NewAuthority) -> Response {

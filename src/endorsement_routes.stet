@@ -5,7 +5,7 @@ import server/http { Created, Reply, Request, Response, SignedIn }
 import server/verbs { Verbs }
 import ./access
 import ./endorsements { Delegation, Endorsement, MaxLength, Subject }
-import ./names { Name, Prefix }
+import ./names { Name, NewName, NewPrefix }
 import ./paging { Page, Wanted }
 import ./state { database, State }
 import ./withdrawals
@@ -43,8 +43,9 @@ pub fn EndorsementView.new(id: Str, endorsement: Endorsement) -> EndorsementView
 }
 
 // The limits have no defaults, so that leaving one out can't grant more than was meant.
-data NewDelegation { authority: Text, prefix: Prefix, max_length: MaxLength }
-type NewSubject = person(Person) | authority(NewDelegation)
+data NewDelegation { authority: Text, prefix: NewPrefix, max_length: MaxLength }
+data NewPerson { name: NewName }
+type NewSubject = person(NewPerson) | authority(NewDelegation)
 NewSubject is Json { tag = :member("type") }
 
 data NewEndorsement is Json { subject: NewSubject, starts_at: Moment? = none, ends_at: Moment }

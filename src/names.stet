@@ -1,4 +1,5 @@
 // The names of people and authorities, which are paths such as /cern/atlas/Ada Byron.
+import unicode
 
 const max_bytes = 256
 const max_parts = 16
@@ -8,6 +9,13 @@ pub type Name = Text
 
 // A prefix is a name, or "/" to cover every name.
 pub type Prefix = Text where it == "/" or is_name(it), "must be / or a path such as /cern/atlas"
+
+// What may be recorded. Stored names can have other kinds of space around a part, and have to stay
+// readable, so `Name` and `Prefix` can't be narrowed.
+pub type NewName = Name where is_trimmed(it), "must have no part that begins or ends with a space"
+
+pub type NewPrefix = Prefix
+  where is_trimmed(it), "must have no part that begins or ends with a space"
 
 // A prefix matches whole parts, so /cern covers /cern and /cern/ada, but not /cernish.
 pub fn covers(prefix: Str, name: Str) -> Bool {
@@ -65,4 +73,10 @@ fn is_part(part: Str) -> Bool {
   part is not "" | "." | ".."
     and part == part.trim()
     and not part.chars.any(c => c.is_unsafe_to_print())
+}
+
+// JavaScript also trims U+FEFF, the zero-width no-break space.
+fn is_trimmed(name: Str) -> Bool {
+  name.split('/')
+    .all(part => part == unicode.trim_where(part, c => c.is_space() or c == '\u{feff}'))
 }

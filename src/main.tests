@@ -2,6 +2,7 @@
 import json
 import random
 import tasks
+import time
 import server/access_test { Customer }
 import server/request_search
 import server/scenarios { Reply, TestClient, anonymous, power_loss, set_disk_fault, start, wait }
@@ -406,6 +407,26 @@ test "the earliest and latest dates work" with scenarios {
     for at in ["", "0000-01-01T00:00:00+23:59", "9999-12-31T23:59:58-23:59"] {
       expect chain_of(ann, site, ada, at) is some((_, links)) and links == [id]
     }
+  })
+}
+
+test "every time in a reply is RFC 3339, even one whose UTC year isn't from 0 to 9999"
+    with scenarios {
+  with_server(() => {
+    ann = sign_up("ann")
+    root = add_authority(ann, "/root")
+    site = add_site(ann, [root])
+    dates = `"starts_at":"0000-01-01T00:00:00+01:00","ends_at":"9999-12-31T23:59:59-05:00"`
+    job = json.object().put("person", ada).put("expected_end", "9999-12-31T23:59:59-06:00").finish()
+    replies = [
+      ann.post("/authorities/{root}/endorsements", "\{\"subject\":{person(ada)},{dates}}"),
+      ann.get("/sites/{site}/chain?person={ada}&at=9999-12-31T23:00:00-05:00"),
+      ann.post("/sites/{site}/jobs", job),
+    ]
+
+    texts = replies.flat_map(reply => reply.body.split('"').list())
+    times = texts.filter(text => text.count(":") == 2 and text.ends_with("Z"))
+    expect times.size == 9 and times.filter(text => time.parse(text) is none) == []
   })
 }
 

@@ -26,6 +26,7 @@
 - A name has at most 16 parts and 256 bytes. No part may be empty, `.` or `..`, begin or end with a space, or have a control character.
 - `prefix` and `max_length` are required when endorsing an authority, and `max_length` is from 1 to 32.
 - An endorsement starts now unless it says otherwise, and may be dated in the past or the future. It has to end after it starts, as does a job.
+- Times are sent in UTC. One that falls outside the years 0 to 9999 is compared as it was given, but is sent as the nearest time inside them.
 - A chain for another time (`at`) goes by today's records, so a withdrawn endorsement doesn't count even for a time before its withdrawal.
 - Withdrawing an endorsement again changes nothing. Removing a root that the site doesn't have gets 404.
 - A job that will outlast its credentials may still start. A gap in the past doesn't endanger a job whose person has a chain again.

@@ -1,6 +1,7 @@
 // The routes that record, show and withdraw endorsements.
 import error
 import json { Json }
+import time
 import server/http { Created, Reply, Request, Response, SignedIn }
 import server/verbs { Verbs }
 import ./access
@@ -21,19 +22,22 @@ data Person { name: Name }
 type SubjectView = person(Person) | authority(Delegation)
 SubjectView is Json { tag = :member("type") }
 
+// A time that a client chose is sent by `time.format`, since a Moment's JSON isn't RFC 3339 outside
+// the years 0 to 9999.
 pub type EndorsementView {
   id: Text,
   issuer: Text,
   subject: SubjectView,
-  starts_at: Moment,
-  ends_at: Moment,
+  starts_at: Text,
+  ends_at: Text,
   withdrawn_at: Moment?,
 }
 
 pub EndorsementView is Json { writes_null = true }
 
 pub fn EndorsementView.new(id: Str, endorsement: Endorsement) -> EndorsementView {
-  Endorsement { issuer, starts_at, ends_at, withdrawn_at, .. } = endorsement
+  Endorsement { issuer, withdrawn_at, .. } = endorsement
+  (starts_at, ends_at) = (time.format(endorsement.starts_at), time.format(endorsement.ends_at))
   subject: SubjectView = match endorsement.subject {
     :person(name) => :person(Person { name })
     :authority(delegation) => :authority(delegation)

@@ -3,12 +3,13 @@ part proofs/job_routes
 
 import error
 import json { Json }
+import time
 import server/http { Created, Reply, Request, Response, SignedIn }
 import server/private_rows { Private }
 import server/verbs { Verbs }
 import ./access { Operator }
 import ./admissions
-import ./forecast { Danger, Run }
+import ./forecast { Cause, Danger, Run }
 import ./names { Name }
 import ./paging { Page, Wanted }
 import ./state { database, Job, Label, State }
@@ -22,20 +23,34 @@ pub fn add_routes(edit router: http.Router<Text>) {
   router.write("DELETE /sites/:site/jobs/:id", finish)
 }
 
+data DangerView { cut_off_at: Text, cause: Cause, endorsements: List<Text> }
+
+fn DangerView.new(danger: Danger) -> DangerView {
+  Danger { cut_off_at, cause, endorsements } = danger
+  DangerView { cut_off_at: time.format(cut_off_at), cause, endorsements }
+}
+
 data JobView {
   id: Text,
   label: Text?,
   person: Text,
   started_at: Moment,
-  expected_end: Moment,
-  danger: Danger?,
+  expected_end: Text,
+  danger: DangerView?,
 }
 
 JobView is Json { writes_null = true }
 
-fn JobView.new(id: Str, job: Job, take danger: Danger?) -> JobView {
+fn JobView.new(id: Str, job: Job, danger: Danger?) -> JobView {
   Run { person, started_at, expected_end } = job.run
-  JobView { id, label: job.label, person, started_at, expected_end, danger }
+  JobView {
+    id,
+    label: job.label,
+    person,
+    started_at,
+    expected_end: time.format(expected_end),
+    danger: danger.map(found => DangerView(found)),
+  }
 }
 
 data NewJob is Json { person: Name, expected_end: Moment, label: Label? = none }

@@ -1,6 +1,7 @@
 // The routes for sites, their roots, and the chains that they accept.
 import error
 import json { Json }
+import time
 import server/http { Created, Reply, Request, Response, SignedIn }
 import server/verbs { Verbs }
 import ./access
@@ -70,13 +71,13 @@ fn remove_root(caller: SignedIn<Text>, request: Request, site: Str, authority: S
 }
 
 data ChainWanted is http.Query { person: Name, at: Moment? }
-data ChainView { ends_at: Moment, links: List<EndorsementView> }
-data ChainAnswer { person: Text, at: Moment, chain: ChainView? }
+data ChainView { ends_at: Text, links: List<EndorsementView> }
+data ChainAnswer { person: Text, at: Text, chain: ChainView? }
 ChainAnswer is Json { writes_null = true }
 
 fn ChainView.new(chain: Chain) -> ChainView {
   links = chain.links.map(link => EndorsementView(link.id, link.terms))
-  ChainView { ends_at: chain.ends_at, links }
+  ChainView { ends_at: time.format(chain.ends_at), links }
 }
 
 fn find_chain(_: SignedIn<Text>, request: Request, site: Str, wanted: ChainWanted) -> ChainAnswer {
@@ -84,6 +85,10 @@ fn find_chain(_: SignedIn<Text>, request: Request, site: Str, wanted: ChainWante
   database.read(request, state => {
     roots = error.found(state.sites.get(site)).roots
     found = graphs.longest_lasting(state.endorsements, roots, wanted.person, at)
-    ChainAnswer { person: wanted.person, at, chain: found.map(chain => ChainView(chain)) }
+    ChainAnswer {
+      person: wanted.person,
+      at: time.format(at),
+      chain: found.map(chain => ChainView(chain)),
+    }
   })
 }

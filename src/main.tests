@@ -5,7 +5,9 @@ import tasks
 import time
 import server/access_test { Customer }
 import server/request_search
-import server/scenarios { Reply, TestClient, anonymous, power_loss, set_disk_fault, start, wait }
+import server/scenarios {
+  Reply, TestClient, anonymous, move_clock, power_loss, set_disk_fault, start, wait,
+}
 import server/two_worlds
 import ./clients {
   add_authority, add_site, authority, blame_at, chain_of, endangered_ids, revise_job, start_job,
@@ -296,6 +298,32 @@ test "a job that races the removal of a root is refused, or is there by then and
     for i in 0..started {
       expect listed.text_at("items.{i}.danger.cause") == "root_removed"
     }
+  })
+}
+
+// Replaces one of Ada's endorsements with another that starts now.
+fn replace_endorsement(client: TestClient, issuer: Str, id: Str) {
+  body = "\{\"subject\":{person(ada)},\"ends_at\":\"{march(9)}\"}"
+  expect client.post("/authorities/{issuer}/endorsements", body).status() == 201
+  expect withdraw(client, id).status() == 200
+}
+
+test "replacing an endorsement never cuts its person off, even just after the clock is set back"
+    with scenarios {
+  step = each(0s, 30s)
+  with_server(() => {
+    ann = sign_up("ann")
+    root = add_authority(ann, "/root")
+    site = add_site(ann, [root])
+    first = endorse(ann, root, person(ada), until: 9)
+    move_clock(-step)
+    _ = simulate(only: [], () => tasks.map_index(3, i => {
+      if i == 0 { replace_endorsement(ann, root, first) }
+      expect chain_of(ann, site, ada) is not none
+      job = start_job(ann, site, ada, until: 5)
+      expect revise_job(ann, site, job, until: 6).json_at("danger") == "null"
+      expect endangered_ids(ann, site).is_empty()
+    }))
   })
 }
 

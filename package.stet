@@ -8,3 +8,5 @@ limits src/main.stet
   may edit ($DATA or data) including $MORE_DATA
   // A change that skipped its proof could start a job without a chain.
   nobody may use saved_state.Tx.skip_proof
+  // A handler that read the clock itself could search a State that's newer than its time.
+  only src/searches, test/run, deps/server may use Clock.now

@@ -8,6 +8,7 @@ import ./access
 import ./endorsements { Delegation, Endorsement, MaxLength, Subject }
 import ./names { Name, NewName, NewPrefix }
 import ./paging { Page, Wanted }
+import ./searches
 import ./state { database, State }
 import ./withdrawals
 
@@ -57,7 +58,7 @@ data NewEndorsement is Json { subject: NewSubject, starts_at: Moment? = none, en
 fn record(caller: SignedIn<Text>, request: Request, issuer: Str, new: NewEndorsement) -> Response {
   database.write(request, caller, (state, tx) => {
     access.check_speaks_for(state, tx.user_id, issuer)
-    starts_at = new.starts_at else tx.now
+    starts_at = new.starts_at else searches.immediate_start(tx)
     if new.ends_at <= starts_at {
       fail error.bad_request("An endorsement has to end after it starts.", code: "bad_dates")
     }

@@ -12,6 +12,7 @@ import ./admissions
 import ./forecast { Cause, Danger, Run }
 import ./names { Name }
 import ./paging { Page, Wanted }
+import ./searches
 import ./state { database, Job, Label, State }
 import ./watch { Watch }
 
@@ -55,18 +56,21 @@ fn JobView.new(id: Str, job: Job, danger: Danger?) -> JobView {
 
 data NewJob is Json { person: Name, expected_end: Moment, label: Label? = none }
 
+fn NewJob.run_from(self, started_at: Moment) -> Run {
+  Run { person: @person, started_at, expected_end: @expected_end }
+}
+
 // A search can be long, so it's done before the change, where it would hold up every other writer.
 fn start(caller: SignedIn<Text>, request: Request, site: Str, new: NewJob) -> Response {
-  proposed = Run { person: new.person, started_at: Clock.now(), expected_end: new.expected_end }
-  found = database.read(request, state => {
-    admissions.admit(state.endorsements, access.own_site(state, caller.id, site), proposed)
+  found = searches.run(request, (state, now) => {
+    admissions.admit(state.endorsements, access.own_site(state, caller.id, site), new.run_from(now))
   })
 
   database.write(request, caller, (state, tx) => {
     row = access.own_site(state, tx.user_id, site)
 
     // The start is compared with withdrawals' times, so it has to come from the same clock.
-    run = Run { ..proposed, started_at: tx.now }
+    run = new.run_from(tx.now)
     check_dates(run)
     current = if found is some(earlier) {
       earlier.confirm(state.endorsements, row, run)
@@ -98,8 +102,10 @@ fn list_running(
   site: Str,
   wanted: Wanted,
 ) -> Page<JobView> {
-  now = Clock.now()
-  database.read(request, state => list(state, caller, site, wanted, now, only_endangered: false))
+  searches.run(
+    request,
+    (state, now) => list(state, caller, site, wanted, now, only_endangered: false),
+  )
 }
 
 fn list_endangered(
@@ -108,8 +114,10 @@ fn list_endangered(
   site: Str,
   wanted: Wanted,
 ) -> Page<JobView> {
-  now = Clock.now()
-  database.read(request, state => list(state, caller, site, wanted, now, only_endangered: true))
+  searches.run(
+    request,
+    (state, now) => list(state, caller, site, wanted, now, only_endangered: true),
+  )
 }
 
 fn list(
@@ -136,8 +144,8 @@ data Revision is Json { expected_end: Moment }
 
 // As in `start`, the search comes before the change.
 fn revise(caller: SignedIn<Text>, request: Request, site: Str, id: Str, new: Revision) -> Response {
-  now = Clock.now()
-  danger = database.read(request, state => danger_if_revised(state, caller, site, id, new, now))
+  danger =
+    searches.run(request, (state, now) => danger_if_revised(state, caller, site, id, new, now))
   database.write(request, caller, (state, tx) => {
     job = revised(access.operator_in_change(state, tx, site), state.jobs.get((site, id)), new)
     state.jobs.put((site, id), Private(tx.user_id, job))

@@ -10,6 +10,7 @@ import ./endorsement_routes { EndorsementView }
 import ./graphs
 import ./names { Name }
 import ./paging { Page, Wanted }
+import ./searches
 import ./state { database, Label, Site }
 
 pub fn add_routes(edit router: http.Router<Text>) {
@@ -81,8 +82,8 @@ fn ChainView.new(chain: Chain) -> ChainView {
 }
 
 fn find_chain(_: SignedIn<Text>, request: Request, site: Str, wanted: ChainWanted) -> ChainAnswer {
-  at = wanted.at else Clock.now()
-  database.read(request, state => {
+  searches.run(request, (state, now) => {
+    at = wanted.at else now
     roots = error.found(state.sites.get(site)).roots
     found = graphs.longest_lasting(state.endorsements, roots, wanted.person, at)
     ChainAnswer {

@@ -9,4 +9,4 @@ limits src/main.stet
   // A change that skipped its proof could start a job without a chain.
   nobody may use saved_state.Tx.skip_proof
   // A handler that read the clock itself could search a State that's newer than its time.
-  only src/searches, test/run, deps/server may use Clock.now
+  only src/searches, test/, slow/, deps/server may use Clock.now

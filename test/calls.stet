@@ -1,0 +1,88 @@
+// Helpers for the scripts that run the built server.
+import exec
+import json { Json }
+import settings
+import tasks
+import web { Client }
+
+data Login is Json { name: Text, password: Text }
+data Joined is Json { token: Text }
+pub data Saved is Json { id: Text }
+
+// Starts the server, and waits until it says that it's ready.
+pub fn start() -> exec.Child {
+  program = settings.program("PROGRAM") else panic("PROGRAM isn't set")
+  options = exec.Start { output: :pipe, overrides: exec.any_environment() }
+  :started(server) = exec.start(program, options) else panic("the server didn't start")
+  if Exec.stream(server, :output)?.next() is none { panic("the server didn't start") }
+  server
+}
+
+pub fn join(name: Str) -> Client {
+  url = settings.url("URL") else panic("URL isn't set")
+  var api = Client { site: web.site(url) }
+  login = Login { name, password: "a long password" }
+  token = api.post_json<Joined>("/join", json.encode(login)).token
+  api.auth = web.bearer_from_secret(copy token, url)
+  api
+}
+
+// Days are counted from the start of 2100.
+pub fn day(number: Int) -> Moment { Moment.from_seconds(4_102_444_800) + 24h * number }
+
+pub fn add_authority(api: Client, name: Str) -> Text {
+  api.post_json<Saved>("/authorities", json.object().put("name", name).finish()).id
+}
+
+pub fn add_site(api: Client, root: Str) -> Text {
+  site = api.post_json<Saved>("/sites", `{"name":"Tier 1"}`).id
+  _ = api.request("/sites/{site}/roots/{root}", web.Request { method: "PUT" })
+  site
+}
+
+pub fn delegate(api: Client, issuer: Str, authority: Str, until: Int) -> Text {
+  subject = json.object()
+    .put("type", "authority")
+    .put("authority", authority)
+    .put("prefix", "/")
+    .put("max_length", 32)
+  body = json.object().object("subject", subject).put("ends_at", day(until)).finish()
+  api.post_json<Saved>("/authorities/{issuer}/endorsements", body).id
+}
+
+pub fn vouch(api: Client, issuer: Str, person: Str, until: Int) -> Text {
+  subject = json.object().put("type", "person").put("name", person)
+  body = json.object().object("subject", subject).put("ends_at", day(until)).finish()
+  api.post_json<Saved>("/authorities/{issuer}/endorsements", body).id
+}
+
+pub fn start_job(api: Client, site: Str, person: Str, until: Int) -> Text {
+  body = json.object().put("person", person).put("expected_end", day(until)).finish()
+  api.post_json<Saved>("/sites/{site}/jobs", body).id
+}
+
+pub fn timed<T, E>(what: Str, work: fn() -> T fails E) -> T fails E {
+  began = Clock.monotonic()
+  answer = work()
+  Console.print("{what}: {Clock.monotonic() - began}")
+  answer
+}
+
+pub const tangled_person: Text = "/aaaaaaaaaaaaaaa".repeat(16)
+
+// 100 authorities each endorse the others 1,000 times. An endorsement lasts longer the nearer its
+// two authorities' numbers are, so each extra link makes a better chain, up to the length limit.
+// The authorities' names also share every possible number of parts with the person's.
+// Returns a site that trusts the first, and the authorities' ids.
+pub fn build_tangle(api: Client) -> (Text, List<Text>) {
+  person = tangled_person
+  ids = tasks.map_index(100, 32, i => add_authority(api, person[..16 * (1 + i * 16 / 100)]))
+  site = add_site(api, ids[0])
+  _ = vouch(api, ids[99], person, until: 2000)
+  _ = tasks.map_index(100_000, 32, i => {
+    (issuer, subject, renewal) = (i % 100, i / 100 % 100, i / 10_000)
+    delegate(api, ids[issuer], ids[subject], until: 1000 - 10 * (issuer - subject).abs() + renewal)
+  })
+
+  (site, ids)
+}

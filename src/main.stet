@@ -13,13 +13,18 @@ import server/saved_state
 import ./access
 import ./accounts
 import ./authority_routes
+import ./chains
 import ./endorsement_routes
 import ./job_routes
+import ./searches
 import ./site_routes
 import ./state { database }
 
 // With the claims in access.stet, this keeps a stored job from anyone but its site's operator.
 claim never uses private_rows.read_as except [access.operator_of, access.operator_in_change]
+
+// A search can be long, so it's never part of a change, which every other writer has to wait for.
+claim before chains.longest_lasting(_, _) inside searches.run { true }
 
 fn add_routes(edit router: http.Router<Text>) {
   accounts.add_routes(edit router)

@@ -34,6 +34,7 @@
 - Failing that, the cause is `root_removed` if a root that was removed since the job started would give a chain at the cut-off. A site remembers the last 1,000 roots that it removed.
 - Failing that, the cause is the expiry of the last chain before the cut-off, even if the job had been through an earlier gap. If today's roots have given no chain since the job started, it's `root_removed`.
 - Dangers go by the server's clock. If it's set back to before a running job's chain began, the job is listed as cut off, with `root_removed`, until the clock catches up.
+- If a job's chain is lost between its search and its start, the search is repeated. After three such searches the start gets 503 `chain_changed`, and can be sent again.
 - The `danger` in the reply to starting or revising a job may miss a change that's made at the same time. The next list has it.
 - A finished job is forgotten. Accounts, authorities and sites can't be deleted or handed over.
 - A member may have 100 authorities and 100 sites. A site may have 1,000 roots and 100,000 running jobs. An authority may issue 100,000 endorsements, 1,000 of them of authorities, counting those that have ended or been withdrawn. Going over gets 409.

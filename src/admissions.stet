@@ -50,15 +50,8 @@ pub fn admit(stored: Endorsements, site: Site, run: Run) -> Admission? {
   }
 }
 
-// Like `admit`, but it needs no search if the chain from an earlier State still stands.
-pub fn Admission.confirm(self, stored: Endorsements, site: Site, run: Run) -> Admission? {
-  claim (result is not none)
-    == graphs.has_chain(stored, site.roots, Query { person: run.person, at: run.started_at })
-
-  if @still_stands(stored, site, run) { self } else { admit(stored, site, run) }
-}
-
-fn Admission.still_stands(self, stored: Endorsements, site: Site, run: Run) -> Bool {
+// Whether the chain, which was found in an earlier State, is valid as `run` starts.
+pub fn Admission.still_stands(self, stored: Endorsements, site: Site, run: Run) -> Bool {
   claim result == graphs.is_valid(@chain.links, stored, site.roots, Query {
     person: run.person,
     at: run.started_at,

@@ -8,7 +8,7 @@ import server/http { Created, Reply, Request, Response, SignedIn }
 import server/private_rows { Private }
 import server/verbs { Verbs }
 import ./access { Operator }
-import ./admissions
+import ./admissions { Admission }
 import ./forecast { Cause, Danger, Run }
 import ./names { Name }
 import ./paging { Page, Wanted }
@@ -60,28 +60,52 @@ fn NewJob.run_from(self, started_at: Moment) -> Run {
   Run { person: @person, started_at, expected_end: @expected_end }
 }
 
-// A search can be long, so it's done before the change, where it would hold up every other writer.
-fn start(caller: SignedIn<Text>, request: Request, site: Str, new: NewJob) -> Response {
-  found = searches.run(request, (state, now) => {
-    admissions.admit(state.endorsements, access.own_site(state, caller.id, site), new.run_from(now))
-  })
+const max_start_attempts = 3
 
+// The search comes before the change, so it's repeated if its chain is lost in between.
+fn start(caller: SignedIn<Text>, request: Request, site: Str, new: NewJob) -> Response {
+  for _ in 0..max_start_attempts {
+    found = searches.run(request, (state, now) => {
+      admissions.admit(
+        state.endorsements,
+        access.own_site(state, caller.id, site),
+        new.run_from(now),
+      )
+    })
+
+    return save_job(caller, request, site, new, found) catch refusal {
+      if refusal.client_code() == "chain_changed" { continue }
+      fail refusal
+    }
+  }
+
+  fail chain_changed()
+}
+
+fn chain_changed() -> error.Error { error.new(503, code: "chain_changed") }
+
+fn save_job(
+  caller: SignedIn<Text>,
+  request: Request,
+  site: Str,
+  new: NewJob,
+  found: Admission?,
+) -> Response {
   database.write(request, caller, (state, tx) => {
     row = access.own_site(state, tx.user_id, site)
 
     // The start is compared with withdrawals' times, so it has to come from the same clock.
     run = new.run_from(tx.now)
     check_dates(run)
-    current = if found is some(earlier) {
-      earlier.confirm(state.endorsements, row, run)
-    } else {
-      none
-    }
-
-    admission = current else fail error.conflict(
+    admission = found else fail error.conflict(
       "This person has no valid chain at this site.",
       code: "no_valid_chain",
     )
+
+    if not admission.still_stands(state.endorsements, row, run) {
+      tx.rollback()  // This lets the request make another write.
+      fail chain_changed()
+    }
 
     id = tx.new_id()
     job = Job { run, label: new.label }

@@ -362,6 +362,35 @@ test "a job whose chain is lost between its search and its start needs another" 
   })
 }
 
+test "a start that needed a second search isn't repeated by a retry" with scenarios {
+  with_server(() => {
+    ann = sign_up("ann")
+    root = add_authority(ann, "/root")
+    site = add_site(ann, [root])
+    ids = [8, 9].map(until => endorse(ann, root, person(ada), until))
+    keyed = ann.with_header("idempotency-key", "job")
+    job = try_job_during(keyed, site, () => withdraw(ann, ids[1]))
+    expect start_job(keyed, site, ada, until: 5) == job.text_at("id")
+    expect ann.get("/sites/{site}/jobs").int_at("items.size") == 1
+  })
+}
+
+test "a start gives up if the chain from each search is lost" with scenarios {
+  with_server(() => {
+    ann = sign_up("ann")
+    root = add_authority(ann, "/root")
+    _ = endorse(ann, root, person(ada), until: 2)
+
+    // This leaves the searches just before midnight, and the changes just after it.
+    move_clock(15h + 10s)
+    site = add_site(ann, [root])
+    move_clock(-30s)
+    refused = try_job(ann, site, ada, until: 5)
+    expect refused.status() == 503 and refused.text_at("error") == "chain_changed"
+    expect ann.get("/sites/{site}/jobs").int_at("items.size") == 0
+  })
+}
+
 test "removing a root endangers its jobs, which only the operator can page through" with scenarios {
   with_server(() => {
     (ann, bo) = (sign_up("ann"), sign_up("bo"))

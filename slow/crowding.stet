@@ -11,11 +11,13 @@ fn time_of<T, E>(work: fn() -> T fails E) -> Duration fails E {
   Clock.monotonic() - began
 }
 
+fn search(api: Client, site: Str) { _ = api.get("/sites/{site}/chain?person={tangled_person}") }
+
 // `hog` withdraws a link while its jobs' searches are under way, so that each needs another.
 fn check_writers(hog: Client, site: Str, issuer: Str, other: Client) {
   bystander = add_authority(other, "/bystander")
   best = vouch(hog, issuer, tangled_person, until: 2000)
-  one_search = time_of(() => hog.get("/sites/{site}/chain?person={tangled_person}"))
+  one_search = time_of(() => search(hog, site))
   (_, slowest) = tasks.all(
     () => tasks.map_index(2, 2, _ => start_job(hog, site, tangled_person, until: 5)),
     () => {
@@ -35,10 +37,24 @@ fn check_writers(hog: Client, site: Str, issuer: Str, other: Client) {
   if slowest > one_search / 2 { panic("a search held up another member's write") }
 }
 
+// `hog` sends 100 slow searches at once, and may be refused. `other` needs one now and then.
+fn check_searches(hog: Client, site: Str, other: Client) {
+  _ = tasks.all(
+    () => tasks.map_index(100, 100, _ => {
+      search(hog, site) catch _ {}
+    }),
+    () => for _ in 0..3 {
+      _ = tasks.sleep(1s)
+      timed("a search beside the flood", () => search(other, site))
+    },
+  )
+}
+
 fn main() {
   server = calls.start()
   (hog, other) = (join("hog"), join("ann"))
   (site, ids) = calls.build_tangle(hog)
   check_writers(hog, site, ids[0], other)
+  check_searches(hog, site, other)
   _ = exec.stop(server, :term, 10s)
 }

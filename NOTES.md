@@ -38,3 +38,4 @@
 - The `danger` in the reply to starting or revising a job may miss a change that's made at the same time. The next list has it.
 - A finished job is forgotten. Accounts, authorities and sites can't be deleted or handed over.
 - A member may have 100 authorities and 100 sites. A site may have 1,000 roots and 100,000 running jobs. An authority may issue 100,000 endorsements, 1,000 of them of authorities, counting those that have ended or been withdrawn. Going over gets 409.
+- A member has at most 4 searches under way, counting requests for a chain and those that start, revise or list jobs. Others wait their turn, and get 429 after 10 s.

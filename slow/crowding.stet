@@ -39,9 +39,13 @@ fn check_writers(hog: Client, site: Str, issuer: Str, other: Client) {
 
 // `hog` sends 100 slow searches at once, and may be refused. `other` needs one now and then.
 fn check_searches(hog: Client, site: Str, other: Client) {
+  patient = Client { ..hog, timeout: 1m }
   _ = tasks.all(
     () => tasks.map_index(100, 100, _ => {
-      search(hog, site) catch _ {}
+      reply = patient.send("/sites/{site}/chain?person={tangled_person}", web.Request {})
+      if reply.status() is not some(200 | 429) {
+        panic("a search was neither answered nor refused")
+      }
     }),
     () => for _ in 0..3 {
       _ = tasks.sleep(1s)

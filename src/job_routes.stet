@@ -18,10 +18,12 @@ import ./watch { Watch }
 
 pub fn add_routes(edit router: http.Router<Text>) {
   router.write("POST /sites/:site/jobs", start)
-  router.read("GET /sites/:site/jobs", list_running)
-  router.read("GET /sites/:site/endangered-jobs", list_endangered)
   router.write("PATCH /sites/:site/jobs/:id", revise)
   router.write("DELETE /sites/:site/jobs/:id", finish)
+  router.with(searches.slow_read, group => {
+    group.read("GET /sites/:site/jobs", list_running)
+    group.read("GET /sites/:site/endangered-jobs", list_endangered)
+  })
 }
 
 data DangerView { cut_off_at: Text, cause: Cause, endorsements: List<Text> }
@@ -65,7 +67,7 @@ const max_start_attempts = 3
 // The search comes before the change, so it's repeated if its chain is lost in between.
 fn start(caller: SignedIn<Text>, request: Request, site: Str, new: NewJob) -> Response {
   for _ in 0..max_start_attempts {
-    found = searches.run(request, (state, now) => {
+    found = searches.run(caller, request, (state, now) => {
       admissions.admit(
         state.endorsements,
         access.own_site(state, caller.id, site),
@@ -127,6 +129,7 @@ fn list_running(
   wanted: Wanted,
 ) -> Page<JobView> {
   searches.run(
+    caller,
     request,
     (state, now) => list(state, caller, site, wanted, now, only_endangered: false),
   )
@@ -139,6 +142,7 @@ fn list_endangered(
   wanted: Wanted,
 ) -> Page<JobView> {
   searches.run(
+    caller,
     request,
     (state, now) => list(state, caller, site, wanted, now, only_endangered: true),
   )
@@ -168,8 +172,11 @@ data Revision is Json { expected_end: Moment }
 
 // As in `start`, the search comes before the change.
 fn revise(caller: SignedIn<Text>, request: Request, site: Str, id: Str, new: Revision) -> Response {
-  danger =
-    searches.run(request, (state, now) => danger_if_revised(state, caller, site, id, new, now))
+  danger = searches.run(
+    caller,
+    request,
+    (state, now) => danger_if_revised(state, caller, site, id, new, now),
+  )
   database.write(request, caller, (state, tx) => {
     job = revised(access.operator_in_change(state, tx, site), state.jobs.get((site, id)), new)
     state.jobs.put((site, id), Private(tx.user_id, job))

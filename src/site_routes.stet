@@ -19,7 +19,7 @@ pub fn add_routes(edit router: http.Router<Text>) {
   router.read("GET /sites/:site", show)
   router.write("PUT /sites/:site/roots/:authority", add_root)
   router.write("DELETE /sites/:site/roots/:authority", remove_root)
-  router.read("GET /sites/:site/chain", find_chain)
+  router.with(searches.slow_read, group => group.read("GET /sites/:site/chain", find_chain))
 }
 
 data NewSite is Json { name: Label }
@@ -81,8 +81,13 @@ fn ChainView.new(chain: Chain) -> ChainView {
   ChainView { ends_at: time.format(chain.ends_at), links }
 }
 
-fn find_chain(_: SignedIn<Text>, request: Request, site: Str, wanted: ChainWanted) -> ChainAnswer {
-  searches.run(request, (state, now) => {
+fn find_chain(
+  caller: SignedIn<Text>,
+  request: Request,
+  site: Str,
+  wanted: ChainWanted,
+) -> ChainAnswer {
+  searches.run(caller, request, (state, now) => {
     at = wanted.at else now
     roots = error.found(state.sites.get(site)).roots
     found = graphs.longest_lasting(state.endorsements, roots, wanted.person, at)

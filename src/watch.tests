@@ -1,6 +1,6 @@
 import random
 import ./model
-import ./samples { ada, day, graph_of }
+import ./samples { ada, day, delegate, graph_of, vouch }
 
 test "a Watch agrees with a fresh forecast from every endorsement" (seed: Int) {
   var rng = random.new(seed), state = state.State {}
@@ -46,5 +46,26 @@ test "a Watch blames what the model does, at a site that has removed roots" (see
       expect watch.danger_to(run) is some(danger)
         and model.is_explained(world, started, today, danger)
     }
+  }
+}
+
+// Forty authorities all endorse each other, and Ada's endorsement is renewed daily until day 365.
+fn federation() -> Endorsements {
+  var stored = state.State {}.endorsements
+  for i in 0..1600 {
+    stored.insert("{i}", delegate("/{i % 40}", "/{i / 40}", 999))
+  }
+
+  for i in 0..365 { stored.insert("day {i}", vouch("/39", i + 1, from: i)) }
+  stored
+}
+
+test "a full site whose jobs span renewals is checked in time" {
+  stored = federation()
+  var watch = Watch(stored, Site { name: "Tier 1", operator: "ann", roots: ["/0"] }, day(0))
+  for i in 0..100_000 {
+    expected_end = day(if i % 1000 == 999 { 366 } else { 300 }) + 1s * i
+    danger = watch.danger_to(Run { person: ada, started_at: day(0), expected_end })
+    expect danger?.cut_off_at == if expected_end > day(365) { day(365) } else { none }
   }
 }

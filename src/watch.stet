@@ -101,8 +101,12 @@ pub fn Watch.danger_to(edit self, run: Run) -> Danger? {
     danger.cause == @cause_of(run, danger.cut_off_at)
   }
 
+  // Once a job is found safe, no job of that person's that ends by then needs a search.
+  claim if result is none { @is_known_safe(run) }
+  claim if (old self).is_known_safe(run) { chains.longest_lasting never called }
+
   if not @chain_ends.has(run.person) { _ = @chain_for(run.person) }
-  if @chain_ends[run.person] is some(end) and end >= run.expected_end { return none }
+  if @is_known_safe(run) { return none }
 
   // The forecast only knows today's roots, so it would blame the end of a second, shorter chain.
   danger = try @forecast_for(run)
@@ -111,6 +115,10 @@ pub fn Watch.danger_to(edit self, run: Run) -> Danger? {
   }
 
   danger
+}
+
+fn Watch.is_known_safe(self, run: Run) -> Bool {
+  @chain_ends.get(run.person) is some(some(end)) and end >= run.expected_end
 }
 
 fn Watch.forecast_for(edit self, run: Run) -> Danger? {

@@ -76,30 +76,47 @@ spec fn leads_up_to(previous: Chain?, end: Moment, graph: Graph, query: Query) -
   }
 }
 
-// Goes from each chain to the one that takes over as it ends, such as a renewal.
 fn first_gap(graph: Graph, query: Query, end: Moment) -> Gap? {
   proved require query.ignores_expiries_after is none
   claim is_first_gap(result?.at, graph, query, end)
   claim if result is some(gap) { leads_up_to(gap.previous, gap.at, graph, query) }
 
+  last = follow_renewals(graph, query, end) else return Gap { at: query.at, previous: none }
+  if last.ends_at >= end { none } else { Gap { at: last.ends_at, previous: last } }
+}
+
+// Goes from each chain to the one that takes over as it ends, until `end` or a gap. Returns the
+// last of them, or none if there's no chain at `query.at`.
+pub fn follow_renewals(graph: Graph, query: Query, end: Moment) -> Chain? {
+  proved require query.ignores_expiries_after is none
+  claim if result is none { not chains.has_chain(graph, query, query.at) }
+  claim if result is some(last) {
+    leads_up_to(last, last.ends_at, graph, query)
+      and (last.ends_at >= end or not chains.has_chain(graph, query, last.ends_at))
+      and every at: Moment {
+        if query.at <= at < last.ends_at { chains.has_chain(graph, query, at) }
+      }
+  }
+
   var at = query.at
   var previous: Chain? = none
   loop {
-    invariant is_during(at, query.at, end)
+    invariant query.at <= at and at == (previous?.ends_at else query.at)
+    invariant leads_up_to(previous, at, graph, query)
 
-    // This is why the gap that's returned is the first.
+    // This is why no gap is missed.
     invariant every earlier: Moment {
       if query.at <= earlier < at { chains.has_chain(graph, query, earlier) }
     }
 
-    chain = chains.longest_lasting(graph, Query { ..query, at }) else return Gap { at, previous }
+    chain = chains.longest_lasting(graph, Query { ..query, at }) else return previous
 
     // A chain stays valid until it ends, so it's safe to skip ahead to then.
     prove every later: Moment {
       if at <= later < chain.ends_at { chains.has_chain(graph, query, later) }
     }
 
-    if chain.ends_at >= end { return none }
+    if chain.ends_at >= end { return chain }
     at = chain.ends_at
     previous = chain
   }

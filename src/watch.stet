@@ -4,7 +4,7 @@ import ./forecast { Cause, Danger, Run }
 import ./graphs { Loader }
 import ./state { Endorsements, Site }
 
-// One person often has thousands of jobs, so `chain_ends` saves a search for each.
+// One person often has thousands of jobs, so `covered_until` saves a search for each.
 pub type Watch {
   pub readonly stored: read Endorsements,
   pub readonly site: read Site,
@@ -13,7 +13,7 @@ pub type Watch {
   past: Loader? = none,  // This is only loaded once a job may need its danger explained.
   // What removed roots lead to is kept apart, so that it can't slow the other searches down.
   removed: Loader? = none,
-  chain_ends: Map<Text, Moment?> = Map(),
+  covered_until: Map<Text, Moment> = Map(),
 }
   claim identical(@present.stored, @stored)
     and @present.roots == @site.roots
@@ -24,8 +24,8 @@ pub type Watch {
   claim if @removed is some(removed) {
     identical(removed.stored, @stored) and removed.since == @now
   }
-  claim every person, saved in @chain_ends {
-    if saved is some(end) { is_covered(@stored, @site.roots, person, @now, end) }
+  claim every person, end in @covered_until {
+    @now < end and is_covered(@stored, @site.roots, person, @now, end)
   }
 
 // Whether the person has a valid chain now, and at every moment until just before `end`.
@@ -90,7 +90,7 @@ pub fn Watch.chain_for(edit self, person: Str) -> Chain? {
   claim graphs.is_best(result, @stored, @site.roots, Query { person, at: @now })
 
   found = @present.search(Query { person, at: @now })
-  @chain_ends[person] = found?.ends_at
+  if found is some(chain) { @covered_until[person] = chain.ends_at }
   found
 }
 
@@ -105,7 +105,7 @@ pub fn Watch.danger_to(edit self, run: Run) -> Danger? {
   claim if result is none { @is_known_safe(run) }
   claim if (old self).is_known_safe(run) { chains.longest_lasting never called }
 
-  if not @chain_ends.has(run.person) { _ = @chain_for(run.person) }
+  if not @is_known_safe(run) { @look_ahead(run) }
   if @is_known_safe(run) { return none }
 
   // The forecast only knows today's roots, so it would blame the end of a second, shorter chain.
@@ -118,7 +118,30 @@ pub fn Watch.danger_to(edit self, run: Run) -> Danger? {
 }
 
 fn Watch.is_known_safe(self, run: Run) -> Bool {
-  @chain_ends.get(run.person) is some(some(end)) and end >= run.expected_end
+  @covered_until.get(run.person) is some(end) and end >= run.expected_end
+}
+
+// Extends `covered_until` to the job's end, or else to the first gap.
+fn Watch.look_ahead(edit self, run: Run) {
+  claim @has_same_view(old self)
+  claim @is_known_safe(run) or not graphs.has_chain(@stored, @site.roots, Query {
+    person: run.person,
+    at: @covered_until.get(run.person) else @now,
+  })
+
+  query = Query { person: run.person, at: @covered_until.get(run.person) else @now }
+  @present.add_person(run.person)
+  prove every at: Moment {
+    if at >= @now {
+      chains.has_chain(@present.graph, query, at)
+        == graphs.has_chain(@stored, @site.roots, Query { person: run.person, at })
+    }
+  } by {
+    graphs.same_chains(@present, Query { person: run.person, at })
+  }
+
+  last = forecast.follow_renewals(@present.graph, query, run.expected_end) else return
+  @covered_until[run.person] = last.ends_at
 }
 
 fn Watch.forecast_for(edit self, run: Run) -> Danger? {
@@ -133,10 +156,12 @@ fn Watch.forecast_for(edit self, run: Run) -> Danger? {
     else => Loader(@stored, @site.roots, since: min(run.started_at, @now))
   }
 
+  // Skip the renewals that have already been followed.
+  from = @covered_until.get(run.person).map(end => end - 1us) else @now
   past.add_person(run.person)
   prove every at: Moment {
     if at >= @now {
-      chains.has_chain(past.graph, Query { person: run.person, at: @now }, at)
+      chains.has_chain(past.graph, Query { person: run.person, at: from }, at)
         == graphs.has_chain(@stored, @site.roots, Query { person: run.person, at })
     }
   } by {
@@ -153,7 +178,7 @@ fn Watch.forecast_for(edit self, run: Run) -> Danger? {
     graphs.same_chains(past, Query { ..undone, at })
   }
 
-  danger = forecast.danger_to(run, past.graph, @now)
+  danger = forecast.danger_to(run, past.graph, from)
   @past = past
   danger
 }

@@ -28,6 +28,16 @@ test "a renewal saves a job only if it leaves no gap" {
     == cut_off(5, :expiry, ["0"])
 }
 
+test "a job may span as many renewals as an authority can record, in any order" {
+  (stride, overlap) = each((1, 0), (7919, 2))
+  recorded = List.filled_by(100_000, i => {
+    from = i * stride % 100_000
+    vouch("/root", until: from + 1 + overlap, from)
+  })
+
+  expect predict(recorded, until: 200_000)?.cut_off_at == day(100_000 + overlap)
+}
+
 test "an overdue job is endangered once its chain has ended" {
   expect predict([vouch("/root", 5)], until: 3, today: 4) is none
   today = each(5, 7)

@@ -38,6 +38,17 @@ test "a job may span as many renewals as an authority can record, in any order" 
   expect predict(recorded, until: 200_000)?.cut_off_at == day(100_000 + overlap)
 }
 
+test "many endorsements of one person don't stall a forecast, whoever issued or withdrew them" {
+  (issuers, today) = (each(1, 7), each(2, 60_000))
+  var recorded = List.filled_by(issuers, i => delegate("/root", "/{i}", 99_999, max_length: 1))
+  for i in reverse 0..50_000 {
+    recorded.push(vouch("/{i % issuers}", until: i + 1, from: i))
+    recorded.push(withdrawn(vouch("/{i % issuers}", until: 99_999), on: 2))
+  }
+
+  expect predict(recorded, until: 70_000, today)?.cut_off_at == day(max(today, 50_000))
+}
+
 test "an overdue job is endangered once its chain has ended" {
   expect predict([vouch("/root", 5)], until: 3, today: 4) is none
   today = each(5, 7)

@@ -28,7 +28,7 @@ pub fn Graph.add(edit self, id: Str, take terms: Endorsement) {
   @links_to.get_or_insert(party, []).push(Frozen.of(Recorded { id, terms }))
 }
 
-fn Graph.links_for(self, party: Party) -> [Link] { @links_to.get(party) else [] }
+pub fn Graph.links_for(self, party: Party) -> [Link] { @links_to.get(party) else [] }
 
 // The last two fields ask what would have been, in order to explain a lost chain. Never set them to
 // decide whether someone is trusted.
@@ -110,7 +110,27 @@ pub fn longest_lasting(graph: Graph, query: Query) -> Chain? {
     if is_valid(other, graph, query) { result is some(chain) and ends_by(other, chain.ends_at) }
   }
 
-  tails = find_tails(graph, query)
+  longest_ending_in(graph.links_for(:person(query.person)), graph, query)
+}
+
+// Whether `links` are some of the person's own endorsements, including all that are in force.
+pub spec fn are_last_links(links: [Link], graph: Graph, query: Query) -> Bool {
+  own = graph.links_for(:person(query.person))
+  (every link in links { own.has(link) }) and every link in own {
+    if is_in_force(link, query) { links.has(link) }
+  }
+}
+
+// Like `longest_lasting`, for a caller who can spare it the person's other endorsements.
+pub fn longest_ending_in(last_links: [Link], graph: Graph, query: Query) -> Chain? {
+  proved require are_last_links(last_links, graph, query)
+  claim if result is some(chain) { is_valid(chain.links, graph, query) }
+  claim if result is some(chain) { ends_exactly_at(chain.links, chain.ends_at) }
+  claim every other: List<Link> {
+    if is_valid(other, graph, query) { result is some(chain) and ends_by(other, chain.ends_at) }
+  }
+
+  tails = find_tails(last_links, graph, query)
   prove every other: List<Link> {
     if is_valid(other, graph, query) {
       any tail in tails { is_as_good(tail.reach, other, query) }
@@ -214,10 +234,11 @@ fn Reach.stands_in_for(self, other: Reach) -> Bool {
     and @ends_at >= other.ends_at
 }
 
-fn find_tails(graph: Graph, query: Query) -> List<Tail> {
+fn find_tails(last_links: [Link], graph: Graph, query: Query) -> List<Tail> {
+  proved require are_last_links(last_links, graph, query)
   claim all_sound(result, graph, query) and is_finished(result, graph, query)
 
-  var search = Search(graph, query)
+  var search = Search(last_links, graph, query)
   while search.started < search.tails.size {
     invariant all_sound(search.tails, graph, query) and has_last_links(search.tails, graph, query)
     invariant every i in 0..search.started {
@@ -272,12 +293,12 @@ fn is_usable(link: Link, query: Query) -> Bool {
 data Search { tails: List<Tail> = [], started: Size = 0, newest: Map<Text, Map<Int, Size>> = Map() }
 
 // Begins with the person's own endorsements.
-fn Search.new(graph: Graph, query: Query) -> Search {
+fn Search.new(links: [Link], graph: Graph, query: Query) -> Search {
+  proved require are_last_links(links, graph, query)
   claim result.started == 0
   claim all_sound(result.tails, graph, query) and has_last_links(result.tails, graph, query)
 
   var search = Search {}
-  links = graph.links_for(:person(query.person))
   for at, link in links {
     invariant every done in links[..at] {
       if reach_of_last(done, query) is some(reach) { has_stand_in(search.tails, reach) }

@@ -1,5 +1,6 @@
 // Predicts when a person will be left without a valid chain, and says why.
 import ./chains { Chain, Graph, Link, Query }
+import ./sweeps { Sweep }
 
 // A job that's running for `person`.
 pub data Run { person: Text, started_at: Moment, expected_end: Moment }
@@ -77,7 +78,7 @@ spec fn leads_up_to(previous: Chain?, end: Moment, graph: Graph, query: Query) -
 }
 
 fn first_gap(graph: Graph, query: Query, end: Moment) -> Gap? {
-  proved require query.ignores_expiries_after is none
+  proved require query.ignores_expiries_after is none and query.ignores_withdrawals_from is none
   claim is_first_gap(result?.at, graph, query, end)
   claim if result is some(gap) { leads_up_to(gap.previous, gap.at, graph, query) }
 
@@ -88,7 +89,7 @@ fn first_gap(graph: Graph, query: Query, end: Moment) -> Gap? {
 // Goes from each chain to the one that takes over as it ends, until `end` or a gap. Returns the
 // last of them, or none if there's no chain at `query.at`.
 pub fn follow_renewals(graph: Graph, query: Query, end: Moment) -> Chain? {
-  proved require query.ignores_expiries_after is none
+  proved require query.ignores_expiries_after is none and query.ignores_withdrawals_from is none
   claim if result is none { not chains.has_chain(graph, query, query.at) }
   claim if result is some(last) {
     leads_up_to(last, last.ends_at, graph, query)
@@ -100,7 +101,9 @@ pub fn follow_renewals(graph: Graph, query: Query, end: Moment) -> Chain? {
 
   var at = query.at
   var previous: Chain? = none
+  var own = Sweep(graph.links_for(:person(query.person)), at)
   loop {
+    invariant own.at == at and own.all == graph.links_for(:person(query.person))
     invariant query.at <= at and at == (previous?.ends_at else query.at)
     invariant leads_up_to(previous, at, graph, query)
 
@@ -109,7 +112,7 @@ pub fn follow_renewals(graph: Graph, query: Query, end: Moment) -> Chain? {
       if query.at <= earlier < at { chains.has_chain(graph, query, earlier) }
     }
 
-    chain = chains.longest_lasting(graph, Query { ..query, at }) else return previous
+    chain = chains.longest_ending_in(own.current, graph, Query { ..query, at }) else return previous
 
     // A chain stays valid until it ends, so it's safe to skip ahead to then.
     prove every later: Moment {
@@ -118,6 +121,7 @@ pub fn follow_renewals(graph: Graph, query: Query, end: Moment) -> Chain? {
 
     if chain.ends_at >= end { return chain }
     at = chain.ends_at
+    own.advance(at)
     previous = chain
   }
 }

@@ -24,7 +24,7 @@ import ./state { database }
 claim never uses private_rows.read_as except [access.operator_of, access.operator_in_change]
 
 // A search can be long, so it's never part of a change, which every other writer has to wait for.
-claim before chains.longest_lasting(_, _) inside searches.run { true }
+claim before chains.longest_ending_in(_, _, _) inside searches.run { true }
 
 fn add_routes(edit router: http.Router<Text>) {
   accounts.add_routes(edit router)

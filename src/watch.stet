@@ -103,9 +103,10 @@ pub fn Watch.danger_to(edit self, run: Run) -> Danger? {
 
   // Once a job is found safe, no job of that person's that ends by then needs a search.
   claim if result is none { @is_known_safe(run) }
-  claim if (old self).is_known_safe(run) { chains.longest_lasting never called }
+  claim if (old self).is_known_safe(run) { chains.longest_ending_in never called }
 
-  if not @is_known_safe(run) { @look_ahead(run) }
+  if @is_known_safe(run) { return none }
+  @look_ahead(run)
   if @is_known_safe(run) { return none }
 
   // The forecast only knows today's roots, so it would blame the end of a second, shorter chain.

@@ -20,6 +20,14 @@ test "what an untrusted authority records isn't loaded" {
   expect stored_and_loaded(world, day(0)).links_to.is_empty()
 }
 
+test "an authority can't have its friends' records loaded beyond its own limits" {
+  limited =
+    each(delegate("/root", "/lab", 9, prefix: "/lab"), delegate("/root", "/lab", 9, max_length: 1))
+  recorded = [limited, delegate("/lab", "/stranger", 9), vouch("/stranger", 9)]
+  expect stored_and_loaded(World { roots: ["/root"], recorded }, day(0)).links_to.keys()
+    == [:authority("/lab")]
+}
+
 test "what a formerly trusted authority records is loaded only to look back" {
   former = each(delegate("/root", "/rogue", 2), withdrawn(delegate("/root", "/rogue", 9), on: 1))
   world = World { roots: ["/root"], recorded: [former, vouch("/rogue", 9)] }

@@ -35,6 +35,32 @@ test "what a formerly trusted authority records is loaded only to look back" {
   expect stored_and_loaded(world, since: day(1)).links_to.size == 2
 }
 
+// The authorities that may issue `links` more links toward Ada, by way of one that may issue
+// `left`.
+fn entitled(world: World, issuer: Text, left: Int, links: Int) -> List<Text> {
+  if left < links { return [] }
+  var found: List<Text> = [issuer]
+  for link in world.recorded {
+    :authority(next) = link.subject else continue
+    covers_ada = next.prefix == "/" or "{ada}/".starts_with("{next.prefix}/")
+    if link.issuer == issuer and covers_ada {
+      found.append(entitled(world, next.authority, min(left - 1, next.max_length), links))
+    }
+  }
+
+  found
+}
+
+test "a person's search loads only what an authority with a say in it has issued" (seed: Int) {
+  var rng = random.new(seed)
+  world = model.random_world(edit rng)
+  for party, links in stored_and_loaded(world, since: day(0)).links_to {
+    needed = if party is :person(_) { 1 } else { 2 }
+    issuers = world.roots.flat_map(root => entitled(world, root, 99, needed))
+    expect links.all(link => issuers.has(link.terms.issuer))
+  }
+}
+
 test "a search of the store finds the best of the chains that the model lists" (seed: Int) {
   var rng = random.new(seed)
   for _ in 0..10 {

@@ -71,7 +71,7 @@ spec fn is_in_force(link: Link, query: Query) -> Bool {
 }
 
 // Each link endorses the next one's issuer, and the last endorses the person.
-spec fn is_connected(links: [Link], person: Str) -> Bool {
+pub spec fn is_connected(links: [Link], person: Str) -> Bool {
   links.size > 0
     and links[links.size - 1].terms.subject is :person(name)
     and name == person
@@ -80,13 +80,13 @@ spec fn is_connected(links: [Link], person: Str) -> Bool {
     }
 }
 
-spec fn respects_limits(links: [Link]) -> Bool {
+pub spec fn respects_limits(links: [Link]) -> Bool {
   every lower in 0..links.size {
     every upper in 0..lower { allows(links[upper], links[lower], lower - upper) }
   }
 }
 
-spec fn allows(upper: Link, lower: Link, distance: Int) -> Bool {
+pub spec fn allows(upper: Link, lower: Link, distance: Int) -> Bool {
   upper.terms.subject is :authority(limits)
     and distance <= limits.max_length
     and names.covers(limits.prefix, lower.terms.subject.name())

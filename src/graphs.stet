@@ -1,9 +1,11 @@
 // Reads from the store the endorsements that a site's chains could use. It goes outward from the
-// roots, so that an authority that isn't trusted, or no longer is, can't slow the search down.
+// roots and stops at their limits, so that an authority can't tangle the search for a person whom
+// it isn't trusted for.
 part proofs/graphs
 
 import ./chains { Chain, Graph, Link, Query }
-import ./endorsements { Endorsement }
+import ./endorsements { Delegation, Endorsement }
+import ./names
 import ./state { Endorsements }
 
 // What it means for a site with these roots to accept a chain of stored endorsements.
@@ -35,57 +37,39 @@ pub fn longest_lasting(stored: Endorsements, roots: [Text], person: Str, at: Mom
   loader.search(Query { person, at })
 }
 
-// `reached` has every authority that some endorsements lead to, whether or not those are valid.
-// `people` has those whose own endorsements have been added to the graph.
+// A root's link, and the largest `MaxLength`.
+const max_links = 1 + 32
+
+// `people` has those whose chains are all in the graph.
 pub type Loader {
   pub readonly stored: read Endorsements,
   pub readonly graph: Graph,
   pub readonly since: Moment,
   pub readonly roots: ProofOnly<List<Text>>,
-  reached: Set<Text>,
+  frontier: Frontier,
   pub readonly people: Set<Text> = Set(),
 }
-  claim is_loaded(@graph, @stored, @roots, @since, @reached, @people)
+  claim is_loaded(@graph, @stored, @since, @frontier)
+  claim every id: Text { @graph.roots.has(id) == @roots.has(id) }
+  claim @frontier.starts_from(@roots)
+  claim every person: Text {
+    if @people.has(person) { has_chains_of(person, @graph, @stored, @roots, @since) }
+  }
 
 // Leaves out the endorsements that had already ended or been withdrawn at `since`.
 pub fn Loader.new(stored: Endorsements, roots: [Text], since: Moment) -> Loader {
   claim identical(result.stored, stored) and result.since == since and result.roots == roots
 
-  var graph = Graph { roots: Set.of(roots) }, reached = Set.of(roots), waiting = copy roots
-  while waiting.pop() is some(issuer) {
-    invariant has_only_stored(graph, stored)
+  var graph = Graph { roots: Set.of(roots) }, frontier = Frontier {}
+  for at, root in roots {
+    invariant is_loaded(graph, stored, since, frontier)
     invariant every id: Text { graph.roots.has(id) == roots.has(id) }
-    invariant every root in roots { reached.has(root) }
-    invariant every link: Link {
-      if is_live(link, stored, since) and reached.has(link.terms.issuer) {
-        waiting.has(link.terms.issuer) or is_followed(link, graph, reached)
-      }
-    }
+    invariant frontier.starts_from(roots[..at])
 
-    for row in stored.all_with_key(it => it.delegator, issuer) {
-      invariant has_only_stored(graph, stored)
-      invariant every id: Text { graph.roots.has(id) == roots.has(id) }
-      invariant every root in roots { reached.has(root) }
-      invariant every link: Link {
-        if is_live(link, stored, since) and reached.has(link.terms.issuer) {
-          waiting.has(link.terms.issuer)
-            or is_followed(link, graph, reached)
-            or _rest.rows_left().has(link.id)
-        }
-      }
-
-      endorsement = row.value()
-      if was_over(endorsement, since) { continue }
-      if endorsement.subject is :authority(delegation) and not reached.has(delegation.authority) {
-        reached.add(delegation.authority)
-        waiting.push(delegation.authority)
-      }
-
-      graph.add(row.key(), endorsement)
-    }
+    frontier.reach(edit graph, stored, since, root, max_links)
   }
 
-  Loader { stored, graph, since, roots: proof_only(roots), reached }
+  Loader { stored, graph, since, roots: proof_only(roots), frontier }
 }
 
 // After this, `graph` has all of this person's chains.
@@ -96,23 +80,22 @@ pub fn Loader.add_person(edit self, person: Str) {
     and @roots == old @roots
 
   if @people.has(person) { return }
+  @frontier.advance_toward(edit @graph, @stored, @since, person)
   for row in @stored.all_with_key(it => it.person, person) {
-    invariant is_loaded(@graph, @stored, @roots, @since, @reached, @people)
+    invariant is_loaded(@graph, @stored, @since, @frontier) and extends(@graph, old @graph)
     invariant every link: Link {
-      if is_live(link, @stored, @since)
-          and @reached.has(link.terms.issuer)
-          and link.terms.subject is :person(name)
-          and name == person {
+      if is_last_link(link, person, @stored, @since, @frontier) {
         @graph.has(link) or _rest.rows_left().has(link.id)
       }
     }
 
     endorsement = row.value()
-    if @reached.has(endorsement.issuer) and not was_over(endorsement, @since) {
+    if @frontier.links_left(endorsement.issuer) > 0 and not was_over(endorsement, @since) {
       @graph.add(row.key(), endorsement)
     }
   }
 
+  proof chains_are_loaded(person, @graph, @stored, @roots, @since, @frontier)
   @people.add(person)
 }
 
@@ -124,6 +107,88 @@ pub fn Loader.search(edit self, query: Query) -> Chain? {
   @add_person(query.person)
   proof same_chains(self, query)
   chains.longest_lasting(@graph, query)
+}
+
+// How far the loading has got. `reached` has the most links that a chain may have from each
+// authority down. `waiting` has the delegations that haven't been followed, with their lengths cut
+// to fit the limits above them.
+data Frontier { reached: Map<Text, Int> = Map(), waiting: List<Delegation> = [] }
+
+fn Frontier.links_left(self, authority: Str) -> Int { @reached.get(authority) else 0 }
+
+// Follows every delegation whose prefix covers the person.
+fn Frontier.advance_toward(
+  edit self,
+  edit graph: Graph,
+  stored: Endorsements,
+  since: Moment,
+  person: Str,
+) {
+  proved require is_loaded(graph, stored, since, self)
+  claim is_loaded(graph, stored, since, self) and extends(graph, old graph) and @is_past(old self)
+  claim @is_done_for(person)
+
+  var at = 0
+  while at < @waiting.size {
+    invariant is_loaded(graph, stored, since, self)
+      and extends(graph, old graph)
+      and @is_past(old self)
+    invariant 0 <= at <= @waiting.size and every i in 0..at {
+      if names.covers(@waiting[i].prefix, person) { @has_followed(@waiting[i]) }
+    }
+
+    if names.covers(@waiting[at].prefix, person) {
+      next = copy @waiting[at]
+      @reach(edit graph, stored, since, next.authority, next.max_length)
+    }
+
+    at += 1
+  }
+
+  @waiting.retain(next => not names.covers(next.prefix, person))
+}
+
+// Notes that a chain may have this many links from `issuer` down. If that's more than was known,
+// and enough for it to endorse authorities, this loads those endorsements.
+fn Frontier.reach(
+  edit self,
+  edit graph: Graph,
+  stored: Endorsements,
+  since: Moment,
+  issuer: Str,
+  links: Int,
+) {
+  proved require is_loaded(graph, stored, since, self)
+  claim is_loaded(graph, stored, since, self) and extends(graph, old graph) and @is_past(old self)
+  claim @links_left(issuer) >= links and (old @waiting).is_prefix_of(@waiting)
+
+  if links <= @links_left(issuer) { return }
+  if links > 1 {
+    for row in stored.all_with_key(it => it.delegator, issuer) {
+      invariant is_loaded(graph, stored, since, self) and extends(graph, old graph)
+      invariant (old @waiting).is_prefix_of(@waiting)
+      invariant every link: Link {
+        if is_live(link, stored, since) and link.terms.issuer == issuer {
+          is_noted(link, links, graph, self) or _rest.rows_left().has(link.id)
+        }
+      }
+
+      endorsement = row.value()
+      if was_over(endorsement, since) { continue }
+      if endorsement.subject is :authority(next) {
+        cut = Delegation { ..next, max_length: min(next.max_length, links - 1) }
+        if not @has_followed(cut) { @waiting.push(cut) }
+      }
+
+      if @links_left(issuer) <= 1 { graph.add(row.key(), endorsement) }
+    }
+  }
+
+  @reached[issuer] = links
+}
+
+fn Frontier.has_followed(self, next: Delegation) -> Bool {
+  @links_left(next.authority) >= next.max_length
 }
 
 fn was_over(endorsement: Endorsement, at: Moment) -> Bool {

@@ -2,25 +2,15 @@
 // by induction down a valid chain, each link's issuer is reached, so the link is loaded.
 part of graphs
 
-// Whether the graph has all that a Loader should have read of these endorsements, and nothing else.
-spec fn is_loaded(
-  graph: Graph,
-  stored: Endorsements,
-  roots: [Text],
-  since: Moment,
-  reached: Set<Text>,
-  people: Set<Text>,
-) -> Bool {
+// Whether the graph has only stored endorsements, and each delegation that a reached authority has
+// room to make.
+spec fn is_loaded(graph: Graph, stored: Endorsements, since: Moment, frontier: Frontier) -> Bool {
   opaque
-  has_only_stored(graph, stored)
-    and (every id: Text { graph.roots.has(id) == roots.has(id) })
-    and (every root in roots { reached.has(root) })
-    and every link: Link {
-      if is_live(link, stored, since) and reached.has(link.terms.issuer) {
-        is_followed(link, graph, reached)
-          and (graph.has(link) or not (link.terms.subject is :person(name) and people.has(name)))
-      }
+  has_only_stored(graph, stored) and every link: Link {
+    if is_live(link, stored, since) and frontier.links_left(link.terms.issuer) > 1 {
+      is_noted(link, frontier.links_left(link.terms.issuer), graph, frontier)
     }
+  }
 }
 
 spec fn has_only_stored(graph: Graph, stored: Endorsements) -> Bool {
@@ -33,9 +23,75 @@ spec fn is_live(link: Link, stored: Endorsements, since: Moment) -> Bool {
   stored.row(link.id) == link.terms and not was_over(link.terms, since)
 }
 
-spec fn is_followed(link: Link, graph: Graph, reached: Set<Text>) -> Bool {
-  :authority(delegation) = link.terms.subject else return true
-  graph.has(link) and reached.has(delegation.authority)
+// Whether a delegation whose issuer has `left` links is in the graph, and is followed or waiting.
+spec fn is_noted(link: Link, left: Int, graph: Graph, frontier: Frontier) -> Bool {
+  :authority(next) = link.terms.subject else return true
+  length = min(next.max_length, left - 1)
+  graph.has(link)
+    and (frontier.links_left(next.authority) >= length or any cut in frontier.waiting {
+      cut.authority == next.authority and cut.prefix == next.prefix and cut.max_length >= length
+    })
+}
+
+spec fn extends(graph: Graph, earlier: Graph) -> Bool {
+  identical(graph.roots, earlier.roots) and every link: Link {
+    if earlier.has(link) { graph.has(link) }
+  }
+}
+
+spec fn Frontier.starts_from(self, roots: [Text]) -> Bool {
+  every id: Text {
+    if roots.has(id) { @links_left(id) >= max_links }
+  }
+}
+
+spec fn Frontier.is_past(self, earlier: Frontier) -> Bool {
+  every id: Text { @links_left(id) >= earlier.links_left(id) }
+}
+
+spec fn Frontier.is_done_for(self, person: Str) -> Bool {
+  every next in @waiting { not names.covers(next.prefix, person) }
+}
+
+spec fn is_last_link(
+  link: Link,
+  person: Str,
+  stored: Endorsements,
+  since: Moment,
+  frontier: Frontier,
+) -> Bool {
+  is_live(link, stored, since)
+    and frontier.links_left(link.terms.issuer) > 0
+    and link.terms.subject is :person(name)
+    and name == person
+}
+
+// Whether the links would be a valid chain, if they were all in force.
+spec fn is_candidate(
+  links: [Link],
+  person: Str,
+  stored: Endorsements,
+  roots: [Text],
+  since: Moment,
+) -> Bool {
+  chains.is_connected(links, person)
+    and chains.respects_limits(links)
+    and roots.has(links[0].terms.issuer)
+    and every link in links { is_live(link, stored, since) }
+}
+
+spec fn has_chains_of(
+  person: Str,
+  graph: Graph,
+  stored: Endorsements,
+  roots: [Text],
+  since: Moment,
+) -> Bool {
+  every links: List<Link> {
+    if is_candidate(links, person, stored, roots, since) {
+      every link in links { graph.has(link) }
+    }
+  }
 }
 
 // Whether the query needs nothing that was over before `since`.
@@ -53,18 +109,68 @@ pub proof fn same_chains(loader: Loader, query: Query) {
 
   prove every links: List<Link> {
     if is_valid(links, loader.stored, loader.roots, query) {
-      chains.is_valid(links, loader.graph, query)
+      is_candidate(links, query.person, loader.stored, loader.roots, loader.since)
     }
-  } by {
-    first_links_are_loaded(links.size, links, loader, query)
   }
 }
 
-proof fn first_links_are_loaded(count: Int, links: [Link], loader: Loader, query: Query) {
-  require loader.people.has(query.person), looks_back_to(query, loader.since)
-  require is_valid(links, loader.stored, loader.roots, query), 0 <= count <= links.size
-  claim every i in 0..count { loader.graph.has(links[i]) }
-  claim count == links.size or loader.reached.has(links[count].terms.issuer)
+spec fn is_ready(
+  person: Str,
+  graph: Graph,
+  stored: Endorsements,
+  roots: [Text],
+  since: Moment,
+  frontier: Frontier,
+) -> Bool {
+  is_loaded(graph, stored, since, frontier)
+    and frontier.is_done_for(person)
+    and frontier.starts_from(roots)
+}
 
-  if count > 0 { first_links_are_loaded(count - 1, links, loader, query) }
+proof fn chains_are_loaded(
+  person: Str,
+  graph: Graph,
+  stored: Endorsements,
+  roots: [Text],
+  since: Moment,
+  frontier: Frontier,
+) {
+  require is_ready(person, graph, stored, roots, since, frontier)
+  require every link: Link {
+    if is_last_link(link, person, stored, since, frontier) { graph.has(link) }
+  }
+
+  claim has_chains_of(person, graph, stored, roots, since)
+
+  prove every links: List<Link> {
+    if is_candidate(links, person, stored, roots, since) {
+      every link in links { graph.has(link) }
+    }
+  } by {
+    first_links_are_loaded(links.size - 1, links, person, graph, stored, roots, since, frontier)
+  }
+}
+
+proof fn first_links_are_loaded(
+  count: Int,
+  links: [Link],
+  person: Str,
+  graph: Graph,
+  stored: Endorsements,
+  roots: [Text],
+  since: Moment,
+  frontier: Frontier,
+) {
+  require is_ready(person, graph, stored, roots, since, frontier)
+  require is_candidate(links, person, stored, roots, since), 0 <= count < links.size
+  claim every i in 0..count { graph.has(links[i]) }
+  claim frontier.links_left(links[count].terms.issuer) >= links.size - count
+
+  last = links.size - 1
+  if count > 0 {
+    first_links_are_loaded(count - 1, links, person, graph, stored, roots, since, frontier)
+    prove chains.allows(links[count - 1], links[last], last - (count - 1))
+  } else if last > 0 {
+    prove chains.allows(links[0], links[last], last)
+  }
 }

@@ -107,6 +107,16 @@ pub State is saved_state.Stored {
       tx.keeps_rule("only its operator speaks for an authority", own_endorsements)
     proved require kept_own_endorsements
 
+    // Prefixes are checked against this copy of the name.
+    true_names = endorsements.all_changes(before.endorsements, (_, was, now) => {
+      if was is not none { return true }
+      some(:authority(delegation)) = now?.subject else return true
+      authorities.get(delegation.authority)?.name == delegation.name
+    })
+
+    kept_true_names = tx.keeps_rule("an authority is endorsed under its own name", true_names)
+    proved require kept_true_names
+
     only_withdrawals = endorsements.all_changes(before.endorsements, (_, was, now) => {
       earlier = was else return true
       later = now else return false

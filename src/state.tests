@@ -1,5 +1,6 @@
 // These tests break each rule in `State.rules` on purpose. The routes never do, so nothing else
 // would notice if a rule were weakened or removed.
+import ./endorsements { Delegation }
 import ./samples { ada, day, delegate, vouch, withdrawn }
 
 // Ann operates everything here.
@@ -53,6 +54,17 @@ test "only its operator speaks for an authority" {
   expect not may_put(user_id, "new", vouch("unregistered", 9))
 }
 
+fn delegate_to_ca(name: Name) -> Endorsement {
+  delegation = Delegation { authority: "ca", name, prefix: "/", max_length: 1 }
+  Endorsement { ..vouch("ca", 9), subject: :authority(delegation) }
+}
+
+test "an authority is endorsed under its own name" {
+  expect may_put("ann", "new", delegate_to_ca("/cern/ca"))
+  expect not may_put("ann", "new", delegate_to_ca("/fnal/ca"))
+  expect not may_put("ann", "new", delegate("ca", "/unregistered", 9))
+}
+
 test "an endorsement's only change is to be withdrawn for good" {
   expect not may_put("ann", "standing", vouch("ca", 10))
   expect not may_put("ann", "withdrawn", vouch("ca", 9))
@@ -83,7 +95,7 @@ fn may_add(count: Int, endorsement: Endorsement) -> Bool {
 test "an authority has at most 100,000 endorsements, 1,000 of them of authorities" {
   set_time_limit(120s)
   expect may_add(99_997, vouch("ca", 9)) and not may_add(99_998, vouch("ca", 9))
-  expect may_add(1000, delegate("ca", "/a", 9)) and not may_add(1001, delegate("ca", "/a", 9))
+  expect may_add(1000, delegate_to_ca("/cern/ca")) and not may_add(1001, delegate_to_ca("/cern/ca"))
 }
 
 fn put_site(edit state: State, id: Str, operator: Str, root_count: Size = 0) {

@@ -1,7 +1,10 @@
 # Notes
 
 ## Open questions about the spec
-- **Who may be an authority or a site?** The spec doesn't say. Anyone can join and register either. An authority counts for nothing until a site trusts it or a trusted authority endorses it. Both do that by its id, because authorities choose their own names and two may share one.
+- **Who may be an authority or a site?** The spec doesn't say. Anyone can join and register either. An authority counts for nothing until a site trusts it or a trusted authority endorses it. Both do that by its id, because authorities choose their own names and two may share one. But accounts are free, so quotas don't stop a stranger from filling the store, after which no job can start and nothing can be endorsed, or from keeping every core busy. The alternative is to join by invitation.
+- **What should a list of jobs do when it runs out of time?** It gets 504. An authority that's trusted for a running job's person, and may endorse authorities, can cause that with a tangle. Withdrawing it doesn't help, since explaining each danger searches what was withdrawn, and only a very small `limit` then gets through. The alternatives are to end the page early, or to send a danger without its cause.
+- **Should ended endorsements count toward a quota?** They do, since none is ever deleted. So a root that renews 100 authorities each month can endorse no more of them after 10 months. The alternative is to count only those that haven't ended, and archive the rest.
+- **What if an operator's password is lost or stolen?** It can't be changed or reset, so sites and other authorities have to stop trusting that operator's authorities.
 - **Does a prefix limit authorities' names, or only people's?** "Every link" is read as both, as in X.509. So an authority that's limited to /cern can't pass its trust to one named /fnal/ca, even for people under /cern.
 - **Is a job endangered if its chain ends but a renewal takes over?** It isn't, as long as the renewal is already recorded and leaves no gap.
 - **What is blamed when a root is removed and a shorter chain remains?** The removal, as with a withdrawal, since the job would have got past that cut-off without it. The danger doesn't say which root it was.
@@ -23,7 +26,7 @@
 - Of the chains that last equally long, one with the fewest links is returned.
 - A root is trusted without limits or dates. A site that wants limits can register an authority of its own as its root, and endorse others from it.
 - A person is just a name, and needs no account.
-- A name has at most 16 parts and 256 bytes. No part may be empty, `.` or `..`, begin or end with a space, or have a control character.
+- A name has at most 16 parts and 256 bytes. No part may be empty, `.` or `..`, begin or end with a space, or have a control character. Spaces outside ASCII are refused only as a name or a prefix is recorded.
 - `prefix` and `max_length` are required when endorsing an authority, and `max_length` is from 1 to 32.
 - An endorsement starts now unless it says otherwise, and may be dated in the past or the future. It has to end after it starts, as does a job.
 - Times are sent in UTC. One that falls outside the years 0 to 9999 is compared as it was given, but is sent as the nearest time inside them.

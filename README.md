@@ -68,12 +68,14 @@ Proved of the functions that the routes call, for any stored endorsements and ro
 - It ends exactly when its earliest link does.
 - If there's a valid chain then one is returned, and no other lasts longer. All three hold for any `at`.
 - Withdrawing an endorsement takes it out of every chain, and never cuts off someone who has another valid chain.
-- A job is admitted exactly when its person has a valid chain.
+- The search for a new job admits it exactly when its person has a valid chain.
 - A job has a danger exactly when it will be without a valid chain, and `cut_off_at` is the first such moment.
 - A danger's `cause` is the one that NOTES.md gives, going by the removals of roots that the site has recorded. This leaves out a clock that's been set back to before the job's start.
 
 Proved of every route, including any that's added later:
 - A job is saved only if its person has a valid chain at its site, at that moment and in the same change. Its person and its start never change.
+- An authority is endorsed under the name that it registered, which is the one that prefixes are checked against.
+- No search is part of a change, where it would hold up other writers.
 - A withdrawal changes no other endorsement, and no site or job.
 - An endorsement is never removed or altered, except to be withdrawn once.
 - Only an authority's operator records or withdraws its endorsements. Only a site's operator changes the site, or reads or changes its stored jobs.
@@ -86,6 +88,11 @@ Only tested:
 - That each route gives those functions what was asked for, accepts a valid request and sends their answer, and that a list leaves out no job. The server is compared with a slow model through random histories of endorsements, withdrawals, roots and jobs.
 - Recording when a root was removed, the choice between chains that end together, and that a search finishes.
 - Paging, a job's start racing a withdrawal or a root's removal, and surviving a crash or a bad disk.
-- Size. Checking 100,000 jobs of 10,000 people under 100 authorities takes under 0.1 s. One search of a deliberate tangle of 100,000 endorsements between authorities takes about 1 s. A forecast makes one search for each person and each renewal: a job that spans 10,000 renewals takes 0.4 s, and one that spans 100,000 gets an error at the 30 s limit on a request. Explaining a danger takes a few more searches for each job, which may go through what was withdrawn or removed since it started.
+- That a start searches again if its chain is lost, and that replacing an endorsement leaves no gap.
+- That a person's search loads only what authorities that are trusted for them have issued. It still skims anyone's endorsements of that person, at about 0.05 s for 100,000.
+- Size. Checking 100,000 jobs of 10,000 people under 100 authorities takes about 0.1 s. A list makes one search for each person and each renewal, and a job that spans 100,000 renewals takes 0.5 s. One search of a deliberate tangle of 100,000 endorsements between authorities takes 1 to 2 s. Explaining a danger takes a few more searches for each job, which may go through what was withdrawn or removed since it started, so a tangle can make a list time out (NOTES.md).
+- That one member's slow searches don't hold up another's. The gate leaves this out, since it compares times. After `stet build`, run:
+
+      PROGRAM=$PWD/tmp/main PORT=8081 URL=http://127.0.0.1:8081 DATA=$(mktemp -d) stet run slow/crowding.stet
 
 Names, dates and quotas are checked at run time.

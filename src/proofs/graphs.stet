@@ -1,5 +1,6 @@
 // Why a loaded graph has the same valid chains as the store. It has only stored endorsements. And
-// by induction down a valid chain, each link's issuer is reached, so the link is loaded.
+// by induction down a valid chain, each link's issuer is reached with enough links left, so the
+// link is loaded.
 part of graphs
 
 // Whether the graph has only stored endorsements, and each delegation that a reached authority has

@@ -299,11 +299,7 @@ fn Search.new(links: [Link], graph: Graph, query: Query) -> Search {
   claim all_sound(result.tails, graph, query) and has_last_links(result.tails, graph, query)
 
   var search = Search {}
-  for at, link in links {
-    invariant every done in links[..at] {
-      if reach_of_last(done, query) is some(reach) { has_stand_in(search.tails, reach) }
-    }
-
+  for link in links {
     reach = reach_of_last(link, query) else continue
     search.offer(link, [], reach)
   }

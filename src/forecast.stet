@@ -105,7 +105,6 @@ pub fn follow_renewals(graph: Graph, query: Query, end: Moment) -> Chain? {
   loop {
     invariant own.at == at and own.all == graph.links_for(:person(query.person))
     invariant query.at <= at and at == (previous?.ends_at else query.at)
-    invariant leads_up_to(previous, at, graph, query)
 
     // This is why no gap is missed.
     invariant every earlier: Moment {

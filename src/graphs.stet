@@ -62,8 +62,6 @@ pub fn Loader.new(stored: Endorsements, roots: [Text], since: Moment) -> Loader 
 
   var graph = Graph { roots: Set.of(roots) }, frontier = Frontier {}
   for at, root in roots {
-    invariant is_loaded(graph, stored, since, frontier)
-    invariant every id: Text { graph.roots.has(id) == roots.has(id) }
     invariant frontier.starts_from(roots[..at])
 
     frontier.reach(edit graph, stored, since, root, max_links)
@@ -166,7 +164,6 @@ fn Frontier.reach(
   if links > 1 {
     for row in stored.all_with_key(it => it.delegator, issuer) {
       invariant is_loaded(graph, stored, since, self) and extends(graph, old graph)
-      invariant (old @waiting).is_prefix_of(@waiting)
       invariant every link: Link {
         if is_live(link, stored, since) and link.terms.issuer == issuer {
           is_noted(link, links, graph, self) or _rest.rows_left().has(link.id)

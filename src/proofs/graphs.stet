@@ -107,12 +107,6 @@ pub proof fn same_chains(loader: Loader, query: Query) {
     chains.is_valid(links, loader.graph, query)
       == is_valid(links, loader.stored, loader.roots, query)
   }
-
-  prove every links: List<Link> {
-    if is_valid(links, loader.stored, loader.roots, query) {
-      is_candidate(links, query.person, loader.stored, loader.roots, loader.since)
-    }
-  }
 }
 
 spec fn is_ready(
@@ -171,7 +165,5 @@ proof fn first_links_are_loaded(
   if count > 0 {
     first_links_are_loaded(count - 1, links, person, graph, stored, roots, since, frontier)
     prove chains.allows(links[count - 1], links[last], last - (count - 1))
-  } else if last > 0 {
-    prove chains.allows(links[0], links[last], last)
   }
 }

@@ -70,19 +70,26 @@ pub fn timed<T, E>(what: Str, work: fn() -> T fails E) -> T fails E {
 
 pub const tangled_person: Text = "/aaaaaaaaaaaaaaa".repeat(16)
 
-// 100 authorities each endorse the others 1,000 times. An endorsement lasts longer the nearer its
-// two authorities' numbers are, so each extra link makes a better chain, up to the length limit.
-// The authorities' names also share every possible number of parts with the person's.
-// Returns a site that trusts the first, and the authorities' ids.
-pub fn build_tangle(api: Client) -> (Text, List<Text>) {
-  person = tangled_person
-  ids = tasks.map_index(100, 32, i => add_authority(api, person[..16 * (1 + i * 16 / 100)]))
-  site = add_site(api, ids[0])
-  _ = vouch(api, ids[99], person, until: 2000)
-  _ = tasks.map_index(100_000, 32, i => {
+// Returns the ids of 100 authorities, whose names share every possible number of parts with the
+// tangled person's.
+pub fn add_tangled_authorities(api: Client) -> List<Text> {
+  tasks.map_index(100, 32, i => add_authority(api, tangled_person[..16 * (1 + i * 16 / 100)]))
+}
+
+// Has each of them endorse the others `count` times. An endorsement lasts longer the nearer its two
+// authorities' numbers are, so each extra link makes a better chain, up to the length limit.
+pub fn entangle(api: Client, ids: [Text], count: Int) {
+  _ = tasks.map_index(100 * count, 32, i => {
     (issuer, subject, renewal) = (i % 100, i / 100 % 100, i / 10_000)
     delegate(api, ids[issuer], ids[subject], until: 1000 - 10 * (issuer - subject).abs() + renewal)
   })
+}
 
+// Returns a site that trusts the first authority of a full tangle, and the authorities' ids.
+pub fn build_tangle(api: Client) -> (Text, List<Text>) {
+  ids = add_tangled_authorities(api)
+  site = add_site(api, ids[0])
+  _ = vouch(api, ids[99], tangled_person, until: 2000)
+  entangle(api, ids, count: 1000)
   (site, ids)
 }

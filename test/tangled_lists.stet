@@ -1,0 +1,58 @@
+// Lists the jobs of a site whose root has endorsed a deliberate tangle, on the built server.
+import exec
+import json { Json }
+import web { Client }
+import ./calls { add_authority, add_site, delegate, join, start_job, tangled_person, timed, vouch }
+
+data Danger { cause: Text, endorsements: List<Text> }
+data Job { id: Text, danger: Danger }
+data Jobs is Json { items: List<Job>, next: Text? }
+
+fn endangered(id: Text, cause: Text, endorsement: Text) -> Job {
+  Job { id, danger: Danger { cause, endorsements: [endorsement] } }
+}
+
+// Follows `next` to the end, and returns how long each page took.
+fn check_list(api: Client, site: Str, list: Str, expected: [Job]) -> List<Duration> {
+  patient = Client { ..api, timeout: 1m }
+  var jobs = List<Job>(), times = List<Duration>(), from = ""
+  loop {
+    began = Clock.monotonic()
+    page =
+      timed("a page of {list}", () => patient.get_json<Jobs>("/sites/{site}/{list}?from={from}"))
+    times.push(Clock.monotonic() - began)
+    jobs += page.items
+    from = page.next else break
+  }
+
+  if jobs != expected { panic("the wrong jobs or dangers are listed") }
+  times
+}
+
+fn main() {
+  server = calls.start()
+  (ann, rogue) = (join("ann"), join("rogue"))
+  (root, tangle) = (add_authority(ann, "/root"), calls.add_tangled_authorities(rogue))
+  link = delegate(ann, root, tangle[0], until: 2000)
+  expiring = vouch(ann, root, "/fnal/bo", until: 1)
+
+  // The jobs start by this shortcut before there's a tangle, to save a search of it for each.
+  _ = delegate(rogue, tangle[0], tangle[99], until: 9)
+  _ = vouch(rogue, tangle[99], tangled_person, until: 2000)
+  site = add_site(ann, root)
+  var jobs = List.filled_by(100, _ => {
+    endangered(start_job(ann, site, tangled_person, until: 5), "withdrawal", link)
+  })
+
+  jobs.push(endangered(start_job(ann, site, "/fnal/bo", until: 5), "expiry", expiring))
+  calls.entangle(rogue, tangle, count: 999)
+
+  _ = ann.post("/endorsements/{link}/withdraw", :empty)
+  for list in ["jobs", "endangered-jobs"] {
+    if check_list(ann, site, list, jobs).sum(time => time.ms()) >= 30_000 {
+      panic("jobs that have one explanation took too long to list")
+    }
+  }
+
+  _ = exec.stop(server, :term, 10s)
+}

@@ -1,6 +1,8 @@
 import random
+import ./endorsements { Endorsement }
 import ./model
-import ./samples { ada, day, delegate, graph_of, vouch }
+import ./names
+import ./samples { ada, day, delegate, graph_of, vouch, withdrawn }
 
 test "a Watch agrees with a fresh forecast from every endorsement" (seed: Int) {
   var rng = random.new(seed), state = state.State {}
@@ -67,5 +69,41 @@ test "a full site whose jobs span renewals is checked in time" {
     expected_end = day(if i % 1000 == 999 { 366 } else { 300 }) + 1s * i
     danger = watch.danger_to(Run { person: ada, started_at: day(0), expected_end })
     expect danger?.cut_off_at == if expected_end > day(365) { day(365) } else { none }
+  }
+}
+
+test "a full site whose jobs share their dangers is checked in time, whatever the cause" {
+  (cause, today) = (each(Cause.all), each(3, 400))
+  var stored = federation()
+  var site = Site { name: "Tier 1", operator: "ann", roots: ["/0"] }
+  people: List<names.Name> = [ada, "/fnal/bo"]
+  stored.insert("bo", vouch("/39", 365, person: people[1]))
+  for person in people {
+    stored.insert("spare {person}", vouch("/spare", 999, person: person))
+  }
+
+  match cause {
+    :withdrawal => stored.insert("cut", withdrawn(delegate("/39", "/spare", 999), on: 2))
+    :root_removed => site.remove_root("/spare", day(2))
+    :expiry => {}
+  }
+
+  // Endorsements that make no difference end, or are withdrawn, between the jobs' starts.
+  for i in 1..1000 {
+    (extra, at) = (delegate("/{i % 40}", "/39", 1), day(0) + 100s * i)
+    stored.insert("ended {i}", Endorsement { ..extra, ends_at: at })
+    stored.insert("withdrawn {i}", Endorsement { ..extra, withdrawn_at: at })
+  }
+
+  var watch = Watch(stored, site, day(today))
+  for i in 0..100_000 {
+    run = Run {
+      person: people[i % 2],
+      started_at: day(0) + 1s * i,
+      expected_end: day(500) - 1s * i,
+    }
+
+    danger = watch.danger_to(run)
+    expect danger?.cause == cause and danger?.cut_off_at == day(max(today, 365))
   }
 }

@@ -13,19 +13,31 @@ pub data Danger { cut_off_at: Moment, cause: Cause, endorsements: List<Text> }
 // A job needs credentials now, even if it's overdue, and until just before its expected end.
 pub spec fn is_during(at: Moment, now: Moment, end: Moment) -> Bool { at == now or now < at < end }
 
+// A job's danger. The person's other endangered jobs have the same one if they started from
+// `first_start` through `last_start`.
+pub data Finding { danger: Danger, first_start: Moment, last_start: Moment }
+
 // Returns none if the job's person has a valid chain for as long as the job needs one.
-pub fn danger_to(run: Run, graph: Graph, now: Moment) -> Danger? {
+pub fn find_danger(run: Run, graph: Graph, now: Moment) -> Finding? {
   claim is_first_gap(
-    result?.cut_off_at,
+    result?.danger.cut_off_at,
     graph,
     Query { person: run.person, at: now },
     run.expected_end,
   )
-  claim if result is some(danger) { is_explained(danger, run, graph, now) }
+  claim if result is some(found) { is_explained(found.danger, run, graph, now) }
+  claim if result is some(found) {
+    found.first_start == run.started_at and every started_at: Moment {
+      if found.first_start <= started_at <= found.last_start {
+        is_explained(found.danger, Run { ..run, started_at }, graph, now)
+      }
+    }
+  }
 
   gap = try first_gap(graph, Query { person: run.person, at: now }, run.expected_end)
-  (cause, links) = explain(gap, run, graph)
-  Danger { cut_off_at: gap.at, cause, endorsements: links.map(link => link.id) }
+  (cause, links, last_start) = explain(gap, run, graph)
+  danger = Danger { cut_off_at: gap.at, cause, endorsements: links.map(link => link.id) }
+  Finding { danger, first_start: run.started_at, last_start }
 }
 
 // Whether the danger's cause and endorsements are the right ones, going by the graph's roots.
@@ -125,17 +137,37 @@ pub fn follow_renewals(graph: Graph, query: Query, end: Moment) -> Chain? {
   }
 }
 
-fn explain(gap: Gap, run: Run, graph: Graph) -> (Cause, List<Link>) {
+// Returns the cause, the links to blame and the last start that they hold for. A job that starts
+// later has only fewer chains to look back on, so that's as long as it has the one found here.
+fn explain(gap: Gap, run: Run, graph: Graph) -> (Cause, List<Link>, Moment) {
   // A withdrawal is the cause if there'd be a chain without those made since the job started.
   undone = Query { person: run.person, at: gap.at, ignores_withdrawals_from: run.started_at }
   if chains.longest_lasting(graph, undone) is some(chain) {
-    return (:withdrawal, chain.links.filter(link => link.terms.withdrawn_at is not none))
+    withdrawn = chain.links.filter(link => link.terms.withdrawn_at is not none)
+    return (:withdrawal, withdrawn, last_start_with(chain))
   }
 
   // If the gap has already begun, look for the last chain that ran out since the job started.
   match copy gap.previous else chains.most_recent(graph, undone, since: run.started_at) {
-    some(chain) => (:expiry, chain.links.filter(link => link.terms.ends_at == chain.ends_at))
+    some(chain) => {
+      ended = chain.links.filter(link => link.terms.ends_at == chain.ends_at)
+      (:expiry, ended, last_start_with(chain))
+    }
     // The job had a chain when it started, so the site must have removed that chain's root.
-    none => (:root_removed, [])
+    none => (:root_removed, [], gap.at)
   }
+}
+
+// The latest that a job can start before the chain ends or loses a link.
+fn last_start_with(chain: Chain) -> Moment {
+  claim result < chain.ends_at and every link in chain.links {
+    if link.terms.withdrawn_at is some(withdrawn_at) { result <= withdrawn_at }
+  }
+
+  var last = chain.ends_at - 1us
+  for link in chain.links {
+    if link.terms.withdrawn_at is some(withdrawn_at) { last = min(last, withdrawn_at) }
+  }
+
+  last
 }

@@ -3,6 +3,10 @@ import ./endorsements { Endorsement }
 import ./model
 import ./samples { ada, day, delegate, graph_of, vouch, withdrawn }
 
+fn danger_to(run: Run, graph: Graph, now: Moment) -> Danger? {
+  find_danger(run, graph, now)?.danger
+}
+
 // The danger to a job of Ada's that started on day 1.
 fn predict(recorded: [Endorsement], until: Int, today: Int = 2) -> Danger? {
   danger_to(

@@ -62,6 +62,10 @@ pub fn Site.roots_removed_since(self, since: Moment) -> List<Text> {
   @removed_roots.filter(root => root.removed_at >= since).map(root => root.authority)
 }
 
+pub fn Site.first_removal_since(self, since: Moment) -> Moment? {
+  @removed_roots.map(root => root.removed_at).filter(removed_at => removed_at >= since).min()
+}
+
 pub data SiteIndexes { operator: store.Index<Text> }
 
 pub SiteIndexes is store.Indexes<Text, Site> {

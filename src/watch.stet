@@ -1,10 +1,10 @@
 // Checks one site's jobs against the store, at one moment.
 import ./chains { Chain, Query }
-import ./forecast { Cause, Danger, Run }
+import ./forecast { Cause, Danger, Finding, Run }
 import ./graphs { Loader }
 import ./state { Endorsements, Site }
 
-// One person often has thousands of jobs, so `covered_until` saves a search for each.
+// One person often has thousands of jobs, so `covered_until` and `findings` save a search for each.
 pub type Watch {
   pub readonly stored: read Endorsements,
   pub readonly site: read Site,
@@ -14,6 +14,7 @@ pub type Watch {
   // What removed roots lead to is kept apart, so that it can't slow the other searches down.
   removed: Loader? = none,
   covered_until: Map<Text, Moment> = Map(),
+  findings: Map<Text, Finding> = Map(),  // each person's latest
 }
   claim identical(@present.stored, @stored)
     and @present.roots == @site.roots
@@ -103,19 +104,32 @@ pub fn Watch.danger_to(edit self, run: Run) -> Danger? {
 
   // Once a job is found safe, no job of that person's that ends by then needs a search.
   claim if result is none { @is_known_safe(run) }
-  claim if (old self).is_known_safe(run) { chains.longest_ending_in never called }
+  claim if (old self).knows(run) { chains.longest_ending_in never called }
 
   if @is_known_safe(run) { return none }
+  if @known_danger(run) is some(danger) { return danger }
   @look_ahead(run)
   if @is_known_safe(run) { return none }
 
   // The forecast only knows today's roots, so it would blame the end of a second, shorter chain.
-  danger = try @forecast_for(run)
-  if danger.cause is :expiry and @removed_root_would_save(run, danger.cut_off_at) {
-    return Danger { cut_off_at: danger.cut_off_at, cause: :root_removed, endorsements: [] }
+  var found = try @forecast_for(run)
+  cut_off_at = found.danger.cut_off_at
+  if found.danger.cause is :expiry and @removed_root_would_save(run, cut_off_at) {
+    found.danger = Danger { cut_off_at, cause: :root_removed, endorsements: [] }
+    found.last_start = @site.first_removal_since(run.started_at) else panic("a root was removed")
   }
 
-  danger
+  @findings[run.person] = found
+  found.danger
+}
+
+// Whether `danger_to` can answer without a search.
+pub fn Watch.knows(self, run: Run) -> Bool { @is_known_safe(run) or @known_danger(run) is not none }
+
+fn Watch.known_danger(self, run: Run) -> Danger? {
+  Finding { danger, first_start, last_start } = try @findings.get(run.person)
+  is_cut_off = danger.cut_off_at == @now or danger.cut_off_at < run.expected_end
+  if is_cut_off and first_start <= run.started_at <= last_start { danger } else { none }
 }
 
 fn Watch.is_known_safe(self, run: Run) -> Bool {
@@ -145,11 +159,11 @@ fn Watch.look_ahead(edit self, run: Run) {
   @covered_until[run.person] = last.ends_at
 }
 
-fn Watch.forecast_for(edit self, run: Run) -> Danger? {
+fn Watch.forecast_for(edit self, run: Run) -> Finding? {
   claim @has_same_view(old self)
-  claim @is_cut_off(run, result?.cut_off_at)
-  claim if result is some(danger) and run.started_at <= @now {
-    danger.cause == @cause_by_roots(run, danger.cut_off_at)
+  claim @is_cut_off(run, result?.danger.cut_off_at)
+  claim if result is some(found) and run.started_at <= @now {
+    found.danger.cause == @cause_by_roots(run, found.danger.cut_off_at)
   }
 
   var past = match @past.take() {
@@ -179,9 +193,9 @@ fn Watch.forecast_for(edit self, run: Run) -> Danger? {
     graphs.same_chains(past, Query { ..undone, at })
   }
 
-  danger = forecast.danger_to(run, past.graph, from)
+  found = forecast.find_danger(run, past.graph, from)
   @past = past
-  danger
+  found
 }
 
 // Whether the job would have a chain at `at` from a root that was removed since it started.

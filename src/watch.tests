@@ -19,7 +19,7 @@ test "a Watch agrees with a fresh forecast from every endorsement" (seed: Int) {
       started = rng.below(3)
       run = Run { person, started_at: day(started), expected_end: day(until) }
       found = watch.danger_to(run)
-      fresh = forecast.danger_to(run, graph, now)
+      fresh = forecast.find_danger(run, graph, now)?.danger
       expect found?.cut_off_at == fresh?.cut_off_at and found?.cause == fresh?.cause
       if person == ada and found is some(danger) {
         expect model.is_explained(world, started, today, danger)
@@ -48,6 +48,27 @@ test "a Watch blames what the model does, at a site that has removed roots" (see
       expect watch.danger_to(run) is some(danger)
         and model.is_explained(world, started, today, danger)
     }
+  }
+}
+
+test "a job doesn't share the danger of one from before a withdrawal, a removal or an expiry" {
+  (cause, is_reversed) = (each(Cause.all), each(false, true))
+  var stored = state.State {}.endorsements
+  var site = Site { name: "Tier 1", operator: "ann", roots: ["/root"] }
+  stored.insert("short", vouch("/root", 3))
+  stored.insert("other", vouch("/other", 20))
+  if cause is :withdrawal { stored.insert("long", withdrawn(vouch("/root", 20), on: 2)) }
+  if cause is :root_removed { site.remove_root("/other", day(2)) }
+  var jobs: List<(Moment, Cause)> = if cause is :expiry {
+    [(day(0), cause), (day(3) - 1us, cause), (day(3), :root_removed)]
+  } else {
+    [(day(0), cause), (day(2), cause), (day(2) + 1us, :expiry)]
+  }
+
+  if is_reversed { jobs.reverse() }
+  var watch = Watch(stored, site, day(4))
+  for (started_at, expected) in jobs {
+    expect watch.danger_to(Run { person: ada, started_at, expected_end: day(9) })?.cause == expected
   }
 }
 

@@ -29,7 +29,9 @@ fn check_list(api: Client, site: Str, list: Str, expected: [Job]) -> List<Durati
   times
 }
 
-fn main() {
+// One site has 100 jobs of one person's, and at another, `people` have a safe job each. At both,
+// the last job is Bo's, who has nothing to do with the tangle.
+pub fn check_lists(people: Int) {
   server = calls.start()
   (ann, rogue) = (join("ann"), join("rogue"))
   (root, tangle) = (add_authority(ann, "/root"), calls.add_tangled_authorities(rogue))
@@ -45,7 +47,18 @@ fn main() {
   })
 
   jobs.push(endangered(start_job(ann, site, "/fnal/bo", until: 5), "expiry", expiring))
+  safe_site = add_site(ann, root)
+  for i in 0..people {
+    person = "{tangled_person[..250]}{i}"
+    _ = vouch(rogue, tangle[99], person, until: 2000)
+    _ = start_job(ann, safe_site, person, until: 5)
+  }
+
+  last = endangered(start_job(ann, safe_site, "/fnal/bo", until: 5), "expiry", expiring)
   calls.entangle(rogue, tangle, count: 999)
+  if check_list(ann, safe_site, "endangered-jobs", [last]).any(time => time >= 30s) {
+    panic("a page wasn't ended in time")
+  }
 
   _ = ann.post("/endorsements/{link}/withdraw", :empty)
   for list in ["jobs", "endangered-jobs"] {
@@ -56,3 +69,5 @@ fn main() {
 
   _ = exec.stop(server, :term, 10s)
 }
+
+fn main() { check_lists(people: 8) }

@@ -12,7 +12,7 @@ import ./admissions { Admission }
 import ./forecast { Cause, Danger, Run }
 import ./names { Name }
 import ./paging { Page, Wanted }
-import ./searches
+import ./searches { Deadline }
 import ./state { database, Job, Label, State }
 import ./watch { Watch }
 
@@ -156,6 +156,12 @@ fn list(
   now: Moment,
   only_endangered: Bool,
 ) -> Page<JobView> {
+  claim before Watch.danger_to(asked, run) {
+    asked.knows_nothing()
+      or asked.knows(run)
+      or after Watch.danger_to returned _ { Deadline.ask returned :ahead }
+  }
+
   operator = access.operator_of(state, caller, site)
   var watch = Watch(state.endorsements, operator.site, now)
   page = state.jobs.all().under(site).page(wanted.from, wanted.limit, ((_, id), stored) => {

@@ -12,6 +12,7 @@ import server/private_rows
 import server/saved_state
 import ./access
 import ./accounts
+import ./admissions
 import ./authority_routes
 import ./chains
 import ./endorsement_routes
@@ -19,12 +20,20 @@ import ./job_routes
 import ./searches
 import ./site_routes
 import ./state { database }
+import ./watch { Watch }
 
 // With the claims in access.stet, this keeps a stored job from anyone but its site's operator.
 claim never uses private_rows.read_as except [access.operator_of, access.operator_in_change]
 
 // A search can be long, so it's never part of a change, which every other writer has to wait for.
 claim before chains.longest_ending_in(_, _, _) inside searches.run { true }
+
+// Any job's search can be long. `list` keeps to a Deadline, and the others check one job.
+claim never uses Watch.danger_to except [
+  job_routes.list,
+  job_routes.danger_if_revised,
+  admissions.admit,
+]
 
 fn add_routes(edit router: http.Router<Text>) {
   accounts.add_routes(edit router)

@@ -30,6 +30,11 @@ pub fn run<T: Copy + Owned>(
   }) else fail error.new(429, "You have too many searches under way.", code: "too_many_searches")
 }
 
+// Tells a search that has many parts when to stop and send what it has.
+pub port Deadline {
+  ask() within forever -> ahead | passed
+}
+
 // When something has to start, for every search after this change to find it in force. A change's
 // own time stays ahead of the clock for a while if that's set back.
 pub fn immediate_start(tx: Tx) -> Moment { min(tx.now, Clock.now()) }

@@ -105,6 +105,7 @@ pub fn Watch.danger_to(edit self, run: Run) -> Danger? {
   // Once a job is found safe, no job of that person's that ends by then needs a search.
   claim if result is none { @is_known_safe(run) }
   claim if (old self).knows(run) { chains.longest_ending_in never called }
+  claim not @knows_nothing()
 
   if @is_known_safe(run) { return none }
   if @known_danger(run) is some(danger) { return danger }
@@ -125,6 +126,9 @@ pub fn Watch.danger_to(edit self, run: Run) -> Danger? {
 
 // Whether `danger_to` can answer without a search.
 pub fn Watch.knows(self, run: Run) -> Bool { @is_known_safe(run) or @known_danger(run) is not none }
+
+// Whether it has yet to check a job.
+pub fn Watch.knows_nothing(self) -> Bool { @covered_until.is_empty() and @findings.is_empty() }
 
 fn Watch.known_danger(self, run: Run) -> Danger? {
   Finding { danger, first_start, last_start } = try @findings.get(run.person)

@@ -2,7 +2,6 @@
 
 ## Open questions about the spec
 - **Who may be an authority or a site?** The spec doesn't say. Anyone can join and register either. An authority counts for nothing until a site trusts it or a trusted authority endorses it. Both do that by its id, because authorities choose their own names and two may share one. But accounts are free, so quotas don't stop a stranger from filling the store, after which no job can start and nothing can be endorsed, or from keeping every core busy. The alternative is to join by invitation.
-- **What should a list of jobs do when it runs out of time?** It gets 504. An authority that's trusted for a running job's person, and may endorse authorities, can cause that with a tangle. Withdrawing it doesn't help, since explaining each danger searches what was withdrawn, and only a very small `limit` then gets through. The alternatives are to end the page early, or to send a danger without its cause.
 - **Should ended endorsements count toward a quota?** They do, since none is ever deleted. So a root that renews 100 authorities each month can endorse no more of them after 10 months. The alternative is to count only those that haven't ended, and archive the rest.
 - **What if an operator's password is lost or stolen?** It can't be changed or reset, so sites and other authorities have to stop trusting that operator's authorities.
 - **Does a prefix limit authorities' names, or only people's?** "Every link" is read as both, as in X.509. So an authority that's limited to /cern can't pass its trust to one named /fnal/ca, even for people under /cern.
@@ -21,6 +20,7 @@
 7. An endorsement is never altered or lost, and once I've withdrawn it, it never counts again.
 8. A withdrawal changes no other endorsement, and no site or job.
 9. A running job's person and start never change.
+10. Following `next` to the end gives me each job that belongs in the list exactly once, in order and with its right danger, wherever the pages end.
 
 ## Other rules
 - Of the chains that last equally long, one with the fewest links is returned.
@@ -42,3 +42,4 @@
 - A finished job is forgotten. Accounts, authorities and sites can't be deleted or handed over.
 - A member may have 100 authorities and 100 sites. A site may have 1,000 roots and 100,000 running jobs. An authority may issue 100,000 endorsements, 1,000 of them of authorities, counting those that have ended or been withdrawn. Going over gets 409.
 - A member has at most 4 searches under way, counting requests for a chain and those that start, revise or list jobs. Others wait their turn, and get 429 after 10 s.
+- A page's 5 s begin with its turn. After them it finishes the job that it's checking, and goes on through any jobs that need no further search.

@@ -57,7 +57,11 @@ api /sites/$site/endangered-jobs
 | `PATCH /sites/:id/jobs/:job` | `expected_end` | Revises the estimate |
 | `DELETE /sites/:id/jobs/:job` | | Says that the job has finished |
 
-A list has `items`, oldest first, and `next`, to pass as `?from=` until it's null. `?limit=` is 100 by default, and at most 1,000. `GET /healthz` needs no token. NOTES.md has the quotas, and what was decided where the spec is silent.
+A list has `items`, oldest first, and `next`, to pass as `?from=` until it's null. `?limit=` is 100 by default, and at most 1,000.
+
+A page of either list of jobs is sent once it has been worked on for about 5 s, with the jobs found so far, and a `next` that goes on from the first job that wasn't checked. It always checks at least one. So **a page may be short, or even empty, and only a null `next` means that the list is over.**
+
+`GET /healthz` needs no token. NOTES.md has the quotas, and what was decided where the spec is silent.
 
 ## What's proved, and what's tested
 

@@ -20,7 +20,7 @@ pub fn add_routes(edit router: http.Router<Text>) {
   router.write("POST /sites/:site/jobs", start)
   router.write("PATCH /sites/:site/jobs/:id", revise)
   router.write("DELETE /sites/:site/jobs/:id", finish)
-  router.with(searches.slow_read, group => {
+  router.with(searches.read_with_deadline, group => {
     group.read("GET /sites/:site/jobs", list_running)
     group.read("GET /sites/:site/endangered-jobs", list_endangered)
   })
@@ -122,35 +122,43 @@ fn check_dates(run: Run) {
   }
 }
 
-fn list_running(
-  caller: SignedIn<Text>,
-  request: Request,
-  site: Str,
-  wanted: Wanted,
-) -> Page<JobView> {
-  searches.run(
-    caller,
-    request,
-    (state, now) => list(state, caller, site, wanted, now, only_endangered: false),
-  )
+fn list_running(caller: SignedIn<Text>, site: Str, wanted: Wanted) -> Page<JobView> {
+  list_in_time(caller, site, wanted, only_endangered: false)
 }
 
-fn list_endangered(
+fn list_endangered(caller: SignedIn<Text>, site: Str, wanted: Wanted) -> Page<JobView> {
+  list_in_time(caller, site, wanted, only_endangered: true)
+}
+
+const time_per_page = 5s
+
+fn list_in_time(
   caller: SignedIn<Text>,
-  request: Request,
   site: Str,
   wanted: Wanted,
+  only_endangered: Bool,
 ) -> Page<JobView> {
-  searches.run(
-    caller,
-    request,
-    (state, now) => list(state, caller, site, wanted, now, only_endangered: true),
-  )
+  searches.run_with_deadline(caller, time_per_page, (state, now, timer) => {
+    with Deadline = timer { list(state, caller, site, wanted, now, only_endangered) }
+  })
 }
 
 fn list(
   state: State,
   caller: SignedIn<Text>,
+  site: Str,
+  wanted: Wanted,
+  now: Moment,
+  only_endangered: Bool,
+) -> Page<JobView> {
+  check_jobs(state, access.operator_of(state, caller, site), site, wanted, now, only_endangered)
+}
+
+// Past the Deadline, the page ends before the next job that needs a search. Those that need none
+// are still checked, or the next page would have to repeat the search that they share.
+fn check_jobs(
+  state: State,
+  operator: Operator,
   site: Str,
   wanted: Wanted,
   now: Moment,
@@ -162,16 +170,25 @@ fn list(
       or after Watch.danger_to returned _ { Deadline.ask returned :ahead }
   }
 
-  operator = access.operator_of(state, caller, site)
   var watch = Watch(state.endorsements, operator.site, now)
+  var checked = 0, is_out_of_time = false
   page = state.jobs.all().under(site).page(wanted.from, wanted.limit, ((_, id), stored) => {
+    if is_out_of_time { return none }
     job = operator.read_job(stored)
+    needs_another_search = not watch.knows_nothing() and not watch.knows(job.run)
+    if needs_another_search and Deadline.ask() is not :ahead {
+      is_out_of_time = true
+      return none
+    }
+
+    checked += 1
     danger = watch.danger_to(job.run)
     if only_endangered and danger is none { return none }
     JobView(id, job, danger)
   })
 
-  Page(page)
+  if not is_out_of_time { return Page(page) }
+  Page { items: page.items, next: paging.skip(state.jobs.all().under(site), wanted.from, checked) }
 }
 
 data Revision is Json { expected_end: Moment }

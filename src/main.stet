@@ -26,11 +26,11 @@ import ./watch { Watch }
 claim never uses private_rows.read_as except [access.operator_of, access.operator_in_change]
 
 // A search can be long, so it's never part of a change, which every other writer has to wait for.
-claim before chains.longest_ending_in(_, _, _) inside searches.run { true }
+claim before chains.longest_ending_in(_, _, _) inside searches.take_turn { true }
 
-// Any job's search can be long. `list` keeps to a Deadline, and the others check one job.
+// Any job's search can be long. `check_jobs` keeps to a Deadline, and the others check one job.
 claim never uses Watch.danger_to except [
-  job_routes.list,
+  job_routes.check_jobs,
   job_routes.danger_if_revised,
   admissions.admit,
 ]

@@ -17,6 +17,8 @@ pub spec fn is_during(at: Moment, now: Moment, end: Moment) -> Bool { at == now 
 // `first_start` through `last_start`.
 pub data Finding { danger: Danger, first_start: Moment, last_start: Moment }
 
+pub fn Finding.holds_for(self, start: Moment) -> Bool { @first_start <= start <= @last_start }
+
 // Returns none if the job's person has a valid chain for as long as the job needs one.
 pub fn find_danger(run: Run, graph: Graph, now: Moment) -> Finding? {
   claim is_first_gap(
@@ -25,23 +27,25 @@ pub fn find_danger(run: Run, graph: Graph, now: Moment) -> Finding? {
     Query { person: run.person, at: now },
     run.expected_end,
   )
-  claim if result is some(found) { is_explained(found.danger, run, graph, now) }
-  claim if result is some(found) {
-    found.first_start == run.started_at and every started_at: Moment {
-      if found.first_start <= started_at <= found.last_start {
+  claim if result is some(found) { explains_all(found, run, graph, now) }
+
+  gap = try first_gap(graph, Query { person: run.person, at: now }, run.expected_end)
+  explain(gap, run, graph, proof_only(now))
+}
+
+// Whether the finding is right for this job, and for each later start that it holds for.
+spec fn explains_all(found: Finding, run: Run, graph: Graph, now: Moment) -> Bool {
+  found.first_start == run.started_at
+    and is_explained(found.danger, run, graph, now)
+    and every started_at: Moment {
+      if found.holds_for(started_at) {
         is_explained(found.danger, Run { ..run, started_at }, graph, now)
       }
     }
-  }
-
-  gap = try first_gap(graph, Query { person: run.person, at: now }, run.expected_end)
-  (cause, links, last_start) = explain(gap, run, graph)
-  danger = Danger { cut_off_at: gap.at, cause, endorsements: links.map(link => link.id) }
-  Finding { danger, first_start: run.started_at, last_start }
 }
 
 // Whether the danger's cause and endorsements are the right ones, going by the graph's roots.
-spec fn is_explained(danger: Danger, run: Run, graph: Graph, now: Moment) -> Bool {
+pub spec fn is_explained(danger: Danger, run: Run, graph: Graph, now: Moment) -> Bool {
   undone = Query {
     person: run.person,
     at: danger.cut_off_at,
@@ -137,30 +141,63 @@ pub fn follow_renewals(graph: Graph, query: Query, end: Moment) -> Chain? {
   }
 }
 
-// Returns the cause, the links to blame and the last start that they hold for. A job that starts
-// later has only fewer chains to look back on, so that's as long as it has the one found here.
-fn explain(gap: Gap, run: Run, graph: Graph) -> (Cause, List<Link>, Moment) {
+// A job that starts later has only fewer chains to look back on. So it has the same explanation,
+// as long as it still has the chain that's found here.
+fn explain(gap: Gap, run: Run, graph: Graph, now: ProofOnly<Moment>) -> Finding {
+  spec query = Query { person: run.person, at: now }
+  proved require not chains.has_chain(graph, query, gap.at)
+  proved require leads_up_to(gap.previous, gap.at, graph, query)
+  claim result.danger.cut_off_at == gap.at and explains_all(result, run, graph, now)
+
   // A withdrawal is the cause if there'd be a chain without those made since the job started.
   undone = Query { person: run.person, at: gap.at, ignores_withdrawals_from: run.started_at }
   if chains.longest_lasting(graph, undone) is some(chain) {
     withdrawn = chain.links.filter(link => link.terms.withdrawn_at is not none)
-    return (:withdrawal, withdrawn, last_start_with(chain))
+    found = gap.finding(run, :withdrawal, withdrawn, last_start_with(chain))
+    prove every start: Moment {
+      if found.holds_for(start) {
+        chains.is_valid(chain.links, graph, Query { ..undone, ignores_withdrawals_from: start })
+      }
+    }
+
+    return found
   }
 
-  // If the gap has already begun, look for the last chain that ran out since the job started.
-  match copy gap.previous else chains.most_recent(graph, undone, since: run.started_at) {
-    some(chain) => {
-      ended = chain.links.filter(link => link.terms.ends_at == chain.ends_at)
-      (:expiry, ended, last_start_with(chain))
+  // If the gap has already begun, look for the last chain that ran out since the job started. It
+  // had one then, so if there's none, the site must have removed that chain's root.
+  last = copy gap.previous
+    else chains.most_recent(graph, undone, since: run.started_at)
+    else return gap.finding(run, :root_removed, [], gap.at)
+  ended = last.links.filter(link => link.terms.ends_at == last.ends_at)
+  found = gap.finding(run, :expiry, ended, last_start_with(last))
+  prove every start: Moment {
+    if found.holds_for(start) {
+      chains.is_most_recent(
+        last,
+        graph,
+        Query { ..undone, ignores_withdrawals_from: start },
+        min(start, now),
+      )
     }
-    // The job had a chain when it started, so the site must have removed that chain's root.
-    none => (:root_removed, [], gap.at)
+  } by {
+    prove chains.is_valid(last.links, graph, Query {
+      ..undone,
+      at: last.ends_at - 1us,
+      ignores_withdrawals_from: start,
+    })
   }
+
+  found
+}
+
+fn Gap.finding(self, run: Run, cause: Cause, blamed: [Link], last_start: Moment) -> Finding {
+  danger = Danger { cut_off_at: @at, cause, endorsements: blamed.map(link => link.id) }
+  Finding { danger, first_start: run.started_at, last_start }
 }
 
 // The latest that a job can start before the chain ends or loses a link.
 fn last_start_with(chain: Chain) -> Moment {
-  claim result < chain.ends_at and every link in chain.links {
+  claim result <= chain.ends_at - 1us and every link in chain.links {
     if link.terms.withdrawn_at is some(withdrawn_at) { result <= withdrawn_at }
   }
 

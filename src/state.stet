@@ -59,10 +59,19 @@ pub fn Site.remove_root(edit self, authority: Str, now: Moment) {
 }
 
 pub fn Site.roots_removed_since(self, since: Moment) -> List<Text> {
+  claim every id: Text {
+    result.has(id)
+      == any root in @removed_roots { root.authority == id and root.removed_at >= since }
+  }
+
   @removed_roots.filter(root => root.removed_at >= since).map(root => root.authority)
 }
 
 pub fn Site.first_removal_since(self, since: Moment) -> Moment? {
+  claim every root in @removed_roots {
+    if root.removed_at >= since { result is some(first) and first <= root.removed_at }
+  }
+
   @removed_roots.map(root => root.removed_at).filter(removed_at => removed_at >= since).min()
 }
 

@@ -28,6 +28,7 @@ pub type Watch {
   claim every person, end in @covered_until {
     @now < end and is_covered(@stored, @site.roots, person, @now, end)
   }
+  claim every person, found in @findings { is_true(found, @stored, @site, person, @now) }
 
 // Whether the person has a valid chain now, and at every moment until just before `end`.
 spec fn is_covered(
@@ -47,31 +48,85 @@ spec fn is_covered(
 spec fn Watch.is_cut_off(self, run: Run, cut_off: Moment?) -> Bool {
   first = cut_off else return is_covered(@stored, @site.roots, run.person, @now, run.expected_end)
   forecast.is_during(first, @now, run.expected_end)
-    and not graphs.has_chain(@stored, @site.roots, Query { person: run.person, at: first })
-    and (first == @now or is_covered(@stored, @site.roots, run.person, @now, first))
+    and is_first_gap(first, @stored, @site.roots, run.person, @now)
 }
 
-// The cause of a cut-off, going by today's roots alone.
-spec fn Watch.cause_by_roots(self, run: Run, cut_off: Moment) -> Cause {
-  undone = Query { person: run.person, at: cut_off, ignores_withdrawals_from: run.started_at }
-  if graphs.has_chain(@stored, @site.roots, undone) { return :withdrawal }
+spec fn is_first_gap(
+  at: Moment,
+  stored: Endorsements,
+  roots: [Text],
+  person: Text,
+  now: Moment,
+) -> Bool {
+  not graphs.has_chain(stored, roots, Query { person, at })
+    and (at == now or (now < at and is_covered(stored, roots, person, now, at)))
+}
+
+// Whether the finding has the right cut-off, and the right cause for each start that it covers.
+spec fn is_true(
+  found: Finding,
+  stored: Endorsements,
+  site: Site,
+  person: Text,
+  now: Moment,
+) -> Bool {
+  is_first_gap(found.danger.cut_off_at, stored, site.roots, person, now) and every start: Moment {
+    if found.holds_for(start) and start <= now {
+      found.danger.cause == cause_of(stored, site, person, start, found.danger.cut_off_at)
+    }
+  }
+}
+
+spec fn Watch.is_true_by_roots(self, found: Finding, run: Run) -> Bool {
+  found.first_start == run.started_at and every start: Moment {
+    if (start == run.started_at or found.holds_for(start)) and start <= @now {
+      found.danger.cause
+        == cause_by_roots(@stored, @site, run.person, start, found.danger.cut_off_at)
+    }
+  }
+}
+
+// The cause of a cut-off to a job that began at `start`, going by today's roots alone.
+spec fn cause_by_roots(
+  stored: Endorsements,
+  site: Site,
+  person: Text,
+  start: Moment,
+  cut_off: Moment,
+) -> Cause {
+  undone = Query { person, at: cut_off, ignores_withdrawals_from: start }
+  if graphs.has_chain(stored, site.roots, undone) { return :withdrawal }
   had_chain = any at: Moment {
-    run.started_at <= at <= cut_off
-      and graphs.has_chain(@stored, @site.roots, Query { ..undone, at })
+    start <= at <= cut_off and graphs.has_chain(stored, site.roots, Query { ..undone, at })
   }
 
   if had_chain { :expiry } else { :root_removed }
 }
 
-spec fn Watch.cause_of(self, run: Run, cut_off: Moment) -> Cause {
-  cause = @cause_by_roots(run, cut_off)
-  if cause is :expiry and @has_chain_from_removed(run, cut_off) { :root_removed } else { cause }
+spec fn cause_of(
+  stored: Endorsements,
+  site: Site,
+  person: Text,
+  start: Moment,
+  cut_off: Moment,
+) -> Cause {
+  cause = cause_by_roots(stored, site, person, start, cut_off)
+  if cause is :expiry and has_chain_from_removed(stored, site, person, start, cut_off) {
+    :root_removed
+  } else {
+    cause
+  }
 }
 
-spec fn Watch.has_chain_from_removed(self, run: Run, at: Moment) -> Bool {
-  any root in @site.removed_roots {
-    root.removed_at >= run.started_at
-      and graphs.has_chain(@stored, [root.authority], Query { person: run.person, at })
+spec fn has_chain_from_removed(
+  stored: Endorsements,
+  site: Site,
+  person: Text,
+  start: Moment,
+  at: Moment,
+) -> Bool {
+  any root in site.removed_roots {
+    root.removed_at >= start and graphs.has_chain(stored, [root.authority], Query { person, at })
   }
 }
 
@@ -99,7 +154,7 @@ pub fn Watch.danger_to(edit self, run: Run) -> Danger? {
   claim @has_same_view(old self)
   claim @is_cut_off(run, result?.cut_off_at)
   claim if result is some(danger) and run.started_at <= @now {
-    danger.cause == @cause_of(run, danger.cut_off_at)
+    danger.cause == cause_of(@stored, @site, run.person, run.started_at, danger.cut_off_at)
   }
 
   // Once a job is found safe, no job of that person's that ends by then needs a search.
@@ -108,32 +163,25 @@ pub fn Watch.danger_to(edit self, run: Run) -> Danger? {
   claim not @knows_nothing()
 
   if @is_known_safe(run) { return none }
-  if @known_danger(run) is some(danger) { return danger }
+  if @is_known_endangered(run) { return @findings[run.person].danger }
   @look_ahead(run)
   if @is_known_safe(run) { return none }
 
-  // The forecast only knows today's roots, so it would blame the end of a second, shorter chain.
-  var found = try @forecast_for(run)
-  cut_off_at = found.danger.cut_off_at
-  if found.danger.cause is :expiry and @removed_root_would_save(run, cut_off_at) {
-    found.danger = Danger { cut_off_at, cause: :root_removed, endorsements: [] }
-    found.last_start = @site.first_removal_since(run.started_at) else panic("a root was removed")
-  }
-
+  found = @with_removed_roots(try @forecast_for(run), run)
   @findings[run.person] = found
   found.danger
 }
 
 // Whether `danger_to` can answer without a search.
-pub fn Watch.knows(self, run: Run) -> Bool { @is_known_safe(run) or @known_danger(run) is not none }
+pub fn Watch.knows(self, run: Run) -> Bool { @is_known_safe(run) or @is_known_endangered(run) }
 
 // Whether it has yet to check a job.
 pub fn Watch.knows_nothing(self) -> Bool { @covered_until.is_empty() and @findings.is_empty() }
 
-fn Watch.known_danger(self, run: Run) -> Danger? {
-  Finding { danger, first_start, last_start } = try @findings.get(run.person)
-  is_cut_off = danger.cut_off_at == @now or danger.cut_off_at < run.expected_end
-  if is_cut_off and first_start <= run.started_at <= last_start { danger } else { none }
+fn Watch.is_known_endangered(self, run: Run) -> Bool {
+  @findings.get(run.person) is some(found)
+    and found.holds_for(run.started_at)
+    and (found.danger.cut_off_at == @now or found.danger.cut_off_at < run.expected_end)
 }
 
 fn Watch.is_known_safe(self, run: Run) -> Bool {
@@ -166,9 +214,7 @@ fn Watch.look_ahead(edit self, run: Run) {
 fn Watch.forecast_for(edit self, run: Run) -> Finding? {
   claim @has_same_view(old self)
   claim @is_cut_off(run, result?.danger.cut_off_at)
-  claim if result is some(found) and run.started_at <= @now {
-    found.danger.cause == @cause_by_roots(run, found.danger.cut_off_at)
-  }
+  claim if result is some(found) { @is_true_by_roots(found, run) }
 
   var past = match @past.take() {
     some(loaded) if loaded.since <= run.started_at => loaded
@@ -187,26 +233,47 @@ fn Watch.forecast_for(edit self, run: Run) -> Finding? {
     graphs.same_chains(past, Query { person: run.person, at })
   }
 
-  spec undone = Query { person: run.person, at: @now, ignores_withdrawals_from: run.started_at }
-  prove every at: Moment {
-    if at >= run.started_at {
-      chains.has_chain(past.graph, undone, at)
-        == graphs.has_chain(@stored, @site.roots, Query { ..undone, at })
+  found = forecast.find_danger(run, past.graph, from)
+  prove every start: Moment {
+    if found is some(it) and (start == run.started_at or it.holds_for(start)) and start <= @now {
+      it.danger.cause == cause_by_roots(@stored, @site, run.person, start, it.danger.cut_off_at)
     }
   } by {
-    graphs.same_chains(past, Query { ..undone, at })
+    if found is some(it) {
+      has_stored_cause(it.danger, Run { ..run, started_at: start }, past, @site, from)
+    }
   }
 
-  found = forecast.find_danger(run, past.graph, from)
   @past = past
   found
+}
+
+// The forecast only knows today's roots, so it would blame the end of a second, shorter chain.
+fn Watch.with_removed_roots(edit self, found: Finding, run: Run) -> Finding {
+  spec at = found.danger.cut_off_at
+  proved require is_first_gap(at, @stored, @site.roots, run.person, @now)
+    and @is_true_by_roots(found, run)
+  claim @has_same_view(old self) and result.danger.cut_off_at == at
+  claim is_true(result, @stored, @site, run.person, @now)
+  claim if run.started_at <= @now {
+    result.danger.cause == cause_of(@stored, @site, run.person, run.started_at, at)
+  }
+
+  cut_off_at = found.danger.cut_off_at
+  if found.danger.cause is not :expiry or not @removed_root_would_save(run, cut_off_at) {
+    return found
+  }
+
+  removed_at = @site.first_removal_since(run.started_at) else panic("a root was removed")
+  danger = Danger { cut_off_at, cause: :root_removed, endorsements: [] }
+  Finding { ..found, danger, last_start: min(found.last_start, removed_at) }
 }
 
 // Whether the job would have a chain at `at` from a root that was removed since it started.
 fn Watch.removed_root_would_save(edit self, run: Run, at: Moment) -> Bool {
   proved require @now <= at
   claim @has_same_view(old self)
-  claim result == @has_chain_from_removed(run, at)
+  claim result == has_chain_from_removed(@stored, @site, run.person, run.started_at, at)
 
   roots = @site.roots_removed_since(run.started_at)
   if roots.is_empty() { return false }
@@ -216,6 +283,32 @@ fn Watch.removed_root_would_save(edit self, run: Run, at: Moment) -> Bool {
   }
 
   chain = removed.search(Query { person: run.person, at })
+  prove if chain is some(found) {
+    graphs.is_valid(found.links, @stored, [found.links[0].terms.issuer], Query {
+      person: run.person,
+      at,
+    }) and roots.has(found.links[0].terms.issuer)
+  }
+
   @removed = removed
   chain is not none
+}
+
+// A cause that's right for the loaded graph is right for the store.
+proof fn has_stored_cause(danger: Danger, run: Run, past: Loader, site: Site, now: Moment) {
+  require past.people.has(run.person), past.roots == site.roots
+  require past.since <= run.started_at <= now, forecast.is_explained(danger, run, past.graph, now)
+  require now <= danger.cut_off_at
+  claim danger.cause
+    == cause_by_roots(past.stored, site, run.person, run.started_at, danger.cut_off_at)
+
+  undone = Query { person: run.person, at: now, ignores_withdrawals_from: run.started_at }
+  prove every at: Moment {
+    if at >= run.started_at {
+      chains.has_chain(past.graph, undone, at)
+        == graphs.has_chain(past.stored, site.roots, Query { ..undone, at })
+    }
+  } by {
+    graphs.same_chains(past, Query { ..undone, at })
+  }
 }

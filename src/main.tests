@@ -6,7 +6,7 @@ import time
 import server/access_test { Customer }
 import server/request_search
 import server/scenarios {
-  Reply, TestClient, anonymous, move_clock, power_loss, set_disk_fault, start, wait,
+  Reply, TestClient, anonymous, checkpoint, move_clock, power_loss, set_disk_fault, start, wait,
 }
 import server/two_worlds
 import ./clients {
@@ -96,6 +96,49 @@ test "an authority's endorsements come in pages, oldest first" with scenarios {
     expect first.text_at("items.0.id") == ids[0] and first.text_at("items.1.id") == ids[1]
     second = ann.get("/authorities/{root}/endorsements?limit=2&from={first.text_at("next")}")
     expect second.text_at("items.0.id") == ids[2] and second.json_at("next") == "null"
+  })
+}
+
+// Has `root` endorse itself for 60 days, which end this many days from now.
+fn try_renewal(client: TestClient, root: Str, ends_in: Int) -> Reply {
+  ends_at = Moment.from_ms(checkpoint().at) + 24h * ends_in
+  dates = "\"starts_at\":\"{ends_at - 24h * 60}\",\"ends_at\":\"{ends_at}\""
+  client.post("/authorities/{root}/endorsements", "\{\"subject\":{authority(root)},{dates}}")
+}
+
+test "endorsements that ended 31 days ago leave room for more, and are still listed"
+    with scenarios {
+  set_time_limit(120s)
+  with_server(() => {
+    ann = sign_up("ann")
+    root = add_authority(ann, "/root")
+    for _ in 0..1000 { expect try_renewal(ann, root, ends_in: -31).status() == 201 }
+    expect try_renewal(ann, root, ends_in: 31).status() == 201
+
+    first = ann.get("/authorities/{root}/endorsements?limit=1000")
+    second = ann.get("/authorities/{root}/endorsements?from={first.text_at("next")}")
+    expect first.int_at("items.size") + second.int_at("items.size") == 1001
+    expect second.json_at("next") == "null"
+  })
+}
+
+test "an endorsement counts toward a quota for 30 days after it ends or is withdrawn"
+    with scenarios {
+  set_time_limit(120s)
+  with_server(() => {
+    ann = sign_up("ann")
+    root = add_authority(ann, "/root")
+    for _ in 0..500 {
+      expect try_renewal(ann, root, ends_in: -29).status() == 201
+      expect withdraw(ann, try_renewal(ann, root, ends_in: 31).text_at("id")).status() == 200
+    }
+
+    expect try_renewal(ann, root, ends_in: 31).status() == 409
+    expect try_renewal(ann, root, ends_in: -31).status() == 201
+    start([])
+    expect try_renewal(ann, root, ends_in: 31).status() == 409
+    move_clock(48h)
+    expect try_renewal(ann, root, ends_in: 31).status() == 201
   })
 }
 

@@ -1,5 +1,6 @@
 // These tests break each rule in `State.rules` on purpose. The routes never do, so nothing else
 // would notice if a rule were weakened or removed.
+import random { Rng }
 import ./endorsements { Delegation }
 import ./samples { ada, day, delegate, vouch, withdrawn }
 
@@ -16,7 +17,10 @@ fn sample_state() -> State {
 }
 
 fn is_allowed(user_id: Str, make_edit: fn(edit State)) -> Bool {
-  before = sample_state()
+  is_allowed_after(sample_state(), user_id, make_edit)
+}
+
+fn is_allowed_after(before: State, user_id: Str, make_edit: fn(edit State)) -> Bool {
   var after = copy before, tx = saved_state.fake_tx(user_id, Moment.epoch())
   make_edit(edit after)
   saved_state.run_rules(before, after, edit tx)
@@ -96,6 +100,55 @@ test "an authority has at most 100,000 endorsements, 1,000 of them of authoritie
   set_time_limit(120s)
   expect may_add(99_997, vouch("ca", 9)) and not may_add(99_998, vouch("ca", 9))
   expect may_add(1000, delegate_to_ca("/cern/ca")) and not may_add(1001, delegate_to_ca("/cern/ca"))
+}
+
+// Times that are just either side of 30 days ago are likely. The rules are run on day 0.
+fn random_time(edit rng: Rng) -> Moment {
+  if rng.below(2) == 0 { day(-30) + 1us * (rng.below(3) - 1) } else { day(rng.below(100) - 70) }
+}
+
+// Checks that after a random past, "ca" has room for exactly as many more like `fresh` as it
+// should.
+fn check_room(edit rng: Rng, fresh: Endorsement, quota: Int) {
+  var before = State {}, room = quota
+  put_authority(edit before, "ca", "ann")
+  for i in 0..60 {
+    earlier = Endorsement {
+      issuer: ["ca", "ca", "c", "ca2"][rng.below(4)],
+      subject: if rng.below(3) == 0 { :person(ada) } else { delegate_to_ca("/cern/ca").subject },
+      starts_at: day(-99),
+      ends_at: random_time(edit rng),
+      withdrawn_at: if rng.below(2) == 0 { random_time(edit rng) } else { none },
+    }
+
+    before.endorsements.put("earlier {i}", earlier)
+    is_old = earlier.ends_at <= day(-30) or (earlier.withdrawn_at else day(0)) <= day(-30)
+    is_in_quota = fresh.subject is :person(_) or earlier.subject is :authority(_)
+    if earlier.issuer == "ca" and is_in_quota and not is_old { room -= 1 }
+  }
+
+  for i in 1..room { before.endorsements.put("{i}", fresh) }
+  for has_room in [true, false, false] {
+    may_record = is_allowed_after(before, "ann", state => state.endorsements.put("new", fresh))
+    expect may_record == has_room
+
+    // These work even over the quota, where a clock that's set back can leave an authority.
+    ended = Endorsement { ..fresh, starts_at: day(-99), ends_at: day(-30) }
+    expect is_allowed_after(before, "ann", state => state.endorsements.put("new", ended))
+    expect is_allowed_after(before, "ann", state => state.endorsements.put("1", withdrawn(fresh)))
+    before.endorsements.put("{before.endorsements.size()}", fresh)
+  }
+}
+
+test "only the last 30 days count toward the quota of authorities" (seed: Int) {
+  var rng = random.new(seed)
+  check_room(edit rng, delegate_to_ca("/cern/ca"), quota: 1000)
+}
+
+test "only the last 30 days count toward the quota of all endorsements" {
+  set_time_limit(120s)
+  var rng = random.new(1)
+  check_room(edit rng, vouch("ca", 9, from: 5), quota: 100_000)
 }
 
 fn put_site(edit state: State, id: Str, operator: Str, root_count: Size = 0) {

@@ -2,7 +2,6 @@
 
 ## Open questions about the spec
 - **Who may be an authority or a site?** The spec doesn't say. Anyone can join and register either. An authority counts for nothing until a site trusts it or a trusted authority endorses it. Both do that by its id, because authorities choose their own names and two may share one. But accounts are free, so quotas don't stop a stranger from filling the store, after which no job can start and nothing can be endorsed, or from keeping every core busy. The alternative is to join by invitation.
-- **Should ended endorsements count toward a quota?** They do, since none is ever deleted. So a root that renews 100 authorities each month can endorse no more of them after 10 months. The alternative is to count only those that haven't ended, and archive the rest.
 - **What if an operator's password is lost or stolen?** It can't be changed or reset, so sites and other authorities have to stop trusting that operator's authorities.
 - **Does a prefix limit authorities' names, or only people's?** "Every link" is read as both, as in X.509. So an authority that's limited to /cern can't pass its trust to one named /fnal/ca, even for people under /cern.
 - **Is a job endangered if its chain ends but a renewal takes over?** It isn't, as long as the renewal is already recorded and leaves no gap.
@@ -40,6 +39,7 @@
 - If a job's chain is lost between its search and its start, the search is repeated. After three such searches the start gets 503 `chain_changed`, and can be sent again.
 - The `danger` in the reply to starting or revising a job may miss a change that's made at the same time. The next list has it.
 - A finished job is forgotten. Accounts, authorities and sites can't be deleted or handed over.
-- A member may have 100 authorities and 100 sites. A site may have 1,000 roots and 100,000 running jobs. An authority may issue 100,000 endorsements, 1,000 of them of authorities, counting those that have ended or been withdrawn. Going over gets 409.
+- A member may have 100 authorities and 100 sites. A site may have 1,000 roots and 100,000 running jobs. An authority may issue 100,000 endorsements, 1,000 of them of authorities. Going over gets 409.
+- An endorsement stops counting toward both of its issuer's quotas 30 days after it ends or is withdrawn, whichever is earlier, by the server's clock. One that ended that long ago can be recorded even when they're full. Either way it's still stored, shown and listed.
 - A member has at most 4 searches under way, counting requests for a chain and those that start, revise or list jobs. Others wait their turn, and get 429 after 10 s.
 - A page's 5 s begin with its turn. After them it finishes the job that it's checking, and goes on through any jobs that need no further search.

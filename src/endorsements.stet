@@ -20,6 +20,9 @@ pub data Endorsement {
   withdrawn_at: Moment? = none,
 }
 
+// When it ends or was withdrawn, whichever is earlier.
+pub fn Endorsement.over_at(self) -> Moment { min(@ends_at, @withdrawn_at else @ends_at) }
+
 pub fn Subject.name(self) -> Str {
   // The search and its claims both call this, so only these would notice a mistake in it.
   claim if self is :person(name) { result == name }

@@ -19,13 +19,20 @@ pub data EndorsementIndexes {
   issuer: store.Index<Text>,
   delegator: store.Index<Text>,  // the issuer again, for endorsements of authorities
   person: store.Index<Text>,
+  // The first two again, each with when the endorsement is over.
+  issuer_until: store.Index<(Text, Moment)>,
+  delegator_until: store.Index<(Text, Moment)>,
 }
 
 pub EndorsementIndexes is store.Indexes<Text, Endorsement> {
   fn add_keys(edit self, _id: Text, endorsement: Endorsement) {
     @issuer.add(endorsement.issuer)
+    @issuer_until.add((endorsement.issuer, endorsement.over_at()))
     match endorsement.subject {
-      :authority(_) => @delegator.add(endorsement.issuer)
+      :authority(_) => {
+        @delegator.add(endorsement.issuer)
+        @delegator_until.add((endorsement.issuer, endorsement.over_at()))
+      }
       :person(name) => @person.add(name)
     }
   }
@@ -172,6 +179,9 @@ pub State is saved_state.Stored {
   }
 }
 
+// How long an endorsement still counts toward its issuer's quotas once it's over.
+const quota_memory = 24h * 30
+
 // A request may break these, and then gets a 409 with the rule's message.
 fn check_quotas(before: State, after: State, edit tx: Tx) {
   tx.guard_rule(
@@ -180,12 +190,16 @@ fn check_quotas(before: State, after: State, edit tx: Tx) {
     message: "You have too many authorities.",
   )
 
+  since = tx.now - quota_memory
   has_room = after.endorsements.all_new_values(
     before.endorsements,
-    row => row.issuer,
-    issuer => {
-      after.endorsements.count_by(it => it.issuer, issuer) <= 100_000
-        and after.endorsements.count_by(it => it.delegator, issuer) <= 1000
+    row => (row.issuer, row.over_at() > since),
+    ((issuer, counts)) => {
+      all = after.endorsements.all_by(it => it.issuer_until).under(issuer)
+      delegations = after.endorsements.all_by(it => it.delegator_until).under(issuer)
+      not counts
+        or (all.after((issuer, since)).count() <= 100_000
+          and delegations.after((issuer, since)).count() <= 1000)
     },
   )
   tx.guard_rule(

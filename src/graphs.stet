@@ -162,26 +162,43 @@ fn Frontier.reach(
 
   if links <= @links_left(issuer) { return }
   if links > 1 {
-    for row in stored.all_with_key(it => it.delegator, issuer) {
+    issued = delegations_by(issuer, stored, since)
+    for at, id in issued {
       invariant is_loaded(graph, stored, since, self) and extends(graph, old graph)
       invariant every link: Link {
         if is_live(link, stored, since) and link.terms.issuer == issuer {
-          is_noted(link, links, graph, self) or _rest.rows_left().has(link.id)
+          is_noted(link, links, graph, self) or issued[at..].has(link.id)
         }
       }
 
-      endorsement = row.value()
+      endorsement = stored.get(id) else panic("an index only has stored rows")
       if was_over(endorsement, since) { continue }
       if endorsement.subject is :authority(next) {
         cut = Delegation { ..next, max_length: min(next.max_length, links - 1) }
         if not @has_followed(cut) { @waiting.push(cut) }
       }
 
-      if @links_left(issuer) <= 1 { graph.add(row.key(), endorsement) }
+      if @links_left(issuer) <= 1 { graph.add(id, endorsement) }
     }
   }
 
   @reached[issuer] = links
+}
+
+// Returns their ids, oldest first. No quota limits those that were over before `since`, so this
+// doesn't visit them.
+fn delegations_by(issuer: Text, stored: Endorsements, since: Moment) -> List<Text> {
+  claim every id in result { stored.row(id) is not none }
+  claim every id: Text {
+    if stored.row(id) is some(row)
+        and row.issuer == issuer
+        and row.subject is :authority(_)
+        and not was_over(row, since) {
+      result.has(id)
+    }
+  }
+
+  stored.all_by(it => it.delegator_until).under(issuer).from((issuer, since)).keys().sorted()
 }
 
 fn Frontier.has_followed(self, next: Delegation) -> Bool {

@@ -35,6 +35,21 @@ test "what a formerly trusted authority records is loaded only to look back" {
   expect stored_and_loaded(world, since: day(1)).links_to.size == 2
 }
 
+test "years of renewals don't slow a search, which takes the oldest of equally good links" {
+  var stored = state.State {}.endorsements
+  for i in 1..=20_000 {
+    stored.insert("ended {i}", delegate("/root", "/lab", -i, from: -i - 1))
+  }
+
+  stored.insert("first", delegate("/root", "/lab", 20))
+  stored.insert("second", delegate("/root", "/lab", 10))
+  stored.insert("ada", vouch("/lab", 9))
+  for _ in 0..10_000 {
+    expect longest_lasting(stored, ["/root"], ada, day(0)) is some(chain)
+      and chain.links[0].id == "first"
+  }
+}
+
 // The authorities that may issue `links` more links toward Ada, by way of one that may issue
 // `left`.
 fn entitled(world: World, issuer: Text, left: Int, links: Int) -> List<Text> {

@@ -17,9 +17,8 @@ pub AuthorityIndexes is store.Indexes<Text, Authority> {
 
 pub data EndorsementIndexes {
   issuer: store.Index<Text>,
-  delegator: store.Index<Text>,  // the issuer again, for endorsements of authorities
   person: store.Index<Text>,
-  // The first two again, each with when the endorsement is over.
+  // The issuer again, with when the endorsement is over. The second has only those of authorities.
   issuer_until: store.Index<(Text, Moment)>,
   delegator_until: store.Index<(Text, Moment)>,
 }
@@ -29,10 +28,7 @@ pub EndorsementIndexes is store.Indexes<Text, Endorsement> {
     @issuer.add(endorsement.issuer)
     @issuer_until.add((endorsement.issuer, endorsement.over_at()))
     match endorsement.subject {
-      :authority(_) => {
-        @delegator.add(endorsement.issuer)
-        @delegator_until.add((endorsement.issuer, endorsement.over_at()))
-      }
+      :authority(_) => @delegator_until.add((endorsement.issuer, endorsement.over_at()))
       :person(name) => @person.add(name)
     }
   }

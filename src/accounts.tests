@@ -1,5 +1,8 @@
 import json
-import server/scenarios { Reply, anonymous, as_user, checkpoint, run_command, start }
+import tasks
+import server/scenarios {
+  Reply, anonymous, as_user, checkpoint, count_writes_containing, run_command, start,
+}
 import ./main
 
 const code = "sixteen-byte-key"
@@ -34,5 +37,52 @@ test "joining takes the code, and changing it leaves members alone" with scenari
     expect is_not_invited(try_join("bo", json.quote(code)))
     form = "name=bo&password=bo+password&code=another-long-join-code"
     expect anonymous().post("/join", form, :form).status() == 200
+  })
+}
+
+test "nothing but the exact code makes an account, or tells whether a name is taken"
+    with scenarios {
+  with_code(() => {
+    since = checkpoint()
+    var replies: List<Reply> = [try_join("taken", json.quote(code))]
+    near: List<Text> = [
+      "",
+      code[..15],
+      code[1..],
+      "{code}s",
+      " {code}",
+      "{code}\n",
+      "{code}\u{0}",
+      code.upper_ascii(),
+    ]
+    odd: List<Text> = ["null", "true", "0", "\{}", "[{json.quote(code)}]"]
+    for name in ["ann", "taken", ""] {
+      for wrong in near.map(text => json.quote(text)) + odd { replies.push(try_join(name, wrong)) }
+      form = "name={name}&password={name}+password"
+      for wrong in near {
+        replies.push(anonymous().post("/join", "{form}&code={wrong.percent_encode()}", :form))
+      }
+
+      replies.push(anonymous().post("/join?code={code}", form, :form))
+      replies.push(try_join(name))
+    }
+
+    expect replies[0].status() == 200 and replies[1..].all(reply => is_not_invited(reply))
+    expect try_log_in("ann", "ann password").status() == 401
+
+    // Nor does a refusal for another reason show the code.
+    for name in ["taken", "", "\""] { replies.push(try_join(name, json.quote(code))) }
+    expect not replies.any(reply => reply.contains(code))
+    expect since.places_reached(code) == [] and count_writes_containing(code) == 0
+  })
+}
+
+test "strangers who race a member for a name don't get it" with scenarios {
+  with_code(() => {
+    replies = simulate(only: [], () => tasks.map_index(3, i => {
+      if i == 1 { try_join("ann", json.quote(code)) } else { try_join("ann") }
+    }))
+
+    expect replies.map(reply => reply.status()) == [403, 200, 403]
   })
 }

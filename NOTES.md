@@ -1,7 +1,6 @@
 # Notes
 
 ## Open questions about the spec
-- **Who may be an authority or a site?** The spec doesn't say. Anyone can join and register either. An authority counts for nothing until a site trusts it or a trusted authority endorses it. Both do that by its id, because authorities choose their own names and two may share one. But accounts are free, so quotas don't stop a stranger from filling the store, after which no job can start and nothing can be endorsed, or from keeping every core busy. The alternative is to join by invitation.
 - **What if an operator's password is lost or stolen?** It can't be changed or reset, so sites and other authorities have to stop trusting that operator's authorities.
 - **Does a prefix limit authorities' names, or only people's?** "Every link" is read as both, as in X.509. So an authority that's limited to /cern can't pass its trust to one named /fnal/ca, even for people under /cern.
 - **Is a job endangered if its chain ends but a renewal takes over?** It isn't, as long as the renewal is already recorded and leaves no gap.
@@ -20,8 +19,11 @@
 8. A withdrawal changes no other endorsement, and no site or job.
 9. A running job's person and start never change.
 10. Following `next` to the end gives me each job that belongs in the list exactly once, in order and with its right danger, wherever the pages end.
+11. While a join code is set, nobody gets an account without it.
 
 ## Other rules
+- Any member can register an authority or a site. An authority counts for nothing until a site trusts it or a trusted authority endorses it. Both do that by its id, because authorities choose their own names and two may share one.
+- The join code is checked before the name and the password. One that isn't text, or is in a body that can't be read, counts as missing.
 - Of the chains that last equally long, one with the fewest links is returned.
 - A root is trusted without limits or dates. A site that wants limits can register an authority of its own as its root, and endorse others from it.
 - A person is just a name, and needs no account.

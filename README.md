@@ -9,6 +9,8 @@ An HTTP service for a computing grid. Authorities record endorsements of other a
 
 It listens on `HOST` and `PORT` (127.0.0.1:8080), and keeps its data in the folder `DATA` (data/). Set `HOSTS` to the names that it's deployed under.
 
+**If you deploy it in public, set `JOIN_CODE`** to a random secret, and give that only to those who should join. Members are trusted not to fill the store, after which no job could start. A missing or wrong `code` gets 403 `not_invited`. The code is never logged or sent, and changing it leaves accounts and sessions alone. If it has under 16 bytes, or is set and empty, the service doesn't start. If it isn't set, anyone can join, as below.
+
 In another shell, with curl and Python:
 
 ```sh
@@ -42,7 +44,8 @@ api /sites/$site/endangered-jobs
 
 | Route | Takes (`?` is optional) | Does |
 |-|-|-|
-| `POST /join`, `POST /login` | `name`, `password` | Returns the `token` that the routes below need |
+| `POST /join` | `name`, `password`, and `code` if `JOIN_CODE` is set | Makes an account, and returns the `token` that the routes below need |
+| `POST /login` | `name`, `password` | Returns another `token`, and needs none |
 | `POST /logout` | | Ends the session |
 | `POST /authorities`, `POST /sites` | `name` | Registers one, with you as its operator |
 | `GET /authorities`, `GET /sites` | | Lists your own |

@@ -10,3 +10,6 @@ limits src/main.stet
   nobody may use saved_state.Tx.skip_proof
   // A handler that read the clock itself could search a State that's newer than its time.
   only src/searches, test/, slow/, deps/server may use Clock.now
+  // These would make an account without asking for the join code.
+  nobody may use members.add_account, members.sign_up_as_guest, members.sign_up_with_identity
+  only src/invitations may use settings.Secret.expose

@@ -1,8 +1,12 @@
 // Signing up, and logging in and out. An account can't be deleted, since nobody could then withdraw
 // its authorities' endorsements.
+import error
+import settings
+import server/account
 import server/http { Anyone, NoLimit, Request, Response, SignedIn }
 import server/members
 import server/verbs { Verbs }
+import ./invitations { Invitations }
 import ./state { database }
 
 pub fn add_routes(edit router: http.Router<Text>) {
@@ -17,6 +21,15 @@ pub fn add_routes(edit router: http.Router<Text>) {
 
 // server/members limits these two itself.
 fn join(_: Anyone<NoLimit>, request: Request) -> Response {
+  claim before members.sign_up_by_name { Invitations.admits returned true }
+
+  // This comes first, so that a stranger can't learn which names are taken. A code that isn't text
+  // is as good as none.
+  code = account.text_if_sent(request, "code") catch _ { none }
+  if not settings.Given<Invitations>.get().admits(code) {
+    fail error.forbidden(code: "not_invited")
+  }
+
   members.sign_up_by_name(request, database)
 }
 

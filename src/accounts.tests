@@ -86,3 +86,28 @@ test "strangers who race a member for a name don't get it" with scenarios {
     expect replies.map(reply => reply.status()) == [403, 200, 403]
   })
 }
+
+test "the service doesn't start with a short or empty code" with scenarios {
+  short = each("", "short", code[..15])
+  scenarios.run(main.main, autostart: false, () => {
+    ended = run_command("JOIN_CODE={short}")
+    expect ended.exit_code == 2 and ended.stderr.contains("JOIN_CODE: must have at least 16 bytes")
+    expect short.is_empty() or not ended.stderr.contains(short)
+  })
+}
+
+test "a code is measured in bytes, and may have any characters" with scenarios {
+  odd = each("éééééééé", ` "a\b" & c=d+e%20 `)
+  scenarios.run(main.main, settings: ["JOIN_CODE={odd}"], () => {
+    expect try_join("ann", json.quote(odd)).status() == 200
+  })
+}
+
+test "with no code set, anyone can join, and any code is ignored" with scenarios {
+  scenarios.run(main.main, () => {
+    expect try_join("ann").status() == 200
+    for i, given in [`"wrong"`, `""`, `"\u0000"`, "null", "5", "[]"] {
+      expect try_join("bo{i}", given).status() == 200
+    }
+  })
+}

@@ -4,6 +4,7 @@
 import cores
 import settings
 import system
+import server/account
 import server/auth
 import server/config
 import server/http
@@ -16,6 +17,7 @@ import ./admissions
 import ./authority_routes
 import ./chains
 import ./endorsement_routes
+import ./invitations
 import ./job_routes
 import ./searches
 import ./site_routes
@@ -24,6 +26,10 @@ import ./watch { Watch }
 
 // With the claims in access.stet, this keeps a stored job from anyone but its site's operator.
 claim never uses private_rows.read_as except [access.operator_of, access.operator_in_change]
+
+// With the claim in `join`, nobody gets an account without an invitation.
+claim never uses account.sign_up_with_rules except [members.sign_up_by_name]
+claim never uses members.sign_up_by_name except [accounts.join]
 
 // A search can be long, so it's never part of a change, which every other writer has to wait for.
 claim before chains.longest_ending_in(_, _, _) inside searches.take_turn { true }
@@ -61,7 +67,8 @@ fn main() {
 
   // Check the settings first, since opening the data may upgrade it, and that can't be undone.
   http_config.validate(host)
-  with saved_state.Store = database.open() {
+  invited = invitations.from_settings()
+  with settings.Given = settings.give(invited), saved_state.Store = database.open() {
     // Up to four cores serve requests. They share what's provided above, and each has its own
     // copy of anything that's created inside this call.
     cores.each(config.core_count(port), _ => {

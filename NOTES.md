@@ -1,12 +1,7 @@
 # Notes
 
 ## Open questions about the spec
-- **What if an operator's password is lost or stolen?** It can't be changed or reset, so sites and other authorities have to stop trusting that operator's authorities.
-- **Does a prefix limit authorities' names, or only people's?** "Every link" is read as both, as in X.509. So an authority that's limited to /cern can't pass its trust to one named /fnal/ca, even for people under /cern.
-- **Is a job endangered if its chain ends but a renewal takes over?** It isn't, as long as the renewal is already recorded and leaves no gap.
-- **What is blamed when a root is removed and a shorter chain remains?** The removal, as with a withdrawal, since the job would have got past that cut-off without it. The danger doesn't say which root it was.
-- **When does a job stop running?** Only when its site says so. A job that overruns its expected end is still watched.
-- **Who may see what?** Every member can read authorities, endorsements, sites and chains, as they could certificates. Only a site's operator can see its jobs.
+- **What should a list do about one job that takes minutes to check?** A page has to finish its first job, and gives up after 5 minutes, so the jobs after that one can't be listed until it's finished or its chain is mended. It takes hundreds of searches of a deliberate tangle, as when the job spans that many renewals in one. The alternative is to list such a job as unchecked.
 
 ## Rules that must always hold
 1. Nobody gets into my site except by a chain from one of my roots, in which every link is in force and respects all the name and length limits above it.
@@ -24,6 +19,9 @@
 ## Other rules
 - Any member can register an authority or a site. An authority counts for nothing until a site trusts it or a trusted authority endorses it. Both do that by its id, because authorities choose their own names and two may share one.
 - The join code is checked before the name and the password. One that isn't text, or is in a body that can't be read, counts as missing.
+- Changing a password ends all of the member's earlier sessions, including the one that asked. A wrong old password gets 403 `bad_password`, and an unfit new one 400. After five wrong tries, one is allowed every 30 s.
+- Every member can read authorities, endorsements, sites and chains, as they could certificates. Only a site's operator can see its jobs.
+- A prefix limits authorities' names as well as people's, as in X.509. So an authority that's limited to /cern can't pass its trust to one named /fnal/ca, even for people under /cern.
 - Of the chains that last equally long, one with the fewest links is returned.
 - A root is trusted without limits or dates. A site that wants limits can register an authority of its own as its root, and endorse others from it.
 - A person is just a name, and needs no account.
@@ -34,8 +32,10 @@
 - A chain for another time (`at`) goes by today's records, so a withdrawn endorsement doesn't count even for a time before its withdrawal.
 - Withdrawing an endorsement again changes nothing. Removing a root that the site doesn't have gets 404.
 - A job that will outlast its credentials may still start. A gap in the past doesn't endanger a job whose person has a chain again.
+- A job isn't endangered by the end of a chain if a renewal is already recorded and leaves no gap.
+- A job runs until its site says that it has finished. One that overruns its expected end is still watched.
 - A withdrawal is named as a danger's cause only if it was made since the job started, and there would otherwise be a chain at the cut-off.
-- Failing that, the cause is `root_removed` if a root that was removed since the job started would give a chain at the cut-off. A site remembers the last 1,000 roots that it removed.
+- Failing that, the cause is `root_removed` if a root that was removed since the job started would give a chain at the cut-off, even if a shorter chain remains. The danger doesn't say which root it was. A site remembers the last 1,000 roots that it removed.
 - Failing that, the cause is the expiry of the last chain before the cut-off, even if the job had been through an earlier gap. If today's roots have given no chain since the job started, it's `root_removed`.
 - Dangers go by the server's clock. If it's set back to before a running job's chain began, the job is listed as cut off, with `root_removed`, until the clock catches up.
 - If a job's chain is lost between its search and its start, the search is repeated. After three such searches the start gets 503 `chain_changed`, and can be sent again.

@@ -12,4 +12,6 @@ limits src/main.stet
   only src/searches, test/, slow/, deps/server may use Clock.now
   // These would make an account without asking for the join code.
   nobody may use members.add_account, members.sign_up_as_guest, members.sign_up_with_identity
+  nobody may use members.add_admin_from_env, members.add_admin_from_env_with
+  nobody may use server/password_reset, server/social_login
   only src/invitations may use settings.Secret.expose

@@ -47,6 +47,7 @@ api /sites/$site/endangered-jobs
 | `POST /join` | `name`, `password`, and `code` if `JOIN_CODE` is set | Makes an account, and returns the `token` that the routes below need |
 | `POST /login` | `name`, `password` | Returns another `token`, and needs none |
 | `POST /logout` | | Ends the session |
+| `POST /password` | `old_password`, `new_password` | Changes your password, ends all of your sessions and returns a new `token`. A forgotten password can't be reset |
 | `POST /authorities`, `POST /sites` | `name` | Registers one, with you as its operator |
 | `GET /authorities`, `GET /sites` | | Lists your own |
 | `GET /authorities/:id`, `GET /sites/:id`, `GET /endorsements/:id` | | Shows anyone's |

@@ -1,5 +1,5 @@
-// Signing up, and logging in and out. An account can't be deleted, since nobody could then withdraw
-// its authorities' endorsements.
+// Signing up, logging in and out, and changing a password. An account can't be deleted, since
+// nobody could then withdraw its authorities' endorsements.
 import error
 import settings
 import server/account
@@ -16,6 +16,7 @@ pub fn add_routes(edit router: http.Router<Text>) {
   router.with(members.slow, group => {
     group.write("POST /join", join)
     group.write("POST /login", log_in)
+    group.write("POST /password", change_password)
   })
 }
 
@@ -39,4 +40,17 @@ fn log_in(_: Anyone<NoLimit>, request: Request) -> Response {
 
 fn log_out(caller: SignedIn<Text>, request: Request) -> Response {
   members.log_out(request, caller, database)
+}
+
+fn change_password(caller: SignedIn<Text>, request: Request) -> Response {
+  old_password = account.password_in(request, "old_password")
+  new_password = account.password_in(request, "new_password")
+  members.new_password(
+    request,
+    caller,
+    old_password,
+    new_password,
+    database,
+    (_, member) => http.json_of(200, member),
+  )
 }

@@ -1,8 +1,9 @@
 import json
 import tasks
 import server/scenarios {
-  Reply, anonymous, as_user, checkpoint, count_writes_containing, run_command, start,
+  Reply, anonymous, as_user, checkpoint, count_writes_containing, power_loss, run_command, start,
 }
+import ./clients { add_authority, try_change_password, endorse, person, sign_up, withdraw }
 import ./main
 
 const code = "sixteen-byte-key"
@@ -108,6 +109,78 @@ test "with no code set, anyone can join, and any code is ignored" with scenarios
     expect try_join("ann").status() == 200
     for i, given in [`"wrong"`, `""`, `"\u0000"`, "null", "5", "[]"] {
       expect try_join("bo{i}", given).status() == 200
+    }
+  })
+}
+
+test "a refused change leaves the password and the sessions as they were" with scenarios {
+  scenarios.run(main.main, () => {
+    (first, second) = (sign_up("ann"), clients.log_in("ann"))
+    expect try_change_password(first, "not her password", "a better one").status() == 403
+    expect try_change_password(anonymous(), "ann password", "a better one").status() == 401
+    expect first.post("/password", `{"new_password":"a better one"}`).status() == 400
+    for unfit in ["x".repeat(5000), "", "short", "password"] {
+      joining = json.object().put("name", "bo").put("password", unfit).finish()
+      expect anonymous().post("/join", joining).status() == 400
+      expect try_change_password(first, "ann password", unfit).status() == 400
+    }
+
+    expect first.get("/sites").status() == 200 and second.get("/sites").status() == 200
+    expect try_log_in("ann", "ann password").status() == 200
+    expect try_log_in("ann", "a better one").status() == 401
+  })
+}
+
+test "changing a password ends that member's earlier sessions, for good" with scenarios {
+  scenarios.run(main.main, () => {
+    (first, second, bo) = (sign_up("ann"), clients.log_in("ann"), sign_up("bo"))
+    root = add_authority(first, "/root")
+    ids = [8, 9].map(until => endorse(first, root, person("/cern/ada"), until))
+    changed = try_change_password(first, "ann password", "a better one")
+    expect changed.status() == 200
+    ann = as_user("ann").with_login(changed)
+    for id in ids {
+      expect withdraw(first, id).status() == 401 and withdraw(second, id).status() == 401
+      expect withdraw(ann, id).status() == 200 and bo.get("/sites").status() == 200
+      expect try_log_in("ann", "ann password").status() == 401
+      expect try_log_in("ann", "a better one").status() == 200
+      power_loss()
+      start([])
+    }
+  })
+}
+
+test "a thief who logs in as the password is changed isn't left with a session" with scenarios {
+  scenarios.run(main.main, () => {
+    ann = sign_up("ann")
+    (changed, stolen) = simulate(
+      only: [],
+      () => tasks.all(
+        () => try_change_password(ann, "ann password", "a better one"),
+        () => try_log_in("ann", "ann password"),
+      ),
+    )
+
+    expect changed.status() == 200
+    if stolen.status() == 200 {
+      expect as_user("thief").with_login(stolen).get("/sites").status() == 401
+    }
+  })
+}
+
+test "of two changes at once, only one takes effect" with scenarios {
+  scenarios.run(main.main, () => {
+    sessions = [sign_up("ann"), clients.log_in("ann")]
+    replies = simulate(
+      only: [],
+      () => tasks.map_index(
+        2,
+        i => try_change_password(sessions[i], "ann password", "a better one {i}"),
+      ),
+    )
+    expect replies.count(reply => reply.status() == 200) == 1
+    for i, reply in replies {
+      expect (try_log_in("ann", "a better one {i}").status() == 200) == (reply.status() == 200)
     }
   })
 }

@@ -10,8 +10,8 @@ import server/scenarios {
 }
 import server/two_worlds
 import ./clients {
-  add_authority, add_site, authority, blame_at, chain_of, endangered_ids, revise_job, start_job,
-  try_job, endorse, log_in, march, person, sign_up, try_endorse, withdraw,
+  add_authority, add_site, authority, blame_at, chain_of, try_change_password, endangered_ids,
+  revise_job, start_job, try_job, endorse, log_in, march, person, sign_up, try_endorse, withdraw,
 }
 import ./mirror
 import ./samples { ada }
@@ -543,6 +543,7 @@ test "nobody but a site's operator can tell that it has a job" with scenarios {
       () => try_job(ann, anns, ada, until: 12),
     )
     for until in [5, 12] { _ = start_job(bo, bos, ada, until) }
+    _ = try_change_password(bo, "not his password", "a better one")
     worlds.also_get(["/sites/{anns}/chain?person={ada}", "/sites/{bos}/jobs?limit=1"])
   })
 }
@@ -555,7 +556,8 @@ test "the server agrees with the model through a random history" (seed: Int) wit
 }
 
 fn set_up_customer(name: Str) -> Customer {
-  (owner, spare) = (sign_up(name), log_in(name))
+  expect try_change_password(sign_up(name), "{name} password", "{name} password").status() == 200
+  (owner, spare) = (log_in(name), log_in(name))
   (root, lab) = (add_authority(owner, "/{name}/root"), add_authority(owner, "/{name}/lab"))
   _ = endorse(owner, root, authority(lab, "/{name}", 1), until: 20)
   _ = endorse(owner, lab, person("/{name}/ada"), until: 9)

@@ -15,9 +15,9 @@ const max_wait = 10s
 // Without this, a route whose search takes over 250 ms gets 500 whenever the server is busy.
 pub const slow_read = http.Options { slow: :finish }
 
-// For a route that calls `run_with_deadline`. Its search goes on to the end of the part that it's
-// in, however slow that is, and with a time limit of its own it isn't stopped for its CPU time.
-pub const read_with_deadline = http.Options { time_limit: 5m }
+// For a route that calls `run_with_deadline`, whose search has to finish the part that it's in,
+// however slow that is. A request may use 40 times `cpu` in all, so `time_limit` comes first.
+pub const read_with_deadline = http.Options { time_limit: 5m, cpu: 10s }
 
 // Waits for the caller's turn, and then gives `search` the State and the time.
 pub fn run<T: Copy + Owned>(

@@ -1,6 +1,7 @@
 // Signing up, logging in and out, and changing a password. An account can't be deleted, since
 // nobody could then withdraw its authorities' endorsements.
 import error
+import json
 import settings
 import server/account
 import server/http { Anyone, NoLimit, Request, Response, SignedIn }
@@ -45,12 +46,7 @@ fn log_out(caller: SignedIn<Text>, request: Request) -> Response {
 fn change_password(caller: SignedIn<Text>, request: Request) -> Response {
   old_password = account.password_in(request, "old_password")
   new_password = account.password_in(request, "new_password")
-  members.new_password(
-    request,
-    caller,
-    old_password,
-    new_password,
-    database,
-    (_, member) => http.json_of(200, member),
-  )
+  members.new_password(request, caller, old_password, new_password, database, (_, _) => {
+    http.json(200, json.object().finish())  // The library adds `token`.
+  })
 }

@@ -71,7 +71,7 @@ A page of either list of jobs is sent once it has been worked on for about 5 s, 
 
 The proofs trust the library's store, its indexes and its sign-in, and cover the calls that return.
 
-Proved of the functions that the routes call, for any stored endorsements and roots. This includes loading them, and the shortcut that spares a search for each job.
+Proved of the functions that the routes call, for any stored endorsements and roots. This includes loading them, and the shortcuts by which one person's jobs share a search.
 - A chain that's returned runs from a root to the person. Each link is a stored endorsement that's in force, and respects all the name and length limits above it.
 - It ends exactly when its earliest link does.
 - If there's a valid chain then one is returned, and no other lasts longer. All three hold for any `at`.
@@ -79,6 +79,7 @@ Proved of the functions that the routes call, for any stored endorsements and ro
 - The search for a new job admits it exactly when its person has a valid chain.
 - A job has a danger exactly when it will be without a valid chain, and `cut_off_at` is the first such moment.
 - A danger's `cause` is the one that NOTES.md gives, going by the removals of roots that the site has recorded. This leaves out a clock that's been set back to before the job's start.
+- After its first job, a page begins another job's search only if its deadline says that there's time.
 
 Proved of every route, including any that's added later:
 - A job is saved only if its person has a valid chain at its site, at that moment and in the same change. Its person and its start never change.
@@ -90,17 +91,22 @@ Proved of every route, including any that's added later:
 
 Proved in part:
 - The forecast's `endorsements` are the withdrawn links of a chain that would have been valid at the cut-off, or the links that ended the last chain before it. That's proved of the graph that the forecast is given. That they reach the reply is only tested.
+- Only `POST /join` makes accounts, and only once its check has passed. With a join code, that check passes just the same text. That it's given the setting and the request's `code` is only tested.
 - Listing, revising or finishing the jobs of someone else's site is refused in the same way, whatever jobs it has. That no other reply gives a job away is only tested, and nothing checks how long a reply takes.
 
 Only tested:
 - That each route gives those functions what was asked for, accepts a valid request and sends their answer, and that a list leaves out no job. The server is compared with a slow model through random histories of endorsements, withdrawals, roots and jobs.
 - Recording when a root was removed, the choice between chains that end together, and that a search finishes.
-- Paging, a job's start racing a withdrawal or a root's removal, and surviving a crash or a bad disk.
+- That the pages of a list have each job once, in order and with its danger, wherever they end, and that the deadline comes after 5 s.
+- When an endorsement stops counting toward quotas, changing a password, and keeping the join code out of logs and replies.
+- Other paging, a job's start racing a withdrawal or a root's removal, and surviving a crash or a bad disk.
 - That a start searches again if its chain is lost, and that replacing an endorsement leaves no gap.
 - That a person's search loads only what authorities that are trusted for them have issued. It still skims anyone's endorsements of that person, at about 0.05 s for 100,000.
-- Size. Checking 100,000 jobs of 10,000 people under 100 authorities takes about 0.1 s. A list makes one search for each person and each renewal, and a job that spans 100,000 renewals takes 0.5 s. One search of a deliberate tangle of 100,000 endorsements between authorities takes 1 to 2 s. Explaining a danger takes a few more searches for each job, which may go through what was withdrawn or removed since it started, so a tangle can make a list time out (NOTES.md).
-- That one member's slow searches don't hold up another's. The gate leaves this out, since it compares times. After `stet build`, run:
+- Size. Checking 100,000 jobs of 10,000 people under 100 authorities takes about 0.1 s. A list makes one search for each person and each renewal, and a job that spans 100,000 renewals takes 0.5 s. One search of a deliberate tangle of 100,000 endorsements between authorities takes 1 to 2 s. Explaining a danger takes a few more searches, which may go through what was withdrawn or removed since the job started. A page makes them once for the jobs that share them, so 100 jobs behind a withdrawn tangle are listed in about 3 s.
+- That one member's slow searches don't hold up another's (crowding), that a list which needs a minute of searches gets through in pages (many_people), and that a page finishes a job that takes 40 s (one_slow_job). The gate leaves these out. After `stet build`, run:
 
-      PROGRAM=$PWD/tmp/main PORT=8081 URL=http://127.0.0.1:8081 DATA=$(mktemp -d) stet run slow/crowding.stet
+      for script in slow/*.stet; do
+        PROGRAM=$PWD/tmp/main PORT=8081 URL=http://127.0.0.1:8081 DATA=$(mktemp -d) stet run $script
+      done
 
 Names, dates and quotas are checked at run time.

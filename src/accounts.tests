@@ -68,6 +68,7 @@ test "nothing but the exact code makes an account, or tells whether a name is ta
       replies.push(try_join(name))
     }
 
+    for body in ["", "[]", "\{\"code\":"] { replies.push(anonymous().post("/join", body)) }
     expect replies[0].status() == 200 and replies[1..].all(reply => is_not_invited(reply))
     expect try_log_in("ann", "ann password").status() == 401
 

@@ -46,7 +46,7 @@ pub Timer is Deadline {
 pub fn run_with_deadline<T: Copy + Owned>(
   caller: SignedIn<Text>,
   allowed: Duration,
-  search: concurrent fn(State, Moment, Timer) -> T fails error.Error,
+  search: concurrent nonsaving fn(State, Moment, Timer) -> T fails error.Error,
 ) -> T {
   take_turn(caller, (saved, now) => {
     timer = Timer { ends_at: Clock.monotonic() + allowed }

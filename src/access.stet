@@ -3,6 +3,7 @@ import error
 import server/http { SignedIn }
 import server/private_rows { Private, Reader }
 import server/saved_state { Tx }
+import ./bans { Ban, Details }
 import ./state { Job, Site, State }
 
 pub fn check_speaks_for(state: State, member: Str, authority: Str) {
@@ -17,7 +18,8 @@ pub fn own_site(state: State, member: Str, id: Str) -> Site {
   site
 }
 
-// The caller, once they're known to operate `site`. It's the only way to look inside a job.
+// The caller, once they're known to operate `site`. It's the only way to look inside a job, or
+// at a ban's details.
 pub check Operator { pub readonly site: Site, reader: Reader }
 
 pub fn operator_of(state: State, caller: SignedIn<Text>, site: Str) -> Operator {
@@ -39,4 +41,10 @@ pub fn Operator.read_job(self, stored: Private<Job>) -> Job {
   claim stored.owner == @reader.owner
 
   stored.read(@reader) else panic("a job belongs to its site's operator")
+}
+
+pub fn Operator.read_details(self, ban: Ban) -> Details {
+  claim ban.details.owner == @reader.owner
+
+  ban.details.read(@reader) else panic("a ban belongs to its site's operator")
 }

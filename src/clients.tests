@@ -24,8 +24,10 @@ pub fn add_authority(client: TestClient, name: Str) -> Text {
   created_id(client.post("/authorities", json.object().put("name", name).finish()))
 }
 
-// A date in March 2027. Every scene starts on the 1st, at 09:00.
-pub fn march(day: Int) -> Text { "2027-03-{day.zero_pad(2)}T00:00:00.000Z" }
+// A date in March 2027, or counted on from it. Every scene starts on the 1st, at 09:00.
+pub fn march(day: Int) -> Text { "{Moment.from_seconds(1_803_859_200) + 24h * (day - 1)}" }
+
+expect march(1) == "2027-03-01T00:00:00.000Z"
 
 pub fn person(name: Str) -> Text {
   json.object().put("type", "person").put("name", name).finish()
@@ -100,4 +102,25 @@ pub fn blame_at(client: TestClient, site: Str) -> (Text, List<Text>)? {
   if reply.json_at("items.0.danger") == "null" { return none }
   ids = json.decode<List<Text>>(reply.json_at("items.0.danger.endorsements"))
   (reply.text_at("items.0.danger.cause"), ids)
+}
+
+pub fn people(prefix: Str) -> Text {
+  json.object().put("type", "people").put("prefix", prefix).finish()
+}
+
+pub fn issuer(id: Str) -> Text {
+  json.object().put("type", "authority").put("authority", id).finish()
+}
+
+pub fn try_ban(client: TestClient, site: Str, subject: Str, ends_at: Str? = none) -> Reply {
+  end = ends_at.map(text => json.quote(text)) else "null"
+  client.post("/sites/{site}/bans", "\{\"subject\":{subject},\"ends_at\":{end}}")
+}
+
+pub fn add_ban(client: TestClient, site: Str, subject: Str, ends_at: Str? = none) -> Text {
+  created_id(try_ban(client, site, subject, ends_at))
+}
+
+pub fn lift(client: TestClient, site: Str, ban: Str) -> Reply {
+  client.delete("/sites/{site}/bans/{ban}")
 }

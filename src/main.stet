@@ -15,6 +15,7 @@ import ./access
 import ./accounts
 import ./admissions
 import ./authority_routes
+import ./ban_routes
 import ./chains
 import ./endorsement_routes
 import ./invitations
@@ -24,7 +25,8 @@ import ./site_routes
 import ./state { database }
 import ./watch { Watch }
 
-// With the claims in access.stet, this keeps a stored job from anyone but its site's operator.
+// With the claims in access.stet, this keeps a stored job, and a ban's details, from anyone but
+// the site's operator.
 claim never uses private_rows.read_as except [access.operator_of, access.operator_in_change]
 
 // With the claim in `join`, nobody gets an account without an invitation.
@@ -47,6 +49,7 @@ fn add_routes(edit router: http.Router<Text>) {
   endorsement_routes.add_routes(edit router)
   site_routes.add_routes(edit router)
   job_routes.add_routes(edit router)
+  ban_routes.add_routes(edit router)
   router.health("/healthz", () => true)
 }
 

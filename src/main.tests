@@ -12,6 +12,7 @@ import server/two_worlds
 import ./clients {
   add_authority, add_site, authority, blame_at, chain_of, try_change_password, endangered_ids,
   revise_job, start_job, try_job, endorse, log_in, march, person, sign_up, try_endorse, withdraw,
+  add_ban, issuer, people, try_ban,
 }
 import ./mirror
 import ./samples { ada }
@@ -345,9 +346,9 @@ test "a job that races the removal of a root is refused, or is there by then and
 }
 
 // Replaces one of Ada's endorsements with another that starts now.
-fn replace_endorsement(client: TestClient, issuer: Str, id: Str) {
+fn replace_endorsement(client: TestClient, root: Str, id: Str) {
   body = "\{\"subject\":{person(ada)},\"ends_at\":\"{march(9)}\"}"
-  expect client.post("/authorities/{issuer}/endorsements", body).status() == 201
+  expect client.post("/authorities/{root}/endorsements", body).status() == 201
   expect withdraw(client, id).status() == 200
 }
 
@@ -543,8 +544,31 @@ test "nobody but a site's operator can tell that it has a job" with scenarios {
       () => try_job(ann, anns, ada, until: 12),
     )
     for until in [5, 12] { _ = start_job(bo, bos, ada, until) }
+    _ = add_ban(bo, bos, people("/fnal"))
     _ = try_change_password(bo, "not his password", "a better one")
     worlds.also_get(["/sites/{anns}/chain?person={ada}", "/sites/{bos}/jobs?limit=1"])
+  })
+}
+
+test "nobody but a site's operator can tell what its bans say" with scenarios {
+  set_time_limit(5m)
+  two_worlds.run(with_server, worlds => {
+    (ann, bo) = (sign_up("ann"), sign_up("bo"))
+    root = add_authority(bo, "/root")
+    _ = endorse(bo, root, person(ada), until: 9)
+    (anns, bos) = (add_site(ann, [root]), add_site(bo, [root]))
+
+    // Either ban takes Ada's chain away, which anyone may see.
+    _ = worlds.secretly_either(
+      owner: ann,
+      outsiders: [bo, anonymous()],
+      () => ann.post("/sites/{anns}/bans", "\{\"subject\":{people(ada)},\"reason\":\"stolen\"}"),
+      () => try_ban(ann, anns, people("/cern"), ends_at: march(20)),
+    )
+    _ = add_ban(bo, bos, people("/fnal"))
+    _ = start_job(bo, bos, ada, until: 12)
+    _ = try_change_password(bo, "not his password", "a better one")
+    worlds.also_get(["/sites/{anns}/chain?person={ada}", "/sites/{bos}/bans?limit=1"])
   })
 }
 
@@ -564,6 +588,8 @@ fn set_up_customer(name: Str) -> Customer {
   site = add_site(owner, [root])
   _ = chain_of(owner, site, "/{name}/ada")
   _ = revise_job(owner, site, start_job(owner, site, "/{name}/ada", until: 5), until: 12)
+  _ = add_ban(owner, site, issuer(add_authority(owner, "/{name}/rogue")), ends_at: march(9))
+  _ = owner.post("/sites/{site}/bans", "\{\"subject\":{people("/{name}/bo")},\"reason\":\"left\"}")
   Customer { people: [owner], leavers: [(spare, spare.new_request("POST", "/logout", ""))] }
 }
 
@@ -575,9 +601,10 @@ test "each route keeps customers apart, except for reads of the public records" 
     :shared("GET /endorsements/:id"),
     :shared("GET /sites/:site"),
     :shared("GET /sites/:site/chain"),
-    // Any authority may be trusted or endorsed, whoever operates it.
+    // Any authority may be trusted, endorsed or banned, whoever operates it.
     :shared_input("PUT /sites/:site/roots/:authority", "authority"),
     :shared_input("POST /authorities/:issuer/endorsements", "authority"),
+    :shared_input("POST /sites/:site/bans", "authority"),
   ])
 }
 

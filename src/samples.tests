@@ -1,4 +1,6 @@
 // Builds small graphs for tests. An authority's id is its name, and a link's id is its position.
+import server/private_rows { Private }
+import ./bans { Ban, Details, Target }
 import ./chains { Graph }
 import ./endorsements { Delegation, Endorsement, MaxLength }
 import ./names { Name, Prefix }
@@ -26,6 +28,11 @@ pub fn delegate(
 
 pub fn withdrawn(endorsement: Endorsement, on: Int = 0) -> Endorsement {
   Endorsement { ..endorsement, withdrawn_at: day(on) }
+}
+
+pub fn ban(take target: Target, until: Int? = none, owner: Str = "ann") -> Ban {
+  details = Private(owner, Details { reason: none, created_at: day(0) })
+  Ban { target, ends_at: until.map(number => day(number)), details }
 }
 
 pub fn graph_of(recorded: [Endorsement], roots: List<Text> = ["/root"]) -> Graph {

@@ -3,6 +3,7 @@ import server/private_rows { Private }
 import server/saved_state { Tx }
 import server/store
 import ./admissions
+import ./bans { Ban, BanIndexes }
 import ./endorsements { Endorsement }
 import ./forecast { Run }
 import ./names { Name }
@@ -92,6 +93,7 @@ pub data State {
   endorsements: store.Table<Text, Endorsement, store.InMemory, EndorsementIndexes> = store.Table(),
   sites: store.Table<Text, Site, store.InMemory, SiteIndexes> = store.Table(),
   jobs: store.Table<(Text, Text), Private<Job>> = store.Table(),  // by site and id
+  bans: store.Table<(Text, Text), Ban, store.InMemory, BanIndexes> = store.Table(),  // likewise
 }
 
 pub State is store.Tables
@@ -103,7 +105,7 @@ pub State is saved_state.Stored {
 
   fn rules(before: State, after: State, edit tx: Tx) {
     // A new table won't compile until it's listed here.
-    State { authorities, endorsements, sites, jobs } = after
+    State { authorities, endorsements, sites, jobs, bans } = after
 
     own_authorities = authorities.all_changes(before.authorities, (_, was, now) => {
       was is none and now?.operator == tx.user_id
@@ -148,10 +150,11 @@ pub State is saved_state.Stored {
       endorsements.all_changes(before.endorsements, (other, _, _) => other == id)
         and sites.all_changes(before.sites, (_, _, _) => false)
         and jobs.all_changes(before.jobs, (_, _, _) => false)
+        and bans.all_changes(before.bans, (_, _, _) => false)
     })
 
     kept_only_itself =
-      tx.keeps_rule("a withdrawal changes no other endorsement, site or job", only_itself)
+      tx.keeps_rule("a withdrawal changes no other endorsement, site, job or ban", only_itself)
     proved require kept_only_itself
 
     own_sites = sites.all_old_rows(before.sites, site => site.operator == tx.user_id)
@@ -165,6 +168,25 @@ pub State is saved_state.Stored {
     ) and jobs.all_new_values(before.jobs, job => job.owner, id => id == tx.user_id)
     kept_own_jobs = tx.keeps_rule("a site's jobs belong to its operator", own_jobs)
     proved require kept_own_jobs
+
+    own_bans = bans.all_changes(before.bans, ((site, _), _, now) => {
+      sites.get(site)?.operator == tx.user_id and (now is none or now?.details.owner == tx.user_id)
+    })
+
+    kept_own_bans = tx.keeps_rule("a site's bans belong to its operator", own_bans)
+    proved require kept_own_bans
+
+    bans_stand_alone = bans.all_changes(before.bans, (key, was, now) => {
+      (was is none or now is none)
+        and bans.all_changes(before.bans, (other, _, _) => other == key)
+        and endorsements.all_changes(before.endorsements, (_, _, _) => false)
+        and sites.all_changes(before.sites, (_, _, _) => false)
+        and jobs.all_changes(before.jobs, (_, _, _) => false)
+    })
+
+    kept_bans_stand_alone =
+      tx.keeps_rule("a ban is only made or lifted, which changes nothing else", bans_stand_alone)
+    proved require kept_bans_stand_alone
 
     // This is proved of every route but isn't run, since it would take a search.
     if not tx.skips_proof {
@@ -223,5 +245,15 @@ fn check_quotas(before: State, after: State, edit tx: Tx) {
       ((site, _), _, _) => after.jobs.count_under(site) <= 100_000,
     ),
     message: "This site has too many running jobs.",
+  )
+
+  tx.guard_rule(
+    "a site has at most 10,000 bans that haven't ended",
+    after.bans.all_changes(before.bans, ((site, _), _, now) => {
+      now is none
+        or after.bans.all_by(it => it.site_until).under(site).after((site, tx.now)).count()
+          <= 10_000
+    }),
+    message: "This site has too many bans.",
   )
 }

@@ -2,7 +2,7 @@
 // would notice if a rule were weakened or removed.
 import random { Rng }
 import ./endorsements { Delegation }
-import ./samples { ada, day, delegate, vouch, withdrawn }
+import ./samples { ada, ban, day, delegate, vouch, withdrawn }
 
 // Ann operates everything here.
 fn sample_state() -> State {
@@ -13,6 +13,7 @@ fn sample_state() -> State {
   state.endorsements.put("withdrawn", withdrawn(vouch("ca", 9)))
   put_site(edit state, "site", "ann")
   put_job(edit state, "job", "ann")
+  state.bans.put(("site", "ban"), ban(:people(ada)))
   state
 }
 
@@ -83,13 +84,14 @@ fn may_withdraw_and(make_edit: fn(edit State)) -> Bool {
   })
 }
 
-test "a withdrawal changes no other endorsement, site or job" {
+test "a withdrawal changes no other endorsement, site, job or ban" {
   expect may_withdraw_and(_ => {})
   expect not may_withdraw_and(
     state => state.endorsements.put("renewal", withdrawn(vouch("ca", 20)))
   )
   expect not may_withdraw_and(state => put_site(edit state, "site", "ann", root_count: 1))
   expect not may_withdraw_and(state => state.jobs.remove(("site", "job")))
+  expect not may_withdraw_and(state => state.bans.remove(("site", "ban")))
 }
 
 fn may_add(count: Int, endorsement: Endorsement) -> Bool {
@@ -193,4 +195,51 @@ test "a site has at most 100,000 running jobs" {
   set_time_limit(120s)
   expect is_allowed("ann", state => for i in 1..100_000 { put_job(edit state, "{i}", "ann") })
   expect not is_allowed("ann", state => for i in 1..100_001 { put_job(edit state, "{i}", "ann") })
+}
+
+test "a site's bans belong to its operator" {
+  (user_id, owner) = (each("ann", "bo"), each("ann", "bo"))
+  expect is_allowed(user_id, state => state.bans.remove(("site", "ban"))) == (user_id == "ann")
+  expect is_allowed(
+    user_id,
+    state => state.bans.put(("site", "new"), ban(:people("/"), owner: owner)),
+  ) == (user_id == "ann" and owner == "ann")
+}
+
+fn may_ban_and(make_edit: fn(edit State)) -> Bool {
+  is_allowed("ann", state => {
+    state.bans.put(("site", "new"), ban(:authority("ca")))
+    make_edit(edit state)
+  })
+}
+
+test "a ban is only made or lifted, which changes nothing else" {
+  expect may_ban_and(_ => {})
+  expect not may_ban_and(state => state.bans.remove(("site", "ban")))
+  expect not may_ban_and(state => state.endorsements.put("new", vouch("ca", 9)))
+  expect not may_ban_and(state => put_site(edit state, "site", "ann", root_count: 1))
+  expect not may_ban_and(state => state.jobs.remove(("site", "job")))
+  expect not is_allowed(
+    "ann",
+    state => state.bans.put(("site", "ban"), ban(:people(ada), until: 1)),
+  )
+}
+
+test "a site has at most 10,000 bans that haven't ended, and can always lift one" {
+  var before = sample_state()
+  for i in 0..9998 {
+    before.bans.put(("site", "{i}"), ban(:people(ada), until: 1))
+  }
+
+  before.bans.put(("site", "just ended"), ban(:people(ada), until: 0))
+  before.bans.put(("site after", "ban"), ban(:people(ada)))
+  for i, has_room in [true, false, false] {
+    expect has_room == is_allowed_after(
+      before,
+      "ann",
+      state => state.bans.put(("site", "new"), ban(:people("/"))),
+    )
+    expect is_allowed_after(before, "ann", state => state.bans.remove(("site", "ban")))
+    before.bans.put(("site", "extra {i}"), ban(:people(ada)))
+  }
 }

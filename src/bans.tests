@@ -1,0 +1,113 @@
+// These tests run the real server on a simulated network, disk and clock.
+import server/scenarios { TestClient, move_clock, power_loss, start }
+import ./clients {
+  add_authority, add_ban, add_site, authority, endorse, issuer, lift, march, people, person,
+  sign_up, try_ban,
+}
+import ./main
+
+// Ann operates the authorities and `site`. Bo operates `other`, which has the same root.
+data Grid {
+  ann: TestClient,
+  bo: TestClient,
+  site: Text,
+  other: Text,
+  root: Text,
+  main: Text,
+  spare: Text,
+  root_to_main: Text,
+  main_to_bo: Text,
+  spare_to_ada: Text,
+}
+
+fn with_grid(scene: fn(Grid)) {
+  scenarios.run(main.main, () => {
+    (ann, bo) = (sign_up("ann"), sign_up("bo"))
+    root = add_authority(ann, "/root")
+    (main_ca, spare) = (add_authority(ann, "/cern/ca"), add_authority(ann, "/cern/ca"))
+    root_to_main = endorse(ann, root, authority(main_ca, "/cern", 1), until: 100)
+    _ = endorse(ann, root, authority(spare, "/cern", 1), until: 100)
+    _ = endorse(ann, main_ca, person("/cern/ada"), until: 30)
+    _ = endorse(ann, main_ca, person("/cern/adam"), until: 30)
+    scene(Grid {
+      ann,
+      bo,
+      site: add_site(ann, [root]),
+      other: add_site(bo, [root]),
+      root,
+      main: main_ca,
+      spare,
+      root_to_main,
+      main_to_bo: endorse(ann, main_ca, person("/cern/bo"), until: 30),
+      spare_to_ada: endorse(ann, spare, person("/cern/ada"), until: 5),
+    })
+  })
+}
+
+test "bans are listed in pages as they were made, until they're lifted" with scenarios {
+  with_grid(grid => {
+    Grid { ann, site, .. } = grid
+    terms = "\"subject\":{issuer(grid.main)},\"ends_at\":\"{march(2)}\",\"reason\":\"stolen\""
+    full = ann.post("/sites/{site}/bans", "\{{terms}}")
+    expect full.status() == 201 and full.body.contains(terms)
+    expect full.is_time_near("created_at", 0s)
+    bare = ann.post("/sites/{site}/bans", "\{\"subject\":{people("/cern")}}")
+    expect bare.json_at("subject") == people("/cern")
+    expect bare.json_at("ends_at") == "null" and bare.json_at("reason") == "null"
+
+    power_loss()
+    start([])
+    move_clock(48h)
+    first = ann.get("/sites/{site}/bans?limit=1")
+    second = ann.get("/sites/{site}/bans?limit=1&from={first.text_at("next")}")
+    expect first.json_at("items") == "[{full.body}]" and second.json_at("items") == "[{bare.body}]"
+    expect second.json_at("next") == "null"
+
+    expect lift(ann, site, full.text_at("id")).status() == 204
+    expect lift(ann, site, full.text_at("id")).status() == 404
+    expect ann.get("/sites/{site}/bans").json_at("items") == "[{bare.body}]"
+  })
+}
+
+test "another member is refused as for a site's jobs, whether or not the ban exists"
+    with scenarios {
+  with_grid(grid => {
+    Grid { ann, bo, site, .. } = grid
+    ban = add_ban(ann, site, people("/cern/ada"))
+    refusals = [
+      try_ban(bo, site, people("/cern/bo")),
+      try_ban(bo, site, issuer("nobody")),
+      bo.get("/sites/{site}/bans"),
+      lift(bo, site, ban),
+      lift(bo, site, "nothing"),
+      bo.get("/sites/{site}/jobs"),
+    ]
+    for refusal in refusals {
+      expect refusal.status() == 403 and refusal.text_at("error") == "not_your_site"
+    }
+
+    expect lift(bo, grid.other, ban).status() == 404
+    expect bo.get("/sites/nowhere/bans").status() == 404
+    expect bo.get("/sites/{grid.other}/bans").int_at("items.size") == 0
+    expect ann.get("/sites/{site}/bans").int_at("items.size") == 1
+  })
+}
+
+test "a ban with bad terms is refused" with scenarios {
+  with_grid(grid => {
+    Grid { ann, site, .. } = grid
+    for prefix in ["cern", "", "/cern/", "/cern/ada\u{a0}"] {
+      expect try_ban(ann, site, people(prefix)).status() == 400
+    }
+
+    unknown = try_ban(ann, site, issuer("nobody"))
+    expect unknown.status() == 400 and unknown.text_at("error") == "unknown_authority"
+    ended = try_ban(ann, site, people("/"), ends_at: "2027-02-28T09:00:00Z")
+    expect ended.status() == 400 and ended.text_at("error") == "bad_dates"
+    for (size, status) in [(0, 400), (257, 400), (256, 201)] {
+      expect ann.get("/sites/{site}/bans").int_at("items.size") == 0
+      body = "\{\"subject\":{people("/")},\"reason\":\"{"x".repeat(size)}\"}"
+      expect ann.post("/sites/{site}/bans", body).status() == status
+    }
+  })
+}

@@ -1,5 +1,6 @@
 // Decides whether a job may start at a site.
 import server/private_rows { Reader }
+import ./bans { Bans }
 import ./chains { Chain, Query }
 import ./forecast { Danger, Run }
 import ./graphs
@@ -19,6 +20,7 @@ pub spec fn admits_only_by_chains(before: State, after: State, now: Moment) -> B
             and graphs.has_chain(after.endorsements, site.roots, Query {
               person: run.person,
               at: now,
+              bans: after.bans_at(key.0),
             })
         }
       }
@@ -32,33 +34,37 @@ spec fn run_in(state: State, key: (Text, Text), reader: Reader) -> Run? {
 }
 
 // The chain that lets a job start, and the danger that the job will then be in.
-pub type Admission { query: Query, chain: Chain, pub readonly danger: Danger? }
-  claim chains.follows_rules(@chain.links, @query)
-  claim @query == Query { person: @query.person, at: @query.at }
+pub type Admission { person: Text, chain: Chain, pub readonly danger: Danger? }
+  claim chains.is_connected(@chain.links, @person) and chains.respects_limits(@chain.links)
+  claim every link in @chain.links { link.terms.withdrawn_at is none }
 
 // Returns none if the person has no valid chain as the job starts.
-pub fn admit(stored: Endorsements, site: Site, run: Run) -> Admission? {
+pub fn admit(stored: Endorsements, site: Site, bans: Bans, run: Run) -> Admission? {
   claim (result is not none)
-    == graphs.has_chain(stored, site.roots, Query { person: run.person, at: run.started_at })
+    == graphs.has_chain(stored, site.roots, Query { person: run.person, at: run.started_at, bans })
 
-  var watch = Watch(stored, site, run.started_at)
+  var watch = Watch(stored, site, bans, run.started_at)
   chain = try watch.chain_for(run.person)
-  Admission {
-    query: Query { person: run.person, at: run.started_at },
-    chain,
-    danger: watch.danger_to(run),
-  }
+  Admission { person: run.person, chain, danger: watch.danger_to(run) }
 }
 
 // Whether the chain, which was found in an earlier State, is valid as `run` starts.
-pub fn Admission.still_stands(self, stored: Endorsements, site: Site, run: Run) -> Bool {
+pub fn Admission.still_stands(
+  self,
+  stored: Endorsements,
+  site: Site,
+  bans: Bans,
+  run: Run,
+) -> Bool {
   claim result == graphs.is_valid(@chain.links, stored, site.roots, Query {
     person: run.person,
     at: run.started_at,
+    bans,
   })
 
-  run.person == @query.person
+  run.person == @person
     and @chain.links.all(link => link.terms.starts_at <= run.started_at < link.terms.ends_at)
     and site.roots.has(@chain.links[0].terms.issuer)
     and @chain.links.all(link => stored.get(link.id) == link.terms)
+    and chains.is_unblocked(@chain.links, Query { person: run.person, at: run.started_at, bans })
 }

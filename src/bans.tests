@@ -1,8 +1,8 @@
 // These tests run the real server on a simulated network, disk and clock.
 import server/scenarios { TestClient, move_clock, power_loss, start }
 import ./clients {
-  add_authority, add_ban, add_site, authority, endorse, issuer, lift, march, people, person,
-  sign_up, try_ban,
+  add_authority, add_ban, add_site, authority, chain_of, endorse, issuer, lift, march, people,
+  person, sign_up, try_ban,
 }
 import ./main
 
@@ -109,5 +109,62 @@ test "a ban with bad terms is refused" with scenarios {
       body = "\{\"subject\":{people("/")},\"reason\":\"{"x".repeat(size)}\"}"
       expect ann.post("/sites/{site}/bans", body).status() == status
     }
+  })
+}
+
+test "a ban on people covers whole parts of a name, at any time, and at just one site"
+    with scenarios {
+  with_grid(grid => {
+    Grid { ann, bo, site, .. } = grid
+    move_clock(24h)
+    ban = add_ban(ann, site, people("/cern/ada"))
+    for _ in 0..2 {
+      for at in ["", march(2), march(29)] { expect chain_of(bo, site, "/cern/ada", at) is none }
+      expect chain_of(bo, site, "/cern/adam")?.0 == march(30)
+      expect chain_of(bo, grid.other, "/cern/ada")?.0 == march(30)
+      power_loss()
+      start([])
+    }
+
+    expect lift(ann, site, ban).status() == 204
+    for at in ["", march(2)] { expect chain_of(bo, site, "/cern/ada", at)?.0 == march(30) }
+  })
+}
+
+test "a ban on an authority leaves other chains, and counts until just before its end"
+    with scenarios {
+  with_grid(grid => {
+    Grid { ann, site, .. } = grid
+    _ = add_ban(ann, site, issuer(grid.main), ends_at: march(5))
+    for at in ["", march(4), "2027-03-04T23:59:59.999999Z"] {
+      expect chain_of(ann, site, "/cern/ada", at) is some((end, [_, last]))
+        and end == march(5)
+        and last == grid.spare_to_ada
+      expect chain_of(ann, site, "/cern/bo", at) is none
+    }
+
+    expect chain_of(ann, site, "/cern/ada", at: march(5))?.0 == march(30)
+  })
+}
+
+test "a banned authority can't stand in for another that has the same way down" with scenarios {
+  with_grid(grid => {
+    Grid { ann, site, root, .. } = grid
+    (a, b) = (add_authority(ann, "/cern/a"), add_authority(ann, "/cern/b"))
+    low = add_authority(ann, "/cern/low")
+    _ = endorse(ann, root, authority(a, "/cern", 2), until: 50)
+    _ = endorse(ann, root, authority(b, "/cern", 1), until: 50)
+    _ = endorse(ann, a, authority(low, "/cern", 1), until: 50)
+    b_to_low = endorse(ann, b, authority(low, "/cern", 1), until: 50)
+    low_to_cy = endorse(ann, low, person("/cern/cy"), until: 50)
+    before = chain_of(ann, site, "/cern/cy")
+    expect before?.0 == march(50)
+
+    _ = add_ban(ann, site, people("/cern/a"))
+    expect chain_of(ann, site, "/cern/cy") == before
+    _ = add_ban(ann, site, issuer(a))
+    expect chain_of(ann, site, "/cern/cy") is none
+    root_to_b = endorse(ann, root, authority(b, "/cern", 2), until: 20)
+    expect chain_of(ann, site, "/cern/cy") == (march(20), [root_to_b, b_to_low, low_to_cy])
   })
 }

@@ -6,6 +6,7 @@
 // That's at most one for each authority, length and part of the person's name.
 part proofs/chains
 
+import ./bans { Bans, Screen }
 import ./endorsements { Endorsement, Party }
 import ./names
 
@@ -35,6 +36,7 @@ pub fn Graph.links_for(self, party: Party) -> [Link] { @links_to.get(party) else
 pub data Query {
   person: Text,
   at: Moment,
+  bans: Bans,
   ignores_withdrawals_from: Moment? = none,
   ignores_expiries_after: Moment? = none,
 }
@@ -53,9 +55,24 @@ spec fn leads_to_person(links: [Link], graph: Graph, query: Query) -> Bool {
 
 // What a chain's links have to be, wherever they're kept and whoever the roots are.
 pub spec fn follows_rules(links: [Link], query: Query) -> Bool {
-  is_connected(links, query.person)
-    and respects_limits(links)
-    and every link in links { is_in_force(link, query) }
+  is_connected(links, query.person) and respects_limits(links) and every link in links {
+    is_in_force(link, query) and not is_blocked(link.terms.issuer, query)
+  }
+}
+
+pub spec fn is_blocked(issuer: Str, query: Query) -> Bool {
+  query.bans.any_blocks(query.person, issuer, query.at)
+}
+
+pub fn is_unblocked(links: [Link], query: Query) -> Bool {
+  claim result == every link in links { not is_blocked(link.terms.issuer, query) }
+
+  var screen = Screen(query.bans, query.person, query.at)
+  for link in links {
+    if screen.blocks(link.terms.issuer) { return false }
+  }
+
+  true
 }
 
 pub spec fn Graph.has(self, link: Link) -> Bool { @links_for(link.terms.subject.party()).has(link) }
@@ -179,7 +196,8 @@ pub fn most_recent(graph: Graph, query: Query, since: Moment) -> Chain? {
       if at < later <= query.at { not has_chain(graph, query, later) }
     }
 
-    // No chain that had begun by `at` outlasts this one, but its links may never have overlapped.
+    // No chain that had begun by `at` outlasts this one. But its links may never have overlapped,
+    // or it may have ended before a ban on it did.
     lenient = Query { ..query, at, ignores_expiries_after: since }
     prove every earlier: Moment {
       every links: List<Link> {
@@ -191,7 +209,8 @@ pub fn most_recent(graph: Graph, query: Query, since: Moment) -> Chain? {
 
     chain = try longest_lasting(graph, lenient)
     at = min(at, chain.ends_at - 1us)
-    if chain.links.all(link => link.terms.starts_at <= at) {
+    if chain.links.all(link => link.terms.starts_at <= at)
+        and is_unblocked(chain.links, Query { ..query, at }) {
       prove is_valid(chain.links, graph, Query { ..query, at })
       return chain
     }
@@ -290,7 +309,12 @@ fn is_usable(link: Link, query: Query) -> Bool {
 
 // `tails` is also the queue: the search has begun to extend the first `started` of them. `newest`
 // has the position of the last tail that was added for each issuer and shared size.
-data Search { tails: List<Tail> = [], started: Size = 0, newest: Map<Text, Map<Int, Size>> = Map() }
+data Search {
+  screen: Screen,
+  tails: List<Tail> = [],
+  started: Size = 0,
+  newest: Map<Text, Map<Int, Size>> = Map(),
+}
 
 // Begins with the person's own endorsements.
 fn Search.new(links: [Link], graph: Graph, query: Query) -> Search {
@@ -298,7 +322,7 @@ fn Search.new(links: [Link], graph: Graph, query: Query) -> Search {
   claim result.started == 0
   claim all_sound(result.tails, graph, query) and has_last_links(result.tails, graph, query)
 
-  var search = Search {}
+  var search = Search { screen: Screen(query.bans, query.person, query.at) }
   for link in links {
     reach = reach_of_last(link, query) else continue
     search.offer(link, [], reach)
@@ -328,7 +352,8 @@ fn Search.extend_next(edit self, graph: Graph, query: Query) {
   }
 }
 
-// Keeps the tail that has `link` on top of `below`, unless a known one can stand in for it.
+// Keeps the tail that has `link` on top of `below`, unless a known one can stand in for it or a ban
+// blocks it.
 fn Search.offer(edit self, link: Link, below: [Link], reach: Reach) {
   claim @started == old @started and improves_on(@tails, old @tails, @started)
   claim has_stand_in(@tails, reach)
@@ -341,6 +366,7 @@ fn Search.offer(edit self, link: Link, below: [Link], reach: Reach) {
     if @tails[at].reach.stands_in_for(reach) { return }
   }
 
+  if @screen.blocks(reach.issuer) { return }
   tail = Tail { links: [link] + below, reach }
   if rivals.get(reach.shared_size) is some(at)
       and at >= @started

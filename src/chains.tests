@@ -1,8 +1,10 @@
+import ./bans { no_bans }
 import ./samples { ada, day, delegate, graph_of, vouch, withdrawn }
 
 // Describes Ada's chain by its links' positions, and the day that it ends.
 fn found(recorded: [Endorsement], on: Int = 0) -> Text {
-  chain = longest_lasting(graph_of(recorded), Query { person: ada, at: day(on) }) else return "none"
+  chain = longest_lasting(graph_of(recorded), Query { person: ada, at: day(on), bans: no_bans() })
+    else return "none"
   "{chain.links.map(link => link.id).join(" ")} until {chain.ends_at.seconds() / 86_400}"
 }
 

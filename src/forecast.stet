@@ -1,4 +1,5 @@
 // Predicts when a person will be left without a valid chain, and says why.
+import ./bans { Bans }
 import ./chains { Chain, Graph, Link, Query }
 import ./sweeps { Sweep }
 
@@ -20,35 +21,36 @@ pub data Finding { danger: Danger, first_start: Moment, last_start: Moment }
 pub fn Finding.holds_for(self, start: Moment) -> Bool { @first_start <= start <= @last_start }
 
 // Returns none if the job's person has a valid chain for as long as the job needs one.
-pub fn find_danger(run: Run, graph: Graph, now: Moment) -> Finding? {
+pub fn find_danger(run: Run, graph: Graph, bans: Bans, now: Moment) -> Finding? {
   claim is_first_gap(
     result?.danger.cut_off_at,
     graph,
-    Query { person: run.person, at: now },
+    Query { person: run.person, at: now, bans },
     run.expected_end,
   )
-  claim if result is some(found) { explains_all(found, run, graph, now) }
+  claim if result is some(found) { explains_all(found, run, graph, bans, now) }
 
-  gap = try first_gap(graph, Query { person: run.person, at: now }, run.expected_end)
-  explain(gap, run, graph, proof_only(now))
+  gap = try first_gap(graph, Query { person: run.person, at: now, bans }, run.expected_end)
+  explain(gap, run, graph, bans, proof_only(now))
 }
 
 // Whether the finding is right for this job, and for each later start that it holds for.
-spec fn explains_all(found: Finding, run: Run, graph: Graph, now: Moment) -> Bool {
+spec fn explains_all(found: Finding, run: Run, graph: Graph, bans: Bans, now: Moment) -> Bool {
   found.first_start == run.started_at
-    and is_explained(found.danger, run, graph, now)
+    and is_explained(found.danger, run, graph, bans, now)
     and every started_at: Moment {
       if found.holds_for(started_at) {
-        is_explained(found.danger, Run { ..run, started_at }, graph, now)
+        is_explained(found.danger, Run { ..run, started_at }, graph, bans, now)
       }
     }
 }
 
 // Whether the danger's cause and endorsements are the right ones, going by the graph's roots.
-pub spec fn is_explained(danger: Danger, run: Run, graph: Graph, now: Moment) -> Bool {
+pub spec fn is_explained(danger: Danger, run: Run, graph: Graph, bans: Bans, now: Moment) -> Bool {
   undone = Query {
     person: run.person,
     at: danger.cut_off_at,
+    bans,
     ignores_withdrawals_from: run.started_at,
   }
 
@@ -129,7 +131,7 @@ pub fn follow_renewals(graph: Graph, query: Query, end: Moment) -> Chain? {
 
     chain = chains.longest_ending_in(own.current, graph, Query { ..query, at }) else return previous
 
-    // A chain stays valid until it ends, so it's safe to skip ahead to then.
+    // A chain stays valid until it ends, since no ban begins later. So it's safe to skip ahead.
     prove every later: Moment {
       if at <= later < chain.ends_at { chains.has_chain(graph, query, later) }
     }
@@ -143,14 +145,14 @@ pub fn follow_renewals(graph: Graph, query: Query, end: Moment) -> Chain? {
 
 // A job that starts later has only fewer chains to look back on. So it has the same explanation,
 // as long as it still has the chain that's found here.
-fn explain(gap: Gap, run: Run, graph: Graph, now: ProofOnly<Moment>) -> Finding {
-  spec query = Query { person: run.person, at: now }
+fn explain(gap: Gap, run: Run, graph: Graph, bans: Bans, now: ProofOnly<Moment>) -> Finding {
+  spec query = Query { person: run.person, at: now, bans }
   proved require not chains.has_chain(graph, query, gap.at)
   proved require leads_up_to(gap.previous, gap.at, graph, query)
-  claim result.danger.cut_off_at == gap.at and explains_all(result, run, graph, now)
+  claim result.danger.cut_off_at == gap.at and explains_all(result, run, graph, bans, now)
 
   // A withdrawal is the cause if there'd be a chain without those made since the job started.
-  undone = Query { person: run.person, at: gap.at, ignores_withdrawals_from: run.started_at }
+  undone = Query { person: run.person, at: gap.at, bans, ignores_withdrawals_from: run.started_at }
   if chains.longest_lasting(graph, undone) is some(chain) {
     withdrawn = chain.links.filter(link => link.terms.withdrawn_at is not none)
     found = gap.finding(run, :withdrawal, withdrawn, last_start_with(chain))

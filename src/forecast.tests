@@ -1,10 +1,11 @@
 import random
 import ./endorsements { Endorsement }
 import ./model
+import ./bans { no_bans }
 import ./samples { ada, day, delegate, graph_of, vouch, withdrawn }
 
 fn danger_to(run: Run, graph: Graph, now: Moment) -> Danger? {
-  find_danger(run, graph, now)?.danger
+  find_danger(run, graph, no_bans(), now)?.danger
 }
 
 // The danger to a job of Ada's that started on day 1.

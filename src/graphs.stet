@@ -3,6 +3,7 @@
 // it isn't trusted for.
 part proofs/graphs
 
+import ./bans { Bans }
 import ./chains { Chain, Graph, Link, Query }
 import ./endorsements { Delegation, Endorsement }
 import ./names
@@ -30,11 +31,17 @@ pub spec fn is_best(found: Chain?, stored: Endorsements, roots: [Text], query: Q
     }
 }
 
-pub fn longest_lasting(stored: Endorsements, roots: [Text], person: Str, at: Moment) -> Chain? {
-  claim is_best(result, stored, roots, Query { person, at })
+pub fn longest_lasting(
+  stored: Endorsements,
+  roots: [Text],
+  bans: Bans,
+  person: Str,
+  at: Moment,
+) -> Chain? {
+  claim is_best(result, stored, roots, Query { person, at, bans })
 
   var loader = Loader(stored, roots, since: at)
-  loader.search(Query { person, at })
+  loader.search(Query { person, at, bans })
 }
 
 // A root's link, and the largest `MaxLength`.

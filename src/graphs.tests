@@ -1,6 +1,7 @@
 import random
 import ./chains { Query }
 import ./model { World }
+import ./bans { no_bans }
 import ./samples { ada, day, delegate, vouch, withdrawn }
 
 fn stored_and_loaded(world: World, since: Moment) -> Graph {
@@ -45,7 +46,7 @@ test "years of renewals don't slow a search, which takes the oldest of equally g
   stored.insert("second", delegate("/root", "/lab", 10))
   stored.insert("ada", vouch("/lab", 9))
   for _ in 0..10_000 {
-    expect longest_lasting(stored, ["/root"], ada, day(0)) is some(chain)
+    expect longest_lasting(stored, ["/root"], no_bans(), ada, day(0)) is some(chain)
       and chain.links[0].id == "first"
   }
 }
@@ -83,7 +84,7 @@ test "a search of the store finds the best of the chains that the model lists" (
     for number in 0..=model.last_day {
       graph = stored_and_loaded(world, since: day(number))
       valid = model.valid_chains(world, day(number))
-      found = chains.longest_lasting(graph, Query { person: ada, at: day(number) })
+      found = chains.longest_lasting(graph, Query { person: ada, at: day(number), bans: no_bans() })
       expect found?.ends_at == valid.map(links => model.end_of(links)).max()
 
       chain = found else continue

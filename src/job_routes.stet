@@ -71,6 +71,7 @@ fn start(caller: SignedIn<Text>, request: Request, site: Str, new: NewJob) -> Re
       admissions.admit(
         state.endorsements,
         access.own_site(state, caller.id, site),
+        state.bans_at(site),
         new.run_from(now),
       )
     })
@@ -104,7 +105,7 @@ fn save_job(
       code: "no_valid_chain",
     )
 
-    if not admission.still_stands(state.endorsements, row, run) {
+    if not admission.still_stands(state.endorsements, row, state.bans_at(site), run) {
       tx.rollback()  // This lets the request make another write.
       fail chain_changed()
     }
@@ -170,7 +171,7 @@ fn check_jobs(
       or after Watch.danger_to returned _ { Deadline.ask returned :ahead }
   }
 
-  var watch = Watch(state.endorsements, operator.site, now)
+  var watch = Watch(state.endorsements, operator.site, state.bans_at(site), now)
   var checked = 0, is_out_of_time = false
   page = state.jobs.all().under(site).page(wanted.from, wanted.limit, ((_, id), stored) => {
     if is_out_of_time { return none }
@@ -216,7 +217,7 @@ fn danger_if_revised(
   now: Moment,
 ) -> Danger? {
   operator = access.operator_of(state, caller, site)
-  var watch = Watch(state.endorsements, operator.site, now)
+  var watch = Watch(state.endorsements, operator.site, state.bans_at(site), now)
   watch.danger_to(revised(operator, state.jobs.get((site, id)), new).run)
 }
 

@@ -74,7 +74,7 @@ test "wherever the pages end, they have each job once, in order and with its dan
   site = error.found(state.sites.get("site"))
   var expected = List<JobView>()
   for id, run in runs {
-    var watch = Watch(state.endorsements, site, day(4))
+    var watch = Watch(state.endorsements, site, state.bans_at("site"), day(4))
     danger = watch.danger_to(run)
     if danger is not none or not only_endangered {
       expected.push(JobView(id.zero_pad(2), Job { run }, danger))

@@ -381,7 +381,7 @@ fn try_job_during(client: TestClient, site: Str, change: concurrent fn() -> Repl
   })
 
   set_disk_fault(:ok)
-  expect changed.status() is 200 | 204
+  expect changed.status() is 200 | 201 | 204
   job
 }
 
@@ -403,6 +403,22 @@ test "a job whose chain is lost between its search and its start needs another" 
       expect job.text_at("danger.cut_off_at") == march(4)
       expect blame_at(ann, site) == ("expiry", [spare])
     }
+  })
+}
+
+test "a job whose chain is banned between its search and its start needs another" with scenarios {
+  has_another = each(true, false)
+  with_server(() => {
+    ann = sign_up("ann")
+    (root, other) = (add_authority(ann, "/root"), add_authority(ann, "/other"))
+    site = add_site(ann, [root, other])
+    _ = endorse(ann, root, person(ada), until: 9)
+    _ = endorse(ann, other, person(ada), until: 4)
+    subject = if has_another { issuer(root) } else { people(ada) }
+    job = try_job_during(ann, site, () => try_ban(ann, site, subject))
+    expect job.status() == if has_another { 201 } else { 409 }
+    expect endangered_ids(ann, site).size == if has_another { 1 } else { 0 }
+    if has_another { expect job.text_at("danger.cut_off_at") == march(4) }
   })
 }
 

@@ -29,6 +29,19 @@ pub fn covers(prefix: Str, name: Str) -> Bool {
   name.starts_with(prefix) and ends_part(name, prefix.size)
 }
 
+pub fn covering_prefixes(name: Str) -> List<Text> {
+  claim every prefix: Text {
+    result.has(prefix) == (prefix.size > 0 and covers(prefix, name))
+  }
+
+  var prefixes = List<Text>()
+  for size in 1..name.size + 1 {
+    if ends_part(name, size) { prefixes.push(name[..size]) }
+  }
+
+  prefixes
+}
+
 // Returns the size of the longest prefix that covers both names, or 0 if there is none.
 pub fn shared_size(name: Str, other: Str) -> Int {
   claim every size in 1..=name.size {

@@ -25,3 +25,5 @@ test "two names share whole parts" {
   expect shared_size("/cern/ada", "/cern") == "/cern".size
   expect shared_size("/cern/ada", "/cernish/ada") == "/".size
 }
+
+expect covering_prefixes("/cern/adé") == ["/", "/cern", "/cern/adé"]

@@ -90,7 +90,8 @@ fn find_chain(
   searches.run(caller, request, (state, now) => {
     at = wanted.at else now
     roots = error.found(state.sites.get(site)).roots
-    found = graphs.longest_lasting(state.endorsements, roots, wanted.person, at)
+    found =
+      graphs.longest_lasting(state.endorsements, roots, state.bans_at(site), wanted.person, at)
     ChainAnswer {
       person: wanted.person,
       at: time.format(at),

@@ -3,7 +3,7 @@ import server/private_rows { Private }
 import server/saved_state { Tx }
 import server/store
 import ./admissions
-import ./bans { Ban, BanIndexes }
+import ./bans { Ban, BanIndexes, Bans }
 import ./endorsements { Endorsement }
 import ./forecast { Run }
 import ./names { Name }
@@ -97,6 +97,8 @@ pub data State {
 }
 
 pub State is store.Tables
+
+pub fn State.bans_at(self, site: Str) -> Bans { Bans { stored: @bans, site } }
 
 pub const database = saved_state.Database<State>.new()
 

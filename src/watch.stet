@@ -1,4 +1,5 @@
 // Checks one site's jobs against the store, at one moment.
+import ./bans { Bans }
 import ./chains { Chain, Query }
 import ./forecast { Cause, Danger, Finding, Run }
 import ./graphs { Loader }
@@ -8,6 +9,7 @@ import ./state { Endorsements, Site }
 pub type Watch {
   pub readonly stored: read Endorsements,
   pub readonly site: read Site,
+  pub readonly bans: Bans,
   pub readonly now: Moment,
   present: Loader,
   past: Loader? = none,  // This is only loaded once a job may need its danger explained.
@@ -26,40 +28,45 @@ pub type Watch {
     identical(removed.stored, @stored) and removed.since == @now
   }
   claim every person, end in @covered_until {
-    @now < end and is_covered(@stored, @site.roots, person, @now, end)
+    @now < end and is_covered(@stored, @site.roots, @bans, person, @now, end)
   }
-  claim every person, found in @findings { is_true(found, @stored, @site, person, @now) }
+  claim every person, found in @findings { is_true(found, @stored, @site, @bans, person, @now) }
 
 // Whether the person has a valid chain now, and at every moment until just before `end`.
 spec fn is_covered(
   stored: Endorsements,
   roots: [Text],
+  bans: Bans,
   person: Text,
   now: Moment,
   end: Moment,
 ) -> Bool {
   every at: Moment {
-    if forecast.is_during(at, now, end) { graphs.has_chain(stored, roots, Query { person, at }) }
+    if forecast.is_during(at, now, end) {
+      graphs.has_chain(stored, roots, Query { person, at, bans })
+    }
   }
 }
 
 // Whether `cut_off` is the first moment at which the job needs a chain and the store has none, or
 // none if there's no such moment.
 spec fn Watch.is_cut_off(self, run: Run, cut_off: Moment?) -> Bool {
-  first = cut_off else return is_covered(@stored, @site.roots, run.person, @now, run.expected_end)
+  first =
+    cut_off else return is_covered(@stored, @site.roots, @bans, run.person, @now, run.expected_end)
   forecast.is_during(first, @now, run.expected_end)
-    and is_first_gap(first, @stored, @site.roots, run.person, @now)
+    and is_first_gap(first, @stored, @site.roots, @bans, run.person, @now)
 }
 
 spec fn is_first_gap(
   at: Moment,
   stored: Endorsements,
   roots: [Text],
+  bans: Bans,
   person: Text,
   now: Moment,
 ) -> Bool {
-  not graphs.has_chain(stored, roots, Query { person, at })
-    and (at == now or (now < at and is_covered(stored, roots, person, now, at)))
+  not graphs.has_chain(stored, roots, Query { person, at, bans })
+    and (at == now or (now < at and is_covered(stored, roots, bans, person, now, at)))
 }
 
 // Whether the finding has the right cut-off, and the right cause for each start that it covers.
@@ -67,21 +74,23 @@ spec fn is_true(
   found: Finding,
   stored: Endorsements,
   site: Site,
+  bans: Bans,
   person: Text,
   now: Moment,
 ) -> Bool {
-  is_first_gap(found.danger.cut_off_at, stored, site.roots, person, now) and every start: Moment {
-    if found.holds_for(start) and start <= now {
-      found.danger.cause == cause_of(stored, site, person, start, found.danger.cut_off_at)
+  is_first_gap(found.danger.cut_off_at, stored, site.roots, bans, person, now)
+    and every start: Moment {
+      if found.holds_for(start) and start <= now {
+        found.danger.cause == cause_of(stored, site, bans, person, start, found.danger.cut_off_at)
+      }
     }
-  }
 }
 
 spec fn Watch.is_true_by_roots(self, found: Finding, run: Run) -> Bool {
   found.first_start == run.started_at and every start: Moment {
     if (start == run.started_at or found.holds_for(start)) and start <= @now {
       found.danger.cause
-        == cause_by_roots(@stored, @site, run.person, start, found.danger.cut_off_at)
+        == cause_by_roots(@stored, @site, @bans, run.person, start, found.danger.cut_off_at)
     }
   }
 }
@@ -90,11 +99,12 @@ spec fn Watch.is_true_by_roots(self, found: Finding, run: Run) -> Bool {
 spec fn cause_by_roots(
   stored: Endorsements,
   site: Site,
+  bans: Bans,
   person: Text,
   start: Moment,
   cut_off: Moment,
 ) -> Cause {
-  undone = Query { person, at: cut_off, ignores_withdrawals_from: start }
+  undone = Query { person, at: cut_off, bans, ignores_withdrawals_from: start }
   if graphs.has_chain(stored, site.roots, undone) { return :withdrawal }
   had_chain = any at: Moment {
     start <= at <= cut_off and graphs.has_chain(stored, site.roots, Query { ..undone, at })
@@ -106,12 +116,13 @@ spec fn cause_by_roots(
 spec fn cause_of(
   stored: Endorsements,
   site: Site,
+  bans: Bans,
   person: Text,
   start: Moment,
   cut_off: Moment,
 ) -> Cause {
-  cause = cause_by_roots(stored, site, person, start, cut_off)
-  if cause is :expiry and has_chain_from_removed(stored, site, person, start, cut_off) {
+  cause = cause_by_roots(stored, site, bans, person, start, cut_off)
+  if cause is :expiry and has_chain_from_removed(stored, site, bans, person, start, cut_off) {
     :root_removed
   } else {
     cause
@@ -121,31 +132,39 @@ spec fn cause_of(
 spec fn has_chain_from_removed(
   stored: Endorsements,
   site: Site,
+  bans: Bans,
   person: Text,
   start: Moment,
   at: Moment,
 ) -> Bool {
   any root in site.removed_roots {
-    root.removed_at >= start and graphs.has_chain(stored, [root.authority], Query { person, at })
+    root.removed_at >= start
+      and graphs.has_chain(stored, [root.authority], Query { person, at, bans })
   }
 }
 
 spec fn Watch.has_same_view(self, other: Watch) -> Bool {
-  identical(@stored, other.stored) and @site == other.site and @now == other.now
+  identical(@stored, other.stored)
+    and @site == other.site
+    and identical(@bans, other.bans)
+    and @now == other.now
 }
 
-pub fn Watch.new(stored: Endorsements, site: Site, now: Moment) -> Watch {
-  claim identical(result.stored, stored) and result.site == site and result.now == now
+pub fn Watch.new(stored: Endorsements, site: Site, bans: Bans, now: Moment) -> Watch {
+  claim identical(result.stored, stored)
+    and result.site == site
+    and identical(result.bans, bans)
+    and result.now == now
 
-  Watch { stored, site, now, present: Loader(stored, site.roots, since: now) }
+  Watch { stored, site, bans, now, present: Loader(stored, site.roots, since: now) }
 }
 
 // Returns none if the person has no valid chain now.
 pub fn Watch.chain_for(edit self, person: Str) -> Chain? {
   claim @has_same_view(old self)
-  claim graphs.is_best(result, @stored, @site.roots, Query { person, at: @now })
+  claim graphs.is_best(result, @stored, @site.roots, Query { person, at: @now, bans: @bans })
 
-  found = @present.search(Query { person, at: @now })
+  found = @present.search(Query { person, at: @now, bans: @bans })
   if found is some(chain) { @covered_until[person] = chain.ends_at }
   found
 }
@@ -154,7 +173,7 @@ pub fn Watch.danger_to(edit self, run: Run) -> Danger? {
   claim @has_same_view(old self)
   claim @is_cut_off(run, result?.cut_off_at)
   claim if result is some(danger) and run.started_at <= @now {
-    danger.cause == cause_of(@stored, @site, run.person, run.started_at, danger.cut_off_at)
+    danger.cause == cause_of(@stored, @site, @bans, run.person, run.started_at, danger.cut_off_at)
   }
 
   // Once a job is found safe, no job of that person's that ends by then needs a search.
@@ -194,17 +213,18 @@ fn Watch.look_ahead(edit self, run: Run) {
   claim @is_known_safe(run) or not graphs.has_chain(@stored, @site.roots, Query {
     person: run.person,
     at: @covered_until.get(run.person) else @now,
+    bans: @bans,
   })
 
-  query = Query { person: run.person, at: @covered_until.get(run.person) else @now }
+  query = Query { person: run.person, at: @covered_until.get(run.person) else @now, bans: @bans }
   @present.add_person(run.person)
   prove every at: Moment {
     if at >= @now {
       chains.has_chain(@present.graph, query, at)
-        == graphs.has_chain(@stored, @site.roots, Query { person: run.person, at })
+        == graphs.has_chain(@stored, @site.roots, Query { person: run.person, at, bans: @bans })
     }
   } by {
-    graphs.same_chains(@present, Query { person: run.person, at })
+    graphs.same_chains(@present, Query { person: run.person, at, bans: @bans })
   }
 
   last = forecast.follow_renewals(@present.graph, query, run.expected_end) else return
@@ -226,21 +246,22 @@ fn Watch.forecast_for(edit self, run: Run) -> Finding? {
   past.add_person(run.person)
   prove every at: Moment {
     if at >= @now {
-      chains.has_chain(past.graph, Query { person: run.person, at: from }, at)
-        == graphs.has_chain(@stored, @site.roots, Query { person: run.person, at })
+      chains.has_chain(past.graph, Query { person: run.person, at: from, bans: @bans }, at)
+        == graphs.has_chain(@stored, @site.roots, Query { person: run.person, at, bans: @bans })
     }
   } by {
-    graphs.same_chains(past, Query { person: run.person, at })
+    graphs.same_chains(past, Query { person: run.person, at, bans: @bans })
   }
 
-  found = forecast.find_danger(run, past.graph, from)
+  found = forecast.find_danger(run, past.graph, @bans, from)
   prove every start: Moment {
     if found is some(it) and (start == run.started_at or it.holds_for(start)) and start <= @now {
-      it.danger.cause == cause_by_roots(@stored, @site, run.person, start, it.danger.cut_off_at)
+      it.danger.cause
+        == cause_by_roots(@stored, @site, @bans, run.person, start, it.danger.cut_off_at)
     }
   } by {
     if found is some(it) {
-      has_stored_cause(it.danger, Run { ..run, started_at: start }, past, @site, from)
+      has_stored_cause(it.danger, Run { ..run, started_at: start }, past, @site, @bans, from)
     }
   }
 
@@ -251,12 +272,12 @@ fn Watch.forecast_for(edit self, run: Run) -> Finding? {
 // The forecast only knows today's roots, so it would blame the end of a second, shorter chain.
 fn Watch.with_removed_roots(edit self, found: Finding, run: Run) -> Finding {
   spec at = found.danger.cut_off_at
-  proved require is_first_gap(at, @stored, @site.roots, run.person, @now)
+  proved require is_first_gap(at, @stored, @site.roots, @bans, run.person, @now)
     and @is_true_by_roots(found, run)
   claim @has_same_view(old self) and result.danger.cut_off_at == at
-  claim is_true(result, @stored, @site, run.person, @now)
+  claim is_true(result, @stored, @site, @bans, run.person, @now)
   claim if run.started_at <= @now {
-    result.danger.cause == cause_of(@stored, @site, run.person, run.started_at, at)
+    result.danger.cause == cause_of(@stored, @site, @bans, run.person, run.started_at, at)
   }
 
   cut_off_at = found.danger.cut_off_at
@@ -273,7 +294,7 @@ fn Watch.with_removed_roots(edit self, found: Finding, run: Run) -> Finding {
 fn Watch.removed_root_would_save(edit self, run: Run, at: Moment) -> Bool {
   proved require @now <= at
   claim @has_same_view(old self)
-  claim result == has_chain_from_removed(@stored, @site, run.person, run.started_at, at)
+  claim result == has_chain_from_removed(@stored, @site, @bans, run.person, run.started_at, at)
 
   roots = @site.roots_removed_since(run.started_at)
   if roots.is_empty() { return false }
@@ -282,11 +303,12 @@ fn Watch.removed_root_would_save(edit self, run: Run, at: Moment) -> Bool {
     else => Loader(@stored, roots, since: @now)
   }
 
-  chain = removed.search(Query { person: run.person, at })
+  chain = removed.search(Query { person: run.person, at, bans: @bans })
   prove if chain is some(found) {
     graphs.is_valid(found.links, @stored, [found.links[0].terms.issuer], Query {
       person: run.person,
       at,
+      bans: @bans,
     }) and roots.has(found.links[0].terms.issuer)
   }
 
@@ -295,14 +317,22 @@ fn Watch.removed_root_would_save(edit self, run: Run, at: Moment) -> Bool {
 }
 
 // A cause that's right for the loaded graph is right for the store.
-proof fn has_stored_cause(danger: Danger, run: Run, past: Loader, site: Site, now: Moment) {
+proof fn has_stored_cause(
+  danger: Danger,
+  run: Run,
+  past: Loader,
+  site: Site,
+  bans: Bans,
+  now: Moment,
+) {
   require past.people.has(run.person), past.roots == site.roots
-  require past.since <= run.started_at <= now, forecast.is_explained(danger, run, past.graph, now)
+  require past.since <= run.started_at <= now,
+    forecast.is_explained(danger, run, past.graph, bans, now)
   require now <= danger.cut_off_at
   claim danger.cause
-    == cause_by_roots(past.stored, site, run.person, run.started_at, danger.cut_off_at)
+    == cause_by_roots(past.stored, site, bans, run.person, run.started_at, danger.cut_off_at)
 
-  undone = Query { person: run.person, at: now, ignores_withdrawals_from: run.started_at }
+  undone = Query { person: run.person, at: now, bans, ignores_withdrawals_from: run.started_at }
   prove every at: Moment {
     if at >= run.started_at {
       chains.has_chain(past.graph, undone, at)

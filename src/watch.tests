@@ -2,6 +2,7 @@ import random
 import ./endorsements { Endorsement }
 import ./model
 import ./names
+import ./bans { no_bans }
 import ./samples { ada, day, delegate, graph_of, vouch, withdrawn }
 
 test "a Watch agrees with a fresh forecast from every endorsement" (seed: Int) {
@@ -12,14 +13,18 @@ test "a Watch agrees with a fresh forecast from every endorsement" (seed: Int) {
 
   today = rng.below(model.last_day)
   now = day(today)
-  var watch =
-    Watch(state.endorsements, Site { name: "Tier 1", operator: "ann", roots: world.roots }, now)
+  var watch = Watch(
+    state.endorsements,
+    Site { name: "Tier 1", operator: "ann", roots: world.roots },
+    no_bans(),
+    now,
+  )
   for until in 0..=model.last_day {
     for person in [ada, "/cern/atlas/bo"] {
       started = rng.below(3)
       run = Run { person, started_at: day(started), expected_end: day(until) }
       found = watch.danger_to(run)
-      fresh = forecast.find_danger(run, graph, now)?.danger
+      fresh = forecast.find_danger(run, graph, no_bans(), now)?.danger
       expect found?.cut_off_at == fresh?.cut_off_at and found?.cause == fresh?.cause
       if person == ada and found is some(danger) {
         expect model.is_explained(world, started, today, danger)
@@ -41,7 +46,7 @@ test "a Watch blames what the model does, at a site that has removed roots" (see
   }
 
   for today in 3..=model.last_day {
-    var watch = Watch(state.endorsements, site, day(today))
+    var watch = Watch(state.endorsements, site, no_bans(), day(today))
     for _ in 0..6 {
       started = rng.below(4)
       run = Run { person: ada, started_at: day(started), expected_end: day(model.last_day + 1) }
@@ -66,7 +71,7 @@ test "a job doesn't share the danger of one from before a withdrawal, a removal 
   }
 
   if is_reversed { jobs.reverse() }
-  var watch = Watch(stored, site, day(4))
+  var watch = Watch(stored, site, no_bans(), day(4))
   for (started_at, expected) in jobs {
     expect watch.danger_to(Run { person: ada, started_at, expected_end: day(9) })?.cause == expected
   }
@@ -85,7 +90,8 @@ fn federation() -> Endorsements {
 
 test "a full site whose jobs span renewals is checked in time" {
   stored = federation()
-  var watch = Watch(stored, Site { name: "Tier 1", operator: "ann", roots: ["/0"] }, day(0))
+  var watch =
+    Watch(stored, Site { name: "Tier 1", operator: "ann", roots: ["/0"] }, no_bans(), day(0))
   for i in 0..100_000 {
     expected_end = day(if i % 1000 == 999 { 366 } else { 300 }) + 1s * i
     danger = watch.danger_to(Run { person: ada, started_at: day(0), expected_end })
@@ -116,7 +122,7 @@ test "a full site whose jobs share their dangers is checked in time, whatever th
     stored.insert("withdrawn {i}", Endorsement { ..extra, withdrawn_at: at })
   }
 
-  var watch = Watch(stored, site, day(today))
+  var watch = Watch(stored, site, no_bans(), day(today))
   for i in 0..100_000 {
     run = Run {
       person: people[i % 2],

@@ -49,12 +49,15 @@ pub fn spares_other_chains(
   claim if succeeds { result }
 
   roots = error.found(state.sites.get(site)).roots
-  spec had_another = graphs.is_valid(other, state.endorsements, roots, Query { person, at })
-    and every link in other { link.id != id }
+  spec had_another = graphs.is_valid(other, state.endorsements, roots, Query {
+    person,
+    at,
+    bans: state.bans_at(site),
+  }) and every link in other { link.id != id }
 
   _ = withdraw(edit state, member, id, now)
   roots_after = state.sites.get(site)?.roots else return proof_only(false)
-  chain = graphs.longest_lasting(state.endorsements, roots_after, person, at)
+  chain = graphs.longest_lasting(state.endorsements, roots_after, state.bans_at(site), person, at)
     else return proof_only(not had_another)
   spec avoids_withdrawn = every link in chain.links { link.id != id }
   proof_only(avoids_withdrawn and (not had_another or chains.ends_by(other, chain.ends_at)))

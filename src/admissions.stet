@@ -1,6 +1,6 @@
 // Decides whether a job may start at a site.
 import server/private_rows { Reader }
-import ./bans { Bans }
+import ./bans { Bans, future_id }
 import ./chains { Chain, Query }
 import ./forecast { Danger, Run }
 import ./graphs
@@ -40,12 +40,13 @@ pub type Admission { person: Text, chain: Chain, pub readonly danger: Danger? }
 
 // Returns none if the person has no valid chain as the job starts.
 pub fn admit(stored: Endorsements, site: Site, bans: Bans, run: Run) -> Admission? {
+  proved require bans.before is none
   claim (result is not none)
     == graphs.has_chain(stored, site.roots, Query { person: run.person, at: run.started_at, bans })
 
   var watch = Watch(stored, site, bans, run.started_at)
   chain = try watch.chain_for(run.person)
-  Admission { person: run.person, chain, danger: watch.danger_to(run) }
+  Admission { person: run.person, chain, danger: watch.danger_to(future_id, run) }
 }
 
 // Whether the chain, which was found in an earlier State, is valid as `run` starts.

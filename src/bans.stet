@@ -23,40 +23,71 @@ pub fn Ban.until(self) -> Moment {
   @ends_at else end_of_time
 }
 
-// A target's kind and its prefix or id, as an index has them.
-type Key = (Text, Text)
+// Like a Target, but its prefix needn't be checked, so it's quick to make for a lookup.
+type Key = people(Text) | authority(Text)
 
 fn Target.key(self) -> Key {
   match self {
-    :people(prefix) => ("people", prefix)
-    :authority(id) => ("authority", id)
+    :people(prefix) => :people(prefix)
+    :authority(id) => :authority(id)
+  }
+}
+
+// This is one text, since a proof can't follow a range of keys that have more parts.
+fn index_key(site: Str, key: Key) -> Text {
+  match key {
+    :people(prefix) => "{site} people {prefix}"
+    :authority(id) => "{site} authority {id}"
   }
 }
 
 pub data BanIndexes {
   site_until: store.Index<(Text, Moment)>,
-  target_until: store.Index<(Text, Text, Text, Moment)>,
+  target: store.Index<Text>,
+  target_until: store.Index<(Text, Moment)>,
 }
 
 pub BanIndexes is store.Indexes<(Text, Text), Ban> {
   fn add_keys(edit self, key: (Text, Text), ban: Ban) {
-    (kind, name) = ban.target.key()
+    target = index_key(key.0, ban.target.key())
     @site_until.add((key.0, ban.until()))
-    @target_until.add((key.0, kind, name, ban.until()))
+    @target.add(target)
+    @target_until.add((target, ban.until()))
   }
 }
 
 pub type Table = store.Table<(Text, Text), Ban, store.InMemory, BanIndexes>
 
-// One site's bans. They're looked up by target as they're needed, so that a search doesn't slow
-// down with their number.
-pub data Bans { stored: read Table?, site: Str }
+// One site's bans, or just those whose ids are before `before`. They're looked up by target as
+// they're needed, so that a search doesn't slow down with their number.
+pub data Bans { stored: read Table?, site: Str, before: Str? = none }
 
 pub fn no_bans() -> Bans { Bans { stored: none, site: "" } }
 
+// Ids sort in the order that they were saved, even within a millisecond or if the clock goes back.
+pub fn Bans.older_than(self, job: Str) -> Bans { Bans { ..self, before: job } }
+
+// Stands for the id of a job that's yet to be saved, and so comes after every real id.
+pub const future_id = "~"
+
+// Whether there may be any that `older_than` leaves out.
+pub fn Bans.has_any_since(self, job: Str) -> Bool {
+  claim every id: Text {
+    every at: Moment {
+      if @in_force(id, at) is not none and id >= job { result }
+    }
+  }
+
+  @stored is some(stored) and stored.all().under(@site).from((@site, job)).count() > 0
+}
+
 spec fn Bans.in_force(self, id: Text, at: Moment) -> Ban? {
   ban = try (try @stored).row((@site, id))
-  if at < ban.until() { ban } else { none }
+  if at < ban.until() and (@before is none or @before is some(end) and id < end) {
+    ban
+  } else {
+    none
+  }
 }
 
 // Whether the ban `id` blocks the chains to `person` in which `issuer` issues a link.
@@ -71,17 +102,114 @@ pub spec fn Bans.any_blocks(self, person: Str, issuer: Str, at: Moment) -> Bool 
   any id: Text { @blocks(id, person, issuer, at) }
 }
 
+// Whether the ban `id` blocks a chain to `person` whose links have these issuers.
+pub spec fn Bans.blocks_chain(self, id: Text, person: Str, issuers: [Text], at: Moment) -> Bool {
+  any issuer in issuers { @blocks(id, person, issuer, at) }
+}
+
+// Returns the ids of the bans that block such a chain, oldest first.
+pub fn Bans.blocking(self, person: Str, issuers: [Text], at: Moment) -> List<Text> {
+  proved require issuers.size > 0
+  claim every id: Text { result.has(id) == @blocks_chain(id, person, issuers, at) }
+  claim result.is_sorted()
+
+  var ids = Set<Text>()
+  for key in keys_for(person, issuers) { ids.extend(@all_on(key, at)) }
+  ids.keys().sorted()
+}
+
+// Returns the latest id that a job can have if no older ban is to block such a chain.
+pub fn Bans.last_job_with(self, person: Str, issuers: [Text], at: Moment) -> Text {
+  claim every id: Text {
+    if @blocks_chain(id, person, issuers, at) { result <= id }
+  }
+
+  var last: Text = future_id
+  for key in keys_for(person, issuers) {
+    if @has_any_on(key, at) and @oldest_on(key, at) is some(id) and id < last { last = id }
+  }
+
+  last
+}
+
+fn keys_for(person: Str, issuers: [Text]) -> List<Key> {
+  names.covering_prefixes(person).map(prefix => Key.people(prefix))
+    + issuers.map(id => Key.authority(id))
+}
+
 spec fn Bans.is_on(self, id: Text, key: Key, at: Moment) -> Bool {
   @in_force(id, at) is some(ban) and ban.target.key() == key
 }
 
+fn Bans.matches(self, row_key: (Text, Text), ban: Ban, key: Key, at: Moment) -> Bool {
+  if @before is some(end) and row_key.1 >= end { return false }
+  row_key.0 == @site and at < ban.until() and ban.target.key() == key
+}
+
+// A target may have thousands of bans that have ended, or that are too new. So this goes through
+// those in force or those that are old enough, whichever are fewer.
 fn Bans.has_any_on(self, key: Key, at: Moment) -> Bool {
   claim result == any id: Text { @is_on(id, key, at) }
 
   stored = @stored else return false
-  (kind, name) = key
-  on_target = stored.all_by(it => it.target_until).under((@site, kind, name))
-  on_target.after((@site, kind, name, at)).count() > 0
+  target = index_key(@site, key)
+  if @before is some(end) and has_fewer_before(stored, target, (@site, end), at) {
+    return @oldest_on(key, at) is not none
+  }
+
+  for row in stored.all_by(it => it.target_until).under(target).after((target, at)) {
+    invariant every id: Text {
+      if @is_on(id, key, at) { _rest.rows_left().has((@site, id)) }
+    }
+
+    if @matches(row.key(), row.value(), key, at) { return true }
+  }
+
+  false
+}
+
+fn has_fewer_before(stored: Table, target: Text, end: (Text, Text), at: Moment) -> Bool {
+  in_force = stored.all_by(it => it.target_until).under(target).after((target, at)).count()
+  in_force > 0 and stored.all_with_key(it => it.target, target).before(end).count() < in_force
+}
+
+fn Bans.oldest_on(self, key: Key, at: Moment) -> Text? {
+  claim if result is some(oldest) { @is_on(oldest, key, at) }
+  claim every id: Text {
+    if @is_on(id, key, at) { result is some(oldest) and oldest <= id }
+  }
+
+  stored = try @stored
+  for row in stored
+      .all_with_key(it => it.target, index_key(@site, key))
+      .before(@before.map(end => (@site, end))) {
+    invariant every id: Text {
+      if @is_on(id, key, at) { _rest.rows_left().has((@site, id)) }
+    }
+
+    if @matches(row.key(), row.value(), key, at) { return row.key().1 }
+  }
+
+  none
+}
+
+fn Bans.all_on(self, key: Key, at: Moment) -> List<Text> {
+  claim every id: Text { result.has(id) == @is_on(id, key, at) }
+
+  stored = @stored else return []
+  target = index_key(@site, key)
+  var ids = List<Text>()
+  for row in stored.all_by(it => it.target_until).under(target).after((target, at)) {
+    invariant every id: Text {
+      if @is_on(id, key, at) { ids.has(id) or _rest.rows_left().has((@site, id)) }
+    }
+
+    invariant every id in ids { @is_on(id, key, at) }
+
+    if @matches(row.key(), row.value(), key, at) { ids.push(row.key().1) }
+  }
+
+  ids
 }
 
 // Says whose links are blocked for one person at one moment. A search asks about the same issuers
@@ -95,7 +223,7 @@ pub type Screen {
 }
   claim @is_person_banned == any id: Text {
     any prefix: Text {
-      names.covers(prefix, @person) and @bans.is_on(id, ("people", prefix), @at)
+      names.covers(prefix, @person) and @bans.is_on(id, :people(prefix), @at)
     }
   }
   claim every issuer, answer in @answers { answer == @bans.any_blocks(@person, issuer, @at) }
@@ -104,7 +232,7 @@ pub fn Screen.new(bans: Bans, person: Str, at: Moment) -> Screen {
   claim identical(result.bans, bans) and result.person == person and result.at == at
 
   is_person_banned =
-    names.covering_prefixes(person).any(prefix => bans.has_any_on(("people", prefix), at))
+    names.covering_prefixes(person).any(prefix => bans.has_any_on(:people(prefix), at))
   Screen { bans, person, at, is_person_banned }
 }
 
@@ -113,7 +241,7 @@ pub fn Screen.blocks(edit self, issuer: Str) -> Bool {
   claim result == @bans.any_blocks(@person, issuer, @at)
 
   if @answers.get(issuer) is some(answer) { return answer }
-  answer = @is_person_banned or @bans.has_any_on(("authority", issuer), @at)
+  answer = @is_person_banned or @bans.has_any_on(:authority(issuer), @at)
   @answers[issuer] = answer
   answer
 }

@@ -1,8 +1,9 @@
 // These tests run the real server on a simulated network, disk and clock.
+import json { Json }
 import server/scenarios { TestClient, move_clock, power_loss, start }
 import ./clients {
-  add_authority, add_ban, add_site, authority, chain_of, endorse, issuer, lift, march, people,
-  person, sign_up, try_ban,
+  add_authority, add_ban, add_site, authority, chain_of, endorse, start_job, try_job, withdraw,
+  revise_job, issuer, lift, march, people, person, sign_up, try_ban,
 }
 import ./main
 
@@ -166,5 +167,119 @@ test "a banned authority can't stand in for another that has the same way down" 
     expect chain_of(ann, site, "/cern/cy") is none
     root_to_b = endorse(ann, root, authority(b, "/cern", 2), until: 20)
     expect chain_of(ann, site, "/cern/cy") == (march(20), [root_to_b, b_to_low, low_to_cy])
+  })
+}
+
+data Danger is Json { cut_off_at: Text, cause: Text, endorsements: List<Text>, bans: List<Text> }
+
+// The danger to each job at the grid's site. A cut-off at this very moment is given as "now".
+fn Grid.dangers(self, limit: Int = 100) -> List<Danger?> {
+  var dangers = List<Danger?>(), from = ""
+  loop {
+    page = @ann.get("/sites/{@site}/jobs?limit={limit}&from={from}")
+    for i in 0..page.int_at("items.size") {
+      var danger = json.decode<Danger?>(page.json_at("items.{i}.danger"))
+      if edit danger is some(found) and page.is_time_near("items.{i}.danger.cut_off_at", 0s) {
+        found.cut_off_at = "now"
+      }
+
+      dangers.push(danger)
+    }
+
+    if page.json_at("next") == "null" { return dangers }
+    from = page.text_at("next")
+  }
+}
+
+fn banned(cut_off_at: Str, take bans: List<Text>) -> Danger? {
+  Danger { cut_off_at, cause: "ban", endorsements: [], bans }
+}
+
+fn blamed(cut_off_at: Str, cause: Str, endorsement: Text) -> Danger? {
+  Danger { cut_off_at, cause, endorsements: [endorsement], bans: [] }
+}
+
+test "a banned person's job keeps running, and is endangered until the ban is lifted"
+    with scenarios {
+  with_grid(grid => {
+    Grid { ann, site, .. } = grid
+    job = start_job(ann, site, "/cern/ada", until: 10)
+    expect grid.dangers() == [none]
+    ban = add_ban(ann, site, people("/cern/ada"))
+    expect grid.dangers() == [banned("now", [ban])]
+    expect revise_job(ann, site, job, until: 11).text_at("danger.bans.0") == ban
+    power_loss()
+    start([])
+    expect grid.dangers() == [banned("now", [ban])]
+    expect lift(ann, site, ban).status() == 204
+    expect grid.dangers() == [none]
+  })
+}
+
+test "a ban is blamed only by the jobs from before it, even if the clock is set back"
+    with scenarios {
+  step = each(0s, 30s, 1h)
+  with_grid(grid => {
+    Grid { ann, site, .. } = grid
+    for (name, until) in [("/cern/ada", 3), ("/cern/ada", 10), ("/cern/bo", 10)] {
+      _ = start_job(ann, site, name, until)
+    }
+
+    move_clock(-step)
+    ban = add_ban(ann, site, issuer(grid.main))
+    move_clock(-step)
+    fourth = try_job(ann, site, "/cern/ada", until: 10)
+    expiry = blamed(march(5), "expiry", grid.spare_to_ada)
+    expect json.decode<Danger?>(fourth.json_at("danger")) == expiry
+    for limit in [1, 100] {
+      expect grid.dangers(limit) == [none, banned(march(5), [ban]), banned("now", [ban]), expiry]
+    }
+  })
+}
+
+test "a ban's end closes a gap as a renewal does" with scenarios {
+  with_grid(grid => {
+    Grid { ann, site, .. } = grid
+    _ = start_job(ann, site, "/cern/ada", until: 10)
+    _ = add_ban(ann, site, issuer(grid.main), ends_at: march(5))
+    expect grid.dangers() == [none]
+    longer = add_ban(ann, site, issuer(grid.main), ends_at: "2027-03-05T00:00:01Z")
+    expect grid.dangers() == [banned(march(5), [longer])]
+  })
+}
+
+test "a ban isn't blamed for a chain that has also been withdrawn" with scenarios {
+  with_grid(grid => {
+    Grid { ann, site, .. } = grid
+    _ = start_job(ann, site, "/cern/bo", until: 10)
+    _ = add_ban(ann, site, issuer(grid.main))
+    expect withdraw(ann, grid.root_to_main).status() == 200
+    expect grid.dangers() == [blamed("now", "withdrawal", grid.root_to_main)]
+  })
+}
+
+test "overlapping bans are all named, oldest first, and each stands alone" with scenarios {
+  with_grid(grid => {
+    Grid { ann, site, .. } = grid
+    _ = start_job(ann, site, "/cern/bo", until: 10)
+    (first, second) = (add_ban(ann, site, issuer(grid.root)), add_ban(ann, site, people("/")))
+    expect grid.dangers() == [banned("now", [first, second])]
+    expect ann.get("/sites/{site}").json_at("roots") == json.encode([grid.root])
+    expect lift(ann, site, first).status() == 204
+    expect grid.dangers() == [banned("now", [second])]
+    expect lift(ann, site, second).status() == 204
+    expect grid.dangers() == [none]
+  })
+}
+
+test "a coming expiry names a link of the chain that no ban blocks" with scenarios {
+  bans_main = each(true, false)
+  with_grid(grid => {
+    Grid { ann, site, .. } = grid
+    spare_to_bo = endorse(ann, grid.spare, person("/cern/bo"), until: 30)
+    _ = start_job(ann, site, "/cern/bo", until: 40)
+    _ = add_ban(ann, site, issuer(if bans_main { grid.main } else { grid.spare }))
+    expect grid.dangers()
+      == [blamed(march(30), "expiry", if bans_main { spare_to_bo } else { grid.main_to_bo })]
   })
 }

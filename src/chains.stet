@@ -44,6 +44,8 @@ pub data Query {
 // The links go from the root down to the person.
 pub data Chain { links: List<Link>, ends_at: Moment }
 
+pub fn Chain.issuers(self) -> List<Text> { @links.map(link => link.terms.issuer) }
+
 // What it means for a site to accept a chain.
 pub spec fn is_valid(links: [Link], graph: Graph, query: Query) -> Bool {
   leads_to_person(links, graph, query) and graph.roots.has(links[0].terms.issuer)

@@ -1,73 +1,90 @@
 // Predicts when a person will be left without a valid chain, and says why.
-import ./bans { Bans }
+import ./bans { Bans, future_id }
 import ./chains { Chain, Graph, Link, Query }
 import ./sweeps { Sweep }
 
 // A job that's running for `person`.
 pub data Run { person: Text, started_at: Moment, expected_end: Moment }
 
-pub type Cause = expiry | withdrawal | root_removed
+pub type Cause = expiry | withdrawal | root_removed | ban
 
-// `endorsements` has the ids of those whose expiry or withdrawal is the cause.
-pub data Danger { cut_off_at: Moment, cause: Cause, endorsements: List<Text> }
+// `endorsements` has the ids of those whose expiry or withdrawal is the cause, and `bans` the ids
+// of the bans that are.
+pub data Danger {
+  cut_off_at: Moment,
+  cause: Cause,
+  endorsements: List<Text>,
+  bans: List<Text> = [],
+}
+
+// A job's start, which is placed among withdrawals by its time, and among bans by the job's id.
+pub data Start { at: Moment, job: Text }
+
+pub fn Start.is_by(self, other: Start) -> Bool { @at <= other.at and @job <= other.job }
 
 // A job needs credentials now, even if it's overdue, and until just before its expected end.
 pub spec fn is_during(at: Moment, now: Moment, end: Moment) -> Bool { at == now or now < at < end }
 
 // A job's danger. The person's other endangered jobs have the same one if they started from
 // `first_start` through `last_start`.
-pub data Finding { danger: Danger, first_start: Moment, last_start: Moment }
+pub data Finding { danger: Danger, first_start: Start, last_start: Start }
 
-pub fn Finding.holds_for(self, start: Moment) -> Bool { @first_start <= start <= @last_start }
-
-// Returns none if the job's person has a valid chain for as long as the job needs one.
-pub fn find_danger(run: Run, graph: Graph, bans: Bans, now: Moment) -> Finding? {
-  claim is_first_gap(
-    result?.danger.cut_off_at,
-    graph,
-    Query { person: run.person, at: now, bans },
-    run.expected_end,
-  )
-  claim if result is some(found) { explains_all(found, run, graph, bans, now) }
-
-  gap = try first_gap(graph, Query { person: run.person, at: now, bans }, run.expected_end)
-  explain(gap, run, graph, bans, proof_only(now))
+pub fn Finding.holds_for(self, start: Start) -> Bool {
+  @first_start.is_by(start) and start.is_by(@last_start)
 }
 
-// Whether the finding is right for this job, and for each later start that it holds for.
-spec fn explains_all(found: Finding, run: Run, graph: Graph, bans: Bans, now: Moment) -> Bool {
-  found.first_start == run.started_at
-    and is_explained(found.danger, run, graph, bans, now)
-    and every started_at: Moment {
-      if found.holds_for(started_at) {
-        is_explained(found.danger, Run { ..run, started_at }, graph, bans, now)
-      }
+// Returns none if the job's person has a valid chain for as long as the job needs one.
+pub fn find_danger(job: Str, run: Run, graph: Graph, bans: Bans, now: Moment) -> Finding? {
+  proved require bans.before is none
+  spec query = Query { person: run.person, at: now, bans }
+  claim is_first_gap(result?.danger.cut_off_at, graph, query, run.expected_end)
+  claim if result is some(found) {
+    explains_all(found, Start { at: run.started_at, job }, graph, query)
+  }
+
+  present = Query { person: run.person, at: now, bans }
+  gap = try first_gap(graph, present, run.expected_end)
+  explain(gap, Start { at: run.started_at, job }, graph, present)
+}
+
+// Whether the finding is right for this start, and for each later one that it holds for.
+spec fn explains_all(found: Finding, start: Start, graph: Graph, present: Query) -> Bool {
+  found.first_start == start
+    and is_explained(found.danger, start, graph, present)
+    and every later: Start {
+      if found.holds_for(later) { is_explained(found.danger, later, graph, present) }
     }
 }
 
-// Whether the danger's cause and endorsements are the right ones, going by the graph's roots.
-pub spec fn is_explained(danger: Danger, run: Run, graph: Graph, bans: Bans, now: Moment) -> Bool {
-  undone = Query {
-    person: run.person,
-    at: danger.cut_off_at,
-    bans,
-    ignores_withdrawals_from: run.started_at,
-  }
-
+// Whether the danger's cause, endorsements and bans are the right ones, going by the graph's roots.
+pub spec fn is_explained(danger: Danger, start: Start, graph: Graph, present: Query) -> Bool {
+  Query { person, bans, .. } = present
+  unbanned = Query { person, at: danger.cut_off_at, bans: bans.older_than(start.job) }
+  undone = Query { ..unbanned, ignores_withdrawals_from: start.at }
+  is_not_ban = danger.bans.is_empty() and not chains.has_chain(graph, unbanned, unbanned.at)
   match danger.cause {
-    :withdrawal => not danger.endorsements.is_empty() and any links: List<Link> {
+    :ban => danger.endorsements.is_empty() and danger.bans.is_sorted() and any chain: Chain {
+      chains.is_valid(chain.links, graph, unbanned) and every id: Text {
+        danger.bans.has(id) == bans.blocks_chain(id, person, chain.issuers(), danger.cut_off_at)
+      }
+    }
+    :withdrawal => is_not_ban and not danger.endorsements.is_empty() and any links: List<Link> {
       chains.is_valid(links, graph, undone)
         and danger.endorsements
           == links.filter(link => link.terms.withdrawn_at is not none).map(link => link.id)
     }
-    :expiry => not danger.endorsements.is_empty() and any last: Chain {
+    :expiry => is_not_ban and not danger.endorsements.is_empty() and any last: Chain {
       last.ends_at <= danger.cut_off_at
-        and chains.is_most_recent(last, graph, undone, min(run.started_at, now))
+        and chains.is_most_recent(last, graph, undone, min(start.at, present.at))
         and danger.endorsements
           == last.links.filter(link => link.terms.ends_at == last.ends_at).map(link => link.id)
+        // If it's still to come, no ban stands in the way of renewing those links.
+        and (danger.cut_off_at == present.at
+          or chains.is_valid(last.links, graph, Query { ..present, at: danger.cut_off_at - 1us }))
     }
-    :root_removed =>
-      danger.endorsements.is_empty() and chains.is_most_recent(none, graph, undone, run.started_at)
+    :root_removed => is_not_ban
+      and danger.endorsements.is_empty()
+      and chains.is_most_recent(none, graph, undone, start.at)
   }
 }
 
@@ -89,7 +106,7 @@ spec fn is_first_gap(gap: Moment?, graph: Graph, query: Query, end: Moment) -> B
 data Gap { at: Moment, previous: Chain? }
 
 spec fn leads_up_to(previous: Chain?, end: Moment, graph: Graph, query: Query) -> Bool {
-  chain = previous else return true
+  chain = previous else return end == query.at
   chain.ends_at == end and chains.ends_exactly_at(chain.links, end) and any at: Moment {
     query.at <= at < end and chains.is_valid(chain.links, graph, Query { ..query, at })
   }
@@ -145,62 +162,46 @@ pub fn follow_renewals(graph: Graph, query: Query, end: Moment) -> Chain? {
 
 // A job that starts later has only fewer chains to look back on. So it has the same explanation,
 // as long as it still has the chain that's found here.
-fn explain(gap: Gap, run: Run, graph: Graph, bans: Bans, now: ProofOnly<Moment>) -> Finding {
-  spec query = Query { person: run.person, at: now, bans }
-  proved require not chains.has_chain(graph, query, gap.at)
-  proved require leads_up_to(gap.previous, gap.at, graph, query)
-  claim result.danger.cut_off_at == gap.at and explains_all(result, run, graph, bans, now)
+fn explain(gap: Gap, start: Start, graph: Graph, present: Query) -> Finding {
+  proved require present.ignores_expiries_after is none and present.ignores_withdrawals_from is none
+  proved require present.bans.before is none and not chains.has_chain(graph, present, gap.at)
+  proved require leads_up_to(gap.previous, gap.at, graph, present)
+  claim result.danger.cut_off_at == gap.at and explains_all(result, start, graph, present)
 
-  // A withdrawal is the cause if there'd be a chain without those made since the job started.
-  undone = Query { person: run.person, at: gap.at, bans, ignores_withdrawals_from: run.started_at }
+  // A ban is the cause if there'd be a chain without those made since the job started.
+  Query { person, bans, .. } = present
+  unbanned = Query { person, at: gap.at, bans: bans.older_than(start.job) }
+  if bans.has_any_since(start.job) and chains.longest_lasting(graph, unbanned) is some(chain) {
+    var found = gap.finding(start, :ban, [], last_start_with(chain, gap.at, present))
+    found.danger.bans = bans.blocking(person, chain.issuers(), gap.at)
+    return found
+  }
+
+  // Likewise for a withdrawal.
+  undone = Query { ..unbanned, ignores_withdrawals_from: start.at }
   if chains.longest_lasting(graph, undone) is some(chain) {
     withdrawn = chain.links.filter(link => link.terms.withdrawn_at is not none)
-    found = gap.finding(run, :withdrawal, withdrawn, last_start_with(chain))
-    prove every start: Moment {
-      if found.holds_for(start) {
-        chains.is_valid(chain.links, graph, Query { ..undone, ignores_withdrawals_from: start })
-      }
-    }
-
-    return found
+    return gap.finding(start, :withdrawal, withdrawn, last_start_with(chain, gap.at, present))
   }
 
   // If the gap has already begun, look for the last chain that ran out since the job started. It
   // had one then, so if there's none, the site must have removed that chain's root.
   last = copy gap.previous
-    else chains.most_recent(graph, undone, since: run.started_at)
-    else return gap.finding(run, :root_removed, [], gap.at)
+    else chains.most_recent(graph, undone, since: start.at)
+    else return gap.finding(start, :root_removed, [], Start { at: gap.at, job: future_id })
   ended = last.links.filter(link => link.terms.ends_at == last.ends_at)
-  found = gap.finding(run, :expiry, ended, last_start_with(last))
-  prove every start: Moment {
-    if found.holds_for(start) {
-      chains.is_most_recent(
-        last,
-        graph,
-        Query { ..undone, ignores_withdrawals_from: start },
-        min(start, now),
-      )
-    }
-  } by {
-    prove chains.is_valid(last.links, graph, Query {
-      ..undone,
-      at: last.ends_at - 1us,
-      ignores_withdrawals_from: start,
-    })
-  }
-
-  found
+  gap.finding(start, :expiry, ended, last_start_with(last, last.ends_at - 1us, present))
 }
 
-fn Gap.finding(self, run: Run, cause: Cause, blamed: [Link], last_start: Moment) -> Finding {
+fn Gap.finding(self, start: Start, cause: Cause, blamed: [Link], last_start: Start) -> Finding {
   danger = Danger { cut_off_at: @at, cause, endorsements: blamed.map(link => link.id) }
-  Finding { danger, first_start: run.started_at, last_start }
+  Finding { danger, first_start: start, last_start }
 }
 
-// The latest that a job can start before the chain ends or loses a link.
-fn last_start_with(chain: Chain) -> Moment {
-  claim result <= chain.ends_at - 1us and every link in chain.links {
-    if link.terms.withdrawn_at is some(withdrawn_at) { result <= withdrawn_at }
+// The latest that a job can start before the chain ends, loses a link or is blocked at `at`.
+fn last_start_with(chain: Chain, at: Moment, present: Query) -> Start {
+  claim result.at <= chain.ends_at - 1us and every link in chain.links {
+    if link.terms.withdrawn_at is some(withdrawn_at) { result.at <= withdrawn_at }
   }
 
   var last = chain.ends_at - 1us
@@ -208,5 +209,5 @@ fn last_start_with(chain: Chain) -> Moment {
     if link.terms.withdrawn_at is some(withdrawn_at) { last = min(last, withdrawn_at) }
   }
 
-  last
+  Start { at: last, job: present.bans.last_job_with(present.person, chain.issuers(), at) }
 }

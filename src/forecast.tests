@@ -5,7 +5,7 @@ import ./bans { no_bans }
 import ./samples { ada, day, delegate, graph_of, vouch, withdrawn }
 
 fn danger_to(run: Run, graph: Graph, now: Moment) -> Danger? {
-  find_danger(run, graph, no_bans(), now)?.danger
+  find_danger("job", run, graph, no_bans(), now)?.danger
 }
 
 // The danger to a job of Ada's that started on day 1.

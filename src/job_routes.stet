@@ -26,11 +26,11 @@ pub fn add_routes(edit router: http.Router<Text>) {
   })
 }
 
-data DangerView { cut_off_at: Text, cause: Cause, endorsements: List<Text> }
+data DangerView { cut_off_at: Text, cause: Cause, endorsements: List<Text>, bans: List<Text> }
 
 fn DangerView.new(danger: Danger) -> DangerView {
-  Danger { cut_off_at, cause, endorsements } = danger
-  DangerView { cut_off_at: time.format(cut_off_at), cause, endorsements }
+  Danger { cut_off_at, cause, endorsements, bans } = danger
+  DangerView { cut_off_at: time.format(cut_off_at), cause, endorsements, bans }
 }
 
 data JobView {
@@ -165,9 +165,9 @@ fn check_jobs(
   now: Moment,
   only_endangered: Bool,
 ) -> Page<JobView> {
-  claim before Watch.danger_to(asked, run) {
+  claim before Watch.danger_to(asked, id, run) {
     asked.knows_nothing()
-      or asked.knows(run)
+      or asked.knows(id, run)
       or after Watch.danger_to returned _ { Deadline.ask returned :ahead }
   }
 
@@ -176,14 +176,14 @@ fn check_jobs(
   page = state.jobs.all().under(site).page(wanted.from, wanted.limit, ((_, id), stored) => {
     if is_out_of_time { return none }
     job = operator.read_job(stored)
-    needs_another_search = not watch.knows_nothing() and not watch.knows(job.run)
+    needs_another_search = not watch.knows_nothing() and not watch.knows(id, job.run)
     if needs_another_search and Deadline.ask() is not :ahead {
       is_out_of_time = true
       return none
     }
 
     checked += 1
-    danger = watch.danger_to(job.run)
+    danger = watch.danger_to(id, job.run)
     if only_endangered and danger is none { return none }
     JobView(id, job, danger)
   })
@@ -218,7 +218,7 @@ fn danger_if_revised(
 ) -> Danger? {
   operator = access.operator_of(state, caller, site)
   var watch = Watch(state.endorsements, operator.site, state.bans_at(site), now)
-  watch.danger_to(revised(operator, state.jobs.get((site, id)), new).run)
+  watch.danger_to(id, revised(operator, state.jobs.get((site, id)), new).run)
 }
 
 fn revised(operator: Operator, stored: Private<Job>?, revision: Revision) -> Job {

@@ -75,7 +75,7 @@ test "wherever the pages end, they have each job once, in order and with its dan
   var expected = List<JobView>()
   for id, run in runs {
     var watch = Watch(state.endorsements, site, state.bans_at("site"), day(4))
-    danger = watch.danger_to(run)
+    danger = watch.danger_to(id.zero_pad(2), run)
     if danger is not none or not only_endangered {
       expected.push(JobView(id.zero_pad(2), Job { run }, danger))
     }
@@ -84,8 +84,9 @@ test "wherever the pages end, they have each job once, in order and with its dan
   // Where several chains were lost, any of them may be named, so the model judges that.
   expect listed.map(job => without_blame(job)) == expected.map(job => without_blame(job))
   for job in listed {
-    if job.person == ada and job.danger is some(DangerView { cut_off_at, cause, endorsements }) {
-      danger = Danger { cut_off_at: error.found(time.parse(cut_off_at)), cause, endorsements }
+    if job.person == ada
+        and job.danger is some(DangerView { cut_off_at, cause, endorsements, bans }) {
+      danger = Danger { cut_off_at: error.found(time.parse(cut_off_at)), cause, endorsements, bans }
       expect model.is_explained(world, day_of(job.started_at), 4, danger)
     }
   }

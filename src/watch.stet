@@ -1,7 +1,7 @@
 // Checks one site's jobs against the store, at one moment.
 import ./bans { Bans }
 import ./chains { Chain, Query }
-import ./forecast { Cause, Danger, Finding, Run }
+import ./forecast { Cause, Danger, Finding, Run, Start }
 import ./graphs { Loader }
 import ./state { Endorsements, Site }
 
@@ -18,6 +18,7 @@ pub type Watch {
   covered_until: Map<Text, Moment> = Map(),
   findings: Map<Text, Finding> = Map(),  // each person's latest
 }
+  claim @bans.before is none
   claim identical(@present.stored, @stored)
     and @present.roots == @site.roots
     and @present.since == @now
@@ -79,18 +80,18 @@ spec fn is_true(
   now: Moment,
 ) -> Bool {
   is_first_gap(found.danger.cut_off_at, stored, site.roots, bans, person, now)
-    and every start: Moment {
-      if found.holds_for(start) and start <= now {
+    and every start: Start {
+      if found.holds_for(start) and start.at <= now {
         found.danger.cause == cause_of(stored, site, bans, person, start, found.danger.cut_off_at)
       }
     }
 }
 
-spec fn Watch.is_true_by_roots(self, found: Finding, run: Run) -> Bool {
-  found.first_start == run.started_at and every start: Moment {
-    if (start == run.started_at or found.holds_for(start)) and start <= @now {
+spec fn Watch.is_true_by_roots(self, found: Finding, person: Text, first: Start) -> Bool {
+  found.first_start == first and every start: Start {
+    if (start == first or found.holds_for(start)) and start.at <= @now {
       found.danger.cause
-        == cause_by_roots(@stored, @site, @bans, run.person, start, found.danger.cut_off_at)
+        == cause_by_roots(@stored, @site, @bans, person, start, found.danger.cut_off_at)
     }
   }
 }
@@ -101,13 +102,15 @@ spec fn cause_by_roots(
   site: Site,
   bans: Bans,
   person: Text,
-  start: Moment,
+  start: Start,
   cut_off: Moment,
 ) -> Cause {
-  undone = Query { person, at: cut_off, bans, ignores_withdrawals_from: start }
+  unbanned = Query { person, at: cut_off, bans: bans.older_than(start.job) }
+  if graphs.has_chain(stored, site.roots, unbanned) { return :ban }
+  undone = Query { ..unbanned, ignores_withdrawals_from: start.at }
   if graphs.has_chain(stored, site.roots, undone) { return :withdrawal }
   had_chain = any at: Moment {
-    start <= at <= cut_off and graphs.has_chain(stored, site.roots, Query { ..undone, at })
+    start.at <= at <= cut_off and graphs.has_chain(stored, site.roots, Query { ..undone, at })
   }
 
   if had_chain { :expiry } else { :root_removed }
@@ -118,7 +121,7 @@ spec fn cause_of(
   site: Site,
   bans: Bans,
   person: Text,
-  start: Moment,
+  start: Start,
   cut_off: Moment,
 ) -> Cause {
   cause = cause_by_roots(stored, site, bans, person, start, cut_off)
@@ -134,12 +137,12 @@ spec fn has_chain_from_removed(
   site: Site,
   bans: Bans,
   person: Text,
-  start: Moment,
+  start: Start,
   at: Moment,
 ) -> Bool {
+  query = Query { person, at, bans: bans.older_than(start.job) }
   any root in site.removed_roots {
-    root.removed_at >= start
-      and graphs.has_chain(stored, [root.authority], Query { person, at, bans })
+    root.removed_at >= start.at and graphs.has_chain(stored, [root.authority], query)
   }
 }
 
@@ -151,6 +154,7 @@ spec fn Watch.has_same_view(self, other: Watch) -> Bool {
 }
 
 pub fn Watch.new(stored: Endorsements, site: Site, bans: Bans, now: Moment) -> Watch {
+  proved require bans.before is none
   claim identical(result.stored, stored)
     and result.site == site
     and identical(result.bans, bans)
@@ -169,37 +173,46 @@ pub fn Watch.chain_for(edit self, person: Str) -> Chain? {
   found
 }
 
-pub fn Watch.danger_to(edit self, run: Run) -> Danger? {
+pub fn Watch.danger_to(edit self, job: Str, run: Run) -> Danger? {
   claim @has_same_view(old self)
   claim @is_cut_off(run, result?.cut_off_at)
   claim if result is some(danger) and run.started_at <= @now {
-    danger.cause == cause_of(@stored, @site, @bans, run.person, run.started_at, danger.cut_off_at)
+    danger.cause == cause_of(
+      @stored,
+      @site,
+      @bans,
+      run.person,
+      Start { at: run.started_at, job },
+      danger.cut_off_at,
+    )
   }
 
   // Once a job is found safe, no job of that person's that ends by then needs a search.
   claim if result is none { @is_known_safe(run) }
-  claim if (old self).knows(run) { chains.longest_ending_in never called }
+  claim if (old self).knows(job, run) { chains.longest_ending_in never called }
   claim not @knows_nothing()
 
   if @is_known_safe(run) { return none }
-  if @is_known_endangered(run) { return @findings[run.person].danger }
+  if @is_known_endangered(job, run) { return @findings[run.person].danger }
   @look_ahead(run)
   if @is_known_safe(run) { return none }
 
-  found = @with_removed_roots(try @forecast_for(run), run)
+  found = @with_removed_roots(try @forecast_for(job, run), run.person)
   @findings[run.person] = found
   found.danger
 }
 
 // Whether `danger_to` can answer without a search.
-pub fn Watch.knows(self, run: Run) -> Bool { @is_known_safe(run) or @is_known_endangered(run) }
+pub fn Watch.knows(self, job: Str, run: Run) -> Bool {
+  @is_known_safe(run) or @is_known_endangered(job, run)
+}
 
 // Whether it has yet to check a job.
 pub fn Watch.knows_nothing(self) -> Bool { @covered_until.is_empty() and @findings.is_empty() }
 
-fn Watch.is_known_endangered(self, run: Run) -> Bool {
+fn Watch.is_known_endangered(self, job: Str, run: Run) -> Bool {
   @findings.get(run.person) is some(found)
-    and found.holds_for(run.started_at)
+    and found.holds_for(Start { at: run.started_at, job })
     and (found.danger.cut_off_at == @now or found.danger.cut_off_at < run.expected_end)
 }
 
@@ -231,10 +244,12 @@ fn Watch.look_ahead(edit self, run: Run) {
   @covered_until[run.person] = last.ends_at
 }
 
-fn Watch.forecast_for(edit self, run: Run) -> Finding? {
+fn Watch.forecast_for(edit self, job: Str, run: Run) -> Finding? {
   claim @has_same_view(old self)
   claim @is_cut_off(run, result?.danger.cut_off_at)
-  claim if result is some(found) { @is_true_by_roots(found, run) }
+  claim if result is some(found) {
+    @is_true_by_roots(found, run.person, Start { at: run.started_at, job })
+  }
 
   var past = match @past.take() {
     some(loaded) if loaded.since <= run.started_at => loaded
@@ -253,15 +268,16 @@ fn Watch.forecast_for(edit self, run: Run) -> Finding? {
     graphs.same_chains(past, Query { person: run.person, at, bans: @bans })
   }
 
-  found = forecast.find_danger(run, past.graph, @bans, from)
-  prove every start: Moment {
-    if found is some(it) and (start == run.started_at or it.holds_for(start)) and start <= @now {
+  found = forecast.find_danger(job, run, past.graph, @bans, from)
+  spec first = Start { at: run.started_at, job }
+  prove every start: Start {
+    if found is some(it) and (start == first or it.holds_for(start)) and start.at <= @now {
       it.danger.cause
         == cause_by_roots(@stored, @site, @bans, run.person, start, it.danger.cut_off_at)
     }
   } by {
     if found is some(it) {
-      has_stored_cause(it.danger, Run { ..run, started_at: start }, past, @site, @bans, from)
+      has_stored_cause(it.danger, run.person, start, past, @site, @bans, from)
     }
   }
 
@@ -270,71 +286,77 @@ fn Watch.forecast_for(edit self, run: Run) -> Finding? {
 }
 
 // The forecast only knows today's roots, so it would blame the end of a second, shorter chain.
-fn Watch.with_removed_roots(edit self, found: Finding, run: Run) -> Finding {
+fn Watch.with_removed_roots(edit self, found: Finding, person: Text) -> Finding {
   spec at = found.danger.cut_off_at
-  proved require is_first_gap(at, @stored, @site.roots, @bans, run.person, @now)
-    and @is_true_by_roots(found, run)
+  proved require is_first_gap(at, @stored, @site.roots, @bans, person, @now)
+    and @is_true_by_roots(found, person, found.first_start)
   claim @has_same_view(old self) and result.danger.cut_off_at == at
-  claim is_true(result, @stored, @site, @bans, run.person, @now)
-  claim if run.started_at <= @now {
-    result.danger.cause == cause_of(@stored, @site, @bans, run.person, run.started_at, at)
+  claim is_true(result, @stored, @site, @bans, person, @now)
+  claim if found.first_start.at <= @now {
+    result.danger.cause == cause_of(@stored, @site, @bans, person, found.first_start, at)
   }
 
+  if found.danger.cause is not :expiry { return found }
   cut_off_at = found.danger.cut_off_at
-  if found.danger.cause is not :expiry or not @removed_root_would_save(run, cut_off_at) {
-    return found
-  }
+  chain = @chain_from_removed(person, found.first_start, cut_off_at) else return found
 
-  removed_at = @site.first_removal_since(run.started_at) else panic("a root was removed")
-  danger = Danger { cut_off_at, cause: :root_removed, endorsements: [] }
-  Finding { ..found, danger, last_start: min(found.last_start, removed_at) }
+  removed_at = @site.first_removal_since(found.first_start.at) else panic("a root was removed")
+  last_job = @bans.last_job_with(person, chain.issuers(), cut_off_at)
+  last = found.last_start
+  Finding {
+    ..found,
+    danger: Danger { cut_off_at, cause: :root_removed, endorsements: [] },
+    last_start: Start {
+      at: min(last.at, removed_at),
+      job: if last_job < last.job { last_job } else { last.job },
+    },
+  }
 }
 
-// Whether the job would have a chain at `at` from a root that was removed since it started.
-fn Watch.removed_root_would_save(edit self, run: Run, at: Moment) -> Bool {
+// A chain that the job would have at `at` from a root that was removed since it started.
+fn Watch.chain_from_removed(edit self, person: Text, start: Start, at: Moment) -> Chain? {
   proved require @now <= at
   claim @has_same_view(old self)
-  claim result == has_chain_from_removed(@stored, @site, @bans, run.person, run.started_at, at)
+  claim (result is not none) == has_chain_from_removed(@stored, @site, @bans, person, start, at)
 
-  roots = @site.roots_removed_since(run.started_at)
-  if roots.is_empty() { return false }
+  roots = @site.roots_removed_since(start.at)
+  if roots.is_empty() { return none }
   var removed = match @removed.take() {
     some(loaded) if loaded.graph.roots == Set.of(roots) => loaded
     else => Loader(@stored, roots, since: @now)
   }
 
-  chain = removed.search(Query { person: run.person, at, bans: @bans })
+  query = Query { person, at, bans: @bans.older_than(start.job) }
+  chain = removed.search(query)
   prove if chain is some(found) {
-    graphs.is_valid(found.links, @stored, [found.links[0].terms.issuer], Query {
-      person: run.person,
-      at,
-      bans: @bans,
-    }) and roots.has(found.links[0].terms.issuer)
+    graphs.is_valid(found.links, @stored, [found.links[0].terms.issuer], query)
+      and roots.has(found.links[0].terms.issuer)
   }
 
   @removed = removed
-  chain is not none
+  chain
 }
 
 // A cause that's right for the loaded graph is right for the store.
 proof fn has_stored_cause(
   danger: Danger,
-  run: Run,
+  person: Text,
+  start: Start,
   past: Loader,
   site: Site,
   bans: Bans,
   now: Moment,
 ) {
-  require past.people.has(run.person), past.roots == site.roots
-  require past.since <= run.started_at <= now,
-    forecast.is_explained(danger, run, past.graph, bans, now)
-  require now <= danger.cut_off_at
-  claim danger.cause
-    == cause_by_roots(past.stored, site, bans, run.person, run.started_at, danger.cut_off_at)
+  require past.people.has(person), past.roots == site.roots
+  require past.since <= start.at <= now, now <= danger.cut_off_at
+  require forecast.is_explained(danger, start, past.graph, Query { person, at: now, bans })
+  claim danger.cause == cause_by_roots(past.stored, site, bans, person, start, danger.cut_off_at)
 
-  undone = Query { person: run.person, at: now, bans, ignores_withdrawals_from: run.started_at }
+  unbanned = Query { person, at: danger.cut_off_at, bans: bans.older_than(start.job) }
+  graphs.same_chains(past, unbanned)
+  undone = Query { ..unbanned, ignores_withdrawals_from: start.at }
   prove every at: Moment {
-    if at >= run.started_at {
+    if at >= start.at {
       chains.has_chain(past.graph, undone, at)
         == graphs.has_chain(past.stored, site.roots, Query { ..undone, at })
     }

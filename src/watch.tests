@@ -3,7 +3,7 @@ import ./endorsements { Endorsement }
 import ./model
 import ./names
 import ./bans { no_bans }
-import ./samples { ada, day, delegate, graph_of, vouch, withdrawn }
+import ./samples { ada, ban, day, delegate, graph_of, vouch, withdrawn }
 
 test "a Watch agrees with a fresh forecast from every endorsement" (seed: Int) {
   var rng = random.new(seed), state = state.State {}
@@ -23,8 +23,8 @@ test "a Watch agrees with a fresh forecast from every endorsement" (seed: Int) {
     for person in [ada, "/cern/atlas/bo"] {
       started = rng.below(3)
       run = Run { person, started_at: day(started), expected_end: day(until) }
-      found = watch.danger_to(run)
-      fresh = forecast.find_danger(run, graph, no_bans(), now)?.danger
+      found = watch.danger_to("job", run)
+      fresh = forecast.find_danger("job", run, graph, no_bans(), now)?.danger
       expect found?.cut_off_at == fresh?.cut_off_at and found?.cause == fresh?.cause
       if person == ada and found is some(danger) {
         expect model.is_explained(world, started, today, danger)
@@ -50,30 +50,33 @@ test "a Watch blames what the model does, at a site that has removed roots" (see
     for _ in 0..6 {
       started = rng.below(4)
       run = Run { person: ada, started_at: day(started), expected_end: day(model.last_day + 1) }
-      expect watch.danger_to(run) is some(danger)
+      expect watch.danger_to("job", run) is some(danger)
         and model.is_explained(world, started, today, danger)
     }
   }
 }
 
-test "a job doesn't share the danger of one from before a withdrawal, a removal or an expiry" {
+test "a job doesn't share the danger of one from before a withdrawal, removal, expiry or ban" {
   (cause, is_reversed) = (each(Cause.all), each(false, true))
-  var stored = state.State {}.endorsements
-  var site = Site { name: "Tier 1", operator: "ann", roots: ["/root"] }
+  var stored = state.State {}.endorsements, banned = bans.Table()
+  var site = Site { name: "Tier 1", operator: "ann", roots: ["/root", "/banned"] }
   stored.insert("short", vouch("/root", 3))
   stored.insert("other", vouch("/other", 20))
   if cause is :withdrawal { stored.insert("long", withdrawn(vouch("/root", 20), on: 2)) }
   if cause is :root_removed { site.remove_root("/other", day(2)) }
-  var jobs: List<(Moment, Cause)> = if cause is :expiry {
-    [(day(0), cause), (day(3) - 1us, cause), (day(3), :root_removed)]
-  } else {
-    [(day(0), cause), (day(2), cause), (day(2) + 1us, :expiry)]
+  if cause is :ban { stored.insert("long", vouch("/banned", 20)) }
+  banned.insert(("site", "4"), ban(:authority("/banned")))
+  var jobs: List<(Text, Moment, Cause)> = match cause {
+    :expiry => [("1", day(0), cause), ("3", day(3) - 1us, cause), ("5", day(3), :root_removed)]
+    :ban => [("1", day(0), cause), ("3", day(2), cause), ("5", day(2), :expiry)]
+    else => [("1", day(0), cause), ("3", day(2), cause), ("5", day(2) + 1us, :expiry)]
   }
 
   if is_reversed { jobs.reverse() }
-  var watch = Watch(stored, site, no_bans(), day(4))
-  for (started_at, expected) in jobs {
-    expect watch.danger_to(Run { person: ada, started_at, expected_end: day(9) })?.cause == expected
+  var watch = Watch(stored, site, Bans { stored: banned, site: "site" }, day(4))
+  for (id, started_at, expected) in jobs {
+    expect watch.danger_to(id, Run { person: ada, started_at, expected_end: day(9) })?.cause
+      == expected
   }
 }
 
@@ -94,7 +97,7 @@ test "a full site whose jobs span renewals is checked in time" {
     Watch(stored, Site { name: "Tier 1", operator: "ann", roots: ["/0"] }, no_bans(), day(0))
   for i in 0..100_000 {
     expected_end = day(if i % 1000 == 999 { 366 } else { 300 }) + 1s * i
-    danger = watch.danger_to(Run { person: ada, started_at: day(0), expected_end })
+    danger = watch.danger_to("job", Run { person: ada, started_at: day(0), expected_end })
     expect danger?.cut_off_at == if expected_end > day(365) { day(365) } else { none }
   }
 }
@@ -112,6 +115,7 @@ test "a full site whose jobs share their dangers is checked in time, whatever th
   match cause {
     :withdrawal => stored.insert("cut", withdrawn(delegate("/39", "/spare", 999), on: 2))
     :root_removed => site.remove_root("/spare", day(2))
+    :ban => stored.insert("blocked", delegate("/0", "/spare", 999))
     :expiry => {}
   }
 
@@ -122,7 +126,15 @@ test "a full site whose jobs share their dangers is checked in time, whatever th
     stored.insert("withdrawn {i}", Endorsement { ..extra, withdrawn_at: at })
   }
 
-  var watch = Watch(stored, site, no_bans(), day(today))
+  // Bans that make no difference are made between them too.
+  var banned = bans.Table()
+  for i in 1..1000 {
+    banned.insert(("site", "{(100 * i).zero_pad(6)} ban"), ban(:authority("/{1 + i % 20}")))
+  }
+
+  if cause is :ban { banned.insert(("site", "last"), ban(:authority("/spare"))) }
+
+  var watch = Watch(stored, site, Bans { stored: banned, site: "site" }, day(today))
   for i in 0..100_000 {
     run = Run {
       person: people[i % 2],
@@ -130,7 +142,7 @@ test "a full site whose jobs share their dangers is checked in time, whatever th
       expected_end: day(500) - 1s * i,
     }
 
-    danger = watch.danger_to(run)
+    danger = watch.danger_to(i.zero_pad(6), run)
     expect danger?.cause == cause and danger?.cut_off_at == day(max(today, 365))
   }
 }

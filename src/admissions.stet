@@ -1,6 +1,6 @@
 // Decides whether a job may start at a site.
 import server/private_rows { Reader }
-import ./bans { Bans, future_id }
+import ./bans { Bans, future_id, no_bans }
 import ./chains { Chain, Query }
 import ./forecast { Danger, Run }
 import ./graphs
@@ -38,15 +38,24 @@ pub type Admission { person: Text, chain: Chain, pub readonly danger: Danger? }
   claim chains.is_connected(@chain.links, @person) and chains.respects_limits(@chain.links)
   claim every link in @chain.links { link.terms.withdrawn_at is none }
 
-// Returns none if the person has no valid chain as the job starts.
-pub fn admit(stored: Endorsements, site: Site, bans: Bans, run: Run) -> Admission? {
+// `banned` means that there would be a chain but for the site's bans.
+pub type Verdict = admitted(Admission) | banned | no_valid_chain
+
+// Admits the job if its person has a valid chain as it starts.
+pub fn admit(stored: Endorsements, site: Site, bans: Bans, run: Run) -> Verdict {
   proved require bans.before is none
-  claim (result is not none)
-    == graphs.has_chain(stored, site.roots, Query { person: run.person, at: run.started_at, bans })
+  spec query = Query { person: run.person, at: run.started_at, bans }
+  claim (result is :admitted(_)) == graphs.has_chain(stored, site.roots, query)
+  claim (result is :no_valid_chain)
+    == not graphs.has_chain(stored, site.roots, Query { ..query, bans: no_bans() })
 
   var watch = Watch(stored, site, bans, run.started_at)
-  chain = try watch.chain_for(run.person)
-  Admission { person: run.person, chain, danger: watch.danger_to(future_id, run) }
+  chain = watch.chain_for(run.person) else {
+    is_banned = bans.has_any_since("") and watch.has_chain_without_bans(run.person)
+    return if is_banned { :banned } else { :no_valid_chain }
+  }
+
+  :admitted(Admission { person: run.person, chain, danger: watch.danger_to(future_id, run) })
 }
 
 // Whether the chain, which was found in an earlier State, is valid as `run` starts.

@@ -1,4 +1,3 @@
-import ./bans { no_bans }
 import ./samples { ada, ban, day, vouch, withdrawn }
 
 fn run_from(start: Int) -> Run {
@@ -9,7 +8,7 @@ test "a chain stands until it ends, or loses its root or a link" {
   var stored = State {}.endorsements
   stored.put("only", vouch("/root", 9))
   site = Site { name: "Tier 1", operator: "ann", roots: ["/root"] }
-  admission = admit(stored, site, no_bans(), run_from(0)) else panic("Ada has a chain")
+  :admitted(admission) = admit(stored, site, no_bans(), run_from(0)) else panic("Ada has a chain")
   expect admission.still_stands(stored, site, no_bans(), run_from(8))
   expect not admission.still_stands(stored, Site { ..site, roots: [] }, no_bans(), run_from(8))
   expect not admission.still_stands(stored, site, no_bans(), run_from(each(-1, 9)))
@@ -26,7 +25,8 @@ test "a chain doesn't stand while a ban blocks it" {
   var state = State {}
   state.endorsements.put("only", vouch("/root", 9))
   site = Site { name: "Tier 1", operator: "ann", roots: ["/root"] }
-  admission = admit(state.endorsements, site, no_bans(), run_from(0)) else panic("Ada has a chain")
+  :admitted(admission) =
+    admit(state.endorsements, site, no_bans(), run_from(0)) else panic("Ada has a chain")
   state.bans.put(("site", "ban"), ban(each(:people("/cern"), :authority("/root")), until: 5))
   expect not admission.still_stands(state.endorsements, site, state.bans_at("site"), run_from(4))
   expect admission.still_stands(state.endorsements, site, state.bans_at("site"), run_from(5))

@@ -1,5 +1,6 @@
 // These tests run the real server on a simulated network, disk and clock.
 import json { Json }
+import tasks
 import server/scenarios { TestClient, move_clock, power_loss, start }
 import ./clients {
   add_authority, add_ban, add_site, authority, chain_of, endorse, start_job, try_job, withdraw,
@@ -195,6 +196,12 @@ fn banned(cut_off_at: Str, take bans: List<Text>) -> Danger? {
   Danger { cut_off_at, cause: "ban", endorsements: [], bans }
 }
 
+fn Grid.refusal(self, name: Str) -> Text {
+  reply = try_job(@ann, @site, name, until: 10)
+  expect reply.status() == 409
+  reply.text_at("error")
+}
+
 fn blamed(cut_off_at: Str, cause: Str, endorsement: Text) -> Danger? {
   Danger { cut_off_at, cause, endorsements: [endorsement], bans: [] }
 }
@@ -206,13 +213,14 @@ test "a banned person's job keeps running, and is endangered until the ban is li
     job = start_job(ann, site, "/cern/ada", until: 10)
     expect grid.dangers() == [none]
     ban = add_ban(ann, site, people("/cern/ada"))
-    expect grid.dangers() == [banned("now", [ban])]
+    expect grid.dangers() == [banned("now", [ban])] and grid.refusal("/cern/ada") == "banned"
+    expect grid.refusal("/cern/ada/stranger") == "no_valid_chain"
     expect revise_job(ann, site, job, until: 11).text_at("danger.bans.0") == ban
     power_loss()
     start([])
-    expect grid.dangers() == [banned("now", [ban])]
+    expect grid.dangers() == [banned("now", [ban])] and grid.refusal("/cern/ada") == "banned"
     expect lift(ann, site, ban).status() == 204
-    expect grid.dangers() == [none]
+    expect grid.dangers() == [none] and try_job(ann, site, "/cern/ada", until: 10).status() == 201
   })
 }
 
@@ -253,7 +261,9 @@ test "a ban isn't blamed for a chain that has also been withdrawn" with scenario
     Grid { ann, site, .. } = grid
     _ = start_job(ann, site, "/cern/bo", until: 10)
     _ = add_ban(ann, site, issuer(grid.main))
+    expect grid.refusal("/cern/bo") == "banned"
     expect withdraw(ann, grid.root_to_main).status() == 200
+    expect grid.refusal("/cern/bo") == "no_valid_chain"
     expect grid.dangers() == [blamed("now", "withdrawal", grid.root_to_main)]
   })
 }
@@ -281,5 +291,23 @@ test "a coming expiry names a link of the chain that no ban blocks" with scenari
     _ = add_ban(ann, site, issuer(if bans_main { grid.main } else { grid.spare }))
     expect grid.dangers()
       == [blamed(march(30), "expiry", if bans_main { spare_to_bo } else { grid.main_to_bo })]
+  })
+}
+
+test "a start that races a ban is refused, or is there by the ban's 201 and blames it"
+    with scenarios {
+  with_grid(grid => {
+    Grid { ann, site, .. } = grid
+    replies = simulate(only: [], () => tasks.map_index(3, i => {
+      if i != 1 { return try_job(ann, site, "/cern/ada", until: 10) }
+      _ = add_ban(ann, site, people("/cern/ada"))
+      ann.get("/sites/{site}/endangered-jobs")
+    }))
+
+    started = replies.count(reply => reply.status() == 201)
+    expect replies.count(reply => reply.status() == 409 and reply.text_at("error") == "banned")
+      == 2 - started
+    expect replies[1].int_at("items.size") == started
+    expect grid.dangers().map(danger => danger?.cause else "") == List.filled(started, "ban")
   })
 }

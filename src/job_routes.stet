@@ -8,7 +8,7 @@ import server/http { Created, Reply, Request, Response, SignedIn }
 import server/private_rows { Private }
 import server/verbs { Verbs }
 import ./access { Operator }
-import ./admissions { Admission }
+import ./admissions { Verdict }
 import ./forecast { Cause, Danger, Run }
 import ./names { Name }
 import ./paging { Page, Wanted }
@@ -92,7 +92,7 @@ fn save_job(
   request: Request,
   site: Str,
   new: NewJob,
-  found: Admission?,
+  found: Verdict,
 ) -> Response {
   database.write(request, caller, (state, tx) => {
     row = access.own_site(state, tx.user_id, site)
@@ -100,10 +100,12 @@ fn save_job(
     // The start is compared with withdrawals' times, so it has to come from the same clock.
     run = new.run_from(tx.now)
     check_dates(run)
-    admission = found else fail error.conflict(
-      "This person has no valid chain at this site.",
-      code: "no_valid_chain",
-    )
+    admission = match found {
+      :admitted(admission) => admission
+      :banned => fail error.conflict("This site's bans block this person's chains.", code: "banned")
+      :no_valid_chain =>
+        fail error.conflict("This person has no valid chain at this site.", code: "no_valid_chain")
+    }
 
     if not admission.still_stands(state.endorsements, row, state.bans_at(site), run) {
       tx.rollback()  // This lets the request make another write.

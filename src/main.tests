@@ -418,7 +418,11 @@ test "a job whose chain is banned between its search and its start needs another
     job = try_job_during(ann, site, () => try_ban(ann, site, subject))
     expect job.status() == if has_another { 201 } else { 409 }
     expect endangered_ids(ann, site).size == if has_another { 1 } else { 0 }
-    if has_another { expect job.text_at("danger.cut_off_at") == march(4) }
+    if has_another {
+      expect job.text_at("danger.cut_off_at") == march(4)
+    } else {
+      expect job.text_at("error") == "banned"
+    }
   })
 }
 

@@ -1,5 +1,5 @@
 // Checks one site's jobs against the store, at one moment.
-import ./bans { Bans }
+import ./bans { Bans, no_bans }
 import ./chains { Chain, Query }
 import ./forecast { Cause, Danger, Finding, Run, Start }
 import ./graphs { Loader }
@@ -171,6 +171,14 @@ pub fn Watch.chain_for(edit self, person: Str) -> Chain? {
   found = @present.search(Query { person, at: @now, bans: @bans })
   if found is some(chain) { @covered_until[person] = chain.ends_at }
   found
+}
+
+pub fn Watch.has_chain_without_bans(edit self, person: Str) -> Bool {
+  claim result
+    == graphs.has_chain(@stored, @site.roots, Query { person, at: @now, bans: no_bans() })
+  claim @has_same_view(old self)
+
+  @present.search(Query { person, at: @now, bans: no_bans() }) is not none
 }
 
 pub fn Watch.danger_to(edit self, job: Str, run: Run) -> Danger? {

@@ -2,7 +2,6 @@ import random
 import ./endorsements { Endorsement }
 import ./model
 import ./names
-import ./bans { no_bans }
 import ./samples { ada, ban, day, delegate, graph_of, vouch, withdrawn }
 
 test "a Watch agrees with a fresh forecast from every endorsement" (seed: Int) {

@@ -16,7 +16,7 @@ Countdown is Deadline {
 
 // The sites on either side of "site" have the same jobs. A job's id is its position.
 fn state_of(world: model.World, runs: [Run]) -> State {
-  var state = State {}
+  var state = State { bans: world.stored_bans() }
   for id, endorsement in world.recorded { state.endorsements.insert("{id}", endorsement) }
   for site in ["before", "site", "site after"] {
     model.World { roots, removed_roots, .. } = world
@@ -57,6 +57,7 @@ test "wherever the pages end, they have each job once, in order and with its dan
   var rng = random.new(seed)
   var world = model.random_world(edit rng)
   model.add_removed_roots(edit world, edit rng)
+  if rng.below(2) == 0 { model.add_bans(edit world, edit rng) }
   runs = List.filled_by(rng.below(25), _ => random_run(edit rng))
   state = state_of(world, runs)
   only_endangered = rng.below(2) == 0
@@ -87,7 +88,7 @@ test "wherever the pages end, they have each job once, in order and with its dan
     if job.person == ada
         and job.danger is some(DangerView { cut_off_at, cause, endorsements, bans }) {
       danger = Danger { cut_off_at: error.found(time.parse(cut_off_at)), cause, endorsements, bans }
-      expect model.is_explained(world, day_of(job.started_at), 4, danger)
+      expect model.is_explained(world, day_of(job.started_at), 4, danger, job.id)
     }
   }
 }
@@ -98,5 +99,8 @@ fn random_run(edit rng: Rng) -> Run {
 }
 
 fn without_blame(job: JobView) -> JobView {
-  JobView { ..job, danger: job.danger.map(danger => DangerView { ..danger, endorsements: [] }) }
+  JobView {
+    ..job,
+    danger: job.danger.map(danger => DangerView { ..danger, endorsements: [], bans: [] }),
+  }
 }

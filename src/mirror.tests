@@ -13,6 +13,7 @@ import ./state { RemovedRoot }
 data Job { id: Text, started: Int, until: Int }
 
 // `authorities` and `endorsements` have the server's ids for the model's names and positions.
+// `made` has those of jobs and bans, whose ids in the model are their positions too.
 data Mirror {
   client: TestClient,
   site: Text,
@@ -20,6 +21,7 @@ data Mirror {
   endorsements: List<Text> = [],
   world: World = World { roots: [], recorded: [] },
   jobs: List<Job> = [],
+  made: List<Text> = [],
   today: Int = -1,  // The setup comes before the first day's job.
 }
 
@@ -33,8 +35,10 @@ pub fn play_history(edit rng: Rng) {
 
   for today in 0..=model.last_day {
     mirror.today = today
+    if rng.below(6) == 0 { mirror.change_bans(edit rng) }
     mirror.start_job(until: today + 1 + rng.below(8))
     for _ in 0..3 { mirror.change(edit rng) }
+    if rng.below(3) == 0 { mirror.change_bans(edit rng) }
     mirror.compare_jobs()
     mirror.compare_chain(on: rng.below(model.last_day))
     move_clock(24h)
@@ -48,6 +52,29 @@ fn Mirror.change(edit self, edit rng: Rng) {
     2 if not @jobs.is_empty() => @revise(rng.below(@jobs.size), until: @today + 1 + rng.below(8))
     else => @withdraw(rng.below(@endorsements.size))
   }
+}
+
+fn Mirror.change_bans(edit self, edit rng: Rng) {
+  if not @world.bans.is_empty() and rng.below(3) == 0 {
+    (id, _) = @world.bans.remove(rng.below(@world.bans.size))
+    position = id.to_int() else panic("ids are positions")
+    expect clients.lift(@client, @site, @made[position]).status() == 204
+    return
+  }
+
+  ban = model.random_ban(edit rng, @today)
+  subject = match ban.target {
+    :people(prefix) => clients.people(prefix)
+    :authority(name) => clients.issuer(@authorities[name])
+  }
+
+  id = clients.add_ban(@client, @site, subject, ban.ends_at.map(end => march(day_of(end) + 1)))
+  @made.push(id)
+  @world.bans.push((@model_id(id), ban))
+}
+
+fn Mirror.model_id(self, id: Str) -> Text {
+  (@made.find(id) else panic("the server named something that nobody made")).zero_pad(3)
 }
 
 fn Mirror.record(edit self, endorsement: Endorsement) {
@@ -86,8 +113,14 @@ fn Mirror.has_chain(self, on: Int) -> Bool { not model.valid_chains(@world, day(
 fn Mirror.start_job(edit self, until: Int) {
   reply = try_job(@client, @site, ada, until + 1)
   expect reply.status() == if @has_chain(@today) { 201 } else { 409 }
-  if reply.status() != 201 { return }
+  if reply.status() != 201 {
+    is_banned = not model.valid_chains(World { ..@world, bans: [] }, day(@today)).is_empty()
+    expect reply.text_at("error") == if is_banned { "banned" } else { "no_valid_chain" }
+    return
+  }
+
   job = Job { id: reply.text_at("id"), started: @today, until }
+  @made.push(job.id)
   @compare_job(job, reply, "")
   @jobs.push(job)
 }
@@ -131,11 +164,9 @@ fn Mirror.compare_job(self, job: Job, reply: Reply, path: Str) {
   cause = Cause.from_name(reply.text_at("{path}danger.cause")) else panic("that isn't a cause")
   blamed = json.decode<List<Text>>(reply.json_at("{path}danger.endorsements"))
   endorsements = blamed.map(id => "{@position_of(id)}")
-  expect model.is_explained(@world, job.started, @today, Danger {
-    cut_off_at: day(cut_off),
-    cause,
-    endorsements,
-  })
+  bans = json.decode<List<Text>>(reply.json_at("{path}danger.bans")).map(id => @model_id(id))
+  danger = Danger { cut_off_at: day(cut_off), cause, endorsements, bans }
+  expect model.is_explained(@world, job.started, @today, danger, @model_id(job.id))
 }
 
 fn Mirror.compare_chain(self, on: Int) {

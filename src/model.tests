@@ -1,16 +1,19 @@
 // A slow, plain model of the spec, and small random worlds to try it on. It calls none of the code
 // that it checks.
 import random { Rng }
+import ./bans { Ban, Target }
 import ./endorsements { Endorsement }
 import ./forecast { Cause, Danger }
 import ./names { Name, Prefix }
-import ./samples { ada, day, day_of, delegate, vouch, withdrawn }
+import ./samples { ada, ban, day, day_of, delegate, vouch, withdrawn }
 import ./state { RemovedRoot }
 
+// Bans and jobs have ids that sort in the order they were made.
 pub data World {
   roots: List<Text>,
   recorded: List<Endorsement>,
   removed_roots: List<RemovedRoot> = [],
+  bans: List<(Text, Ban)> = [],
 }
 
 // Every endorsement has ended by this day.
@@ -36,6 +39,32 @@ pub fn add_removed_roots(edit world: World, edit rng: Rng) {
   }
 }
 
+// The bans fall among the jobs whose ids are "00" to "24".
+pub fn add_bans(edit world: World, edit rng: Rng) {
+  numbers = List.filled_by(1 + rng.below(6), _ => rng.below(25)).sorted()
+  for i, number in numbers {
+    world.bans.push(("{number.zero_pad(2)} ban {i}", random_ban(edit rng, 0)))
+  }
+}
+
+pub fn random_ban(edit rng: Rng, today: Int) -> Ban {
+  target: Target = if rng.below(4) == 0 {
+    :people(pick<Prefix>(edit rng, ["/", "/cern", "/cern/at", "/cern/cms", ada, "{ada}/x"]))
+  } else {
+    :authority(pick(edit rng, authorities))
+  }
+
+  ban(target, until: if rng.below(3) == 0 { none } else { today + 1 + rng.below(8) })
+}
+
+// The world's bans as those of "site", beside another site's ban on everyone.
+pub fn World.stored_bans(self) -> bans.Table {
+  var stored = bans.Table()
+  for (id, made) in @bans { stored.insert(("site", id), made) }
+  stored.insert(("site after", "00"), ban(:people("/")))
+  stored
+}
+
 pub fn random_endorsement(edit rng: Rng) -> Endorsement {
   issuer = pick(edit rng, authorities)
   from = rng.below(5)
@@ -54,12 +83,26 @@ pub fn random_endorsement(edit rng: Rng) -> Endorsement {
 
 // Lists every valid chain that Ada has, even those that go round in circles.
 pub fn valid_chains(world: World, at: Moment) -> List<List<Endorsement>> {
-  chains_among(world.recorded.filter(link => link.withdrawn_at is none), world.roots, at)
+  chains_among(world.recorded.filter(link => link.withdrawn_at is none), world, at)
 }
 
-fn chains_among(links: [Endorsement], roots: [Text], at: Moment) -> List<List<Endorsement>> {
+fn chains_among(links: [Endorsement], world: World, at: Moment) -> List<List<Endorsement>> {
   in_force = links.filter(link => link.starts_at <= at < link.ends_at)
-  roots.flat_map(root => continuations(in_force, [], root))
+  found = world.roots.flat_map(root => continuations(in_force, [], root))
+  found.filter(chain => blockers(world, chain, at).is_empty())
+}
+
+// The ids of the bans that block one of Ada's chains.
+fn blockers(world: World, chain: [Endorsement], at: Moment) -> List<Text> {
+  world.bans.filter_map(((id, made)) => {
+    if made.ends_at is some(end) and end <= at { return none }
+    blocks = match made.target {
+      :people(prefix) => prefix == "/" or "{ada}/".starts_with("{prefix}/")
+      :authority(banned) => chain.any(link => link.issuer == banned)
+    }
+
+    if blocks { id } else { none }
+  })
 }
 
 fn continuations(
@@ -96,13 +139,27 @@ pub fn end_of(chain: [Endorsement]) -> Moment {
 }
 
 // Whether `danger` blames the right things, for a job of Ada's that started on the day `started`.
-pub fn is_explained(world: World, started: Int, today: Int, danger: Danger) -> Bool {
+pub fn is_explained(world: World, started: Int, today: Int, danger: Danger, job: Str = "") -> Bool {
+  older = World { ..world, bans: world.bans.filter(((id, _)) => id < job) }
+  blocked = valid_chains(older, danger.cut_off_at)
+  if not blocked.is_empty() {
+    return danger.cause is :ban
+      and danger.endorsements.is_empty()
+      and blocked.any(chain => blockers(world, chain, danger.cut_off_at) == danger.bans)
+  }
+
   blamed =
     danger.endorsements.map(id => world.recorded[id.to_int() else panic("ids are positions")])
-  explanations(world, started, today, day_of(danger.cut_off_at)).has((danger.cause, blamed))
+  cut_off = day_of(danger.cut_off_at)
+  helps_to_renew = valid_chains(world, day(cut_off - 1))
+    .any(chain => chain.filter(link => link.ends_at == day(cut_off)) == blamed)
+  explanations(older, started, today, cut_off).has((danger.cause, blamed))
+    and danger.bans.is_empty()
+    and (danger.cause is not :expiry or cut_off == today or helps_to_renew)
 }
 
-// The rules for a cause in NOTES.md. Where several chains were lost, any of them may be named.
+// The rules for another cause in NOTES.md. Where several chains were lost, any of them may be
+// named.
 fn explanations(
   world: World,
   started: Int,
@@ -110,7 +167,7 @@ fn explanations(
   cut_off: Int,
 ) -> List<(Cause, List<Endorsement>)> {
   undone = world.recorded.filter(link => (link.withdrawn_at else day(started)) >= day(started))
-  lost = chains_among(undone, world.roots, day(cut_off))
+  lost = chains_among(undone, world, day(cut_off))
   if not lost.is_empty() {
     return lost.map(
       chain => (Cause.withdrawal, chain.filter(link => link.withdrawn_at is not none))
@@ -126,7 +183,7 @@ fn explanations(
 
   // Today is before the start if the clock has been set back.
   for number in reverse min(started, today)..cut_off {
-    last = chains_among(undone, world.roots, day(number))
+    last = chains_among(undone, world, day(number))
     if last.is_empty() { continue }
     return last.map(chain => (Cause.expiry, chain.filter(link => link.ends_at == day(number + 1))))
   }

@@ -55,6 +55,36 @@ test "a Watch blames what the model does, at a site that has removed roots" (see
   }
 }
 
+test "a Watch gives the model's dangers at a site that has bans" (seed: Int) {
+  var rng = random.new(seed), stored = state.State {}.endorsements
+  var world = model.random_world(edit rng)
+  for _ in 0..10 { world.recorded.push(model.random_endorsement(edit rng)) }
+  model.add_removed_roots(edit world, edit rng)
+  model.add_bans(edit world, edit rng)
+  for id, endorsement in world.recorded { stored.insert("{id}", endorsement) }
+  model.World { roots, removed_roots, .. } = world
+  site = Site { name: "Tier 1", operator: "ann", roots, removed_roots }
+  banned = world.stored_bans()
+  ends = List.filled_by(model.last_day + 1, number => {
+    model.valid_chains(world, day(number)).map(links => model.end_of(links)).max()
+  })
+
+  for today in 2..=model.last_day {
+    var watch = Watch(stored, site, Bans { stored: banned, site: "site" }, day(today))
+    expect watch.chain_for(ada)?.ends_at == ends[today]
+
+    // Jobs that come in order are the likeliest to share an explanation.
+    for number in 0..25 by 1 + rng.below(4) {
+      (job, started, until) = (number.zero_pad(2), number / 9, rng.below(model.last_day + 1))
+      run = Run { person: ada, started_at: day(started), expected_end: day(until) }
+      danger = watch.danger_to(job, run)
+      days_left = ends[today..max(until, today + 1)].find(none)
+      expect danger?.cut_off_at == days_left.map(days => day(today + days))
+      if danger is some(found) { expect model.is_explained(world, started, today, found, job) }
+    }
+  }
+}
+
 test "a job doesn't share the danger of one from before a withdrawal, removal, expiry or ban" {
   (cause, is_reversed) = (each(Cause.all), each(false, true))
   var stored = state.State {}.endorsements, banned = bans.Table()

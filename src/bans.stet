@@ -62,6 +62,17 @@ pub type Table = store.Table<(Text, Text), Ban, store.InMemory, BanIndexes>
 // they're needed, so that a search doesn't slow down with their number.
 pub data Bans { stored: read Table?, site: Str, before: Str? = none }
 
+// A site that has no bans is spared the lookups.
+pub fn of_site(stored: Table, site: Str) -> Bans {
+  claim result.before is none and every id: Text {
+    every at: Moment {
+      result.in_force(id, at) == Bans { stored, site }.in_force(id, at)
+    }
+  }
+
+  if stored.count_under(site) == 0 { no_bans() } else { Bans { stored, site } }
+}
+
 pub fn no_bans() -> Bans { Bans { stored: none, site: "" } }
 
 // Ids sort in the order that they were saved, even within a millisecond or if the clock goes back.
@@ -125,6 +136,7 @@ pub fn Bans.last_job_with(self, person: Str, issuers: [Text], at: Moment) -> Tex
   }
 
   var last: Text = future_id
+  if @stored is none { return last }
   for key in keys_for(person, issuers) {
     if @has_any_on(key, at) and @oldest_on(key, at) is some(id) and id < last { last = id }
   }
@@ -146,31 +158,33 @@ fn Bans.matches(self, row_key: (Text, Text), ban: Ban, key: Key, at: Moment) -> 
   row_key.0 == @site and at < ban.until() and ban.target.key() == key
 }
 
-// A target may have thousands of bans that have ended, or that are too new. So this goes through
-// those in force or those that are old enough, whichever are fewer.
 fn Bans.has_any_on(self, key: Key, at: Moment) -> Bool {
   claim result == any id: Text { @is_on(id, key, at) }
 
   stored = @stored else return false
   target = index_key(@site, key)
-  if @before is some(end) and has_fewer_before(stored, target, (@site, end), at) {
-    return @oldest_on(key, at) is not none
-  }
-
+  var is_first = true
   for row in stored.all_by(it => it.target_until).under(target).after((target, at)) {
     invariant every id: Text {
       if @is_on(id, key, at) { _rest.rows_left().has((@site, id)) }
     }
 
     if @matches(row.key(), row.value(), key, at) { return true }
+
+    // Thousands more may be too new as well, so go through the older ones if they're fewer.
+    if is_first and @before is some(end) and has_fewer_before(stored, target, (@site, end), at) {
+      return @oldest_on(key, at) is not none
+    }
+
+    is_first = false
   }
 
   false
 }
 
 fn has_fewer_before(stored: Table, target: Text, end: (Text, Text), at: Moment) -> Bool {
-  in_force = stored.all_by(it => it.target_until).under(target).after((target, at)).count()
-  in_force > 0 and stored.all_with_key(it => it.target, target).before(end).count() < in_force
+  stored.all_with_key(it => it.target, target).before(end).count()
+    < stored.all_by(it => it.target_until).under(target).after((target, at)).count()
 }
 
 fn Bans.oldest_on(self, key: Key, at: Moment) -> Text? {
@@ -231,8 +245,8 @@ pub type Screen {
 pub fn Screen.new(bans: Bans, person: Str, at: Moment) -> Screen {
   claim identical(result.bans, bans) and result.person == person and result.at == at
 
-  is_person_banned =
-    names.covering_prefixes(person).any(prefix => bans.has_any_on(:people(prefix), at))
+  is_person_banned = bans.stored is not none
+    and names.covering_prefixes(person).any(prefix => bans.has_any_on(:people(prefix), at))
   Screen { bans, person, at, is_person_banned }
 }
 
@@ -240,6 +254,7 @@ pub fn Screen.blocks(edit self, issuer: Str) -> Bool {
   claim identical(@bans, old @bans) and @person == old @person and @at == old @at
   claim result == @bans.any_blocks(@person, issuer, @at)
 
+  if @bans.stored is none { return false }
   if @answers.get(issuer) is some(answer) { return answer }
   answer = @is_person_banned or @bans.has_any_on(:authority(issuer), @at)
   @answers[issuer] = answer

@@ -98,7 +98,7 @@ pub data State {
 
 pub State is store.Tables
 
-pub fn State.bans_at(self, site: Str) -> Bans { Bans { stored: @bans, site } }
+pub fn State.bans_at(self, site: Str) -> Bans { bans.of_site(@bans, site) }
 
 pub const database = saved_state.Database<State>.new()
 

@@ -17,15 +17,23 @@ pub spec fn admits_only_by_chains(before: State, after: State, now: Moment) -> B
           some(was) => run.person == was.person and run.started_at == was.started_at
           none => run.started_at == now
             and after.sites.row(key.0) is some(site)
-            and graphs.has_chain(after.endorsements, site.roots, Query {
-              person: run.person,
-              at: now,
-              bans: after.bans_at(key.0),
-            })
+            and has_chain_at(after.endorsements, after.bans, key.0, site.roots, run.person, now)
         }
       }
     }
   }
+}
+
+pub spec fn has_chain_at(
+  stored: Endorsements,
+  banned: bans.Table,
+  site: Text,
+  roots: [Text],
+  person: Text,
+  at: Moment,
+) -> Bool {
+  opaque
+  graphs.has_chain(stored, roots, Query { person, at, bans: Bans { stored: banned, site } })
 }
 
 spec fn run_in(state: State, key: (Text, Text), reader: Reader) -> Run? {

@@ -1,6 +1,7 @@
 // A site's bans, which shut out the chains to some people or through an authority.
 import server/private_rows { Private }
 import server/store
+import ./chains { Link }
 import ./names { Prefix }
 import ./state { Label }
 
@@ -49,10 +50,9 @@ pub data BanIndexes {
 
 pub BanIndexes is store.Indexes<(Text, Text), Ban> {
   fn add_keys(edit self, key: (Text, Text), ban: Ban) {
-    target = index_key(key.0, ban.target.key())
     @site_until.add((key.0, ban.until()))
-    @target.add(target)
-    @target_until.add((target, ban.until()))
+    @target.add(index_key(key.0, ban.target.key()))
+    @target_until.add((index_key(key.0, ban.target.key()), ban.until()))
   }
 }
 
@@ -67,6 +67,15 @@ pub fn of_site(stored: Table, site: Str) -> Bans {
   claim result.before is none and every id: Text {
     every at: Moment {
       result.in_force(id, at) == Bans { stored, site }.in_force(id, at)
+    }
+  }
+
+  claim every person: Text {
+    every issuer: Text {
+      every at: Moment {
+        result.any_blocks(person, issuer, at)
+          == Bans { stored, site }.any_blocks(person, issuer, at)
+      }
     }
   }
 
@@ -113,40 +122,84 @@ pub spec fn Bans.any_blocks(self, person: Str, issuer: Str, at: Moment) -> Bool 
   any id: Text { @blocks(id, person, issuer, at) }
 }
 
-// Whether the ban `id` blocks a chain to `person` whose links have these issuers.
-pub spec fn Bans.blocks_chain(self, id: Text, person: Str, issuers: [Text], at: Moment) -> Bool {
-  any issuer in issuers { @blocks(id, person, issuer, at) }
+// Whether the ban `id` blocks this chain to `person`.
+pub spec fn Bans.blocks_chain(self, id: Text, person: Str, links: [Link], at: Moment) -> Bool {
+  any link in links { @blocks(id, person, link.terms.issuer, at) }
 }
 
-// Returns the ids of the bans that block such a chain, oldest first.
-pub fn Bans.blocking(self, person: Str, issuers: [Text], at: Moment) -> List<Text> {
-  proved require issuers.size > 0
-  claim every id: Text { result.has(id) == @blocks_chain(id, person, issuers, at) }
+// Returns the ids of the bans that block the chain, oldest first.
+pub fn Bans.blocking(self, person: Str, links: [Link], at: Moment) -> List<Text> {
+  proved require links.size > 0
+  claim every id: Text { result.has(id) == @blocks_chain(id, person, links, at) }
   claim result.is_sorted()
 
+  keys = keys_for(person, links)
+  proof keys_decide(self, keys, person, links, at)
   var ids = Set<Text>()
-  for key in keys_for(person, issuers) { ids.extend(@all_on(key, at)) }
+  for done, key in keys {
+    invariant every id: Text {
+      ids.has(id) == any seen in keys[..done] { @is_on(id, seen, at) }
+    }
+
+    ids.extend(@all_on(key, at))
+  }
+
   ids.keys().sorted()
 }
 
-// Returns the latest id that a job can have if no older ban is to block such a chain.
-pub fn Bans.last_job_with(self, person: Str, issuers: [Text], at: Moment) -> Text {
+// Returns the latest id that a job can have if no older ban is to block the chain.
+pub fn Bans.last_job_with(self, person: Str, links: [Link], at: Moment) -> Text {
+  proved require links.size > 0
   claim every id: Text {
-    if @blocks_chain(id, person, issuers, at) { result <= id }
+    if @blocks_chain(id, person, links, at) { result <= id }
   }
 
   var last: Text = future_id
   if @stored is none { return last }
-  for key in keys_for(person, issuers) {
+  keys = keys_for(person, links)
+  proof keys_decide(self, keys, person, links, at)
+  for done, key in keys {
+    invariant every id: Text {
+      every seen in keys[..done] {
+        if @is_on(id, seen, at) { last <= id }
+      }
+    }
+
     if @has_any_on(key, at) and @oldest_on(key, at) is some(id) and id < last { last = id }
   }
 
   last
 }
 
-fn keys_for(person: Str, issuers: [Text]) -> List<Key> {
+fn keys_for(person: Str, links: [Link]) -> List<Key> {
+  claim are_keys_for(result, person, links)
+
   names.covering_prefixes(person).map(prefix => Key.people(prefix))
-    + issuers.map(id => Key.authority(id))
+    + links.map(link => Key.authority(link.terms.issuer))
+}
+
+spec fn are_keys_for(keys: [Key], person: Str, links: [Link]) -> Bool {
+  (every prefix: Text {
+    keys.has(:people(prefix)) == (prefix.size > 0 and names.covers(prefix, person))
+  })
+    and every id: Text {
+      keys.has(:authority(id)) == any link in links { link.terms.issuer == id }
+    }
+}
+
+proof fn keys_decide(bans: Bans, keys: [Key], person: Str, links: [Link], at: Moment) {
+  require links.size > 0, are_keys_for(keys, person, links)
+  claim every id: Text {
+    bans.blocks_chain(id, person, links, at) == any key in keys { bans.is_on(id, key, at) }
+  }
+
+  prove every id: Text {
+    if bans.in_force(id, at) is some(ban) {
+      bans.blocks_chain(id, person, links, at) == keys.has(ban.target.key())
+    }
+  } by {
+    prove links.has(links[0])
+  }
 }
 
 spec fn Bans.is_on(self, id: Text, key: Key, at: Moment) -> Bool {
@@ -164,7 +217,7 @@ fn Bans.has_any_on(self, key: Key, at: Moment) -> Bool {
   stored = @stored else return false
   target = index_key(@site, key)
   var is_first = true
-  for row in stored.all_by(it => it.target_until).under(target).after((target, at)) {
+  for row in in_force_on(stored, target, at) {
     invariant every id: Text {
       if @is_on(id, key, at) { _rest.rows_left().has((@site, id)) }
     }
@@ -182,9 +235,25 @@ fn Bans.has_any_on(self, key: Key, at: Moment) -> Bool {
   false
 }
 
+type ByEnd = store.Iter<(Text, Text), Ban, store.InMemory, store.ByIndex<(Text, Moment)>>
+
+fn in_force_on(stored: Table, target: Text, at: Moment) -> ByEnd {
+  from stored
+  claim not result.has_started and not result.plan.is_limited
+  claim every key: (Text, Text) {
+    if stored.row(key) is some(ban)
+        and index_key(key.0, ban.target.key()) == target
+        and at < ban.until() {
+      result.rows_left().has(key)
+    }
+  }
+
+  stored.all_by(it => it.target_until).under(target).after((target, at))
+}
+
 fn has_fewer_before(stored: Table, target: Text, end: (Text, Text), at: Moment) -> Bool {
   stored.all_with_key(it => it.target, target).before(end).count()
-    < stored.all_by(it => it.target_until).under(target).after((target, at)).count()
+    < in_force_on(stored, target, at).count()
 }
 
 fn Bans.oldest_on(self, key: Key, at: Moment) -> Text? {
@@ -194,13 +263,12 @@ fn Bans.oldest_on(self, key: Key, at: Moment) -> Text? {
   }
 
   stored = try @stored
-  for row in stored
-      .all_with_key(it => it.target, index_key(@site, key))
-      .before(@before.map(end => (@site, end))) {
+  for row in stored.all_with_key(it => it.target, index_key(@site, key)) {
     invariant every id: Text {
       if @is_on(id, key, at) { _rest.rows_left().has((@site, id)) }
     }
 
+    if @before is some(end) and row.key().0 == @site and row.key().1 >= end { break }
     if @matches(row.key(), row.value(), key, at) { return row.key().1 }
   }
 
@@ -213,7 +281,7 @@ fn Bans.all_on(self, key: Key, at: Moment) -> List<Text> {
   stored = @stored else return []
   target = index_key(@site, key)
   var ids = List<Text>()
-  for row in stored.all_by(it => it.target_until).under(target).after((target, at)) {
+  for row in in_force_on(stored, target, at) {
     invariant every id: Text {
       if @is_on(id, key, at) { ids.has(id) or _rest.rows_left().has((@site, id)) }
     }
@@ -250,8 +318,12 @@ pub fn Screen.new(bans: Bans, person: Str, at: Moment) -> Screen {
   Screen { bans, person, at, is_person_banned }
 }
 
+pub spec fn Screen.has_same_view(self, other: Screen) -> Bool {
+  identical(@bans, other.bans) and @person == other.person and @at == other.at
+}
+
 pub fn Screen.blocks(edit self, issuer: Str) -> Bool {
-  claim identical(@bans, old @bans) and @person == old @person and @at == old @at
+  claim @has_same_view(old self)
   claim result == @bans.any_blocks(@person, issuer, @at)
 
   if @bans.stored is none { return false }

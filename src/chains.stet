@@ -44,8 +44,6 @@ pub data Query {
 // The links go from the root down to the person.
 pub data Chain { links: List<Link>, ends_at: Moment }
 
-pub fn Chain.issuers(self) -> List<Text> { @links.map(link => link.terms.issuer) }
-
 // What it means for a site to accept a chain.
 pub spec fn is_valid(links: [Link], graph: Graph, query: Query) -> Bool {
   leads_to_person(links, graph, query) and graph.roots.has(links[0].terms.issuer)
@@ -261,6 +259,7 @@ fn find_tails(last_links: [Link], graph: Graph, query: Query) -> List<Tail> {
 
   var search = Search(last_links, graph, query)
   while search.started < search.tails.size {
+    invariant search.is_for(query)
     invariant all_sound(search.tails, graph, query) and has_last_links(search.tails, graph, query)
     invariant every i in 0..search.started {
       has_extensions(search.tails, search.tails[i].reach, graph, query)
@@ -321,11 +320,16 @@ data Search {
 // Begins with the person's own endorsements.
 fn Search.new(links: [Link], graph: Graph, query: Query) -> Search {
   proved require are_last_links(links, graph, query)
-  claim result.started == 0
+  claim result.started == 0 and result.is_for(query)
   claim all_sound(result.tails, graph, query) and has_last_links(result.tails, graph, query)
 
   var search = Search { screen: Screen(query.bans, query.person, query.at) }
-  for link in links {
+  for at, link in links {
+    invariant search.is_for(query) and search.started == 0 and all_sound(search.tails, graph, query)
+    invariant every done in links[..at] {
+      if reach_of_last(done, query) is some(reach) { is_settled(search.tails, reach, query) }
+    }
+
     reach = reach_of_last(link, query) else continue
     search.offer(link, [], reach)
   }
@@ -335,8 +339,8 @@ fn Search.new(links: [Link], graph: Graph, query: Query) -> Search {
 
 // Tries each link that could go on top of the next tail in the queue.
 fn Search.extend_next(edit self, graph: Graph, query: Query) {
-  proved require @started < @tails.size and all_sound(@tails, graph, query)
-  claim @started == old @started + 1 and all_sound(@tails, graph, query)
+  proved require @is_for(query) and @started < @tails.size and all_sound(@tails, graph, query)
+  claim @is_for(query) and @started == old @started + 1 and all_sound(@tails, graph, query)
   claim improves_on(@tails, old @tails, @started)
   claim has_extensions(@tails, (old @tails)[old @started].reach, graph, query)
 
@@ -345,7 +349,7 @@ fn Search.extend_next(edit self, graph: Graph, query: Query) {
   links = graph.links_for(:authority(below.reach.issuer))
   for at, link in links {
     invariant every done in links[..at] {
-      if reach_above(done, below.reach, query) is some(reach) { has_stand_in(@tails, reach) }
+      if reach_above(done, below.reach, query) is some(reach) { is_settled(@tails, reach, query) }
     }
 
     reach = reach_above(link, below.reach, query) else continue
@@ -358,9 +362,13 @@ fn Search.extend_next(edit self, graph: Graph, query: Query) {
 // blocks it.
 fn Search.offer(edit self, link: Link, below: [Link], reach: Reach) {
   claim @started == old @started and improves_on(@tails, old @tails, @started)
-  claim has_stand_in(@tails, reach)
+  spec is_banned =
+    (old @screen).bans.any_blocks((old @screen).person, reach.issuer, (old @screen).at)
+  claim @screen.has_same_view(old @screen)
+  claim has_stand_in(@tails, reach) or is_banned
   claim every i, tail in @tails {
-    (old @tails).get(i) == tail or (tail.links == [link] + below and tail.reach == reach)
+    (old @tails).get(i) == tail
+      or (tail.links == [link] + below and tail.reach == reach and not is_banned)
   }
 
   edit rivals = @newest.get_or_insert(reach.issuer, Map())

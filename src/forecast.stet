@@ -1,4 +1,6 @@
 // Predicts when a person will be left without a valid chain, and says why.
+part proofs/forecast
+
 import ./bans { Bans, future_id }
 import ./chains { Chain, Graph, Link, Query }
 import ./sweeps { Sweep }
@@ -60,12 +62,12 @@ spec fn explains_all(found: Finding, start: Start, graph: Graph, present: Query)
 pub spec fn is_explained(danger: Danger, start: Start, graph: Graph, present: Query) -> Bool {
   Query { person, bans, .. } = present
   unbanned = Query { person, at: danger.cut_off_at, bans: bans.older_than(start.job) }
-  undone = Query { ..unbanned, ignores_withdrawals_from: start.at }
+  undone = seen_from(start, present, danger.cut_off_at)
   is_not_ban = danger.bans.is_empty() and not chains.has_chain(graph, unbanned, unbanned.at)
   match danger.cause {
-    :ban => danger.endorsements.is_empty() and danger.bans.is_sorted() and any chain: Chain {
-      chains.is_valid(chain.links, graph, unbanned) and every id: Text {
-        danger.bans.has(id) == bans.blocks_chain(id, person, chain.issuers(), danger.cut_off_at)
+    :ban => danger.endorsements.is_empty() and danger.bans.is_sorted() and any links: List<Link> {
+      chains.is_valid(links, graph, unbanned) and every id: Text {
+        danger.bans.has(id) == bans.blocks_chain(id, person, links, danger.cut_off_at)
       }
     }
     :withdrawal => is_not_ban and not danger.endorsements.is_empty() and any links: List<Link> {
@@ -73,19 +75,37 @@ pub spec fn is_explained(danger: Danger, start: Start, graph: Graph, present: Qu
         and danger.endorsements
           == links.filter(link => link.terms.withdrawn_at is not none).map(link => link.id)
     }
-    :expiry => is_not_ban and not danger.endorsements.is_empty() and any last: Chain {
-      last.ends_at <= danger.cut_off_at
-        and chains.is_most_recent(last, graph, undone, min(start.at, present.at))
-        and danger.endorsements
-          == last.links.filter(link => link.terms.ends_at == last.ends_at).map(link => link.id)
-        // If it's still to come, no ban stands in the way of renewing those links.
-        and (danger.cut_off_at == present.at
-          or chains.is_valid(last.links, graph, Query { ..present, at: danger.cut_off_at - 1us }))
-    }
+    :expiry => is_not_ban
+      and not danger.endorsements.is_empty()
+      and any last: Chain { blames_end_of(last, danger, start, graph, present) }
     :root_removed => is_not_ban
       and danger.endorsements.is_empty()
       and chains.is_most_recent(none, graph, undone, start.at)
   }
+}
+
+// Asks for a chain at `at`, without the withdrawals and bans that were made since `start`.
+spec fn seen_from(start: Start, present: Query, at: Moment) -> Query {
+  bans = present.bans.older_than(start.job)
+  Query { person: present.person, at, bans, ignores_withdrawals_from: start.at }
+}
+
+// Whether `last` is the job's last chain before the cut-off, and the danger names the links that
+// end it. If that's still to come, no ban may stand in the way of renewing them.
+spec fn blames_end_of(
+  last: Chain,
+  danger: Danger,
+  start: Start,
+  graph: Graph,
+  present: Query,
+) -> Bool {
+  undone = seen_from(start, present, danger.cut_off_at)
+  last.ends_at <= danger.cut_off_at
+    and chains.is_most_recent(last, graph, undone, min(start.at, present.at))
+    and danger.endorsements
+      == last.links.filter(link => link.terms.ends_at == last.ends_at).map(link => link.id)
+    and (danger.cut_off_at == present.at
+      or chains.is_valid(last.links, graph, Query { ..present, at: danger.cut_off_at - 1us }))
 }
 
 // Whether `gap` is the first moment from `query.at` that has no chain, or none if all have one.
@@ -173,15 +193,46 @@ fn explain(gap: Gap, start: Start, graph: Graph, present: Query) -> Finding {
   unbanned = Query { person, at: gap.at, bans: bans.older_than(start.job) }
   if bans.has_any_since(start.job) and chains.longest_lasting(graph, unbanned) is some(chain) {
     var found = gap.finding(start, :ban, [], last_start_with(chain, gap.at, present))
-    found.danger.bans = bans.blocking(person, chain.issuers(), gap.at)
+    found.danger.bans = bans.blocking(person, chain.links, gap.at)
+    prove every later: Start {
+      if found.holds_for(later) {
+        chains.is_valid(chain.links, graph, Query { ..unbanned, bans: bans.older_than(later.job) })
+      }
+    }
+
     return found
+  }
+
+  prove every links: List<Link> { not chains.is_valid(links, graph, unbanned) } by {
+    prove not chains.is_valid(links, graph, Query { ..present, at: gap.at })
+  }
+
+  prove every later: Start {
+    if start.is_by(later) {
+      not chains.has_chain(graph, Query { ..unbanned, bans: bans.older_than(later.job) }, gap.at)
+    }
   }
 
   // Likewise for a withdrawal.
   undone = Query { ..unbanned, ignores_withdrawals_from: start.at }
   if chains.longest_lasting(graph, undone) is some(chain) {
     withdrawn = chain.links.filter(link => link.terms.withdrawn_at is not none)
-    return gap.finding(start, :withdrawal, withdrawn, last_start_with(chain, gap.at, present))
+    found = gap.finding(start, :withdrawal, withdrawn, last_start_with(chain, gap.at, present))
+    prove not withdrawn.is_empty() by {
+      prove not chains.is_valid(chain.links, graph, Query {
+        ..undone,
+        ignores_withdrawals_from: none,
+      })
+    }
+
+    prove is_explained(found.danger, start, graph, present)
+    prove every later: Start {
+      if found.holds_for(later) {
+        chains.is_valid(chain.links, graph, seen_from(later, present, gap.at))
+      }
+    }
+
+    return found
   }
 
   // If the gap has already begun, look for the last chain that ran out since the job started. It
@@ -190,7 +241,18 @@ fn explain(gap: Gap, start: Start, graph: Graph, present: Query) -> Finding {
     else chains.most_recent(graph, undone, since: start.at)
     else return gap.finding(start, :root_removed, [], Start { at: gap.at, job: future_id })
   ended = last.links.filter(link => link.terms.ends_at == last.ends_at)
-  gap.finding(start, :expiry, ended, last_start_with(last, last.ends_at - 1us, present))
+  found = gap.finding(start, :expiry, ended, last_start_with(last, last.ends_at - 1us, present))
+  prove not ended.is_empty()
+  prove chains.is_valid(last.links, graph, seen_from(start, present, last.ends_at - 1us))
+  prove blames_end_of(last, found.danger, start, graph, present)
+  prove every later: Start {
+    if found.holds_for(later) { blames_end_of(last, found.danger, later, graph, present) }
+  } by {
+    prove chains.is_valid(last.links, graph, seen_from(later, present, last.ends_at - 1us))
+    is_still_last(last, found.danger, start, later, graph, present)
+  }
+
+  found
 }
 
 fn Gap.finding(self, start: Start, cause: Cause, blamed: [Link], last_start: Start) -> Finding {
@@ -200,8 +262,13 @@ fn Gap.finding(self, start: Start, cause: Cause, blamed: [Link], last_start: Sta
 
 // The latest that a job can start before the chain ends, loses a link or is blocked at `at`.
 fn last_start_with(chain: Chain, at: Moment, present: Query) -> Start {
+  proved require chain.links.size > 0
   claim result.at <= chain.ends_at - 1us and every link in chain.links {
     if link.terms.withdrawn_at is some(withdrawn_at) { result.at <= withdrawn_at }
+  }
+
+  claim every id: Text {
+    if present.bans.blocks_chain(id, present.person, chain.links, at) { result.job <= id }
   }
 
   var last = chain.ends_at - 1us
@@ -209,5 +276,5 @@ fn last_start_with(chain: Chain, at: Moment, present: Query) -> Start {
     if link.terms.withdrawn_at is some(withdrawn_at) { last = min(last, withdrawn_at) }
   }
 
-  Start { at: last, job: present.bans.last_job_with(present.person, chain.issuers(), at) }
+  Start { at: last, job: present.bans.last_job_with(present.person, chain.links, at) }
 }

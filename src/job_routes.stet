@@ -112,9 +112,14 @@ fn save_job(
       fail chain_changed()
     }
 
+    spec before = state
     id = tx.new_id()
     job = Job { run, label: new.label }
     state.jobs.insert((site, id), Private(tx.user_id, job))
+    prove admissions.has_chain_at(
+      state.endorsements, state.bans, site, row.roots, new.person, tx.now,
+    )
+    prove admissions.admits_only_by_chains(before, state, tx.now)
     Created(JobView(id, job, admission.danger)).respond()
   })
 }

@@ -36,6 +36,10 @@ pub fn covering_prefixes(name: Str) -> List<Text> {
 
   var prefixes = List<Text>()
   for size in 1..name.size + 1 {
+    invariant every prefix: Text {
+      prefixes.has(prefix) == (0 < prefix.size < size and covers(prefix, name))
+    }
+
     if ends_part(name, size) { prefixes.push(name[..size]) }
   }
 

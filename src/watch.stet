@@ -309,7 +309,19 @@ fn Watch.with_removed_roots(edit self, found: Finding, person: Text) -> Finding 
   chain = @chain_from_removed(person, found.first_start, cut_off_at) else return found
 
   removed_at = @site.first_removal_since(found.first_start.at) else panic("a root was removed")
-  last_job = @bans.last_job_with(person, chain.issuers(), cut_off_at)
+  last_job = @bans.last_job_with(person, chain.links, cut_off_at)
+  prove every later: Start {
+    if found.first_start.is_by(later) and later.at <= removed_at and later.job <= last_job {
+      has_chain_from_removed(@stored, @site, @bans, person, later, at)
+    }
+  } by {
+    prove graphs.is_valid(chain.links, @stored, [chain.links[0].terms.issuer], Query {
+      person,
+      at,
+      bans: @bans.older_than(later.job),
+    })
+  }
+
   last = found.last_start
   Finding {
     ..found,
@@ -326,6 +338,16 @@ fn Watch.chain_from_removed(edit self, person: Text, start: Start, at: Moment) -
   proved require @now <= at
   claim @has_same_view(old self)
   claim (result is not none) == has_chain_from_removed(@stored, @site, @bans, person, start, at)
+  claim if result is some(chain) {
+    any root in @site.removed_roots {
+      root.removed_at >= start.at
+        and graphs.is_valid(chain.links, @stored, [root.authority], Query {
+          person,
+          at,
+          bans: @bans.older_than(start.job),
+        })
+    }
+  }
 
   roots = @site.roots_removed_since(start.at)
   if roots.is_empty() { return none }

@@ -1,6 +1,7 @@
 // Withdraws an endorsement, and proves that doing so spares every other chain.
 import error
 import ./access
+import ./bans { Bans }
 import ./chains { Link, Query }
 import ./endorsements { Endorsement }
 import ./graphs
@@ -52,7 +53,7 @@ pub fn spares_other_chains(
   spec had_another = graphs.is_valid(other, state.endorsements, roots, Query {
     person,
     at,
-    bans: state.bans_at(site),
+    bans: Bans { stored: state.bans, site },
   }) and every link in other { link.id != id }
 
   _ = withdraw(edit state, member, id, now)

@@ -29,6 +29,15 @@ spec fn has_stand_in(tails: [Tail], reach: Reach) -> Bool {
   any tail in tails { tail.reach.stands_in_for(reach) }
 }
 
+// Whether a tail with this reach needn't be added.
+spec fn is_settled(tails: [Tail], reach: Reach, query: Query) -> Bool {
+  has_stand_in(tails, reach) or is_blocked(reach.issuer, query)
+}
+
+spec fn Search.is_for(self, query: Query) -> Bool {
+  identical(@screen.bans, query.bans) and @screen.person == query.person and @screen.at == query.at
+}
+
 // Each earlier tail is still there, or has given way to a stand-in if it wasn't yet started.
 spec fn improves_on(tails: [Tail], earlier: [Tail], started: Int) -> Bool {
   earlier.size <= tails.size and every i in 0..earlier.size {
@@ -39,13 +48,13 @@ spec fn improves_on(tails: [Tail], earlier: [Tail], started: Int) -> Bool {
 
 spec fn has_last_links(tails: [Tail], graph: Graph, query: Query) -> Bool {
   every link in graph.links_for(:person(query.person)) {
-    if reach_of_last(link, query) is some(reach) { has_stand_in(tails, reach) }
+    if reach_of_last(link, query) is some(reach) { is_settled(tails, reach, query) }
   }
 }
 
 spec fn has_extensions(tails: [Tail], below: Reach, graph: Graph, query: Query) -> Bool {
   every link in graph.links_for(:authority(below.issuer)) {
-    if reach_above(link, below, query) is some(reach) { has_stand_in(tails, reach) }
+    if reach_above(link, below, query) is some(reach) { is_settled(tails, reach, query) }
   }
 }
 
@@ -69,7 +78,7 @@ proof fn extension_is_sound(link: Link, below: Tail, reach: Reach, graph: Graph,
   require is_sound(below.links, below.reach, graph, query)
   require graph.links_for(:authority(below.reach.issuer)).has(link)
   require reach_above(link, below.reach, query) == reach
-  claim is_sound([link] + below.links, reach, graph, query)
+  claim is_sound([link] + below.links, reach, graph, query) or is_blocked(reach.issuer, query)
 
   if link.terms.subject is :authority(delegation) {
     shared_size_decides(delegation.prefix, below.links, graph, query)

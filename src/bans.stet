@@ -1,9 +1,12 @@
 // A site's bans, which shut out the chains to some people or through an authority.
+part proofs/bans
+
 import server/private_rows { Private }
 import server/store
-import ./chains { Link }
+import ./chains { Link, Query }
+import ./graphs
 import ./names { Prefix }
-import ./state { Label }
+import ./state { Endorsements, Label }
 
 // The people whose names a prefix covers, or an authority by id.
 pub type Target = people(Prefix) | authority(Text)
@@ -176,30 +179,6 @@ fn keys_for(person: Str, links: [Link]) -> List<Key> {
 
   names.covering_prefixes(person).map(prefix => Key.people(prefix))
     + links.map(link => Key.authority(link.terms.issuer))
-}
-
-spec fn are_keys_for(keys: [Key], person: Str, links: [Link]) -> Bool {
-  (every prefix: Text {
-    keys.has(:people(prefix)) == (prefix.size > 0 and names.covers(prefix, person))
-  })
-    and every id: Text {
-      keys.has(:authority(id)) == any link in links { link.terms.issuer == id }
-    }
-}
-
-proof fn keys_decide(bans: Bans, keys: [Key], person: Str, links: [Link], at: Moment) {
-  require links.size > 0, are_keys_for(keys, person, links)
-  claim every id: Text {
-    bans.blocks_chain(id, person, links, at) == any key in keys { bans.is_on(id, key, at) }
-  }
-
-  prove every id: Text {
-    if bans.in_force(id, at) is some(ban) {
-      bans.blocks_chain(id, person, links, at) == keys.has(ban.target.key())
-    }
-  } by {
-    prove links.has(links[0])
-  }
 }
 
 spec fn Bans.is_on(self, id: Text, key: Key, at: Moment) -> Bool {

@@ -311,3 +311,13 @@ test "a start that races a ban is refused, or is there by the ban's 201 and blam
     expect grid.dangers().map(danger => danger?.cause else "") == List.filled(started, "ban")
   })
 }
+
+test "whatever fails, a ban that was acknowledged counts" with scenarios {
+  with_grid(grid => {
+    Grid { ann, site, .. } = grid
+    reply = simulate(() => try_ban(ann, site, people("/cern/ada")))
+    is_listed = ann.get("/sites/{site}/bans").int_at("items.size") > 0
+    if reply.end is :status(201) { expect is_listed }
+    expect (chain_of(ann, site, "/cern/ada") is none) == is_listed
+  })
+}

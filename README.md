@@ -1,6 +1,6 @@
 # Grid Trust Paths
 
-An HTTP service for a computing grid. Authorities record endorsements of other authorities and of people, and each site chooses which authorities it trusts at the root. The service finds a person's longest-lasting valid chain at a site, and lists the running jobs that will outlast their credentials.
+An HTTP service for a computing grid. Authorities record endorsements of other authorities and of people, and each site chooses which authorities it trusts at the root, and whom it bans. The service finds a person's longest-lasting valid chain at a site, and lists the running jobs that will outlast their credentials.
 
 ## Running it
 
@@ -35,12 +35,28 @@ api /sites/$site/jobs --json '{"person":"/cern/ada","expected_end":"2040-02-01T0
 api /sites/$site/endangered-jobs
 ```
 
+To shut Ada out of this site, and let her back in:
+
+```sh
+ban=$(api /sites/$site/bans --json '{"subject":{"type":"people","prefix":"/cern/ada"},
+  "reason":"stolen laptop"}' | field id)
+
+# She has no chain here, and a new job gets 409 `banned`. Her running job is listed as cut off.
+api "/sites/$site/chain?person=/cern/ada"
+api /sites/$site/endangered-jobs
+
+api /sites/$site/bans/$ban -X DELETE
+```
+
+A ban doesn't stop a job that's running. That's for the site to do.
+
 ## The API
 
 - **A name** is a path, compared exactly. A prefix matches whole parts, so /cern covers /cern and /cern/ada but not /cernish. The prefix / covers every name.
 - **An endorsement** is in force from `starts_at` until just before `ends_at`, unless it's withdrawn. Times are RFC 3339.
 - **An endorsement of an authority** has two limits. Every later link has to endorse a name under its `prefix`, and there may be at most `max_length` later links, counting the person's.
-- **A job's `danger`** is null if the person has some valid chain at every moment from now until its `expected_end`. Otherwise it has `cut_off_at`, the first moment from now without one, a `cause` (`expiry`, `withdrawal` or `root_removed`), and the ids of the `endorsements` responsible, of which `root_removed` has none.
+- **A ban** blocks chains at one site. With the `subject` `{"type":"people","prefix":…}` it blocks those to any person whose name the prefix covers. With `{"type":"authority","authority":ID}` it blocks those in which that authority issues a link, even as a root. It counts at every time before its `ends_at`, if it has one, unless it's lifted. A blocked chain isn't valid, but the person's other chains still are.
+- **A job's `danger`** is null if the person has some valid chain at every moment from now until its `expected_end`. Otherwise it has `cut_off_at`, the first moment from now without one, a `cause` (`expiry`, `withdrawal`, `root_removed` or `ban`), and two lists of ids. `endorsements` has those responsible for an expiry or a withdrawal. `bans` is for the cause `ban`, where there would be a chain but for bans made since the job started, and has all that block one such chain, oldest first.
 
 | Route | Takes (`?` is optional) | Does |
 |-|-|-|
@@ -56,14 +72,19 @@ api /sites/$site/endangered-jobs
 | `POST /endorsements/:id/withdraw` | | Withdraws it, at once and for good |
 | `PUT` or `DELETE /sites/:id/roots/:authority` | | Adds or removes a root |
 | `GET /sites/:id/chain` | `person`, `at?` | Returns `chain`, with its `ends_at` and its `links` from the root down, or null |
-| `POST /sites/:id/jobs` | `person`, `expected_end`, `label?` | Starts a job and returns it with its `danger`, or 409 if there's no valid chain |
+| `POST /sites/:id/jobs` | `person`, `expected_end`, `label?` | Starts a job and returns it with its `danger`, or 409: `banned` if there would be a chain but for the site's bans, and otherwise `no_valid_chain` |
 | `GET /sites/:id/jobs`, `GET /sites/:id/endangered-jobs` | | Lists the running jobs, or just those with a `danger` |
 | `PATCH /sites/:id/jobs/:job` | `expected_end` | Revises the estimate |
 | `DELETE /sites/:id/jobs/:job` | | Says that the job has finished |
+| `POST /sites/:id/bans` | `subject`, `ends_at?`, `reason?` | Makes a ban, which counts at once. A `reason` has 1 to 256 bytes |
+| `GET /sites/:id/bans` | | Lists the site's bans, including those that have ended |
+| `DELETE /sites/:id/bans/:ban` | | Lifts a ban and forgets it |
 
 A list has `items`, oldest first, and `next`, to pass as `?from=` until it's null. `?limit=` is 100 by default, and at most 1,000.
 
-A page of either list of jobs is sent once it has been worked on for about 5 s, with the jobs found so far, and a `next` that goes on from the first job that wasn't checked. It always checks at least one. So **a page may be short, or even empty, and only a null `next` means that the list is over.**
+A page of either list of jobs is sent once it has been worked on for about 5 s, with the jobs found so far, and a `next` that goes on from the first job that wasn't checked. It always checks at least one. So **a page may be short, or even empty, and only a null `next` means that the list is over.** A page is also short if its dangers name thousands of bans.
+
+**A page gets 5 minutes at most.** If one job takes longer than that to check, its page gets 504, and the jobs after it can't be listed until it has finished or its chain is mended. That takes hundreds of searches of a deliberate tangle, as when the job spans that many renewals in one.
 
 `GET /healthz` needs no token. NOTES.md has the quotas, and what was decided where the spec is silent.
 
@@ -71,38 +92,42 @@ A page of either list of jobs is sent once it has been worked on for about 5 s, 
 
 The proofs trust the library's store, its indexes and its sign-in, and cover the calls that return.
 
-Proved of the functions that the routes call, for any stored endorsements and roots. This includes loading them, and the shortcuts by which one person's jobs share a search.
-- A chain that's returned runs from a root to the person. Each link is a stored endorsement that's in force, and respects all the name and length limits above it.
+Proved of the functions that the routes call, for any stored endorsements, roots and bans. This includes loading them, and the shortcuts by which one person's jobs share a search.
+- A chain that's returned runs from a root to the person. Each link is a stored endorsement that's in force, and respects all the name and length limits above it. None of the site's bans blocks it.
 - It ends exactly when its earliest link does.
 - If there's a valid chain then one is returned, and no other lasts longer. All three hold for any `at`.
 - Withdrawing an endorsement takes it out of every chain, and never cuts off someone who has another valid chain.
-- The search for a new job admits it exactly when its person has a valid chain.
+- A new ban takes away the chains that it blocks at its own site. It never cuts off someone who has another valid chain, or anyone at another site.
+- The search for a new job admits it exactly when its person has a valid chain, and says `banned` exactly when only bans stand in the way.
 - A job has a danger exactly when it will be without a valid chain, and `cut_off_at` is the first such moment.
-- A danger's `cause` is the one that NOTES.md gives, going by the removals of roots that the site has recorded. This leaves out a clock that's been set back to before the job's start.
+- A danger's `cause` is the one that NOTES.md gives, going by the removals of roots that the site has recorded, and taking a ban to be new if its id is after the job's. This leaves out a clock that's been set back to before the job's start.
 - After its first job, a page begins another job's search only if its deadline says that there's time.
 
 Proved of every route, including any that's added later:
-- A job is saved only if its person has a valid chain at its site, at that moment and in the same change. Its person and its start never change.
+- A job is saved only if its person has a valid chain at its site, which none of its bans blocks, at that moment and in the same change. Its person and its start never change.
 - An authority is endorsed under the name that it registered, which is the one that prefixes are checked against.
 - No search is part of a change, where it would hold up other writers.
-- A withdrawal changes no other endorsement, and no site or job.
+- A withdrawal changes no other endorsement, and no site, job or ban.
+- A ban is never altered. Making or lifting one changes no other ban, and no endorsement, site or job.
 - An endorsement is never removed or altered, except to be withdrawn once.
-- Only an authority's operator records or withdraws its endorsements. Only a site's operator changes the site, or reads or changes its stored jobs.
+- Only an authority's operator records or withdraws its endorsements. Only a site's operator changes the site, makes or lifts its bans, or reads or changes its stored jobs.
 
 Proved in part:
-- The forecast's `endorsements` are the withdrawn links of a chain that would have been valid at the cut-off, or the links that ended the last chain before it. That's proved of the graph that the forecast is given. That they reach the reply is only tested.
+- The forecast's `endorsements` are the withdrawn links of a chain that would have been valid at the cut-off, or the links that ended the last chain before it, which no ban blocks if that end is still to come. Its `bans` are all those that block a chain that would have been valid but for new bans, in the order of their ids. That's proved of the graph that the forecast is given. That they reach the reply is only tested.
 - Only `POST /join` makes accounts, and only once its check has passed. With a join code, that check passes just the same text. That it's given the setting and the request's `code` is only tested.
+- Only a site's operator can read a ban's `reason` and `created_at`. Anyone's search has to use its subject and its end, so it's only tested that no reply gives those away.
 - Listing, revising or finishing the jobs of someone else's site is refused in the same way, whatever jobs it has. That no other reply gives a job away is only tested, and nothing checks how long a reply takes.
 
 Only tested:
-- That each route gives those functions what was asked for, accepts a valid request and sends their answer, and that a list leaves out no job. The server is compared with a slow model through random histories of endorsements, withdrawals, roots and jobs.
+- That each route gives those functions what was asked for, accepts a valid request and sends their answer, and that a list leaves out no job. The server is compared with a slow model through random histories of endorsements, withdrawals, roots, bans and jobs.
 - Recording when a root was removed, the choice between chains that end together, and that a search finishes.
 - That the pages of a list have each job once, in order and with its danger, wherever they end, and that the deadline comes after 5 s.
 - When an endorsement stops counting toward quotas, changing a password, and keeping the join code out of logs and replies.
-- Other paging, a job's start racing a withdrawal or a root's removal, and surviving a crash or a bad disk.
+- Other paging, a job's start racing a withdrawal, a ban or a root's removal, and surviving a crash or a bad disk.
 - That a start searches again if its chain is lost, and that replacing an endorsement leaves no gap.
 - That a person's search loads only what authorities that are trusted for them have issued. It still skims anyone's endorsements of that person, at about 0.05 s for 100,000.
 - Size. Checking 100,000 jobs of 10,000 people under 100 authorities takes about 0.1 s. A list makes one search for each person and each renewal, and a job that spans 100,000 renewals takes 0.5 s. One search of a deliberate tangle of 100,000 endorsements between authorities takes 1 to 2 s. Explaining a danger takes a few more searches, which may go through what was withdrawn or removed since the job started. A page makes them once for the jobs that share them, so 100 jobs behind a withdrawn tangle are listed in about 3 s.
+- Size with bans. They're looked up by subject, so their number hardly matters. With 10,000, a start takes as long as with none, and checking those 100,000 jobs takes about 0.03 s more.
 - That one member's slow searches don't hold up another's (crowding), that a list which needs a minute of searches gets through in pages (many_people), and that a page finishes a job that takes 40 s (one_slow_job). The gate leaves these out. After `stet build`, run:
 
       for script in slow/*.stet; do

@@ -259,7 +259,7 @@ fn find_tails(last_links: [Link], graph: Graph, query: Query) -> List<Tail> {
 
   var search = Search(last_links, graph, query)
   while search.started < search.tails.size {
-    invariant search.is_for(query)
+    // Each tail is valid, and each way to begin one or to extend a started one has been tried.
     invariant all_sound(search.tails, graph, query) and has_last_links(search.tails, graph, query)
     invariant every i in 0..search.started {
       has_extensions(search.tails, search.tails[i].reach, graph, query)

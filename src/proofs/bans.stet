@@ -21,8 +21,6 @@ proof fn keys_decide(bans: Bans, keys: [Key], person: Str, links: [Link], at: Mo
     if bans.in_force(id, at) is some(ban) {
       bans.blocks_chain(id, person, links, at) == keys.has(ban.target.key())
     }
-  } by {
-    prove links.has(links[0])
   }
 }
 

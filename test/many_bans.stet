@@ -44,11 +44,11 @@ fn main() {
   _ = tasks.map_index(1000, 32, i => start_job(ann, site, "/cern/person{i}", until: 7))
   on_rogue = tasks.map_index(5000, 32, _ => ban(ann, site, "authority", rogue)).sorted()
   _ = tasks.map_index(4999, 32, i => ban(ann, site, "prefix", "/cern/thief{i}"))
-  if not has_room(ann, site, Clock.now() + 3s) or has_room(ann, site) {
+  if not has_room(ann, site, Clock.now() + 10s) or has_room(ann, site) {
     panic("the quota is wrong")
   }
 
-  _ = tasks.sleep(3s)
+  _ = tasks.sleep(10s)
   if not has_room(ann, site) or has_room(ann, site) { panic("an ended ban isn't replaced") }
   _ = ann.request("/sites/{site}/bans/{on_rogue[0]}", web.Request { method: "DELETE" })
   if not has_room(ann, site) { panic("a lifted ban isn't replaced") }

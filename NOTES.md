@@ -1,7 +1,7 @@
 # Notes
 
 ## Open questions about the spec
-- **Which bans should a danger name when new bans block several of a job's chains?** "Every ban that blocks one such chain" is read as the bans of a single chain, as with withdrawals. So lifting those that are named gives the job a chain at its cut-off. The alternative is to name the bans of all such chains.
+- **How much of a `why` should other members see?** Any member can ask for a site's chains, so showing them its bans would break rule 14. They get the same `cause` and `endorsements` as its operator, but `bans` is empty. So they still see a ban's effect, and now also where it turns `lapsed` into `other` or changes which endorsements are named. The alternative is to give them no `why` at all.
 
 ## Rules that must always hold
 1. Nobody gets into my site except by a chain from one of my roots, in which every link is in force and respects all the name and length limits above it.
@@ -19,6 +19,8 @@
 13. A ban never cuts off someone who still has an unblocked chain, and has no effect at any other site.
 14. Nobody else can make, lift or read my site's bans.
 15. Making or lifting a ban changes no other ban, and no endorsement, site or job.
+16. If I lift the bans that a `why` names, or the endorsements that it names are issued afresh to cover that time, the person has a chain then.
+17. Explaining a refusal never gives anyone a chain, or changes which chain they get.
 
 ## Other rules
 - Any member can register an authority or a site. An authority counts for nothing until a site trusts it or a trusted authority endorses it. Both do that by its id, because authorities choose their own names and two may share one.
@@ -34,6 +36,7 @@
 - An endorsement starts now unless it says otherwise, and may be dated in the past or the future. It has to end after it starts, as does a job.
 - Times are sent in UTC. One that falls outside the years 0 to 9999 is compared as it was given, but is sent as the nearest time inside them.
 - A chain for another time (`at`) goes by today's records, so a withdrawn endorsement doesn't count even for a time before its withdrawal. A ban counts at every time before its end, and a lifted one never does.
+- An endorsement that hasn't started by the time asked for never makes a `why` say `lapsed`, even if it's withdrawn. Nor does a chain from a root that the site has removed.
 - Withdrawing an endorsement again changes nothing. Removing a root that the site doesn't have gets 404.
 - A job that will outlast its credentials may still start. A gap in the past doesn't endanger a job whose person has a chain again.
 - A job isn't endangered by the end of a chain if a renewal is already recorded and leaves no gap, or if a ban on another chain ends by then.

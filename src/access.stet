@@ -18,6 +18,10 @@ pub fn own_site(state: State, member: Str, id: Str) -> Site {
   site
 }
 
+pub fn operates(state: State, caller: SignedIn<Text>, site: Str) -> Bool {
+  state.sites.get(site)?.operator == caller.id
+}
+
 // The caller, once they're known to operate `site`. It's the only way to look inside a job, or
 // at a ban's details.
 pub check Operator { pub readonly site: Site, reader: Reader }

@@ -22,8 +22,15 @@ data Authority { authority: Text }
 type SubjectView = people(People) | authority(Authority)
 SubjectView is Json { tag = :member("type") }
 
-data BanView { id: Text, subject: SubjectView, ends_at: Text?, reason: Text?, created_at: Moment }
-BanView is Json { writes_null = true }
+pub type BanView {
+  id: Text,
+  subject: SubjectView,
+  ends_at: Text?,
+  reason: Text?,
+  created_at: Moment,
+}
+
+pub BanView is Json { writes_null = true }
 
 fn BanView.new(id: Str, ban: Ban, details: Details) -> BanView {
   subject: SubjectView = match ban.target {
@@ -33,6 +40,17 @@ fn BanView.new(id: Str, ban: Ban, details: Details) -> BanView {
 
   ends_at = ban.ends_at.map(end => time.format(end))
   BanView { id, subject, ends_at, reason: details.reason, created_at: details.created_at }
+}
+
+// Shows these bans to the site's operator. Anyone else gets none, since even their ids would tell
+// how many there are and when they were made.
+pub fn show_to(caller: SignedIn<Text>, state: State, site: Str, ids: [Text]) -> List<BanView> {
+  if not access.operates(state, caller, site) { return [] }
+  operator = access.operator_of(state, caller, site)
+  ids.map(id => {
+    ban = state.bans.get((site, id)) else panic("the ids are of this site's bans")
+    BanView(id, ban, operator.read_details(ban))
+  })
 }
 
 data NewPeople { prefix: NewPrefix }

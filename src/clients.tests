@@ -1,6 +1,7 @@
 // Helpers for the tests that run the real server on a simulated network, disk and clock.
 import json
 import server/scenarios { Reply, TestClient, anonymous, as_user }
+import ./refusals { Cause, Why }
 
 pub fn sign_up(name: Str) -> TestClient {
   as_user(name).with_login(anonymous().post("/join", "name={name}&password={name}+password", :form))
@@ -70,12 +71,28 @@ pub fn add_site(client: TestClient, roots: [Text]) -> Text {
   site
 }
 
+pub fn ask_chain(client: TestClient, site: Str, name: Str, at: Str = "") -> Reply {
+  client.get("/sites/{site}/chain?person={name.percent_encode()}&at={at.percent_encode()}")
+}
+
 // Returns when the person's chain ends, and its links' ids.
 pub fn chain_of(client: TestClient, site: Str, name: Str, at: Str = "") -> (Text, List<Text>)? {
-  reply = client.get("/sites/{site}/chain?person={name.percent_encode()}&at={at.percent_encode()}")
+  reply = ask_chain(client, site, name, at)
   if reply.json_at("chain") == "null" { return none }
   ids = List.filled_by(reply.int_at("chain.links.size"), i => reply.text_at("chain.links.{i}.id"))
   (reply.text_at("chain.ends_at"), ids)
+}
+
+// Returns why the person has no chain, with just the ids of the bans.
+pub fn why_of(client: TestClient, site: Str, name: Str, at: Str = "") -> Why? {
+  reply = ask_chain(client, site, name, at)
+  expect (reply.json_at("why") == "null") != (reply.json_at("chain") == "null")
+  if reply.json_at("why") == "null" { return none }
+  Why {
+    cause: Cause.from_name(reply.text_at("why.cause")) else panic("that isn't a cause"),
+    endorsements: json.decode<List<Text>>(reply.json_at("why.endorsements")),
+    bans: List.filled_by(reply.int_at("why.bans.size"), i => reply.text_at("why.bans.{i}.id")),
+  }
 }
 
 pub fn try_job(client: TestClient, site: Str, name: Str, until: Int) -> Reply {

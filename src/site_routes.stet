@@ -5,13 +5,15 @@ import time
 import server/http { Created, Reply, Request, Response, SignedIn }
 import server/verbs { Verbs }
 import ./access
+import ./ban_routes { BanView }
 import ./chains { Chain }
 import ./endorsement_routes { EndorsementView }
 import ./graphs
 import ./names { Name }
 import ./paging { Page, Wanted }
+import ./refusals { Cause }
 import ./searches
-import ./state { database, Label, Site }
+import ./state { database, Label, Site, State }
 
 pub fn add_routes(edit router: http.Router<Text>) {
   router.write("POST /sites", register)
@@ -73,7 +75,8 @@ fn remove_root(caller: SignedIn<Text>, request: Request, site: Str, authority: S
 
 data ChainWanted is http.Query { person: Name, at: Moment? }
 data ChainView { ends_at: Text, links: List<EndorsementView> }
-data ChainAnswer { person: Text, at: Text, chain: ChainView? }
+data WhyView { cause: Cause, endorsements: List<Text>, bans: List<BanView> }
+data ChainAnswer { person: Text, at: Text, chain: ChainView?, why: WhyView? }
 ChainAnswer is Json { writes_null = true }
 
 fn ChainView.new(chain: Chain) -> ChainView {
@@ -88,14 +91,25 @@ fn find_chain(
   wanted: ChainWanted,
 ) -> ChainAnswer {
   searches.run(caller, request, (state, now) => {
-    at = wanted.at else now
-    roots = error.found(state.sites.get(site)).roots
-    found =
-      graphs.longest_lasting(state.endorsements, roots, state.bans_at(site), wanted.person, at)
-    ChainAnswer {
-      person: wanted.person,
-      at: time.format(at),
-      chain: found.map(chain => ChainView(chain)),
-    }
+    answer_for(state, caller, site, wanted.person, wanted.at else now)
   })
+}
+
+fn answer_for(
+  state: State,
+  caller: SignedIn<Text>,
+  site: Str,
+  person: Str,
+  at: Moment,
+) -> ChainAnswer {
+  roots = error.found(state.sites.get(site)).roots
+  bans = state.bans_at(site)
+  if graphs.longest_lasting(state.endorsements, roots, bans, person, at) is some(chain) {
+    return ChainAnswer { person, at: time.format(at), chain: ChainView(chain), why: none }
+  }
+
+  found = refusals.explain(state.endorsements, roots, bans, person, at)
+  shown = ban_routes.show_to(caller, state, site, found.bans)
+  why = WhyView { cause: found.cause, endorsements: found.endorsements, bans: shown }
+  ChainAnswer { person, at: time.format(at), chain: none, why }
 }

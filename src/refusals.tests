@@ -1,7 +1,8 @@
+import time
 import server/scenarios { TestClient }
 import ./clients {
   add_authority, add_ban, add_site, ask_chain, authority, chain_of, endorse, issuer, lift, march,
-  people, person, sign_up, why_of,
+  people, person, sign_up, try_job, why_of, withdraw,
 }
 import ./main
 
@@ -42,6 +43,7 @@ fn with_grid(scene: fn(Grid)) {
 fn Grid.why(self, name: Str, at: Str = "") -> Why? { why_of(@ann, @site, name, at) }
 
 fn banned(take ids: List<Text>) -> Why { Why { cause: :ban, bans: ids } }
+fn lapsed(take ids: List<Text>) -> Why { Why { cause: :lapsed, endorsements: ids } }
 const other = Why { cause: :other }
 
 test "`why` is null beside a chain, and has two empty lists for a stranger" with scenarios {
@@ -87,5 +89,69 @@ test "another member is told the cause, but nothing of the bans" with scenarios 
     _ = add_ban(ann, site, people("/cern/bo"))
     expect ask_chain(eve, site, "/cern/bo").json_at("why")
       == `{"cause":"ban","endorsements":[],"bans":[]}`
+  })
+}
+
+test "an ended endorsement is named for 30 days, from the chain that ended last" with scenarios {
+  with_grid(grid => {
+    for at in [march(30), "2027-04-28T23:59:59Z", "2027-04-28T23:59:59.999999Z"] {
+      expect grid.why("/cern/bo", at) == lapsed([grid.main_to_bo])
+    }
+
+    expect march(60) == "2027-04-29T00:00:00.000Z" and grid.why("/cern/bo", at: march(60)) == other
+    expect grid.why("/cern/ada", at: march(31)) == lapsed([grid.main_to_ada])
+  })
+}
+
+test "a withdrawn link is named even for an earlier time, and before those below it"
+    with scenarios {
+  with_grid(grid => {
+    Grid { ann, site, root_to_main, .. } = grid
+    main_to_cy = endorse(ann, grid.main, person("/cern/cy"), until: -1, from: -60)
+    expect withdraw(ann, root_to_main).status() == 200
+    for at in ["", march(-2)] { expect grid.why("/cern/bo", at) == lapsed([root_to_main]) }
+    expect grid.why("/cern/cy") == lapsed([root_to_main, main_to_cy])
+
+    // Those explanations have let nobody in by way of Main.
+    expect try_job(ann, site, "/cern/bo", until: 10).text_at("error") == "no_valid_chain"
+    expect chain_of(ann, site, "/cern/ada") is some((_, [_, last])) and last == grid.spare_to_ada
+    expect grid.why("/cern/ada") is none
+  })
+}
+
+test "a withdrawn endorsement is named for 30 days from its withdrawal, or from an earlier end"
+    with scenarios {
+  with_grid(grid => {
+    Grid { ann, .. } = grid
+    withdrawn_at = time.parse(withdraw(ann, grid.main_to_bo).text_at("withdrawn_at"))
+      else panic("that isn't a time")
+    limit = withdrawn_at + 24h * 30
+    expect grid.why("/cern/bo", at: "{limit - 1us}") == lapsed([grid.main_to_bo])
+    expect grid.why("/cern/bo", at: "{limit}") == other
+
+    long_ended = endorse(ann, grid.main, person("/cern/cy"), until: -30, from: -60)
+    expect withdraw(ann, long_ended).status() == 200 and grid.why("/cern/cy") == other
+  })
+}
+
+test "a ban comes before a lapse, and a blocked chain isn't worth renewing" with scenarios {
+  with_grid(grid => {
+    ban = add_ban(grid.ann, grid.site, issuer(grid.main))
+    expect grid.why("/cern/ada") is none
+    expect grid.why("/cern/ada", at: march(6)) == banned([ban])
+    expect grid.why("/cern/ada", at: march(31)) == lapsed([grid.spare_to_ada])
+    expect grid.why("/cern/bo", at: march(31)) == other
+  })
+}
+
+test "a broken limit, or an endorsement that hasn't started, isn't a lapse" with scenarios {
+  with_grid(grid => {
+    Grid { ann, .. } = grid
+    _ = endorse(ann, grid.main, person("/fnal/di"), until: 30, from: -60)
+    main_to_ed = endorse(ann, grid.main, person("/cern/ed"), until: 30, from: 2)
+    expect grid.why("/fnal/di") == other and grid.why("/cern/ed") == other
+    expect grid.why("/cern/ed", at: march(31)) == lapsed([main_to_ed])
+    expect grid.why("/fnal/di", at: march(31)) == other
+    expect withdraw(ann, main_to_ed).status() == 200 and grid.why("/cern/ed") == other
   })
 }

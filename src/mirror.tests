@@ -41,6 +41,7 @@ pub fn play_history(edit rng: Rng) {
     if rng.below(3) == 0 { mirror.change_bans(edit rng) }
     mirror.compare_jobs()
     mirror.compare_chain(on: rng.below(model.last_day))
+    for on in [today, rng.below(model.last_day + 31)] { mirror.compare_why(on) }
     move_clock(24h)
   }
 }
@@ -177,6 +178,17 @@ fn Mirror.compare_chain(self, on: Int) {
     links = ids.map(id => @world.recorded[@position_of(id)])
     expect valid.has(links) and ends_at == march(day_of(model.end_of(links)) + 1)
   }
+}
+
+// Asks about noon, so that a withdrawal from 30 mornings ago is as old as the model takes it to be.
+fn Mirror.compare_why(self, on: Int) {
+  var why = clients.why_of(@client, @site, ada, at: march(on + 1).replace("T00", "T12"))
+  if edit why is some(found) {
+    found.endorsements = found.endorsements.map(id => "{@position_of(id)}")
+    found.bans = found.bans.map(id => @model_id(id))
+  }
+
+  expect model.is_right_why(@world, day(on), why)
 }
 
 fn Mirror.position_of(self, id: Str) -> Int {

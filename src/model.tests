@@ -5,6 +5,7 @@ import ./bans { Ban, Target }
 import ./endorsements { Endorsement }
 import ./forecast { Cause, Danger }
 import ./names { Name, Prefix }
+import ./refusals { Why }
 import ./samples { ada, ban, day, day_of, delegate, vouch, withdrawn }
 import ./state { RemovedRoot }
 
@@ -87,8 +88,11 @@ pub fn valid_chains(world: World, at: Moment) -> List<List<Endorsement>> {
 }
 
 fn chains_among(links: [Endorsement], world: World, at: Moment) -> List<List<Endorsement>> {
-  in_force = links.filter(link => link.starts_at <= at < link.ends_at)
-  found = world.roots.flat_map(root => continuations(in_force, [], root))
+  unblocked_chains(links.filter(link => link.starts_at <= at < link.ends_at), world, at)
+}
+
+fn unblocked_chains(counted: [Endorsement], world: World, at: Moment) -> List<List<Endorsement>> {
+  found = world.roots.flat_map(root => continuations(counted, [], root))
   found.filter(chain => blockers(world, chain, at).is_empty())
 }
 
@@ -138,6 +142,40 @@ pub fn end_of(chain: [Endorsement]) -> Moment {
   chain.map(link => link.ends_at).min() else panic("a chain has at least one link")
 }
 
+pub fn World.named(self, ids: [Text]) -> List<Endorsement> {
+  ids.map(id => @recorded[id.to_int() else panic("ids are positions")])
+}
+
+// Whether `why` is a right answer about Ada. Of chains that tie, any may be the one it's about.
+pub fn is_right_why(world: World, at: Moment, why: Why?) -> Bool {
+  if not valid_chains(world, at).is_empty() { return why is none }
+  Why { cause, endorsements, bans } = why else return false
+  blocked = best_of(valid_chains(World { ..world, bans: [] }, at))
+  if not blocked.is_empty() {
+    return cause is :ban
+      and endorsements.is_empty()
+      and blocked.any(chain => blockers(world, chain, at) == bans)
+  }
+
+  lapsed = best_of(unblocked_chains(world.recorded.filter(link => is_recent(link, at)), world, at))
+  if lapsed.is_empty() { return why == Why { cause: :other } }
+  cause is :lapsed and bans.is_empty() and lapsed.any(chain => {
+    world.named(endorsements)
+      == chain.filter(link => link.withdrawn_at is not none or at >= link.ends_at)
+  })
+}
+
+fn is_recent(link: Endorsement, at: Moment) -> Bool {
+  if link.withdrawn_at is some(withdrawn_at) and at - withdrawn_at >= 720h { return false }
+  link.starts_at <= at and at - link.ends_at < 720h
+}
+
+// The shortest of those that last longest.
+fn best_of(found: [List<Endorsement>]) -> List<List<Endorsement>> {
+  best = found.map(chain => (end_of(chain), -chain.size)).max()
+  found.filter(chain => best == (end_of(chain), -chain.size))
+}
+
 // Whether `danger` blames the right things, for a job of Ada's that started on the day `started`.
 pub fn is_explained(world: World, started: Int, today: Int, danger: Danger, job: Str = "") -> Bool {
   older = World { ..world, bans: world.bans.filter(((id, _)) => id < job) }
@@ -148,8 +186,7 @@ pub fn is_explained(world: World, started: Int, today: Int, danger: Danger, job:
       and blocked.any(chain => blockers(world, chain, danger.cut_off_at) == danger.bans)
   }
 
-  blamed =
-    danger.endorsements.map(id => world.recorded[id.to_int() else panic("ids are positions")])
+  blamed = world.named(danger.endorsements)
   cut_off = day_of(danger.cut_off_at)
   helps_to_renew = valid_chains(world, day(cut_off - 1))
     .any(chain => chain.filter(link => link.ends_at == day(cut_off)) == blamed)

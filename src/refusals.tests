@@ -1,10 +1,14 @@
+import random
 import time
 import server/scenarios { TestClient }
 import ./clients {
   add_authority, add_ban, add_site, ask_chain, authority, chain_of, endorse, issuer, lift, march,
   people, person, sign_up, try_job, why_of, withdraw,
 }
+import ./endorsements { Endorsement }
 import ./main
+import ./model { World }
+import ./samples { ada, day }
 
 // Ann operates the authorities and the site.
 data Grid {
@@ -154,4 +158,31 @@ test "a broken limit, or an endorsement that hasn't started, isn't a lapse" with
     expect grid.why("/fnal/di", at: march(31)) == other
     expect withdraw(ann, main_to_ed).status() == 200 and grid.why("/cern/ed") == other
   })
+}
+
+fn why_in(world: World, at: Moment) -> Why? {
+  var stored = state.State {}.endorsements
+  for id, endorsement in world.recorded { stored.insert("{id}", endorsement) }
+  stored_bans = world.stored_bans()
+  site_bans = bans.of_site(stored_bans, "site")
+  if graphs.longest_lasting(stored, world.roots, site_bans, ada, at) is not none { return none }
+  explain(stored, world.roots, site_bans, ada, at)
+}
+
+test "a refusal is explained as in the model, and mending what's named gives a chain" (seed: Int) {
+  var rng = random.new(seed)
+  var world = model.random_world(edit rng)
+  if rng.below(4) > 0 { model.add_bans(edit world, edit rng) }
+  for number in -1..=model.last_day + 30 {
+    at = day(number)
+    found = why_in(world, at)
+    expect model.is_right_why(world, at, found)
+
+    why = found else continue
+    if why.cause is :other { continue }
+    fresh = world.named(why.endorsements)
+      .map(link => Endorsement { ..link, starts_at: at, ends_at: at + 1us, withdrawn_at: none })
+    kept = world.bans.filter(((id, _)) => not why.bans.has(id))
+    expect why_in(World { ..world, recorded: world.recorded + fresh, bans: kept }, at) is none
+  }
 }

@@ -11,6 +11,9 @@ pub type Cause = ban | lapsed | other
 pub data Why { cause: Cause, endorsements: List<Text> = [], bans: List<Text> = [] }
 
 pub fn explain(stored: Endorsements, roots: [Text], bans: Bans, person: Str, at: Moment) -> Why {
+  // A stranger is spared the searches, which may have to load a tangle that's been withdrawn.
+  if stored.count_by(it => it.person, person) == 0 { return Why { cause: :other } }
+
   if bans.has_any_since("")
       and graphs.longest_lasting(stored, roots, no_bans(), person, at) is some(blocked) {
     return Why { cause: :ban, bans: bans.blocking(person, blocked.links, at) }

@@ -3,6 +3,7 @@ import exec
 import json { Json }
 import settings
 import tasks
+import time
 import web { Client }
 
 data Login is Json { name: Text, password: Text }
@@ -59,6 +60,14 @@ pub fn vouch(api: Client, issuer: Str, person: Str, until: Int) -> Text {
 pub fn start_job(api: Client, site: Str, person: Str, until: Int) -> Text {
   body = json.object().put("person", person).put("expected_end", day(until)).finish()
   api.post_json<Saved>("/sites/{site}/jobs", body).id
+}
+
+pub data Why { cause: Text, endorsements: List<Text>, bans: List<Saved> }
+data Refusal is Json { why: Why }
+
+pub fn ask_why(api: Client, site: Str, person: Str, at: Moment) -> Why {
+  path: Url = "/sites/{site}/chain?person={person}&at={time.format(at)}"
+  timed("explain a refusal", () => api.get_json<Refusal>(path)).why
 }
 
 pub fn timed<T, E>(what: Str, work: fn() -> T fails E) -> T fails E {

@@ -71,5 +71,11 @@ fn main() {
   }
 
   if count != 1000 { panic("the wrong jobs are listed") }
+
+  why = calls.ask_why(ann, site, "/cern/person0", at: day(7))
+  if why.cause != "ban" or why.bans.map(shown => shown.id) != on_rogue[1..] {
+    panic("the wrong bans are shown")
+  }
+
   _ = exec.stop(server, :term, 10s)
 }

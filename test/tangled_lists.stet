@@ -67,6 +67,9 @@ pub fn check_lists(people: Int) {
     }
   }
 
+  why = calls.ask_why(Client { ..ann, timeout: 1m }, site, tangled_person, at: Clock.now())
+  if why.cause != "lapsed" or why.endorsements != [link] { panic("the withdrawal isn't named") }
+
   _ = exec.stop(server, :term, 10s)
 }
 

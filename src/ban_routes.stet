@@ -45,6 +45,14 @@ fn BanView.new(id: Str, ban: Ban, details: Details) -> BanView {
 // Shows these bans to the site's operator. Anyone else gets none, since even their ids would tell
 // how many there are and when they were made.
 pub fn show_to(caller: SignedIn<Text>, state: State, site: Str, ids: [Text]) -> List<BanView> {
+  claim if succeeds {
+    if state.sites.get(site)?.operator == caller.id {
+      result.map(shown => shown.id) == ids
+    } else {
+      result.is_empty()
+    }
+  }
+
   if not access.operates(state, caller, site) { return [] }
   operator = access.operator_of(state, caller, site)
   ids.map(id => {

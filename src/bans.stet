@@ -104,7 +104,7 @@ pub fn Bans.has_any_since(self, job: Str) -> Bool {
   @stored is some(stored) and stored.all().under(@site).from((@site, job)).count() > 0
 }
 
-spec fn Bans.in_force(self, id: Text, at: Moment) -> Ban? {
+pub spec fn Bans.in_force(self, id: Text, at: Moment) -> Ban? {
   ban = try (try @stored).row((@site, id))
   if at < ban.until() and (@before is none or @before is some(end) and id < end) {
     ban

@@ -77,7 +77,7 @@ pub fn is_unblocked(links: [Link], query: Query) -> Bool {
 
 pub spec fn Graph.has(self, link: Link) -> Bool { @links_for(link.terms.subject.party()).has(link) }
 
-spec fn is_in_force(link: Link, query: Query) -> Bool {
+pub spec fn is_in_force(link: Link, query: Query) -> Bool {
   link.terms.starts_at <= query.at
     and (query.ignores_expiries_after else query.at) < link.terms.ends_at
     and if link.terms.withdrawn_at is some(withdrawn_at) {

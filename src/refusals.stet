@@ -1,7 +1,10 @@
 // Explains why a person has no chain at a site. The chains that it finds aren't valid, so only ids
 // leave this module.
+part proofs/refusals
+
 import ./bans { Bans, no_bans }
-import ./chains { Chain, Query }
+import ./chains { Chain, Link, Query }
+import ./endorsements { Endorsement }
 import ./graphs { Loader }
 import ./state { Endorsements }
 
@@ -11,38 +14,46 @@ pub type Cause = ban | lapsed | other
 pub data Why { cause: Cause, endorsements: List<Text> = [], bans: List<Text> = [] }
 
 pub fn explain(stored: Endorsements, roots: [Text], bans: Bans, person: Str, at: Moment) -> Why {
+  proved require not graphs.has_chain(stored, roots, Query { person, at, bans })
+  claim is_right(result, stored, roots, bans, person, at)
+
   // A stranger is spared the searches, which may have to load a tangle that's been withdrawn.
-  if stored.count_by(it => it.person, person) == 0 { return Why { cause: :other } }
+  if is_stranger(stored, person) { return Why { cause: :other } }
 
   if bans.has_any_since("")
       and graphs.longest_lasting(stored, roots, no_bans(), person, at) is some(blocked) {
     return Why { cause: :ban, bans: bans.blocking(person, blocked.links, at) }
   }
 
-  chain = lapsed_chain(stored, roots, bans, person, at) else return Why { cause: :other }
-  lapsed =
-    chain.links.filter(link => link.terms.ends_at <= at or link.terms.withdrawn_at is not none)
+  prove every links: List<Link> {
+    not graphs.is_valid(links, stored, roots, Query { person, at, bans: no_bans() })
+  } by {
+    prove not graphs.is_valid(links, stored, roots, Query { person, at, bans })
+  }
+
+  var loader = Loader(stored, roots, since: at - lapse_memory)
+  chain = loader.search(counting_lapses(bans, person, at)) else return Why { cause: :other }
+  lapsed = chain.links.filter(link => has_lapsed(link, at))
   Why { cause: :lapsed, endorsements: lapsed.map(link => link.id) }
+}
+
+fn is_stranger(stored: Endorsements, person: Str) -> Bool {
+  claim every id: Text {
+    if stored.row(id)?.subject is some(:person(name)) and name == person { not result }
+  }
+
+  stored.all_with_key(it => it.person, person).count() == 0
 }
 
 // An endorsement that has been over for this long no longer explains a refusal.
 const lapse_memory = 24h * 30
 
-// The longest-lasting chain that there would be, if lately ended and withdrawn links still counted.
-fn lapsed_chain(
-  stored: Endorsements,
-  roots: [Text],
-  bans: Bans,
-  person: Str,
-  at: Moment,
-) -> Chain? {
+// Asks for the chain that there would be, if lately ended and withdrawn links still counted.
+fn counting_lapses(bans: Bans, person: Str, at: Moment) -> Query {
   since = at - lapse_memory
-  var loader = Loader(stored, roots, since)
-  loader.search(Query {
-    person,
-    at,
-    bans,
-    ignores_expiries_after: since,
-    ignores_withdrawals_from: since + 1us,
-  })
+  Query { person, at, bans, ignores_expiries_after: since, ignores_withdrawals_from: since + 1us }
+}
+
+fn has_lapsed(link: Link, at: Moment) -> Bool {
+  link.terms.ends_at <= at or link.terms.withdrawn_at is not none
 }

@@ -6,7 +6,7 @@ import server/http { Created, Reply, Request, Response, SignedIn }
 import server/verbs { Verbs }
 import ./access
 import ./ban_routes { BanView }
-import ./chains { Chain }
+import ./chains { Chain, Query }
 import ./endorsement_routes { EndorsementView }
 import ./graphs
 import ./names { Name }
@@ -102,6 +102,21 @@ fn answer_for(
   person: Str,
   at: Moment,
 ) -> ChainAnswer {
+  // An answer has a chain exactly when there's a valid one, and otherwise it says why.
+  claim if succeeds {
+    state.sites.get(site) is some(row)
+      and (result.chain is not none) == graphs.has_chain(state.endorsements, row.roots, Query {
+        person,
+        at,
+        bans: state.bans_at(site),
+      })
+  }
+
+  claim if succeeds { (result.why is none) == (result.chain is not none) }
+  claim if succeeds and state.sites.get(site)?.operator != caller.id {
+    if result.why is some(why) { why.bans.is_empty() }
+  }
+
   roots = error.found(state.sites.get(site)).roots
   bans = state.bans_at(site)
   if graphs.longest_lasting(state.endorsements, roots, bans, person, at) is some(chain) {

@@ -29,8 +29,9 @@ pub spec fn is_right(
   }
 }
 
-// The code and `is_right` share `counting_lapses`, so this says which links it counts.
+// The code and `is_right` share two helpers, so this says which links they name and count.
 pub proof fn lapses_count_for_30_days(link: Link, bans: Bans, person: Text, at: Moment) {
+  claim if has_lapsed(link, at) { not chains.is_in_force(link, Query { person, at, bans }) }
   claim chains.is_in_force(link, counting_lapses(bans, person, at))
     == (link.terms.starts_at <= at
       and link.terms.ends_at > at - 720h
@@ -131,7 +132,7 @@ proof fn all_are_replaced(links: List<Link>, stored: Endorsements, at: Moment) {
   claim any renewed: List<Link> { can_replace_all(renewed, links, stored, at) }
 
   if links.size == 0 {
-    prove can_replace_all([], links, stored, at)
+    prove can_replace_all([], links, stored, at)  // The induction starts here.
   } else {
     all_are_replaced(links[1..], stored, at)
     prove every fresh: Link {

@@ -1,6 +1,6 @@
 # Grid Trust Paths
 
-An HTTP service for a computing grid. Authorities record endorsements of other authorities and of people, and each site chooses which authorities it trusts at the root, and whom it bans. The service finds a person's longest-lasting valid chain at a site, and lists the running jobs that will outlast their credentials.
+An HTTP service for a computing grid. Authorities record endorsements of other authorities and of people, and each site chooses which authorities it trusts at the root, and whom it bans. The service finds a person's longest-lasting valid chain at a site, or says why there's none, and lists the running jobs that will outlast their credentials.
 
 ## Running it
 
@@ -50,12 +50,31 @@ api /sites/$site/bans/$ban -X DELETE
 
 A ban doesn't stop a job that's running. That's for the site to do.
 
+When there's no chain, the answer says why. While Ada is banned, it's:
+
+```json
+{"person":"/cern/ada","at":"2027-03-01T09:05:00.000Z","chain":null,
+ "why":{"cause":"ban","endorsements":[],"bans":[
+   {"id":"…","subject":{"type":"people","prefix":"/cern/ada"},"ends_at":null,
+    "reason":"stolen laptop","created_at":"2027-03-01T09:00:00.000Z"}]}}
+```
+
+With the ban lifted, this gets `lapsed`, and the id of the root's endorsement of CERN:
+
+```sh
+api "/sites/$site/chain?person=/cern/ada&at=2040-01-15T00:00:00Z"
+```
+
 ## The API
 
 - **A name** is a path, compared exactly. A prefix matches whole parts, so /cern covers /cern and /cern/ada but not /cernish. The prefix / covers every name.
 - **An endorsement** is in force from `starts_at` until just before `ends_at`, unless it's withdrawn. Times are RFC 3339.
 - **An endorsement of an authority** has two limits. Every later link has to endorse a name under its `prefix`, and there may be at most `max_length` later links, counting the person's.
 - **A ban** blocks chains at one site. With the `subject` `{"type":"people","prefix":…}` it blocks those to any person whose name the prefix covers. With `{"type":"authority","authority":ID}` it blocks those in which that authority issues a link, even as a root. It counts at every time before its `ends_at`, if it has one, unless it's lifted. A blocked chain isn't valid, but the person's other chains still are.
+- **A `why`** is null if there's a chain. Otherwise it has a `cause` and two lists, `endorsements` and `bans`, which are empty except as given here. The cause is the first of these that fits, at the time asked for. Ties between chains go to one with the fewest links.
+  - `ban`: there would be a chain but for the site's bans. `bans` has all that block the longest-lasting such chain, whole and oldest first. **Only the site's operator is shown them.** Other members get this cause with an empty list.
+  - `lapsed`: there would be a chain, which no ban blocks, if ended and withdrawn endorsements still counted. That leaves out any that ended or was withdrawn 30 days or more before. Of such chains, the one whose earliest `ends_at` is latest is taken, and `endorsements` has the ids of its links that had ended or are withdrawn, from the root down.
+  - `other`: anything else, such as no endorsement, a broken limit or an endorsement that hasn't started.
 - **A job's `danger`** is null if the person has some valid chain at every moment from now until its `expected_end`. Otherwise it has `cut_off_at`, the first moment from now without one, a `cause` (`expiry`, `withdrawal`, `root_removed` or `ban`), and two lists of ids. `endorsements` has those responsible for an expiry or a withdrawal. `bans` is for the cause `ban`, where there would be a chain but for bans made since the job started, and has all that block one such chain, oldest first.
 
 | Route | Takes (`?` is optional) | Does |
@@ -71,7 +90,7 @@ A ban doesn't stop a job that's running. That's for the site to do.
 | `GET /authorities/:id/endorsements` | | Lists those that it has issued |
 | `POST /endorsements/:id/withdraw` | | Withdraws it, at once and for good |
 | `PUT` or `DELETE /sites/:id/roots/:authority` | | Adds or removes a root |
-| `GET /sites/:id/chain` | `person`, `at?` | Returns `chain`, with its `ends_at` and its `links` from the root down, or null |
+| `GET /sites/:id/chain` | `person`, `at?` | Returns `chain`, with its `ends_at` and its `links` from the root down, and `why`. Just one of the two is null |
 | `POST /sites/:id/jobs` | `person`, `expected_end`, `label?` | Starts a job and returns it with its `danger`, or 409: `banned` if there would be a chain but for the site's bans, and otherwise `no_valid_chain` |
 | `GET /sites/:id/jobs`, `GET /sites/:id/endangered-jobs` | | Lists the running jobs, or just those with a `danger` |
 | `PATCH /sites/:id/jobs/:job` | `expected_end` | Revises the estimate |
@@ -98,6 +117,9 @@ Proved of the functions that the routes call, for any stored endorsements, roots
 - If there's a valid chain then one is returned, and no other lasts longer. All three hold for any `at`.
 - Withdrawing an endorsement takes it out of every chain, and never cuts off someone who has another valid chain.
 - A new ban takes away the chains that it blocks at its own site. It never cuts off someone who has another valid chain, or anyone at another site.
+- A refusal's `why` has the first cause that fits, and the ids of just the bans or endorsements that are described above. Bans are in the order of their ids.
+- If those bans are lifted, or those endorsements are issued afresh to cover that time, the person has a valid chain then.
+- An answer has a `chain` exactly when there's a valid one, and a `why` exactly when there isn't. A refusal is only explained once there's known to be no chain, so that can't give anyone a chain or change theirs.
 - The search for a new job admits it exactly when its person has a valid chain, and says `banned` exactly when only bans stand in the way.
 - A job has a danger exactly when it will be without a valid chain, and `cut_off_at` is the first such moment.
 - A danger's `cause` is the one that NOTES.md gives, going by the removals of roots that the site has recorded, and taking a ban to be new if its id is after the job's. This leaves out a clock that's been set back to before the job's start.
@@ -115,7 +137,7 @@ Proved of every route, including any that's added later:
 Proved in part:
 - The forecast's `endorsements` are the withdrawn links of a chain that would have been valid at the cut-off, or the links that ended the last chain before it, which no ban blocks if that end is still to come. Its `bans` are all those that block a chain that would have been valid but for new bans, in the order of their ids. That's proved of the graph that the forecast is given. That they reach the reply is only tested.
 - Only `POST /join` makes accounts, and only once its check has passed. With a join code, that check passes just the same text. That it's given the setting and the request's `code` is only tested.
-- Only a site's operator can read a ban's `reason` and `created_at`. Anyone's search has to use its subject and its end, so it's only tested that no reply gives those away.
+- Only a site's operator can read a ban's `reason` and `created_at`. Nobody else's `why` lists any ban. Anyone's search has to use a ban's subject and its end, so it's only tested that no reply shows those. Its effect on chains and on `why` is there for any member to see.
 - Listing, revising or finishing the jobs of someone else's site is refused in the same way, whatever jobs it has. That no other reply gives a job away is only tested, and nothing checks how long a reply takes.
 
 Only tested:
@@ -128,6 +150,7 @@ Only tested:
 - That a person's search loads only what authorities that are trusted for them have issued. It still skims anyone's endorsements of that person, at about 0.05 s for 100,000.
 - Size. Checking 100,000 jobs of 10,000 people under 100 authorities takes about 0.1 s. A list makes one search for each person and each renewal, and a job that spans 100,000 renewals takes 0.5 s. One search of a deliberate tangle of 100,000 endorsements between authorities takes 1 to 2 s. Explaining a danger takes a few more searches, which may go through what was withdrawn or removed since the job started. A page makes them once for the jobs that share them, so 100 jobs behind a withdrawn tangle are listed in about 3 s.
 - Size with bans. They're looked up by subject, so their number hardly matters. With 10,000, a start takes as long as with none, and checking those 100,000 jobs takes about 0.03 s more.
+- Size of a `why`. It takes up to two more searches, and one of them goes through what ended or was withdrawn in the 30 days before. So a refusal behind that tangle takes up to 6 s, or 2 s once the tangle's endorsement is withdrawn. Showing 10,000 bans takes about 0.1 s.
 - That one member's slow searches don't hold up another's (crowding), that a list which needs a minute of searches gets through in pages (many_people), and that a page finishes a job that takes 40 s (one_slow_job). The gate leaves these out. After `stet build`, run:
 
       for script in slow/*.stet; do

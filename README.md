@@ -109,39 +109,44 @@ A page of either list of jobs is sent once it has been worked on for about 5 s, 
 
 ## What's proved, and what's tested
 
-The proofs trust the library's store, its indexes and its sign-in, and cover the calls that return.
+The proofs trust the library's store, its indexes and its sign-in, and that later ids sort after earlier ones.
 
-Proved of the functions that the routes call, for any stored endorsements, roots and bans. This includes loading them, and the shortcuts by which one person's jobs share a search.
+**They show that a search's answer is right, but not that it will give one.** A search can run out of memory or time. Then a person who has a valid chain gets an error, and so does the page of a list that checks their job. An authority that is or was trusted can cause that on purpose, and neither a ban nor a withdrawal always cures it. REVIEWS.md has the cases.
+
+Proved of the searches, for any stored endorsements, roots and bans. This includes loading them, and the shortcuts by which one person's jobs share a search.
 - A chain that's returned runs from a root to the person. Each link is a stored endorsement that's in force, and respects all the name and length limits above it. None of the site's bans blocks it.
 - It ends exactly when its earliest link does.
 - If there's a valid chain then one is returned, and no other lasts longer. All three hold for any `at`.
 - Withdrawing an endorsement takes it out of every chain, and never cuts off someone who has another valid chain.
 - A new ban takes away the chains that it blocks at its own site. It never cuts off someone who has another valid chain, or anyone at another site.
-- A refusal's `why` has the first cause that fits, and the ids of just the bans or endorsements that are described above. Bans are in the order of their ids.
+- A refusal's `why` has the first cause that fits, and the ids of just the bans or endorsements that are described above, with bans oldest first.
 - If those bans are lifted, or those endorsements are issued afresh to cover that time, the person has a valid chain then.
 - An answer has a `chain` exactly when there's a valid one, and a `why` exactly when there isn't. A refusal is only explained once there's known to be no chain, so that can't give anyone a chain or change theirs.
 - The search for a new job admits it exactly when its person has a valid chain, and says `banned` exactly when only bans stand in the way.
 - A job has a danger exactly when it will be without a valid chain, and `cut_off_at` is the first such moment.
-- A danger's `cause` is the one that NOTES.md gives, going by the removals of roots that the site has recorded, and taking a ban to be new if its id is after the job's. This leaves out a clock that's been set back to before the job's start.
+- A danger's `cause` is the one that NOTES.md gives, going by the site's record of the roots that it removed. This isn't proved if the clock has been set back to before the job's start.
 - After its first job, a page begins another job's search only if its deadline says that there's time.
 
 Proved of every route, including any that's added later:
-- A job is saved only if its person has a valid chain at its site, which none of its bans blocks, at that moment and in the same change. Its person and its start never change.
+- A job starts only if, as it's saved, its person has a valid chain that none of the site's bans blocks. Its person and its start never change.
 - An authority is endorsed under the name that it registered, which is the one that prefixes are checked against.
 - No search is part of a change, where it would hold up other writers.
 - A withdrawal changes no other endorsement, and no site, job or ban.
 - A ban is never altered. Making or lifting one changes no other ban, and no endorsement, site or job.
 - An endorsement is never removed or altered, except to be withdrawn once.
-- Only an authority's operator records or withdraws its endorsements. Only a site's operator changes the site, makes or lifts its bans, or reads or changes its stored jobs.
+- Only an authority's operator records or withdraws its endorsements. Only a site's operator changes the site, makes or lifts its bans, or starts, revises or finishes its jobs.
 
 Proved in part:
-- The forecast's `endorsements` are the withdrawn links of a chain that would have been valid at the cut-off, or the links that ended the last chain before it, which no ban blocks if that end is still to come. Its `bans` are all those that block a chain that would have been valid but for new bans, in the order of their ids. That's proved of the graph that the forecast is given. That they reach the reply is only tested.
-- Only `POST /join` makes accounts, and only once its check has passed. With a join code, that check passes just the same text. That it's given the setting and the request's `code` is only tested.
-- Only a site's operator can read a ban's `reason` and `created_at`. Nobody else's `why` lists any ban. Anyone's search has to use a ban's subject and its end, so it's only tested that no reply shows those. Its effect on chains and on `why` is there for any member to see.
-- Listing, revising or finishing the jobs of someone else's site is refused in the same way, whatever jobs it has. That no other reply gives a job away is only tested, and nothing checks how long a reply takes.
+- A danger names the right endorsements and bans. That's proved of one job's search, among the endorsements that it loaded. It's only tested for jobs that share a search.
+  - `withdrawal` names the withdrawn links of a chain that would have been valid at the cut-off.
+  - `expiry` names the links that end the last chain before the cut-off. If that's still to come, no ban blocks that chain.
+  - `ban` names, oldest first, all the bans that block one chain that would have been valid but for bans made since the job started.
+- Only `POST /join` makes accounts, and only once its check has passed. If there's a join code, that check accepts the exact code and nothing else. That the check is given `JOIN_CODE` and the request's `code` is only tested.
+- Only a site's operator can read a ban's `reason`, and nobody else's `why` lists any ban. It's only tested that other members aren't shown its id, its subject, its end or when it was made. **Any member can still work out who is banned and until when,** by asking for chains at different times.
+- Only a site's operator can read a job's person, label and expected end. Anyone else who tries to list, revise or finish its jobs is refused in the same way, whatever jobs it has. It's only tested that no other reply shows that a job exists or when it started, and nothing checks whether a reply's timing does.
 
 Only tested:
-- That each route gives those functions what was asked for, accepts a valid request and sends their answer, and that a list leaves out no job. The server is compared with a slow model through random histories of endorsements, withdrawals, roots, bans and jobs.
+- That each route accepts a valid request, saves or searches for just what was asked, and sends the search's answer, and that a list leaves out no job. The server is compared with a slow model through random histories of endorsements, withdrawals, roots, bans and jobs.
 - Recording when a root was removed, the choice between chains that end together, and that a search finishes.
 - That the pages of a list have each job once, in order and with its danger, wherever they end, and that the deadline comes after 5 s.
 - When an endorsement stops counting toward quotas, changing a password, and keeping the join code out of logs and replies.

@@ -41,25 +41,76 @@ pub fn add_site(api: Client, root: Str) -> Text {
   site
 }
 
-pub fn delegate(api: Client, issuer: Str, authority: Str, until: Int) -> Text {
-  subject = json.object()
+pub fn of_authority(id: Str, prefix: Str = "/", max_length: Int = 32) -> json.Writer {
+  json.object()
     .put("type", "authority")
-    .put("authority", authority)
-    .put("prefix", "/")
-    .put("max_length", 32)
-  body = json.object().object("subject", subject).put("ends_at", day(until)).finish()
-  api.post_json<Saved>("/authorities/{issuer}/endorsements", body).id
+    .put("authority", id)
+    .put("prefix", prefix)
+    .put("max_length", max_length)
+}
+
+pub fn of_person(name: Str) -> json.Writer { json.object().put("type", "person").put("name", name) }
+
+// It starts now, unless there's a `from`.
+pub fn endorse(
+  api: Client,
+  issuer: Str,
+  take subject: json.Writer,
+  until: Moment,
+  from: Moment? = none,
+) -> Text {
+  body = json.object().object("subject", subject).put("starts_at", from).put("ends_at", until)
+  api.post_json<Saved>("/authorities/{issuer}/endorsements", body.finish()).id
+}
+
+// Records one of a run of endorsements, which each last `days`. Number 0 starts now.
+pub fn renew(api: Client, issuer: Str, take subject: json.Writer, number: Int, days: Int) -> Text {
+  from: Moment? = if number == 0 { none } else { day(number * days) }
+  endorse(api, issuer, subject, until: day((number + 1) * days), from)
+}
+
+pub fn delegate(api: Client, issuer: Str, authority: Str, until: Int) -> Text {
+  endorse(api, issuer, of_authority(authority), day(until))
 }
 
 pub fn vouch(api: Client, issuer: Str, person: Str, until: Int) -> Text {
-  subject = json.object().put("type", "person").put("name", person)
-  body = json.object().object("subject", subject).put("ends_at", day(until)).finish()
-  api.post_json<Saved>("/authorities/{issuer}/endorsements", body).id
+  endorse(api, issuer, of_person(person), day(until))
 }
 
 pub fn start_job(api: Client, site: Str, person: Str, until: Int) -> Text {
   body = json.object().put("person", person).put("expected_end", day(until)).finish()
   api.post_json<Saved>("/sites/{site}/jobs", body).id
+}
+
+pub data Danger { cause: Text, endorsements: List<Text> }
+pub data Job is Json { id: Text, danger: Danger? }
+data Jobs is Json { items: List<Job>, next: Text? }
+
+pub fn endangered(id: Text, cause: Text, endorsement: Text) -> Job {
+  Job { id, danger: Danger { cause, endorsements: [endorsement] } }
+}
+
+// Follows `next` to the end, and returns how long each page took.
+pub fn check_list(
+  api: Client,
+  site: Str,
+  list: Str,
+  expected: [Job],
+  limit: Int = 100,
+) -> List<Duration> {
+  patient = Client { ..api, timeout: 1m }
+  var jobs = List<Job>(), times = List<Duration>(), from = ""
+  loop {
+    began = Clock.monotonic()
+    path: Url = "/sites/{site}/{list}?limit={limit}&from={from}"
+    page = timed("a page of {list}", () => patient.get_json<Jobs>(path))
+    times.push(Clock.monotonic() - began)
+    jobs += page.items
+    from = page.next else break
+  }
+
+  if jobs != expected { panic("the wrong jobs or dangers are listed") }
+  times
 }
 
 pub data Why { cause: Text, endorsements: List<Text>, bans: List<Saved> }

@@ -1,32 +1,8 @@
 // Lists the jobs of a site whose root has endorsed a deliberate tangle, on the built server.
 import exec
-import json { Json }
 import web { Client }
-import ./calls { add_authority, add_site, delegate, join, start_job, tangled_person, timed, vouch }
-
-data Danger { cause: Text, endorsements: List<Text> }
-data Job { id: Text, danger: Danger }
-data Jobs is Json { items: List<Job>, next: Text? }
-
-fn endangered(id: Text, cause: Text, endorsement: Text) -> Job {
-  Job { id, danger: Danger { cause, endorsements: [endorsement] } }
-}
-
-// Follows `next` to the end, and returns how long each page took.
-fn check_list(api: Client, site: Str, list: Str, expected: [Job]) -> List<Duration> {
-  patient = Client { ..api, timeout: 1m }
-  var jobs = List<Job>(), times = List<Duration>(), from = ""
-  loop {
-    began = Clock.monotonic()
-    page =
-      timed("a page of {list}", () => patient.get_json<Jobs>("/sites/{site}/{list}?from={from}"))
-    times.push(Clock.monotonic() - began)
-    jobs += page.items
-    from = page.next else break
-  }
-
-  if jobs != expected { panic("the wrong jobs or dangers are listed") }
-  times
+import ./calls {
+  add_authority, add_site, check_list, delegate, endangered, join, start_job, tangled_person, vouch,
 }
 
 // One site has 100 jobs of one person's, and at another, `people` have a safe job each. At both,

@@ -1,6 +1,9 @@
 import random { Rng }
+import tasks
 import server/saved_state
+import ./endorsements { Endorsement }
 import ./model
+import ./names
 import ./samples { ada, day, day_of, vouch, withdrawn }
 import ./state { Site }
 
@@ -103,4 +106,27 @@ fn without_blame(job: JobView) -> JobView {
     ..job,
     danger: job.danger.map(danger => DangerView { ..danger, endorsements: [], bans: [] }),
   }
+}
+
+// Whichever way the 20,000 endorsements are shared out, they'd take several times the limit.
+test "a page's memory doesn't grow with the endorsements of the people that it has checked" {
+  (people, is_endangered) = (each(40, 1000), each(false, true))
+  renewals = 20_000 / people
+  var recorded = List<Endorsement>(), runs = List<Run>()
+  for i in 0..people {
+    person: names.Name = "/cern/person{i}"
+    for number in 0..renewals {
+      recorded.push(vouch("/root", 5 + number, 4 + number, person))
+    }
+
+    until = if is_endangered { 5 + renewals } else { 5 }
+    runs.push(Run { person, started_at: day(4), expected_end: day(until) })
+  }
+
+  state = state_of(model.World { roots: ["/root"], recorded }, runs)
+  page = tasks.isolated(
+    limits: tasks.Limits { memory: 2 << 20 },
+    () => page_of(state, Wanted { limit: 1000 }, only_endangered: true, spare: people),
+  )
+  expect page.next is none and page.items.size == if is_endangered { people } else { 0 }
 }

@@ -29,6 +29,15 @@ pub fn Graph.add(edit self, id: Str, take terms: Endorsement) {
   @links_to.get_or_insert(party, []).push(Frozen.of(Recorded { id, terms }))
 }
 
+pub fn Graph.forget(edit self, party: Party) {
+  claim identical(@roots, old @roots)
+  claim every link: Link {
+    @has(link) == ((old self).has(link) and link.terms.subject.party() != party)
+  }
+
+  @links_to.swap_remove(party)
+}
+
 pub fn Graph.links_for(self, party: Party) -> [Link] { @links_to.get(party) else [] }
 
 // The last two fields ask what would have been, in order to explain a lost chain. Never set them to

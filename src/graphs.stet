@@ -47,21 +47,20 @@ pub fn longest_lasting(
 // A root's link, and the largest `MaxLength`.
 const max_links = 1 + 32
 
-// `people` has those whose chains are all in the graph.
+// The graph has all of `person`'s chains. It keeps the delegations that were loaded for earlier
+// people, but not their own endorsements, which nobody else needs.
 pub type Loader {
   pub readonly stored: read Endorsements,
   pub readonly graph: Graph,
   pub readonly since: Moment,
   pub readonly roots: ProofOnly<List<Text>>,
   frontier: Frontier,
-  pub readonly people: Set<Text> = Set(),
+  pub readonly person: Text? = none,
 }
   claim is_loaded(@graph, @stored, @since, @frontier)
   claim every id: Text { @graph.roots.has(id) == @roots.has(id) }
   claim @frontier.starts_from(@roots)
-  claim every person: Text {
-    if @people.has(person) { has_chains_of(person, @graph, @stored, @roots, @since) }
-  }
+  claim if @person is some(person) { has_chains_of(person, @graph, @stored, @roots, @since) }
 
 // Leaves out the endorsements that had already ended or been withdrawn at `since`.
 pub fn Loader.new(stored: Endorsements, roots: [Text], since: Moment) -> Loader {
@@ -77,17 +76,18 @@ pub fn Loader.new(stored: Endorsements, roots: [Text], since: Moment) -> Loader 
   Loader { stored, graph, since, roots: proof_only(roots), frontier }
 }
 
-// After this, `graph` has all of this person's chains.
-pub fn Loader.add_person(edit self, person: Str) {
+pub fn Loader.turn_to(edit self, person: Str) {
   claim identical(@stored, old @stored)
-    and @people.has(person)
+    and @person == person
     and @since == old @since
     and @roots == old @roots
 
-  if @people.has(person) { return }
+  if @person == person { return }
+  if @person.take() is some(previous) { @graph.forget(:person(previous)) }
   @frontier.advance_toward(edit @graph, @stored, @since, person)
   for row in @stored.all_with_key(it => it.person, person) {
-    invariant is_loaded(@graph, @stored, @since, @frontier) and extends(@graph, old @graph)
+    invariant is_loaded(@graph, @stored, @since, @frontier)
+      and identical(@graph.roots, old @graph.roots)
     invariant every link: Link {
       if is_last_link(link, person, @stored, @since, @frontier) {
         @graph.has(link) or _rest.rows_left().has(link.id)
@@ -101,7 +101,7 @@ pub fn Loader.add_person(edit self, person: Str) {
   }
 
   proof chains_are_loaded(person, @graph, @stored, @roots, @since, @frontier)
-  @people.add(person)
+  @person = person
 }
 
 pub fn Loader.search(edit self, query: Query) -> Chain? {
@@ -109,7 +109,7 @@ pub fn Loader.search(edit self, query: Query) -> Chain? {
   claim identical(@stored, old @stored) and @since == old @since and @roots == old @roots
   claim is_best(result, @stored, @roots, query)
 
-  @add_person(query.person)
+  @turn_to(query.person)
   proof same_chains(self, query)
   chains.longest_lasting(@graph, query)
 }

@@ -238,7 +238,7 @@ fn Watch.look_ahead(edit self, run: Run) {
   })
 
   query = Query { person: run.person, at: @covered_until.get(run.person) else @now, bans: @bans }
-  @present.add_person(run.person)
+  @present.turn_to(run.person)
   prove every at: Moment {
     if at >= @now {
       chains.has_chain(@present.graph, query, at)
@@ -266,7 +266,7 @@ fn Watch.forecast_for(edit self, job: Str, run: Run) -> Finding? {
 
   // Skip the renewals that have already been followed.
   from = @covered_until.get(run.person).map(end => end - 1us) else @now
-  past.add_person(run.person)
+  past.turn_to(run.person)
   prove every at: Moment {
     if at >= @now {
       chains.has_chain(past.graph, Query { person: run.person, at: from, bans: @bans }, at)
@@ -377,7 +377,7 @@ proof fn has_stored_cause(
   bans: Bans,
   now: Moment,
 ) {
-  require past.people.has(person), past.roots == site.roots
+  require past.person == person, past.roots == site.roots
   require past.since <= start.at <= now, now <= danger.cut_off_at
   require forecast.is_explained(danger, start, past.graph, Query { person, at: now, bans })
   claim danger.cause == cause_by_roots(past.stored, site, bans, person, start, danger.cut_off_at)

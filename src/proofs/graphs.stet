@@ -102,7 +102,7 @@ pub spec fn looks_back_to(query: Query, since: Moment) -> Bool {
 }
 
 pub proof fn same_chains(loader: Loader, query: Query) {
-  require loader.people.has(query.person), looks_back_to(query, loader.since)
+  require loader.person == query.person, looks_back_to(query, loader.since)
   claim every links: List<Link> {
     chains.is_valid(links, loader.graph, query)
       == is_valid(links, loader.stored, loader.roots, query)

@@ -82,6 +82,11 @@ pub fn start_job(api: Client, site: Str, person: Str, until: Int) -> Text {
   api.post_json<Saved>("/sites/{site}/jobs", body).id
 }
 
+pub fn ban_authority(api: Client, site: Str, id: Str) -> Text {
+  subject = json.object().put("type", "authority").put("authority", id)
+  api.post_json<Saved>("/sites/{site}/bans", json.object().object("subject", subject).finish()).id
+}
+
 pub data Danger { cause: Text, endorsements: List<Text> }
 pub data Job is Json { id: Text, danger: Danger? }
 data Jobs is Json { items: List<Job>, next: Text? }

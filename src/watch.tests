@@ -1,4 +1,5 @@
-import random
+import random { Rng }
+import tasks
 import ./endorsements { Endorsement }
 import ./model
 import ./names
@@ -174,4 +175,56 @@ test "a full site whose jobs share their dangers is checked in time, whatever th
     danger = watch.danger_to(i.zero_pad(6), run)
     expect danger?.cause == cause and danger?.cut_off_at == day(max(today, 365))
   }
+}
+
+// Checks a job of Ada's on day 1, and fails the test if that takes more than `memory`.
+fn cause_within(memory: Int, recorded: [Endorsement], until: Int) -> Cause? {
+  var filled = state.State {}.endorsements
+  for id, endorsement in recorded { filled.insert(id.zero_pad(6), endorsement) }
+  (stored, site) = (filled, Site { name: "Tier 1", operator: "ann", roots: ["/root"] })
+  tasks.isolated(limits: tasks.Limits { memory }, () => {
+    var watch = Watch(stored, site, no_bans(), day(1))
+    watch.danger_to("job", Run { person: ada, started_at: day(0), expected_end: day(until) })?.cause
+  })
+}
+
+// What "/cern/bad" and its friends record, in layers, with no endorsement of a person.
+fn random_heap(edit rng: Rng) -> List<Endorsement> {
+  (layers, width, padding) = (1 + rng.below(3), 1 + rng.below(4), "y".repeat(rng.below(240)))
+  prefixes: List<names.Prefix> = ["/", "/cern", ada, "/cern/y{padding}"]
+  var heap = List<Endorsement>(), issuers: List<names.Name> = ["/cern/bad"]
+  for layer in 0..layers {
+    subjects = List.filled_by<names.Name>(width, i => "/cern/x{layer}{i}{padding}")
+    for length in 1..=32 {
+      for subject in subjects {
+        (issuer, prefix) = (model.pick(edit rng, issuers), model.pick(edit rng, prefixes[..3]))
+        heap.push(delegate(issuer, subject, 100, prefix: prefix, max_length: length))
+      }
+    }
+
+    issuers = subjects
+  }
+
+  for _ in 0..500 {
+    (issuer, prefix) = (model.pick(edit rng, issuers), model.pick(edit rng, prefixes))
+    heap.push(delegate(issuer, "/cern/y{padding}", 100, prefix: prefix, max_length: 1))
+  }
+
+  match rng.below(3) {
+    0 => heap.reverse()
+    1 => rng.shuffle(edit heap)
+    else => {}
+  }
+
+  heap
+}
+
+test "a check takes under 2 KB an endorsement, whatever their names, prefixes and order" (
+  seed: Int,
+) {
+  var rng = random.new(seed)
+  link = delegate("/root", "/cern/bad", 100, prefix: "/cern")
+  first = if rng.below(2) == 0 { link } else { withdrawn(link) }
+  recorded = [first, vouch("/root", 30)] + random_heap(edit rng)
+  expect cause_within(2000 * recorded.size, recorded, until: 40) == :expiry
 }

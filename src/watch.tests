@@ -228,3 +228,44 @@ test "a check takes under 2 KB an endorsement, whatever their names, prefixes an
   recorded = [first, vouch("/root", 30)] + random_heap(edit rng)
   expect cause_within(2000 * recorded.size, recorded, until: 40) == :expiry
 }
+
+test "what's recorded for other prefixes takes up none of a check's memory" (seed: Int) {
+  var rng = random.new(seed)
+  var recorded: List<Endorsement> = [
+    delegate("/root", "/cern/ca", 30, prefix: model.pick<names.Prefix>(edit rng, ["/", "/cern"])),
+    vouch("/cern/ca", 99),
+  ]
+
+  prefixes: List<names.Prefix> = ["/fnal", "/cern/cms", "/cern/at", "{ada}/x"]
+  for i in 0..500 {
+    issuer = model.pick<Text>(edit rng, ["/root", "/cern/ca"])
+    (from, prefix) = (30 * rng.below(12), model.pick(edit rng, prefixes))
+    recorded.push(delegate(issuer, "/cern/lab{i}", from + 30, from, "{prefix}/{rng.below(99)}"))
+  }
+
+  expect cause_within(100_000, recorded, until: 40) == :expiry
+}
+
+test "other labs' renewals don't slow a start or a page" {
+  (max_length, per_watch) = (each(1, 32), each(1, 4000))
+  roots = List.filled_by(50, i => "/c{i}")
+  labs = List.filled_by<names.Name>(4000, i => "{roots[i % 50]}/lab{i}")
+  var stored = state.State {}.endorsements
+  for i, lab in labs {
+    for month in 0..12 {
+      (issuer, from) = (roots[i % 50], 30 * month)
+      stored.insert("{lab} {month}", delegate(issuer, lab, from + 30, from, lab, max_length))
+    }
+
+    stored.insert("{lab} person", vouch(lab, 300, person: "{lab}/person"))
+  }
+
+  site = Site { name: "Tier 1", operator: "ann", roots }
+  for group in labs.chunks(per_watch) {
+    var watch = Watch(stored, site, no_bans(), day(0))
+    for lab in group {
+      run = Run { person: "{lab}/person", started_at: day(0), expected_end: day(2) }
+      expect watch.danger_to("job", run) is none
+    }
+  }
+}

@@ -5,7 +5,7 @@ part proofs/graphs
 
 import ./bans { Bans }
 import ./chains { Chain, Graph, Link, Query }
-import ./endorsements { Delegation, Endorsement }
+import ./endorsements { Endorsement }
 import ./names
 import ./state { Endorsements }
 
@@ -66,13 +66,14 @@ pub type Loader {
 pub fn Loader.new(stored: Endorsements, roots: [Text], since: Moment) -> Loader {
   claim identical(result.stored, stored) and result.since == since and result.roots == roots
 
-  var graph = Graph { roots: Set.of(roots) }, frontier = Frontier {}
+  var frontier = Frontier {}
   for at, root in roots {
-    invariant frontier.starts_from(roots[..at])
+    invariant frontier.starts_from(roots[..at]) and frontier.reached.is_empty()
 
-    frontier.reach(edit graph, stored, since, root, max_links)
+    frontier.offer(root, max_links)
   }
 
+  graph = Graph { roots: Set.of(roots) }
   Loader { stored, graph, since, roots: proof_only(roots), frontier }
 }
 
@@ -84,7 +85,12 @@ pub fn Loader.turn_to(edit self, person: Str) {
 
   if @person == person { return }
   if @person.take() is some(previous) { @graph.forget(:person(previous)) }
-  @frontier.advance_toward(edit @graph, @stored, @since, person)
+
+  // The roots come first, since until a prefix is open they can be reached without reading
+  // anything.
+  @frontier.advance(edit @graph, @stored, @since)
+  @frontier.open_prefixes(edit @graph, @stored, @since, person)
+  @frontier.advance(edit @graph, @stored, @since)
   for row in @stored.all_with_key(it => it.person, person) {
     invariant is_loaded(@graph, @stored, @since, @frontier)
       and identical(@graph.roots, old @graph.roots)
@@ -114,15 +120,84 @@ pub fn Loader.search(edit self, query: Query) -> Chain? {
   chains.longest_lasting(@graph, query)
 }
 
-// How far the loading has got. `reached` has the most links that a chain may have from each
-// authority down. `waiting` has the delegations that haven't been followed, with their lengths cut
-// to fit the limits above them.
-data Frontier { reached: Map<Text, Int> = Map(), waiting: List<Delegation> = [] }
+// How far the loading has got. The graph has each delegation that a reached authority has room to
+// make, if its prefix is open.
+data Frontier {
+  reached: Map<Text, Int> = Map(),  // the most links that a chain may have from each authority down
+  waiting: Map<Text, Int> = Map(),  // the same, for those that have yet to be reached with so many
+  open: Set<Text> = Set(),
+  issued: Int = 0,  // how many delegations the reached authorities have made, with any prefix
+}
 
 fn Frontier.links_left(self, authority: Str) -> Int { @reached.get(authority) else 0 }
 
-// Follows every delegation whose prefix covers the person.
-fn Frontier.advance_toward(
+// Notes that a chain may have this many links from `authority` down.
+fn Frontier.offer(edit self, authority: Str, links: Int) {
+  claim identical(self, Frontier { ..old self, waiting: @waiting })
+  claim @is_past(old self) and @most_links(authority) >= links
+
+  if links > max(@links_left(authority), @waiting.get(authority) else 0) {
+    @waiting[authority] = links
+  }
+}
+
+// Reaches every authority that's waiting. Those with the most links go first, so that none is
+// reached twice.
+fn Frontier.advance(edit self, edit graph: Graph, stored: Endorsements, since: Moment) {
+  proved require is_loaded(graph, stored, since, self)
+  claim is_loaded(graph, stored, since, self) and extends(graph, old graph) and @is_past(old self)
+  claim @waiting.is_empty() and identical(@open, old @open)
+
+  while @waiting.values().max() is some(most) {
+    invariant is_loaded(graph, stored, since, self) and extends(graph, old graph)
+    invariant @is_past(old self) and identical(@open, old @open)
+
+    for authority in @waiting.filter((_, links) => links == most).keys() {
+      invariant is_loaded(graph, stored, since, self) and extends(graph, old graph)
+      invariant @is_past(old self) and identical(@open, old @open)
+
+      @reach(edit graph, stored, since, authority)
+    }
+  }
+}
+
+// Takes `issuer` off the waiting list. If it has room to endorse authorities, this loads those of
+// its delegations whose prefixes are open.
+fn Frontier.reach(edit self, edit graph: Graph, stored: Endorsements, since: Moment, issuer: Str) {
+  proved require is_loaded(graph, stored, since, self)
+  claim is_loaded(graph, stored, since, self) and extends(graph, old graph) and @is_past(old self)
+  claim identical(@open, old @open)
+
+  links = copy @waiting.get(issuer) else return
+  had_room = @links_left(issuer) > 1
+  if links > 1 and not had_room {
+    @issued += stored.all_by(it => it.delegator_until).under(issuer).from((issuer, since)).count()
+  }
+
+  if links > 1 and not @open.is_empty() {
+    issued = delegations_by(issuer, stored, since)
+    for at, id in issued {
+      invariant is_loaded(graph, stored, since, self) and extends(graph, old graph)
+      invariant every link: Link {
+        if is_live(link, stored, since) and link.terms.issuer == issuer {
+          is_noted(link, links, @open, graph, self) or issued[at..].has(link.id)
+        }
+      }
+
+      endorsement = stored.get(id) else panic("an index only has stored rows")
+      :authority(next) = endorsement.subject else continue
+      if was_over(endorsement, since) or not @open.has(next.prefix) { continue }
+      @offer(next.authority, min(next.max_length, links - 1))
+      if not had_room { graph.add(id, endorsement) }
+    }
+  }
+
+  @reached[issuer] = links
+  @waiting.swap_remove(issuer)
+}
+
+// Loads the reached authorities' delegations whose prefixes cover the person.
+fn Frontier.open_prefixes(
   edit self,
   edit graph: Graph,
   stored: Endorsements,
@@ -131,65 +206,48 @@ fn Frontier.advance_toward(
 ) {
   proved require is_loaded(graph, stored, since, self)
   claim is_loaded(graph, stored, since, self) and extends(graph, old graph) and @is_past(old self)
-  claim @is_done_for(person)
+  claim @is_open_for(person, stored, since)
 
-  var at = 0
-  while at < @waiting.size {
-    invariant is_loaded(graph, stored, since, self)
-      and extends(graph, old graph)
-      and @is_past(old self)
-    invariant 0 <= at <= @waiting.size and every i in 0..at {
-      if names.covers(@waiting[i].prefix, person) { @has_followed(@waiting[i]) }
-    }
-
-    if names.covers(@waiting[at].prefix, person) {
-      next = copy @waiting[at]
-      @reach(edit graph, stored, since, next.authority, next.max_length)
-    }
-
-    at += 1
+  prefixes = names.covering_prefixes(person)
+    .filter(prefix => not @open.has(prefix) and count_with(prefix, stored, since) > 0)
+  if prefixes.is_empty() { return }
+  found = @delegations_with(prefixes, stored, since)
+  for id in found {
+    endorsement = stored.get(id) else panic("an index only has stored rows")
+    :authority(next) = endorsement.subject else continue
+    links = @links_left(endorsement.issuer)
+    if was_over(endorsement, since) or links <= 1 or not prefixes.has(next.prefix) { continue }
+    @offer(next.authority, min(next.max_length, links - 1))
+    graph.add(id, endorsement)
   }
 
-  @waiting.retain(next => not names.covers(next.prefix, person))
+  @open.extend(prefixes)
 }
 
-// Notes that a chain may have this many links from `issuer` down. If that's more than was known,
-// and enough for it to endorse authorities, this loads those endorsements.
-fn Frontier.reach(
-  edit self,
-  edit graph: Graph,
+// Returns ids, oldest first, among which are the reached authorities' delegations with these
+// prefixes. Anyone can use a prefix, so they're found by issuer if that gives fewer.
+fn Frontier.delegations_with(
+  self,
+  prefixes: [Text],
   stored: Endorsements,
   since: Moment,
-  issuer: Str,
-  links: Int,
-) {
-  proved require is_loaded(graph, stored, since, self)
-  claim is_loaded(graph, stored, since, self) and extends(graph, old graph) and @is_past(old self)
-  claim @links_left(issuer) >= links and (old @waiting).is_prefix_of(@waiting)
-
-  if links <= @links_left(issuer) { return }
-  if links > 1 {
-    issued = delegations_by(issuer, stored, since)
-    for at, id in issued {
-      invariant is_loaded(graph, stored, since, self) and extends(graph, old graph)
-      invariant every link: Link {
-        if is_live(link, stored, since) and link.terms.issuer == issuer {
-          is_noted(link, links, graph, self) or issued[at..].has(link.id)
-        }
-      }
-
-      endorsement = stored.get(id) else panic("an index only has stored rows")
-      if was_over(endorsement, since) { continue }
-      if endorsement.subject is :authority(next) {
-        cut = Delegation { ..next, max_length: min(next.max_length, links - 1) }
-        if not @has_followed(cut) { @waiting.push(cut) }
-      }
-
-      if @links_left(issuer) <= 1 { graph.add(id, endorsement) }
-    }
+) -> List<Text> {
+  ids = if prefixes.sum(prefix => count_with(prefix, stored, since)) <= @issued {
+    prefixes.flat_map(prefix => delegations_for(prefix, stored, since))
+  } else {
+    issuers = @reached.filter((_, links) => links > 1).keys()
+    issuers.flat_map(issuer => delegations_by(issuer, stored, since))
   }
 
-  @reached[issuer] = links
+  ids.sorted()
+}
+
+fn count_with(prefix: Text, stored: Endorsements, since: Moment) -> Size {
+  stored.all_by(it => it.prefix_until).under(prefix).from((prefix, since)).count()
+}
+
+fn delegations_for(prefix: Text, stored: Endorsements, since: Moment) -> List<Text> {
+  stored.all_by(it => it.prefix_until).under(prefix).from((prefix, since)).keys()
 }
 
 // Returns their ids, oldest first. No quota limits those that were over before `since`, so this
@@ -206,10 +264,6 @@ fn delegations_by(issuer: Text, stored: Endorsements, since: Moment) -> List<Tex
   }
 
   stored.all_by(it => it.delegator_until).under(issuer).from((issuer, since)).keys().sorted()
-}
-
-fn Frontier.has_followed(self, next: Delegation) -> Bool {
-  @links_left(next.authority) >= next.max_length
 }
 
 fn was_over(endorsement: Endorsement, at: Moment) -> Bool {

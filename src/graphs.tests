@@ -1,5 +1,6 @@
 import random
 import ./chains { Query }
+import ./endorsements { Party }
 import ./model { World }
 import ./bans { no_bans }
 import ./samples { ada, day, delegate, vouch, withdrawn }
@@ -22,11 +23,16 @@ test "what an untrusted authority records isn't loaded" {
 }
 
 test "an authority can't have its friends' records loaded beyond its own limits" {
-  limited =
-    each(delegate("/root", "/lab", 9, prefix: "/lab"), delegate("/root", "/lab", 9, max_length: 1))
+  is_by_prefix = each(true, false)
+  limited = if is_by_prefix {
+    delegate("/root", "/lab", 9, prefix: "/lab")
+  } else {
+    delegate("/root", "/lab", 9, max_length: 1)
+  }
+
   recorded = [limited, delegate("/lab", "/stranger", 9), vouch("/stranger", 9)]
   expect stored_and_loaded(World { roots: ["/root"], recorded }, day(0)).links_to.keys()
-    == [:authority("/lab")]
+    == if is_by_prefix { [] } else { [Party.authority("/lab")] }
 }
 
 test "what a formerly trusted authority records is loaded only to look back" {
@@ -48,6 +54,20 @@ test "years of renewals don't slow a search, which takes the oldest of equally g
   for _ in 0..10_000 {
     expect longest_lasting(stored, ["/root"], no_bans(), ada, day(0)) is some(chain)
       and chain.links[0].id == "first"
+  }
+}
+
+test "a stranger's delegations don't slow a search, whatever their prefixes" {
+  var stored = state.State {}.endorsements
+  prefixes = names.covering_prefixes(ada)
+  for i in 0..20_000 {
+    stored.insert("{i}", delegate("/stranger{i % 20}", "/lab", 9, prefix: prefixes[i % 4]))
+  }
+
+  stored.insert("lab", delegate("/root", "/lab", 9))
+  stored.insert("ada", vouch("/lab", 9))
+  for _ in 0..10_000 {
+    expect longest_lasting(stored, ["/root"], no_bans(), ada, day(0)) is not none
   }
 }
 

@@ -22,6 +22,7 @@ pub data EndorsementIndexes {
   // The issuer again, with when the endorsement is over. The second has only those of authorities.
   issuer_until: store.Index<(Text, Moment)>,
   delegator_until: store.Index<(Text, Moment)>,
+  prefix_until: store.Index<(Text, Moment)>,  // likewise, by their prefix
 }
 
 pub EndorsementIndexes is store.Indexes<Text, Endorsement> {
@@ -29,7 +30,10 @@ pub EndorsementIndexes is store.Indexes<Text, Endorsement> {
     @issuer.add(endorsement.issuer)
     @issuer_until.add((endorsement.issuer, endorsement.over_at()))
     match endorsement.subject {
-      :authority(_) => @delegator_until.add((endorsement.issuer, endorsement.over_at()))
+      :authority(delegation) => {
+        @delegator_until.add((endorsement.issuer, endorsement.over_at()))
+        @prefix_until.add((delegation.prefix, endorsement.over_at()))
+      }
       :person(name) => @person.add(name)
     }
   }

@@ -4,12 +4,12 @@
 part of graphs
 
 // Whether the graph has only stored endorsements, and each delegation that a reached authority has
-// room to make.
+// room to make with an open prefix.
 spec fn is_loaded(graph: Graph, stored: Endorsements, since: Moment, frontier: Frontier) -> Bool {
   opaque
   has_only_stored(graph, stored) and every link: Link {
     if is_live(link, stored, since) and frontier.links_left(link.terms.issuer) > 1 {
-      is_noted(link, frontier.links_left(link.terms.issuer), graph, frontier)
+      is_noted(link, frontier.links_left(link.terms.issuer), frontier.open, graph, frontier)
     }
   }
 }
@@ -24,14 +24,22 @@ spec fn is_live(link: Link, stored: Endorsements, since: Moment) -> Bool {
   stored.row(link.id) == link.terms and not was_over(link.terms, since)
 }
 
-// Whether a delegation whose issuer has `left` links is in the graph, and is followed or waiting.
-spec fn is_noted(link: Link, left: Int, graph: Graph, frontier: Frontier) -> Bool {
+// Whether a delegation whose issuer has `left` links is in the graph, and is followed or waiting,
+// if it has one of these prefixes.
+spec fn is_noted(
+  link: Link,
+  left: Int,
+  prefixes: Set<Text>,
+  graph: Graph,
+  frontier: Frontier,
+) -> Bool {
   :authority(next) = link.terms.subject else return true
-  length = min(next.max_length, left - 1)
-  graph.has(link)
-    and (frontier.links_left(next.authority) >= length or any cut in frontier.waiting {
-      cut.authority == next.authority and cut.prefix == next.prefix and cut.max_length >= length
-    })
+  not prefixes.has(next.prefix)
+    or (graph.has(link) and frontier.most_links(next.authority) >= min(next.max_length, left - 1))
+}
+
+spec fn Frontier.most_links(self, authority: Text) -> Int {
+  max(@links_left(authority), @waiting.get(authority) else 0)
 }
 
 spec fn extends(graph: Graph, earlier: Graph) -> Bool {
@@ -42,16 +50,20 @@ spec fn extends(graph: Graph, earlier: Graph) -> Bool {
 
 spec fn Frontier.starts_from(self, roots: [Text]) -> Bool {
   every id: Text {
-    if roots.has(id) { @links_left(id) >= max_links }
+    if roots.has(id) { @most_links(id) >= max_links }
   }
 }
 
 spec fn Frontier.is_past(self, earlier: Frontier) -> Bool {
-  every id: Text { @links_left(id) >= earlier.links_left(id) }
+  every id: Text { @most_links(id) >= earlier.most_links(id) }
 }
 
-spec fn Frontier.is_done_for(self, person: Str) -> Bool {
-  every next in @waiting { not names.covers(next.prefix, person) }
+spec fn Frontier.is_open_for(self, person: Str, stored: Endorsements, since: Moment) -> Bool {
+  every link: Link {
+    if is_live(link, stored, since) and link.terms.subject is :authority(next) {
+      @open.has(next.prefix) or not names.covers(next.prefix, person)
+    }
+  }
 }
 
 spec fn is_last_link(
@@ -118,7 +130,8 @@ spec fn is_ready(
   frontier: Frontier,
 ) -> Bool {
   is_loaded(graph, stored, since, frontier)
-    and frontier.is_done_for(person)
+    and frontier.is_open_for(person, stored, since)
+    and frontier.waiting.is_empty()
     and frontier.starts_from(roots)
 }
 

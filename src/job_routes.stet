@@ -17,10 +17,13 @@ import ./state { database, Job, Label, State }
 import ./watch { Watch }
 
 pub fn add_routes(edit router: http.Router<Text>) {
-  router.write("POST /sites/:site/jobs", start)
-  router.write("PATCH /sites/:site/jobs/:id", revise)
+  router.with(searches.slow_write, group => {
+    group.write("POST /sites/:site/jobs", start)
+    group.write("PATCH /sites/:site/jobs/:id", revise)
+  })
+
   router.write("DELETE /sites/:site/jobs/:id", finish)
-  router.with(searches.read_with_deadline, group => {
+  router.with(searches.slow_read, group => {
     group.read("GET /sites/:site/jobs", list_running)
     group.read("GET /sites/:site/endangered-jobs", list_endangered)
   })
@@ -147,7 +150,7 @@ fn list_in_time(
   only_endangered: Bool,
 ) -> Page<JobView> {
   searches.run_with_deadline(caller, time_per_page, (state, now, timer) => {
-    with Deadline = timer { list(state, caller, site, wanted, now, only_endangered) }
+    with Deadline = copy timer { list(state, caller, site, wanted, now, only_endangered) }
   })
 }
 

@@ -12,12 +12,17 @@ import ./state { database, State }
 const max_per_member = 4
 const max_wait = 10s
 
-// Without this, a route whose search takes over 250 ms gets 500 whenever the server is busy.
-pub const slow_read = http.Options { slow: :finish }
+// Enough for about a million endorsements with the longest names.
+const max_memory = 1 << 30
 
-// For a route that calls `run_with_deadline`, whose search has to finish the part that it's in,
-// however slow that is. A request may use 40 times `cpu` in all, so `time_limit` comes first.
-pub const read_with_deadline = http.Options { time_limit: 5m, cpu: 10s }
+// A request that reaches its own limit can't say why, so a search's limit has to come first.
+const request_memory = 2 * max_memory
+
+// For a route that searches. A request may use 40 times `cpu` in all, so `time_limit` comes first.
+pub const slow_read = http.Options { time_limit: 5m, cpu: 10s, memory: request_memory }
+
+// For a route that searches and then writes.
+pub const slow_write = http.Options { memory: request_memory }
 
 // Waits for the caller's turn, and then gives `search` the State and the time.
 pub fn run<T: Copy + Owned>(
@@ -25,7 +30,14 @@ pub fn run<T: Copy + Owned>(
   request: Request,
   search: pure fn(State, Moment) -> T fails error.Error allowing marks.Rows,
 ) -> T {
-  take_turn(caller, (saved, now) => saved_state.read(request, saved, state => search(state, now)))
+  take_turn(caller, (saved, now) => {
+    tasks.isolated(
+      limits: tasks.Limits { memory: max_memory },
+      () => saved_state.read(request, saved, state => search(state, now)),
+    ) catch tasks.StopReport(report) {
+      fail unfinished(report)
+    }
+  })
 }
 
 // Tells a search that has many parts when to stop and send what it has.
@@ -33,11 +45,14 @@ pub port Deadline {
   ask() within forever -> ahead | passed  // Only with `within` may its provider read the clock.
 }
 
-pub type Timer { ends_at: MonotonicTime }
+// It passes at `ends_at`, or once it has no parts left to allow.
+pub type Timer { ends_at: MonotonicTime, parts_left: Int }
 
 pub Timer is Deadline {
-  fn ask(self) -> Deadline.ask {
-    if Clock.monotonic() < @ends_at { :ahead } else { :passed }
+  fn ask(edit self) -> Deadline.ask {
+    if @parts_left <= 0 or Clock.monotonic() >= @ends_at { return :passed }
+    @parts_left -= 1
+    :ahead
   }
 }
 
@@ -49,18 +64,46 @@ pub fn run_with_deadline<T: Copy + Owned>(
   search: concurrent nonsaving fn(State, Moment, Timer) -> T fails error.Error,
 ) -> T {
   take_turn(caller, (saved, now) => {
-    timer = Timer { ends_at: Clock.monotonic() + allowed }
-    limits = tasks.Limits { memory: http.Config {}.memory }
-    tasks.isolated_yielding(
+    run_what_fits(allowed, max_memory, timer => search(saved, now, timer))
+  })
+}
+
+// A search that runs out of memory is tried again with fewer parts. So it only fails if its first
+// part, for which it doesn't ask, is too large by itself.
+fn run_what_fits<T: Copy + Owned>(
+  allowed: Duration,
+  memory: Int,
+  search: concurrent nonsaving fn(Timer) -> T fails error.Error,
+) -> T {
+  for parts_left in [Int.max_value(), 1000, 30, 0] {
+    timer = Timer { ends_at: Clock.monotonic() + allowed, parts_left }
+    limits = tasks.Limits { memory }
+    return tasks.isolated_yielding(
       limits,
       forever,
-      () => search(saved, now, timer),
+      () => search(timer),
     ) catch tasks.StopReport(report) {
-      if report.reason is :canceled | :shutdown { fail error.unavailable() }
-      if report.reason is :memory { fail error.new(507, "a search ran out of memory") }
-      fail error.other("a search was stopped: {runtime.last_stop()?.json() else report.text()}")
+      if report.reason is :memory { continue }
+      fail unfinished(report)
     }
-  })
+  }
+
+  fail too_large()
+}
+
+fn too_large() -> error.Error {
+  error.with_client_message(
+    error.new(503, code: "search_too_large"),
+    "The search for chains couldn't be finished, as it needs more memory than it may have.",
+  )
+}
+
+fn unfinished(report: tasks.StopReport) -> error.Error {
+  match report.reason {
+    :memory => too_large()
+    :canceled | :shutdown => error.unavailable()
+    else => error.other("a search was stopped: {runtime.last_stop()?.json() else report.text()}")
+  }
 }
 
 fn take_turn<T: Copy + Owned>(

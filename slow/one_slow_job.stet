@@ -1,7 +1,9 @@
-// Lists a job that needs 35 searches of a tangle, since a page has to finish at least one job.
+// Lists a job that needs 35 searches of a tangle, since a page has to finish at least one job. Then
+// it revises that job, and starts others like it, which all have to wait for their searches too.
 // README.md says how to run it.
 import exec
 import json
+import tasks
 import web { Client }
 import /test/calls { add_authority, day, join, start_job, tangled_person, timed, vouch }
 
@@ -26,5 +28,15 @@ fn main() {
 
   page = timed("list it", () => ann.get_json<json.Tree>("/sites/{site}/jobs"))
   if page.at("items").item(0).at("id").text() != job { panic("the job isn't listed") }
+
+  revision = json.object().put("expected_end", day(14)).finish()
+  call = web.Request { method: "PATCH", body: :json(revision) }
+  _ = timed("revise it", () => ann.request("/sites/{site}/jobs/{job}", call))
+  members = List.filled_by(4, i => Client { ..join("member{i}"), timeout: 6m })
+  sites = members.map(member => calls.add_site(member, root))
+  _ = timed("start 16 at once", () => {
+    tasks.map_index(16, 16, i => start_job(members[i % 4], sites[i % 4], tangled_person, until: 10))
+  })
+
   _ = exec.stop(server, :term, 10s)
 }

@@ -1,5 +1,6 @@
 import random { Rng }
 import tasks
+import ./admissions
 import ./endorsements { Endorsement }
 import ./model
 import ./names
@@ -268,4 +269,46 @@ test "other labs' renewals don't slow a start or a page" {
       expect watch.danger_to("job", run) is none
     }
   }
+}
+
+// Loading the heap would take several times the limit, so no size of heap could stop these.
+test "an authority that's shut out costs nothing to someone who has a chain without it" (
+  seed: Int,
+) {
+  var rng = random.new(seed), filled = state.State {}
+
+  // Ada's own chains last until day 30. From day 5 they need a lab, which may be banned until then.
+  var recorded = [vouch("/root", 5), delegate("/root", "/cern/lab", 99)] + random_heap(edit rng)
+  for from in 0..30 { recorded.push(vouch("/cern/lab", from + 1, from)) }
+  if rng.below(2) == 0 {
+    filled.bans.insert(("site", "1"), ban(:authority("/cern/lab"), 5))
+  }
+
+  for _ in 0..1000 { recorded.push(vouch("/cern/bad", 99)) }
+
+  // The heap hangs from a root of its own, which the site's other root also endorses.
+  (until, link) = (6 + rng.below(35), delegate("/cern/ca", "/cern/bad", 99))
+  recorded.push(delegate("/root", "/cern/ca", 99))
+  if rng.below(3) == 0 {
+    recorded.push(withdrawn(link))
+  } else {
+    recorded.push(link)
+    target = model.pick<Text>(edit rng, ["/cern/ca", "/cern/bad"])
+    ends = model.pick<Int?>(edit rng, [none, 31, if until <= 30 { 6 + rng.below(25) } else { 99 }])
+    filled.bans.insert(("site", "2"), ban(:authority(target), ends))
+  }
+
+  for id, endorsement in recorded { filled.endorsements.insert(id.zero_pad(6), endorsement) }
+  (saved, end) = (filled, day(until))
+  site = Site { name: "Tier 1", operator: "ann", roots: ["/root", "/cern/ca"] }
+  tasks.isolated(limits: tasks.Limits { memory: 150_000 }, () => {
+    new = Run { person: ada, started_at: day(1), expected_end: end }
+    expect admissions.admit(saved.endorsements, site, saved.bans_at("site"), new) is :admitted(it)
+      and it.danger?.cut_off_at == if end > day(30) { day(30) } else { none }
+
+    // This one started before the ban or the withdrawal.
+    running = Run { person: ada, started_at: day(0), expected_end: min(end, day(30)) }
+    var watch = Watch(saved.endorsements, site, saved.bans_at("site"), day(1))
+    expect watch.danger_to("0", running) is none
+  })
 }

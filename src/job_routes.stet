@@ -17,13 +17,10 @@ import ./state { database, Job, Label, State }
 import ./watch { Watch }
 
 pub fn add_routes(edit router: http.Router<Text>) {
-  router.with(searches.slow_write, group => {
+  router.write("DELETE /sites/:site/jobs/:id", finish)
+  router.with(searches.route_options, group => {
     group.write("POST /sites/:site/jobs", start)
     group.write("PATCH /sites/:site/jobs/:id", revise)
-  })
-
-  router.write("DELETE /sites/:site/jobs/:id", finish)
-  router.with(searches.slow_read, group => {
     group.read("GET /sites/:site/jobs", list_running)
     group.read("GET /sites/:site/endangered-jobs", list_endangered)
   })

@@ -19,10 +19,7 @@ const max_memory = 1 << 30
 const request_memory = 2 * max_memory
 
 // For a route that searches. A request may use 40 times `cpu` in all, so `time_limit` comes first.
-pub const slow_read = http.Options { time_limit: 5m, cpu: 10s, memory: request_memory }
-
-// For a route that searches and then writes.
-pub const slow_write = http.Options { memory: request_memory }
+pub const route_options = http.Options { time_limit: 5m, cpu: 10s, memory: request_memory }
 
 // Waits for the caller's turn, and then gives `search` the State and the time.
 pub fn run<T: Copy + Owned>(

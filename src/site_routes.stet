@@ -21,7 +21,7 @@ pub fn add_routes(edit router: http.Router<Text>) {
   router.read("GET /sites/:site", show)
   router.write("PUT /sites/:site/roots/:authority", add_root)
   router.write("DELETE /sites/:site/roots/:authority", remove_root)
-  router.with(searches.slow_read, group => group.read("GET /sites/:site/chain", find_chain))
+  router.with(searches.route_options, group => group.read("GET /sites/:site/chain", find_chain))
 }
 
 data NewSite is Json { name: Label }

@@ -130,6 +130,15 @@ pub spec fn Bans.blocks_chain(self, id: Text, person: Str, links: [Link], at: Mo
   any link in links { @blocks(id, person, link.terms.issuer, at) }
 }
 
+// Whether there's a ban on the authority itself, which blocks its links for everyone.
+pub fn Bans.bars(self, authority: Str, at: Moment) -> Bool {
+  claim every person: Text {
+    if result { @any_blocks(person, authority, at) }
+  }
+
+  @has_any_on(:authority(authority), at)
+}
+
 // Returns the ids of the bans that block the chain, oldest first.
 pub fn Bans.blocking(self, person: Str, links: [Link], at: Moment) -> List<Text> {
   proved require links.size > 0

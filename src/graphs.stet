@@ -1,6 +1,6 @@
 // Reads from the store the endorsements that a site's chains could use. It goes outward from the
-// roots and stops at their limits, so that an authority can't tangle the search for a person whom
-// it isn't trusted for.
+// roots and stops at their limits and at banned authorities, so that an authority can't tangle the
+// search for a person whom it isn't trusted for.
 part proofs/graphs
 
 import ./bans { Bans }
@@ -47,8 +47,9 @@ pub fn longest_lasting(
 // A root's link, and the largest `MaxLength`.
 const max_links = 1 + 32
 
-// The graph has all of `person`'s chains. It keeps the delegations that were loaded for earlier
-// people, but not their own endorsements, which nobody else needs.
+// The graph has all of `person`'s chains, except for those through an authority that was left out
+// for being banned. It keeps the delegations that were loaded for earlier people, but not their own
+// endorsements, which nobody else needs.
 pub type Loader {
   pub readonly stored: read Endorsements,
   pub readonly graph: Graph,
@@ -60,7 +61,9 @@ pub type Loader {
   claim is_loaded(@graph, @stored, @since, @frontier)
   claim every id: Text { @graph.roots.has(id) == @roots.has(id) }
   claim @frontier.starts_from(@roots)
-  claim if @person is some(person) { has_chains_of(person, @graph, @stored, @roots, @since) }
+  claim if @person is some(person) {
+    has_chains_of(person, @graph, @stored, @roots, @since, @frontier.barred)
+  }
 
 // Leaves out the endorsements that had already ended or been withdrawn at `since`.
 pub fn Loader.new(stored: Endorsements, roots: [Text], since: Moment) -> Loader {
@@ -77,20 +80,39 @@ pub fn Loader.new(stored: Endorsements, roots: [Text], since: Moment) -> Loader 
   Loader { stored, graph, since, roots: proof_only(roots), frontier }
 }
 
-pub fn Loader.turn_to(edit self, person: Str) {
-  claim identical(@stored, old @stored)
-    and @person == person
-    and @since == old @since
-    and @roots == old @roots
+// After this, the graph has all of the chains that are valid for the query.
+pub fn Loader.prepare(edit self, query: Query) {
+  claim @has_same_source(old self) and @person == query.person and @serves(query)
 
+  if not @is_enough_for(query) {
+    @drop_person()
+    @frontier.readmit()
+  }
+
+  @turn_to(query)
+}
+
+// Whether the query's bans still shut out every authority that has been left out.
+pub fn Loader.is_enough_for(self, query: Query) -> Bool {
+  claim if result { @serves(query) }
+
+  @frontier.barred.all((authority, _) => query.bans.bars(authority, query.at))
+}
+
+// Like `prepare`, but an authority that has been left out stays out.
+pub fn Loader.turn_to(edit self, query: Query) {
+  claim @has_same_source(old self) and @person == query.person
+  claim if (old self).serves(query) { @serves(query) }
+
+  person = query.person
   if @person == person { return }
-  if @person.take() is some(previous) { @graph.forget(:person(previous)) }
+  @drop_person()
 
   // The roots come first, since until a prefix is open they can be reached without reading
   // anything.
-  @frontier.advance(edit @graph, @stored, @since)
+  @frontier.advance(edit @graph, @stored, @since, query)
   @frontier.open_prefixes(edit @graph, @stored, @since, person)
-  @frontier.advance(edit @graph, @stored, @since)
+  @frontier.advance(edit @graph, @stored, @since, query)
   for row in @stored.all_with_key(it => it.person, person) {
     invariant is_loaded(@graph, @stored, @since, @frontier)
       and identical(@graph.roots, old @graph.roots)
@@ -110,12 +132,17 @@ pub fn Loader.turn_to(edit self, person: Str) {
   @person = person
 }
 
+fn Loader.drop_person(edit self) {
+  claim @has_same_source(old self) and @person is none and identical(@frontier, old @frontier)
+
+  if @person.take() is some(previous) { @graph.forget(:person(previous)) }
+}
+
 pub fn Loader.search(edit self, query: Query) -> Chain? {
   proved require looks_back_to(query, @since)
-  claim identical(@stored, old @stored) and @since == old @since and @roots == old @roots
-  claim is_best(result, @stored, @roots, query)
+  claim @has_same_source(old self) and is_best(result, @stored, @roots, query)
 
-  @turn_to(query.person)
+  @prepare(query)
   proof same_chains(self, query)
   chains.longest_lasting(@graph, query)
 }
@@ -125,13 +152,14 @@ pub fn Loader.search(edit self, query: Query) -> Chain? {
 data Frontier {
   reached: Map<Text, Int> = Map(),  // the most links that a chain may have from each authority down
   waiting: Map<Text, Int> = Map(),  // the same, for those that have yet to be reached with so many
+  barred: Map<Text, Int> = Map(),   // and for those that were left out for being banned
   open: Set<Text> = Set(),
   issued: Int = 0,  // how many delegations the reached authorities have made, with any prefix
 }
 
 fn Frontier.links_left(self, authority: Str) -> Int { @reached.get(authority) else 0 }
 
-// Notes that a chain may have this many links from `authority` down.
+// Has `authority` wait to be reached with this many links, if that's more than it has.
 fn Frontier.offer(edit self, authority: Str, links: Int) {
   claim identical(self, Frontier { ..old self, waiting: @waiting })
   claim @is_past(old self) and @most_links(authority) >= links
@@ -141,12 +169,27 @@ fn Frontier.offer(edit self, authority: Str, links: Int) {
   }
 }
 
-// Reaches every authority that's waiting. Those with the most links go first, so that none is
-// reached twice.
-fn Frontier.advance(edit self, edit graph: Graph, stored: Endorsements, since: Moment) {
+// Puts the barred authorities back on the waiting list.
+fn Frontier.readmit(edit self) {
+  claim identical(@reached, old @reached) and identical(@open, old @open)
+  claim @is_past(old self) and @barred.is_empty()
+
+  for authority, links in replace(edit @barred, Map()) { @offer(authority, links) }
+}
+
+// Reaches every authority that's waiting, unless the query's bans shut it out. Those with the most
+// links go first, so that none is reached twice.
+fn Frontier.advance(
+  edit self,
+  edit graph: Graph,
+  stored: Endorsements,
+  since: Moment,
+  query: Query,
+) {
   proved require is_loaded(graph, stored, since, self)
   claim is_loaded(graph, stored, since, self) and extends(graph, old graph) and @is_past(old self)
   claim @waiting.is_empty() and identical(@open, old @open)
+  claim if (old self).bars_only(query) { @bars_only(query) }
 
   while @waiting.values().max() is some(most) {
     invariant is_loaded(graph, stored, since, self) and extends(graph, old graph)
@@ -156,25 +199,36 @@ fn Frontier.advance(edit self, edit graph: Graph, stored: Endorsements, since: M
       invariant is_loaded(graph, stored, since, self) and extends(graph, old graph)
       invariant @is_past(old self) and identical(@open, old @open)
 
-      @reach(edit graph, stored, since, authority)
+      if query.bans.bars(authority, query.at) {
+        @barred[authority] = max(most, @barred.get(authority) else 0)
+      } else {
+        @reach(edit graph, stored, since, authority, most)
+      }
+
+      @waiting.swap_remove(authority)
     }
   }
 }
 
-// Takes `issuer` off the waiting list. If it has room to endorse authorities, this loads those of
-// its delegations whose prefixes are open.
-fn Frontier.reach(edit self, edit graph: Graph, stored: Endorsements, since: Moment, issuer: Str) {
+// Notes that a chain may have this many links from `issuer` down. If that's enough for it to
+// endorse authorities, this loads those of its delegations whose prefixes are open.
+fn Frontier.reach(
+  edit self,
+  edit graph: Graph,
+  stored: Endorsements,
+  since: Moment,
+  issuer: Str,
+  links: Int,
+) {
   proved require is_loaded(graph, stored, since, self)
   claim is_loaded(graph, stored, since, self) and extends(graph, old graph) and @is_past(old self)
   claim identical(@open, old @open)
 
-  links = copy @waiting.get(issuer) else return
+  if links <= @links_left(issuer) { return }
   had_room = @links_left(issuer) > 1
-  if links > 1 and not had_room {
-    @issued += stored.all_by(it => it.delegator_until).under(issuer).from((issuer, since)).count()
-  }
-
-  if links > 1 and not @open.is_empty() {
+  count = if links > 1 { count_by(issuer, stored, since) } else { 0 }
+  if not had_room { @issued += count }
+  if count > 0 and not @open.is_empty() {
     issued = delegations_by(issuer, stored, since)
     for at, id in issued {
       invariant is_loaded(graph, stored, since, self) and extends(graph, old graph)
@@ -193,7 +247,6 @@ fn Frontier.reach(edit self, edit graph: Graph, stored: Endorsements, since: Mom
   }
 
   @reached[issuer] = links
-  @waiting.swap_remove(issuer)
 }
 
 // Loads the reached authorities' delegations whose prefixes cover the person.
@@ -248,6 +301,10 @@ fn count_with(prefix: Text, stored: Endorsements, since: Moment) -> Size {
 
 fn delegations_for(prefix: Text, stored: Endorsements, since: Moment) -> List<Text> {
   stored.all_by(it => it.prefix_until).under(prefix).from((prefix, since)).keys()
+}
+
+fn count_by(issuer: Text, stored: Endorsements, since: Moment) -> Size {
+  stored.all_by(it => it.delegator_until).under(issuer).from((issuer, since)).count()
 }
 
 // Returns their ids, oldest first. No quota limits those that were over before `since`, so this

@@ -9,7 +9,7 @@ fn stored_and_loaded(world: World, since: Moment) -> Graph {
   var state = state.State {}
   for id, endorsement in world.recorded { state.endorsements.insert("{id}", endorsement) }
   var loader = Loader(state.endorsements, world.roots, since)
-  loader.turn_to(ada)
+  loader.prepare(Query { person: ada, at: since, bans: no_bans() })
   loader.graph
 }
 

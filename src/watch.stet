@@ -11,7 +11,9 @@ pub type Watch {
   pub readonly site: read Site,
   pub readonly bans: Bans,
   pub readonly now: Moment,
-  present: Loader,
+  present: Loader,  // This leaves out the authorities that are banned now.
+  // This lets them back in, for a job that needs one once its ban has ended.
+  later: Loader? = none,
   past: Loader? = none,  // This is only loaded once a job may need its danger explained.
   // What removed roots lead to is kept apart, so that it can't slow the other searches down.
   removed: Loader? = none,
@@ -22,6 +24,9 @@ pub type Watch {
   claim identical(@present.stored, @stored)
     and @present.roots == @site.roots
     and @present.since == @now
+  claim if @later is some(later) {
+    identical(later.stored, @stored) and later.roots == @site.roots and later.since == @now
+  }
   claim if @past is some(past) {
     identical(past.stored, @stored) and past.roots == @site.roots and past.since <= @now
   }
@@ -228,28 +233,38 @@ fn Watch.is_known_safe(self, run: Run) -> Bool {
   @covered_until.get(run.person) is some(end) and end >= run.expected_end
 }
 
-// Extends `covered_until` to the job's end, or else to the first gap.
+// Asks for a chain at the first moment when the person isn't yet known to have one.
+fn Watch.next_query(self, person: Text) -> Query {
+  Query { person, at: @covered_until.get(person) else @now, bans: @bans }
+}
+
+// Extends `covered_until` to the job's end, or else to the first gap. An authority that's banned
+// now is only searched if the person would have a gap without it, after its ban has ended.
 fn Watch.look_ahead(edit self, run: Run) {
   claim @has_same_view(old self)
-  claim @is_known_safe(run) or not graphs.has_chain(@stored, @site.roots, Query {
-    person: run.person,
-    at: @covered_until.get(run.person) else @now,
-    bans: @bans,
-  })
+  claim @is_known_safe(run) or not graphs.has_chain(@stored, @site.roots, @next_query(run.person))
 
-  query = Query { person: run.person, at: @covered_until.get(run.person) else @now, bans: @bans }
-  @present.turn_to(run.person)
-  prove every at: Moment {
-    if at >= @now {
-      chains.has_chain(@present.graph, query, at)
-        == graphs.has_chain(@stored, @site.roots, Query { person: run.person, at, bans: @bans })
-    }
-  } by {
-    graphs.same_chains(@present, Query { person: run.person, at, bans: @bans })
+  person = run.person
+  @present.turn_to(Query { person, at: @now, bans: @bans })
+  if follow(@present, @next_query(person), run.expected_end) is some(end) {
+    @covered_until[person] = end
   }
 
-  last = forecast.follow_renewals(@present.graph, query, run.expected_end) else return
-  @covered_until[run.person] = last.ends_at
+  if @is_known_safe(run) or @present.is_enough_for(@next_query(person)) { return }
+
+  var later = @later.take() else Loader(@stored, @site.roots, since: @now)
+  while not @is_known_safe(run) {
+    later.prepare(@next_query(person))
+    @covered_until[person] = follow(later, @next_query(person), run.expected_end) else break
+  }
+
+  @later = later
+}
+
+// Returns how long the loaded chains last without a gap, looking no further than it needs to pass
+// `end`, or none if there's no chain at `query.at`.
+fn follow(loader: Loader, query: Query, end: Moment) -> Moment? {
+  forecast.follow_renewals(loader.graph, query, end)?.ends_at
 }
 
 fn Watch.forecast_for(edit self, job: Str, run: Run) -> Finding? {
@@ -266,7 +281,7 @@ fn Watch.forecast_for(edit self, job: Str, run: Run) -> Finding? {
 
   // Skip the renewals that have already been followed.
   from = @covered_until.get(run.person).map(end => end - 1us) else @now
-  past.turn_to(run.person)
+  past.prepare(Query { ..@next_query(run.person), bans: @bans.older_than(job) })
   prove every at: Moment {
     if at >= @now {
       chains.has_chain(past.graph, Query { person: run.person, at: from, bans: @bans }, at)

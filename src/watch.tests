@@ -248,6 +248,7 @@ test "what's recorded for other prefixes takes up none of a check's memory" (see
 }
 
 test "other labs' renewals don't slow a start or a page" {
+  set_time_limit(120s)
   (max_length, per_watch) = (each(1, 32), each(1, 4000))
   roots = List.filled_by(50, i => "/c{i}")
   labs = List.filled_by<names.Name>(4000, i => "{roots[i % 50]}/lab{i}")

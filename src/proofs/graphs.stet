@@ -39,7 +39,20 @@ spec fn is_noted(
 }
 
 spec fn Frontier.most_links(self, authority: Text) -> Int {
-  max(@links_left(authority), @waiting.get(authority) else 0)
+  max(@links_left(authority), max(@waiting.get(authority) else 0, @barred.get(authority) else 0))
+}
+
+spec fn Frontier.bars_only(self, query: Query) -> Bool {
+  every id: Text {
+    if @barred.has(id) { chains.is_blocked(id, query) }
+  }
+}
+
+// Whether the chains that it has left out are all blocked for this query.
+pub spec fn Loader.serves(self, query: Query) -> Bool { @frontier.bars_only(query) }
+
+pub spec fn Loader.has_same_source(self, other: Loader) -> Bool {
+  identical(@stored, other.stored) and @since == other.since and @roots == other.roots
 }
 
 spec fn extends(graph: Graph, earlier: Graph) -> Bool {
@@ -79,18 +92,21 @@ spec fn is_last_link(
     and name == person
 }
 
-// Whether the links would be a valid chain, if they were all in force.
+// Whether the links would be a valid chain if they were all in force, and no issuer is barred.
 spec fn is_candidate(
   links: [Link],
   person: Str,
   stored: Endorsements,
   roots: [Text],
   since: Moment,
+  barred: Map<Text, Int>,
 ) -> Bool {
   chains.is_connected(links, person)
     and chains.respects_limits(links)
     and roots.has(links[0].terms.issuer)
-    and every link in links { is_live(link, stored, since) }
+    and every link in links {
+      is_live(link, stored, since) and not barred.has(link.terms.issuer)
+    }
 }
 
 spec fn has_chains_of(
@@ -99,9 +115,10 @@ spec fn has_chains_of(
   stored: Endorsements,
   roots: [Text],
   since: Moment,
+  barred: Map<Text, Int>,
 ) -> Bool {
   every links: List<Link> {
-    if is_candidate(links, person, stored, roots, since) {
+    if is_candidate(links, person, stored, roots, since, barred) {
       every link in links { graph.has(link) }
     }
   }
@@ -116,8 +133,10 @@ pub spec fn looks_back_to(query: Query, since: Moment) -> Bool {
 pub proof fn same_chains(loader: Loader, query: Query) {
   require loader.person == query.person, looks_back_to(query, loader.since)
   claim every links: List<Link> {
-    chains.is_valid(links, loader.graph, query)
-      == is_valid(links, loader.stored, loader.roots, query)
+    if chains.is_valid(links, loader.graph, query) or loader.serves(query) {
+      chains.is_valid(links, loader.graph, query)
+        == is_valid(links, loader.stored, loader.roots, query)
+    }
   }
 }
 
@@ -148,10 +167,10 @@ proof fn chains_are_loaded(
     if is_last_link(link, person, stored, since, frontier) { graph.has(link) }
   }
 
-  claim has_chains_of(person, graph, stored, roots, since)
+  claim has_chains_of(person, graph, stored, roots, since, frontier.barred)
 
   prove every links: List<Link> {
-    if is_candidate(links, person, stored, roots, since) {
+    if is_candidate(links, person, stored, roots, since, frontier.barred) {
       every link in links { graph.has(link) }
     }
   } by {
@@ -170,7 +189,8 @@ proof fn first_links_are_loaded(
   frontier: Frontier,
 ) {
   require is_ready(person, graph, stored, roots, since, frontier)
-  require is_candidate(links, person, stored, roots, since), 0 <= count < links.size
+  require is_candidate(links, person, stored, roots, since, frontier.barred),
+    0 <= count < links.size
   claim every i in 0..count { graph.has(links[i]) }
   claim frontier.links_left(links[count].terms.issuer) >= links.size - count
 

@@ -222,8 +222,20 @@ fn explanations(
   for number in reverse min(started, today)..cut_off {
     last = chains_among(undone, world, day(number))
     if last.is_empty() { continue }
-    return last.map(chain => (Cause.expiry, chain.filter(link => link.ends_at == day(number + 1))))
+    end = day(number + 1)
+    whole = last.filter(chain => not chain.any(link => is_withdrawn_before(link, end)))
+    if whole.is_empty() {
+      return last.map(
+        chain => (Cause.withdrawal, chain.filter(link => is_withdrawn_before(link, end)))
+      )
+    }
+
+    return whole.map(chain => (Cause.expiry, chain.filter(link => link.ends_at == end)))
   }
 
   [(:root_removed, [])]
+}
+
+fn is_withdrawn_before(link: Endorsement, end: Moment) -> Bool {
+  link.withdrawn_at is some(withdrawn_at) and withdrawn_at < end
 }

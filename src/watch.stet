@@ -92,6 +92,13 @@ spec fn is_true(
     }
 }
 
+// A site mustn't be told to have something renewed that its issuer took back.
+spec fn blames_only_true_ends(danger: Danger, stored: Endorsements) -> Bool {
+  danger.cause is not :expiry or every id in danger.endorsements {
+    stored.row(id) is some(row) and (row.withdrawn_at else row.ends_at) >= row.ends_at
+  }
+}
+
 spec fn Watch.is_true_by_roots(self, found: Finding, person: Text, first: Start) -> Bool {
   found.first_start == first and every start: Start {
     if (start == first or found.holds_for(start)) and start.at <= @now {
@@ -199,6 +206,8 @@ pub fn Watch.danger_to(edit self, job: Str, run: Run) -> Danger? {
       danger.cut_off_at,
     )
   }
+
+  claim if result is some(danger) { blames_only_true_ends(danger, @stored) }
 
   // Once a job is found safe, no job of that person's that ends by then needs a search.
   claim if result is none { @is_known_safe(run) }

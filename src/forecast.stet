@@ -28,8 +28,14 @@ pub fn Start.is_by(self, other: Start) -> Bool { @at <= other.at and @job <= oth
 pub spec fn is_during(at: Moment, now: Moment, end: Moment) -> Bool { at == now or now < at < end }
 
 // A job's danger. The person's other endangered jobs have the same one if they started from
-// `first_start` through `last_start`.
-pub data Finding { danger: Danger, first_start: Start, last_start: Start }
+// `first_start` through `last_start`. `has_run_out` means that the chain which it blames has ended
+// by the cut-off.
+pub data Finding {
+  danger: Danger,
+  first_start: Start,
+  last_start: Start,
+  has_run_out: Bool = false,
+}
 
 pub fn Finding.holds_for(self, start: Start) -> Bool {
   @first_start.is_by(start) and start.is_by(@last_start)
@@ -51,19 +57,24 @@ pub fn find_danger(job: Str, run: Run, graph: Graph, bans: Bans, now: Moment) ->
 
 // Whether the finding is right for this start, and for each later one that it holds for.
 spec fn explains_all(found: Finding, start: Start, graph: Graph, present: Query) -> Bool {
-  found.first_start == start
-    and is_explained(found.danger, start, graph, present)
-    and every later: Start {
-      if found.holds_for(later) { is_explained(found.danger, later, graph, present) }
-    }
+  found.first_start == start and is_explained(found, start, graph, present) and every later: Start {
+    if found.holds_for(later) { is_explained(found, later, graph, present) }
+  }
 }
 
 // Whether the danger's cause, endorsements and bans are the right ones, going by the graph's roots.
-pub spec fn is_explained(danger: Danger, start: Start, graph: Graph, present: Query) -> Bool {
+pub spec fn is_explained(found: Finding, start: Start, graph: Graph, present: Query) -> Bool {
+  danger = found.danger
   Query { person, bans, .. } = present
   unbanned = Query { person, at: danger.cut_off_at, bans: bans.older_than(start.job) }
   undone = seen_from(start, present, danger.cut_off_at)
   is_not_ban = danger.bans.is_empty() and not chains.has_chain(graph, unbanned, unbanned.at)
+  if found.has_run_out {
+    return is_not_ban
+      and not danger.endorsements.is_empty()
+      and any last: Chain { blames_last(last, danger, start, graph, present) }
+  }
+
   match danger.cause {
     :ban => danger.endorsements.is_empty() and danger.bans.is_sorted() and any links: List<Link> {
       chains.is_valid(links, graph, unbanned) and every id: Text {
@@ -75,9 +86,7 @@ pub spec fn is_explained(danger: Danger, start: Start, graph: Graph, present: Qu
         and danger.endorsements
           == links.filter(link => link.terms.withdrawn_at is not none).map(link => link.id)
     }
-    :expiry => is_not_ban
-      and not danger.endorsements.is_empty()
-      and any last: Chain { blames_end_of(last, danger, start, graph, present) }
+    :expiry => false
     :root_removed => is_not_ban
       and danger.endorsements.is_empty()
       and chains.is_most_recent(none, graph, undone, start.at)
@@ -90,22 +99,49 @@ spec fn seen_from(start: Start, present: Query, at: Moment) -> Query {
   Query { person: present.person, at, bans, ignores_withdrawals_from: start.at }
 }
 
-// Whether `last` is the job's last chain before the cut-off, and the danger names the links that
-// end it. If that's still to come, no ban may stand in the way of renewing them.
-spec fn blames_end_of(
+// Whether `last` is one of the job's last chains before the cut-off. If that's still to come, no
+// ban may stand in the way of renewing it.
+spec fn is_last(last: Chain, cut_off: Moment, start: Start, graph: Graph, present: Query) -> Bool {
+  last.ends_at <= cut_off
+    and chains.is_most_recent(
+      last,
+      graph,
+      seen_from(start, present, cut_off),
+      min(start.at, present.at),
+    )
+    and (cut_off == present.at
+      or chains.is_valid(last.links, graph, Query { ..present, at: cut_off - 1us }))
+}
+
+// Whether the danger names the links that end one of the last chains, which ran its course. If none
+// of those chains did, it has to name the links that were withdrawn from one.
+spec fn blames_last(
   last: Chain,
   danger: Danger,
   start: Start,
   graph: Graph,
   present: Query,
 ) -> Bool {
-  undone = seen_from(start, present, danger.cut_off_at)
-  last.ends_at <= danger.cut_off_at
-    and chains.is_most_recent(last, graph, undone, min(start.at, present.at))
-    and danger.endorsements
-      == last.links.filter(link => link.terms.ends_at == last.ends_at).map(link => link.id)
-    and (danger.cut_off_at == present.at
-      or chains.is_valid(last.links, graph, Query { ..present, at: danger.cut_off_at - 1us }))
+  end = last.ends_at
+  is_last(last, danger.cut_off_at, start, graph, present) and match danger.cause {
+    :expiry => (every link in last.links { not is_withdrawn_before(link, end) })
+      and danger.endorsements
+        == last.links.filter(link => link.terms.ends_at == end).map(link => link.id)
+    :withdrawal => not chains.has_chain(graph, running_until(end, start, present), end - 1us)
+      and danger.endorsements
+        == last.links.filter(link => is_withdrawn_before(link, end)).map(link => link.id)
+    else => false
+  }
+}
+
+fn is_withdrawn_before(link: Link, end: Moment) -> Bool {
+  link.terms.withdrawn_at is some(withdrawn_at) and withdrawn_at < end
+}
+
+// Asks for a chain just before `end`, of which no link had been withdrawn by then.
+fn running_until(end: Moment, start: Start, present: Query) -> Query {
+  bans = present.bans.older_than(start.job)
+  Query { person: present.person, at: end - 1us, bans, ignores_withdrawals_from: end }
 }
 
 // Whether `gap` is the first moment from `query.at` that has no chain, or none if all have one.
@@ -225,7 +261,7 @@ fn explain(gap: Gap, start: Start, graph: Graph, present: Query) -> Finding {
       })
     }
 
-    prove is_explained(found.danger, start, graph, present)
+    prove is_explained(found, start, graph, present)
     prove every later: Start {
       if found.holds_for(later) {
         chains.is_valid(chain.links, graph, seen_from(later, present, gap.at))
@@ -240,19 +276,38 @@ fn explain(gap: Gap, start: Start, graph: Graph, present: Query) -> Finding {
   last = copy gap.previous
     else chains.most_recent(graph, undone, since: start.at)
     else return gap.finding(start, :root_removed, [], Start { at: gap.at, job: future_id })
-  ended = last.links.filter(link => link.terms.ends_at == last.ends_at)
-  found = gap.finding(start, :expiry, ended, last_start_with(last, last.ends_at - 1us, present))
-  prove not ended.is_empty()
-  prove chains.is_valid(last.links, graph, seen_from(start, present, last.ends_at - 1us))
-  prove blames_end_of(last, found.danger, start, graph, present)
-  prove every later: Start {
-    if found.holds_for(later) { blames_end_of(last, found.danger, later, graph, present) }
-  } by {
-    prove chains.is_valid(last.links, graph, seen_from(later, present, last.ends_at - 1us))
-    is_still_last(last, found.danger, start, later, graph, present)
+  explain_end(last, gap, start, graph, present)
+}
+
+// Blames the expiry of one of the last chains, unless each had a link withdrawn before its end.
+fn explain_end(last: Chain, gap: Gap, start: Start, graph: Graph, present: Query) -> Finding {
+  proved require is_last(last, gap.at, start, graph, present)
+  claim result.danger.cut_off_at == gap.at and explains_all(result, start, graph, present)
+
+  end = last.ends_at
+  if not last.links.any(link => is_withdrawn_before(link, end)) {
+    return gap.end_of(last, :expiry, start, present)
   }
 
-  found
+  match chains.longest_lasting(graph, running_until(end, start, present)) {
+    some(whole) => gap.end_of(whole, :expiry, start, present)
+    none => gap.end_of(last, :withdrawal, start, present)
+  }
+}
+
+// Names the links that end the chain, or else those that were withdrawn before that.
+fn Gap.end_of(self, last: Chain, cause: Cause, start: Start, present: Query) -> Finding {
+  proved require last.links.size > 0
+
+  end = last.ends_at
+  blamed = if cause is :expiry {
+    last.links.filter(link => link.terms.ends_at == end)
+  } else {
+    last.links.filter(link => is_withdrawn_before(link, end))
+  }
+
+  found = @finding(start, cause, blamed, last_start_with(last, end - 1us, present))
+  Finding { ..found, has_run_out: true }
 }
 
 fn Gap.finding(self, start: Start, cause: Cause, blamed: [Link], last_start: Start) -> Finding {

@@ -137,3 +137,18 @@ test "a danger blames what the model does" (seed: Int) {
     }
   }
 }
+
+test "a withdrawal is blamed for a chain that has ended only if it came before that end" {
+  (early, late) = (day(5) - 1us, day(5))
+  link = vouch("/root", 5)
+  expect predict([Endorsement { ..link, withdrawn_at: early }], until: 9, today: 7)
+    == cut_off(7, :withdrawal, ["0"])
+  expect predict([Endorsement { ..link, withdrawn_at: late }], until: 9, today: 7)
+    == cut_off(7, :expiry, ["0"])
+
+  // The chain ended before its upper link was withdrawn, though that link hadn't.
+  expect predict([withdrawn(delegate("/root", "/a", 9), on: 6), vouch("/a", 5)], until: 9, today: 7)
+    == cut_off(7, :expiry, ["1"])
+  both = [withdrawn(delegate("/root", "/a", 9), on: 6), withdrawn(vouch("/a", 5), on: 2)]
+  expect predict(both, until: 9, today: 7) == cut_off(7, :withdrawal, ["1"])
+}

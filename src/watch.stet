@@ -309,7 +309,7 @@ fn Watch.forecast_for(edit self, job: Str, run: Run) -> Finding? {
     }
   } by {
     if found is some(it) {
-      has_stored_cause(it.danger, run.person, start, past, @site, @bans, from)
+      has_stored_cause(it, run.person, start, past, @site, @bans, from)
     }
   }
 
@@ -328,7 +328,7 @@ fn Watch.with_removed_roots(edit self, found: Finding, person: Text) -> Finding 
     result.danger.cause == cause_of(@stored, @site, @bans, person, found.first_start, at)
   }
 
-  if found.danger.cause is not :expiry { return found }
+  if not found.has_run_out { return found }
   cut_off_at = found.danger.cut_off_at
   chain = @chain_from_removed(person, found.first_start, cut_off_at) else return found
 
@@ -348,8 +348,8 @@ fn Watch.with_removed_roots(edit self, found: Finding, person: Text) -> Finding 
 
   last = found.last_start
   Finding {
-    ..found,
     danger: Danger { cut_off_at, cause: :root_removed, endorsements: [] },
+    first_start: found.first_start,
     last_start: Start {
       at: min(last.at, removed_at),
       job: if last_job < last.job { last_job } else { last.job },
@@ -393,7 +393,7 @@ fn Watch.chain_from_removed(edit self, person: Text, start: Start, at: Moment) -
 
 // A cause that's right for the loaded graph is right for the store.
 proof fn has_stored_cause(
-  danger: Danger,
+  found: Finding,
   person: Text,
   start: Start,
   past: Loader,
@@ -402,11 +402,12 @@ proof fn has_stored_cause(
   now: Moment,
 ) {
   require past.person == person, past.roots == site.roots
-  require past.since <= start.at <= now, now <= danger.cut_off_at
-  require forecast.is_explained(danger, start, past.graph, Query { person, at: now, bans })
-  claim danger.cause == cause_by_roots(past.stored, site, bans, person, start, danger.cut_off_at)
+  require past.since <= start.at <= now, now <= found.danger.cut_off_at
+  require forecast.is_explained(found, start, past.graph, Query { person, at: now, bans })
+  claim found.danger.cause
+    == cause_by_roots(past.stored, site, bans, person, start, found.danger.cut_off_at)
 
-  unbanned = Query { person, at: danger.cut_off_at, bans: bans.older_than(start.job) }
+  unbanned = Query { person, at: found.danger.cut_off_at, bans: bans.older_than(start.job) }
   graphs.same_chains(past, unbanned)
   undone = Query { ..unbanned, ignores_withdrawals_from: start.at }
   prove every at: Moment {

@@ -3,20 +3,20 @@ part of forecast
 
 proof fn is_still_last(
   last: Chain,
-  danger: Danger,
+  cut_off: Moment,
   start: Start,
   later: Start,
   graph: Graph,
   present: Query,
 ) {
-  require blames_end_of(last, danger, start, graph, present)
+  require is_last(last, cut_off, start, graph, present)
   require start.is_by(later), later.at <= last.ends_at - 1us
   require chains.is_valid(last.links, graph, seen_from(later, present, last.ends_at - 1us))
-  claim blames_end_of(last, danger, later, graph, present)
+  claim is_last(last, cut_off, later, graph, present)
 
   prove every at: Moment {
-    if chains.has_chain(graph, seen_from(later, present, danger.cut_off_at), at) {
-      chains.has_chain(graph, seen_from(start, present, danger.cut_off_at), at)
+    if chains.has_chain(graph, seen_from(later, present, cut_off), at) {
+      chains.has_chain(graph, seen_from(start, present, cut_off), at)
     }
   } by {
     has_no_more_chains(start, later, graph, present, at)

@@ -95,6 +95,13 @@ fn too_large() -> error.Error {
   )
 }
 
+fn too_slow() -> error.Error {
+  error.with_client_message(
+    error.new(503, code: "search_too_slow"),
+    "The search for chains couldn't be finished in the time that it may have.",
+  )
+}
+
 fn unfinished(report: tasks.StopReport) -> error.Error {
   match report.reason {
     :memory => too_large()
@@ -113,7 +120,9 @@ fn take_turn<T: Copy + Owned>(
 
   slots.run_when_free(caller.id, () => max_per_member, max_wait, () => {
     saved = database.state()
-    search(saved, Clock.now())
+    search(saved, Clock.now()) catch failure {
+      fail if tasks.cancel_reason() is some(:timed_out) { too_slow() } else { failure }
+    }
   }) else fail error.new(429, "You have too many searches under way.", code: "too_many_searches")
 }
 

@@ -115,7 +115,7 @@ spec fn is_last(last: Chain, cut_off: Moment, start: Start, graph: Graph, presen
 
 // Whether the danger names the links that end one of the last chains, which ran its course. If none
 // of those chains did, it has to name the links that were withdrawn from one.
-spec fn blames_last(
+pub spec fn blames_last(
   last: Chain,
   danger: Danger,
   start: Start,
@@ -123,13 +123,24 @@ spec fn blames_last(
   present: Query,
 ) -> Bool {
   end = last.ends_at
-  is_last(last, danger.cut_off_at, start, graph, present) and match danger.cause {
-    :expiry => (every link in last.links { not is_withdrawn_before(link, end) })
-      and danger.endorsements
-        == last.links.filter(link => link.terms.ends_at == end).map(link => link.id)
-    :withdrawal => not chains.has_chain(graph, running_until(end, start, present), end - 1us)
-      and danger.endorsements
-        == last.links.filter(link => is_withdrawn_before(link, end)).map(link => link.id)
+  blamed = if danger.cause is :expiry {
+    last.links.filter(link => link.terms.ends_at == end)
+  } else {
+    last.links.filter(link => is_withdrawn_before(link, end))
+  }
+
+  is_last(last, danger.cut_off_at, start, graph, present)
+    and is_ended_by(danger.cause, last, start, graph, present)
+    and danger.endorsements == blamed.map(link => link.id)
+}
+
+spec fn is_ended_by(cause: Cause, last: Chain, start: Start, graph: Graph, present: Query) -> Bool {
+  end = last.ends_at
+  is_cut_short = any link in last.links { is_withdrawn_before(link, end) }
+  match cause {
+    :expiry => not is_cut_short
+    :withdrawal =>
+      is_cut_short and not chains.has_chain(graph, running_until(end, start, present), end - 1us)
     else => false
   }
 }
@@ -276,28 +287,45 @@ fn explain(gap: Gap, start: Start, graph: Graph, present: Query) -> Finding {
   last = copy gap.previous
     else chains.most_recent(graph, undone, since: start.at)
     else return gap.finding(start, :root_removed, [], Start { at: gap.at, job: future_id })
+  prove chains.is_valid(last.links, graph, seen_from(start, present, last.ends_at - 1us))
+  prove is_last(last, gap.at, start, graph, present)
   explain_end(last, gap, start, graph, present)
 }
 
 // Blames the expiry of one of the last chains, unless each had a link withdrawn before its end.
 fn explain_end(last: Chain, gap: Gap, start: Start, graph: Graph, present: Query) -> Finding {
   proved require is_last(last, gap.at, start, graph, present)
+    and has_no_new_ban(gap.at, start, graph, present)
+  proved require present.ignores_withdrawals_from is none and present.bans.before is none
   claim result.danger.cut_off_at == gap.at and explains_all(result, start, graph, present)
 
   end = last.ends_at
   if not last.links.any(link => is_withdrawn_before(link, end)) {
-    return gap.end_of(last, :expiry, start, present)
+    return gap.end_of(last, :expiry, start, graph, present)
   }
 
   match chains.longest_lasting(graph, running_until(end, start, present)) {
-    some(whole) => gap.end_of(whole, :expiry, start, present)
-    none => gap.end_of(last, :withdrawal, start, present)
+    some(whole) => {
+      proof is_last_too(whole, last, gap.at, start, graph, present)
+      gap.end_of(whole, :expiry, start, graph, present)
+    }
+    none => gap.end_of(last, :withdrawal, start, graph, present)
   }
 }
 
 // Names the links that end the chain, or else those that were withdrawn before that.
-fn Gap.end_of(self, last: Chain, cause: Cause, start: Start, present: Query) -> Finding {
-  proved require last.links.size > 0
+fn Gap.end_of(
+  self,
+  last: Chain,
+  cause: Cause,
+  start: Start,
+  graph: Graph,
+  present: Query,
+) -> Finding {
+  proved require is_last(last, @at, start, graph, present)
+    and has_no_new_ban(@at, start, graph, present)
+  proved require is_ended_by(cause, last, start, graph, present) and present.bans.before is none
+  claim result.danger.cut_off_at == @at and explains_all(result, start, graph, present)
 
   end = last.ends_at
   blamed = if cause is :expiry {
@@ -306,8 +334,20 @@ fn Gap.end_of(self, last: Chain, cause: Cause, start: Start, present: Query) -> 
     last.links.filter(link => is_withdrawn_before(link, end))
   }
 
-  found = @finding(start, cause, blamed, last_start_with(last, end - 1us, present))
-  Finding { ..found, has_run_out: true }
+  var found = @finding(start, cause, blamed, last_start_with(last, end - 1us, present))
+  found.has_run_out = true
+  prove not blamed.is_empty()
+  prove chains.is_valid(last.links, graph, seen_from(start, present, end - 1us))
+  prove blames_last(last, found.danger, start, graph, present)
+  prove every later: Start {
+    if found.holds_for(later) { blames_last(last, found.danger, later, graph, present) }
+  } by {
+    is_still_valid(last, start, later, graph, present)
+    is_still_last(last, @at, start, later, graph, present)
+    is_still_ended_by(cause, last, start, later, graph, present)
+  }
+
+  found
 }
 
 fn Gap.finding(self, start: Start, cause: Cause, blamed: [Link], last_start: Start) -> Finding {

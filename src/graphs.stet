@@ -3,6 +3,7 @@
 // search for a person whom it isn't trusted for.
 part proofs/graphs
 
+import server/store
 import ./bans { Bans }
 import ./chains { Chain, Graph, Link, Query }
 import ./endorsements { Endorsement }
@@ -162,7 +163,10 @@ fn Frontier.links_left(self, authority: Str) -> Int { @reached.get(authority) el
 // Has `authority` wait to be reached with this many links, if that's more than it has.
 fn Frontier.offer(edit self, authority: Str, links: Int) {
   claim identical(self, Frontier { ..old self, waiting: @waiting })
-  claim @is_past(old self) and @most_links(authority) >= links
+  claim every id: Text {
+    @offered(id)
+      == if id == authority { max((old self).offered(id), links) } else { (old self).offered(id) }
+  }
 
   if links > max(@links_left(authority), @waiting.get(authority) else 0) {
     @waiting[authority] = links
@@ -174,7 +178,15 @@ fn Frontier.readmit(edit self) {
   claim identical(@reached, old @reached) and identical(@open, old @open)
   claim @is_past(old self) and @barred.is_empty()
 
-  for authority, links in replace(edit @barred, Map()) { @offer(authority, links) }
+  barred = copy @barred
+  for authority, links in barred {
+    invariant identical(self, Frontier { ..old self, waiting: @waiting }) and @is_past(old self)
+    invariant every id, most in barred { _rest.has(id) or @offered(id) >= most }
+
+    @offer(authority, links)
+  }
+
+  @barred.clear()
 }
 
 // Reaches every authority that's waiting, unless the query's bans shut it out. Those with the most
@@ -194,10 +206,12 @@ fn Frontier.advance(
   while @waiting.values().max() is some(most) {
     invariant is_loaded(graph, stored, since, self) and extends(graph, old graph)
     invariant @is_past(old self) and identical(@open, old @open)
+    invariant if (old self).bars_only(query) { @bars_only(query) }
 
     for authority in @waiting.filter((_, links) => links == most).keys() {
       invariant is_loaded(graph, stored, since, self) and extends(graph, old graph)
       invariant @is_past(old self) and identical(@open, old @open)
+      invariant if (old self).bars_only(query) { @bars_only(query) }
 
       if query.bans.bars(authority, query.at) {
         @barred[authority] = max(most, @barred.get(authority) else 0)
@@ -205,7 +219,7 @@ fn Frontier.advance(
         @reach(edit graph, stored, since, authority, most)
       }
 
-      @waiting.swap_remove(authority)
+      if @waiting.get(authority) == most { @waiting.swap_remove(authority) }
     }
   }
 }
@@ -222,19 +236,22 @@ fn Frontier.reach(
 ) {
   proved require is_loaded(graph, stored, since, self)
   claim is_loaded(graph, stored, since, self) and extends(graph, old graph) and @is_past(old self)
-  claim identical(@open, old @open)
+  claim identical(@open, old @open) and identical(@barred, old @barred)
+  claim @links_left(issuer) >= links
 
   if links <= @links_left(issuer) { return }
   had_room = @links_left(issuer) > 1
-  count = if links > 1 { count_by(issuer, stored, since) } else { 0 }
-  if not had_room { @issued += count }
-  if count > 0 and not @open.is_empty() {
+  if @open.is_empty() {
+    @issued += count_by(issuer, stored, since)  // It's a root, and nothing of its is needed yet.
+  } else if links > 1 {
     issued = delegations_by(issuer, stored, since)
+    if not had_room { @issued += issued.size }
     for at, id in issued {
       invariant is_loaded(graph, stored, since, self) and extends(graph, old graph)
+      invariant @has_only_offered_since(old self)
       invariant every link: Link {
-        if is_live(link, stored, since) and link.terms.issuer == issuer {
-          is_noted(link, links, @open, graph, self) or issued[at..].has(link.id)
+        if is_live(link, stored, since) and link.terms.issuer == issuer and @is_open_to(link) {
+          is_noted(link, links, graph, self) or issued[at..].has(link.id)
         }
       }
 
@@ -259,13 +276,24 @@ fn Frontier.open_prefixes(
 ) {
   proved require is_loaded(graph, stored, since, self)
   claim is_loaded(graph, stored, since, self) and extends(graph, old graph) and @is_past(old self)
-  claim @is_open_for(person, stored, since)
+  claim @is_open_for(person, stored, since) and identical(@barred, old @barred)
 
   prefixes = names.covering_prefixes(person)
-    .filter(prefix => not @open.has(prefix) and count_with(prefix, stored, since) > 0)
+    .filter(prefix => not @open.has(prefix) and is_in_use(prefix, stored, since))
   if prefixes.is_empty() { return }
   found = @delegations_with(prefixes, stored, since)
-  for id in found {
+  for at, id in found {
+    invariant is_loaded(graph, stored, since, self) and extends(graph, old graph)
+    invariant @has_only_offered_since(old self)
+    invariant every link: Link {
+      if is_live(link, stored, since)
+          and @links_left(link.terms.issuer) > 1
+          and link.terms.subject is :authority(next)
+          and prefixes.has(next.prefix) {
+        is_noted(link, @links_left(link.terms.issuer), graph, self) or found[at..].has(link.id)
+      }
+    }
+
     endorsement = stored.get(id) else panic("an index only has stored rows")
     :authority(next) = endorsement.subject else continue
     links = @links_left(endorsement.issuer)
@@ -285,21 +313,73 @@ fn Frontier.delegations_with(
   stored: Endorsements,
   since: Moment,
 ) -> List<Text> {
-  ids = if prefixes.sum(prefix => count_with(prefix, stored, since)) <= @issued {
-    prefixes.flat_map(prefix => delegations_for(prefix, stored, since))
+  claim every id: Text {
+    if delegation_in(stored, id, since) is some((issuer, prefix))
+        and @links_left(issuer) > 1
+        and prefixes.has(prefix) {
+      result.has(id)
+    }
+  }
+
+  var ids = List<Text>()
+  if prefixes.sum(prefix => rows_with(prefix, stored, since).count()) <= @issued {
+    for at, prefix in prefixes {
+      invariant every id: Text {
+        if delegation_in(stored, id, since) is some((_, its)) and prefixes[..at].has(its) {
+          ids.has(id)
+        }
+      }
+
+      ids.append(delegations_for(prefix, stored, since))
+    }
   } else {
-    issuers = @reached.filter((_, links) => links > 1).keys()
-    issuers.flat_map(issuer => delegations_by(issuer, stored, since))
+    for issuer, links in @reached {
+      invariant every id: Text {
+        if delegation_in(stored, id, since) is some((its, _)) and @links_left(its) > 1 {
+          ids.has(id) or _rest.has(its)
+        }
+      }
+
+      if links > 1 { ids.append(delegations_by(issuer, stored, since)) }
+    }
   }
 
   ids.sorted()
 }
 
-fn count_with(prefix: Text, stored: Endorsements, since: Moment) -> Size {
-  stored.all_by(it => it.prefix_until).under(prefix).from((prefix, since)).count()
+fn is_in_use(prefix: Text, stored: Endorsements, since: Moment) -> Bool {
+  claim every id: Text {
+    if delegation_in(stored, id, since)?.1 == prefix { result }
+  }
+
+  for _ in rows_with(prefix, stored, since) {
+    invariant every id: Text {
+      if delegation_in(stored, id, since)?.1 == prefix { _rest.rows_left().has(id) }
+    }
+
+    return true
+  }
+
+  false
+}
+
+type ByEnd = store.Iter<Text, Endorsement, store.InMemory, store.ByIndex<(Text, Moment)>>
+
+fn rows_with(prefix: Text, stored: Endorsements, since: Moment) -> ByEnd {
+  from stored
+  claim not result.has_started and not result.plan.is_limited
+  claim every id: Text {
+    if delegation_in(stored, id, since)?.1 == prefix { result.rows_left().has(id) }
+  }
+
+  stored.all_by(it => it.prefix_until).under(prefix).from((prefix, since))
 }
 
 fn delegations_for(prefix: Text, stored: Endorsements, since: Moment) -> List<Text> {
+  claim every id: Text {
+    if delegation_in(stored, id, since)?.1 == prefix { result.has(id) }
+  }
+
   stored.all_by(it => it.prefix_until).under(prefix).from((prefix, since)).keys()
 }
 

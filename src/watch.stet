@@ -1,6 +1,6 @@
 // Checks one site's jobs against the store, at one moment.
 import ./bans { Bans, no_bans }
-import ./chains { Chain, Query }
+import ./chains { Chain, Link, Query }
 import ./forecast { Cause, Danger, Finding, Run, Start }
 import ./graphs { Loader }
 import ./state { Endorsements, Site }
@@ -85,6 +85,7 @@ spec fn is_true(
   now: Moment,
 ) -> Bool {
   is_first_gap(found.danger.cut_off_at, stored, site.roots, bans, person, now)
+    and blames_only_true_ends(found.danger, stored)
     and every start: Start {
       if found.holds_for(start) and start.at <= now {
         found.danger.cause == cause_of(stored, site, bans, person, start, found.danger.cut_off_at)
@@ -100,15 +101,37 @@ spec fn blames_only_true_ends(danger: Danger, stored: Endorsements) -> Bool {
 }
 
 spec fn Watch.is_true_by_roots(self, found: Finding, person: Text, first: Start) -> Bool {
-  found.first_start == first and every start: Start {
-    if (start == first or found.holds_for(start)) and start.at <= @now {
-      found.danger.cause
-        == cause_by_roots(@stored, @site, @bans, person, start, found.danger.cut_off_at)
+  found.first_start == first
+    and blames_only_true_ends(found.danger, @stored)
+    and every start: Start {
+      if (start == first or found.holds_for(start)) and start.at <= @now {
+        has_cause_by_roots(found, @stored, @site, @bans, person, start)
+      }
     }
-  }
 }
 
-// The cause of a cut-off to a job that began at `start`, going by today's roots alone.
+// Whether the finding's cause is right, unless a removed root should take the blame.
+spec fn has_cause_by_roots(
+  found: Finding,
+  stored: Endorsements,
+  site: Site,
+  bans: Bans,
+  person: Text,
+  start: Start,
+) -> Bool {
+  cut_off = found.danger.cut_off_at
+  cause = cause_by_roots(stored, site, bans, person, start, cut_off)
+  found.has_run_out == (cause is :expiry)
+    and found.danger.cause
+      == if found.has_run_out {
+        cause_of_end(stored, site, bans, person, start, cut_off)
+      } else {
+        cause
+      }
+}
+
+// The cause of a cut-off to a job that began at `start`, going by today's roots alone. Here
+// `expiry` stands for any last chain that has ended by then.
 spec fn cause_by_roots(
   stored: Endorsements,
   site: Site,
@@ -137,11 +160,54 @@ spec fn cause_of(
   cut_off: Moment,
 ) -> Cause {
   cause = cause_by_roots(stored, site, bans, person, start, cut_off)
-  if cause is :expiry and has_chain_from_removed(stored, site, bans, person, start, cut_off) {
-    :root_removed
-  } else {
-    cause
+  if cause is not :expiry { return cause }
+  if has_chain_from_removed(stored, site, bans, person, start, cut_off) { return :root_removed }
+  cause_of_end(stored, site, bans, person, start, cut_off)
+}
+
+// It's an expiry if one of the chains that ended last had no link withdrawn before its end.
+spec fn cause_of_end(
+  stored: Endorsements,
+  site: Site,
+  bans: Bans,
+  person: Text,
+  start: Start,
+  cut_off: Moment,
+) -> Cause {
+  ran_its_course = any end: Moment {
+    is_whole_end(end, stored, site, bans, person, start, cut_off)
   }
+
+  if ran_its_course { :expiry } else { :withdrawal }
+}
+
+spec fn is_whole_end(
+  end: Moment,
+  stored: Endorsements,
+  site: Site,
+  bans: Bans,
+  person: Text,
+  start: Start,
+  cut_off: Moment,
+) -> Bool {
+  undone = Query {
+    person,
+    at: cut_off,
+    bans: bans.older_than(start.job),
+    ignores_withdrawals_from: start.at,
+  }
+
+  start.at < end <= cut_off
+    and graphs.has_chain(stored, site.roots, Query {
+      ..undone,
+      at: end - 1us,
+      ignores_withdrawals_from: end,
+    })
+    and every at: Moment {
+      if end <= at <= cut_off {
+        not graphs.has_chain(stored, site.roots, Query { ..undone, at })
+      }
+    }
 }
 
 spec fn has_chain_from_removed(
@@ -263,6 +329,11 @@ fn Watch.look_ahead(edit self, run: Run) {
 
   var later = @later.take() else Loader(@stored, @site.roots, since: @now)
   while not @is_known_safe(run) {
+    invariant @has_same_view(old self)
+      and identical(later.stored, @stored)
+      and later.roots == @site.roots
+      and later.since == @now
+
     later.prepare(@next_query(person))
     @covered_until[person] = follow(later, @next_query(person), run.expected_end) else break
   }
@@ -273,10 +344,37 @@ fn Watch.look_ahead(edit self, run: Run) {
 // Returns how long the loaded chains last without a gap, looking no further than it needs to pass
 // `end`, or none if there's no chain at `query.at`.
 fn follow(loader: Loader, query: Query, end: Moment) -> Moment? {
+  proved require loader.person == query.person and loader.since <= query.at
+  proved require query.ignores_expiries_after is none and query.ignores_withdrawals_from is none
+  claim if result is some(until) {
+    query.at < until
+      and is_covered(loader.stored, loader.roots, query.bans, query.person, query.at, until)
+  }
+
+  // It has stopped at a true gap, unless the loader left out a chain that no ban blocks by then.
+  claim (result is some(until) and until >= end)
+    or not loader.serves(Query { ..query, at: result else query.at })
+    or not graphs.has_chain(loader.stored, loader.roots, Query {
+      ..query,
+      at: result else query.at,
+    })
+
+  prove every at: Moment {
+    if at >= query.at {
+      if chains.has_chain(loader.graph, query, at) or loader.serves(Query { ..query, at }) {
+        chains.has_chain(loader.graph, query, at)
+          == graphs.has_chain(loader.stored, loader.roots, Query { ..query, at })
+      }
+    }
+  } by {
+    graphs.same_chains(loader, Query { ..query, at })
+  }
+
   forecast.follow_renewals(loader.graph, query, end)?.ends_at
 }
 
 fn Watch.forecast_for(edit self, job: Str, run: Run) -> Finding? {
+  proved require not graphs.has_chain(@stored, @site.roots, @next_query(run.person))
   claim @has_same_view(old self)
   claim @is_cut_off(run, result?.danger.cut_off_at)
   claim if result is some(found) {
@@ -290,27 +388,38 @@ fn Watch.forecast_for(edit self, job: Str, run: Run) -> Finding? {
 
   // Skip the renewals that have already been followed.
   from = @covered_until.get(run.person).map(end => end - 1us) else @now
+  spec gap = @next_query(run.person)
   past.prepare(Query { ..@next_query(run.person), bans: @bans.older_than(job) })
   prove every at: Moment {
-    if at >= @now {
+    if @now <= at <= gap.at {
       chains.has_chain(past.graph, Query { person: run.person, at: from, bans: @bans }, at)
         == graphs.has_chain(@stored, @site.roots, Query { person: run.person, at, bans: @bans })
     }
   } by {
+    graphs.serves_stricter(past, Query { ..gap, bans: @bans.older_than(job) }, Query { ..gap, at })
     graphs.same_chains(past, Query { person: run.person, at, bans: @bans })
   }
 
   found = forecast.find_danger(job, run, past.graph, @bans, from)
   spec first = Start { at: run.started_at, job }
+  prove if found is some(it) { it.danger.cut_off_at == gap.at }
   prove every start: Start {
     if found is some(it) and (start == first or it.holds_for(start)) and start.at <= @now {
-      it.danger.cause
-        == cause_by_roots(@stored, @site, @bans, run.person, start, it.danger.cut_off_at)
+      has_cause_by_roots(it, @stored, @site, @bans, run.person, start)
     }
   } by {
     if found is some(it) {
+      graphs.serves_stricter(
+        past,
+        Query { ..gap, bans: @bans.older_than(job) },
+        Query { ..gap, bans: @bans.older_than(start.job) },
+      )
       has_stored_cause(it, run.person, start, past, @site, @bans, from)
     }
+  }
+
+  prove if found is some(it) { blames_only_true_ends(it.danger, @stored) } by {
+    if found is some(it) { has_true_ends(it, first, past, Query { ..gap, at: from }) }
   }
 
   @past = past
@@ -404,18 +513,100 @@ proof fn has_stored_cause(
   require past.person == person, past.roots == site.roots
   require past.since <= start.at <= now, now <= found.danger.cut_off_at
   require forecast.is_explained(found, start, past.graph, Query { person, at: now, bans })
-  claim found.danger.cause
-    == cause_by_roots(past.stored, site, bans, person, start, found.danger.cut_off_at)
+  require past.serves(Query {
+    person,
+    at: found.danger.cut_off_at,
+    bans: bans.older_than(start.job),
+  })
 
-  unbanned = Query { person, at: found.danger.cut_off_at, bans: bans.older_than(start.job) }
+  claim has_cause_by_roots(found, past.stored, site, bans, person, start)
+
+  cut_off = found.danger.cut_off_at
+  unbanned = Query { person, at: cut_off, bans: bans.older_than(start.job) }
   graphs.same_chains(past, unbanned)
   undone = Query { ..unbanned, ignores_withdrawals_from: start.at }
   prove every at: Moment {
-    if at >= start.at {
+    if start.at <= at <= cut_off {
       chains.has_chain(past.graph, undone, at)
         == graphs.has_chain(past.stored, site.roots, Query { ..undone, at })
     }
   } by {
+    graphs.serves_stricter(past, unbanned, Query { ..undone, at })
     graphs.same_chains(past, Query { ..undone, at })
   }
+
+  prove every last: Chain {
+    if forecast.blames_last(last, found.danger, start, past.graph, Query {
+      person,
+      at: now,
+      bans,
+    }) {
+      found.danger.cause == cause_of_end(past.stored, site, bans, person, start, cut_off)
+    }
+  } by {
+    has_stored_end(last, found.danger, person, start, past, site, bans, now)
+  }
+}
+
+proof fn has_stored_end(
+  last: Chain,
+  danger: Danger,
+  person: Text,
+  start: Start,
+  past: Loader,
+  site: Site,
+  bans: Bans,
+  now: Moment,
+) {
+  spec cut_off = danger.cut_off_at
+  spec undone = Query {
+    person,
+    at: cut_off,
+    bans: bans.older_than(start.job),
+    ignores_withdrawals_from: start.at,
+  }
+
+  require past.person == person, past.roots == site.roots, past.since <= start.at <= now
+  require past.serves(undone)
+  require forecast.blames_last(last, danger, start, past.graph, Query { person, at: now, bans })
+  require every at: Moment {
+    if start.at <= at <= cut_off {
+      chains.has_chain(past.graph, undone, at)
+        == graphs.has_chain(past.stored, site.roots, Query { ..undone, at })
+    }
+  }
+
+  claim danger.cause == cause_of_end(past.stored, site, bans, person, start, cut_off)
+
+  end = last.ends_at
+  whole = Query { ..undone, at: end - 1us, ignores_withdrawals_from: end }
+  prove start.at < end <= cut_off
+  prove chains.is_valid(last.links, past.graph, Query { ..undone, at: end - 1us })
+  graphs.serves_stricter(past, undone, whole)
+  graphs.same_chains(past, whole)
+  if danger.cause is :expiry {
+    prove chains.is_valid(last.links, past.graph, whole)
+    prove is_whole_end(end, past.stored, site, bans, person, start, cut_off)
+  } else {
+    prove every other: Moment {
+      not is_whole_end(other, past.stored, site, bans, person, start, cut_off)
+    } by {
+      prove every links: List<Link> {
+        if start.at < other and graphs.is_valid(links, past.stored, site.roots, Query {
+          ..undone,
+          at: other - 1us,
+          ignores_withdrawals_from: other,
+        }) {
+          graphs.is_valid(links, past.stored, site.roots, Query { ..undone, at: other - 1us })
+        }
+      }
+    }
+  }
+}
+
+proof fn has_true_ends(found: Finding, start: Start, past: Loader, present: Query) {
+  require forecast.is_explained(found, start, past.graph, present)
+  claim blames_only_true_ends(found.danger, past.stored)
+
+  graphs.holds_only_stored(past)
 }

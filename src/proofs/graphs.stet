@@ -8,8 +8,10 @@ part of graphs
 spec fn is_loaded(graph: Graph, stored: Endorsements, since: Moment, frontier: Frontier) -> Bool {
   opaque
   has_only_stored(graph, stored) and every link: Link {
-    if is_live(link, stored, since) and frontier.links_left(link.terms.issuer) > 1 {
-      is_noted(link, frontier.links_left(link.terms.issuer), frontier.open, graph, frontier)
+    if is_live(link, stored, since)
+        and frontier.links_left(link.terms.issuer) > 1
+        and frontier.is_open_to(link) {
+      is_noted(link, frontier.links_left(link.terms.issuer), graph, frontier)
     }
   }
 }
@@ -24,22 +26,36 @@ spec fn is_live(link: Link, stored: Endorsements, since: Moment) -> Bool {
   stored.row(link.id) == link.terms and not was_over(link.terms, since)
 }
 
-// Whether a delegation whose issuer has `left` links is in the graph, and is followed or waiting,
-// if it has one of these prefixes.
-spec fn is_noted(
-  link: Link,
-  left: Int,
-  prefixes: Set<Text>,
-  graph: Graph,
-  frontier: Frontier,
-) -> Bool {
+spec fn Frontier.is_open_to(self, link: Link) -> Bool {
+  link.terms.subject is :authority(next) and @open.has(next.prefix)
+}
+
+// Whether a delegation whose issuer has `left` links is in the graph, and has been offered them.
+spec fn is_noted(link: Link, left: Int, graph: Graph, frontier: Frontier) -> Bool {
   :authority(next) = link.terms.subject else return true
-  not prefixes.has(next.prefix)
-    or (graph.has(link) and frontier.most_links(next.authority) >= min(next.max_length, left - 1))
+  graph.has(link) and frontier.most_links(next.authority) >= min(next.max_length, left - 1)
+}
+
+spec fn Frontier.offered(self, authority: Text) -> Int {
+  max(@links_left(authority), @waiting.get(authority) else 0)
 }
 
 spec fn Frontier.most_links(self, authority: Text) -> Int {
-  max(@links_left(authority), max(@waiting.get(authority) else 0, @barred.get(authority) else 0))
+  max(@offered(authority), @barred.get(authority) else 0)
+}
+
+spec fn Frontier.has_only_offered_since(self, earlier: Frontier) -> Bool {
+  identical(@reached, earlier.reached)
+    and identical(@barred, earlier.barred)
+    and identical(@open, earlier.open)
+    and @is_past(earlier)
+}
+
+// The issuer and the prefix of a stored delegation that wasn't over before `since`.
+spec fn delegation_in(stored: Endorsements, id: Text, since: Moment) -> (Text, Text)? {
+  row = try stored.row(id)
+  :authority(next) = row.subject else return none
+  if was_over(row, since) { none } else { (row.issuer, next.prefix) }
 }
 
 spec fn Frontier.bars_only(self, query: Query) -> Bool {
@@ -137,6 +153,23 @@ pub proof fn same_chains(loader: Loader, query: Query) {
       chains.is_valid(links, loader.graph, query)
         == is_valid(links, loader.stored, loader.roots, query)
     }
+  }
+}
+
+// A ban counts at every earlier time too, and a later job has more bans that are older than it.
+pub proof fn serves_stricter(loader: Loader, query: Query, stricter: Query) {
+  require loader.serves(query), stricter.person == query.person, stricter.at <= query.at
+  require identical(stricter.bans, Bans { ..query.bans, before: stricter.bans.before })
+  require stricter.bans.before is none
+    or (stricter.bans.before is some(later)
+      and query.bans.before is some(earlier)
+      and earlier <= later)
+  claim loader.serves(stricter)
+}
+
+pub proof fn holds_only_stored(loader: Loader) {
+  claim every link: Link {
+    if loader.graph.has(link) { loader.stored.row(link.id) == link.terms }
   }
 }
 

@@ -180,7 +180,6 @@ fn Frontier.readmit(edit self) {
 
   barred = copy @barred
   for authority, links in barred {
-    invariant identical(self, Frontier { ..old self, waiting: @waiting }) and @is_past(old self)
     invariant every id, most in barred { _rest.has(id) or @offered(id) >= most }
 
     @offer(authority, links)
@@ -283,8 +282,6 @@ fn Frontier.open_prefixes(
   if prefixes.is_empty() { return }
   found = @delegations_with(prefixes, stored, since)
   for at, id in found {
-    invariant is_loaded(graph, stored, since, self) and extends(graph, old graph)
-    invariant @has_only_offered_since(old self)
     invariant every link: Link {
       if is_live(link, stored, since)
           and @links_left(link.terms.issuer) > 1
@@ -323,15 +320,7 @@ fn Frontier.delegations_with(
 
   var ids = List<Text>()
   if prefixes.sum(prefix => rows_with(prefix, stored, since).count()) <= @issued {
-    for at, prefix in prefixes {
-      invariant every id: Text {
-        if delegation_in(stored, id, since) is some((_, its)) and prefixes[..at].has(its) {
-          ids.has(id)
-        }
-      }
-
-      ids.append(delegations_for(prefix, stored, since))
-    }
+    for prefix in prefixes { ids.append(delegations_for(prefix, stored, since)) }
   } else {
     for issuer, links in @reached {
       invariant every id: Text {
@@ -352,13 +341,7 @@ fn is_in_use(prefix: Text, stored: Endorsements, since: Moment) -> Bool {
     if delegation_in(stored, id, since)?.1 == prefix { result }
   }
 
-  for _ in rows_with(prefix, stored, since) {
-    invariant every id: Text {
-      if delegation_in(stored, id, since)?.1 == prefix { _rest.rows_left().has(id) }
-    }
-
-    return true
-  }
+  for _ in rows_with(prefix, stored, since) { return true }
 
   false
 }

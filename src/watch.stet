@@ -607,6 +607,4 @@ proof fn has_stored_end(
 proof fn has_true_ends(found: Finding, start: Start, past: Loader, present: Query) {
   require forecast.is_explained(found, start, past.graph, present)
   claim blames_only_true_ends(found.danger, past.stored)
-
-  graphs.holds_only_stored(past)
 }

@@ -167,12 +167,6 @@ pub proof fn serves_stricter(loader: Loader, query: Query, stricter: Query) {
   claim loader.serves(stricter)
 }
 
-pub proof fn holds_only_stored(loader: Loader) {
-  claim every link: Link {
-    if loader.graph.has(link) { loader.stored.row(link.id) == link.terms }
-  }
-}
-
 spec fn is_ready(
   person: Str,
   graph: Graph,

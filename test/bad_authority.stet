@@ -32,11 +32,11 @@ fn Grid.check(self) {
   _ = @ann.request("/sites/{@site}/jobs/{short.id}", web.Request { method: "DELETE" })
 }
 
-pub const long_name: Text = "/cern/" + "y".repeat(250)
+const long_name: Text = "/cern/" + "y".repeat(250)
 
 // The bad authority endorses each of `count` others again and again, with ever longer limits. Each
 // of those endorses one with a long name 1,000 times, for `prefix`.
-pub fn check_heap(count: Int, shortest: Int, prefix: Str) {
+fn check_heap(count: Int, shortest: Int, prefix: Str) {
   var server = calls.start()
   (ann, rogue) = (join("ann{count}"), join("rogue{count}"))
   (root, bad) = (add_authority(ann, "/root"), add_authority(rogue, "/cern/bad"))
@@ -77,4 +77,5 @@ pub fn check_heap(count: Int, shortest: Int, prefix: Str) {
 fn main() {
   check_heap(count: 14, shortest: 2, prefix: long_name)
   check_heap(count: 97, shortest: 22, prefix: long_name)
+  check_heap(count: 10, shortest: 2, prefix: "/cern")
 }

@@ -59,7 +59,9 @@ pub fn admit(stored: Endorsements, site: Site, bans: Bans, run: Run) -> Verdict 
 
   var watch = Watch(stored, site, bans, run.started_at)
   chain = watch.chain_for(run.person) else {
-    is_banned = bans.has_any_since("") and watch.has_chain_without_bans(run.person)
+    is_banned = bans.has_any_since("")
+      and graphs.longest_lasting(stored, site.roots, no_bans(), run.person, run.started_at)
+        is not none
     return if is_banned { :banned } else { :no_valid_chain }
   }
 

@@ -130,13 +130,42 @@ pub spec fn Bans.blocks_chain(self, id: Text, person: Str, links: [Link], at: Mo
   any link in links { @blocks(id, person, link.terms.issuer, at) }
 }
 
-// Whether there's a ban on the authority itself, which blocks its links for everyone.
-pub fn Bans.bars(self, authority: Str, at: Moment) -> Bool {
-  claim every person: Text {
-    if result { @any_blocks(person, authority, at) }
-  }
+// Sums up some bans on authorities. They all last until `until`, and none is newer than `newest`.
+pub data Bar { until: Moment, newest: Text }
 
-  @has_any_on(:authority(authority), at)
+pub fn Bar.joined(self, other: Bar) -> Bar {
+  newest = if @newest < other.newest { other.newest } else { @newest }
+  Bar { until: min(@until, other.until), newest }
+}
+
+// Whether `bar` sums up a ban on this authority, which needn't be one of those before `before`.
+pub spec fn Bans.has_bar(self, authority: Text, bar: Bar) -> Bool {
+  any id: Text {
+    id <= bar.newest
+      and @stored is some(stored)
+      and stored.row((@site, id)) is some(ban)
+      and ban.target == :authority(authority)
+      and bar.until <= ban.until()
+  }
+}
+
+pub spec fn Bans.has_same_site(self, other: Bans) -> Bool {
+  identical(@stored, other.stored) and @site == other.site
+}
+
+// Returns none unless there's a ban on the authority itself, which blocks its links for everyone.
+pub fn Bans.bar_on(self, authority: Text, at: Moment) -> Bar? {
+  claim if result is some(bar) { @has_bar(authority, bar) and @upholds(bar, at) }
+
+  if not @has_any_on(:authority(authority), at) { return none }
+  id = try @oldest_on(:authority(authority), at)
+  ban = try (try @stored).get((@site, id))
+  Bar { until: ban.until(), newest: id }
+}
+
+// Whether all of the bans that `bar` sums up count at this time.
+pub fn Bans.upholds(self, bar: Bar, at: Moment) -> Bool {
+  at < bar.until and (@before is none or @before is some(end) and bar.newest < end)
 }
 
 // Returns the ids of the bans that block the chain, oldest first.

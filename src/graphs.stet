@@ -4,7 +4,7 @@
 part proofs/graphs
 
 import server/store
-import ./bans { Bans }
+import ./bans { Bans, Bar }
 import ./chains { Chain, Graph, Link, Query }
 import ./endorsements { Endorsement }
 import ./names
@@ -41,7 +41,7 @@ pub fn longest_lasting(
 ) -> Chain? {
   claim is_best(result, stored, roots, Query { person, at, bans })
 
-  var loader = Loader(stored, roots, since: at)
+  var loader = Loader(stored, roots, bans, since: at)
   loader.search(Query { person, at, bans })
 }
 
@@ -53,6 +53,7 @@ const max_links = 1 + 32
 // endorsements, which nobody else needs.
 pub type Loader {
   pub readonly stored: read Endorsements,
+  pub readonly bans: Bans,  // Its queries may heed just the older ones.
   pub readonly graph: Graph,
   pub readonly since: Moment,
   pub readonly roots: ProofOnly<List<Text>>,
@@ -61,28 +62,33 @@ pub type Loader {
 }
   claim is_loaded(@graph, @stored, @since, @frontier)
   claim every id: Text { @graph.roots.has(id) == @roots.has(id) }
-  claim @frontier.starts_from(@roots)
+  claim @frontier.starts_from(@roots) and @frontier.has_true_bar(@bans)
   claim if @person is some(person) {
     has_chains_of(person, @graph, @stored, @roots, @since, @frontier.barred)
   }
 
 // Leaves out the endorsements that had already ended or been withdrawn at `since`.
-pub fn Loader.new(stored: Endorsements, roots: [Text], since: Moment) -> Loader {
+pub fn Loader.new(stored: Endorsements, roots: [Text], bans: Bans, since: Moment) -> Loader {
+  from stored, bans
+  claim identical(result.bans, bans)
   claim identical(result.stored, stored) and result.since == since and result.roots == roots
 
   var frontier = Frontier {}
   for at, root in roots {
-    invariant frontier.starts_from(roots[..at]) and frontier.reached.is_empty()
+    invariant frontier.starts_from(roots[..at])
+      and frontier.reached.is_empty()
+      and frontier.barred.is_empty()
 
     frontier.offer(root, max_links)
   }
 
   graph = Graph { roots: Set.of(roots) }
-  Loader { stored, graph, since, roots: proof_only(roots), frontier }
+  Loader { stored, bans, graph, since, roots: proof_only(roots), frontier }
 }
 
 // After this, the graph has all of the chains that are valid for the query.
 pub fn Loader.prepare(edit self, query: Query) {
+  proved require @bans.has_same_site(query.bans)
   claim @has_same_source(old self) and @person == query.person and @serves(query)
 
   if not @is_enough_for(query) {
@@ -93,15 +99,18 @@ pub fn Loader.prepare(edit self, query: Query) {
   @turn_to(query)
 }
 
-// Whether the query's bans still shut out every authority that has been left out.
+// Whether the bans for which authorities were left out all count for this query too.
 pub fn Loader.is_enough_for(self, query: Query) -> Bool {
+  proved require @bans.has_same_site(query.bans)
   claim if result { @serves(query) }
 
-  @frontier.barred.all((authority, _) => query.bans.bars(authority, query.at))
+  bar = @frontier.bar else return true
+  query.bans.upholds(bar, query.at)
 }
 
 // Like `prepare`, but an authority that has been left out stays out.
 pub fn Loader.turn_to(edit self, query: Query) {
+  proved require @bans.has_same_site(query.bans)
   claim @has_same_source(old self) and @person == query.person
   claim if (old self).serves(query) { @serves(query) }
 
@@ -140,7 +149,7 @@ fn Loader.drop_person(edit self) {
 }
 
 pub fn Loader.search(edit self, query: Query) -> Chain? {
-  proved require looks_back_to(query, @since)
+  proved require looks_back_to(query, @since) and @bans.has_same_site(query.bans)
   claim @has_same_source(old self) and is_best(result, @stored, @roots, query)
 
   @prepare(query)
@@ -154,6 +163,7 @@ data Frontier {
   reached: Map<Text, Int> = Map(),  // the most links that a chain may have from each authority down
   waiting: Map<Text, Int> = Map(),  // the same, for those that have yet to be reached with so many
   barred: Map<Text, Int> = Map(),   // and for those that were left out for being banned
+  bar: Bar? = none,                 // There may be thousands of their bans, so this sums them up.
   open: Set<Text> = Set(),
   issued: Int = 0,  // how many delegations the reached authorities have made, with any prefix
 }
@@ -186,6 +196,7 @@ fn Frontier.readmit(edit self) {
   }
 
   @barred.clear()
+  @bar = none
 }
 
 // Reaches every authority that's waiting, unless the query's bans shut it out. Those with the most
@@ -197,22 +208,23 @@ fn Frontier.advance(
   since: Moment,
   query: Query,
 ) {
-  proved require is_loaded(graph, stored, since, self)
+  proved require is_loaded(graph, stored, since, self) and @has_true_bar(query.bans)
   claim is_loaded(graph, stored, since, self) and extends(graph, old graph) and @is_past(old self)
   claim @waiting.is_empty() and identical(@open, old @open)
-  claim if (old self).bars_only(query) { @bars_only(query) }
+  claim @has_true_bar(query.bans) and if (old self).bars_only(query) { @bars_only(query) }
 
   while @waiting.values().max() is some(most) {
     invariant is_loaded(graph, stored, since, self) and extends(graph, old graph)
     invariant @is_past(old self) and identical(@open, old @open)
-    invariant if (old self).bars_only(query) { @bars_only(query) }
+    invariant @has_true_bar(query.bans) and if (old self).bars_only(query) { @bars_only(query) }
 
     for authority in @waiting.filter((_, links) => links == most).keys() {
       invariant is_loaded(graph, stored, since, self) and extends(graph, old graph)
       invariant @is_past(old self) and identical(@open, old @open)
-      invariant if (old self).bars_only(query) { @bars_only(query) }
+      invariant @has_true_bar(query.bans) and if (old self).bars_only(query) { @bars_only(query) }
 
-      if query.bans.bars(authority, query.at) {
+      if query.bans.bar_on(authority, query.at) is some(bar) {
+        @bar = bar.joined(@bar else bar)
         @barred[authority] = max(most, @barred.get(authority) else 0)
       } else {
         @reach(edit graph, stored, since, authority, most)
@@ -235,7 +247,7 @@ fn Frontier.reach(
 ) {
   proved require is_loaded(graph, stored, since, self)
   claim is_loaded(graph, stored, since, self) and extends(graph, old graph) and @is_past(old self)
-  claim identical(@open, old @open) and identical(@barred, old @barred)
+  claim identical(@open, old @open) and @has_same_bars(old self)
   claim @links_left(issuer) >= links
 
   if links <= @links_left(issuer) { return }
@@ -275,7 +287,7 @@ fn Frontier.open_prefixes(
 ) {
   proved require is_loaded(graph, stored, since, self)
   claim is_loaded(graph, stored, since, self) and extends(graph, old graph) and @is_past(old self)
-  claim @is_open_for(person, stored, since) and identical(@barred, old @barred)
+  claim @is_open_for(person, stored, since) and @has_same_bars(old self)
 
   prefixes = names.covering_prefixes(person)
     .filter(prefix => not @open.has(prefix) and is_in_use(prefix, stored, since))
@@ -342,7 +354,6 @@ fn is_in_use(prefix: Text, stored: Endorsements, since: Moment) -> Bool {
   }
 
   for _ in rows_with(prefix, stored, since) { return true }
-
   false
 }
 

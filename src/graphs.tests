@@ -8,7 +8,7 @@ import ./samples { ada, day, delegate, vouch, withdrawn }
 fn stored_and_loaded(world: World, since: Moment) -> Graph {
   var state = state.State {}
   for id, endorsement in world.recorded { state.endorsements.insert("{id}", endorsement) }
-  var loader = Loader(state.endorsements, world.roots, since)
+  var loader = Loader(state.endorsements, world.roots, no_bans(), since)
   loader.prepare(Query { person: ada, at: since, bans: no_bans() })
   loader.graph
 }

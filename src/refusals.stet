@@ -31,7 +31,7 @@ pub fn explain(stored: Endorsements, roots: [Text], bans: Bans, person: Str, at:
     prove not graphs.is_valid(links, stored, roots, Query { person, at, bans })
   }
 
-  var loader = Loader(stored, roots, since: at - lapse_memory)
+  var loader = Loader(stored, roots, bans, since: at - lapse_memory)
   chain = loader.search(counting_lapses(bans, person, at)) else return Why { cause: :other }
   lapsed = chain.links.filter(link => has_lapsed(link, at))
   Why { cause: :lapsed, endorsements: lapsed.map(link => link.id) }

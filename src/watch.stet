@@ -1,7 +1,7 @@
 // Checks one site's jobs against the store, at one moment.
 part proofs/watch
 
-import ./bans { Bans, no_bans }
+import ./bans { Bans }
 import ./chains { Chain, Link, Query }
 import ./forecast { Cause, Danger, Finding, Run, Start }
 import ./graphs { Loader }
@@ -23,22 +23,22 @@ pub type Watch {
   findings: Map<Text, Finding> = Map(),  // each person's latest
 }
   claim @bans.before is none
-  claim identical(@present.stored, @stored)
-    and @present.roots == @site.roots
-    and @present.since == @now
+  claim is_of(@present, @stored, @bans) and @present.roots == @site.roots and @present.since == @now
   claim if @later is some(later) {
-    identical(later.stored, @stored) and later.roots == @site.roots and later.since == @now
+    is_of(later, @stored, @bans) and later.roots == @site.roots and later.since == @now
   }
   claim if @past is some(past) {
-    identical(past.stored, @stored) and past.roots == @site.roots and past.since <= @now
+    is_of(past, @stored, @bans) and past.roots == @site.roots and past.since <= @now
   }
-  claim if @removed is some(removed) {
-    identical(removed.stored, @stored) and removed.since == @now
-  }
+  claim if @removed is some(removed) { is_of(removed, @stored, @bans) and removed.since == @now }
   claim every person, end in @covered_until {
     @now < end and is_covered(@stored, @site.roots, @bans, person, @now, end)
   }
   claim every person, found in @findings { is_true(found, @stored, @site, @bans, person, @now) }
+
+spec fn is_of(loader: Loader, stored: Endorsements, bans: Bans) -> Bool {
+  identical(loader.stored, stored) and identical(loader.bans, bans)
+}
 
 // Whether the person has a valid chain now, and at every moment until just before `end`.
 spec fn is_covered(
@@ -240,7 +240,7 @@ pub fn Watch.new(stored: Endorsements, site: Site, bans: Bans, now: Moment) -> W
     and identical(result.bans, bans)
     and result.now == now
 
-  Watch { stored, site, bans, now, present: Loader(stored, site.roots, since: now) }
+  Watch { stored, site, bans, now, present: Loader(stored, site.roots, bans, since: now) }
 }
 
 // Returns none if the person has no valid chain now.
@@ -251,14 +251,6 @@ pub fn Watch.chain_for(edit self, person: Str) -> Chain? {
   found = @present.search(Query { person, at: @now, bans: @bans })
   if found is some(chain) { @covered_until[person] = chain.ends_at }
   found
-}
-
-pub fn Watch.has_chain_without_bans(edit self, person: Str) -> Bool {
-  claim result
-    == graphs.has_chain(@stored, @site.roots, Query { person, at: @now, bans: no_bans() })
-  claim @has_same_view(old self)
-
-  @present.search(Query { person, at: @now, bans: no_bans() }) is not none
 }
 
 pub fn Watch.danger_to(edit self, job: Str, run: Run) -> Danger? {
@@ -329,10 +321,10 @@ fn Watch.look_ahead(edit self, run: Run) {
 
   if @is_known_safe(run) or @present.is_enough_for(@next_query(person)) { return }
 
-  var later = @later.take() else Loader(@stored, @site.roots, since: @now)
+  var later = @later.take() else Loader(@stored, @site.roots, @bans, since: @now)
   while not @is_known_safe(run) {
     invariant @has_same_view(old self)
-      and identical(later.stored, @stored)
+      and is_of(later, @stored, @bans)
       and later.roots == @site.roots
       and later.since == @now
 
@@ -385,7 +377,7 @@ fn Watch.forecast_for(edit self, job: Str, run: Run) -> Finding? {
 
   var past = match @past.take() {
     some(loaded) if loaded.since <= run.started_at => loaded
-    else => Loader(@stored, @site.roots, since: min(run.started_at, @now))
+    else => Loader(@stored, @site.roots, @bans, since: min(run.started_at, @now))
   }
 
   // Skip the renewals that have already been followed.
@@ -488,7 +480,7 @@ fn Watch.chain_from_removed(edit self, person: Text, start: Start, at: Moment) -
   if roots.is_empty() { return none }
   var removed = match @removed.take() {
     some(loaded) if loaded.graph.roots == Set.of(roots) => loaded
-    else => Loader(@stored, roots, since: @now)
+    else => Loader(@stored, roots, @bans, since: @now)
   }
 
   query = Query { person, at, bans: @bans.older_than(start.job) }

@@ -1,6 +1,7 @@
 import random { Rng }
 import tasks
 import ./admissions
+import ./bans { no_bans }
 import ./endorsements { Endorsement }
 import ./model
 import ./names
@@ -312,4 +313,21 @@ test "an authority that's shut out costs nothing to someone who has a chain with
     var watch = Watch(saved.endorsements, site, saved.bans_at("site"), day(1))
     expect watch.danger_to("0", running) is none
   })
+}
+
+test "thousands of banned authorities don't slow the explaining of other people's dangers" {
+  var saved = state.State {}
+  people = List.filled_by<names.Name>(5000, i => "/person{i}")
+  for i, person in people {
+    saved.endorsements.insert("lab {i}", delegate("/root", "/lab{i}", 99))
+    saved.bans.insert(("site", "0 {i}"), ban(:authority("/lab{i}"), until: 9 + i))
+    saved.endorsements.insert(person, vouch("/root", 3, person: person))
+  }
+
+  site = Site { name: "Tier 1", operator: "ann", roots: ["/root"] }
+  var watch = Watch(saved.endorsements, site, saved.bans_at("site"), day(1))
+  for person in people {
+    run = Run { person, started_at: day(0), expected_end: day(5) }
+    expect watch.danger_to("1", run)?.cause == :expiry
+  }
 }

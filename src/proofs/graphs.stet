@@ -46,7 +46,7 @@ spec fn Frontier.most_links(self, authority: Text) -> Int {
 
 spec fn Frontier.has_only_offered_since(self, earlier: Frontier) -> Bool {
   identical(@reached, earlier.reached)
-    and identical(@barred, earlier.barred)
+    and @has_same_bars(earlier)
     and identical(@open, earlier.open)
     and @is_past(earlier)
 }
@@ -56,6 +56,16 @@ spec fn delegation_in(stored: Endorsements, id: Text, since: Moment) -> (Text, T
   row = try stored.row(id)
   :authority(next) = row.subject else return none
   if was_over(row, since) { none } else { (row.issuer, next.prefix) }
+}
+
+spec fn Frontier.has_same_bars(self, other: Frontier) -> Bool {
+  identical(@barred, other.barred) and @bar == other.bar
+}
+
+spec fn Frontier.has_true_bar(self, bans: Bans) -> Bool {
+  every id: Text {
+    if @barred.has(id) { @bar is some(bar) and bans.has_bar(id, bar) }
+  }
 }
 
 spec fn Frontier.bars_only(self, query: Query) -> Bool {
@@ -68,7 +78,10 @@ spec fn Frontier.bars_only(self, query: Query) -> Bool {
 pub spec fn Loader.serves(self, query: Query) -> Bool { @frontier.bars_only(query) }
 
 pub spec fn Loader.has_same_source(self, other: Loader) -> Bool {
-  identical(@stored, other.stored) and @since == other.since and @roots == other.roots
+  identical(@stored, other.stored)
+    and identical(@bans, other.bans)
+    and @since == other.since
+    and @roots == other.roots
 }
 
 spec fn extends(graph: Graph, earlier: Graph) -> Bool {

@@ -1,7 +1,7 @@
 # Notes
 
 ## Open questions about the spec
-- **How much of a `why` should other members see?** Any member can ask for a site's chains, so showing them its bans would break rule 14. They get the same `cause` and `endorsements` as its operator, but `bans` is empty. So they still see a ban's effect, and now also where it turns `lapsed` into `other` or changes which endorsements are named. The alternative is to give them no `why` at all.
+None.
 
 ## Rules that must always hold
 1. Nobody gets into my site except by a chain from one of my roots, in which every link is in force and respects all the name and length limits above it.
@@ -21,6 +21,9 @@
 15. Making or lifting a ban changes no other ban, and no endorsement, site or job.
 16. If I lift the bans that a `why` names, or the endorsements that it names are issued afresh to cover that time, the person has a chain then.
 17. Explaining a refusal never gives anyone a chain, or changes which chain they get.
+18. Following `next` to the end warns me of every endangered job, however large my site is within its quotas. README.md gives the limit on a single job's search.
+19. An authority that I've banned, or whose endorsement is withdrawn, can't stop the jobs of someone who has a chain without it.
+20. A danger never blames the expiry of an endorsement that was withdrawn before it ended.
 
 ## Other rules
 - Any member can register an authority or a site. An authority counts for nothing until a site trusts it or a trusted authority endorses it. Both do that by its id, because authorities choose their own names and two may share one.
@@ -44,7 +47,7 @@
 - A ban is new to a job if it was saved after the job was, whatever the clock said. The cause of a danger is `ban` if there would be a chain at the cut-off but for new bans. The next three causes count older bans, and disregard new ones.
 - Failing that, the cause is `withdrawal` if one was made since the job started, and there would otherwise be a chain at the cut-off.
 - Failing that, the cause is `root_removed` if a root that was removed since the job started would give a chain at the cut-off, even if a shorter chain remains. The danger doesn't say which root it was. A site remembers the last 1,000 roots that it removed.
-- Failing that, the cause is the expiry of the last chain before the cut-off, even if the job had been through an earlier gap. If that's still to come, it's a chain that no ban blocks. If today's roots have given no chain since the job started, it's `root_removed`.
+- Failing that, take the chains that would have ended last before the cut-off, counting endorsements withdrawn since the job started, even if the job had been through an earlier gap. If one of them had no link withdrawn before its end, the cause is that chain's `expiry`. If that's still to come, it's a chain that no ban blocks. Otherwise the cause is `withdrawal`, and names the links of one of them that were withdrawn before its end. If today's roots have given no chain since the job started, it's `root_removed`.
 - Dangers go by the server's clock. If it's set back to before a running job's chain began, the job is listed as cut off, with `root_removed`, until the clock catches up.
 - If a job's chain is lost between its search and its start, the search is repeated. After three such searches the start gets 503 `chain_changed`, and can be sent again.
 - The `danger` in the reply to starting or revising a job may miss a change that's made at the same time. The next list has it.
@@ -53,4 +56,4 @@
 - An endorsement stops counting toward both of its issuer's quotas 30 days after it ends or is withdrawn, whichever is earlier, by the server's clock. One that ended that long ago can be recorded even when they're full. Either way it's still stored, shown and listed.
 - A member has at most 4 searches under way, counting requests for a chain and those that start, revise or list jobs. Others wait their turn, and get 429 after 10 s.
 - A ban can be made or lifted even when the store is full.
-- A page's 5 s begin with its turn. After them it finishes the job that it's checking, and goes on through any jobs that need no further search.
+- A page's 5 s begin with its turn. After them it finishes the job that it's checking, and goes on through any jobs that need no further search. A page that runs out of memory is begun again with fewer jobs, up to three times, and gets 5 s each time.

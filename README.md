@@ -72,10 +72,10 @@ api "/sites/$site/chain?person=/cern/ada&at=2040-01-15T00:00:00Z"
 - **An endorsement of an authority** has two limits. Every later link has to endorse a name under its `prefix`, and there may be at most `max_length` later links, counting the person's.
 - **A ban** blocks chains at one site. With the `subject` `{"type":"people","prefix":…}` it blocks those to any person whose name the prefix covers. With `{"type":"authority","authority":ID}` it blocks those in which that authority issues a link, even as a root. It counts at every time before its `ends_at`, if it has one, unless it's lifted. A blocked chain isn't valid, but the person's other chains still are.
 - **A `why`** is null if there's a chain. Otherwise it has a `cause` and two lists, `endorsements` and `bans`, which are empty except as given here. The cause is the first of these that fits, at the time asked for. Ties between chains go to one with the fewest links.
-  - `ban`: there would be a chain but for the site's bans. `bans` has all that block the longest-lasting such chain, whole and oldest first. **Only the site's operator is shown them.** Other members get this cause with an empty list.
+  - `ban`: there would be a chain but for the site's bans. `bans` has all that block the longest-lasting such chain, whole and oldest first. **Only the site's operator is shown them.** Other members get the same `cause` and `endorsements` as the operator, with `bans` empty.
   - `lapsed`: there would be a chain, which no ban blocks, if ended and withdrawn endorsements still counted. That leaves out any that ended or was withdrawn 30 days or more before. Of such chains, the one whose earliest `ends_at` is latest is taken, and `endorsements` has the ids of its links that had ended or are withdrawn, from the root down.
   - `other`: anything else, such as no endorsement, a broken limit or an endorsement that hasn't started.
-- **A job's `danger`** is null if the person has some valid chain at every moment from now until its `expected_end`. Otherwise it has `cut_off_at`, the first moment from now without one, a `cause` (`expiry`, `withdrawal`, `root_removed` or `ban`), and two lists of ids. `endorsements` has those responsible for an expiry or a withdrawal. `bans` is for the cause `ban`, where there would be a chain but for bans made since the job started, and has all that block one such chain, oldest first.
+- **A job's `danger`** is null if the person has some valid chain at every moment from now until its `expected_end`. Otherwise it has `cut_off_at`, the first moment from now without one, a `cause` (`expiry`, `withdrawal`, `root_removed` or `ban`), and two lists of ids. `endorsements` has those responsible for an expiry or a withdrawal. An endorsement that was withdrawn before it ended is never blamed for expiring, even once its end has passed. `bans` is for the cause `ban`, where there would be a chain but for bans made since the job started, and has all that block one such chain, oldest first.
 
 | Route | Takes (`?` is optional) | Does |
 |-|-|-|
@@ -101,9 +101,13 @@ api "/sites/$site/chain?person=/cern/ada&at=2040-01-15T00:00:00Z"
 
 A list has `items`, oldest first, and `next`, to pass as `?from=` until it's null. `?limit=` is 100 by default, and at most 1,000.
 
-A page of either list of jobs is sent once it has been worked on for about 5 s, with the jobs found so far, and a `next` that goes on from the first job that wasn't checked. It always checks at least one. So **a page may be short, or even empty, and only a null `next` means that the list is over.** A page is also short if its dangers name thousands of bans.
+A page of either list of jobs is sent once it has been worked on for about 5 s, with the jobs found so far, and a `next` that goes on from the first job that wasn't checked. It always checks at least one. So **a page may be short, or even empty, and only a null `next` means that the list is over.** A page is also short if its dangers name thousands of bans, or if its jobs' searches don't fit in memory together.
 
-**A page gets 5 minutes at most.** If one job takes longer than that to check, its page gets 504, and the jobs after it can't be listed until it has finished or its chain is mended. That takes hundreds of searches of a deliberate tangle, as when the job spans that many renewals in one.
+**A search gets 5 minutes and 1 GiB of memory,** or less memory if the server has less to spare. That goes for a request for a chain, a start, a revision and a page, each of which waits for its search.
+- One that runs out of memory gets 503 `search_too_large`. What counts is the endorsements that could be in that one person's chains: their own, and those of authorities whose prefixes cover them. 1 GiB is enough for about 250,000 of those with the longest names, and usually for several times as many. The size of the rest of the site doesn't matter.
+- One that runs out of time gets 504, or 503 `search_too_slow` for a start or a revision. That takes hundreds of searches of a deliberate tangle, as when a job spans that many renewals while the tangle is trusted.
+- A start or a revision that gets either 503 isn't saved. A page gets such an error only from a job that can't be checked, and the jobs after that one can't be listed until it has finished or its chain is mended.
+- What lies behind a banned authority or a withdrawn endorsement isn't searched to find a chain, to start a job that has one, or to find a job safe. It's still searched to explain a refusal, or the danger to a job that started before the ban or the withdrawal.
 
 `GET /healthz` needs no token. NOTES.md has the quotas, and what was decided where the spec is silent.
 
@@ -111,7 +115,7 @@ A page of either list of jobs is sent once it has been worked on for about 5 s, 
 
 The proofs trust the library's store, its indexes and its sign-in, and that later ids sort after earlier ones.
 
-**They show that a search's answer is right, but not that it will give one.** A search can run out of memory or time. Then a person who has a valid chain gets an error, and so does the page of a list that checks their job. An authority that is or was trusted can cause that on purpose, and neither a ban nor a withdrawal always cures it. REVIEWS.md has the cases.
+**They show that a search's answer is right, but not that it will give one.** A search can run out of memory or time, at the limits above. Then a person who has a valid chain gets an error, and so does the page of a list that checks their job. A trusted authority can cause that on purpose. Once it's banned or its endorsement is withdrawn, it can only do so to the explanation of a refusal or of an older job's danger.
 
 Proved of the searches, for any stored endorsements, roots and bans. This includes loading them, and the shortcuts by which one person's jobs share a search.
 - A chain that's returned runs from a root to the person. Each link is a stored endorsement that's in force, and respects all the name and length limits above it. None of the site's bans blocks it.
@@ -125,6 +129,7 @@ Proved of the searches, for any stored endorsements, roots and bans. This includ
 - The search for a new job admits it exactly when its person has a valid chain, and says `banned` exactly when only bans stand in the way.
 - A job has a danger exactly when it will be without a valid chain, and `cut_off_at` is the first such moment.
 - A danger's `cause` is the one that NOTES.md gives, going by the site's record of the roots that it removed. This isn't proved if the clock has been set back to before the job's start.
+- A danger never blames the expiry of an endorsement that was withdrawn before it ended.
 - After its first job, a page begins another job's search only if its deadline says that there's time.
 
 Proved of every route, including any that's added later:
@@ -138,8 +143,8 @@ Proved of every route, including any that's added later:
 
 Proved in part:
 - A danger names the right endorsements and bans. That's proved of one job's search, among the endorsements that it loaded. It's only tested for jobs that share a search.
-  - `withdrawal` names the withdrawn links of a chain that would have been valid at the cut-off.
-  - `expiry` names the links that end the last chain before the cut-off. If that's still to come, no ban blocks that chain.
+  - `withdrawal` names the withdrawn links of a chain that would have been valid at the cut-off. Or else it names the links of one of the last chains before the cut-off that were withdrawn before that chain's end.
+  - `expiry` names the links that end one of the last chains before the cut-off, which lost no link before its end. If that's still to come, no ban blocks that chain.
   - `ban` names, oldest first, all the bans that block one chain that would have been valid but for bans made since the job started.
 - Only `POST /join` makes accounts, and only once its check has passed. If there's a join code, that check accepts the exact code and nothing else. That the check is given `JOIN_CODE` and the request's `code` is only tested.
 - Only a site's operator can read a ban's `reason`, and nobody else's `why` lists any ban. It's only tested that other members aren't shown its id, its subject, its end or when it was made. **Any member can still work out who is banned and until when,** by asking for chains at different times.
@@ -152,11 +157,13 @@ Only tested:
 - When an endorsement stops counting toward quotas, changing a password, and keeping the join code out of logs and replies.
 - Other paging, a job's start racing a withdrawal, a ban or a root's removal, and surviving a crash or a bad disk.
 - That a start searches again if its chain is lost, and that replacing an endorsement leaves no gap.
-- That a person's search loads only what authorities that are trusted for them have issued. It still skims anyone's endorsements of that person, at about 0.05 s for 100,000.
-- Size. Checking 100,000 jobs of 10,000 people under 100 authorities takes about 0.1 s. A list makes one search for each person and each renewal, and a job that spans 100,000 renewals takes 0.5 s. One search of a deliberate tangle of 100,000 endorsements between authorities takes 1 to 2 s. Explaining a danger takes a few more searches, which may go through what was withdrawn or removed since the job started. A page makes them once for the jobs that share them, so 100 jobs behind a withdrawn tangle are listed in about 3 s.
+- That an authority which is banned, or whose endorsement is withdrawn, can't stop the jobs of someone who has a chain without it.
+- That a page's memory doesn't grow with the endorsements of the people that it has checked, that a page which runs out still lists its first jobs, and the errors for a search that can't be finished.
+- That a person's search loads only what authorities that are trusted for them have issued, and nothing for other prefixes. It still skims anyone's endorsements of that person, at about 0.05 s for 100,000.
+- Size. Checking 100,000 jobs of 10,000 people under 100 authorities takes about 0.1 s. For 100,000 people it takes about 1 s, whether each has nine renewals recorded ahead or each of their 8,000 labs has eleven. A list makes one search for each person and each renewal, and a job that spans 100,000 renewals takes 0.5 s. One search of a deliberate tangle of 100,000 endorsements between authorities takes 1 to 2 s. Explaining a danger takes a few more searches, which may go through what was withdrawn or removed since the job started. A page makes them once for the jobs that share them, so 100 jobs behind a withdrawn tangle are listed in about 3 s.
 - Size with bans. They're looked up by subject, so their number hardly matters. With 10,000, a start takes as long as with none, and checking those 100,000 jobs takes about 0.03 s more.
 - Size of a `why`. It takes up to two more searches, and one of them goes through what ended or was withdrawn in the 30 days before. So a refusal behind that tangle takes up to 6 s, or 2 s once the tangle's endorsement is withdrawn. Showing 10,000 bans takes about 0.1 s.
-- That one member's slow searches don't hold up another's (crowding), that a list which needs a minute of searches gets through in pages (many_people), and that a page finishes a job that takes 40 s (one_slow_job). The gate leaves these out. After `stet build`, run:
+- That one member's slow searches don't hold up another's (crowding), that a list which needs a minute of searches gets through in pages (many_people), that a page, a revision and a start wait for searches that take up to 40 s (one_slow_job), that a start gives up after 5 minutes (endless_search), and those two sites of 100,000 people (many_renewals, many_labs). The gate leaves these out. After `stet build`, run:
 
       for script in slow/*.stet; do
         PROGRAM=$PWD/tmp/main PORT=8081 URL=http://127.0.0.1:8081 DATA=$(mktemp -d) stet run $script

@@ -111,6 +111,13 @@ A page of either list of jobs is sent once it has been worked on for about 5 s, 
 
 `GET /healthz` needs no token. NOTES.md has the quotas, and what was decided where the spec is silent.
 
+## Known limits
+
+- Names are compared byte for byte. A ban with a pasted zero-width space, a soft hyphen or a differently composed accent is accepted, and misses the person it was meant for. So after making a ban, ask for that person's chain.
+- A name that the first release stored with a no-break space at its end can't be banned alone. A ban on their authority or on a shorter prefix works, but shuts out others too.
+- On a full store, after thousands of bans, another ban can get 507 for a few seconds.
+- If the clock is set back an hour after a job starts, a withdrawal made then can be reported as `root_removed`, even once the clock has caught up.
+
 ## What's proved, and what's tested
 
 The proofs trust the library's store, its indexes and its sign-in, and that later ids sort after earlier ones.

@@ -3,7 +3,9 @@ import tasks
 import server/scenarios {
   Reply, anonymous, as_user, checkpoint, count_writes_containing, power_loss, run_command, start,
 }
-import ./clients { add_authority, try_change_password, endorse, person, sign_up, withdraw }
+import ./clients {
+  add_authority, try_change_password, endorse, person, sign_up, with_server, withdraw,
+}
 import ./main
 
 const code = "sixteen-byte-key"
@@ -106,7 +108,7 @@ test "a code is measured in bytes, and may have any characters" with scenarios {
 }
 
 test "with no code set, anyone can join, and any code is ignored" with scenarios {
-  scenarios.run(main.main, () => {
+  with_server(() => {
     expect try_join("ann").status() == 200
     for i, given in [`"wrong"`, `""`, `"\u0000"`, "null", "5", "[]"] {
       expect try_join("bo{i}", given).status() == 200
@@ -115,7 +117,7 @@ test "with no code set, anyone can join, and any code is ignored" with scenarios
 }
 
 test "a refused change leaves the password and the sessions as they were" with scenarios {
-  scenarios.run(main.main, () => {
+  with_server(() => {
     (first, second) = (sign_up("ann"), clients.log_in("ann"))
     expect try_change_password(first, "not her password", "a better one").status() == 403
     expect try_change_password(anonymous(), "ann password", "a better one").status() == 401
@@ -133,7 +135,7 @@ test "a refused change leaves the password and the sessions as they were" with s
 }
 
 test "changing a password ends that member's earlier sessions, for good" with scenarios {
-  scenarios.run(main.main, () => {
+  with_server(() => {
     (first, second, bo) = (sign_up("ann"), clients.log_in("ann"), sign_up("bo"))
     root = add_authority(first, "/root")
     ids = [8, 9].map(until => endorse(first, root, person("/cern/ada"), until))
@@ -152,7 +154,7 @@ test "changing a password ends that member's earlier sessions, for good" with sc
 }
 
 test "a thief who logs in as the password is changed isn't left with a session" with scenarios {
-  scenarios.run(main.main, () => {
+  with_server(() => {
     ann = sign_up("ann")
     (changed, stolen) = simulate(
       only: [],
@@ -170,7 +172,7 @@ test "a thief who logs in as the password is changed isn't left with a session" 
 }
 
 test "of two changes at once, only one takes effect" with scenarios {
-  scenarios.run(main.main, () => {
+  with_server(() => {
     sessions = [sign_up("ann"), clients.log_in("ann")]
     replies = simulate(
       only: [],

@@ -187,3 +187,15 @@ test "of two changes at once, only one takes effect" with scenarios {
     }
   })
 }
+
+test "logging out ends just that session, for good, and /healthz needs none" with scenarios {
+  with_server(() => {
+    (first, second) = (sign_up("ann"), clients.log_in("ann"))
+    expect first.post("/logout", "").status() == 204
+    for _ in 0..2 {
+      expect first.get("/sites").status() == 401 and second.get("/sites").status() == 200
+      expect anonymous().get("/healthz").status() == 200
+      start([])
+    }
+  })
+}

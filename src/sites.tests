@@ -1,4 +1,5 @@
 // Chooses sites' roots and asks for their chains, on the real server.
+import json
 import server/scenarios { power_loss, start, wait }
 import ./clients {
   add_authority, add_site, authority, chain_of, endorse, march, person, sign_up, with_server,
@@ -103,6 +104,30 @@ test "the earliest and latest dates work" with scenarios {
     site = add_site(ann, [root])
     for at in ["", "0000-01-01T00:00:00+23:59", "9999-12-31T23:59:58-23:59"] {
       expect chain_of(ann, site, ada, at) is some((_, links)) and links == [id]
+    }
+  })
+}
+
+test "a site's roots are in the order they were added, and each member lists their own sites"
+    with scenarios {
+  with_server(() => {
+    (ann, bo) = (sign_up("ann"), sign_up("bo"))
+    (first, second) = (add_authority(ann, "/first"), add_authority(ann, "/second"))
+    anns = add_site(ann, [first])
+    for root in [second, first] {
+      expect ann.put("/sites/{anns}/roots/{root}", "").status() == 204
+    }
+
+    expect bo.get("/sites/{anns}").json_at("roots") == json.encode([first, second])
+
+    expect ann.delete("/sites/{anns}/roots/{first}").status() == 204
+    expect ann.put("/sites/{anns}/roots/{first}", "").status() == 204
+    expect bo.get("/sites/{anns}").json_at("roots") == json.encode([second, first])
+
+    bos = add_site(bo, [])
+    for (member, own) in [(ann, anns), (bo, bos)] {
+      listed = member.get("/sites")
+      expect listed.int_at("items.size") == 1 and listed.text_at("items.0.id") == own
     }
   })
 }

@@ -1,50 +1,12 @@
 // These tests run the real server on a simulated network, disk and clock.
 import json { Json }
 import tasks
-import server/scenarios { TestClient, move_clock, power_loss, start }
+import server/scenarios { move_clock, power_loss, start }
 import ./clients {
-  add_authority, add_ban, add_site, authority, chain_of, endorse, start_job, try_job, withdraw,
-  revise_job, issuer, lift, march, people, person, sign_up, try_ban,
+  add_authority, add_ban, authority, chain_of, endorse, start_job, try_job, withdraw, revise_job,
+  issuer, lift, march, people, person, try_ban,
 }
-import ./main
-
-// Ann operates the authorities and `site`. Bo operates `other`, which has the same root.
-data Grid {
-  ann: TestClient,
-  bo: TestClient,
-  site: Text,
-  other: Text,
-  root: Text,
-  main: Text,
-  spare: Text,
-  root_to_main: Text,
-  main_to_bo: Text,
-  spare_to_ada: Text,
-}
-
-fn with_grid(scene: fn(Grid)) {
-  scenarios.run(main.main, () => {
-    (ann, bo) = (sign_up("ann"), sign_up("bo"))
-    root = add_authority(ann, "/root")
-    (main_ca, spare) = (add_authority(ann, "/cern/ca"), add_authority(ann, "/cern/ca"))
-    root_to_main = endorse(ann, root, authority(main_ca, "/cern", 1), until: 100)
-    _ = endorse(ann, root, authority(spare, "/cern", 1), until: 100)
-    _ = endorse(ann, main_ca, person("/cern/ada"), until: 30)
-    _ = endorse(ann, main_ca, person("/cern/adam"), until: 30)
-    scene(Grid {
-      ann,
-      bo,
-      site: add_site(ann, [root]),
-      other: add_site(bo, [root]),
-      root,
-      main: main_ca,
-      spare,
-      root_to_main,
-      main_to_bo: endorse(ann, main_ca, person("/cern/bo"), until: 30),
-      spare_to_ada: endorse(ann, spare, person("/cern/ada"), until: 5),
-    })
-  })
-}
+import ./grids { Grid, with_grid }
 
 test "bans are listed in pages as they were made, until they're lifted" with scenarios {
   with_grid(grid => {
@@ -88,9 +50,9 @@ test "another member is refused as for a site's jobs, whether or not the ban exi
       expect refusal.status() == 403 and refusal.text_at("error") == "not_your_site"
     }
 
-    expect lift(bo, grid.other, ban).status() == 404
+    expect lift(bo, grid.other_site, ban).status() == 404
     expect bo.get("/sites/nowhere/bans").status() == 404
-    expect bo.get("/sites/{grid.other}/bans").int_at("items.size") == 0
+    expect bo.get("/sites/{grid.other_site}/bans").int_at("items.size") == 0
     expect ann.get("/sites/{site}/bans").int_at("items.size") == 1
   })
 }
@@ -123,7 +85,7 @@ test "a ban on people covers whole parts of a name, at any time, and at just one
     for _ in 0..2 {
       for at in ["", march(2), march(29)] { expect chain_of(bo, site, "/cern/ada", at) is none }
       expect chain_of(bo, site, "/cern/adam")?.0 == march(30)
-      expect chain_of(bo, grid.other, "/cern/ada")?.0 == march(30)
+      expect chain_of(bo, grid.other_site, "/cern/ada")?.0 == march(30)
       power_loss()
       start([])
     }

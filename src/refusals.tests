@@ -1,48 +1,14 @@
 import random
 import time
-import server/scenarios { TestClient }
+import server/scenarios
 import ./clients {
-  add_authority, add_ban, add_site, ask_chain, authority, chain_of, endorse, issuer, lift, march,
-  people, person, sign_up, try_job, why_of, withdraw,
+  add_ban, add_site, ask_chain, chain_of, endorse, issuer, lift, march, people, person, sign_up,
+  try_job, why_of, withdraw,
 }
 import ./endorsements { Endorsement }
-import ./main
+import ./grids { Grid, with_grid }
 import ./model { World }
 import ./samples { ada, day }
-
-// Ann operates the authorities and the site.
-data Grid {
-  ann: TestClient,
-  site: Text,
-  root: Text,
-  main: Text,
-  spare: Text,
-  root_to_main: Text,
-  main_to_ada: Text,
-  main_to_bo: Text,
-  spare_to_ada: Text,
-}
-
-fn with_grid(scene: fn(Grid)) {
-  scenarios.run(main.main, () => {
-    ann = sign_up("ann")
-    root = add_authority(ann, "/root")
-    (main_ca, spare) = (add_authority(ann, "/cern/ca"), add_authority(ann, "/cern/ca"))
-    root_to_main = endorse(ann, root, authority(main_ca, "/cern", 1), until: 100, from: -60)
-    _ = endorse(ann, root, authority(spare, "/cern", 1), until: 100, from: -60)
-    scene(Grid {
-      ann,
-      site: add_site(ann, [root]),
-      root,
-      main: main_ca,
-      spare,
-      root_to_main,
-      main_to_ada: endorse(ann, main_ca, person("/cern/ada"), until: 30, from: -60),
-      main_to_bo: endorse(ann, main_ca, person("/cern/bo"), until: 30, from: -60),
-      spare_to_ada: endorse(ann, spare, person("/cern/ada"), until: 5, from: -60),
-    })
-  })
-}
 
 fn Grid.why(self, name: Str, at: Str = "") -> Why? { why_of(@ann, @site, name, at) }
 

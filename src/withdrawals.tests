@@ -1,23 +1,10 @@
-// These tests run the real server on a simulated network, disk and clock. Day n is March n + 1.
-import server/scenarios { TestClient, move_clock }
-import ./clients { add_authority, add_site, authority, endorse, person, sign_up, start_job }
-import ./main
+// These tests run the real server on a simulated network, disk and clock.
+import server/scenarios { move_clock }
+import ./clients { endorse, person, start_job }
+import ./grids { Grid, with_grid }
 
-data Grid { ann: TestClient, site: Text, main: Text, spare: Text, root_to_main: Text }
-
-fn with_grid(scene: fn(Grid)) {
-  scenarios.run(main.main, () => {
-    ann = sign_up("ann")
-    root = add_authority(ann, "/root")
-    (main_ca, spare) = (add_authority(ann, "/cern/ca"), add_authority(ann, "/cern/ca"))
-    root_to_main = endorse(ann, root, authority(main_ca, "/cern", 1), until: 101)
-    _ = endorse(ann, root, authority(spare, "/cern", 1), until: 101)
-    scene(Grid { ann, site: add_site(ann, [root]), main: main_ca, spare, root_to_main })
-  })
-}
-
-fn Grid.vouch(self, issuer: Str, name: Str, until: Int, from: Int = 0) -> Text {
-  endorse(@ann, issuer, person(name), until + 1, from + 1)
+fn Grid.vouch(self, issuer: Str, name: Str, until: Int, from: Int = 1) -> Text {
+  endorse(@ann, issuer, person(name), until, from)
 }
 
 fn Grid.take_back(self, id: Str) { expect clients.withdraw(@ann, id).status() == 200 }
@@ -33,14 +20,14 @@ fn Grid.blame(self) -> List<(Text, Text)> {
 
 test "a withdrawal is still the cause once the withdrawn endorsement has ended" with scenarios {
   with_grid(grid => {
-    _ = grid.vouch(grid.spare, "/cern/ada", until: 3)
-    spare_to_cy = grid.vouch(grid.spare, "/cern/cy", until: 3)
+    _ = grid.vouch(grid.spare, "/cern/al", until: 4)
+    spare_to_cy = grid.vouch(grid.spare, "/cern/cy", until: 4)
     from_main = [
-      grid.vouch(grid.main, "/cern/ada", until: 6),
-      grid.vouch(grid.main, "/cern/bo", until: 6),
-      grid.vouch(grid.main, "/cern/cy", until: 6, from: 4),
+      grid.vouch(grid.main, "/cern/al", until: 7),
+      grid.vouch(grid.main, "/cern/bea", until: 7),
+      grid.vouch(grid.main, "/cern/cy", until: 7, from: 5),
     ]
-    for name in ["/cern/ada", "/cern/bo", "/cern/cy"] {
+    for name in ["/cern/al", "/cern/bea", "/cern/cy"] {
       _ = start_job(grid.ann, grid.site, name, until: 11)
     }
 
@@ -57,10 +44,10 @@ test "a withdrawal is still the cause once the withdrawn endorsement has ended" 
 test "a chain that ran its course is blamed for expiring, whatever else was withdrawn"
     with scenarios {
   with_grid(grid => {
-    main_to_di = grid.vouch(grid.main, "/cern/di", until: 3)
-    main_to_ed = grid.vouch(grid.main, "/cern/ed", until: 3)
-    _ = grid.vouch(grid.main, "/cern/flo", until: 6)
-    spare_to_ed = grid.vouch(grid.spare, "/cern/ed", until: 3)
+    main_to_di = grid.vouch(grid.main, "/cern/di", until: 4)
+    main_to_ed = grid.vouch(grid.main, "/cern/ed", until: 4)
+    _ = grid.vouch(grid.main, "/cern/flo", until: 7)
+    spare_to_ed = grid.vouch(grid.spare, "/cern/ed", until: 4)
     for name in ["/cern/di", "/cern/ed", "/cern/flo"] {
       _ = start_job(grid.ann, grid.site, name, until: 11)
     }

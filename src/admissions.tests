@@ -1,4 +1,4 @@
-import ./samples { ada, ban, day, vouch, withdrawn }
+import ./samples { ada, ban, day, site_of, vouch, withdrawn }
 
 fn run_from(start: Int) -> Run {
   Run { person: ada, started_at: day(start), expected_end: day(20) }
@@ -7,7 +7,7 @@ fn run_from(start: Int) -> Run {
 test "a chain stands until it ends, or loses its root or a link" {
   var stored = State {}.endorsements
   stored.put("only", vouch("/root", 9))
-  site = Site { name: "Tier 1", operator: "ann", roots: ["/root"] }
+  site = site_of()
   :admitted(admission) = admit(stored, site, no_bans(), run_from(0)) else panic("Ada has a chain")
   expect admission.still_stands(stored, site, no_bans(), run_from(8))
   expect not admission.still_stands(stored, Site { ..site, roots: [] }, no_bans(), run_from(8))
@@ -24,7 +24,7 @@ test "a chain stands until it ends, or loses its root or a link" {
 test "a chain doesn't stand while a ban blocks it" {
   var state = State {}
   state.endorsements.put("only", vouch("/root", 9))
-  site = Site { name: "Tier 1", operator: "ann", roots: ["/root"] }
+  site = site_of()
   :admitted(admission) =
     admit(state.endorsements, site, no_bans(), run_from(0)) else panic("Ada has a chain")
   state.bans.put(("site", "ban"), ban(each(:people("/cern"), :authority("/root")), until: 5))

@@ -3,12 +3,11 @@ import ./chains { Query }
 import ./endorsements { Party }
 import ./model { World }
 import ./bans { no_bans }
-import ./samples { ada, day, delegate, vouch, withdrawn }
+import ./samples { ada, day, delegate, store_of, vouch, withdrawn }
 
 fn stored_and_loaded(world: World, since: Moment) -> Graph {
-  var state = state.State {}
-  for id, endorsement in world.recorded { state.endorsements.insert("{id}", endorsement) }
-  var loader = Loader(state.endorsements, world.roots, no_bans(), since)
+  stored = store_of(world.recorded)
+  var loader = Loader(stored, world.roots, no_bans(), since)
   loader.prepare(Query { person: ada, at: since, bans: no_bans() })
   loader.graph
 }

@@ -4,8 +4,7 @@ import server/saved_state
 import ./endorsements { Endorsement }
 import ./model
 import ./names
-import ./samples { ada, day, day_of, vouch, withdrawn }
-import ./state { Site }
+import ./samples { ada, day, day_of, store_of, vouch, withdrawn }
 
 // It passes once it has been asked this many times.
 type Countdown { left: Int }
@@ -19,11 +18,9 @@ Countdown is Deadline {
 
 // The sites on either side of "site" have the same jobs. A job's id is its position.
 fn state_of(world: model.World, runs: [Run]) -> State {
-  var state = State { bans: world.stored_bans() }
-  for id, endorsement in world.recorded { state.endorsements.insert("{id}", endorsement) }
+  var state = State { endorsements: store_of(world.recorded), bans: world.stored_bans() }
   for site in ["before", "site", "site after"] {
-    model.World { roots, removed_roots, .. } = world
-    state.sites.insert(site, Site { name: "Tier 1", operator: "ann", roots, removed_roots })
+    state.sites.insert(site, world.site())
     for id, run in runs {
       state.jobs.insert((site, id.zero_pad(2)), Private("ann", Job { run }))
     }

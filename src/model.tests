@@ -6,8 +6,8 @@ import ./endorsements { Endorsement }
 import ./forecast { Cause, Danger }
 import ./names { Name, Prefix }
 import ./refusals { Why }
-import ./samples { ada, ban, day, day_of, delegate, vouch, withdrawn }
-import ./state { RemovedRoot }
+import ./samples { ada, ban, day, day_of, delegate, site_of, vouch, withdrawn }
+import ./state { RemovedRoot, Site }
 
 // Bans and jobs have ids that sort in the order they were made.
 pub data World {
@@ -57,6 +57,8 @@ pub fn random_ban(edit rng: Rng, today: Int) -> Ban {
 
   ban(target, until: if rng.below(3) == 0 { none } else { today + 1 + rng.below(8) })
 }
+
+pub fn World.site(self) -> Site { Site { ..site_of(@roots), removed_roots: @removed_roots } }
 
 // The world's bans as those of "site", beside another site's ban on everyone.
 pub fn World.stored_bans(self) -> bans.Table {

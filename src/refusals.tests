@@ -8,7 +8,7 @@ import ./clients {
 import ./endorsements { Endorsement }
 import ./grids { Grid, with_grid }
 import ./model { World }
-import ./samples { ada, day }
+import ./samples { ada, day, store_of }
 
 fn Grid.why(self, name: Str, at: Str = "") -> Why? { why_of(@ann, @site, name, at) }
 
@@ -127,8 +127,7 @@ test "a broken limit, or an endorsement that hasn't started, isn't a lapse" with
 }
 
 fn why_in(world: World, at: Moment) -> Why? {
-  var stored = state.State {}.endorsements
-  for id, endorsement in world.recorded { stored.insert("{id}", endorsement) }
+  stored = store_of(world.recorded)
   stored_bans = world.stored_bans()
   site_bans = bans.of_site(stored_bans, "site")
   if graphs.longest_lasting(stored, world.roots, site_bans, ada, at) is not none { return none }

@@ -1,9 +1,11 @@
-// Builds small graphs for tests. An authority's id is its name, and a link's id is its position.
+// Builds small graphs, stores and sites for tests. An authority's id is its name, and a link's id
+// is its position.
 import server/private_rows { Private }
 import ./bans { Ban, Details, Target }
 import ./chains { Graph }
 import ./endorsements { Delegation, Endorsement, MaxLength }
 import ./names { Name, Prefix }
+import ./state { Endorsements, Site, State }
 
 pub const ada = "/cern/atlas/ada"
 
@@ -39,4 +41,15 @@ pub fn graph_of(recorded: [Endorsement], roots: List<Text> = ["/root"]) -> Graph
   var graph = Graph { roots: Set.of(roots) }
   for id, endorsement in recorded { graph.add("{id}", endorsement) }
   graph
+}
+
+// The ids are padded so that they sort in the order of recording, as the server's do.
+pub fn store_of(recorded: [Endorsement]) -> Endorsements {
+  var stored = State {}.endorsements
+  for id, endorsement in recorded { stored.insert(id.zero_pad(6), endorsement) }
+  stored
+}
+
+pub fn site_of(take roots: List<Text> = ["/root"]) -> Site {
+  Site { name: "Tier 1", operator: "ann", roots }
 }

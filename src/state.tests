@@ -2,7 +2,7 @@
 // would notice if a rule were weakened or removed.
 import random { Rng }
 import ./endorsements { Delegation }
-import ./samples { ada, ban, day, delegate, vouch, withdrawn }
+import ./samples { ada, ban, day, delegate, site_of, vouch, withdrawn }
 
 // Ann operates everything here.
 fn sample_state() -> State {
@@ -172,7 +172,7 @@ test "a member has at most 100 sites, each with at most 1,000 roots" {
 }
 
 test "a site remembers when it last removed each of its last 1,000 roots" {
-  var site = Site { name: "Tier 1", operator: "ann" }
+  var site = site_of([])
   for i in 0..=1000 { site.remove_root("{i}", day(0)) }
   site.remove_root("500", day(1))
   expect site.removed_roots.size == 1000 and site.removed_roots[0].authority == "1"

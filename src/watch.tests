@@ -5,22 +5,17 @@ import ./bans { no_bans }
 import ./endorsements { Endorsement }
 import ./model
 import ./names
-import ./samples { ada, ban, day, delegate, graph_of, vouch, withdrawn }
+import ./samples { ada, ban, day, delegate, graph_of, site_of, store_of, vouch, withdrawn }
 
 test "a Watch agrees with a fresh forecast from every endorsement" (seed: Int) {
-  var rng = random.new(seed), state = state.State {}
+  var rng = random.new(seed)
   world = model.random_world(edit rng)
-  for id, endorsement in world.recorded { state.endorsements.insert("{id}", endorsement) }
+  (stored, site) = (store_of(world.recorded), world.site())
   graph = graph_of(world.recorded, world.roots)
 
   today = rng.below(model.last_day)
   now = day(today)
-  var watch = Watch(
-    state.endorsements,
-    Site { name: "Tier 1", operator: "ann", roots: world.roots },
-    no_bans(),
-    now,
-  )
+  var watch = Watch(stored, site, no_bans(), now)
   for until in 0..=model.last_day {
     for person in [ada, "/cern/atlas/bo"] {
       started = rng.below(3)
@@ -36,19 +31,13 @@ test "a Watch agrees with a fresh forecast from every endorsement" (seed: Int) {
 }
 
 test "a Watch blames what the model does, at a site that has removed roots" (seed: Int) {
-  var rng = random.new(seed), state = state.State {}
+  var rng = random.new(seed)
   var world = model.random_world(edit rng)
   model.add_removed_roots(edit world, edit rng)
-  for id, endorsement in world.recorded { state.endorsements.insert("{id}", endorsement) }
-  site = Site {
-    name: "Tier 1",
-    operator: "ann",
-    roots: world.roots,
-    removed_roots: world.removed_roots,
-  }
+  (stored, site) = (store_of(world.recorded), world.site())
 
   for today in 3..=model.last_day {
-    var watch = Watch(state.endorsements, site, no_bans(), day(today))
+    var watch = Watch(stored, site, no_bans(), day(today))
     for _ in 0..6 {
       started = rng.below(4)
       run = Run { person: ada, started_at: day(started), expected_end: day(model.last_day + 1) }
@@ -59,15 +48,12 @@ test "a Watch blames what the model does, at a site that has removed roots" (see
 }
 
 test "a Watch gives the model's dangers at a site that has bans" (seed: Int) {
-  var rng = random.new(seed), stored = state.State {}.endorsements
+  var rng = random.new(seed)
   var world = model.random_world(edit rng)
   for _ in 0..10 { world.recorded.push(model.random_endorsement(edit rng)) }
   model.add_removed_roots(edit world, edit rng)
   model.add_bans(edit world, edit rng)
-  for id, endorsement in world.recorded { stored.insert("{id}", endorsement) }
-  model.World { roots, removed_roots, .. } = world
-  site = Site { name: "Tier 1", operator: "ann", roots, removed_roots }
-  banned = world.stored_bans()
+  (stored, site, banned) = (store_of(world.recorded), world.site(), world.stored_bans())
   ends = List.filled_by(model.last_day + 1, number => {
     model.valid_chains(world, day(number)).map(links => model.end_of(links)).max()
   })
@@ -91,7 +77,7 @@ test "a Watch gives the model's dangers at a site that has bans" (seed: Int) {
 test "a job doesn't share the danger of one from before a withdrawal, removal, expiry or ban" {
   (cause, is_reversed) = (each(Cause.all), each(false, true))
   var stored = state.State {}.endorsements, banned = bans.Table()
-  var site = Site { name: "Tier 1", operator: "ann", roots: ["/root", "/banned"] }
+  var site = site_of(["/root", "/banned"])
   stored.insert("short", vouch("/root", 3))
   stored.insert("other", vouch("/other", 20))
   if cause is :withdrawal { stored.insert("long", withdrawn(vouch("/root", 20), on: 2)) }
@@ -124,9 +110,8 @@ fn federation() -> Endorsements {
 }
 
 test "a full site whose jobs span renewals is checked in time" {
-  stored = federation()
-  var watch =
-    Watch(stored, Site { name: "Tier 1", operator: "ann", roots: ["/0"] }, no_bans(), day(0))
+  (stored, site) = (federation(), site_of(["/0"]))
+  var watch = Watch(stored, site, no_bans(), day(0))
   for i in 0..100_000 {
     expected_end = day(if i % 1000 == 999 { 366 } else { 300 }) + 1s * i
     danger = watch.danger_to("job", Run { person: ada, started_at: day(0), expected_end })
@@ -137,7 +122,7 @@ test "a full site whose jobs span renewals is checked in time" {
 test "a full site whose jobs share their dangers is checked in time, whatever the cause" {
   (cause, today) = (each(Cause.all), each(3, 400))
   var stored = federation()
-  var site = Site { name: "Tier 1", operator: "ann", roots: ["/0"] }
+  var site = site_of(["/0"])
   people: List<names.Name> = [ada, "/fnal/bo"]
   stored.insert("bo", vouch("/39", 365, person: people[1]))
   for person in people {
@@ -181,9 +166,7 @@ test "a full site whose jobs share their dangers is checked in time, whatever th
 
 // Checks a job of Ada's on day 1, and fails the test if that takes more than `memory`.
 fn cause_within(memory: Int, recorded: [Endorsement], until: Int) -> Cause? {
-  var filled = state.State {}.endorsements
-  for id, endorsement in recorded { filled.insert(id.zero_pad(6), endorsement) }
-  (stored, site) = (filled, Site { name: "Tier 1", operator: "ann", roots: ["/root"] })
+  (stored, site) = (store_of(recorded), site_of())
   tasks.isolated(limits: tasks.Limits { memory }, () => {
     var watch = Watch(stored, site, no_bans(), day(1))
     watch.danger_to("job", Run { person: ada, started_at: day(0), expected_end: day(until) })?.cause
@@ -263,7 +246,7 @@ test "other labs' renewals don't slow a start or a page" {
     stored.insert("{lab} person", vouch(lab, 300, person: "{lab}/person"))
   }
 
-  site = Site { name: "Tier 1", operator: "ann", roots }
+  site = site_of(roots)
   for group in labs.chunks(per_watch) {
     var watch = Watch(stored, site, no_bans(), day(0))
     for lab in group {
@@ -300,9 +283,9 @@ test "an authority that's shut out costs nothing to someone who has a chain with
     filled.bans.insert(("site", "2"), ban(:authority(target), ends))
   }
 
-  for id, endorsement in recorded { filled.endorsements.insert(id.zero_pad(6), endorsement) }
+  filled.endorsements = store_of(recorded)
   (saved, end) = (filled, day(until))
-  site = Site { name: "Tier 1", operator: "ann", roots: ["/root", "/cern/ca"] }
+  site = site_of(["/root", "/cern/ca"])
   tasks.isolated(limits: tasks.Limits { memory: 150_000 }, () => {
     new = Run { person: ada, started_at: day(1), expected_end: end }
     expect admissions.admit(saved.endorsements, site, saved.bans_at("site"), new) is :admitted(it)
@@ -324,7 +307,7 @@ test "thousands of banned authorities don't slow the explaining of other people'
     saved.endorsements.insert(person, vouch("/root", 3, person: person))
   }
 
-  site = Site { name: "Tier 1", operator: "ann", roots: ["/root"] }
+  site = site_of()
   var watch = Watch(saved.endorsements, site, saved.bans_at("site"), day(1))
   for person in people {
     run = Run { person, started_at: day(0), expected_end: day(5) }

@@ -1,11 +1,9 @@
 // Starts a job that needs 1,000 searches of a tangle, and so runs out of time after 5 minutes.
 // README.md says how to run it.
 import exec
-import json { Json }
+import json
 import web { Client }
-import /test/calls { add_authority, day, join, of_authority, renew, tangled_person, timed }
-
-data Problem is Json { error: Text }
+import /test/calls { Problem, add_authority, day, join, of_authority, renew, tangled_person, timed }
 
 fn main() {
   server = calls.start()

@@ -5,7 +5,9 @@ import exec
 import json
 import tasks
 import web { Client }
-import /test/calls { add_authority, day, join, start_job, tangled_person, timed, vouch }
+import /test/calls {
+  Jobs, add_authority, day, endorse, join, of_authority, start_job, tangled_person, timed, vouch,
+}
 
 fn main() {
   server = calls.start()
@@ -15,19 +17,12 @@ fn main() {
   site = calls.add_site(ann, root)
   _ = vouch(ann, root, tangled_person, until: 0)
   job = start_job(ann, site, tangled_person, until: 35)
-  subject = json.object()
-    .put("type", "authority")
-    .put("authority", tangle[0])
-    .put("prefix", "/")
-    .put("max_length", 32)
   for i in 0..35 {
-    renewal =
-      json.object().object("subject", subject).put("starts_at", day(i)).put("ends_at", day(i + 1))
-    _ = ann.post_json<calls.Saved>("/authorities/{root}/endorsements", renewal.finish())
+    _ = endorse(ann, root, of_authority(tangle[0]), until: day(i + 1), from: day(i))
   }
 
-  page = timed("list it", () => ann.get_json<json.Tree>("/sites/{site}/jobs"))
-  if page.at("items").item(0).at("id").text() != job { panic("the job isn't listed") }
+  page = timed("list it", () => ann.get_json<Jobs>("/sites/{site}/jobs"))
+  if page.items.first()?.id != job { panic("the job isn't listed") }
 
   revision = json.object().put("expected_end", day(14)).finish()
   call = web.Request { method: "PATCH", body: :json(revision) }

@@ -1,16 +1,13 @@
 // Checks that an authority which records a heap of endorsements can't stop a site's other people,
 // on the built server.
 import exec
-import json { Json }
+import json
 import tasks
 import web { Client }
 import ./calls {
-  Job, Saved, add_authority, add_site, check_list, day, endangered, endorse, join, of_authority,
-  of_person, start_job, vouch,
+  Answer, Chain, Job, Saved, add_authority, add_site, check_list, day, endangered, endorse, join,
+  of_authority, of_person, start_job, vouch,
 }
-
-data Chain { ends_at: Moment, links: List<Saved> }
-data Answer is Json { chain: Chain }
 
 // `of_ada` and `of_cy` are the ids of their endorsements.
 data Grid { ann: Client, site: Text, of_ada: Text, of_cy: Text, jobs: List<Job> }

@@ -1,13 +1,11 @@
 // Starts and revises the jobs of someone whom a banned tangle also endorses, on the built server.
 import exec
-import json { Json }
+import json
 import web { Client }
 import ./calls {
-  add_authority, add_site, day, delegate, join, of_person, renew, start_job, tangled_person, timed,
+  Danger, Job, add_authority, add_site, day, delegate, join, of_person, renew, start_job,
+  tangled_person, timed,
 }
-
-data Danger { cut_off_at: Moment, cause: Text, bans: List<Text> }
-data Job is Json { danger: Danger? }
 
 fn revise(api: Client, site: Str, job: Str, until: Int) -> Danger? {
   body = json.object().put("expected_end", day(until)).finish()
@@ -41,7 +39,7 @@ fn main() {
 
   if Clock.monotonic() - banned_at > before_ban * 2 { panic("the ban slowed them down") }
   if revise(ann, site, first, until: 40)
-      != (Danger { cut_off_at: day(30), cause: "ban", bans: [ban] }) {
+      != (Danger { cut_off_at: day(30), cause: "ban", endorsements: [], bans: [ban] }) {
     panic("the ban isn't blamed")
   }
 

@@ -9,6 +9,15 @@ import web { Client }
 data Login is Json { name: Text, password: Text }
 data Joined is Json { token: Text }
 pub data Saved is Json { id: Text }
+pub data Problem is Json { error: Text, message: Text }
+
+pub data Chain { ends_at: Moment, links: List<Saved> }
+pub data Answer is Json { chain: Chain }
+
+// The server always sends `cut_off_at`. It's none in a danger that's only expected.
+pub data Danger { cut_off_at: Moment?, cause: Text, endorsements: List<Text>, bans: List<Text> }
+pub data Job is Json { id: Text, danger: Danger? }
+pub data Jobs is Json { items: List<Job>, next: Text? }
 
 // Starts the server, and waits until it says that it's ready.
 pub fn start(take variables: List<exec.EnvVar> = []) -> exec.Child {
@@ -87,12 +96,17 @@ pub fn ban_authority(api: Client, site: Str, id: Str) -> Text {
   api.post_json<Saved>("/sites/{site}/bans", json.object().object("subject", subject).finish()).id
 }
 
-pub data Danger { cause: Text, endorsements: List<Text> }
-pub data Job is Json { id: Text, danger: Danger? }
-data Jobs is Json { items: List<Job>, next: Text? }
-
 pub fn endangered(id: Text, cause: Text, endorsement: Text) -> Job {
-  Job { id, danger: Danger { cause, endorsements: [endorsement] } }
+  Job { id, danger: Danger { cut_off_at: none, cause, endorsements: [endorsement], bans: [] } }
+}
+
+// A cut-off is often the time of the request, so jobs are compared without it.
+pub fn are_same_jobs(found: [Job], expected: [Job]) -> Bool {
+  found.map(job => without_cut_off(job)) == expected.map(job => without_cut_off(job))
+}
+
+fn without_cut_off(job: Job) -> Job {
+  Job { ..job, danger: job.danger.map(danger => Danger { ..danger, cut_off_at: none }) }
 }
 
 // Follows `next` to the end, and returns how long each page took.
@@ -114,7 +128,7 @@ pub fn check_list(
     from = page.next else break
   }
 
-  if jobs != expected { panic("the wrong jobs or dangers are listed") }
+  if not are_same_jobs(jobs, expected) { panic("the wrong jobs or dangers are listed") }
   times
 }
 

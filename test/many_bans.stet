@@ -1,13 +1,11 @@
 // Runs a full site that has as many bans as it may, on the built server.
 import exec
-import json { Json }
+import json
 import tasks
 import web { Client }
-import ./calls { Saved, add_authority, add_site, day, delegate, join, start_job, timed, vouch }
-
-data Danger { cause: Text, bans: List<Text> }
-data Job { danger: Danger }
-data Jobs is Json { items: List<Job>, next: Text? }
+import ./calls {
+  Jobs, Saved, add_authority, add_site, day, delegate, join, start_job, timed, vouch,
+}
 
 fn ban(api: Client, site: Str, field: Str, value: Str, ends_at: Moment = day(9)) -> Text {
   kind = if field == "prefix" { "people" } else { "authority" }
@@ -62,7 +60,7 @@ fn main() {
   loop {
     path: Url = "/sites/{site}/endangered-jobs?limit=1000&from={from}"
     page = timed("a page", () => ann.get_json<Jobs>(path))
-    if page.items.any(job => job.danger.cause != "ban" or job.danger.bans != on_rogue[1..]) {
+    if page.items.any(job => job.danger?.cause != "ban" or job.danger?.bans != on_rogue[1..]) {
       panic("the wrong bans are named")
     }
 

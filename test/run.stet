@@ -1,18 +1,11 @@
 // Runs the built server at the size of its quotas, with real sockets and files.
 import exec
-import json { Json }
 import tasks
 import unix
 import web { Client }
 import ./calls {
-  Saved, add_authority, add_site, day, delegate, join, start, start_job, timed, vouch,
+  Answer, Jobs, add_authority, add_site, day, delegate, join, start, start_job, timed, vouch,
 }
-
-data Chain { ends_at: Moment, links: List<Saved> }
-data Answer is Json { chain: Chain }
-data Danger { cause: Text }
-data Job is Json { danger: Danger }
-data Jobs is Json { items: List<Job>, next: Text? }
 
 // 100 authorities, 10,000 people and 100,000 jobs. Returns the site, after a withdrawal that
 // endangers the 1,010 jobs of one lab's people.
@@ -36,7 +29,7 @@ fn check_endangered(api: Client, site: Str) {
   first = api.get_json<Jobs>("/sites/{site}/endangered-jobs?limit=1000")
   from = first.next else panic("there's no second page")
   jobs = first.items + api.get_json<Jobs>("/sites/{site}/endangered-jobs?from={from}").items
-  if jobs.size != 1010 or jobs.any(job => job.danger.cause != "withdrawal") {
+  if jobs.size != 1010 or jobs.any(job => job.danger?.cause != "withdrawal") {
     panic("the wrong jobs are listed")
   }
 }
@@ -63,7 +56,7 @@ fn check_tangled_site(api: Client, other: Client) {
   _ = api.request("/sites/{site}/roots/{ids[0]}", web.Request { method: "DELETE" })
   left =
     timed("list it without that root", () => api.get_json<Jobs>("/sites/{site}/endangered-jobs"))
-  if left.items.map(job => job.danger.cause) != ["root_removed"] {
+  if left.items.map(job => job.danger?.cause else "") != ["root_removed"] {
     panic("the removal isn't blamed")
   }
 }

@@ -1,13 +1,11 @@
 // Checks what the built server says when a search doesn't fit in its memory, though the store does.
 import exec
-import json { Json }
+import json
 import web { Client }
 import ./calls {
-  Job, add_authority, add_site, day, delegate, endangered, join, start_job, tangled_person, vouch,
+  Jobs, Problem, add_authority, add_site, day, delegate, endangered, join, start_job,
+  tangled_person, vouch,
 }
-
-data Problem is Json { error: Text, message: Text }
-data Jobs is Json { items: List<Job>, next: Text }
 
 fn check_refused(api: Client, path: Url, call: web.Request = web.Request {}) {
   :response(reply) = api.send(path, call) else panic("there was no reply")
@@ -42,8 +40,9 @@ fn main() {
   // The jobs before the one that's too large are still listed.
   for list in ["jobs", "endangered-jobs"] {
     page = ann.get_json<Jobs>("/sites/{site}/{list}")
-    if page.items != [copy first] { panic("the first job isn't listed") }
-    check_refused(ann, "/sites/{site}/{list}?from={page.next}")
+    if not calls.are_same_jobs(page.items, [copy first]) { panic("the first job isn't listed") }
+    next = page.next else panic("the list ends too soon")
+    check_refused(ann, "/sites/{site}/{list}?from={next}")
   }
 
   _ = exec.stop(server, :term, 10s)

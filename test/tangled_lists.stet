@@ -7,7 +7,7 @@ import ./calls {
 
 // One site has 100 jobs of one person's, and at another, `people` have a safe job each. At both,
 // the last job is Bo's, who has nothing to do with the tangle.
-pub fn check_lists(people: Int) {
+pub fn check_tangled_sites(people: Int) {
   server = calls.start()
   (ann, rogue) = (join("ann"), join("rogue"))
   (root, tangle) = (add_authority(ann, "/root"), calls.add_tangled_authorities(rogue))
@@ -49,4 +49,4 @@ pub fn check_lists(people: Int) {
   _ = exec.stop(server, :term, 10s)
 }
 
-fn main() { check_lists(people: 8) }
+fn main() { check_tangled_sites(people: 8) }

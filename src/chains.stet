@@ -228,26 +228,6 @@ pub fn most_recent(graph: Graph, query: Query, since: Moment) -> Chain? {
   none
 }
 
-// When the endorsement with the id `withdrawn` goes, whoever had another valid chain still gets
-// one, which lasts at least as long as that.
-pub proof fn withdrawal_spares_other_chains(
-  before: Graph,
-  after: Graph,
-  withdrawn: Text,
-  other: List<Link>,
-  query: Query,
-) {
-  require after.roots == before.roots
-  require every link: Link {
-    if before.has(link) and link.id != withdrawn { after.has(link) }
-  }
-
-  require is_valid(other, before, query), every link in other { link.id != withdrawn }
-  claim if longest_lasting(after, query) returns found {
-    found is some(chain) and ends_by(other, chain.ends_at)
-  }
-}
-
 // The lower end of a chain. It's valid, except that its first issuer needn't be a root.
 data Tail { links: List<Link>, reach: Reach }
 

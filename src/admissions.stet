@@ -4,6 +4,7 @@ import ./bans { Bans, future_id, no_bans }
 import ./chains { Chain, Query }
 import ./forecast { Danger, Run }
 import ./graphs
+import ./refusals
 import ./state { Endorsements, Site, State }
 import ./watch { Watch }
 
@@ -59,9 +60,7 @@ pub fn admit(stored: Endorsements, site: Site, bans: Bans, run: Run) -> Verdict 
 
   var watch = Watch(stored, site, bans, run.started_at)
   chain = watch.chain_for(run.person) else {
-    is_banned = bans.has_any_since("")
-      and graphs.longest_lasting(stored, site.roots, no_bans(), run.person, run.started_at)
-        is not none
+    is_banned = refusals.is_due_to_bans(stored, site.roots, bans, run.person, run.started_at)
     return if is_banned { :banned } else { :no_valid_chain }
   }
 

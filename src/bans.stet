@@ -93,6 +93,17 @@ pub fn Bans.older_than(self, job: Str) -> Bans { Bans { ..self, before: job } }
 // Stands for the id of a job that's yet to be saved, and so comes after every real id.
 pub const future_id = "~"
 
+// Whether the site has any at all, counting those that have ended.
+pub fn Bans.has_any(self) -> Bool {
+  claim every id: Text {
+    every at: Moment {
+      if @in_force(id, at) is not none { result }
+    }
+  }
+
+  @stored is some(stored) and stored.count_under(@site) > 0
+}
+
 // Whether there may be any that `older_than` leaves out.
 pub fn Bans.has_any_since(self, job: Str) -> Bool {
   claim every id: Text {

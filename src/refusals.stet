@@ -1,5 +1,5 @@
-// Explains why a person has no chain at a site. The chains that it finds aren't valid, so only ids
-// leave this module.
+// Explains why a person has no chain at a site. The chains that it finds aren't valid, so none of
+// them leaves this module.
 part proofs/refusals
 
 import ./bans { Bans, no_bans }
@@ -20,21 +20,53 @@ pub fn explain(stored: Endorsements, roots: [Text], bans: Bans, person: Str, at:
   // A stranger is spared the searches, which may have to load a tangle that's been withdrawn.
   if is_stranger(stored, person) { return Why { cause: :other } }
 
-  if bans.has_any_since("")
-      and graphs.longest_lasting(stored, roots, no_bans(), person, at) is some(blocked) {
+  if chain_but_for_bans(stored, roots, bans, person, at) is some(blocked) {
     return Why { cause: :ban, bans: bans.blocking(person, blocked.links, at) }
-  }
-
-  prove every links: List<Link> {
-    not graphs.is_valid(links, stored, roots, Query { person, at, bans: no_bans() })
-  } by {
-    prove not graphs.is_valid(links, stored, roots, Query { person, at, bans })
   }
 
   var loader = Loader(stored, roots, bans, since: at - lapse_memory)
   chain = loader.search(counting_lapses(bans, person, at)) else return Why { cause: :other }
   lapsed = chain.links.filter(link => has_lapsed(link, at))
   Why { cause: :lapsed, endorsements: lapsed.map(link => link.id) }
+}
+
+// Whether someone who has no chain would have one but for the site's bans.
+pub fn is_due_to_bans(
+  stored: Endorsements,
+  roots: [Text],
+  bans: Bans,
+  person: Str,
+  at: Moment,
+) -> Bool {
+  proved require not graphs.has_chain(stored, roots, Query { person, at, bans })
+  claim result == graphs.has_chain(stored, roots, Query { person, at, bans: no_bans() })
+
+  chain_but_for_bans(stored, roots, bans, person, at) is not none
+}
+
+// The best chain that someone who has none would have, if the site had no bans.
+fn chain_but_for_bans(
+  stored: Endorsements,
+  roots: [Text],
+  bans: Bans,
+  person: Str,
+  at: Moment,
+) -> Chain? {
+  proved require not graphs.has_chain(stored, roots, Query { person, at, bans })
+  claim graphs.is_best(result, stored, roots, Query { person, at, bans: no_bans() })
+
+  if bans.has_any() {
+    return graphs.longest_lasting(stored, roots, no_bans(), person, at)
+  }
+
+  // With no bans to leave out, that would only repeat the search that found no chain.
+  prove every links: List<Link> {
+    not graphs.is_valid(links, stored, roots, Query { person, at, bans: no_bans() })
+  } by {
+    prove not graphs.is_valid(links, stored, roots, Query { person, at, bans })
+  }
+
+  none
 }
 
 fn is_stranger(stored: Endorsements, person: Str) -> Bool {

@@ -12,7 +12,7 @@ import ./admissions { Verdict }
 import ./forecast { Cause, Danger, Run }
 import ./names { Name }
 import ./paging { Page, Wanted }
-import ./searches { Deadline }
+import ./searches { Budget }
 import ./state { database, Job, Label, State }
 import ./watch { Watch }
 
@@ -131,27 +131,26 @@ fn check_dates(run: Run) {
 }
 
 fn list_running(caller: SignedIn<Text>, site: Str, wanted: Wanted) -> Page<JobView> {
-  list_in_time(caller, site, wanted, only_endangered: false)
+  list(caller, site, wanted, only_endangered: false)
 }
 
 fn list_endangered(caller: SignedIn<Text>, site: Str, wanted: Wanted) -> Page<JobView> {
-  list_in_time(caller, site, wanted, only_endangered: true)
+  list(caller, site, wanted, only_endangered: true)
 }
 
 const time_per_page = 5s
 
-fn list_in_time(
-  caller: SignedIn<Text>,
-  site: Str,
-  wanted: Wanted,
-  only_endangered: Bool,
-) -> Page<JobView> {
-  searches.run_with_deadline(caller, time_per_page, (state, now, timer) => {
-    with Deadline = copy timer { list(state, caller, site, wanted, now, only_endangered) }
+fn list(caller: SignedIn<Text>, site: Str, wanted: Wanted, only_endangered: Bool) -> Page<JobView> {
+  searches.run_with_budget(caller, time_per_page, (state, now, allowance) => {
+    with Budget = copy allowance {
+      page_for_caller(state, caller, site, wanted, now, only_endangered)
+    }
   })
 }
 
-fn list(
+// All that a list does with the State. It has a name so that `outsider_learns_nothing` can call it,
+// and is apart from `check_jobs` since that one's tests have no way to make a SignedIn.
+fn page_for_caller(
   state: State,
   caller: SignedIn<Text>,
   site: Str,
@@ -162,8 +161,8 @@ fn list(
   check_jobs(state, access.operator_of(state, caller, site), site, wanted, now, only_endangered)
 }
 
-// Past the Deadline, the page ends before the next job that needs a search. Those that need none
-// are still checked, or the next page would have to repeat the search that they share.
+// Once the Budget is spent, the page ends before the next job that needs a search. Those that need
+// none are still checked, or the next page would have to repeat the search that they share.
 fn check_jobs(
   state: State,
   operator: Operator,
@@ -175,17 +174,17 @@ fn check_jobs(
   claim before Watch.danger_to(asked, id, run) {
     asked.knows_nothing()
       or asked.knows(id, run)
-      or after Watch.danger_to returned _ { Deadline.ask returned :ahead }
+      or after Watch.danger_to returned _ { Budget.ask returned :granted }
   }
 
   var watch = Watch(state.endorsements, operator.site, state.bans_at(site), now)
-  var checked = 0, is_out_of_time = false
+  var checked = 0, is_cut_short = false
   page = state.jobs.all().under(site).page(wanted.from, wanted.limit, ((_, id), stored) => {
-    if is_out_of_time { return none }
+    if is_cut_short { return none }
     job = operator.read_job(stored)
     needs_another_search = not watch.knows_nothing() and not watch.knows(id, job.run)
-    if needs_another_search and Deadline.ask() is not :ahead {
-      is_out_of_time = true
+    if needs_another_search and Budget.ask() is not :granted {
+      is_cut_short = true
       return none
     }
 
@@ -195,7 +194,7 @@ fn check_jobs(
     JobView(id, job, danger)
   })
 
-  if not is_out_of_time { return Page(page) }
+  if not is_cut_short { return Page(page) }
   Page { items: page.items, next: paging.skip(state.jobs.all().under(site), wanted.from, checked) }
 }
 

@@ -6,13 +6,13 @@ import ./model
 import ./names
 import ./samples { ada, day, day_of, store_of, vouch, withdrawn }
 
-// It passes once it has been asked this many times.
+// It's spent once it has been asked this many times.
 type Countdown { left: Int }
 
-Countdown is Deadline {
-  fn ask(edit self) -> Deadline.ask {
+Countdown is Budget {
+  fn ask(edit self) -> Budget.ask {
     @left -= 1
-    if @left >= 0 { :ahead } else { :passed }
+    if @left >= 0 { :granted } else { :spent }
   }
 }
 
@@ -32,7 +32,7 @@ fn state_of(world: model.World, runs: [Run]) -> State {
 // A page on day 4, which has time for `spare` searches after its first.
 fn page_of(state: State, wanted: Wanted, only_endangered: Bool, spare: Int) -> Page<JobView> {
   operator = access.operator_in_change(state, saved_state.fake_tx("ann", day(4)), "site")
-  with Deadline = Countdown { left: spare } {
+  with Budget = Countdown { left: spare } {
     check_jobs(state, operator, "site", wanted, day(4), only_endangered)
   }
 }

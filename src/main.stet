@@ -36,7 +36,7 @@ claim never uses members.sign_up_by_name except [accounts.join]
 // A search can be long, so it's never part of a change, which every other writer has to wait for.
 claim before chains.longest_ending_in(_, _, _) inside searches.take_turn { true }
 
-// Any job's search can be long. `check_jobs` keeps to a Deadline, and the others check one job.
+// Any job's search can be long. `check_jobs` keeps to a Budget, and the others check one job.
 claim never uses Watch.danger_to except [
   job_routes.check_jobs,
   job_routes.danger_if_revised,

@@ -12,7 +12,7 @@ import ./state { database, State }
 const max_per_member = 4
 const max_wait = 10s
 
-// Enough for about a million endorsements with the longest names.
+// Enough for about 250,000 endorsements with the longest names, as README.md says.
 const max_memory = 1 << 30
 
 // A request that reaches its own limit can't say why, so a search's limit has to come first.
@@ -37,48 +37,55 @@ pub fn run<T: Copy + Owned>(
   })
 }
 
-// Tells a search that has many parts when to stop and send what it has.
-pub port Deadline {
-  ask() within forever -> ahead | passed  // Only with `within` may its provider read the clock.
+// Tells a search that has many parts when to stop and send what it has. The search asks before each
+// part but its first, so that it always gets somewhere.
+pub port Budget {
+  ask() within forever -> granted | spent  // Only with `within` may its provider read the clock.
 }
 
-// It passes at `ends_at`, or once it has no parts left to allow.
-pub type Timer { ends_at: MonotonicTime, parts_left: Int }
+// It's spent once either runs out. The time keeps the caller's wait short, and the count of parts
+// keeps down the memory that they hold together.
+pub type Allowance { ends_at: MonotonicTime, parts_left: Int }
 
-pub Timer is Deadline {
-  fn ask(edit self) -> Deadline.ask {
-    if @parts_left <= 0 or Clock.monotonic() >= @ends_at { return :passed }
+pub Allowance is Budget {
+  fn ask(edit self) -> Budget.ask {
+    if @parts_left <= 0 or Clock.monotonic() >= @ends_at { return :spent }
     @parts_left -= 1
-    :ahead
+    :granted
   }
 }
 
-// Like `run`, but `search` also gets a Deadline, which is `allowed` after its turn begins. A helper
-// thread can't read the clock, so it shares this core with other requests, in time slices.
-pub fn run_with_deadline<T: Copy + Owned>(
+// Like `run`, but `search` also gets an Allowance, whose time begins with its turn. A helper thread
+// can't read the clock, so it shares this core with other requests, in time slices.
+pub fn run_with_budget<T: Copy + Owned>(
   caller: SignedIn<Text>,
   allowed: Duration,
-  search: concurrent nonsaving fn(State, Moment, Timer) -> T fails error.Error,
+  search: concurrent nonsaving fn(State, Moment, Allowance) -> T fails error.Error,
 ) -> T {
   take_turn(caller, (saved, now) => {
-    run_what_fits(allowed, max_memory, timer => search(saved, now, timer))
+    run_what_fits(allowed, max_memory, allowance => search(saved, now, allowance))
   })
 }
 
+// How many parts a search may do after its first, on each try. Nearly all fit with no limit. A try
+// that doesn't fit wastes its time, so the limit falls steeply, by about 30 times at each step. The
+// last try does the first part alone.
+const extra_parts_by_try = [Int.max_value(), 1000, 30, 0]
+
 // A search that runs out of memory is tried again with fewer parts. So it only fails if its first
-// part, for which it doesn't ask, is too large by itself.
+// part is too large by itself.
 fn run_what_fits<T: Copy + Owned>(
   allowed: Duration,
   memory: Int,
-  search: concurrent nonsaving fn(Timer) -> T fails error.Error,
+  search: concurrent nonsaving fn(Allowance) -> T fails error.Error,
 ) -> T {
-  for parts_left in [Int.max_value(), 1000, 30, 0] {
-    timer = Timer { ends_at: Clock.monotonic() + allowed, parts_left }
+  for parts_left in extra_parts_by_try {
+    allowance = Allowance { ends_at: Clock.monotonic() + allowed, parts_left }
     limits = tasks.Limits { memory }
     return tasks.isolated_yielding(
       limits,
       forever,
-      () => search(timer),
+      () => search(allowance),
     ) catch tasks.StopReport(report) {
       if report.reason is :memory { continue }
       fail unfinished(report)

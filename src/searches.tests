@@ -2,11 +2,11 @@ import sim
 
 // Returns how many parts were done, of a search whose parts each keep this many KB, in 2 MB.
 fn parts_done(sizes: [Int]) -> Int {
-  run_what_fits(5s, 2 << 20, timer => {
+  run_what_fits(5s, 2 << 20, allowance => {
     var kept = List<List<u8>>()
-    with Deadline = copy timer {
+    with Budget = copy allowance {
       for size in sizes {
-        if not kept.is_empty() and Deadline.ask() is not :ahead { break }
+        if not kept.is_empty() and Budget.ask() is not :granted { break }
         kept.push(List.filled(1000 * size, u8(0)))
       }
     }

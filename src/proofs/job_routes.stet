@@ -35,7 +35,8 @@ fn refusal_of(
 ) -> error.Error? {
   {
     match asked {
-      :list(wanted, only_endangered) => _ = list(state, caller, site, wanted, now, only_endangered)
+      :list(wanted, only_endangered) =>
+        _ = page_for_caller(state, caller, site, wanted, now, only_endangered)
       :revise(id, expected_end) =>
         _ = danger_if_revised(state, caller, site, id, Revision { expected_end }, now)
       :finish(id) => remove_job(edit state, caller.id, site, id)

@@ -142,21 +142,21 @@ pub spec fn Bans.blocks_chain(self, id: Text, person: Str, links: [Link], at: Mo
 }
 
 // Sums up some bans on authorities. They all last until `until`, and none is newer than `newest`.
-pub data Bar { until: Moment, newest: Text }
+pub data BanSummary { until: Moment, newest: Text }
 
-pub fn Bar.joined(self, other: Bar) -> Bar {
+pub fn BanSummary.joined(self, other: BanSummary) -> BanSummary {
   newest = if @newest < other.newest { other.newest } else { @newest }
-  Bar { until: min(@until, other.until), newest }
+  BanSummary { until: min(@until, other.until), newest }
 }
 
-// Whether `bar` sums up a ban on this authority, which needn't be one of those before `before`.
-pub spec fn Bans.has_bar(self, authority: Text, bar: Bar) -> Bool {
+// Whether `summary` sums up a ban on this authority, which needn't be one of those before `before`.
+pub spec fn Bans.is_in_summary(self, authority: Text, summary: BanSummary) -> Bool {
   any id: Text {
-    id <= bar.newest
+    id <= summary.newest
       and @stored is some(stored)
       and stored.row((@site, id)) is some(ban)
       and ban.target == :authority(authority)
-      and bar.until <= ban.until()
+      and summary.until <= ban.until()
   }
 }
 
@@ -165,18 +165,20 @@ pub spec fn Bans.has_same_site(self, other: Bans) -> Bool {
 }
 
 // Returns none unless there's a ban on the authority itself, which blocks its links for everyone.
-pub fn Bans.bar_on(self, authority: Text, at: Moment) -> Bar? {
-  claim if result is some(bar) { @has_bar(authority, bar) and @upholds(bar, at) }
+pub fn Bans.summary_of_ban_on(self, authority: Text, at: Moment) -> BanSummary? {
+  claim if result is some(summary) {
+    @is_in_summary(authority, summary) and @counts_all_of(summary, at)
+  }
 
   if not @has_any_on(:authority(authority), at) { return none }
   id = try @oldest_on(:authority(authority), at)
   ban = try (try @stored).get((@site, id))
-  Bar { until: ban.until(), newest: id }
+  BanSummary { until: ban.until(), newest: id }
 }
 
-// Whether all of the bans that `bar` sums up count at this time.
-pub fn Bans.upholds(self, bar: Bar, at: Moment) -> Bool {
-  at < bar.until and (@before is none or @before is some(end) and bar.newest < end)
+// Whether all of the bans that `summary` sums up count at this time.
+pub fn Bans.counts_all_of(self, summary: BanSummary, at: Moment) -> Bool {
+  at < summary.until and (@before is none or @before is some(end) and summary.newest < end)
 }
 
 // Returns the ids of the bans that block the chain, oldest first.

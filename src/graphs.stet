@@ -4,7 +4,7 @@
 part proofs/graphs
 
 import server/store
-import ./bans { Bans, Bar }
+import ./bans { Bans, BanSummary }
 import ./chains { Chain, Graph, Link, Query }
 import ./endorsements { Endorsement }
 import ./names
@@ -48,9 +48,10 @@ pub fn longest_lasting(
 // A root's link, and the largest `MaxLength`.
 const max_links = 1 + 32
 
-// The graph has all of `person`'s chains, except for those through an authority that was left out
-// for being banned. It keeps the delegations that were loaded for earlier people, but not their own
-// endorsements, which nobody else needs.
+// The graph has all of `person`'s chains, except for those through an excluded authority. That's
+// one at which the loading stopped, since it was banned for the query at the time. The graph keeps
+// the delegations that were loaded for earlier people, but not their own endorsements, which nobody
+// else needs.
 pub type Loader {
   pub readonly stored: read Endorsements,
   pub readonly bans: Bans,  // Its queries may heed just the older ones.
@@ -62,9 +63,9 @@ pub type Loader {
 }
   claim is_loaded(@graph, @stored, @since, @frontier)
   claim every id: Text { @graph.roots.has(id) == @roots.has(id) }
-  claim @frontier.starts_from(@roots) and @frontier.has_true_bar(@bans)
+  claim @frontier.starts_from(@roots) and @frontier.has_true_summary(@bans)
   claim if @person is some(person) {
-    has_chains_of(person, @graph, @stored, @roots, @since, @frontier.barred)
+    has_chains_of(person, @graph, @stored, @roots, @since, @frontier.excluded)
   }
 
 // Leaves out the endorsements that had already ended or been withdrawn at `since`.
@@ -77,7 +78,7 @@ pub fn Loader.new(stored: Endorsements, roots: [Text], bans: Bans, since: Moment
   for at, root in roots {
     invariant frontier.starts_from(roots[..at])
       and frontier.reached.is_empty()
-      and frontier.barred.is_empty()
+      and frontier.excluded.is_empty()
 
     frontier.offer(root, max_links)
   }
@@ -86,33 +87,35 @@ pub fn Loader.new(stored: Endorsements, roots: [Text], bans: Bans, since: Moment
   Loader { stored, bans, graph, since, roots: proof_only(roots), frontier }
 }
 
-// After this, the graph has all of the chains that are valid for the query.
-pub fn Loader.prepare(edit self, query: Query) {
+// Loads all of the chains that are valid for the query, letting excluded authorities back in if
+// their bans may not count for it.
+pub fn Loader.load_all_chains(edit self, query: Query) {
   proved require @bans.has_same_site(query.bans)
-  claim @has_same_source(old self) and @person == query.person and @serves(query)
+  claim @has_same_source(old self) and @person == query.person and @excludes_only_blocked(query)
 
-  if not @is_enough_for(query) {
+  if not @can_keep_exclusions(query) {
     @drop_person()
     @frontier.readmit()
   }
 
-  @turn_to(query)
+  @load_keeping_exclusions(query)
 }
 
-// Whether the bans for which authorities were left out all count for this query too.
-pub fn Loader.is_enough_for(self, query: Query) -> Bool {
+// Whether the bans for which authorities were excluded all count for this query too. It's a quick
+// test, so it may say no when other bans would do instead.
+pub fn Loader.can_keep_exclusions(self, query: Query) -> Bool {
   proved require @bans.has_same_site(query.bans)
-  claim if result { @serves(query) }
+  claim if result { @excludes_only_blocked(query) }
 
-  bar = @frontier.bar else return true
-  query.bans.upholds(bar, query.at)
+  summary = @frontier.summary else return true
+  query.bans.counts_all_of(summary, query.at)
 }
 
-// Like `prepare`, but an authority that has been left out stays out.
-pub fn Loader.turn_to(edit self, query: Query) {
+// Loads the person's chains, except for those through an authority that's already excluded.
+pub fn Loader.load_keeping_exclusions(edit self, query: Query) {
   proved require @bans.has_same_site(query.bans)
   claim @has_same_source(old self) and @person == query.person
-  claim if (old self).serves(query) { @serves(query) }
+  claim if (old self).excludes_only_blocked(query) { @excludes_only_blocked(query) }
 
   person = query.person
   if @person == person { return }
@@ -152,7 +155,7 @@ pub fn Loader.search(edit self, query: Query) -> Chain? {
   proved require looks_back_to(query, @since) and @bans.has_same_site(query.bans)
   claim @has_same_source(old self) and is_best(result, @stored, @roots, query)
 
-  @prepare(query)
+  @load_all_chains(query)
   proof same_chains(self, query)
   chains.longest_lasting(@graph, query)
 }
@@ -162,8 +165,8 @@ pub fn Loader.search(edit self, query: Query) -> Chain? {
 data Frontier {
   reached: Map<Text, Int> = Map(),  // the most links that a chain may have from each authority down
   waiting: Map<Text, Int> = Map(),  // the same, for those that have yet to be reached with so many
-  barred: Map<Text, Int> = Map(),   // and for those that were left out for being banned
-  bar: Bar? = none,                 // There may be thousands of their bans, so this sums them up.
+  excluded: Map<Text, Int> = Map(),  // and for those that were excluded for being banned
+  summary: BanSummary? = none,  // There may be thousands of their bans, so this sums them up.
   open: Set<Text> = Set(),
   issued: Int = 0,  // how many delegations the reached authorities have made, with any prefix
 }
@@ -183,20 +186,20 @@ fn Frontier.offer(edit self, authority: Str, links: Int) {
   }
 }
 
-// Puts the barred authorities back on the waiting list.
+// Puts the excluded authorities back on the waiting list.
 fn Frontier.readmit(edit self) {
   claim identical(@reached, old @reached) and identical(@open, old @open)
-  claim @is_past(old self) and @barred.is_empty()
+  claim @is_past(old self) and @excluded.is_empty()
 
-  barred = copy @barred
-  for authority, links in barred {
-    invariant every id, most in barred { _rest.has(id) or @offered(id) >= most }
+  excluded = copy @excluded
+  for authority, links in excluded {
+    invariant every id, most in excluded { _rest.has(id) or @offered(id) >= most }
 
     @offer(authority, links)
   }
 
-  @barred.clear()
-  @bar = none
+  @excluded.clear()
+  @summary = none
 }
 
 // Reaches every authority that's waiting, unless the query's bans shut it out. Those with the most
@@ -208,24 +211,27 @@ fn Frontier.advance(
   since: Moment,
   query: Query,
 ) {
-  proved require is_loaded(graph, stored, since, self) and @has_true_bar(query.bans)
+  proved require is_loaded(graph, stored, since, self) and @has_true_summary(query.bans)
   claim is_loaded(graph, stored, since, self) and extends(graph, old graph) and @is_past(old self)
   claim @waiting.is_empty() and identical(@open, old @open)
-  claim @has_true_bar(query.bans) and if (old self).bars_only(query) { @bars_only(query) }
+  claim @has_true_summary(query.bans)
+    and if (old self).excludes_only_blocked(query) { @excludes_only_blocked(query) }
 
   while @waiting.values().max() is some(most) {
     invariant is_loaded(graph, stored, since, self) and extends(graph, old graph)
     invariant @is_past(old self) and identical(@open, old @open)
-    invariant @has_true_bar(query.bans) and if (old self).bars_only(query) { @bars_only(query) }
+    invariant @has_true_summary(query.bans)
+      and if (old self).excludes_only_blocked(query) { @excludes_only_blocked(query) }
 
     for authority in @waiting.filter((_, links) => links == most).keys() {
       invariant is_loaded(graph, stored, since, self) and extends(graph, old graph)
       invariant @is_past(old self) and identical(@open, old @open)
-      invariant @has_true_bar(query.bans) and if (old self).bars_only(query) { @bars_only(query) }
+      invariant @has_true_summary(query.bans)
+        and if (old self).excludes_only_blocked(query) { @excludes_only_blocked(query) }
 
-      if query.bans.bar_on(authority, query.at) is some(bar) {
-        @bar = bar.joined(@bar else bar)
-        @barred[authority] = max(most, @barred.get(authority) else 0)
+      if query.bans.summary_of_ban_on(authority, query.at) is some(summary) {
+        @summary = summary.joined(@summary else summary)
+        @excluded[authority] = max(most, @excluded.get(authority) else 0)
       } else {
         @reach(edit graph, stored, since, authority, most)
       }
@@ -247,7 +253,7 @@ fn Frontier.reach(
 ) {
   proved require is_loaded(graph, stored, since, self)
   claim is_loaded(graph, stored, since, self) and extends(graph, old graph) and @is_past(old self)
-  claim identical(@open, old @open) and @has_same_bars(old self)
+  claim identical(@open, old @open) and @has_same_exclusions(old self)
   claim @links_left(issuer) >= links
 
   if links <= @links_left(issuer) { return }
@@ -287,7 +293,7 @@ fn Frontier.open_prefixes(
 ) {
   proved require is_loaded(graph, stored, since, self)
   claim is_loaded(graph, stored, since, self) and extends(graph, old graph) and @is_past(old self)
-  claim @is_open_for(person, stored, since) and @has_same_bars(old self)
+  claim @is_open_for(person, stored, since) and @has_same_exclusions(old self)
 
   prefixes = names.covering_prefixes(person)
     .filter(prefix => not @open.has(prefix) and is_in_use(prefix, stored, since))

@@ -8,7 +8,7 @@ import ./samples { ada, day, delegate, store_of, vouch, withdrawn }
 fn stored_and_loaded(world: World, since: Moment) -> Graph {
   stored = store_of(world.recorded)
   var loader = Loader(stored, world.roots, no_bans(), since)
-  loader.prepare(Query { person: ada, at: since, bans: no_bans() })
+  loader.load_all_chains(Query { person: ada, at: since, bans: no_bans() })
   loader.graph
 }
 

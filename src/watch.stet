@@ -314,12 +314,12 @@ fn Watch.look_ahead(edit self, run: Run) {
   claim @is_known_safe(run) or not graphs.has_chain(@stored, @site.roots, @next_query(run.person))
 
   person = run.person
-  @present.turn_to(Query { person, at: @now, bans: @bans })
+  @present.load_keeping_exclusions(Query { person, at: @now, bans: @bans })
   if follow(@present, @next_query(person), run.expected_end) is some(end) {
     @covered_until[person] = end
   }
 
-  if @is_known_safe(run) or @present.is_enough_for(@next_query(person)) { return }
+  if @is_known_safe(run) or @present.can_keep_exclusions(@next_query(person)) { return }
 
   var later = @later.take() else Loader(@stored, @site.roots, @bans, since: @now)
   while not @is_known_safe(run) {
@@ -328,7 +328,7 @@ fn Watch.look_ahead(edit self, run: Run) {
       and later.roots == @site.roots
       and later.since == @now
 
-    later.prepare(@next_query(person))
+    later.load_all_chains(@next_query(person))
     @covered_until[person] = follow(later, @next_query(person), run.expected_end) else break
   }
 
@@ -347,7 +347,7 @@ fn follow(loader: Loader, query: Query, end: Moment) -> Moment? {
 
   // It has stopped at a true gap, unless the loader left out a chain that no ban blocks by then.
   claim (result is some(until) and until >= end)
-    or not loader.serves(Query { ..query, at: result else query.at })
+    or not loader.excludes_only_blocked(Query { ..query, at: result else query.at })
     or not graphs.has_chain(loader.stored, loader.roots, Query {
       ..query,
       at: result else query.at,
@@ -355,7 +355,8 @@ fn follow(loader: Loader, query: Query, end: Moment) -> Moment? {
 
   prove every at: Moment {
     if at >= query.at {
-      if chains.has_chain(loader.graph, query, at) or loader.serves(Query { ..query, at }) {
+      if chains.has_chain(loader.graph, query, at)
+          or loader.excludes_only_blocked(Query { ..query, at }) {
         chains.has_chain(loader.graph, query, at)
           == graphs.has_chain(loader.stored, loader.roots, Query { ..query, at })
       }
@@ -383,14 +384,18 @@ fn Watch.forecast_for(edit self, job: Str, run: Run) -> Finding? {
   // Skip the renewals that have already been followed.
   from = @covered_until.get(run.person).map(end => end - 1us) else @now
   spec gap = @next_query(run.person)
-  past.prepare(Query { ..@next_query(run.person), bans: @bans.older_than(job) })
+  past.load_all_chains(Query { ..@next_query(run.person), bans: @bans.older_than(job) })
   prove every at: Moment {
     if @now <= at <= gap.at {
       chains.has_chain(past.graph, Query { person: run.person, at: from, bans: @bans }, at)
         == graphs.has_chain(@stored, @site.roots, Query { person: run.person, at, bans: @bans })
     }
   } by {
-    graphs.serves_stricter(past, Query { ..gap, bans: @bans.older_than(job) }, Query { ..gap, at })
+    graphs.stricter_blocks_as_much(
+      past,
+      Query { ..gap, bans: @bans.older_than(job) },
+      Query { ..gap, at },
+    )
     graphs.same_chains(past, Query { person: run.person, at, bans: @bans })
   }
 
@@ -403,7 +408,7 @@ fn Watch.forecast_for(edit self, job: Str, run: Run) -> Finding? {
     }
   } by {
     if found is some(it) {
-      graphs.serves_stricter(
+      graphs.stricter_blocks_as_much(
         past,
         Query { ..gap, bans: @bans.older_than(job) },
         Query { ..gap, bans: @bans.older_than(start.job) },

@@ -41,12 +41,12 @@ spec fn Frontier.offered(self, authority: Text) -> Int {
 }
 
 spec fn Frontier.most_links(self, authority: Text) -> Int {
-  max(@offered(authority), @barred.get(authority) else 0)
+  max(@offered(authority), @excluded.get(authority) else 0)
 }
 
 spec fn Frontier.has_only_offered_since(self, earlier: Frontier) -> Bool {
   identical(@reached, earlier.reached)
-    and @has_same_bars(earlier)
+    and @has_same_exclusions(earlier)
     and identical(@open, earlier.open)
     and @is_past(earlier)
 }
@@ -58,24 +58,28 @@ spec fn delegation_in(stored: Endorsements, id: Text, since: Moment) -> (Text, T
   if was_over(row, since) { none } else { (row.issuer, next.prefix) }
 }
 
-spec fn Frontier.has_same_bars(self, other: Frontier) -> Bool {
-  identical(@barred, other.barred) and @bar == other.bar
+spec fn Frontier.has_same_exclusions(self, other: Frontier) -> Bool {
+  identical(@excluded, other.excluded) and @summary == other.summary
 }
 
-spec fn Frontier.has_true_bar(self, bans: Bans) -> Bool {
+spec fn Frontier.has_true_summary(self, bans: Bans) -> Bool {
   every id: Text {
-    if @barred.has(id) { @bar is some(bar) and bans.has_bar(id, bar) }
+    if @excluded.has(id) {
+      @summary is some(summary) and bans.is_in_summary(id, summary)
+    }
   }
 }
 
-spec fn Frontier.bars_only(self, query: Query) -> Bool {
+spec fn Frontier.excludes_only_blocked(self, query: Query) -> Bool {
   every id: Text {
-    if @barred.has(id) { chains.is_blocked(id, query) }
+    if @excluded.has(id) { chains.is_blocked(id, query) }
   }
 }
 
-// Whether the chains that it has left out are all blocked for this query.
-pub spec fn Loader.serves(self, query: Query) -> Bool { @frontier.bars_only(query) }
+// Whether each excluded authority is blocked for this query, so that no valid chain is missing.
+pub spec fn Loader.excludes_only_blocked(self, query: Query) -> Bool {
+  @frontier.excludes_only_blocked(query)
+}
 
 pub spec fn Loader.has_same_source(self, other: Loader) -> Bool {
   identical(@stored, other.stored)
@@ -121,20 +125,20 @@ spec fn is_last_link(
     and name == person
 }
 
-// Whether the links would be a valid chain if they were all in force, and no issuer is barred.
+// Whether the links would be a valid chain if they were all in force, and no issuer is excluded.
 spec fn is_candidate(
   links: [Link],
   person: Str,
   stored: Endorsements,
   roots: [Text],
   since: Moment,
-  barred: Map<Text, Int>,
+  excluded: Map<Text, Int>,
 ) -> Bool {
   chains.is_connected(links, person)
     and chains.respects_limits(links)
     and roots.has(links[0].terms.issuer)
     and every link in links {
-      is_live(link, stored, since) and not barred.has(link.terms.issuer)
+      is_live(link, stored, since) and not excluded.has(link.terms.issuer)
     }
 }
 
@@ -144,10 +148,10 @@ spec fn has_chains_of(
   stored: Endorsements,
   roots: [Text],
   since: Moment,
-  barred: Map<Text, Int>,
+  excluded: Map<Text, Int>,
 ) -> Bool {
   every links: List<Link> {
-    if is_candidate(links, person, stored, roots, since, barred) {
+    if is_candidate(links, person, stored, roots, since, excluded) {
       every link in links { graph.has(link) }
     }
   }
@@ -162,7 +166,7 @@ pub spec fn looks_back_to(query: Query, since: Moment) -> Bool {
 pub proof fn same_chains(loader: Loader, query: Query) {
   require loader.person == query.person, looks_back_to(query, loader.since)
   claim every links: List<Link> {
-    if chains.is_valid(links, loader.graph, query) or loader.serves(query) {
+    if chains.is_valid(links, loader.graph, query) or loader.excludes_only_blocked(query) {
       chains.is_valid(links, loader.graph, query)
         == is_valid(links, loader.stored, loader.roots, query)
     }
@@ -170,14 +174,16 @@ pub proof fn same_chains(loader: Loader, query: Query) {
 }
 
 // A ban counts at every earlier time too, and a later job has more bans that are older than it.
-pub proof fn serves_stricter(loader: Loader, query: Query, stricter: Query) {
-  require loader.serves(query), stricter.person == query.person, stricter.at <= query.at
+pub proof fn stricter_blocks_as_much(loader: Loader, query: Query, stricter: Query) {
+  require loader.excludes_only_blocked(query),
+    stricter.person == query.person,
+    stricter.at <= query.at
   require identical(stricter.bans, Bans { ..query.bans, before: stricter.bans.before })
   require stricter.bans.before is none
     or (stricter.bans.before is some(later)
       and query.bans.before is some(earlier)
       and earlier <= later)
-  claim loader.serves(stricter)
+  claim loader.excludes_only_blocked(stricter)
 }
 
 spec fn is_ready(
@@ -207,10 +213,10 @@ proof fn chains_are_loaded(
     if is_last_link(link, person, stored, since, frontier) { graph.has(link) }
   }
 
-  claim has_chains_of(person, graph, stored, roots, since, frontier.barred)
+  claim has_chains_of(person, graph, stored, roots, since, frontier.excluded)
 
   prove every links: List<Link> {
-    if is_candidate(links, person, stored, roots, since, frontier.barred) {
+    if is_candidate(links, person, stored, roots, since, frontier.excluded) {
       every link in links { graph.has(link) }
     }
   } by {
@@ -229,7 +235,7 @@ proof fn first_links_are_loaded(
   frontier: Frontier,
 ) {
   require is_ready(person, graph, stored, roots, since, frontier)
-  require is_candidate(links, person, stored, roots, since, frontier.barred),
+  require is_candidate(links, person, stored, roots, since, frontier.excluded),
     0 <= count < links.size
   claim every i in 0..count { graph.has(links[i]) }
   claim frontier.links_left(links[count].terms.issuer) >= links.size - count

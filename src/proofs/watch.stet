@@ -13,7 +13,7 @@ proof fn has_stored_cause(
   require past.person == person, past.roots == site.roots
   require past.since <= start.at <= now, now <= found.danger.cut_off_at
   require forecast.is_explained(found, start, past.graph, Query { person, at: now, bans })
-  require past.serves(Query {
+  require past.excludes_only_blocked(Query {
     person,
     at: found.danger.cut_off_at,
     bans: bans.older_than(start.job),
@@ -31,7 +31,7 @@ proof fn has_stored_cause(
         == graphs.has_chain(past.stored, site.roots, Query { ..undone, at })
     }
   } by {
-    graphs.serves_stricter(past, unbanned, Query { ..undone, at })
+    graphs.stricter_blocks_as_much(past, unbanned, Query { ..undone, at })
     graphs.same_chains(past, Query { ..undone, at })
   }
 
@@ -67,7 +67,7 @@ proof fn has_stored_end(
   }
 
   require past.person == person, past.roots == site.roots, past.since <= start.at <= now
-  require past.serves(undone)
+  require past.excludes_only_blocked(undone)
   require forecast.blames_last(last, danger, start, past.graph, Query { person, at: now, bans })
   require every at: Moment {
     if start.at <= at <= cut_off {
@@ -82,7 +82,7 @@ proof fn has_stored_end(
   whole = Query { ..undone, at: end - 1us, ignores_withdrawals_from: end }
   prove start.at < end <= cut_off
   prove chains.is_valid(last.links, past.graph, Query { ..undone, at: end - 1us })
-  graphs.serves_stricter(past, undone, whole)
+  graphs.stricter_blocks_as_much(past, undone, whole)
   graphs.same_chains(past, whole)
   if danger.cause is :expiry {
     prove chains.is_valid(last.links, past.graph, whole)

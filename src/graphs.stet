@@ -59,9 +59,10 @@ pub type Loader {
   pub readonly since: Moment,
   pub readonly roots: ProofOnly<List<Text>>,
   frontier: Frontier,
+  open: Set<Text> = Set(),  // the prefixes that the people so far have needed
   pub readonly person: Text? = none,
 }
-  claim is_loaded(@graph, @stored, @since, @frontier)
+  claim is_loaded(@graph, @stored, @since, @open, @frontier)
   claim every id: Text { @graph.roots.has(id) == @roots.has(id) }
   claim @frontier.starts_from(@roots) and @frontier.has_true_summary(@bans)
   claim if @person is some(person) {
@@ -121,13 +122,13 @@ pub fn Loader.load_keeping_exclusions(edit self, query: Query) {
   if @person == person { return }
   @drop_person()
 
-  // The roots come first, since until a prefix is open they can be reached without reading
-  // anything.
-  @frontier.advance(edit @graph, @stored, @since, query)
-  @frontier.open_prefixes(edit @graph, @stored, @since, person)
-  @frontier.advance(edit @graph, @stored, @since, query)
+  // Advancing first is only for speed. It reaches the roots while they have nothing to load, so
+  // that their delegations can then be looked up by prefix.
+  @frontier.advance(edit @graph, @stored, @since, @open, query)
+  @frontier.open_prefixes(edit @graph, @stored, @since, edit @open, person)
+  @frontier.advance(edit @graph, @stored, @since, @open, query)
   for row in @stored.all_with_key(it => it.person, person) {
-    invariant is_loaded(@graph, @stored, @since, @frontier)
+    invariant is_loaded(@graph, @stored, @since, @open, @frontier)
       and identical(@graph.roots, old @graph.roots)
     invariant every link: Link {
       if is_last_link(link, person, @stored, @since, @frontier) {
@@ -141,7 +142,7 @@ pub fn Loader.load_keeping_exclusions(edit self, query: Query) {
     }
   }
 
-  proof chains_are_loaded(person, @graph, @stored, @roots, @since, @frontier)
+  proof chains_are_loaded(person, @graph, @stored, @roots, @since, @open, @frontier)
   @person = person
 }
 
@@ -167,7 +168,6 @@ data Frontier {
   waiting: Map<Text, Int> = Map(),  // the same, for those that have yet to be reached with so many
   excluded: Map<Text, Int> = Map(),  // and for those that were excluded for being banned
   summary: BanSummary? = none,  // There may be thousands of their bans, so this sums them up.
-  open: Set<Text> = Set(),
   issued: Int = 0,  // how many delegations the reached authorities have made, with any prefix
 }
 
@@ -188,7 +188,7 @@ fn Frontier.offer(edit self, authority: Str, links: Int) {
 
 // Puts the excluded authorities back on the waiting list.
 fn Frontier.readmit(edit self) {
-  claim identical(@reached, old @reached) and identical(@open, old @open)
+  claim identical(@reached, old @reached)
   claim @is_past(old self) and @excluded.is_empty()
 
   excluded = copy @excluded
@@ -209,23 +209,26 @@ fn Frontier.advance(
   edit graph: Graph,
   stored: Endorsements,
   since: Moment,
+  open: Set<Text>,
   query: Query,
 ) {
-  proved require is_loaded(graph, stored, since, self) and @has_true_summary(query.bans)
-  claim is_loaded(graph, stored, since, self) and extends(graph, old graph) and @is_past(old self)
-  claim @waiting.is_empty() and identical(@open, old @open)
+  proved require is_loaded(graph, stored, since, open, self) and @has_true_summary(query.bans)
+  claim is_loaded(graph, stored, since, open, self)
+    and extends(graph, old graph)
+    and @is_past(old self)
+  claim @waiting.is_empty()
   claim @has_true_summary(query.bans)
     and if (old self).excludes_only_blocked(query) { @excludes_only_blocked(query) }
 
   while @waiting.values().max() is some(most) {
-    invariant is_loaded(graph, stored, since, self) and extends(graph, old graph)
-    invariant @is_past(old self) and identical(@open, old @open)
+    invariant is_loaded(graph, stored, since, open, self) and extends(graph, old graph)
+    invariant @is_past(old self)
     invariant @has_true_summary(query.bans)
       and if (old self).excludes_only_blocked(query) { @excludes_only_blocked(query) }
 
     for authority in @waiting.filter((_, links) => links == most).keys() {
-      invariant is_loaded(graph, stored, since, self) and extends(graph, old graph)
-      invariant @is_past(old self) and identical(@open, old @open)
+      invariant is_loaded(graph, stored, since, open, self) and extends(graph, old graph)
+      invariant @is_past(old self)
       invariant @has_true_summary(query.bans)
         and if (old self).excludes_only_blocked(query) { @excludes_only_blocked(query) }
 
@@ -233,7 +236,7 @@ fn Frontier.advance(
         @summary = summary.joined(@summary else summary)
         @excluded[authority] = max(most, @excluded.get(authority) else 0)
       } else {
-        @reach(edit graph, stored, since, authority, most)
+        @reach(edit graph, stored, since, open, authority, most)
       }
 
       if @waiting.get(authority) == most { @waiting.swap_remove(authority) }
@@ -248,39 +251,31 @@ fn Frontier.reach(
   edit graph: Graph,
   stored: Endorsements,
   since: Moment,
+  open: Set<Text>,
   issuer: Str,
   links: Int,
 ) {
-  proved require is_loaded(graph, stored, since, self)
-  claim is_loaded(graph, stored, since, self) and extends(graph, old graph) and @is_past(old self)
-  claim identical(@open, old @open) and @has_same_exclusions(old self)
-  claim @links_left(issuer) >= links
+  proved require is_loaded(graph, stored, since, open, self)
+  claim is_loaded(graph, stored, since, open, self)
+    and extends(graph, old graph)
+    and @is_past(old self)
+  claim @has_same_exclusions(old self) and @links_left(issuer) >= links
 
-  if links <= @links_left(issuer) { return }
-  had_room = @links_left(issuer) > 1
-  if @open.is_empty() {
-    @issued += count_by(issuer, stored, since)  // It's a root, and nothing of its is needed yet.
-  } else if links > 1 {
-    issued = delegations_by(issuer, stored, since)
-    if not had_room { @issued += issued.size }
-    for at, id in issued {
-      invariant is_loaded(graph, stored, since, self) and extends(graph, old graph)
-      invariant @has_only_offered_since(old self)
-      invariant every link: Link {
-        if is_live(link, stored, since) and link.terms.issuer == issuer and @is_open_to(link) {
-          is_noted(link, links, graph, self) or issued[at..].has(link.id)
-        }
-      }
-
-      endorsement = stored.get(id) else panic("an index only has stored rows")
-      :authority(next) = endorsement.subject else continue
-      if was_over(endorsement, since) or not @open.has(next.prefix) { continue }
-      @offer(next.authority, min(next.max_length, links - 1))
-      if not had_room { graph.add(id, endorsement) }
-    }
-  }
-
+  had = @links_left(issuer)
+  if links <= had { return }
   @reached[issuer] = links
+  if links <= 1 { return }
+
+  // It may have been reached before with fewer links, and then its delegations are already loaded.
+  are_new = had <= 1
+  if open.is_empty() {
+    // None of them can be needed yet, so they're counted without being read.
+    if are_new { @issued += rows_by(issuer, stored, since).count() }
+  } else {
+    ids = ids_by(issuer, stored, since).sorted()
+    if are_new { @issued += ids.size }
+    @load_delegations(edit graph, stored, since, ids, open, are_new)
+  }
 }
 
 // Loads the reached authorities' delegations whose prefixes cover the person.
@@ -289,35 +284,65 @@ fn Frontier.open_prefixes(
   edit graph: Graph,
   stored: Endorsements,
   since: Moment,
+  edit open: Set<Text>,
   person: Str,
 ) {
-  proved require is_loaded(graph, stored, since, self)
-  claim is_loaded(graph, stored, since, self) and extends(graph, old graph) and @is_past(old self)
-  claim @is_open_for(person, stored, since) and @has_same_exclusions(old self)
+  proved require is_loaded(graph, stored, since, open, self)
+  claim is_loaded(graph, stored, since, open, self)
+    and extends(graph, old graph)
+    and @is_past(old self)
+  claim is_open_for(person, stored, since, open) and @has_same_exclusions(old self)
 
   prefixes = names.covering_prefixes(person)
-    .filter(prefix => not @open.has(prefix) and is_in_use(prefix, stored, since))
+    .filter(prefix => not open.has(prefix) and is_in_use(prefix, stored, since))
   if prefixes.is_empty() { return }
-  found = @delegations_with(prefixes, stored, since)
-  for at, id in found {
+  ids = @delegations_with(prefixes, stored, since)
+  @load_delegations(edit graph, stored, since, ids, Set.of(prefixes), are_new: true)
+  open.extend(prefixes)
+}
+
+// Goes through those of `ids` that have one of the prefixes, and whose issuers have room for them.
+// It offers each one's subject the links that are left, and adds it to the graph if they're new.
+fn Frontier.load_delegations(
+  edit self,
+  edit graph: Graph,
+  stored: Endorsements,
+  since: Moment,
+  ids: [Text],
+  prefixes: Set<Text>,
+  are_new: Bool,
+) {
+  proved require has_only_stored(graph, stored)
+  claim has_only_stored(graph, stored)
+    and extends(graph, old graph)
+    and @has_only_offered_since(old self)
+  claim every link: Link {
+    if @needs(link, stored, since, prefixes)
+        and ids.has(link.id)
+        and (are_new or (old graph).has(link)) {
+      is_noted(link, graph, self)
+    }
+  }
+
+  for at, id in ids {
+    invariant has_only_stored(graph, stored) and extends(graph, old graph)
+    invariant @has_only_offered_since(old self)
     invariant every link: Link {
-      if is_live(link, stored, since)
-          and @links_left(link.terms.issuer) > 1
-          and link.terms.subject is :authority(next)
-          and prefixes.has(next.prefix) {
-        is_noted(link, @links_left(link.terms.issuer), graph, self) or found[at..].has(link.id)
+      if @needs(link, stored, since, prefixes)
+          and ids[..at].has(link.id)
+          and (are_new or (old graph).has(link)) {
+        is_noted(link, graph, self)
       }
     }
 
     endorsement = stored.get(id) else panic("an index only has stored rows")
     :authority(next) = endorsement.subject else continue
+    if was_over(endorsement, since) or not prefixes.has(next.prefix) { continue }
     links = @links_left(endorsement.issuer)
-    if was_over(endorsement, since) or links <= 1 or not prefixes.has(next.prefix) { continue }
+    if links <= 1 { continue }
     @offer(next.authority, min(next.max_length, links - 1))
-    graph.add(id, endorsement)
+    if are_new { graph.add(id, endorsement) }
   }
-
-  @open.extend(prefixes)
 }
 
 // Returns ids, oldest first, among which are the reached authorities' delegations with these
@@ -338,7 +363,7 @@ fn Frontier.delegations_with(
 
   var ids = List<Text>()
   if prefixes.sum(prefix => rows_with(prefix, stored, since).count()) <= @issued {
-    for prefix in prefixes { ids.append(delegations_for(prefix, stored, since)) }
+    for prefix in prefixes { ids.append(ids_with(prefix, stored, since)) }
   } else {
     for issuer, links in @reached {
       invariant every id: Text {
@@ -347,7 +372,7 @@ fn Frontier.delegations_with(
         }
       }
 
-      if links > 1 { ids.append(delegations_by(issuer, stored, since)) }
+      if links > 1 { ids.append(ids_by(issuer, stored, since)) }
     }
   }
 
@@ -365,6 +390,8 @@ fn is_in_use(prefix: Text, stored: Endorsements, since: Moment) -> Bool {
 
 type ByEnd = store.Iter<Text, Endorsement, store.InMemory, store.ByIndex<(Text, Moment)>>
 
+// The delegations with this prefix. No quota limits those that were over before `since`, so neither
+// this range nor the next visits them.
 fn rows_with(prefix: Text, stored: Endorsements, since: Moment) -> ByEnd {
   from stored
   claim not result.has_started and not result.plan.is_limited
@@ -375,32 +402,27 @@ fn rows_with(prefix: Text, stored: Endorsements, since: Moment) -> ByEnd {
   stored.all_by(it => it.prefix_until).under(prefix).from((prefix, since))
 }
 
-fn delegations_for(prefix: Text, stored: Endorsements, since: Moment) -> List<Text> {
+fn ids_with(prefix: Text, stored: Endorsements, since: Moment) -> List<Text> {
   claim every id: Text {
     if delegation_in(stored, id, since)?.1 == prefix { result.has(id) }
   }
 
-  stored.all_by(it => it.prefix_until).under(prefix).from((prefix, since)).keys()
+  rows_with(prefix, stored, since).keys()
 }
 
-fn count_by(issuer: Text, stored: Endorsements, since: Moment) -> Size {
-  stored.all_by(it => it.delegator_until).under(issuer).from((issuer, since)).count()
+// The delegations that this authority has made.
+fn rows_by(issuer: Text, stored: Endorsements, since: Moment) -> ByEnd {
+  from stored
+
+  stored.all_by(it => it.delegator_until).under(issuer).from((issuer, since))
 }
 
-// Returns their ids, oldest first. No quota limits those that were over before `since`, so this
-// doesn't visit them.
-fn delegations_by(issuer: Text, stored: Endorsements, since: Moment) -> List<Text> {
-  claim every id in result { stored.row(id) is not none }
+fn ids_by(issuer: Text, stored: Endorsements, since: Moment) -> List<Text> {
   claim every id: Text {
-    if stored.row(id) is some(row)
-        and row.issuer == issuer
-        and row.subject is :authority(_)
-        and not was_over(row, since) {
-      result.has(id)
-    }
+    if delegation_in(stored, id, since)?.0 == issuer { result.has(id) }
   }
 
-  stored.all_by(it => it.delegator_until).under(issuer).from((issuer, since)).keys().sorted()
+  rows_by(issuer, stored, since).keys()
 }
 
 fn was_over(endorsement: Endorsement, at: Moment) -> Bool {

@@ -5,14 +5,16 @@ part of graphs
 
 // Whether the graph has only stored endorsements, and each delegation that a reached authority has
 // room to make with an open prefix.
-spec fn is_loaded(graph: Graph, stored: Endorsements, since: Moment, frontier: Frontier) -> Bool {
+spec fn is_loaded(
+  graph: Graph,
+  stored: Endorsements,
+  since: Moment,
+  open: Set<Text>,
+  frontier: Frontier,
+) -> Bool {
   opaque
   has_only_stored(graph, stored) and every link: Link {
-    if is_live(link, stored, since)
-        and frontier.links_left(link.terms.issuer) > 1
-        and frontier.is_open_to(link) {
-      is_noted(link, frontier.links_left(link.terms.issuer), graph, frontier)
-    }
+    if frontier.needs(link, stored, since, open) { is_noted(link, graph, frontier) }
   }
 }
 
@@ -26,13 +28,24 @@ spec fn is_live(link: Link, stored: Endorsements, since: Moment) -> Bool {
   stored.row(link.id) == link.terms and not was_over(link.terms, since)
 }
 
-spec fn Frontier.is_open_to(self, link: Link) -> Bool {
-  link.terms.subject is :authority(next) and @open.has(next.prefix)
+// Whether the link is a delegation with one of these prefixes, which its issuer has room to make.
+spec fn Frontier.needs(
+  self,
+  link: Link,
+  stored: Endorsements,
+  since: Moment,
+  prefixes: Set<Text>,
+) -> Bool {
+  is_live(link, stored, since)
+    and @links_left(link.terms.issuer) > 1
+    and link.terms.subject is :authority(next)
+    and prefixes.has(next.prefix)
 }
 
-// Whether a delegation whose issuer has `left` links is in the graph, and has been offered them.
-spec fn is_noted(link: Link, left: Int, graph: Graph, frontier: Frontier) -> Bool {
+// Whether a delegation is in the graph, and its subject has been offered the links that it leaves.
+spec fn is_noted(link: Link, graph: Graph, frontier: Frontier) -> Bool {
   :authority(next) = link.terms.subject else return true
+  left = frontier.links_left(link.terms.issuer)
   graph.has(link) and frontier.most_links(next.authority) >= min(next.max_length, left - 1)
 }
 
@@ -45,10 +58,7 @@ spec fn Frontier.most_links(self, authority: Text) -> Int {
 }
 
 spec fn Frontier.has_only_offered_since(self, earlier: Frontier) -> Bool {
-  identical(@reached, earlier.reached)
-    and @has_same_exclusions(earlier)
-    and identical(@open, earlier.open)
-    and @is_past(earlier)
+  identical(@reached, earlier.reached) and @has_same_exclusions(earlier) and @is_past(earlier)
 }
 
 // The issuer and the prefix of a stored delegation that wasn't over before `since`.
@@ -104,10 +114,10 @@ spec fn Frontier.is_past(self, earlier: Frontier) -> Bool {
   every id: Text { @most_links(id) >= earlier.most_links(id) }
 }
 
-spec fn Frontier.is_open_for(self, person: Str, stored: Endorsements, since: Moment) -> Bool {
+spec fn is_open_for(person: Str, stored: Endorsements, since: Moment, open: Set<Text>) -> Bool {
   every link: Link {
     if is_live(link, stored, since) and link.terms.subject is :authority(next) {
-      @open.has(next.prefix) or not names.covers(next.prefix, person)
+      open.has(next.prefix) or not names.covers(next.prefix, person)
     }
   }
 }
@@ -192,10 +202,11 @@ spec fn is_ready(
   stored: Endorsements,
   roots: [Text],
   since: Moment,
+  open: Set<Text>,
   frontier: Frontier,
 ) -> Bool {
-  is_loaded(graph, stored, since, frontier)
-    and frontier.is_open_for(person, stored, since)
+  is_loaded(graph, stored, since, open, frontier)
+    and is_open_for(person, stored, since, open)
     and frontier.waiting.is_empty()
     and frontier.starts_from(roots)
 }
@@ -206,9 +217,10 @@ proof fn chains_are_loaded(
   stored: Endorsements,
   roots: [Text],
   since: Moment,
+  open: Set<Text>,
   frontier: Frontier,
 ) {
-  require is_ready(person, graph, stored, roots, since, frontier)
+  require is_ready(person, graph, stored, roots, since, open, frontier)
   require every link: Link {
     if is_last_link(link, person, stored, since, frontier) { graph.has(link) }
   }
@@ -220,7 +232,17 @@ proof fn chains_are_loaded(
       every link in links { graph.has(link) }
     }
   } by {
-    first_links_are_loaded(links.size - 1, links, person, graph, stored, roots, since, frontier)
+    first_links_are_loaded(
+      links.size - 1,
+      links,
+      person,
+      graph,
+      stored,
+      roots,
+      since,
+      open,
+      frontier,
+    )
   }
 }
 
@@ -232,9 +254,10 @@ proof fn first_links_are_loaded(
   stored: Endorsements,
   roots: [Text],
   since: Moment,
+  open: Set<Text>,
   frontier: Frontier,
 ) {
-  require is_ready(person, graph, stored, roots, since, frontier)
+  require is_ready(person, graph, stored, roots, since, open, frontier)
   require is_candidate(links, person, stored, roots, since, frontier.excluded),
     0 <= count < links.size
   claim every i in 0..count { graph.has(links[i]) }
@@ -242,7 +265,7 @@ proof fn first_links_are_loaded(
 
   last = links.size - 1
   if count > 0 {
-    first_links_are_loaded(count - 1, links, person, graph, stored, roots, since, frontier)
+    first_links_are_loaded(count - 1, links, person, graph, stored, roots, since, open, frontier)
     prove chains.allows(links[count - 1], links[last], last - (count - 1))
   }
 }

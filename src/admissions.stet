@@ -1,8 +1,9 @@
 // Decides whether a job may start at a site.
 import server/private_rows { Reader }
 import ./bans { Bans, future_id, no_bans }
+import ./causes { Danger }
 import ./chains { Chain, Query }
-import ./forecast { Danger, Run }
+import ./forecast { Run }
 import ./graphs
 import ./refusals
 import ./state { Endorsements, Site, State }

@@ -1,4 +1,5 @@
 import random
+import ./causes { Cause, Danger }
 import ./endorsements { Endorsement }
 import ./model
 import ./bans { no_bans }

@@ -9,7 +9,8 @@ import server/private_rows { Private }
 import server/verbs { Verbs }
 import ./access { Operator }
 import ./admissions { Verdict }
-import ./forecast { Cause, Danger, Run }
+import ./causes { Cause, Danger }
+import ./forecast { Run }
 import ./names { Name }
 import ./paging { Page, Wanted }
 import ./searches { Budget }

@@ -3,9 +3,9 @@
 import json
 import random { Rng }
 import server/scenarios { Reply, TestClient, move_clock }
+import ./causes { Cause, Danger }
 import ./clients { add_authority, add_site, chain_of, endangered_ids, march, revise_job, try_job }
 import ./endorsements { Endorsement }
-import ./forecast { Cause, Danger }
 import ./model { World }
 import ./samples { ada, day, day_of }
 import ./state { RemovedRoot }

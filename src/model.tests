@@ -2,8 +2,8 @@
 // that it checks.
 import random { Rng }
 import ./bans { Ban, Target }
+import ./causes { Cause, Danger }
 import ./endorsements { Endorsement }
-import ./forecast { Cause, Danger }
 import ./names { Name, Prefix }
 import ./refusals { Why }
 import ./samples { ada, ban, day, day_of, delegate, site_of, vouch, withdrawn }

@@ -3,8 +3,9 @@
 part proofs/dangers, proofs/watch
 
 import ./bans { Bans }
+import ./causes { Cause, Danger, Finding, Start }
 import ./chains { Chain, Link, Query }
-import ./forecast { Cause, Danger, Finding, Run, Start }
+import ./forecast { Run }
 import ./graphs { Loader }
 import ./state { Endorsements, Site }
 

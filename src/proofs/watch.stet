@@ -12,7 +12,7 @@ proof fn has_stored_cause(
 ) {
   require past.person == person, past.roots == site.roots
   require past.since <= start.at <= now, now <= found.danger.cut_off_at
-  require forecast.is_explained(found, start, past.graph, Query { person, at: now, bans })
+  require causes.is_explained(found, start, past.graph, Query { person, at: now, bans })
   require past.excludes_only_blocked(Query {
     person,
     at: found.danger.cut_off_at,
@@ -36,11 +36,7 @@ proof fn has_stored_cause(
   }
 
   prove every last: Chain {
-    if forecast.blames_last(last, found.danger, start, past.graph, Query {
-      person,
-      at: now,
-      bans,
-    }) {
+    if causes.blames_last(last, found.danger, start, past.graph, Query { person, at: now, bans }) {
       found.danger.cause == cause_of_end(past.stored, site, bans, person, start, cut_off)
     }
   } by {
@@ -68,7 +64,7 @@ proof fn has_stored_end(
 
   require past.person == person, past.roots == site.roots, past.since <= start.at <= now
   require past.excludes_only_blocked(undone)
-  require forecast.blames_last(last, danger, start, past.graph, Query { person, at: now, bans })
+  require causes.blames_last(last, danger, start, past.graph, Query { person, at: now, bans })
   require every at: Moment {
     if start.at <= at <= cut_off {
       chains.has_chain(past.graph, undone, at)
@@ -105,6 +101,6 @@ proof fn has_stored_end(
 }
 
 proof fn has_true_ends(found: Finding, start: Start, past: Loader, present: Query) {
-  require forecast.is_explained(found, start, past.graph, present)
+  require causes.is_explained(found, start, past.graph, present)
   claim blames_only_true_ends(found.danger, past.stored)
 }

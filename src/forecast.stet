@@ -2,6 +2,7 @@
 import ./bans { Bans }
 import ./causes { Finding, Gap, Start }
 import ./chains { Chain, Graph, Query }
+import ./removed_roots { RemovedRoots }
 import ./sweeps { Sweep }
 
 // A job that's running for `person`.
@@ -11,17 +12,26 @@ pub data Run { person: Text, started_at: Moment, expected_end: Moment }
 pub spec fn is_during(at: Moment, now: Moment, end: Moment) -> Bool { at == now or now < at < end }
 
 // Returns none if the job's person has a valid chain for as long as the job needs one.
-pub fn find_danger(job: Str, run: Run, graph: Graph, bans: Bans, now: Moment) -> Finding? {
-  proved require bans.before is none
+pub fn find_danger(
+  job: Str,
+  run: Run,
+  graph: Graph,
+  edit removed: RemovedRoots,
+  bans: Bans,
+  now: Moment,
+) -> Finding? {
+  proved require bans.before is none and removed.now <= now
   spec query = Query { person: run.person, at: now, bans }
+  claim removed.are_of(old removed.stored, old removed.site, old removed.bans, old removed.now)
   claim is_first_gap(result?.danger.cut_off_at, graph, query, run.expected_end)
   claim if result is some(found) {
-    causes.explains_all(found, Start { at: run.started_at, job }, graph, query)
+    found.first_start == (Start { at: run.started_at, job })
+      and causes.explains_all(found, graph, removed, query)
   }
 
   present = Query { person: run.person, at: now, bans }
   gap = try first_gap(graph, present, run.expected_end)
-  causes.explain(gap, Start { at: run.started_at, job }, graph, present)
+  causes.explain(gap, Start { at: run.started_at, job }, graph, edit removed, present)
 }
 
 // Whether `gap` is the first moment from `query.at` that has no chain, or none if all have one.

@@ -3,10 +3,13 @@ import ./causes { Cause, Danger }
 import ./endorsements { Endorsement }
 import ./model
 import ./bans { no_bans }
-import ./samples { ada, day, delegate, graph_of, vouch, withdrawn }
+import ./samples { ada, day, delegate, graph_of, site_of, store_of, vouch, withdrawn }
 
-fn danger_to(run: Run, graph: Graph, now: Moment) -> Danger? {
-  find_danger("job", run, graph, no_bans(), now)?.danger
+// The danger at a site that has no bans, and has removed no roots.
+pub fn danger_to(run: Run, graph: Graph, now: Moment) -> Danger? {
+  (stored, site) = (store_of([]), site_of())
+  var removed = RemovedRoots(stored, site, no_bans(), now)
+  find_danger("job", run, graph, edit removed, no_bans(), now)?.danger
 }
 
 // The danger to a job of Ada's that started on day 1.

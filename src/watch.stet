@@ -7,6 +7,7 @@ import ./causes { Cause, Danger, Finding, Start }
 import ./chains { Chain, Link, Query }
 import ./forecast { Run }
 import ./graphs { Loader }
+import ./removed_roots { RemovedRoots }
 import ./state { Endorsements, Site }
 
 // One person often has thousands of jobs, so `covered_until` and `findings` save a search for each.
@@ -19,28 +20,23 @@ pub type Watch {
   // This lets them back in, for a job that needs one once its ban has ended.
   later: Loader? = none,
   past: Loader? = none,  // This is only loaded once a job may need its danger explained.
-  // What removed roots lead to is kept apart, so that it can't slow the other searches down.
-  removed: Loader? = none,
+  removed: RemovedRoots,
   covered_until: Map<Text, Moment> = Map(),
   findings: Map<Text, Finding> = Map(),  // each person's latest
 }
   claim @bans.before is none
-  claim is_of(@present, @stored, @bans) and @present.roots == @site.roots and @present.since == @now
+  claim @present.reads(@stored, @bans) and @present.roots == @site.roots and @present.since == @now
   claim if @later is some(later) {
-    is_of(later, @stored, @bans) and later.roots == @site.roots and later.since == @now
+    later.reads(@stored, @bans) and later.roots == @site.roots and later.since == @now
   }
   claim if @past is some(past) {
-    is_of(past, @stored, @bans) and past.roots == @site.roots and past.since <= @now
+    past.reads(@stored, @bans) and past.roots == @site.roots and past.since <= @now
   }
-  claim if @removed is some(removed) { is_of(removed, @stored, @bans) and removed.since == @now }
+  claim @removed.are_of(@stored, @site, @bans, @now)
   claim every person, end in @covered_until {
     @now < end and is_covered(@stored, @site.roots, @bans, person, @now, end)
   }
   claim every person, found in @findings { is_true(found, @stored, @site, @bans, person, @now) }
-
-spec fn is_of(loader: Loader, stored: Endorsements, bans: Bans) -> Bool {
-  identical(loader.stored, stored) and identical(loader.bans, bans)
-}
 
 spec fn Watch.has_same_view(self, other: Watch) -> Bool {
   identical(@stored, other.stored)
@@ -56,7 +52,8 @@ pub fn Watch.new(stored: Endorsements, site: Site, bans: Bans, now: Moment) -> W
     and identical(result.bans, bans)
     and result.now == now
 
-  Watch { stored, site, bans, now, present: Loader(stored, site.roots, bans, since: now) }
+  present = Loader(stored, site.roots, bans, since: now)
+  Watch { stored, site, bans, now, present, removed: RemovedRoots(stored, site, bans, now) }
 }
 
 // Returns none if the person has no valid chain now.
@@ -95,7 +92,7 @@ pub fn Watch.danger_to(edit self, job: Str, run: Run) -> Danger? {
   @look_ahead(run)
   if @is_known_safe(run) { return none }
 
-  found = @with_removed_roots(try @forecast_for(job, run), run.person)
+  found = try @forecast_for(job, run)
   @findings[run.person] = found
   found.danger
 }
@@ -140,7 +137,7 @@ fn Watch.look_ahead(edit self, run: Run) {
   var later = @later.take() else Loader(@stored, @site.roots, @bans, since: @now)
   while not @is_known_safe(run) {
     invariant @has_same_view(old self)
-      and is_of(later, @stored, @bans)
+      and later.reads(@stored, @bans)
       and later.roots == @site.roots
       and later.since == @now
 
@@ -189,7 +186,8 @@ fn Watch.forecast_for(edit self, job: Str, run: Run) -> Finding? {
   claim @has_same_view(old self)
   claim @is_cut_off(run, result?.danger.cut_off_at)
   claim if result is some(found) {
-    @is_true_by_roots(found, run.person, Start { at: run.started_at, job })
+    found.first_start == (Start { at: run.started_at, job })
+      and is_true(found, @stored, @site, @bans, run.person, @now)
   }
 
   var past = match @past.take() {
@@ -215,12 +213,12 @@ fn Watch.forecast_for(edit self, job: Str, run: Run) -> Finding? {
     graphs.same_chains(past, Query { person: run.person, at, bans: @bans })
   }
 
-  found = forecast.find_danger(job, run, past.graph, @bans, from)
+  found = forecast.find_danger(job, run, past.graph, edit @removed, @bans, from)
   spec first = Start { at: run.started_at, job }
   prove if found is some(it) { it.danger.cut_off_at == gap.at }
   prove every start: Start {
-    if found is some(it) and (start == first or it.holds_for(start)) and start.at <= @now {
-      has_cause_by_roots(it, @stored, @site, @bans, run.person, start)
+    if found is some(it) and it.covers(start) and start.at <= @now {
+      it.danger.cause == cause_of(@stored, @site, @bans, run.person, start, gap.at)
     }
   } by {
     if found is some(it) {
@@ -229,88 +227,16 @@ fn Watch.forecast_for(edit self, job: Str, run: Run) -> Finding? {
         Query { ..gap, bans: @bans.older_than(job) },
         Query { ..gap, bans: @bans.older_than(start.job) },
       )
-      has_stored_cause(it, run.person, start, past, @site, @bans, from)
+      has_stored_cause(it.danger, run.person, start, past, @removed, @site, @bans, from)
     }
   }
 
   prove if found is some(it) { blames_only_true_ends(it.danger, @stored) } by {
-    if found is some(it) { has_true_ends(it, first, past, Query { ..gap, at: from }) }
+    if found is some(it) {
+      has_true_ends(it.danger, first, past, @removed, Query { ..gap, at: from })
+    }
   }
 
   @past = past
   found
-}
-
-// The forecast only knows today's roots, so it would blame the end of a second, shorter chain.
-fn Watch.with_removed_roots(edit self, found: Finding, person: Text) -> Finding {
-  spec at = found.danger.cut_off_at
-  proved require is_first_gap(at, @stored, @site.roots, @bans, person, @now)
-    and @is_true_by_roots(found, person, found.first_start)
-  claim @has_same_view(old self) and result.danger.cut_off_at == at
-  claim is_true(result, @stored, @site, @bans, person, @now)
-  claim if found.first_start.at <= @now {
-    result.danger.cause == cause_of(@stored, @site, @bans, person, found.first_start, at)
-  }
-
-  if not found.has_run_out { return found }
-  cut_off_at = found.danger.cut_off_at
-  chain = @chain_from_removed(person, found.first_start, cut_off_at) else return found
-
-  removed_at = @site.first_removal_since(found.first_start.at) else panic("a root was removed")
-  last_job = @bans.last_job_with(person, chain.links, cut_off_at)
-  prove every later: Start {
-    if found.first_start.is_by(later) and later.at <= removed_at and later.job <= last_job {
-      has_chain_from_removed(@stored, @site, @bans, person, later, at)
-    }
-  } by {
-    prove graphs.is_valid(chain.links, @stored, [chain.links[0].terms.issuer], Query {
-      person,
-      at,
-      bans: @bans.older_than(later.job),
-    })
-  }
-
-  last = found.last_start
-  Finding {
-    danger: Danger { cut_off_at, cause: :root_removed, endorsements: [] },
-    first_start: found.first_start,
-    last_start: Start {
-      at: min(last.at, removed_at),
-      job: if last_job < last.job { last_job } else { last.job },
-    },
-  }
-}
-
-// A chain that the job would have at `at` from a root that was removed since it started.
-fn Watch.chain_from_removed(edit self, person: Text, start: Start, at: Moment) -> Chain? {
-  proved require @now <= at
-  claim @has_same_view(old self)
-  claim (result is not none) == has_chain_from_removed(@stored, @site, @bans, person, start, at)
-  claim if result is some(chain) {
-    any root in @site.removed_roots {
-      root.removed_at >= start.at
-        and graphs.is_valid(chain.links, @stored, [root.authority], Query {
-          person,
-          at,
-          bans: @bans.older_than(start.job),
-        })
-    }
-  }
-
-  roots = @site.roots_removed_since(start.at)
-  if roots.is_empty() { return none }
-  var removed = match @removed.take() {
-    some(loaded) if loaded.graph.roots == Set.of(roots) => loaded
-    else => Loader(@stored, roots, @bans, since: @now)
-  }
-
-  query = Query { person, at, bans: @bans.older_than(start.job) }
-  chain = removed.search(query)
-  prove if chain is some(found) {
-    graphs.is_valid(found.links, @stored, [found.links[0].terms.issuer], query)
-      and roots.has(found.links[0].terms.issuer)
-  }
-
-  @removed = removed
-  chain
 }

@@ -21,7 +21,7 @@ test "a Watch agrees with a fresh forecast from every endorsement" (seed: Int) {
       started = rng.below(3)
       run = Run { person, started_at: day(started), expected_end: day(until) }
       found = watch.danger_to("job", run)
-      fresh = forecast.find_danger("job", run, graph, no_bans(), now)?.danger
+      fresh = forecast.danger_to(run, graph, now)
       expect found?.cut_off_at == fresh?.cut_off_at and found?.cause == fresh?.cause
       if person == ada and found is some(danger) {
         expect model.is_explained(world, started, today, danger)

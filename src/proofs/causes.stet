@@ -2,42 +2,79 @@
 // it has the same chain.
 part of causes
 
-// Whether the finding is right for this start, and for each later one that it holds for.
-pub spec fn explains_all(found: Finding, start: Start, graph: Graph, present: Query) -> Bool {
-  found.first_start == start and is_explained(found, start, graph, present) and every later: Start {
-    if found.holds_for(later) { is_explained(found, later, graph, present) }
+pub spec fn Finding.is_about(self, cut_off: Moment, start: Start) -> Bool {
+  @danger.cut_off_at == cut_off and @first_start == start
+}
+
+// A finding is always for its own job, even if no other can share it.
+pub spec fn Finding.covers(self, start: Start) -> Bool {
+  start == @first_start or @holds_for(start)
+}
+
+pub spec fn explains_all(
+  found: Finding,
+  graph: Graph,
+  removed: RemovedRoots,
+  present: Query,
+) -> Bool {
+  every start: Start {
+    if found.covers(start) { is_explained(found.danger, start, graph, removed, present) }
   }
 }
 
-// Whether the danger's cause, endorsements and bans are the right ones, going by the graph's roots.
-pub spec fn is_explained(found: Finding, start: Start, graph: Graph, present: Query) -> Bool {
-  danger = found.danger
-  Query { person, bans, .. } = present
-  unbanned = Query { person, at: danger.cut_off_at, bans: bans.older_than(start.job) }
-  undone = seen_from(start, present, danger.cut_off_at)
-  is_not_ban = danger.bans.is_empty() and not chains.has_chain(graph, unbanned, unbanned.at)
-  if found.has_run_out {
-    return is_not_ban
-      and not danger.endorsements.is_empty()
-      and any last: Chain { blames_last(last, danger, start, graph, present) }
+// Whether the danger has the first cause that fits, and names the right endorsements and bans.
+pub spec fn is_explained(
+  danger: Danger,
+  start: Start,
+  graph: Graph,
+  removed: RemovedRoots,
+  present: Query,
+) -> Bool {
+  cut_off = danger.cut_off_at
+  if chains.has_chain(graph, without_new_bans(start, present, cut_off), cut_off) {
+    return blames_bans(danger, start, graph, present)
   }
 
-  match danger.cause {
-    :ban => danger.endorsements.is_empty() and danger.bans.is_sorted() and any links: List<Link> {
-      chains.is_valid(links, graph, unbanned) and every id: Text {
-        danger.bans.has(id) == bans.blocks_chain(id, person, links, danger.cut_off_at)
-      }
+  undone = seen_from(start, present, cut_off)
+  if chains.has_chain(graph, undone, cut_off) {
+    return blames_withdrawals(danger, start, graph, present)
+  }
+
+  if removed.give_chain(present.person, start, cut_off) { return blames_root(danger) }
+  (blames_root(danger) and chains.is_most_recent(none, graph, undone, start.at))
+    or any last: Chain { blames_last(last, danger, start, graph, present) }
+}
+
+// Whether the danger names all of the bans that block a chain which only new bans stand in the way
+// of.
+spec fn blames_bans(danger: Danger, start: Start, graph: Graph, present: Query) -> Bool {
+  Danger { cut_off_at, cause, endorsements, bans } = danger
+  cause is :ban and endorsements.is_empty() and bans.is_sorted() and any links: List<Link> {
+    chains.is_valid(links, graph, without_new_bans(start, present, cut_off_at)) and every id: Text {
+      bans.has(id) == present.bans.blocks_chain(id, present.person, links, cut_off_at)
     }
-    :withdrawal => is_not_ban and not danger.endorsements.is_empty() and any links: List<Link> {
-      chains.is_valid(links, graph, undone)
-        and danger.endorsements
+  }
+}
+
+// Whether it names the withdrawn links of a chain that would have been valid at the cut-off.
+spec fn blames_withdrawals(danger: Danger, start: Start, graph: Graph, present: Query) -> Bool {
+  Danger { cut_off_at, cause, endorsements, bans } = danger
+  cause is :withdrawal
+    and bans.is_empty()
+    and not endorsements.is_empty()
+    and any links: List<Link> {
+      chains.is_valid(links, graph, seen_from(start, present, cut_off_at))
+        and endorsements
           == links.filter(link => link.terms.withdrawn_at is not none).map(link => link.id)
     }
-    :expiry => false
-    :root_removed => is_not_ban
-      and danger.endorsements.is_empty()
-      and chains.is_most_recent(none, graph, undone, start.at)
-  }
+}
+
+spec fn blames_root(danger: Danger) -> Bool {
+  danger.cause is :root_removed and danger.endorsements.is_empty() and danger.bans.is_empty()
+}
+
+spec fn without_new_bans(start: Start, present: Query, at: Moment) -> Query {
+  Query { person: present.person, at, bans: present.bans.older_than(start.job) }
 }
 
 // Asks for a chain at `at`, without the withdrawals and bans that were made since `start`.
@@ -79,6 +116,8 @@ pub spec fn blames_last(
   is_last(last, danger.cut_off_at, start, graph, present)
     and is_ended_by(danger.cause, last, start, graph, present)
     and danger.endorsements == blamed.map(link => link.id)
+    and not danger.endorsements.is_empty()
+    and danger.bans.is_empty()
 }
 
 spec fn is_ended_by(cause: Cause, last: Chain, start: Start, graph: Graph, present: Query) -> Bool {
@@ -159,12 +198,32 @@ proof fn is_still_ended_by(
   }
 }
 
-// Whether no ban that was made since this start, or any later one, is to blame for the cut-off.
-spec fn has_no_new_ban(cut_off: Moment, start: Start, graph: Graph, present: Query) -> Bool {
-  every later: Start {
-    if start.is_by(later) {
-      bans = present.bans.older_than(later.job)
-      not chains.has_chain(graph, Query { person: present.person, at: cut_off, bans }, cut_off)
+// So a cause that doesn't fit a job doesn't fit a later one either.
+proof fn later_starts_have_less(
+  start: Start,
+  graph: Graph,
+  removed: RemovedRoots,
+  present: Query,
+  cut_off: Moment,
+) {
+  claim every later: Start {
+    if start.is_by(later)
+        and chains.has_chain(graph, without_new_bans(later, present, cut_off), cut_off) {
+      chains.has_chain(graph, without_new_bans(start, present, cut_off), cut_off)
+    }
+  }
+
+  claim every later: Start {
+    every at: Moment {
+      if start.is_by(later) and chains.has_chain(graph, seen_from(later, present, cut_off), at) {
+        chains.has_chain(graph, seen_from(start, present, cut_off), at)
+      }
+    }
+  }
+
+  claim every later: Start {
+    if start.is_by(later) and removed.give_chain(present.person, later, cut_off) {
+      removed.give_chain(present.person, start, cut_off)
     }
   }
 }

@@ -50,7 +50,7 @@ spec fn is_true(
   is_first_gap(found.danger.cut_off_at, stored, site.roots, bans, person, now)
     and blames_only_true_ends(found.danger, stored)
     and every start: Start {
-      if found.holds_for(start) and start.at <= now {
+      if found.covers(start) and start.at <= now {
         found.danger.cause == cause_of(stored, site, bans, person, start, found.danger.cut_off_at)
       }
     }
@@ -63,39 +63,8 @@ spec fn blames_only_true_ends(danger: Danger, stored: Endorsements) -> Bool {
   }
 }
 
-spec fn Watch.is_true_by_roots(self, found: Finding, person: Text, first: Start) -> Bool {
-  found.first_start == first
-    and blames_only_true_ends(found.danger, @stored)
-    and every start: Start {
-      if (start == first or found.holds_for(start)) and start.at <= @now {
-        has_cause_by_roots(found, @stored, @site, @bans, person, start)
-      }
-    }
-}
-
-// Whether the finding's cause is right, unless a removed root should take the blame.
-spec fn has_cause_by_roots(
-  found: Finding,
-  stored: Endorsements,
-  site: Site,
-  bans: Bans,
-  person: Text,
-  start: Start,
-) -> Bool {
-  cut_off = found.danger.cut_off_at
-  cause = cause_by_roots(stored, site, bans, person, start, cut_off)
-  found.has_run_out == (cause is :expiry)
-    and found.danger.cause
-      == if found.has_run_out {
-        cause_of_end(stored, site, bans, person, start, cut_off)
-      } else {
-        cause
-      }
-}
-
-// The cause of a cut-off to a job that began at `start`, going by today's roots alone. Here
-// `expiry` stands for any last chain that has ended by then.
-spec fn cause_by_roots(
+// The cause of a cut-off to a job that began at `start`, in the order that NOTES.md gives.
+spec fn cause_of(
   stored: Endorsements,
   site: Site,
   bans: Bans,
@@ -105,26 +74,18 @@ spec fn cause_by_roots(
 ) -> Cause {
   unbanned = Query { person, at: cut_off, bans: bans.older_than(start.job) }
   if graphs.has_chain(stored, site.roots, unbanned) { return :ban }
+
   undone = Query { ..unbanned, ignores_withdrawals_from: start.at }
   if graphs.has_chain(stored, site.roots, undone) { return :withdrawal }
+
   had_chain = any at: Moment {
     start.at <= at <= cut_off and graphs.has_chain(stored, site.roots, Query { ..undone, at })
   }
 
-  if had_chain { :expiry } else { :root_removed }
-}
+  if not had_chain or removed_roots.has_chain(stored, site, bans, person, start, cut_off) {
+    return :root_removed
+  }
 
-spec fn cause_of(
-  stored: Endorsements,
-  site: Site,
-  bans: Bans,
-  person: Text,
-  start: Start,
-  cut_off: Moment,
-) -> Cause {
-  cause = cause_by_roots(stored, site, bans, person, start, cut_off)
-  if cause is not :expiry { return cause }
-  if has_chain_from_removed(stored, site, bans, person, start, cut_off) { return :root_removed }
   cause_of_end(stored, site, bans, person, start, cut_off)
 }
 
@@ -171,18 +132,4 @@ spec fn is_whole_end(
         not graphs.has_chain(stored, site.roots, Query { ..undone, at })
       }
     }
-}
-
-spec fn has_chain_from_removed(
-  stored: Endorsements,
-  site: Site,
-  bans: Bans,
-  person: Text,
-  start: Start,
-  at: Moment,
-) -> Bool {
-  query = Query { person, at, bans: bans.older_than(start.job) }
-  any root in site.removed_roots {
-    root.removed_at >= start.at and graphs.has_chain(stored, [root.authority], query)
-  }
 }

@@ -91,6 +91,10 @@ pub spec fn Loader.excludes_only_blocked(self, query: Query) -> Bool {
   @frontier.excludes_only_blocked(query)
 }
 
+pub spec fn Loader.reads(self, stored: Endorsements, bans: Bans) -> Bool {
+  identical(@stored, stored) and identical(@bans, bans)
+}
+
 pub spec fn Loader.has_same_source(self, other: Loader) -> Bool {
   identical(@stored, other.stored)
     and identical(@bans, other.bans)

@@ -2,26 +2,28 @@
 part of watch
 
 proof fn has_stored_cause(
-  found: Finding,
+  danger: Danger,
   person: Text,
   start: Start,
   past: Loader,
+  removed: RemovedRoots,
   site: Site,
   bans: Bans,
   now: Moment,
 ) {
   require past.person == person, past.roots == site.roots
-  require past.since <= start.at <= now, now <= found.danger.cut_off_at
-  require causes.is_explained(found, start, past.graph, Query { person, at: now, bans })
+  require removed.are_of(past.stored, site, bans, removed.now)
+  require past.since <= start.at <= now, now <= danger.cut_off_at
+  require causes.is_explained(danger, start, past.graph, removed, Query { person, at: now, bans })
   require past.excludes_only_blocked(Query {
     person,
-    at: found.danger.cut_off_at,
+    at: danger.cut_off_at,
     bans: bans.older_than(start.job),
   })
 
-  claim has_cause_by_roots(found, past.stored, site, bans, person, start)
+  claim danger.cause == cause_of(past.stored, site, bans, person, start, danger.cut_off_at)
 
-  cut_off = found.danger.cut_off_at
+  cut_off = danger.cut_off_at
   unbanned = Query { person, at: cut_off, bans: bans.older_than(start.job) }
   graphs.same_chains(past, unbanned)
   undone = Query { ..unbanned, ignores_withdrawals_from: start.at }
@@ -36,11 +38,11 @@ proof fn has_stored_cause(
   }
 
   prove every last: Chain {
-    if causes.blames_last(last, found.danger, start, past.graph, Query { person, at: now, bans }) {
-      found.danger.cause == cause_of_end(past.stored, site, bans, person, start, cut_off)
+    if causes.blames_last(last, danger, start, past.graph, Query { person, at: now, bans }) {
+      danger.cause == cause_of_end(past.stored, site, bans, person, start, cut_off)
     }
   } by {
-    has_stored_end(last, found.danger, person, start, past, site, bans, now)
+    has_stored_end(last, danger, person, start, past, site, bans, now)
   }
 }
 
@@ -100,7 +102,13 @@ proof fn has_stored_end(
   }
 }
 
-proof fn has_true_ends(found: Finding, start: Start, past: Loader, present: Query) {
-  require causes.is_explained(found, start, past.graph, present)
-  claim blames_only_true_ends(found.danger, past.stored)
+proof fn has_true_ends(
+  danger: Danger,
+  start: Start,
+  past: Loader,
+  removed: RemovedRoots,
+  present: Query,
+) {
+  require causes.is_explained(danger, start, past.graph, removed, present)
+  claim blames_only_true_ends(danger, past.stored)
 }

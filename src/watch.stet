@@ -7,6 +7,7 @@ import ./causes { Cause, Danger, Finding, Start }
 import ./chains { Chain, Link, Query }
 import ./forecast { Run }
 import ./graphs { Loader }
+import ./lazy_loaders { LazyLoader }
 import ./removed_roots { RemovedRoots }
 import ./state { Endorsements, Site }
 
@@ -16,22 +17,16 @@ pub type Watch {
   pub readonly site: read Site,
   pub readonly bans: Bans,
   pub readonly now: Moment,
-  present: Loader,  // This leaves out the authorities that are banned now.
-  // This lets them back in, for a job that needs one once its ban has ended.
-  later: Loader? = none,
-  past: Loader? = none,  // This is only loaded once a job may need its danger explained.
+  present: Loader,    // This leaves out the authorities that are banned now.
+  later: LazyLoader,  // This lets them back in, for a job that needs one once its ban has ended.
+  past: LazyLoader,   // This also has what was lost since a job started, to explain its danger.
   removed: RemovedRoots,
   covered_until: Map<Text, Moment> = Map(),
   findings: Map<Text, Finding> = Map(),  // each person's latest
 }
   claim @bans.before is none
   claim @present.reads(@stored, @bans) and @present.roots == @site.roots and @present.since == @now
-  claim if @later is some(later) {
-    later.reads(@stored, @bans) and later.roots == @site.roots and later.since == @now
-  }
-  claim if @past is some(past) {
-    past.reads(@stored, @bans) and past.roots == @site.roots and past.since <= @now
-  }
+  claim @later.is_of(@stored, @site.roots, @bans) and @past.is_of(@stored, @site.roots, @bans)
   claim @removed.are_of(@stored, @site, @bans, @now)
   claim every person, end in @covered_until {
     @now < end and is_covered(@stored, @site.roots, @bans, person, @now, end)
@@ -52,8 +47,16 @@ pub fn Watch.new(stored: Endorsements, site: Site, bans: Bans, now: Moment) -> W
     and identical(result.bans, bans)
     and result.now == now
 
-  present = Loader(stored, site.roots, bans, since: now)
-  Watch { stored, site, bans, now, present, removed: RemovedRoots(stored, site, bans, now) }
+  Watch {
+    stored,
+    site,
+    bans,
+    now,
+    present: Loader(stored, site.roots, bans, since: now),
+    later: LazyLoader(stored, site.roots, bans),
+    past: LazyLoader(stored, site.roots, bans),
+    removed: RemovedRoots(stored, site, bans, now),
+  }
 }
 
 // Returns none if the person has no valid chain now.
@@ -115,9 +118,11 @@ fn Watch.is_known_safe(self, run: Run) -> Bool {
   @covered_until.get(run.person) is some(end) and end >= run.expected_end
 }
 
-// Asks for a chain at the first moment when the person isn't yet known to have one.
+// The first moment when the person isn't yet known to have a chain.
+fn Watch.first_unknown(self, person: Str) -> Moment { @covered_until.get(person) else @now }
+
 fn Watch.next_query(self, person: Text) -> Query {
-  Query { person, at: @covered_until.get(person) else @now, bans: @bans }
+  Query { person, at: @first_unknown(person), bans: @bans }
 }
 
 // Extends `covered_until` to the job's end, or else to the first gap. An authority that's banned
@@ -134,18 +139,14 @@ fn Watch.look_ahead(edit self, run: Run) {
 
   if @is_known_safe(run) or @present.can_keep_exclusions(@next_query(person)) { return }
 
-  var later = @later.take() else Loader(@stored, @site.roots, @bans, since: @now)
   while not @is_known_safe(run) {
     invariant @has_same_view(old self)
-      and later.reads(@stored, @bans)
-      and later.roots == @site.roots
-      and later.since == @now
 
-    later.load_all_chains(@next_query(person))
-    @covered_until[person] = follow(later, @next_query(person), run.expected_end) else break
+    query = Query { person, at: @first_unknown(person), bans: @bans }
+    edit later = @later.back_to(@now)
+    later.load_all_chains(query)
+    @covered_until[person] = follow(later, query, run.expected_end) else break
   }
-
-  @later = later
 }
 
 // Returns how long the loaded chains last without a gap, looking no further than it needs to pass
@@ -190,26 +191,24 @@ fn Watch.forecast_for(edit self, job: Str, run: Run) -> Finding? {
       and is_true(found, @stored, @site, @bans, run.person, @now)
   }
 
-  var past = match @past.take() {
-    some(loaded) if loaded.since <= run.started_at => loaded
-    else => Loader(@stored, @site.roots, @bans, since: min(run.started_at, @now))
-  }
-
   // Skip the renewals that have already been followed.
   from = @covered_until.get(run.person).map(end => end - 1us) else @now
   spec gap = @next_query(run.person)
-  past.load_all_chains(Query { ..@next_query(run.person), bans: @bans.older_than(job) })
+  unbanned = Query {
+    person: run.person,
+    at: @first_unknown(run.person),
+    bans: @bans.older_than(job),
+  }
+
+  edit past = @past.back_to(min(run.started_at, @now))
+  past.load_all_chains(unbanned)
   prove every at: Moment {
     if @now <= at <= gap.at {
       chains.has_chain(past.graph, Query { person: run.person, at: from, bans: @bans }, at)
         == graphs.has_chain(@stored, @site.roots, Query { person: run.person, at, bans: @bans })
     }
   } by {
-    graphs.stricter_blocks_as_much(
-      past,
-      Query { ..gap, bans: @bans.older_than(job) },
-      Query { ..gap, at },
-    )
+    graphs.stricter_blocks_as_much(past, unbanned, Query { ..gap, at })
     graphs.same_chains(past, Query { person: run.person, at, bans: @bans })
   }
 
@@ -222,11 +221,11 @@ fn Watch.forecast_for(edit self, job: Str, run: Run) -> Finding? {
     }
   } by {
     if found is some(it) {
-      graphs.stricter_blocks_as_much(
-        past,
-        Query { ..gap, bans: @bans.older_than(job) },
-        Query { ..gap, bans: @bans.older_than(start.job) },
-      )
+      graphs.stricter_blocks_as_much(past, unbanned, Query {
+        ..gap,
+        bans: @bans.older_than(start.job),
+      })
+
       has_stored_cause(it.danger, run.person, start, past, @removed, @site, @bans, from)
     }
   }
@@ -237,6 +236,5 @@ fn Watch.forecast_for(edit self, job: Str, run: Run) -> Finding? {
     }
   }
 
-  @past = past
   found
 }

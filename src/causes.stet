@@ -265,7 +265,8 @@ fn is_withdrawn_before(link: Link, end: Moment) -> Bool {
   link.terms.withdrawn_at is some(withdrawn_at) and withdrawn_at < end
 }
 
-// Asks for a chain at `at`, as if no withdrawal or ban had been made since `start`.
+// Asks for a chain at `at`, as if no withdrawal or ban had been made since `start`. The claims have
+// their own copy, `seen_from`, so that one slip can't change both.
 fn undoing_changes(start: Start, present: Query, at: Moment) -> Query {
   bans = present.bans.older_than(start.job)
   Query { person: present.person, at, bans, ignores_withdrawals_from: start.at }

@@ -76,13 +76,7 @@ pub fn Loader.new(stored: Endorsements, roots: [Text], bans: Bans, since: Moment
   claim identical(result.stored, stored) and result.since == since and result.roots == roots
 
   var frontier = Frontier {}
-  for at, root in roots {
-    invariant frontier.starts_from(roots[..at])
-      and frontier.reached.is_empty()
-      and frontier.excluded.is_empty()
-
-    frontier.offer(root, max_links)
-  }
+  for root in roots { frontier.offer(root, max_links) }
 
   graph = Graph { roots: Set.of(roots) }
   Loader { stored, bans, graph, since, roots: proof_only(roots), frontier }
@@ -324,16 +318,8 @@ fn Frontier.load_delegations(
     }
   }
 
-  for at, id in ids {
+  for id in ids {
     invariant has_only_stored(graph, stored) and extends(graph, old graph)
-    invariant @has_only_offered_since(old self)
-    invariant every link: Link {
-      if @needs(link, stored, since, prefixes)
-          and ids[..at].has(link.id)
-          and (are_new or (old graph).has(link)) {
-        is_noted(link, graph, self)
-      }
-    }
 
     endorsement = stored.get(id) else panic("an index only has stored rows")
     :authority(next) = endorsement.subject else continue

@@ -62,8 +62,6 @@ fn chain_but_for_bans(
   // With no bans to leave out, that would only repeat the search that found no chain.
   prove every links: List<Link> {
     not graphs.is_valid(links, stored, roots, Query { person, at, bans: no_bans() })
-  } by {
-    prove not graphs.is_valid(links, stored, roots, Query { person, at, bans })
   }
 
   none

@@ -140,8 +140,6 @@ fn Watch.look_ahead(edit self, run: Run) {
   if @is_known_safe(run) or @present.can_keep_exclusions(@next_query(person)) { return }
 
   while not @is_known_safe(run) {
-    invariant @has_same_view(old self)
-
     query = Query { person, at: @first_unknown(person), bans: @bans }
     edit later = @later.back_to(@now)
     later.load_all_chains(query)
